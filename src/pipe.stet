@@ -1,0 +1,32 @@
+// What may be inside the pipes. No sensor sees that, so it's worked out from what the valves did.
+
+import ./network { BranchId, Kind }
+
+pub data BranchState {
+  // Waste that entered this branch and hasn't been flushed. It may be anywhere between its inlet
+  // and the station.
+  waste: Kind? = none,
+}
+
+pub type Pipe { pub readonly branches: List<BranchState> }
+
+pub fn Pipe.empty(branch_count: Size) -> Pipe {
+  Pipe { branches: List.filled(branch_count, BranchState {}) }
+}
+
+// All branches share the way to the station, so waste in any of them rules out the other kinds.
+pub fn Pipe.can_carry(self, kind: Kind) -> Bool {
+  @branches.all(branch => branch.waste is none or branch.waste == kind)
+}
+
+pub fn Pipe.add_waste(edit self, branch: BranchId, kind: Kind) {
+  require 0 <= branch < @branches.size
+
+  @branches[branch].waste = kind
+}
+
+pub fn Pipe.mark_flushed(edit self, branch: BranchId) {
+  require 0 <= branch < @branches.size
+
+  @branches[branch].waste = none
+}
