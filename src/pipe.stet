@@ -14,9 +14,10 @@ pub fn Pipe.empty(branch_count: Size) -> Pipe {
   Pipe { branches: List.filled(branch_count, BranchState {}) }
 }
 
-// All branches share the way to the station, so waste in any of them rules out the other kinds.
-pub fn Pipe.can_carry(self, kind: Kind) -> Bool {
-  @branches.all(branch => branch.waste is none or branch.waste == kind)
+// Finds a branch with waste that mustn't meet `kind`. All branches share the way to the station, so
+// it doesn't matter which one `kind` would come from.
+pub fn Pipe.other_waste(self, kind: Kind) -> BranchId? {
+  @branches.find_where(branch => branch.waste is not none and branch.waste != kind)
 }
 
 pub fn Pipe.add_waste(edit self, branch: BranchId, kind: Kind) {

@@ -1,0 +1,82 @@
+// Chooses the next run: one kind of waste, from one branch.
+
+import ./network { BranchId, InletId, Kind }
+import ./situation { Hold, Situation }
+
+pub data Plan {
+  kind: Kind,
+  branch: BranchId,
+  // In the order to open them. A run with none only flushes the branch.
+  inlets: List<InletId> = [],
+}
+
+pub type Choice = start(Plan) | held(Hold) | nothing_due
+
+pub type Planner { opened_at: Map<InletId, Duration> = Map() }
+
+pub fn Planner.new() -> Planner { Planner {} }
+
+pub fn Planner.note_opened(edit self, inlet: InletId, uptime: Duration) {
+  @opened_at[inlet] = uptime
+}
+
+// Waste that's left in the pipe goes first, and then the due inlet that was opened longest ago. If
+// all the work is held up, this gives the reason for the most urgent.
+pub fn Planner.choose(self, now: Situation) -> Choice {
+  var first_hold: Hold? = none
+  for branch, state in now.pipe.branches {
+    kind = state.waste else continue
+    hold = now.obstacle(kind) else return :start(Plan { kind, branch })
+    first_hold = first_hold else hold
+  }
+
+  for id in @due_inlets(now) {
+    hold = inlet_obstacle(now, id) else return :start(@run_around(now, id))
+    first_hold = first_hold else hold
+  }
+
+  if first_hold is some(hold) { :held(hold) } else { :nothing_due }
+}
+
+// Taking turns, and not going by level, means that a few busy inlets can't starve the rest.
+fn Planner.due_inlets(self, now: Situation) -> List<InletId> {
+  @ready_inlets(now, now.settings.due_percent)
+    .sorted_by(id => { (@opened_at.has(id), @opened_at.get(id) else 0s) })
+}
+
+fn inlet_obstacle(now: Situation, id: InletId) -> Hold? {
+  require 0 <= id < now.network.inlets.size
+
+  inlet = now.network.inlets[id]
+  if now.obstacle(inlet.kind) is some(hold) { return hold }
+  if not now.has_room_for(id, 0) { return :no_room(inlet.kind) }
+  none
+}
+
+// Groups a due inlet with its neighbours. The one nearest the station goes first, so that no load
+// is sent into the back of another.
+fn Planner.run_around(self, now: Situation, due: InletId) -> Plan {
+  require 0 <= due < now.network.inlets.size
+
+  inlets = now.network.inlets
+  (kind, branch) = (inlets[due].kind, inlets[due].branch)
+  neighbours = @ready_inlets(now, now.settings.top_up_percent)
+    .filter(id => inlets[id].kind == kind and inlets[id].branch == branch)
+  Plan { kind, branch, inlets: neighbours.sorted_by(id => inlets[id].distance_metres) }
+}
+
+fn Planner.ready_inlets(self, now: Situation, min_percent: u8) -> List<InletId> {
+  var ready = List<InletId>()
+  for id, inlet in now.report.inlets {
+    if inlet.level_percent >= min_percent and not @is_resting(now, id) { ready.push(id) }
+  }
+
+  ready
+}
+
+// An opening that seems to lie in the future means that the clock was set back. Waiting for that
+// time to come again could leave the inlet full for days.
+fn Planner.is_resting(self, now: Situation, inlet: InletId) -> Bool {
+  @opened_at.get(inlet) is some(opened)
+    and 0s <= now.report.uptime - opened < now.settings.rest_time
+}

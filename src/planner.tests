@@ -1,0 +1,82 @@
+import ./network { Network }
+import ./pipe { Pipe }
+import ./report { Report }
+import ./samples {
+  at_rest, main_other, main_pipe, north, north_far_food, north_near_food, north_paper, south,
+  south_food, south_paper, yard_food,
+}
+import ./settings { Settings }
+
+fn choice(report: Report, pipe: Pipe = Pipe.empty(4), planner: Planner = Planner.new()) -> Choice {
+  network = Network.new(samples.branches, samples.inlets)
+  settings = Settings {}
+  planner.choose(Situation { network, settings, pipe, report })
+}
+
+fn run(kind: Kind, branch: BranchId, inlets: [InletId]) -> Choice {
+  :start(Plan { kind, branch, inlets })
+}
+
+test "an inlet is due at 70%" {
+  var report = at_rest([])
+  report.inlets[south_paper].level_percent = 69
+  expect choice(report) == :nothing_due
+
+  report.inlets[south_paper].level_percent = 70
+  expect choice(report) == run(:paper, south, [south_paper])
+}
+
+test "a run takes one kind from one branch, nearest the station first" {
+  report = at_rest([north_far_food, north_near_food, north_paper, yard_food, south_food])
+  expect choice(report) == run(:food, north, [north_near_food, north_far_food])
+}
+
+test "a neighbour is taken along at 30%" {
+  var report = at_rest([north_far_food])
+  report.inlets[north_near_food].level_percent = 29
+  expect choice(report) == run(:food, north, [north_far_food])
+
+  report.inlets[north_near_food].level_percent = 30
+  expect choice(report) == run(:food, north, [north_near_food, north_far_food])
+}
+
+test "the inlet that was opened longest ago goes first" {
+  var planner = Planner.new()
+  report = Report { ..at_rest([north_paper, south_food, main_other]), uptime: 2h }
+  planner.note_opened(north_paper, 20m)
+  planner.note_opened(south_food, 10m)
+  expect choice(report, planner: planner) == run(:other, main_pipe, [main_other])
+
+  planner.note_opened(main_other, 30m)
+  expect choice(report, planner: planner) == run(:food, south, [south_food])
+}
+
+test "an inlet rests after it was opened, unless the clock was set back" {
+  var planner = Planner.new()
+  planner.note_opened(south_food, 1h)
+  report = at_rest([south_food])
+  expect choice(Report { ..report, uptime: 74m }, planner: planner) == :nothing_due
+  expect choice(Report { ..report, uptime: each(75m, 59m) }, planner: planner)
+    == run(:food, south, [south_food])
+}
+
+test "a container without room holds up its own kind only" {
+  var report = at_rest([south_food])
+  report.containers.food.free_litres = 500
+  expect choice(report) == :held(:no_room(:food))
+
+  report.inlets[south_paper].level_percent = 100
+  expect choice(report) == run(:paper, south, [south_paper])
+
+  report.containers.food.free_litres = 501
+  expect choice(report) == run(:food, south, [south_food])
+}
+
+test "waste in the pipe is flushed before anything else" {
+  var pipe = Pipe.empty(4), report = at_rest([north_paper])
+  pipe.add_waste(south, :food)
+  expect choice(report, pipe) == run(:food, south, [])
+
+  report.containers.food.is_docked = false
+  expect choice(report, pipe) == :held(:no_room(:food))
+}

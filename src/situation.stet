@@ -1,0 +1,42 @@
+// Everything that one decision is made from, and the conditions that both starting a run and
+// going on with it depend on.
+
+import ./network { BranchId, InletId, Kind, Network }
+import ./pipe { Pipe }
+import ./report { Report }
+import ./settings { Settings }
+
+// Why a run was stopped, or can't start.
+pub type Hold =
+  // Waste of another kind, from this branch, may still be in the pipe.
+  | other_waste(BranchId)
+  // The container isn't docked, or is too full.
+  | no_room(Kind)
+
+pub data Situation {
+  network: read Network,
+  settings: read Settings,
+  pipe: read Pipe,
+  report: read Report,
+} where report.fits(network) and pipe.branches.size == network.branches.size
+
+// Says what forbids carrying `kind` now, if anything does.
+pub fn Situation.obstacle(self, kind: Kind) -> Hold? {
+  if @pipe.other_waste(kind) is some(source) { return :other_waste(source) }
+  if @report.room_for(kind) == 0 { return :no_room(kind) }
+  none
+}
+
+pub fn Situation.litres_in(self, inlet: InletId) -> Int {
+  require 0 <= inlet < @network.inlets.size
+
+  @network.inlets[inlet].litres_at(@report.inlets[inlet].level_percent)
+}
+
+// Whether the container can take this inlet's waste after `litres_sent`, and still not be full. A
+// full container stops the fan, which would leave the flush unfinished.
+pub fn Situation.has_room_for(self, inlet: InletId, litres_sent: u32) -> Bool {
+  require 0 <= inlet < @network.inlets.size
+
+  @litres_in(inlet) + litres_sent < @report.room_for(@network.inlets[inlet].kind)
+}
