@@ -7,11 +7,24 @@ pub data Settings {
   top_up_percent: u8 = 30,
   // An inlet isn't opened again this soon, so that a stuck level sensor can't keep the fan going.
   rest_time: Duration = 15m,
+  // How long an inlet stays fully open.
+  open_time: Duration = 8s,
+  // The air speed that carries waste, in centimetres a second. An inlet is shut as soon as the air
+  // is slower, so set this below the dip that an ordinary load causes.
+  carrying_air_speed: u16 = 1800,
+  // A run starts only once the air is this slow, which also shows that the sensor isn't stuck.
+  still_air_speed: u16 = 300,
+  // How long the air has to keep its speed for the airflow to count as proved.
+  proving_time: Duration = 3s,
+  // A longer gap between reports stops the run, since nobody saw what happened in it.
+  max_report_gap: Duration = 2s,
 }
 
-pub type BadSettings = levels | times
+pub type BadSettings = levels | air_speeds | times
 
 pub fn Settings.validate(self) fails BadSettings {
   if not 0 < @top_up_percent <= @due_percent <= 100 { fail :levels }
+  if @still_air_speed >= @carrying_air_speed { fail :air_speeds }
   if @rest_time < 0s { fail :times }
+  if [@open_time, @proving_time, @max_report_gap].any(time => time <= 0s) { fail :times }
 }

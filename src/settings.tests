@@ -6,3 +6,14 @@ test "levels have to be in order, from 1 to 100" {
 }
 
 test "a time can't be negative" { expect Settings { rest_time: -1s }.validate() fails :times }
+
+test "still air has to be slower than carrying air" {
+  expect Settings { still_air_speed: 1800 }.validate() fails :air_speeds
+}
+
+test "only the rest time may be zero" {
+  expect Settings { rest_time: 0s }.validate() succeeds
+  expect Settings { open_time: 0s }.validate() fails :times
+  expect Settings { proving_time: 0s }.validate() fails :times
+  expect Settings { max_report_gap: 0s }.validate() fails :times
+}

@@ -12,6 +12,17 @@ pub type Hold =
   | other_waste(BranchId)
   // The container isn't docked, or is too full.
   | no_room(Kind)
+  // An inlet that should be closed isn't confirmed so.
+  | inlet_not_closed(InletId)
+  // An air valve isn't confirmed where it should be.
+  | air_valve_out_of_place(BranchId)
+  // The diverter lost its confirmation during a run.
+  | diverter_out_of_place
+  | no_air_reading
+  // The fan is still running down, or else the sensor is stuck.
+  | air_not_still
+  // The report came too long after the last one, or the clock went back.
+  | late_report
 
 pub data Situation {
   network: read Network,
@@ -24,6 +35,16 @@ pub data Situation {
 pub fn Situation.obstacle(self, kind: Kind) -> Hold? {
   if @pipe.other_waste(kind) is some(source) { return :other_waste(source) }
   if @report.room_for(kind) == 0 { return :no_room(kind) }
+  none
+}
+
+// Says which valve or sensor can't be trusted, when only this inlet and this air valve may be open.
+pub fn Situation.equipment_problem(self, inlet: InletId?, air_valve: BranchId?) -> Hold? {
+  if @report.unclosed_inlet(inlet) is some(id) { return :inlet_not_closed(id) }
+
+  // With a second air valve open, the station would measure air that never passed the inlet.
+  if @report.unclosed_air_valve(air_valve) is some(id) { return :air_valve_out_of_place(id) }
+  if @report.air_speed is none { return :no_air_reading }
   none
 }
 

@@ -1,0 +1,135 @@
+// Takes one run through its stages, a report at a time.
+
+import ./network { BranchId, InletId, Kind }
+import ./planner { Plan }
+import ./situation { Hold, Situation }
+
+pub type Stage =
+  // The fan is off while the diverter and the air valve move.
+  | lining_up
+  // The fan is on, and the next inlet waits for the airflow to be proved.
+  | proving
+  | opening(InletId)
+  | emptying(InletId)
+  | closing(InletId)
+  // Every inlet is shut, and the air carries the last of the waste to the station.
+  | flushing
+
+// What every report has shown since the given uptime.
+pub type Air = slow(Duration) | fast(Duration)
+
+pub type Progress = going | flushed | stopped(Hold)
+
+pub type Run {
+  pub readonly kind: Kind,
+  pub readonly branch: BranchId,
+  pub readonly stage: Stage = :lining_up,
+  stage_began: Duration,
+  last_report: Duration,
+  air: Air,
+  waiting: List<InletId>,
+  // Some of this may already show in the container's reading, so counting it again errs safely.
+  litres_sent: u32 = 0,
+}
+
+pub fn Run.start(take plan: Plan, uptime: Duration) -> Run {
+  Plan { kind, branch, inlets } = take plan
+  Run {
+    kind,
+    branch,
+    stage_began: uptime,
+    last_report: uptime,
+    air: :slow(uptime),
+    waiting: inlets,
+  }
+}
+
+pub fn Run.needs_fan(self) -> Bool { @stage != :lining_up }
+
+// The inlet that should be open now.
+pub fn Run.open_inlet(self) -> InletId? {
+  if @stage is :opening(inlet) | :emptying(inlet) { inlet } else { none }
+}
+
+// The run is over unless this returns `going`.
+pub fn Run.advance(edit self, now: Situation) -> Progress {
+  if @interlock(now) is some(hold) { return :stopped(hold) }
+
+  @last_report = now.report.uptime
+  if @needs_fan() { @measure_air(now) }
+
+  match @stage {
+    :lining_up => if @misalignment(now) is none { @enter(:proving) }
+    :proving => if @fast_air_time() >= now.settings.proving_time { @open_next_inlet(now) }
+    :opening(inlet) => if @air is :slow(_) {
+      // The valve may still act on the order to open after it has reported closed, so no other
+      // inlet can safely follow it.
+      @waiting.clear()
+      @enter(:closing(inlet))
+    } else if now.report.inlets[inlet].valve == :open {
+      @enter(:emptying(inlet))
+    }
+    :emptying(inlet) => if @air is :slow(_) or @stage_time() >= now.settings.open_time {
+      @enter(:closing(inlet))
+    }
+    :closing(inlet) => if now.report.inlets[inlet].valve == :closed { @enter(:proving) }
+    :flushing => if min(@fast_air_time(), @stage_time()) >= @flush_time(now) { return :flushed }
+  }
+
+  :going
+}
+
+// Says why the run has to stop at once, if it does.
+fn Run.interlock(self, now: Situation) -> Hold? {
+  if not 0s <= now.report.uptime - @last_report <= now.settings.max_report_gap {
+    return :late_report
+  }
+
+  if now.equipment_problem(@inlet_in_use(), @branch) is some(hold) { return hold }
+  if now.obstacle(@kind) is some(hold) { return hold }
+  if @needs_fan() { @misalignment(now) } else { none }
+}
+
+fn Run.misalignment(self, now: Situation) -> Hold? {
+  if now.report.diverter != @kind { return :diverter_out_of_place }
+  if now.report.air_valves[@branch] != :open { return :air_valve_out_of_place(@branch) }
+  none
+}
+
+fn Run.inlet_in_use(self) -> InletId? {
+  if @stage is :closing(inlet) { inlet } else { @open_inlet() }
+}
+
+fn Run.measure_air(edit self, now: Situation) {
+  is_fast = now.report.air_speed is some(speed) and speed >= now.settings.carrying_air_speed
+  match @air {
+    :slow(_) => if is_fast { @air = :fast(@last_report) }
+    :fast(_) => if not is_fast { @air = :slow(@last_report) }
+  }
+}
+
+// An inlet that doesn't fit in the container is left for a later run.
+fn Run.open_next_inlet(edit self, now: Situation) {
+  position = @waiting.find_where(inlet => now.has_room_for(inlet, @litres_sent)) else {
+    @enter(:flushing)
+    return
+  }
+
+  inlet = @waiting[position]
+  @waiting.remove_range(0, position + 1)
+  @litres_sent = u32(now.litres_in(inlet) + @litres_sent)
+  @enter(:opening(inlet))
+}
+
+fn Run.enter(edit self, stage: Stage) {
+  @stage = stage
+  @stage_began = @last_report
+}
+
+fn Run.stage_time(self) -> Duration { @last_report - @stage_began }
+
+fn Run.fast_air_time(self) -> Duration {
+  if @air is :fast(since) { @last_report - since } else { 0s }
+}
+
+fn Run.flush_time(self, now: Situation) -> Duration { now.network.branches[@branch].flush_time }
