@@ -23,6 +23,8 @@ pub type Hold =
   | air_not_still
   // The report came too long after the last one, or the clock went back.
   | late_report
+  // The report doesn't have exactly one entry for each inlet and each branch.
+  | bad_report
 
 pub data Situation {
   network: read Network,

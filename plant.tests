@@ -1,0 +1,141 @@
+// The sample district's equipment and waste, simulated a second at a time. It shares no logic with
+// the library, and fails the test as soon as anything harmful happens in it.
+
+import ./src/network { Kind }
+import ./src/report { Container, Containers, InletReport, Report, Valve }
+import ./src/samples { branches, inlets }
+import ./tubes { Instructions }
+
+const seconds_per_branch = 12
+const full_air_speed = 2200
+const carrying_air_speed = 1800
+
+pub data Load { kind: Kind, litres: Int, branch: Int, seconds_left: Int = seconds_per_branch }
+
+pub data Plant {
+  uptime: Duration = 0s,
+  levels: List<u8> = List.filled(inlets.size, u8(0)),
+  inlet_valves: List<Valve> = List.filled(inlets.size, Valve.closed),
+  air_valves: List<Valve> = List.filled(branches.size, Valve.closed),
+  diverter: Kind? = none,
+  air_speed: Int = 0,
+  seconds_of_airflow: Int = 0,
+  loads: List<Load> = [],
+  // These three have an entry for each kind.
+  is_docked: List<Bool> = [true, true, true],
+  free_litres: List<Int> = [30_000, 30_000, 30_000],
+  delivered: List<Int> = [0, 0, 0],
+  // Each inlet that was emptied, in order.
+  emptied: List<Int> = [],
+}
+
+pub fn Plant.report(self) -> Report {
+  Report {
+    uptime: @uptime,
+    inlets: List.filled_by(inlets.size, id => {
+      InletReport { level_percent: @levels[id], valve: @inlet_valves[id] }
+    }),
+    air_valves: @air_valves,
+    diverter: @diverter,
+    air_speed: u16(@air_speed),
+    containers: Containers {
+      food: @container(:food),
+      paper: @container(:paper),
+      other: @container(:other),
+    },
+  }
+}
+
+fn Plant.container(self, kind: Kind) -> Container {
+  Container { is_docked: @is_docked[Int(kind)], free_litres: u32(@free_litres[Int(kind)]) }
+}
+
+pub fn Plant.obey(edit self, orders: Instructions) {
+  @check(orders)
+  @move_equipment(orders)
+  @blow(orders.is_fan_on)
+  @drop_waste()
+  @carry_waste()
+  @uptime += 1s
+}
+
+fn Plant.check(self, orders: Instructions) {
+  if orders.is_fan_on {
+    kind = @diverter else panic("the fan is on while the diverter moves")
+    expect orders.diverter == kind and @is_docked[Int(kind)] and @free_litres[Int(kind)] > 0
+    expect @loads.all(load => load.kind == kind)
+  }
+
+  if orders.inlet is some(id) {
+    expect orders.is_fan_on and @diverter == inlets[id].kind
+    expect @seconds_of_airflow > 3 and @has_air_in(inlets[id].branch)
+    for other, valve in @inlet_valves { expect other == id or valve == :closed }
+  }
+}
+
+fn Plant.move_equipment(edit self, orders: Instructions) {
+  for id, edit valve in @inlet_valves { valve = moved(valve, orders.inlet == id) }
+  for id, edit valve in @air_valves { valve = moved(valve, orders.air_valve == id) }
+  if orders.diverter is some(kind) and @diverter != kind {
+    expect @air_speed < 500
+    @diverter = if @diverter is none { kind } else { none }
+  }
+}
+
+fn moved(valve: Valve, should_open: Bool) -> Valve {
+  target: Valve = if should_open { :open } else { :closed }
+  if valve == target or valve == :moving { target } else { :moving }
+}
+
+fn Plant.blow(edit self, is_fan_on: Bool) {
+  has_path = @has_air_in(samples.main_pipe)
+  change = if is_fan_on and has_path { 500 } else { -500 }
+  @air_speed = (@air_speed + change).clamp(0, full_air_speed)
+  @seconds_of_airflow = if @air_speed >= carrying_air_speed { @seconds_of_airflow + 1 } else { 0 }
+}
+
+fn Plant.has_air_in(self, branch: Int) -> Bool {
+  for source, valve in @air_valves {
+    if valve == :open and route(source).has(branch) { return true }
+  }
+
+  false
+}
+
+// The branches from this one to the station.
+pub fn route(branch: Int) -> List<Int> {
+  if branches[branch].parent is some(parent) { [branch] + route(parent) } else { [branch] }
+}
+
+fn Plant.drop_waste(edit self) {
+  for id, inlet in inlets {
+    if @inlet_valves[id] == :closed or @levels[id] == 0 { continue }
+    litres = Int(inlet.capacity_litres) * @levels[id] / 100
+    @loads.push(Load { kind: inlet.kind, litres, branch: inlet.branch })
+    @levels[id] = 0
+    @emptied.push(id)
+  }
+}
+
+fn Plant.carry_waste(edit self) {
+  if @air_speed < carrying_air_speed { return }
+  for load in replace(edit @loads, []) {
+    if not @has_air_in(load.branch) {
+      @loads.push(load)
+    } else if load.seconds_left > 1 {
+      @loads.push(Load { ..load, seconds_left: load.seconds_left - 1 })
+    } else if branches[load.branch].parent is some(parent) {
+      @loads.push(Load { ..load, branch: parent, seconds_left: seconds_per_branch })
+    } else {
+      @deliver(load)
+    }
+  }
+}
+
+fn Plant.deliver(edit self, load: Load) {
+  container = Int(load.kind)
+  expect @diverter == load.kind and @is_docked[container]
+  expect load.litres <= @free_litres[container]
+  @free_litres[container] -= load.litres
+  @delivered[container] += load.litres
+}

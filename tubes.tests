@@ -1,0 +1,105 @@
+import ./plant { Plant }
+import ./src/samples {
+  main_other, north_far_food, north_near_food, north_paper, south_food, south_paper, yard_food,
+}
+
+// A sequencer that's connected to the simulated plant.
+type Station {
+  sequencer: Sequencer,
+  plant: Plant = Plant {},
+  orders: Instructions = Instructions {},
+}
+
+fn Station.new(full: [InletId], settings: Settings = Settings {}) -> Station {
+  var station = Station { sequencer: Sequencer.new(samples.branches, samples.inlets, settings) }
+  for inlet in full { station.plant.levels[inlet] = 100 }
+  station
+}
+
+fn Station.wait(edit self, time: Duration) {
+  for _ in 0..time.seconds() {
+    @orders = @sequencer.step(@plant.report())
+    @plant.obey(@orders)
+  }
+}
+
+fn Station.wait_for_waste_in_pipe(edit self) {
+  for _ in 0..120 {
+    if not @plant.loads.is_empty() { return }
+    @wait(1s)
+  }
+
+  panic("no inlet was opened")
+}
+
+fn stopped(hold: Hold?) -> Instructions { Instructions { hold } }
+
+const all_inlets = [0, 1, 2, 3, 4, 5, 6]
+
+test "a bad network or bad settings are refused" {
+  expect Sequencer.new([], samples.inlets, default_settings()) fails :network(
+    :inlet_without_branch(0)
+  )
+  expect Sequencer.new([], [], Settings { due_percent: 0 }) fails :settings(:levels)
+}
+
+test "a station with nothing to empty stands still" {
+  var station = Station.new([])
+  station.wait(10s)
+  expect station.orders == stopped(none)
+}
+
+test "a full district is emptied, each kind into its own container" {
+  var station = Station.new(all_inlets)
+  station.wait(10m)
+  expect station.plant.emptied == [
+    north_near_food,
+    north_far_food,
+    north_paper,
+    yard_food,
+    south_food,
+    south_paper,
+    main_other,
+  ]
+  expect station.plant.delivered == [2000, 1000, 500]
+  expect station.orders == stopped(none)
+}
+
+test "waste waits in the pipe for its container, and keeps the other kinds out" {
+  var station = Station.new([yard_food, south_paper])
+  station.wait_for_waste_in_pipe()
+  station.plant.is_docked[Int(Kind.food)] = false
+  station.wait(5m)
+  expect station.orders == stopped(:no_room(:food)) and station.plant.emptied == [yard_food]
+
+  station.plant.is_docked[Int(Kind.food)] = true
+  station.wait(5m)
+  expect station.plant.delivered == [500, 500, 0]
+}
+
+test "a report of the wrong size stops the equipment, and the waste isn't forgotten" {
+  var station = Station.new([yard_food, south_paper])
+  station.wait_for_waste_in_pipe()
+  expect station.sequencer.step(Report { ..station.plant.report(), inlets: [] })
+    == stopped(:bad_report)
+
+  station.wait(5m)
+  expect station.plant.delivered == [500, 500, 0]
+}
+
+test "an air sensor that's stuck high can't prove airflow" {
+  var station = Station.new([south_food])
+  expect station.sequencer.step(Report { ..station.plant.report(), air_speed: 2200 })
+    == stopped(:air_not_still)
+}
+
+test "inlets that are always full don't starve the others" {
+  var station = Station.new(all_inlets, Settings { rest_time: 0s })
+  for _ in 0..60 {
+    station.plant.levels[north_far_food] = 100
+    station.plant.levels[north_paper] = 100
+    station.wait(10s)
+  }
+
+  expect all_inlets.all(inlet => station.plant.emptied.has(inlet))
+}
