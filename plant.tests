@@ -19,8 +19,10 @@ pub data Plant {
   air_valves: List<Valve> = List.filled(branches.size, Valve.closed),
   diverter: Kind? = none,
   air_speed: Int = 0,
-  seconds_of_airflow: Int = 0,
+  seconds_of_airflow: List<Int> = List.filled(branches.size, 0),
   loads: List<Load> = [],
+  // The branches that are blocked, each at the end that's nearest the station.
+  plugged: List<Int> = [],
   // These three have an entry for each kind.
   is_docked: List<Bool> = [true, true, true],
   free_litres: List<Int> = [30_000, 30_000, 30_000],
@@ -68,7 +70,7 @@ fn Plant.check(self, orders: Instructions) {
 
   if orders.inlet is some(id) {
     expect orders.is_fan_on and @diverter == inlets[id].kind
-    expect @seconds_of_airflow > 3 and @has_air_in(inlets[id].branch)
+    expect @seconds_of_airflow[inlets[id].branch] > 3
     for other, valve in @inlet_valves { expect other == id or valve == :closed }
   }
 }
@@ -91,12 +93,16 @@ fn Plant.blow(edit self, is_fan_on: Bool) {
   has_path = @has_air_in(samples.main_pipe)
   change = if is_fan_on and has_path { 500 } else { -500 }
   @air_speed = (@air_speed + change).clamp(0, full_air_speed)
-  @seconds_of_airflow = if @air_speed >= carrying_air_speed { @seconds_of_airflow + 1 } else { 0 }
+  for branch in 0..branches.size {
+    is_carrying = @air_speed >= carrying_air_speed and @has_air_in(branch)
+    @seconds_of_airflow[branch] = if is_carrying { @seconds_of_airflow[branch] + 1 } else { 0 }
+  }
 }
 
 fn Plant.has_air_in(self, branch: Int) -> Bool {
   for source, valve in @air_valves {
-    if valve == :open and route(source).has(branch) { return true }
+    is_clear = not route(source).any(part => @plugged.has(part))
+    if valve == :open and is_clear and route(source).has(branch) { return true }
   }
 
   false

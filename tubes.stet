@@ -2,7 +2,7 @@
 // the equipment, calls `step`, and sets the fan, the valves and the diverter as it's told.
 
 import ./src/network { BadNetwork, Branch, BranchId, Inlet, InletId, Kind, Network }
-import ./src/pipe { Pipe }
+import ./src/pipe { BranchState, Pipe }
 import ./src/planner { Planner }
 import ./src/report { Report }
 import ./src/run { Run }
@@ -23,6 +23,8 @@ pub data Instructions {
 }
 
 pub type BadSetup = network(BadNetwork) | settings(BadSettings)
+
+pub data UnknownBranch { branch: BranchId }
 
 pub type Sequencer {
   network: Network,
@@ -60,6 +62,23 @@ export fn Sequencer.step(edit self, report: Report) -> Instructions {
   }
 }
 
+// For each branch, whether a blockage is suspected in it and what waste it may hold.
+export fn Sequencer.branch_states(self) -> [BranchState] { @pipe.branches }
+
+// Takes a branch and all beyond it out of use, as `step` does when it finds a blockage. A run
+// through it stops at the next step.
+export fn Sequencer.suspect_blockage(edit self, branch: BranchId) fails UnknownBranch {
+  if not 0 <= branch < @network.branches.size { fail UnknownBranch { branch } }
+  @pipe.set_suspect(branch, true)
+}
+
+// Call this once the crew has cleared a branch. Any waste that it held is flushed before another
+// kind runs.
+export fn Sequencer.clear_branch(edit self, branch: BranchId) fails UnknownBranch {
+  if not 0 <= branch < @network.branches.size { fail UnknownBranch { branch } }
+  @pipe.set_suspect(branch, false)
+}
+
 fn Sequencer.start_run(edit self, report: Report) -> Hold? {
   now = @situation(report)
   if now.equipment_problem(none, none) is some(hold) { return hold }
@@ -87,6 +106,10 @@ fn Sequencer.continue_run(edit self, take run: Run, report: Report) -> Hold? {
       @run = run
     }
     :flushed => @pipe.mark_flushed(run.branch)
+    :stalled => {
+      @pipe.set_suspect(run.branch, true)
+      return :blockage(run.branch)
+    }
     :stopped(hold) => return hold
   }
 

@@ -1,6 +1,7 @@
 import ./plant { Plant }
 import ./src/samples {
-  main_other, north_far_food, north_near_food, north_paper, south_food, south_paper, yard_food,
+  main_other, main_pipe, north, south, yard, north_far_food, north_near_food, north_paper,
+  south_food, south_paper, yard_food,
 }
 
 // A sequencer that's connected to the simulated plant.
@@ -30,6 +31,15 @@ fn Station.wait_for_waste_in_pipe(edit self) {
   }
 
   panic("no inlet was opened")
+}
+
+fn Station.suspects(self) -> List<BranchId> {
+  [main_pipe, north, yard, south].filter(branch => @sequencer.branch_states()[branch].is_suspect)
+}
+
+fn Station.unplug(edit self, branch: BranchId) {
+  @plant.plugged.retain(plugged => plugged != branch)
+  @sequencer.clear_branch(branch)
 }
 
 fn stopped(hold: Hold?) -> Instructions { Instructions { hold } }
@@ -102,4 +112,49 @@ test "inlets that are always full don't starve the others" {
   }
 
   expect all_inlets.all(inlet => station.plant.emptied.has(inlet))
+}
+
+test "a blocked branch is worked around, and emptied once it's cleared" {
+  var station = Station.new(all_inlets)
+  station.plant.plugged = [north]
+  station.wait(10m)
+  expect station.suspects() == [north] and station.orders == stopped(:blockage(north))
+  expect station.plant.emptied == [south_food, south_paper, main_other]
+
+  // The pipe being free isn't enough. Somebody has to say so.
+  station.plant.plugged = []
+  station.wait(10m)
+  expect station.plant.emptied.size == 3
+
+  station.unplug(north)
+  station.wait(10m)
+  expect station.plant.delivered == [2000, 1000, 500]
+}
+
+test "while waste is stuck, only its own kind runs" {
+  var station = Station.new([yard_food, south_food, south_paper])
+  station.wait_for_waste_in_pipe()
+  station.plant.plugged = [yard]
+  station.wait(10m)
+  expect station.suspects() == [yard] and station.orders == stopped(:blockage(yard))
+  expect station.plant.emptied == [yard_food, south_food]
+
+  station.unplug(yard)
+  station.wait(10m)
+  expect station.plant.delivered == [1000, 500, 0]
+}
+
+test "an operator's suspicion stops a run beyond it" {
+  var station = Station.new([yard_food])
+  station.wait_for_waste_in_pipe()
+  station.sequencer.suspect_blockage(main_pipe)
+  station.wait(1s)
+  expect station.orders == stopped(:blockage(main_pipe))
+}
+
+test "a branch that doesn't exist can't be suspected or cleared" {
+  var sequencer = Station.new([]).sequencer
+  branch = each(-1, 4)
+  expect sequencer.suspect_blockage(branch) fails UnknownBranch { .. }
+  expect sequencer.clear_branch(branch) fails UnknownBranch { .. }
 }

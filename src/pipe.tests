@@ -1,3 +1,5 @@
+import ./samples { main_pipe, north, south, yard }
+
 test "an empty pipe can carry any kind" { expect Pipe.empty(2).other_waste(each(Kind.all)) is none }
 
 test "waste keeps the other kinds out until every branch that it entered is flushed" {
@@ -11,4 +13,12 @@ test "waste keeps the other kinds out until every branch that it entered is flus
 
   pipe.mark_flushed(2)
   expect pipe.other_waste(:paper) is none
+}
+
+test "a blockage cuts off its branch and those beyond it, and no others" {
+  network = Network.new(samples.branches, samples.inlets)
+  var pipe = Pipe.empty(4)
+  pipe.set_suspect(north, true)
+  expect pipe.blockage_on_route(network, each(north, yard)) == north
+  expect pipe.blockage_on_route(network, each(main_pipe, south)) is none
 }

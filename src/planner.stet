@@ -26,7 +26,7 @@ pub fn Planner.choose(self, now: Situation) -> Choice {
   var first_hold: Hold? = none
   for branch, state in now.pipe.branches {
     kind = state.waste else continue
-    hold = now.obstacle(kind) else return :start(Plan { kind, branch })
+    hold = now.obstacle(kind, branch) else return :start(Plan { kind, branch })
     first_hold = first_hold else hold
   }
 
@@ -48,7 +48,7 @@ fn inlet_obstacle(now: Situation, id: InletId) -> Hold? {
   require 0 <= id < now.network.inlets.size
 
   inlet = now.network.inlets[id]
-  if now.obstacle(inlet.kind) is some(hold) { return hold }
+  if now.obstacle(inlet.kind, inlet.branch) is some(hold) { return hold }
   if not now.has_room_for(id, 0) { return :no_room(inlet.kind) }
   none
 }

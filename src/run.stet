@@ -18,7 +18,7 @@ pub type Stage =
 // What every report has shown since the given uptime.
 pub type Air = slow(Duration) | fast(Duration)
 
-pub type Progress = going | flushed | stopped(Hold)
+pub type Progress = going | flushed | stalled | stopped(Hold)
 
 pub type Run {
   pub readonly kind: Kind,
@@ -76,7 +76,22 @@ pub fn Run.advance(edit self, now: Situation) -> Progress {
     :flushing => if min(@fast_air_time(), @stage_time()) >= @flush_time(now) { return :flushed }
   }
 
-  :going
+  if @has_stalled(now) { :stalled } else { :going }
+}
+
+// Air that stays slow points to a blockage, and air that keeps faltering to a partial one.
+fn Run.has_stalled(self, now: Situation) -> Bool {
+  needed = match @stage {
+    :proving => now.settings.proving_time
+    :flushing => @flush_time(now)
+    :lining_up | :opening(_) | :emptying(_) | :closing(_) => return false
+  }
+
+  timeout = now.settings.airflow_timeout
+  if @air is :slow(since) and @last_report - since > timeout { return true }
+
+  // This leaves time for one dip at the worst moment, after which the stage starts over.
+  @stage_time() > needed * 2 + timeout
 }
 
 // Says why the run has to stop at once, if it does.
@@ -86,7 +101,7 @@ fn Run.interlock(self, now: Situation) -> Hold? {
   }
 
   if now.equipment_problem(@inlet_in_use(), @branch) is some(hold) { return hold }
-  if now.obstacle(@kind) is some(hold) { return hold }
+  if now.obstacle(@kind, @branch) is some(hold) { return hold }
   if @needs_fan() { @misalignment(now) } else { none }
 }
 

@@ -155,3 +155,22 @@ test "a run stops when it loses a confirmation" {
 
   expect bench.wait(1) == :stopped(expected)
 }
+
+test "a run stalls when the air never comes up to speed" {
+  var bench = proving()
+  bench.report.air_speed = 1799
+  expect bench.wait(29) == :going
+  expect bench.wait(1) == :stalled
+}
+
+test "a run stalls when the air keeps faltering" {
+  var bench = flushing()
+  for _ in 0..9 {
+    bench.report.air_speed = 1000
+    expect bench.wait(1) == :going
+    bench.report.air_speed = 1800
+    expect bench.wait(9) == :going
+  }
+
+  expect bench.wait(1) == :stalled
+}

@@ -16,6 +16,8 @@ pub data Settings {
   still_air_speed: u16 = 300,
   // How long the air has to keep its speed for the airflow to count as proved.
   proving_time: Duration = 3s,
+  // Air that stays slow for this long with the fan on means a blockage. Allow for the fan to start.
+  airflow_timeout: Duration = 30s,
   // A longer gap between reports stops the run, since nobody saw what happened in it.
   max_report_gap: Duration = 2s,
 }
@@ -26,5 +28,7 @@ pub fn Settings.validate(self) fails BadSettings {
   if not 0 < @top_up_percent <= @due_percent <= 100 { fail :levels }
   if @still_air_speed >= @carrying_air_speed { fail :air_speeds }
   if @rest_time < 0s { fail :times }
-  if [@open_time, @proving_time, @max_report_gap].any(time => time <= 0s) { fail :times }
+  if [@open_time, @proving_time, @airflow_timeout, @max_report_gap].any(time => time <= 0s) {
+    fail :times
+  }
 }

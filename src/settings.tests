@@ -15,5 +15,6 @@ test "only the rest time may be zero" {
   expect Settings { rest_time: 0s }.validate() succeeds
   expect Settings { open_time: 0s }.validate() fails :times
   expect Settings { proving_time: 0s }.validate() fails :times
+  expect Settings { airflow_timeout: 0s }.validate() fails :times
   expect Settings { max_report_gap: 0s }.validate() fails :times
 }

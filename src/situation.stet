@@ -8,6 +8,8 @@ import ./settings { Settings }
 
 // Why a run was stopped, or can't start.
 pub type Hold =
+  // A blockage is suspected in this branch, until it's cleared.
+  | blockage(BranchId)
   // Waste of another kind, from this branch, may still be in the pipe.
   | other_waste(BranchId)
   // The container isn't docked, or is too full.
@@ -33,8 +35,11 @@ pub data Situation {
   report: read Report,
 } where report.fits(network) and pipe.branches.size == network.branches.size
 
-// Says what forbids carrying `kind` now, if anything does.
-pub fn Situation.obstacle(self, kind: Kind) -> Hold? {
+// Says what forbids carrying `kind` from `branch` now, if anything does.
+pub fn Situation.obstacle(self, kind: Kind, branch: BranchId) -> Hold? {
+  require 0 <= branch < @network.branches.size
+
+  if @pipe.blockage_on_route(@network, branch) is some(suspect) { return :blockage(suspect) }
   if @pipe.other_waste(kind) is some(source) { return :other_waste(source) }
   if @report.room_for(kind) == 0 { return :no_room(kind) }
   none
