@@ -85,7 +85,10 @@ fn Sequencer.start_run(edit self, report: Report) -> Hold? {
   if report.air_speed is some(speed) and speed > @settings.still_air_speed { return :air_not_still }
 
   match @planner.choose(now) {
-    :start(plan) => @run = Run.start(plan, report.uptime)
+    :start(plan) => {
+      @planner.note_started(plan)
+      @run = Run.start(plan, report.uptime)
+    }
     :held(hold) => return hold
     :nothing_due => {}
   }
@@ -108,6 +111,10 @@ fn Sequencer.continue_run(edit self, take run: Run, report: Report) -> Hold? {
     :flushed => @pipe.mark_flushed(run.branch)
     :stalled => {
       @pipe.set_suspect(run.branch, true)
+      if @network.branches[run.branch].parent is some(parent) {
+        @planner.request_probe(run.kind, parent)
+      }
+
       return :blockage(run.branch)
     }
     :stopped(hold) => return hold

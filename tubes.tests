@@ -158,3 +158,17 @@ test "a branch that doesn't exist can't be suspected or cleared" {
   expect sequencer.suspect_blockage(branch) fails UnknownBranch { .. }
   expect sequencer.clear_branch(branch) fails UnknownBranch { .. }
 }
+
+test "a blockage is traced toward the station, as far as it goes" {
+  var station = Station.new([yard_food, south_paper])
+  station.plant.plugged = [north]
+  station.wait(10m)
+  expect station.suspects() == [north, yard] and station.plant.emptied == [south_paper]
+}
+
+test "a blocked main pipe isn't blamed on each side branch in turn" {
+  var station = Station.new(all_inlets)
+  station.plant.plugged = [main_pipe]
+  station.wait(10m)
+  expect station.suspects() == [main_pipe, north] and station.plant.emptied.is_empty()
+}

@@ -12,7 +12,10 @@ pub data Plan {
 
 pub type Choice = start(Plan) | held(Hold) | nothing_due
 
-pub type Planner { opened_at: Map<InletId, Duration> = Map() }
+pub type Planner { opened_at: Map<InletId, Duration> = Map(), probe: Probe? = none }
+
+// A run with no inlets, to find out whether air can get through a branch.
+type Probe { kind: Kind, branch: BranchId }
 
 pub fn Planner.new() -> Planner { Planner {} }
 
@@ -20,9 +23,24 @@ pub fn Planner.note_opened(edit self, inlet: InletId, uptime: Duration) {
   @opened_at[inlet] = uptime
 }
 
-// Waste that's left in the pipe goes first, and then the due inlet that was opened longest ago. If
-// all the work is held up, this gives the reason for the most urgent.
+// A stall only shows that something between the air valve and the station is blocked. Probing the
+// next branch toward the station tells whether the fault is there, which would cut off its other
+// side branches too.
+pub fn Planner.request_probe(edit self, kind: Kind, branch: BranchId) {
+  @probe = Probe { kind, branch }
+}
+
+pub fn Planner.note_started(edit self, plan: Plan) {
+  if @probe?.branch == plan.branch { @probe = none }
+}
+
+// A probe goes first, then waste that's left in the pipe, and then the due inlet that was opened
+// longest ago. If all the work is held up, this gives the reason for the most urgent.
 pub fn Planner.choose(self, now: Situation) -> Choice {
+  if @probe is some(Probe { kind, branch }) and now.obstacle(kind, branch) is none {
+    return :start(Plan { kind, branch })
+  }
+
   var first_hold: Hold? = none
   for branch, state in now.pipe.branches {
     kind = state.waste else continue
