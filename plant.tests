@@ -23,6 +23,10 @@ pub data Plant {
   loads: List<Load> = [],
   // The branches that are blocked, each at the end that's nearest the station.
   plugged: List<Int> = [],
+  // Equipment that ignores its orders.
+  jammed_inlets: List<Int> = [],
+  jammed_air_valves: List<Int> = [],
+  is_diverter_jammed: Bool = false,
   // These three have an entry for each kind.
   is_docked: List<Bool> = [true, true, true],
   free_litres: List<Int> = [30_000, 30_000, 30_000],
@@ -76,9 +80,15 @@ fn Plant.check(self, orders: Instructions) {
 }
 
 fn Plant.move_equipment(edit self, orders: Instructions) {
-  for id, edit valve in @inlet_valves { valve = moved(valve, orders.inlet == id) }
-  for id, edit valve in @air_valves { valve = moved(valve, orders.air_valve == id) }
-  if orders.diverter is some(kind) and @diverter != kind {
+  for id, edit valve in @inlet_valves {
+    if not @jammed_inlets.has(id) { valve = moved(valve, orders.inlet == id) }
+  }
+
+  for id, edit valve in @air_valves {
+    if not @jammed_air_valves.has(id) { valve = moved(valve, orders.air_valve == id) }
+  }
+
+  if orders.diverter is some(kind) and @diverter != kind and not @is_diverter_jammed {
     expect @air_speed < 500
     @diverter = if @diverter is none { kind } else { none }
   }

@@ -7,7 +7,7 @@ import ./src/planner { Planner }
 import ./src/report { Report }
 import ./src/run { Run }
 import ./src/settings { BadSettings, Settings }
-import ./src/situation { Hold, Situation }
+import ./src/situation { Fault, Hold, Situation }
 
 // The whole state that the equipment should be in, so sending it twice does no harm.
 pub data Instructions {
@@ -31,6 +31,7 @@ pub type Sequencer {
   settings: Settings,
   pipe: Pipe,
   planner: Planner,
+  faults: List<Fault> = [],
   run: Run? = none,
 }
 
@@ -79,6 +80,12 @@ export fn Sequencer.clear_branch(edit self, branch: BranchId) fails UnknownBranc
   @pipe.set_suspect(branch, false)
 }
 
+// The equipment that's out of use, oldest fault first.
+export fn Sequencer.current_faults(self) -> [Fault] { @faults }
+
+// Call this after a repair. Whatever is still broken is found again when it's next used.
+export fn Sequencer.reset_faults(edit self) { @faults.clear() }
+
 fn Sequencer.start_run(edit self, report: Report) -> Hold? {
   now = @situation(report)
   if now.equipment_problem(none, none) is some(hold) { return hold }
@@ -117,6 +124,10 @@ fn Sequencer.continue_run(edit self, take run: Run, report: Report) -> Hold? {
 
       return :blockage(run.branch)
     }
+    :stuck(fault) => {
+      @faults.push_unique(fault)
+      return :fault(fault)
+    }
     :stopped(hold) => return hold
   }
 
@@ -124,5 +135,5 @@ fn Sequencer.continue_run(edit self, take run: Run, report: Report) -> Hold? {
 }
 
 fn Sequencer.situation(self, report: Report) -> Situation {
-  Situation { network: @network, settings: @settings, pipe: @pipe, report }
+  Situation { network: @network, settings: @settings, pipe: @pipe, faults: @faults, report }
 }

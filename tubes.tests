@@ -172,3 +172,48 @@ test "a blocked main pipe isn't blamed on each side branch in turn" {
   station.wait(10m)
   expect station.suspects() == [main_pipe, north] and station.plant.emptied.is_empty()
 }
+
+test "an inlet that won't open is left out until the faults are reset" {
+  var station = Station.new([north_near_food, north_far_food])
+  station.plant.jammed_inlets = [north_near_food]
+  station.wait(20m)
+  expect station.plant.emptied == [north_far_food]
+  expect station.sequencer.current_faults() == [:inlet_stuck(north_near_food)]
+  expect station.orders == stopped(:fault(:inlet_stuck(north_near_food)))
+
+  station.plant.jammed_inlets = []
+  station.sequencer.reset_faults()
+  station.wait(5m)
+  expect station.plant.delivered == [1000, 0, 0] and station.sequencer.current_faults().is_empty()
+}
+
+test "an inlet that won't close holds up the whole network" {
+  var station = Station.new([yard_food, south_food])
+  station.wait_for_waste_in_pipe()
+  station.plant.jammed_inlets = [yard_food]
+  station.wait(10m)
+  expect station.orders == stopped(:inlet_not_closed(yard_food))
+  expect station.sequencer.current_faults() == [:inlet_stuck(yard_food)]
+  expect station.plant.emptied == [yard_food]
+
+  station.plant.jammed_inlets = []
+  station.wait(5m)
+  expect station.plant.delivered == [1000, 0, 0]
+}
+
+test "an air valve that won't open costs only its own branch" {
+  var station = Station.new([north_paper, yard_food])
+  station.plant.jammed_air_valves = [north]
+  station.wait(10m)
+  expect station.sequencer.current_faults() == [:air_valve_stuck(north)]
+  expect station.plant.emptied == [yard_food] and station.suspects().is_empty()
+}
+
+test "a jammed diverter still serves the container that it points at" {
+  var station = Station.new([north_paper, yard_food])
+  station.plant.diverter = :food
+  station.plant.is_diverter_jammed = true
+  station.wait(10m)
+  expect station.sequencer.current_faults() == [:diverter_stuck(:paper)]
+  expect station.plant.delivered == [500, 0, 0]
+}

@@ -67,6 +67,7 @@ fn inlet_obstacle(now: Situation, id: InletId) -> Hold? {
 
   inlet = now.network.inlets[id]
   if now.obstacle(inlet.kind, inlet.branch) is some(hold) { return hold }
+  if now.faults.has(:inlet_stuck(id)) { return :fault(:inlet_stuck(id)) }
   if not now.has_room_for(id, 0) { return :no_room(inlet.kind) }
   none
 }
@@ -80,6 +81,7 @@ fn Planner.run_around(self, now: Situation, due: InletId) -> Plan {
   (kind, branch) = (inlets[due].kind, inlets[due].branch)
   neighbours = @ready_inlets(now, now.settings.top_up_percent)
     .filter(id => inlets[id].kind == kind and inlets[id].branch == branch)
+    .filter(id => not now.faults.has(:inlet_stuck(id)))
   Plan { kind, branch, inlets: neighbours.sorted_by(id => inlets[id].distance_metres) }
 }
 

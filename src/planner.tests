@@ -10,7 +10,7 @@ import ./settings { Settings }
 fn choice(report: Report, pipe: Pipe = Pipe.empty(4), planner: Planner = Planner.new()) -> Choice {
   network = Network.new(samples.branches, samples.inlets)
   settings = Settings {}
-  planner.choose(Situation { network, settings, pipe, report })
+  planner.choose(Situation { network, settings, pipe, faults: [], report })
 }
 
 fn run(kind: Kind, branch: BranchId, inlets: [InletId]) -> Choice {

@@ -2,7 +2,7 @@
 
 import ./network { BranchId, InletId, Kind }
 import ./planner { Plan }
-import ./situation { Hold, Situation }
+import ./situation { Fault, Hold, Situation }
 
 pub type Stage =
   // The fan is off while the diverter and the air valve move.
@@ -18,7 +18,7 @@ pub type Stage =
 // What every report has shown since the given uptime.
 pub type Air = slow(Duration) | fast(Duration)
 
-pub type Progress = going | flushed | stalled | stopped(Hold)
+pub type Progress = going | flushed | stalled | stuck(Fault) | stopped(Hold)
 
 pub type Run {
   pub readonly kind: Kind,
@@ -76,7 +76,21 @@ pub fn Run.advance(edit self, now: Situation) -> Progress {
     :flushing => if min(@fast_air_time(), @stage_time()) >= @flush_time(now) { return :flushed }
   }
 
+  if @overdue_equipment(now) is some(fault) { return :stuck(fault) }
   if @has_stalled(now) { :stalled } else { :going }
+}
+
+fn Run.overdue_equipment(self, now: Situation) -> Fault? {
+  match @stage {
+    :lining_up if @stage_time() > now.settings.line_up_timeout => if now.report.diverter != @kind {
+      :diverter_stuck(@kind)
+    } else {
+      :air_valve_stuck(@branch)
+    }
+    :opening(inlet) | :closing(inlet) if @stage_time() > now.settings.inlet_timeout =>
+      :inlet_stuck(inlet)
+    else => none
+  }
 }
 
 // Air that stays slow points to a blockage, and air that keeps faltering to a partial one.

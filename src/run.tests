@@ -19,7 +19,7 @@ fn Bench.wait(edit self, seconds: Int) -> Progress {
   pipe = Pipe.empty(4)
   for _ in 0..seconds {
     @report.uptime += 1s
-    progress = @run.advance(Situation { network, settings, pipe, report: @report })
+    progress = @run.advance(Situation { network, settings, pipe, faults: [], report: @report })
     if progress != :going { return progress }
   }
 

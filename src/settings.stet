@@ -9,6 +9,10 @@ pub data Settings {
   rest_time: Duration = 15m,
   // How long an inlet stays fully open.
   open_time: Duration = 8s,
+  // How long an inlet's valve may take to open or to close.
+  inlet_timeout: Duration = 5s,
+  // How long the diverter and the air valve may take to get into place.
+  line_up_timeout: Duration = 30s,
   // The air speed that carries waste, in centimetres a second. An inlet is shut as soon as the air
   // is slower, so set this below the dip that an ordinary load causes.
   carrying_air_speed: u16 = 1800,
@@ -28,7 +32,7 @@ pub fn Settings.validate(self) fails BadSettings {
   if not 0 < @top_up_percent <= @due_percent <= 100 { fail :levels }
   if @still_air_speed >= @carrying_air_speed { fail :air_speeds }
   if @rest_time < 0s { fail :times }
-  if [@open_time, @proving_time, @airflow_timeout, @max_report_gap].any(time => time <= 0s) {
-    fail :times
-  }
+
+  timeouts = [@inlet_timeout, @line_up_timeout, @airflow_timeout, @max_report_gap]
+  if @open_time <= 0s or @proving_time <= 0s or timeouts.any(time => time <= 0s) { fail :times }
 }

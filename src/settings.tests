@@ -14,6 +14,8 @@ test "still air has to be slower than carrying air" {
 test "only the rest time may be zero" {
   expect Settings { rest_time: 0s }.validate() succeeds
   expect Settings { open_time: 0s }.validate() fails :times
+  expect Settings { inlet_timeout: 0s }.validate() fails :times
+  expect Settings { line_up_timeout: 0s }.validate() fails :times
   expect Settings { proving_time: 0s }.validate() fails :times
   expect Settings { airflow_timeout: 0s }.validate() fails :times
   expect Settings { max_report_gap: 0s }.validate() fails :times

@@ -6,6 +6,9 @@ import ./pipe { Pipe }
 import ./report { Report }
 import ./settings { Settings }
 
+// Equipment that didn't confirm an order in time. It's left out of runs until the faults are reset.
+pub type Fault = inlet_stuck(InletId) | air_valve_stuck(BranchId) | diverter_stuck(Kind)
+
 // Why a run was stopped, or can't start.
 pub type Hold =
   // A blockage is suspected in this branch, until it's cleared.
@@ -14,6 +17,7 @@ pub type Hold =
   | other_waste(BranchId)
   // The container isn't docked, or is too full.
   | no_room(Kind)
+  | fault(Fault)
   // An inlet that should be closed isn't confirmed so.
   | inlet_not_closed(InletId)
   // An air valve isn't confirmed where it should be.
@@ -32,6 +36,7 @@ pub data Situation {
   network: read Network,
   settings: read Settings,
   pipe: read Pipe,
+  faults: [Fault],
   report: read Report,
 } where report.fits(network) and pipe.branches.size == network.branches.size
 
@@ -42,6 +47,10 @@ pub fn Situation.obstacle(self, kind: Kind, branch: BranchId) -> Hold? {
   if @pipe.blockage_on_route(@network, branch) is some(suspect) { return :blockage(suspect) }
   if @pipe.other_waste(kind) is some(source) { return :other_waste(source) }
   if @report.room_for(kind) == 0 { return :no_room(kind) }
+  for fault in [Fault.diverter_stuck(kind), :air_valve_stuck(branch)] {
+    if @faults.has(fault) { return :fault(fault) }
+  }
+
   none
 }
 
