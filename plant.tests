@@ -14,6 +14,7 @@ pub data Load { kind: Kind, litres: Int, branch: Int, seconds_left: Int = second
 
 pub data Plant {
   uptime: Duration = 0s,
+  time_of_day: Duration = 12h,
   levels: List<u8> = List.filled(inlets.size, u8(0)),
   inlet_valves: List<Valve> = List.filled(inlets.size, Valve.closed),
   air_valves: List<Valve> = List.filled(branches.size, Valve.closed),
@@ -38,6 +39,7 @@ pub data Plant {
 pub fn Plant.report(self) -> Report {
   Report {
     uptime: @uptime,
+    time_of_day: @time_of_day,
     inlets: List.filled_by(inlets.size, id => {
       InletReport { level_percent: @levels[id], valve: @inlet_valves[id] }
     }),
@@ -63,9 +65,14 @@ pub fn Plant.obey(edit self, orders: Instructions) {
   @drop_waste()
   @carry_waste()
   @uptime += 1s
+  @time_of_day = (@time_of_day + 1s) % 24h
 }
 
 fn Plant.check(self, orders: Instructions) {
+  if not 7h <= @time_of_day < 22h {
+    expect not orders.is_fan_on and orders.air_valve is none and orders.inlet is none
+  }
+
   if orders.is_fan_on {
     kind = @diverter else panic("the fan is on while the diverter moves")
     expect orders.diverter == kind and @is_docked[Int(kind)] and @free_litres[Int(kind)] > 0

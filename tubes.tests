@@ -217,3 +217,39 @@ test "a jammed diverter still serves the container that it points at" {
   expect station.sequencer.current_faults() == [:diverter_stuck(:paper)]
   expect station.plant.delivered == [500, 0, 0]
 }
+
+test "full inlets wait for the morning" {
+  var station = Station.new(all_inlets)
+  station.plant.time_of_day = 6h + 50m
+  station.wait(10m)
+  expect station.orders == stopped(:quiet_hours) and station.plant.emptied.is_empty()
+
+  station.wait(10m)
+  expect station.plant.delivered == [2000, 1000, 500]
+}
+
+test "the evening's last run leaves no waste in the pipe, whenever it begins" {
+  var station = Station.new([yard_food, north_near_food, north_far_food])
+  station.plant.time_of_day = 22h - each(0..36) * 7s
+  station.wait(5m)
+  expect station.orders.hold is none | some(:quiet_hours)
+  expect station.plant.loads.is_empty()
+  expect station.sequencer.branch_states().all(branch => branch.waste is none)
+}
+
+test "a clock that jumps into quiet hours stops the run, which is flushed in the morning" {
+  var station = Station.new([yard_food, south_paper])
+  station.wait_for_waste_in_pipe()
+  station.plant.time_of_day = 6h + 55m
+  station.wait(1s)
+  expect station.orders == stopped(:quiet_hours)
+
+  station.wait(10m)
+  expect station.plant.delivered == [500, 500, 0]
+}
+
+test "a station may have no quiet hours" {
+  var station = Station.new([yard_food], Settings { quiet_hours: none })
+  expect station.sequencer.step(Report { ..station.plant.report(), time_of_day: 3h }).air_valve
+    == yard
+}

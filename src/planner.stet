@@ -69,6 +69,9 @@ fn inlet_obstacle(now: Situation, id: InletId) -> Hold? {
   if now.obstacle(inlet.kind, inlet.branch) is some(hold) { return hold }
   if now.faults.has(:inlet_stuck(id)) { return :fault(:inlet_stuck(id)) }
   if not now.has_room_for(id, 0) { return :no_room(inlet.kind) }
+
+  start_up = now.settings.line_up_timeout + now.settings.airflow_timeout + now.settings.proving_time
+  if not now.has_time_for_inlet(inlet.branch, start_up) { return :quiet_hours }
   none
 }
 

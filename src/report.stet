@@ -2,6 +2,7 @@
 // cautious reading.
 
 import ./network { BranchId, InletId, Kind, Network }
+import ./quiet_hours { is_time_of_day }
 
 // `moving` is between the two end switches, and `unknown` is no signal at all.
 pub type Valve = unknown | closed | moving | open
@@ -23,6 +24,8 @@ pub data Containers { food: Container, paper: Container, other: Container }
 pub data Report {
   // A clock that never goes back, from any starting point.
   uptime: Duration,
+  // The local time since midnight, which may jump, as it does for summer time.
+  time_of_day: Duration,
   // One for each inlet, in the order that they were configured.
   inlets: List<InletReport>,
   // One for each branch, in the order that they were configured.
@@ -35,7 +38,9 @@ pub data Report {
 }
 
 pub fn Report.fits(self, network: Network) -> Bool {
-  @inlets.size == network.inlets.size and @air_valves.size == network.branches.size
+  @inlets.size == network.inlets.size
+    and @air_valves.size == network.branches.size
+    and is_time_of_day(@time_of_day)
 }
 
 // The litres that the container for `kind` can take, which is 0 unless it's docked.

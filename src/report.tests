@@ -24,3 +24,8 @@ test "only a confirmation counts as closed" {
   expect report.unclosed_inlet(none) == north_paper and report.unclosed_air_valve(none) == north
   expect report.unclosed_inlet(north_paper) is none and report.unclosed_air_valve(north) is none
 }
+
+test "a report's time of day is within one day" {
+  network = Network.new(samples.branches, samples.inlets)
+  expect not Report { ..at_rest([]), time_of_day: each(-1us, 24h) }.fits(network)
+}

@@ -137,8 +137,9 @@ fn Run.measure_air(edit self, now: Situation) {
   }
 }
 
-// An inlet that doesn't fit in the container is left for a later run.
+// An inlet that there's no time or no room for is left for a later run.
 fn Run.open_next_inlet(edit self, now: Situation) {
+  if not now.has_time_for_inlet(@branch, 0s) { @waiting.clear() }
   position = @waiting.find_where(inlet => now.has_room_for(inlet, @litres_sent)) else {
     @enter(:flushing)
     return

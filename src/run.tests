@@ -174,3 +174,10 @@ test "a run stalls when the air keeps faltering" {
 
   expect bench.wait(1) == :stalled
 }
+
+test "no inlet is opened that couldn't be flushed before quiet hours" {
+  var bench = opening()
+  bench.empty(north_near_food)
+  bench.report.time_of_day = 22h - 58s
+  expect bench.stage_after(1) == :flushing
+}

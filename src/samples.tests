@@ -45,6 +45,7 @@ pub fn at_rest(full: [Int]) -> Report {
   container = Container { is_docked: true, free_litres: 30_000 }
   Report {
     uptime: 0s,
+    time_of_day: 12h,
     inlets: List.filled_by(inlets.size, id => {
       InletReport { level_percent: if full.has(id) { 100 } else { 0 }, valve: :closed }
     }),

@@ -1,6 +1,9 @@
 // What's tuned for each station.
 
+import ./quiet_hours { QuietHours }
+
 pub data Settings {
+  quiet_hours: QuietHours? = QuietHours { from: 22h, until: 7h },
   // An inlet that's this full calls for a run.
   due_percent: u8 = 70,
   // A run also takes the inlets of its kind and branch that are this full.
@@ -26,9 +29,10 @@ pub data Settings {
   max_report_gap: Duration = 2s,
 }
 
-pub type BadSettings = levels | air_speeds | times
+pub type BadSettings = quiet_hours | levels | air_speeds | times
 
 pub fn Settings.validate(self) fails BadSettings {
+  if @quiet_hours is some(quiet) and not quiet.is_valid() { fail :quiet_hours }
   if not 0 < @top_up_percent <= @due_percent <= 100 { fail :levels }
   if @still_air_speed >= @carrying_air_speed { fail :air_speeds }
   if @rest_time < 0s { fail :times }

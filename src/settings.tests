@@ -20,3 +20,8 @@ test "only the rest time may be zero" {
   expect Settings { airflow_timeout: 0s }.validate() fails :times
   expect Settings { max_report_gap: 0s }.validate() fails :times
 }
+
+test "quiet hours are two different times of day" {
+  (from, until) = each((22h, 22h), (22h, 24h), (-1h, 7h))
+  expect Settings { quiet_hours: QuietHours { from, until } }.validate() fails :quiet_hours
+}

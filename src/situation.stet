@@ -11,6 +11,8 @@ pub type Fault = inlet_stuck(InletId) | air_valve_stuck(BranchId) | diverter_stu
 
 // Why a run was stopped, or can't start.
 pub type Hold =
+  // It's quiet hours, or they're too near to finish emptying an inlet.
+  | quiet_hours
   // A blockage is suspected in this branch, until it's cleared.
   | blockage(BranchId)
   // Waste of another kind, from this branch, may still be in the pipe.
@@ -29,7 +31,8 @@ pub type Hold =
   | air_not_still
   // The report came too long after the last one, or the clock went back.
   | late_report
-  // The report doesn't have exactly one entry for each inlet and each branch.
+  // The report doesn't have exactly one entry for each inlet and each branch, or its time of day is
+  // out of range.
   | bad_report
 
 pub data Situation {
@@ -44,6 +47,7 @@ pub data Situation {
 pub fn Situation.obstacle(self, kind: Kind, branch: BranchId) -> Hold? {
   require 0 <= branch < @network.branches.size
 
+  if not @may_make_noise_for(0s) { return :quiet_hours }
   if @pipe.blockage_on_route(@network, branch) is some(suspect) { return :blockage(suspect) }
   if @pipe.other_waste(kind) is some(source) { return :other_waste(source) }
   if @report.room_for(kind) == 0 { return :no_room(kind) }
@@ -76,4 +80,21 @@ pub fn Situation.has_room_for(self, inlet: InletId, litres_sent: u32) -> Bool {
   require 0 <= inlet < @network.inlets.size
 
   @litres_in(inlet) + litres_sent < @report.room_for(@network.inlets[inlet].kind)
+}
+
+// Whether an inlet can be emptied and flushed before quiet hours, if it's opened after `delay`.
+// They stop the fan regardless, and waste that's cut off then lies in the pipe all night.
+pub fn Situation.has_time_for_inlet(self, branch: BranchId, delay: Duration) -> Bool {
+  require 0 <= branch < @network.branches.size
+
+  emptying = @settings.inlet_timeout * 2 + @settings.open_time
+
+  // Opening, emptying, closing, proving and flushing may each be seen to end one report late.
+  reporting = @settings.max_report_gap * 5
+  @may_make_noise_for(delay + emptying + @network.branches[branch].flush_time + reporting)
+}
+
+fn Situation.may_make_noise_for(self, time: Duration) -> Bool {
+  quiet = @settings.quiet_hours else return true
+  time < quiet.time_left(@report.time_of_day)
 }

@@ -1,0 +1,17 @@
+fn left_at_night(time: Duration) -> Duration { QuietHours { from: 22h, until: 7h }.time_left(time) }
+
+test left_at_night {
+  22h - 1us => 1us
+  22h       => 0s
+  0s        => 0s
+  7h - 1us  => 0s
+  7h        => 15h
+}
+
+fn left_at_noon(time: Duration) -> Duration { QuietHours { from: 12h, until: 13h }.time_left(time) }
+
+test left_at_noon {
+  0s  => 12h
+  12h => 0s
+  13h => 23h
+}
