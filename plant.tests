@@ -58,6 +58,17 @@ fn Plant.container(self, kind: Kind) -> Container {
   Container { is_docked: @is_docked[Int(kind)], free_litres: u32(@free_litres[Int(kind)]) }
 }
 
+// Opens an inlet without an order, as a fault or a technician might.
+pub fn Plant.force_open(edit self, inlet: Int) {
+  @inlet_valves[inlet] = :open
+  @drop_waste()
+}
+
+// From now on, all that's in the pipe counts as other rubbish.
+pub fn Plant.write_off_loads(edit self) {
+  for edit load in @loads { load.kind = :other }
+}
+
 pub fn Plant.obey(edit self, orders: Instructions) {
   @check(orders)
   @move_equipment(orders)

@@ -53,6 +53,7 @@ export fn Sequencer.step(edit self, report: Report) -> Instructions {
     return Instructions { hold: :bad_report }
   }
 
+  @pipe.note_open_inlets(@network, report)
   hold = if @run.take() is some(run) { @continue_run(run, report) } else { @start_run(report) }
   run = @run else return Instructions { hold }
   Instructions {
@@ -79,6 +80,10 @@ export fn Sequencer.clear_branch(edit self, branch: BranchId) fails UnknownBranc
   if not 0 <= branch < @network.branches.size { fail UnknownBranch { branch } }
   @pipe.set_suspect(branch, false)
 }
+
+// Lets waste that a faulty inlet has mixed be flushed to the container for other rubbish. Nothing
+// runs until an operator decides so. This does nothing unless the waste is mixed.
+export fn Sequencer.write_off_mixed_waste(edit self) { @pipe.write_off_mixed_waste() }
 
 // The equipment that's out of use, oldest fault first.
 export fn Sequencer.current_faults(self) -> [Fault] { @faults }

@@ -234,7 +234,7 @@ test "the evening's last run leaves no waste in the pipe, whenever it begins" {
   station.wait(5m)
   expect station.orders.hold is none | some(:quiet_hours)
   expect station.plant.loads.is_empty()
-  expect station.sequencer.branch_states().all(branch => branch.waste is none)
+  expect station.sequencer.branch_states().all(branch => branch.waste == :nothing)
 }
 
 test "a clock that jumps into quiet hours stops the run, which is flushed in the morning" {
@@ -252,4 +252,35 @@ test "a station may have no quiet hours" {
   var station = Station.new([yard_food], Settings { quiet_hours: none })
   expect station.sequencer.step(Report { ..station.plant.report(), time_of_day: 3h }).air_valve
     == yard
+}
+
+test "what falls from an inlet that opens by itself is flushed before another kind runs" {
+  var station = Station.new([yard_food, south_paper])
+  station.plant.force_open(south_paper)
+  station.wait(5m)
+  expect station.plant.delivered == [500, 500, 0]
+}
+
+test "mixed waste stays where it is until an operator writes it off" {
+  var station = Station.new([yard_food, south_paper])
+  station.wait_for_waste_in_pipe()
+  station.plant.force_open(south_paper)
+  station.wait(1s)
+  expect station.orders == stopped(:inlet_not_closed(south_paper))
+
+  station.wait(10m)
+  expect station.orders == stopped(:mixed_waste) and station.plant.delivered == [0, 0, 0]
+
+  station.sequencer.write_off_mixed_waste()
+  station.plant.write_off_loads()
+  station.wait(5m)
+  expect station.plant.delivered == [0, 0, 1000] and station.orders == stopped(none)
+}
+
+test "an inlet without a signal holds up the network, but isn't taken to have opened" {
+  var station = Station.new([yard_food])
+  var report = station.plant.report()
+  report.inlets[south_paper].valve = :unknown
+  expect station.sequencer.step(report) == stopped(:inlet_not_closed(south_paper))
+  expect station.sequencer.step(station.plant.report()).diverter == :food
 }

@@ -1,11 +1,14 @@
 // What may be inside the pipes. No sensor sees that, so it's worked out from what the valves did.
 
 import ./network { BranchId, Kind, Network }
+import ./report { Report }
+
+pub type Waste = nothing | only(Kind) | mixed
 
 pub data BranchState {
   // Waste that entered this branch and hasn't been flushed. It may be anywhere between its inlet
   // and the station.
-  waste: Kind? = none,
+  waste: Waste = :nothing,
   // A blockage is suspected somewhere in this branch.
   is_suspect: Bool = false,
 }
@@ -19,7 +22,18 @@ pub fn Pipe.empty(branch_count: Size) -> Pipe {
 // Finds a branch with waste that mustn't meet `kind`. All branches share the way to the station, so
 // it doesn't matter which one `kind` would come from.
 pub fn Pipe.other_waste(self, kind: Kind) -> BranchId? {
-  @branches.find_where(branch => branch.waste is not none and branch.waste != kind)
+  @branches.find_where(branch => branch.waste != :nothing and branch.waste != :only(kind))
+}
+
+// Whether the pipe holds more than one kind, so that no container is the right one.
+pub fn Pipe.is_mixed(self) -> Bool { Kind.all.all(kind => @other_waste(kind) is not none) }
+
+// Treats mixed waste as other rubbish from now on. Waste of a single kind is left as it is.
+pub fn Pipe.write_off_mixed_waste(edit self) {
+  if not @is_mixed() { return }
+  for edit branch in @branches {
+    if branch.waste != :nothing { branch.waste = :only(:other) }
+  }
 }
 
 // Finds the first suspected blockage on the way from `branch` to the station.
@@ -40,11 +54,21 @@ pub fn Pipe.set_suspect(edit self, branch: BranchId, is_suspect: Bool) {
 pub fn Pipe.add_waste(edit self, branch: BranchId, kind: Kind) {
   require 0 <= branch < @branches.size
 
-  @branches[branch].waste = kind
+  edit waste = @branches[branch].waste
+  waste = if waste == :nothing or waste == :only(kind) { :only(kind) } else { :mixed }
+}
+
+// Waste falls from any inlet that has left its seat, whether or not it was told to open.
+pub fn Pipe.note_open_inlets(edit self, network: Network, report: Report) {
+  require @branches.size == network.branches.size, report.inlets.size == network.inlets.size
+
+  for id, inlet in network.inlets {
+    if report.inlets[id].valve is :moving | :open { @add_waste(inlet.branch, inlet.kind) }
+  }
 }
 
 pub fn Pipe.mark_flushed(edit self, branch: BranchId) {
   require 0 <= branch < @branches.size
 
-  @branches[branch].waste = none
+  @branches[branch].waste = :nothing
 }

@@ -22,3 +22,17 @@ test "a blockage cuts off its branch and those beyond it, and no others" {
   expect pipe.blockage_on_route(network, each(north, yard)) == north
   expect pipe.blockage_on_route(network, each(main_pipe, south)) is none
 }
+
+test "two kinds are mixed, in one branch or in two, until they're written off" {
+  var pipe = Pipe.empty(4)
+  pipe.add_waste(north, :food)
+  pipe.write_off_mixed_waste()
+  expect not pipe.is_mixed() and pipe.branches[north].waste == :only(:food)
+
+  pipe.add_waste(each(north, south), :paper)
+  expect pipe.is_mixed()
+
+  pipe.write_off_mixed_waste()
+  expect pipe.other_waste(:other) is none and pipe.branches[north].waste == :only(:other)
+  expect pipe.branches[yard].waste == :nothing
+}

@@ -37,13 +37,14 @@ pub fn Planner.note_started(edit self, plan: Plan) {
 // A probe goes first, then waste that's left in the pipe, and then the due inlet that was opened
 // longest ago. If all the work is held up, this gives the reason for the most urgent.
 pub fn Planner.choose(self, now: Situation) -> Choice {
+  if now.pipe.is_mixed() { return :held(:mixed_waste) }
   if @probe is some(Probe { kind, branch }) and now.obstacle(kind, branch) is none {
     return :start(Plan { kind, branch })
   }
 
   var first_hold: Hold? = none
   for branch, state in now.pipe.branches {
-    kind = state.waste else continue
+    :only(kind) = state.waste else continue
     hold = now.obstacle(kind, branch) else return :start(Plan { kind, branch })
     first_hold = first_hold else hold
   }

@@ -17,6 +17,8 @@ pub type Hold =
   | blockage(BranchId)
   // Waste of another kind, from this branch, may still be in the pipe.
   | other_waste(BranchId)
+  // An inlet opened by itself, and the pipe may hold two kinds. See `write_off_mixed_waste`.
+  | mixed_waste
   // The container isn't docked, or is too full.
   | no_room(Kind)
   | fault(Fault)
