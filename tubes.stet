@@ -33,7 +33,11 @@ pub type Sequencer {
   planner: Planner,
   faults: List<Fault> = [],
   run: Run? = none,
+  last_stop: Stop? = none,
 }
+
+// When a run was cut short, and why.
+type Stop { uptime: Duration, hold: Hold }
 
 export fn default_settings() -> Settings { Settings {} }
 
@@ -42,20 +46,36 @@ export fn Sequencer.new(branches: [Branch], inlets: [Inlet], settings: Settings)
     fails BadSetup {
   network = Network.new(branches, inlets) catch problem { fail :network(problem) }
   settings.validate() catch problem { fail :settings(problem) }
-  Sequencer { network, settings, pipe: Pipe.empty(branches.size), planner: Planner.new() }
+  Sequencer {
+    network,
+    settings,
+    pipe: Pipe.empty(branches.size),
+    planner: Planner.new(inlets.size),
+  }
 }
 
 // Call this with fresh readings, at least once in every `max_report_gap`. It never fails: a report
 // that it can't use stops the equipment.
 export fn Sequencer.step(edit self, report: Report) -> Instructions {
   if not report.fits(@network) {
-    @run = none
+    if @run.take() is not none {
+      @last_stop = Stop { uptime: report.uptime, hold: :bad_report }
+    }
+
     return Instructions { hold: :bad_report }
   }
 
   @pipe.note_open_inlets(@network, report)
-  hold = if @run.take() is some(run) { @continue_run(run, report) } else { @start_run(report) }
-  run = @run else return Instructions { hold }
+  if @run.take() is some(run) {
+    if @continue_run(run, report) is some(hold) {
+      @last_stop = Stop { uptime: report.uptime, hold }
+      return Instructions { hold }
+    }
+  } else if @start_run(report) is some(hold) {
+    return Instructions { hold }
+  }
+
+  run = @run else return Instructions {}
   Instructions {
     is_fan_on: run.needs_fan(),
     diverter: run.kind,
@@ -94,6 +114,10 @@ export fn Sequencer.reset_faults(edit self) { @faults.clear() }
 fn Sequencer.start_run(edit self, report: Report) -> Hold? {
   now = @situation(report)
   if now.equipment_problem(none, none) is some(hold) { return hold }
+  if @last_stop is some(stop) and 0s <= report.uptime - stop.uptime < @settings.restart_delay {
+    return stop.hold
+  }
+
   if report.air_speed is some(speed) and speed > @settings.still_air_speed { return :air_not_still }
 
   match @planner.choose(now) {

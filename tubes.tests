@@ -284,3 +284,27 @@ test "an inlet without a signal holds up the network, but isn't taken to have op
   expect station.sequencer.step(report) == stopped(:inlet_not_closed(south_paper))
   expect station.sequencer.step(station.plant.report()).diverter == :food
 }
+
+test "a stopped run isn't followed by another for a minute, while the reason is shown" {
+  var station = Station.new([yard_food])
+  station.wait_for_waste_in_pipe()
+  station.plant.diverter = none
+  station.wait(60s)
+  expect station.orders == stopped(:diverter_out_of_place)
+
+  station.wait(1s)
+  expect station.orders.air_valve == yard
+}
+
+test "an air valve that loses its signal under suction doesn't starve the other branches" {
+  var station = Station.new([north_paper, south_food])
+  for _ in 0..300 {
+    if station.orders.is_fan_on and station.orders.air_valve == north {
+      station.plant.air_valves[north] = :unknown
+    }
+
+    station.wait(1s)
+  }
+
+  expect station.plant.delivered == [500, 0, 0]
+}

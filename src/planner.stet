@@ -12,12 +12,20 @@ pub data Plan {
 
 pub type Choice = start(Plan) | held(Hold) | nothing_due
 
-pub type Planner { opened_at: Map<InletId, Duration> = Map(), probe: Probe? = none }
+pub type Planner {
+  // Every inlet, with the one that has gone longest without a run first. Taking turns, and not
+  // going by level, means that a few busy inlets can't starve the rest.
+  turns: List<InletId>,
+  opened_at: Map<InletId, Duration> = Map(),
+  probe: Probe? = none,
+}
 
 // A run with no inlets, to find out whether air can get through a branch.
 type Probe { kind: Kind, branch: BranchId }
 
-pub fn Planner.new() -> Planner { Planner {} }
+pub fn Planner.new(inlet_count: Size) -> Planner {
+  Planner { turns: List.filled_by(inlet_count, id => id) }
+}
 
 pub fn Planner.note_opened(edit self, inlet: InletId, uptime: Duration) {
   @opened_at[inlet] = uptime
@@ -30,12 +38,15 @@ pub fn Planner.request_probe(edit self, kind: Kind, branch: BranchId) {
   @probe = Probe { kind, branch }
 }
 
+// A run uses up its inlets' turns even if it fails, or one faulty branch would get every turn.
 pub fn Planner.note_started(edit self, plan: Plan) {
+  @turns.retain(inlet => not plan.inlets.has(inlet))
+  @turns.extend(plan.inlets)
   if @probe?.branch == plan.branch { @probe = none }
 }
 
-// A probe goes first, then waste that's left in the pipe, and then the due inlet that was opened
-// longest ago. If all the work is held up, this gives the reason for the most urgent.
+// A probe goes first, then waste that's left in the pipe, and then the due inlet whose turn it
+// is. If all the work is held up, this gives the reason for the most urgent.
 pub fn Planner.choose(self, now: Situation) -> Choice {
   if now.pipe.is_mixed() { return :held(:mixed_waste) }
   if @probe is some(Probe { kind, branch }) and now.obstacle(kind, branch) is none {
@@ -49,18 +60,12 @@ pub fn Planner.choose(self, now: Situation) -> Choice {
     first_hold = first_hold else hold
   }
 
-  for id in @due_inlets(now) {
+  for id in @ready_inlets(now, now.settings.due_percent) {
     hold = inlet_obstacle(now, id) else return :start(@run_around(now, id))
     first_hold = first_hold else hold
   }
 
   if first_hold is some(hold) { :held(hold) } else { :nothing_due }
-}
-
-// Taking turns, and not going by level, means that a few busy inlets can't starve the rest.
-fn Planner.due_inlets(self, now: Situation) -> List<InletId> {
-  @ready_inlets(now, now.settings.due_percent)
-    .sorted_by(id => { (@opened_at.has(id), @opened_at.get(id) else 0s) })
 }
 
 fn inlet_obstacle(now: Situation, id: InletId) -> Hold? {
@@ -90,12 +95,9 @@ fn Planner.run_around(self, now: Situation, due: InletId) -> Plan {
 }
 
 fn Planner.ready_inlets(self, now: Situation, min_percent: u8) -> List<InletId> {
-  var ready = List<InletId>()
-  for id, inlet in now.report.inlets {
-    if inlet.level_percent >= min_percent and not @is_resting(now, id) { ready.push(id) }
-  }
-
-  ready
+  @turns.filter(
+    id => now.report.inlets[id].level_percent >= min_percent and not @is_resting(now, id)
+  )
 }
 
 // An opening that seems to lie in the future means that the clock was set back. Waiting for that

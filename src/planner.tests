@@ -7,7 +7,7 @@ import ./samples {
 }
 import ./settings { Settings }
 
-fn choice(report: Report, pipe: Pipe = Pipe.empty(4), planner: Planner = Planner.new()) -> Choice {
+fn choice(report: Report, pipe: Pipe = Pipe.empty(4), planner: Planner = Planner.new(7)) -> Choice {
   network = Network.new(samples.branches, samples.inlets)
   settings = Settings {}
   planner.choose(Situation { network, settings, pipe, faults: [], report })
@@ -40,19 +40,19 @@ test "a neighbour is taken along at 30%" {
   expect choice(report) == run(:food, north, [north_near_food, north_far_food])
 }
 
-test "the inlet that was opened longest ago goes first" {
-  var planner = Planner.new()
-  report = Report { ..at_rest([north_paper, south_food, main_other]), uptime: 2h }
-  planner.note_opened(north_paper, 20m)
-  planner.note_opened(south_food, 10m)
+test "the inlet that has gone longest without a run goes first" {
+  var planner = Planner.new(7)
+  report = at_rest([north_paper, south_food, main_other])
+  planner.note_started(Plan { kind: :food, branch: south, inlets: [south_food] })
+  planner.note_started(Plan { kind: :paper, branch: north, inlets: [north_paper] })
   expect choice(report, planner: planner) == run(:other, main_pipe, [main_other])
 
-  planner.note_opened(main_other, 30m)
+  planner.note_started(Plan { kind: :other, branch: main_pipe, inlets: [main_other] })
   expect choice(report, planner: planner) == run(:food, south, [south_food])
 }
 
 test "an inlet rests after it was opened, unless the clock was set back" {
-  var planner = Planner.new()
+  var planner = Planner.new(7)
   planner.note_opened(south_food, 1h)
   report = at_rest([south_food])
   expect choice(Report { ..report, uptime: 74m }, planner: planner) == :nothing_due

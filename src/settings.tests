@@ -11,8 +11,8 @@ test "still air has to be slower than carrying air" {
   expect Settings { still_air_speed: 1800 }.validate() fails :air_speeds
 }
 
-test "only the rest time may be zero" {
-  expect Settings { rest_time: 0s }.validate() succeeds
+test "only the waits may be zero" {
+  expect Settings { rest_time: 0s, restart_delay: 0s }.validate() succeeds
   expect Settings { open_time: 0s }.validate() fails :times
   expect Settings { inlet_timeout: 0s }.validate() fails :times
   expect Settings { line_up_timeout: 0s }.validate() fails :times
@@ -24,4 +24,8 @@ test "only the rest time may be zero" {
 test "quiet hours are two different times of day" {
   (from, until) = each((22h, 22h), (22h, 24h), (-1h, 7h))
   expect Settings { quiet_hours: QuietHours { from, until } }.validate() fails :quiet_hours
+}
+
+test "the restart delay can't be negative" {
+  expect Settings { restart_delay: -1s }.validate() fails :times
 }
