@@ -134,11 +134,13 @@ fn Sequencer.start_run(edit self, report: Report) -> Hold? {
 
 // Keeps the run only if it goes on.
 fn Sequencer.continue_run(edit self, take run: Run, report: Report) -> Hold? {
+  was_open = run.open_inlet() is not none
   match run.advance(@situation(report)) {
     :going => {
       // The waste counts as in the pipe from the order to open, even if that's never confirmed.
-      if run.open_inlet() is some(inlet) {
-        @pipe.add_waste(run.branch, run.kind)
+      if not was_open and run.open_inlet() is some(inlet) {
+        litres = @situation(report).litres_in(inlet)
+        @pipe.add_waste(run.branch, run.kind, litres)
         @planner.note_opened(inlet, report.uptime)
       }
 

@@ -308,3 +308,31 @@ test "an air valve that loses its signal under suction doesn't starve the other 
 
   expect station.plant.delivered == [500, 0, 0]
 }
+
+test "a run takes only what fits in the container" {
+  var station = Station.new([north_near_food, north_far_food])
+  station.plant.free_litres[Int(Kind.food)] = 1000
+  station.wait(5m)
+  expect station.plant.emptied == [north_near_food] and station.orders == stopped(:no_room(:food))
+}
+
+test "room is kept for waste that's stuck behind a blockage" {
+  var station = Station.new([yard_food, south_food])
+  station.plant.free_litres[Int(Kind.food)] = 900
+  station.wait_for_waste_in_pipe()
+  station.plant.plugged = [yard]
+  station.wait(10m)
+  expect station.plant.emptied == [yard_food]
+
+  station.unplug(yard)
+  station.wait(5m)
+  expect station.plant.delivered == [500, 0, 0]
+}
+
+test "waste isn't flushed into a container that's too small for it" {
+  var station = Station.new([yard_food])
+  station.plant.force_open(yard_food)
+  station.plant.free_litres[Int(Kind.food)] = 400
+  station.wait(5m)
+  expect station.orders == stopped(:no_room(:food)) and station.plant.loads.size == 1
+}

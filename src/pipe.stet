@@ -9,6 +9,8 @@ pub data BranchState {
   // Waste that entered this branch and hasn't been flushed. It may be anywhere between its inlet
   // and the station.
   waste: Waste = :nothing,
+  // How much of it there may be. Some may have arrived already, so this errs on the high side.
+  litres: u32 = 0,
   // A blockage is suspected somewhere in this branch.
   is_suspect: Bool = false,
 }
@@ -45,17 +47,20 @@ pub fn Pipe.blockage_on_route(self, network: Network, branch: BranchId) -> Branc
   at
 }
 
+pub fn Pipe.litres(self) -> i128 { @branches.sum(branch => i128(branch.litres)) }
+
 pub fn Pipe.set_suspect(edit self, branch: BranchId, is_suspect: Bool) {
   require 0 <= branch < @branches.size
 
   @branches[branch].is_suspect = is_suspect
 }
 
-pub fn Pipe.add_waste(edit self, branch: BranchId, kind: Kind) {
-  require 0 <= branch < @branches.size
+pub fn Pipe.add_waste(edit self, branch: BranchId, kind: Kind, litres: Size) {
+  require 0 <= branch < @branches.size, u32.of(litres + @branches[branch].litres) is not none
 
-  edit waste = @branches[branch].waste
-  waste = if waste == :nothing or waste == :only(kind) { :only(kind) } else { :mixed }
+  edit state = @branches[branch]
+  state.waste = state.waste.joined_by(kind)
+  state.litres = u32(litres + state.litres)
 }
 
 // Waste falls from any inlet that has left its seat, whether or not it was told to open.
@@ -63,7 +68,12 @@ pub fn Pipe.note_open_inlets(edit self, network: Network, report: Report) {
   require @branches.size == network.branches.size, report.inlets.size == network.inlets.size
 
   for id, inlet in network.inlets {
-    if report.inlets[id].valve is :moving | :open { @add_waste(inlet.branch, inlet.kind) }
+    if report.inlets[id].valve is :closed | :unknown { continue }
+    edit state = @branches[inlet.branch]
+    state.waste = state.waste.joined_by(inlet.kind)
+
+    // The level has dropped by now, so assume that the inlet was full.
+    state.litres = max(state.litres, inlet.capacity_litres)
   }
 }
 
@@ -71,4 +81,9 @@ pub fn Pipe.mark_flushed(edit self, branch: BranchId) {
   require 0 <= branch < @branches.size
 
   @branches[branch].waste = :nothing
+  @branches[branch].litres = 0
+}
+
+fn Waste.joined_by(self, kind: Kind) -> Waste {
+  if self == :nothing or self == :only(kind) { :only(kind) } else { :mixed }
 }

@@ -49,14 +49,14 @@ pub fn Planner.note_started(edit self, plan: Plan) {
 // is. If all the work is held up, this gives the reason for the most urgent.
 pub fn Planner.choose(self, now: Situation) -> Choice {
   if now.pipe.is_mixed() { return :held(:mixed_waste) }
-  if @probe is some(Probe { kind, branch }) and now.obstacle(kind, branch) is none {
+  if @probe is some(Probe { kind, branch }) and flush_obstacle(now, kind, branch) is none {
     return :start(Plan { kind, branch })
   }
 
   var first_hold: Hold? = none
   for branch, state in now.pipe.branches {
     :only(kind) = state.waste else continue
-    hold = now.obstacle(kind, branch) else return :start(Plan { kind, branch })
+    hold = flush_obstacle(now, kind, branch) else return :start(Plan { kind, branch })
     first_hold = first_hold else hold
   }
 
@@ -68,13 +68,20 @@ pub fn Planner.choose(self, now: Situation) -> Choice {
   if first_hold is some(hold) { :held(hold) } else { :nothing_due }
 }
 
+fn flush_obstacle(now: Situation, kind: Kind, branch: BranchId) -> Hold? {
+  require 0 <= branch < now.network.branches.size
+
+  if now.obstacle(kind, branch) is some(hold) { return hold }
+  if now.has_room_for(kind, 0) { none } else { :no_room(kind) }
+}
+
 fn inlet_obstacle(now: Situation, id: InletId) -> Hold? {
   require 0 <= id < now.network.inlets.size
 
   inlet = now.network.inlets[id]
   if now.obstacle(inlet.kind, inlet.branch) is some(hold) { return hold }
   if now.faults.has(:inlet_stuck(id)) { return :fault(:inlet_stuck(id)) }
-  if not now.has_room_for(id, 0) { return :no_room(inlet.kind) }
+  if not now.has_room_for(inlet.kind, now.litres_in(id)) { return :no_room(inlet.kind) }
 
   start_up = now.settings.line_up_timeout + now.settings.airflow_timeout + now.settings.proving_time
   if not now.has_time_for_inlet(inlet.branch, start_up) { return :quiet_hours }

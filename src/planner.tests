@@ -74,7 +74,7 @@ test "a container without room holds up its own kind only" {
 
 test "waste in the pipe is flushed before anything else" {
   var pipe = Pipe.empty(4), report = at_rest([north_paper])
-  pipe.add_waste(south, :food)
+  pipe.add_waste(south, :food, 500)
   expect choice(report, pipe) == run(:food, south, [])
 
   report.containers.food.is_docked = false

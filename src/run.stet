@@ -28,8 +28,6 @@ pub type Run {
   last_report: Duration,
   air: Air,
   waiting: List<InletId>,
-  // Some of this may already show in the container's reading, so counting it again errs safely.
-  litres_sent: u32 = 0,
 }
 
 pub fn Run.start(take plan: Plan, uptime: Duration) -> Run {
@@ -140,14 +138,13 @@ fn Run.measure_air(edit self, now: Situation) {
 // An inlet that there's no time or no room for is left for a later run.
 fn Run.open_next_inlet(edit self, now: Situation) {
   if not now.has_time_for_inlet(@branch, 0s) { @waiting.clear() }
-  position = @waiting.find_where(inlet => now.has_room_for(inlet, @litres_sent)) else {
+  position = @waiting.find_where(inlet => now.has_room_for(@kind, now.litres_in(inlet))) else {
     @enter(:flushing)
     return
   }
 
   inlet = @waiting[position]
   @waiting.remove_range(0, position + 1)
-  @litres_sent = u32(now.litres_in(inlet) + @litres_sent)
   @enter(:opening(inlet))
 }
 

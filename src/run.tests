@@ -5,7 +5,7 @@ import ./samples { at_rest, north, north_far_food, north_near_food, south, south
 import ./settings { Settings }
 
 // A run of north's two food inlets, whose reports each test writes by hand.
-type Bench { run: Run, report: Report }
+type Bench { run: Run, report: Report, pipe: Pipe = Pipe.empty(4) }
 
 fn Bench.new() -> Bench {
   inlets = [north_near_food, north_far_food]
@@ -16,10 +16,10 @@ fn Bench.new() -> Bench {
 fn Bench.wait(edit self, seconds: Int) -> Progress {
   network = Network.new(samples.branches, samples.inlets)
   settings = Settings {}
-  pipe = Pipe.empty(4)
   for _ in 0..seconds {
     @report.uptime += 1s
-    progress = @run.advance(Situation { network, settings, pipe, faults: [], report: @report })
+    progress =
+      @run.advance(Situation { network, settings, pipe: @pipe, faults: [], report: @report })
     if progress != :going { return progress }
   }
 
@@ -116,6 +116,7 @@ test "no inlet follows one that was called back before it had opened" {
 test "waste on its way counts against the container's room" {
   var bench = opening()
   bench.report.containers.food.free_litres = 1000
+  bench.pipe.add_waste(north, :food, 500)
   bench.empty(north_near_food)
   expect bench.stage_after(1) == :flushing
 }

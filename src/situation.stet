@@ -76,12 +76,10 @@ pub fn Situation.litres_in(self, inlet: InletId) -> Int {
   @network.inlets[inlet].litres_at(@report.inlets[inlet].level_percent)
 }
 
-// Whether the container can take this inlet's waste after `litres_sent`, and still not be full. A
-// full container stops the fan, which would leave the flush unfinished.
-pub fn Situation.has_room_for(self, inlet: InletId, litres_sent: u32) -> Bool {
-  require 0 <= inlet < @network.inlets.size
-
-  @litres_in(inlet) + litres_sent < @report.room_for(@network.inlets[inlet].kind)
+// Whether the container can take these litres after all that's in the pipe, and still not be full.
+// A full container stops the fan, which would leave the flush unfinished.
+pub fn Situation.has_room_for(self, kind: Kind, litres: Int) -> Bool {
+  @pipe.litres() + litres < @report.room_for(kind)
 }
 
 // Whether an inlet can be emptied and flushed before quiet hours, if it's opened after `delay`.
