@@ -22,7 +22,7 @@ pub data Instructions {
   hold: Hold? = none,
 }
 
-pub type BadSetup = network(BadNetwork) | settings(BadSettings)
+pub type BadSetup = network(BadNetwork) | settings(BadSettings) | saved_states_dont_match
 
 pub data UnknownBranch { branch: BranchId }
 
@@ -52,6 +52,18 @@ export fn Sequencer.new(branches: [Branch], inlets: [Inlet], settings: Settings)
     pipe: Pipe.empty(branches.size),
     planner: Planner.new(inlets.size),
   }
+}
+
+// Sets up a station again after a restart, from the last `branch_states` that were saved. Without
+// them, it would know nothing of suspected blockages or of waste that's still in the pipe.
+export fn Sequencer.resume(
+  branches: [Branch],
+  inlets: [Inlet],
+  settings: Settings,
+  saved: [BranchState],
+) -> Sequencer fails BadSetup {
+  if saved.size != branches.size { fail :saved_states_dont_match }
+  Sequencer { ..Sequencer.new(branches, inlets, settings), pipe: Pipe.restore(saved) }
 }
 
 // Call this with fresh readings, at least once in every `max_report_gap`. It never fails: a report
@@ -84,7 +96,8 @@ export fn Sequencer.step(edit self, report: Report) -> Instructions {
   }
 }
 
-// For each branch, whether a blockage is suspected in it and what waste it may hold.
+// For each branch, whether a blockage is suspected in it and what waste it may hold. Whenever
+// these change, save them for `resume` before you carry out any more instructions.
 export fn Sequencer.branch_states(self) -> [BranchState] { @pipe.branches }
 
 // Takes a branch and all beyond it out of use, as `step` does when it finds a blockage. A run

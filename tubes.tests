@@ -42,6 +42,12 @@ fn Station.unplug(edit self, branch: BranchId) {
   @sequencer.clear_branch(branch)
 }
 
+fn Station.restart(edit self) {
+  saved = copy @sequencer.branch_states()
+  @sequencer = Sequencer.resume(samples.branches, samples.inlets, Settings {}, saved)
+  @plant.uptime = 0s
+}
+
 fn stopped(hold: Hold?) -> Instructions { Instructions { hold } }
 
 const all_inlets = [0, 1, 2, 3, 4, 5, 6]
@@ -335,4 +341,26 @@ test "waste isn't flushed into a container that's too small for it" {
   station.plant.free_litres[Int(Kind.food)] = 400
   station.wait(5m)
   expect station.orders == stopped(:no_room(:food)) and station.plant.loads.size == 1
+}
+
+test "a restart at any moment of a run loses no waste and mixes none" {
+  var station = Station.new([yard_food, north_paper])
+  station.wait(each(0..80) * 1s)
+  station.restart()
+  station.wait(5m)
+  expect station.plant.delivered == [500, 500, 0]
+}
+
+test "a suspected blockage outlasts a restart" {
+  var station = Station.new([yard_food])
+  station.sequencer.suspect_blockage(north)
+  station.restart()
+  station.wait(2m)
+  expect station.orders == stopped(:blockage(north)) and station.plant.emptied.is_empty()
+}
+
+test "states that were saved for another network are refused" {
+  expect Sequencer.resume(samples.branches, samples.inlets, Settings {}, [
+    BranchState {},
+  ]) fails :saved_states_dont_match
 }

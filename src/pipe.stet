@@ -21,6 +21,8 @@ pub fn Pipe.empty(branch_count: Size) -> Pipe {
   Pipe { branches: List.filled(branch_count, BranchState {}) }
 }
 
+pub fn Pipe.restore(branches: [BranchState]) -> Pipe { Pipe { branches } }
+
 // Finds a branch with waste that mustn't meet `kind`. All branches share the way to the station, so
 // it doesn't matter which one `kind` would come from.
 pub fn Pipe.other_waste(self, kind: Kind) -> BranchId? {
