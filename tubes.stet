@@ -46,12 +46,7 @@ export fn Sequencer.new(branches: [Branch], inlets: [Inlet], settings: Settings)
     fails BadSetup {
   network = Network.new(branches, inlets) catch problem { fail :network(problem) }
   settings.validate() catch problem { fail :settings(problem) }
-  Sequencer {
-    network,
-    settings,
-    pipe: Pipe.empty(branches.size),
-    planner: Planner.new(inlets.size),
-  }
+  Sequencer { network, settings, pipe: Pipe.empty(network), planner: Planner.new(inlets.size) }
 }
 
 // Sets up a station again after a restart, from the last `branch_states` that were saved. Without
@@ -63,7 +58,9 @@ export fn Sequencer.resume(
   saved: [BranchState],
 ) -> Sequencer fails BadSetup {
   if saved.size != branches.size { fail :saved_states_dont_match }
-  Sequencer { ..Sequencer.new(branches, inlets, settings), pipe: Pipe.restore(saved) }
+  var sequencer = Sequencer.new(branches, inlets, settings)
+  sequencer.pipe = Pipe.restore(sequencer.network, saved)
+  sequencer
 }
 
 // Call this with fresh readings, at least once in every `max_report_gap`. It never fails: a report
@@ -77,7 +74,7 @@ export fn Sequencer.step(edit self, report: Report) -> Instructions {
     return Instructions { hold: :bad_report }
   }
 
-  @pipe.note_open_inlets(@network, report)
+  @pipe.observe(@network, report)
   if @run.take() is some(run) {
     if @continue_run(run, report) is some(hold) {
       @last_stop = Stop { uptime: report.uptime, hold }
@@ -150,10 +147,8 @@ fn Sequencer.continue_run(edit self, take run: Run, report: Report) -> Hold? {
   was_open = run.open_inlet() is not none
   match run.advance(@situation(report)) {
     :going => {
-      // The waste counts as in the pipe from the order to open, even if that's never confirmed.
       if not was_open and run.open_inlet() is some(inlet) {
-        litres = @situation(report).litres_in(inlet)
-        @pipe.add_waste(run.branch, run.kind, litres)
+        @pipe.note_order_to_open(@network, inlet)
         @planner.note_opened(inlet, report.uptime)
       }
 

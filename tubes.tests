@@ -364,3 +364,12 @@ test "states that were saved for another network are refused" {
     BranchState {},
   ]) fails :saved_states_dont_match
 }
+
+test "an inlet that opens by itself adds to the waste that its branch already holds" {
+  var station = Station.new([north_near_food, north_far_food])
+  station.plant.free_litres[Int(Kind.food)] = 501
+  station.wait_for_waste_in_pipe()
+  station.plant.force_open(north_far_food)
+  station.wait(5m)
+  expect station.orders == stopped(:no_room(:food)) and station.plant.loads.size == 2
+}

@@ -1,6 +1,6 @@
 // What may be inside the pipes. No sensor sees that, so it's worked out from what the valves did.
 
-import ./network { BranchId, Kind, Network }
+import ./network { BranchId, Inlet, InletId, Kind, Network }
 import ./report { Report }
 
 pub type Waste = nothing | only(Kind) | mixed
@@ -15,13 +15,24 @@ pub data BranchState {
   is_suspect: Bool = false,
 }
 
-pub type Pipe { pub readonly branches: List<BranchState> }
+// An inlet's level in the last report, and how much of that is already counted as in the pipe. A
+// valve's signal may flicker while nothing falls, and that mustn't count the same waste each time.
+type Chute { level_percent: u8 = 100, counted_percent: u8 = 0 }
+  where counted_percent <= level_percent
 
-pub fn Pipe.empty(branch_count: Size) -> Pipe {
-  Pipe { branches: List.filled(branch_count, BranchState {}) }
+pub type Pipe { pub readonly branches: List<BranchState>, chutes: List<Chute> }
+
+pub fn Pipe.empty(network: Network) -> Pipe {
+  Pipe.restore(network, List.filled(network.branches.size, BranchState {}))
 }
 
-pub fn Pipe.restore(branches: [BranchState]) -> Pipe { Pipe { branches } }
+pub fn Pipe.restore(network: Network, branches: [BranchState]) -> Pipe {
+  Pipe { branches, chutes: List.filled(network.inlets.size, Chute {}) }
+}
+
+pub fn Pipe.fits(self, network: Network) -> Bool {
+  @branches.size == network.branches.size and @chutes.size == network.inlets.size
+}
 
 // Finds a branch with waste that mustn't meet `kind`. All branches share the way to the station, so
 // it doesn't matter which one `kind` would come from.
@@ -57,25 +68,33 @@ pub fn Pipe.set_suspect(edit self, branch: BranchId, is_suspect: Bool) {
   @branches[branch].is_suspect = is_suspect
 }
 
-pub fn Pipe.add_waste(edit self, branch: BranchId, kind: Kind, litres: Size) {
-  require 0 <= branch < @branches.size, u32.of(litres + @branches[branch].litres) is not none
+// The waste counts as in the pipe from the order to open, even if that's never confirmed.
+pub fn Pipe.note_order_to_open(edit self, network: Network, id: InletId) {
+  require @fits(network), 0 <= id < network.inlets.size
 
-  edit state = @branches[branch]
-  state.waste = state.waste.joined_by(kind)
-  state.litres = u32(litres + state.litres)
+  edit chute = @chutes[id]
+  inlet = network.inlets[id]
+  @branches[inlet.branch].add(inlet, chute.level_percent)
+  chute.counted_percent = chute.level_percent
 }
 
 // Waste falls from any inlet that has left its seat, whether or not it was told to open.
-pub fn Pipe.note_open_inlets(edit self, network: Network, report: Report) {
-  require @branches.size == network.branches.size, report.inlets.size == network.inlets.size
+pub fn Pipe.observe(edit self, network: Network, report: Report) {
+  require @fits(network), report.fits(network)
 
   for id, inlet in network.inlets {
-    if report.inlets[id].valve is :closed | :unknown { continue }
+    edit chute = @chutes[id]
     edit state = @branches[inlet.branch]
-    state.waste = state.waste.joined_by(inlet.kind)
+    level = report.inlets[id].level_percent
+    var counted: u8 = if state.waste == :nothing { 0 } else { chute.counted_percent }
+    if report.inlets[id].valve is :moving | :open {
+      // The level may have dropped already, so the last report counts too.
+      highest = max(level, chute.level_percent)
+      state.add(inlet, highest - counted)
+      counted = highest
+    }
 
-    // The level has dropped by now, so assume that the inlet was full.
-    state.litres = max(state.litres, inlet.capacity_litres)
+    chute = Chute { level_percent: level, counted_percent: min(counted, level) }
   }
 }
 
@@ -86,6 +105,13 @@ pub fn Pipe.mark_flushed(edit self, branch: BranchId) {
   @branches[branch].litres = 0
 }
 
-fn Waste.joined_by(self, kind: Kind) -> Waste {
-  if self == :nothing or self == :only(kind) { :only(kind) } else { :mixed }
+fn BranchState.add(edit self, inlet: Inlet, percent: u8) {
+  @waste = if @waste == :nothing or @waste == :only(inlet.kind) {
+    :only(inlet.kind)
+  } else {
+    :mixed
+  }
+
+  // No container has room for the largest u32, so stopping there changes no decision.
+  @litres = u32.of(inlet.litres_at(percent) + @litres) else u32.max_value()
 }

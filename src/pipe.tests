@@ -1,11 +1,17 @@
-import ./samples { main_pipe, north, south, yard }
+import ./report { InletReport, Valve }
+import ./samples {
+  district, at_rest, main_pipe, north, north_far_food, north_paper, south, south_paper, yard,
+  yard_food,
+}
 
-test "an empty pipe can carry any kind" { expect Pipe.empty(2).other_waste(each(Kind.all)) is none }
+test "an empty pipe can carry any kind" {
+  expect Pipe.empty(district()).other_waste(each(Kind.all)) is none
+}
 
 test "waste keeps the other kinds out until every branch that it entered is flushed" {
-  var pipe = Pipe.empty(3)
-  pipe.add_waste(1, :food, 500)
-  pipe.add_waste(2, :food, 500)
+  var pipe = Pipe.empty(district())
+  pipe.note_order_to_open(district(), north_far_food)
+  pipe.note_order_to_open(district(), yard_food)
   expect pipe.other_waste(:food) is none and pipe.other_waste(each(:paper, :other)) == 1
 
   pipe.mark_flushed(1)
@@ -16,23 +22,57 @@ test "waste keeps the other kinds out until every branch that it entered is flus
 }
 
 test "a blockage cuts off its branch and those beyond it, and no others" {
-  network = Network.new(samples.branches, samples.inlets)
-  var pipe = Pipe.empty(4)
+  network = district()
+  var pipe = Pipe.empty(district())
   pipe.set_suspect(north, true)
   expect pipe.blockage_on_route(network, each(north, yard)) == north
   expect pipe.blockage_on_route(network, each(main_pipe, south)) is none
 }
 
 test "two kinds are mixed, in one branch or in two, until they're written off" {
-  var pipe = Pipe.empty(4)
-  pipe.add_waste(north, :food, 500)
+  var pipe = Pipe.empty(district())
+  pipe.note_order_to_open(district(), north_far_food)
   pipe.write_off_mixed_waste()
   expect not pipe.is_mixed() and pipe.branches[north].waste == :only(:food)
 
-  pipe.add_waste(each(north, south), :paper, 500)
+  pipe.note_order_to_open(district(), each(north_paper, south_paper))
   expect pipe.is_mixed()
 
   pipe.write_off_mixed_waste()
   expect pipe.other_waste(:other) is none and pipe.branches[north].waste == :only(:other)
   expect pipe.branches[yard].waste == :nothing
+}
+
+fn Pipe.see(edit self, inlet: InletId, level_percent: u8, valve: Valve) {
+  var report = at_rest([])
+  report.inlets[inlet] = InletReport { level_percent, valve }
+  @observe(district(), report)
+}
+
+test "an inlet's waste is counted once, however often its valve is seen open" {
+  var pipe = Pipe.empty(district())
+  pipe.see(yard_food, 60, :closed)
+  if each(true, false) { pipe.note_order_to_open(district(), yard_food) }
+  for valve in [Valve.closed, :moving, :closed, :open] { pipe.see(yard_food, 60, valve) }
+  pipe.see(yard_food, 0, :open)
+  expect pipe.litres() == 300
+}
+
+test "an inlet that fills up and spills again is counted again" {
+  var pipe = Pipe.empty(district())
+  for _ in 0..2 {
+    pipe.see(yard_food, 60, :closed)
+    pipe.see(yard_food, 0, :open)
+  }
+
+  expect pipe.litres() == 600
+}
+
+test "an inlet that failed to open still has its waste after the flush" {
+  var pipe = Pipe.empty(district())
+  pipe.see(yard_food, 60, :closed)
+  pipe.note_order_to_open(district(), yard_food)
+  pipe.mark_flushed(yard)
+  pipe.see(yard_food, 0, :open)
+  expect pipe.litres() == 300
 }

@@ -1,14 +1,17 @@
-import ./network { Network }
 import ./pipe { Pipe }
 import ./report { Report }
 import ./samples {
-  at_rest, main_other, main_pipe, north, north_far_food, north_near_food, north_paper, south,
-  south_food, south_paper, yard_food,
+  district, at_rest, main_other, main_pipe, north, north_far_food, north_near_food, north_paper,
+  south, south_food, south_paper, yard_food,
 }
 import ./settings { Settings }
 
-fn choice(report: Report, pipe: Pipe = Pipe.empty(4), planner: Planner = Planner.new(7)) -> Choice {
-  network = Network.new(samples.branches, samples.inlets)
+fn choice(
+  report: Report,
+  pipe: Pipe = Pipe.empty(district()),
+  planner: Planner = Planner.new(7),
+) -> Choice {
+  network = district()
   settings = Settings {}
   planner.choose(Situation { network, settings, pipe, faults: [], report })
 }
@@ -73,8 +76,8 @@ test "a container without room holds up its own kind only" {
 }
 
 test "waste in the pipe is flushed before anything else" {
-  var pipe = Pipe.empty(4), report = at_rest([north_paper])
-  pipe.add_waste(south, :food, 500)
+  var pipe = Pipe.empty(district()), report = at_rest([north_paper])
+  pipe.note_order_to_open(district(), south_food)
   expect choice(report, pipe) == run(:food, south, [])
 
   report.containers.food.is_docked = false

@@ -1,7 +1,7 @@
-import ./samples { at_rest, north, north_paper }
+import ./samples { district, at_rest, north, north_paper }
 
 test "a report has to cover every inlet and branch" {
-  network = Network.new(samples.branches, samples.inlets)
+  network = district()
   expect at_rest([]).fits(network)
   expect not Report { ..at_rest([]), inlets: [] }.fits(network)
   expect not Report { ..at_rest([]), air_valves: [] }.fits(network)
@@ -26,6 +26,6 @@ test "only a confirmation counts as closed" {
 }
 
 test "a report's time of day is within one day" {
-  network = Network.new(samples.branches, samples.inlets)
+  network = district()
   expect not Report { ..at_rest([]), time_of_day: each(-1us, 24h) }.fits(network)
 }

@@ -1,11 +1,10 @@
-import ./network { Network }
 import ./pipe { Pipe }
 import ./report { Report, Valve }
-import ./samples { at_rest, north, north_far_food, north_near_food, south, south_paper }
+import ./samples { district, at_rest, north, north_far_food, north_near_food, south, south_paper }
 import ./settings { Settings }
 
 // A run of north's two food inlets, whose reports each test writes by hand.
-type Bench { run: Run, report: Report, pipe: Pipe = Pipe.empty(4) }
+type Bench { run: Run, report: Report, pipe: Pipe = Pipe.empty(district()) }
 
 fn Bench.new() -> Bench {
   inlets = [north_near_food, north_far_food]
@@ -14,7 +13,7 @@ fn Bench.new() -> Bench {
 
 // Sends the report once a second, and stops early if the run ends.
 fn Bench.wait(edit self, seconds: Int) -> Progress {
-  network = Network.new(samples.branches, samples.inlets)
+  network = district()
   settings = Settings {}
   for _ in 0..seconds {
     @report.uptime += 1s
@@ -116,7 +115,7 @@ test "no inlet follows one that was called back before it had opened" {
 test "waste on its way counts against the container's room" {
   var bench = opening()
   bench.report.containers.food.free_litres = 1000
-  bench.pipe.add_waste(north, :food, 500)
+  bench.pipe.note_order_to_open(district(), north_near_food)
   bench.empty(north_near_food)
   expect bench.stage_after(1) == :flushing
 }

@@ -3,7 +3,7 @@
 //   station ── main ──┬── north ── yard
 //                     └── south
 
-import ./network { Branch, Inlet, Kind }
+import ./network { Branch, Inlet, Kind, Network }
 import ./report { Container, Containers, InletReport, Report, Valve }
 
 pub const main_pipe = 0
@@ -35,6 +35,8 @@ pub const inlets: List<Inlet> = [
   inlet(south, :paper, 250),
   inlet(main_pipe, :other, 100),
 ]
+
+pub fn district() -> Network { Network.new(branches, inlets) }
 
 fn inlet(branch: Int, kind: Kind, distance_metres: u32) -> Inlet {
   Inlet { branch, kind, distance_metres, capacity_litres: 500 }

@@ -43,7 +43,7 @@ pub data Situation {
   pipe: read Pipe,
   faults: [Fault],
   report: read Report,
-} where report.fits(network) and pipe.branches.size == network.branches.size
+} where report.fits(network) and pipe.fits(network)
 
 // Says what forbids carrying `kind` from `branch` now, if anything does.
 pub fn Situation.obstacle(self, kind: Kind, branch: BranchId) -> Hold? {
