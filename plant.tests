@@ -58,6 +58,16 @@ fn Plant.container(self, kind: Kind) -> Container {
   Container { is_docked: @is_docked[Int(kind)], free_litres: u32(@free_litres[Int(kind)]) }
 }
 
+// The street hatch is locked while the inlet's valve is off its seat.
+pub fn Plant.fill(edit self, inlet: Int, percent: u8) {
+  if @inlet_valves[inlet] == :closed { @levels[inlet] = percent }
+}
+
+pub fn Plant.dock_empty(edit self, kind: Kind) {
+  @is_docked[Int(kind)] = true
+  @free_litres[Int(kind)] = 30_000
+}
+
 // Opens an inlet without an order, as a fault or a technician might.
 pub fn Plant.force_open(edit self, inlet: Int) {
   @inlet_valves[inlet] = :open
