@@ -33,11 +33,11 @@ pub type Sequencer {
   planner: Planner,
   faults: List<Fault> = [],
   run: Run? = none,
-  last_stop: Stop? = none,
+  last_end: RunEnd? = none,
 }
 
-// When a run was cut short, and why.
-type Stop { uptime: Duration, hold: Hold }
+// When a run ended, and what cut it short if anything did.
+type RunEnd { uptime: Duration, hold: Hold? }
 
 export fn default_settings() -> Settings { Settings {} }
 
@@ -67,24 +67,13 @@ export fn Sequencer.resume(
 // that it can't use stops the equipment.
 export fn Sequencer.step(edit self, report: Report) -> Instructions {
   if not report.fits(@network) {
-    if @run.take() is not none {
-      @last_stop = Stop { uptime: report.uptime, hold: :bad_report }
-    }
-
+    if @run is not none { @end_run(report, :bad_report) }
     return Instructions { hold: :bad_report }
   }
 
   @pipe.observe(@network, report)
-  if @run.take() is some(run) {
-    if @continue_run(run, report) is some(hold) {
-      @last_stop = Stop { uptime: report.uptime, hold }
-      return Instructions { hold }
-    }
-  } else if @start_run(report) is some(hold) {
-    return Instructions { hold }
-  }
-
-  run = @run else return Instructions {}
+  hold = if @run.take() is some(run) { @continue_run(run, report) } else { @start_run(report) }
+  run = @run else return Instructions { hold }
   Instructions {
     is_fan_on: run.needs_fan(),
     diverter: run.kind,
@@ -122,13 +111,14 @@ export fn Sequencer.current_faults(self) -> [Fault] { @faults }
 export fn Sequencer.reset_faults(edit self) { @faults.clear() }
 
 fn Sequencer.start_run(edit self, report: Report) -> Hold? {
-  now = @situation(report)
-  if now.equipment_problem(none, none) is some(hold) { return hold }
-  if @last_stop is some(stop) and 0s <= report.uptime - stop.uptime < @settings.restart_delay {
-    return stop.hold
+  if @last_end?.hold is some(hold) and @has_just_ended(report, @settings.restart_delay) {
+    return hold
   }
 
-  if report.air_speed is some(speed) and speed > @settings.still_air_speed { return :air_not_still }
+  now = @situation(report)
+  if now.unrest() is some(hold) {
+    return if @has_just_ended(report, @settings.run_down_time) { none } else { hold }
+  }
 
   match @planner.choose(now) {
     :start(plan) => {
@@ -142,10 +132,10 @@ fn Sequencer.start_run(edit self, report: Report) -> Hold? {
   none
 }
 
-// Keeps the run only if it goes on.
+// Puts the run back only if it goes on.
 fn Sequencer.continue_run(edit self, take run: Run, report: Report) -> Hold? {
   was_open = run.open_inlet() is not none
-  match run.advance(@situation(report)) {
+  hold: Hold? = match run.advance(@situation(report)) {
     :going => {
       if not was_open and run.open_inlet() is some(inlet) {
         @pipe.note_order_to_open(@network, inlet)
@@ -153,24 +143,38 @@ fn Sequencer.continue_run(edit self, take run: Run, report: Report) -> Hold? {
       }
 
       @run = run
+      return none
     }
-    :flushed => @pipe.mark_flushed(run.branch)
+    :flushed => {
+      @pipe.mark_flushed(run.branch)
+      none
+    }
     :stalled => {
       @pipe.set_suspect(run.branch, true)
       if @network.branches[run.branch].parent is some(parent) {
         @planner.request_probe(run.kind, parent)
       }
 
-      return :blockage(run.branch)
+      :blockage(run.branch)
     }
     :stuck(fault) => {
       @faults.push_unique(fault)
-      return :fault(fault)
+      :fault(fault)
     }
-    :stopped(hold) => return hold
+    :stopped(reason) => reason
   }
 
-  none
+  @end_run(report, hold)
+  hold
+}
+
+fn Sequencer.end_run(edit self, report: Report, hold: Hold?) {
+  @run = none
+  @last_end = RunEnd { uptime: report.uptime, hold }
+}
+
+fn Sequencer.has_just_ended(self, report: Report, span: Duration) -> Bool {
+  @last_end is some(end) and 0s <= report.uptime - end.uptime < span
 }
 
 fn Sequencer.situation(self, report: Report) -> Situation {

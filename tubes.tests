@@ -81,6 +81,23 @@ test "a full district is emptied, each kind into its own container" {
   expect station.orders == stopped(none)
 }
 
+test "an ordinary day shows the operator no hold" {
+  var station = Station.new(all_inlets)
+  for _ in 0..600 {
+    station.wait(1s)
+    expect station.orders.hold is none
+  }
+}
+
+test "an air valve that stays open after a run is reported, and holds up the next" {
+  var station = Station.new([yard_food, south_food])
+  station.wait_for_waste_in_pipe()
+  station.plant.jammed_air_valves = [yard]
+  station.wait(5m)
+  expect station.orders == stopped(:air_valve_out_of_place(yard))
+  expect station.plant.delivered == [500, 0, 0]
+}
+
 test "waste waits in the pipe for its container, and keeps the other kinds out" {
   var station = Station.new([yard_food, south_paper])
   station.wait_for_waste_in_pipe()

@@ -12,6 +12,8 @@ pub data Settings {
   rest_time: Duration = 15m,
   // The wait after a run is stopped, so that a flickering signal can't keep restarting the fan.
   restart_delay: Duration = 1m,
+  // How long after a run the valves may be closing and the air slowing, before that's reported.
+  run_down_time: Duration = 30s,
   // How long an inlet stays fully open.
   open_time: Duration = 8s,
   // How long an inlet's valve may take to open or to close.
@@ -37,7 +39,7 @@ pub fn Settings.validate(self) fails BadSettings {
   if @quiet_hours is some(quiet) and not quiet.is_valid() { fail :quiet_hours }
   if not 0 < @top_up_percent <= @due_percent <= 100 { fail :levels }
   if @still_air_speed >= @carrying_air_speed { fail :air_speeds }
-  if @rest_time < 0s or @restart_delay < 0s { fail :times }
+  if @rest_time < 0s or @restart_delay < 0s or @run_down_time < 0s { fail :times }
 
   timeouts = [@inlet_timeout, @line_up_timeout, @airflow_timeout, @max_report_gap]
   if @open_time <= 0s or @proving_time <= 0s or timeouts.any(time => time <= 0s) { fail :times }

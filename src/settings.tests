@@ -12,7 +12,7 @@ test "still air has to be slower than carrying air" {
 }
 
 test "only the waits may be zero" {
-  expect Settings { rest_time: 0s, restart_delay: 0s }.validate() succeeds
+  expect Settings { rest_time: 0s, restart_delay: 0s, run_down_time: 0s }.validate() succeeds
   expect Settings { open_time: 0s }.validate() fails :times
   expect Settings { inlet_timeout: 0s }.validate() fails :times
   expect Settings { line_up_timeout: 0s }.validate() fails :times
@@ -26,6 +26,7 @@ test "quiet hours are two different times of day" {
   expect Settings { quiet_hours: QuietHours { from, until } }.validate() fails :quiet_hours
 }
 
-test "the restart delay can't be negative" {
+test "the waits after a run can't be negative" {
+  expect Settings { run_down_time: -1s }.validate() fails :times
   expect Settings { restart_delay: -1s }.validate() fails :times
 }

@@ -29,7 +29,7 @@ pub type Hold =
   // The diverter lost its confirmation during a run.
   | diverter_out_of_place
   | no_air_reading
-  // The fan is still running down, or else the sensor is stuck.
+  // The fan hasn't stopped, or else the sensor is stuck.
   | air_not_still
   // The report came too long after the last one, or the clock went back.
   | late_report
@@ -67,6 +67,16 @@ pub fn Situation.equipment_problem(self, inlet: InletId?, air_valve: BranchId?) 
   // With a second air valve open, the station would measure air that never passed the inlet.
   if @report.unclosed_air_valve(air_valve) is some(id) { return :air_valve_out_of_place(id) }
   if @report.air_speed is none { return :no_air_reading }
+  none
+}
+
+// Says what isn't yet shut or still, as it has to be before a run.
+pub fn Situation.unrest(self) -> Hold? {
+  if @equipment_problem(none, none) is some(hold) { return hold }
+  if @report.air_speed is some(speed) and speed > @settings.still_air_speed {
+    return :air_not_still
+  }
+
   none
 }
 
