@@ -1,0 +1,70 @@
+// A station's control loop, for one simulated morning on which the north branch is blocked.
+#include <stdio.h>
+#include "plant.h"
+
+static const char *const kind_names[KIND_COUNT] = {"food", "paper", "other"};
+static const char *const branch_names[BRANCH_COUNT] = {"main", "north", "yard", "south"};
+
+static void print_time(const Plant *plant) {
+  int seconds = (int)(plant->time_of_day / SECOND);
+  printf("%02d:%02d:%02d  ", seconds / 3600, seconds / 60 % 60, seconds % 60);
+}
+
+static void print_hold(const Plant *plant, tubes_Hold hold) {
+  print_time(plant);
+  switch (hold.kind) {
+    case tubes_Hold_quiet_hours: puts("held: quiet hours"); break;
+    case tubes_Hold_blockage: printf("held: blockage suspected in %s\n", branch_names[hold.blockage]); break;
+    case tubes_Hold_no_room: printf("held: no room for %s\n", kind_names[hold.no_room]); break;
+    default: printf("held: reason %d in tubes.h\n", hold.kind);
+  }
+}
+
+static void print_changes(const Plant *plant, const tubes_Instructions *last, const tubes_Instructions *next) {
+  if (next->air_valve.is_some && !last->air_valve.is_some) {
+    print_time(plant);
+    printf("run: %s from %s\n", kind_names[next->diverter.value], branch_names[next->air_valve.value]);
+  }
+  if (next->inlet.is_some && !last->inlet.is_some) {
+    print_time(plant);
+    printf("  open inlet %d\n", (int)next->inlet.value);
+  }
+  if (next->hold.is_some && !last->hold.is_some) print_hold(plant, next->hold.value);
+}
+
+int main(void) {
+  tubes_Settings settings = tubes_default_settings();
+  tubes_SequencerOrBadSetup made = tubes_Sequencer_new(district_branches, district_inlets, &settings);
+  if (made.kind != tubes_SequencerOrBadSetup_ok) {
+    fputs("The network or the settings were refused.\n", stderr);
+    return 1;
+  }
+  tubes_Sequencer *sequencer = &made.ok;
+
+  Plant plant = plant_new(6 * HOUR + 55 * MINUTE);
+  for (int i = 0; i < INLET_COUNT; i++) plant.inlets[i].level_percent = 80;
+  plant.plugged_branch = NORTH;
+
+  tubes_Instructions last = {0};
+  while (plant.time_of_day < 7 * HOUR + 30 * MINUTE) {
+    if (plant.time_of_day == 7 * HOUR + 15 * MINUTE) {
+      plant.plugged_branch = NO_PLUG;
+      if (tubes_Sequencer_clear_branch(sequencer, NORTH).kind != tubes_NothingOrUnknownBranch_ok) return 1;
+      print_time(&plant);
+      puts("the crew has cleared north");
+    }
+
+    tubes_Report report = plant_read(&plant);
+    tubes_Instructions orders = tubes_Sequencer_step(sequencer, &report);
+    // A real station saves tubes_Sequencer_branch_states here, if they've changed.
+    print_changes(&plant, &last, &orders);
+    plant_obey(&plant, &orders);
+    last = orders;
+  }
+
+  for (int kind = 0; kind < KIND_COUNT; kind++) {
+    printf("%s: %u litres\n", kind_names[kind], (unsigned)plant.litres_delivered[kind]);
+  }
+  tubes_drop_Sequencer(sequencer);
+  return plant.is_contaminated;
+}

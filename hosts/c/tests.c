@@ -1,0 +1,150 @@
+// Calls each export from C. The rules themselves are tested in Stet.
+#include <stdio.h>
+#include <stdlib.h>
+#include <string.h>
+#include <time.h>
+#include "plant.h"
+
+#define EXPECT(condition) \
+  do { \
+    if (!(condition)) { \
+      fprintf(stderr, "%s:%d: failed: %s\n", __FILE__, __LINE__, #condition); \
+      exit(1); \
+    } \
+  } while (0)
+
+enum { NORTH_PAPER = 2, YARD_FOOD = 3, SOUTH_PAPER = 5 };
+
+static tubes_Sequencer new_sequencer(tubes_BranchSlice branches, tubes_InletSlice inlets) {
+  tubes_Settings settings = tubes_default_settings();
+  tubes_SequencerOrBadSetup made = tubes_Sequencer_new(branches, inlets, &settings);
+  EXPECT(made.kind == tubes_SequencerOrBadSetup_ok);
+  return made.ok;
+}
+
+// Returns the last instructions.
+static tubes_Instructions run_for(tubes_Sequencer *sequencer, Plant *plant, tubes_Duration time) {
+  tubes_Instructions orders = {0};
+  for (tubes_Duration end = plant->uptime + time; plant->uptime < end;) {
+    tubes_Report report = plant_read(plant);
+    orders = tubes_Sequencer_step(sequencer, &report);
+    plant_obey(plant, &orders);
+    EXPECT(!plant->is_contaminated);
+  }
+  return orders;
+}
+
+static bool is_held(tubes_Instructions orders, int reason) {
+  return !orders.is_fan_on && !orders.inlet.is_some && !orders.air_valve.is_some
+    && orders.hold.is_some && orders.hold.value.kind == reason;
+}
+
+static void test_bad_setup_is_refused(void) {
+  tubes_Settings settings = tubes_default_settings();
+  tubes_Branch loop = {.parent = {true, 0}, .flush_time = SECOND};
+  tubes_SequencerOrBadSetup made = tubes_Sequencer_new((tubes_BranchSlice){&loop, 1}, district_inlets, &settings);
+  EXPECT(made.kind == tubes_SequencerOrBadSetup_failed && made.failed.kind == tubes_BadSetup_network);
+  EXPECT(made.failed.network.kind == tubes_BadNetwork_bad_parent);
+
+  made = tubes_Sequencer_new(district_branches, district_inlets, &(tubes_Settings){0});
+  EXPECT(made.kind == tubes_SequencerOrBadSetup_failed && made.failed.kind == tubes_BadSetup_settings);
+}
+
+static void test_an_empty_report_stops_the_equipment(void) {
+  tubes_Sequencer sequencer = new_sequencer(district_branches, district_inlets);
+  Plant plant = plant_new(12 * HOUR);
+  plant.inlets[YARD_FOOD].level_percent = 100;
+  EXPECT(run_for(&sequencer, &plant, 15 * SECOND).inlet.is_some);
+  EXPECT(is_held(tubes_Sequencer_step(&sequencer, &(tubes_Report){0}), tubes_Hold_bad_report));
+  tubes_drop_Sequencer(&sequencer);
+}
+
+static void test_a_restart_remembers_waste_and_blockages(void) {
+  tubes_Sequencer sequencer = new_sequencer(district_branches, district_inlets);
+  Plant plant = plant_new(12 * HOUR);
+  plant.inlets[YARD_FOOD].level_percent = plant.inlets[SOUTH_PAPER].level_percent = 100;
+  EXPECT(run_for(&sequencer, &plant, 15 * SECOND).inlet.value == YARD_FOOD);
+  EXPECT(tubes_Sequencer_suspect_blockage(&sequencer, NORTH).kind == tubes_NothingOrUnknownBranch_ok);
+
+  tubes_BranchState saved[BRANCH_COUNT];
+  memcpy(saved, tubes_Sequencer_branch_states(&sequencer).data, sizeof saved);
+  tubes_drop_Sequencer(&sequencer);
+
+  tubes_Settings settings = tubes_default_settings();
+  tubes_SequencerOrBadSetup resumed =
+    tubes_Sequencer_resume(district_branches, district_inlets, &settings, (tubes_BranchStateSlice){saved, BRANCH_COUNT});
+  EXPECT(resumed.kind == tubes_SequencerOrBadSetup_ok);
+  EXPECT(is_held(run_for(&resumed.ok, &plant, 5 * MINUTE), tubes_Hold_blockage));
+  EXPECT(plant.inlets[SOUTH_PAPER].level_percent == 100);
+
+  EXPECT(tubes_Sequencer_clear_branch(&resumed.ok, 99).kind == tubes_NothingOrUnknownBranch_failed);
+  EXPECT(tubes_Sequencer_clear_branch(&resumed.ok, NORTH).kind == tubes_NothingOrUnknownBranch_ok);
+  run_for(&resumed.ok, &plant, 5 * MINUTE);
+  EXPECT(plant.litres_delivered[tubes_Kind_food] == 500 && plant.litres_delivered[tubes_Kind_paper] == 500);
+  tubes_drop_Sequencer(&resumed.ok);
+}
+
+static void test_an_operator_deals_with_faults_and_mixed_waste(void) {
+  tubes_Sequencer sequencer = new_sequencer(district_branches, district_inlets);
+  Plant plant = plant_new(12 * HOUR);
+  plant.inlets[NORTH_PAPER].level_percent = 100;
+
+  // The plant never gets these instructions, so nothing confirms them.
+  for (; plant.uptime < MINUTE; plant.uptime += SECOND) {
+    tubes_Report report = plant_read(&plant);
+    tubes_Sequencer_step(&sequencer, &report);
+  }
+  tubes_FaultSlice faults = tubes_Sequencer_current_faults(&sequencer);
+  EXPECT(faults.size == 1 && faults.data[0].kind == tubes_Fault_diverter_stuck);
+  tubes_Sequencer_reset_faults(&sequencer);
+  EXPECT(tubes_Sequencer_current_faults(&sequencer).size == 0);
+
+  plant.inlets[YARD_FOOD].valve = plant.inlets[SOUTH_PAPER].valve = tubes_Valve_open;
+  EXPECT(is_held(run_for(&sequencer, &plant, 2 * MINUTE), tubes_Hold_mixed_waste));
+  tubes_Sequencer_write_off_mixed_waste(&sequencer);
+  EXPECT(run_for(&sequencer, &plant, SECOND).diverter.value == tubes_Kind_other);
+  tubes_drop_Sequencer(&sequencer);
+}
+
+// The planner's worst case, in a network far larger than a district's: every inlet is due, and each
+// is at the end of a long chain of branches that's blocked at the station.
+static void test_a_large_network_is_planned_between_two_reports(void) {
+  enum { BRANCHES = 1000, INLETS = 10000, STEPS = 20 };
+  static tubes_Branch branches[BRANCHES];
+  static tubes_Valve air_valves[BRANCHES];
+  static tubes_Inlet inlets[INLETS];
+  static tubes_InletReport levels[INLETS];
+  for (int i = 0; i < BRANCHES; i++) {
+    branches[i] = (tubes_Branch){.parent = {i > 0, i - 1}, .flush_time = MINUTE};
+    air_valves[i] = tubes_Valve_closed;
+  }
+  for (int i = 0; i < INLETS; i++) {
+    inlets[i] = (tubes_Inlet){.branch = BRANCHES - 1, .kind = tubes_Kind_food, .capacity_litres = 500};
+    levels[i] = (tubes_InletReport){.level_percent = 100, .valve = tubes_Valve_closed};
+  }
+
+  tubes_Sequencer sequencer = new_sequencer((tubes_BranchSlice){branches, BRANCHES}, (tubes_InletSlice){inlets, INLETS});
+  Plant plant = plant_new(12 * HOUR);
+  tubes_Report report = plant_read(&plant);
+  report.inlets = (tubes_InletReportList){.data = levels, .size = INLETS};
+  report.air_valves = (tubes_ValveList){.data = air_valves, .size = BRANCHES};
+
+  clock_t began = clock();
+  tubes_Sequencer_suspect_blockage(&sequencer, 0);
+  for (int i = 0; i < STEPS; i++) EXPECT(is_held(tubes_Sequencer_step(&sequencer, &report), tubes_Hold_blockage));
+  tubes_Sequencer_clear_branch(&sequencer, 0);
+  EXPECT(tubes_Sequencer_step(&sequencer, &report).air_valve.value == BRANCHES - 1);
+
+  double seconds_per_step = (double)(clock() - began) / CLOCKS_PER_SEC / (STEPS + 1);
+  printf("%d inlets: %.1f ms a step at worst\n", INLETS, seconds_per_step * 1000);
+  EXPECT(seconds_per_step < 1);
+  tubes_drop_Sequencer(&sequencer);
+}
+
+int main(void) {
+  test_bad_setup_is_refused();
+  test_an_empty_report_stops_the_equipment();
+  test_a_restart_remembers_waste_and_blockages();
+  test_an_operator_deals_with_faults_and_mixed_waste();
+  test_a_large_network_is_planned_between_two_reports();
+}
