@@ -1,6 +1,9 @@
 // Decides which street inlets to empty through a vacuum pipe network. The station's program reads
 // the equipment, calls `step`, and sets the fan, the valves and the diverter as it's told.
 
+// A panic would abort the station's program, perhaps with an inlet open.
+must not panic
+
 import ./src/network { BadNetwork, Branch, BranchId, Inlet, InletId, Kind, Network }
 import ./src/pipe { BranchState, Pipe }
 import ./src/planner { Planner }
@@ -35,6 +38,8 @@ pub type Sequencer {
   run: Run? = none,
   last_end: RunEnd? = none,
 }
+  claim @pipe.fits(@network) and @planner.fits(@network)
+  claim if @run is some(run) { run.fits(@network) }
 
 // When a run ended, and what cut it short if anything did.
 type RunEnd { uptime: Duration, hold: Hold? }
@@ -111,6 +116,8 @@ export fn Sequencer.current_faults(self) -> [Fault] { @faults }
 export fn Sequencer.reset_faults(edit self) { @faults.clear() }
 
 fn Sequencer.start_run(edit self, report: Report) -> Hold? {
+  proved require report.fits(@network)
+
   if @last_end?.hold is some(hold) and @has_just_ended(report, @settings.restart_delay) {
     return hold
   }
@@ -134,6 +141,8 @@ fn Sequencer.start_run(edit self, report: Report) -> Hold? {
 
 // Puts the run back only if it goes on.
 fn Sequencer.continue_run(edit self, take run: Run, report: Report) -> Hold? {
+  proved require report.fits(@network) and run.fits(@network)
+
   was_open = run.open_inlet() is not none
   hold: Hold? = match run.advance(@situation(report)) {
     :going => {
@@ -178,5 +187,7 @@ fn Sequencer.has_just_ended(self, report: Report, span: Duration) -> Bool {
 }
 
 fn Sequencer.situation(self, report: Report) -> Situation {
+  proved require report.fits(@network)
+
   Situation { network: @network, settings: @settings, pipe: @pipe, faults: @faults, report }
 }

@@ -54,5 +54,9 @@ pub fn Network.new(branches: [Branch], inlets: [Inlet]) -> Network fails BadNetw
   Network { branches, inlets }
 }
 
+pub spec fn Network.has_inlet(self, id: InletId, kind: Kind, branch: BranchId) -> Bool {
+  0 <= id < @inlets.size and @inlets[id].kind == kind and @inlets[id].branch == branch
+}
+
 // Rounds up, so that a container's room is never overestimated.
 pub fn Inlet.litres_at(self, percent: u8) -> Int { (Int(@capacity_litres) * percent).ceil_div(100) }

@@ -1,6 +1,6 @@
 // Chooses the next run: one kind of waste, from one branch.
 
-import ./network { BranchId, InletId, Kind }
+import ./network { BranchId, InletId, Kind, Network }
 import ./situation { Hold, Situation }
 
 pub data Plan {
@@ -8,6 +8,12 @@ pub data Plan {
   branch: BranchId,
   // In the order to open them. A run with none only flushes the branch.
   inlets: List<InletId> = [],
+}
+
+// The branch exists, and each inlet is on it and takes the plan's kind.
+pub spec fn Plan.fits(self, network: Network) -> Bool {
+  0 <= @branch < network.branches.size
+    and every id in @inlets { network.has_inlet(id, @kind, @branch) }
 }
 
 pub type Choice = start(Plan) | held(Hold) | nothing_due
@@ -22,6 +28,11 @@ pub type Planner {
 
 // A run with no inlets, to find out whether air can get through a branch.
 type Probe { kind: Kind, branch: BranchId }
+
+pub spec fn Planner.fits(self, network: Network) -> Bool {
+  (every id in @turns { 0 <= id < network.inlets.size })
+    and if @probe is some(probe) { 0 <= probe.branch < network.branches.size }
+}
 
 pub fn Planner.new(inlet_count: Size) -> Planner {
   Planner { turns: List.filled_by(inlet_count, id => id) }
@@ -48,6 +59,9 @@ pub fn Planner.note_started(edit self, plan: Plan) {
 // A probe goes first, then waste that's left in the pipe, and then the due inlet whose turn it
 // is. If all the work is held up, this gives the reason for the most urgent.
 pub fn Planner.choose(self, now: Situation) -> Choice {
+  proved require @fits(now.network)
+  claim if result is :start(plan) { plan.fits(now.network) }
+
   if now.pipe.is_mixed() { return :held(:mixed_waste) }
   if @probe is some(Probe { kind, branch }) and flush_obstacle(now, kind, branch) is none {
     return :start(Plan { kind, branch })
@@ -92,6 +106,8 @@ fn inlet_obstacle(now: Situation, id: InletId) -> Hold? {
 // is sent into the back of another.
 fn Planner.run_around(self, now: Situation, due: InletId) -> Plan {
   require 0 <= due < now.network.inlets.size
+  proved require @fits(now.network)
+  claim result.fits(now.network)
 
   inlets = now.network.inlets
   (kind, branch) = (inlets[due].kind, inlets[due].branch)
@@ -102,6 +118,8 @@ fn Planner.run_around(self, now: Situation, due: InletId) -> Plan {
 }
 
 fn Planner.ready_inlets(self, now: Situation, min_percent: u8) -> List<InletId> {
+  proved require @fits(now.network)
+
   @turns.filter(
     id => now.report.inlets[id].level_percent >= min_percent and not @is_resting(now, id)
   )

@@ -1,6 +1,6 @@
 // Takes one run through its stages, a report at a time.
 
-import ./network { BranchId, InletId, Kind }
+import ./network { BranchId, InletId, Kind, Network }
 import ./planner { Plan }
 import ./situation { Fault, Hold, Situation }
 
@@ -30,6 +30,13 @@ pub type Run {
   waiting: List<InletId>,
 }
 
+// The branch exists, and each inlet is on it and takes the run's kind.
+pub spec fn Run.fits(self, network: Network) -> Bool {
+  0 <= @branch < network.branches.size
+    and (every id in @waiting { network.has_inlet(id, @kind, @branch) })
+    and if @inlet_in_use() is some(id) { network.has_inlet(id, @kind, @branch) }
+}
+
 pub fn Run.start(take plan: Plan, uptime: Duration) -> Run {
   Plan { kind, branch, inlets } = take plan
   Run {
@@ -51,6 +58,9 @@ pub fn Run.open_inlet(self) -> InletId? {
 
 // The run is over unless this returns `going`.
 pub fn Run.advance(edit self, now: Situation) -> Progress {
+  proved require @fits(now.network)
+  claim @fits(now.network) and @kind == old @kind and @branch == old @branch
+
   if @interlock(now) is some(hold) { return :stopped(hold) }
 
   @last_report = now.report.uptime
@@ -93,6 +103,8 @@ fn Run.overdue_equipment(self, now: Situation) -> Fault? {
 
 // Air that stays slow points to a blockage, and air that keeps faltering to a partial one.
 fn Run.has_stalled(self, now: Situation) -> Bool {
+  proved require @fits(now.network)
+
   needed = match @stage {
     :proving => now.settings.proving_time
     :flushing => @flush_time(now)
@@ -108,6 +120,8 @@ fn Run.has_stalled(self, now: Situation) -> Bool {
 
 // Says why the run has to stop at once, if it does.
 fn Run.interlock(self, now: Situation) -> Hold? {
+  proved require @fits(now.network)
+
   if not 0s <= now.report.uptime - @last_report <= now.settings.max_report_gap {
     return :late_report
   }
@@ -118,6 +132,8 @@ fn Run.interlock(self, now: Situation) -> Hold? {
 }
 
 fn Run.misalignment(self, now: Situation) -> Hold? {
+  proved require @fits(now.network)
+
   if now.report.diverter != @kind { return :diverter_out_of_place }
   if now.report.air_valves[@branch] != :open { return :air_valve_out_of_place(@branch) }
   none
@@ -137,6 +153,8 @@ fn Run.measure_air(edit self, now: Situation) {
 
 // An inlet that there's no time or no room for is left for a later run.
 fn Run.open_next_inlet(edit self, now: Situation) {
+  proved require @fits(now.network)
+
   if not now.has_time_for_inlet(@branch, 0s) { @waiting.clear() }
   position = @waiting.find_where(inlet => now.has_room_for(@kind, now.litres_in(inlet))) else {
     @enter(:flushing)
@@ -159,4 +177,8 @@ fn Run.fast_air_time(self) -> Duration {
   if @air is :fast(since) { @last_report - since } else { 0s }
 }
 
-fn Run.flush_time(self, now: Situation) -> Duration { now.network.branches[@branch].flush_time }
+fn Run.flush_time(self, now: Situation) -> Duration {
+  proved require @fits(now.network)
+
+  now.network.branches[@branch].flush_time
+}
