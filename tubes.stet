@@ -8,6 +8,7 @@ import ./src/network { BadNetwork, Branch, BranchId, Inlet, InletId, Kind, Netwo
 import ./src/pipe { BranchState, Pipe }
 import ./src/planner { Planner }
 import ./src/report { Report }
+import ./src/rules { confirms_container, confirms_inlets_closed, holds_only, is_cut_off, is_quiet }
 import ./src/run { Run }
 import ./src/settings { BadSettings, Settings }
 import ./src/situation { Fault, Hold, Situation }
@@ -38,6 +39,7 @@ pub type Sequencer {
   run: Run? = none,
   last_end: RunEnd? = none,
 }
+  claim @settings.is_valid()
   claim @pipe.fits(@network) and @planner.fits(@network)
   claim if @run is some(run) { run.fits(@network) }
 
@@ -71,6 +73,35 @@ export fn Sequencer.resume(
 // Call this with fresh readings, at least once in every `max_report_gap`. It never fails: a report
 // that it can't use stops the equipment.
 export fn Sequencer.step(edit self, report: Report) -> Instructions {
+  // **Kinds stay apart.** The diverter is only sent to the one kind that the pipe may hold, and
+  // only an inlet of that kind is opened, on the branch whose air valve is open.
+  claim if result.diverter is some(kind) { holds_only(@pipe.branches, kind) }
+  claim if result.inlet is some(id) {
+    result.is_fan_on
+      and result.diverter is some(kind)
+      and result.air_valve is some(branch)
+      and @network.has_inlet(id, kind, branch)
+  }
+
+  // **Waste goes to its own container.**
+  claim if result.is_fan_on {
+    result.diverter is some(kind) and confirms_container(report, kind)
+  }
+
+  // **At most one inlet is open.**
+  claim if result.inlet is some(id) { confirms_inlets_closed(report, id) }
+
+  // **Nothing beyond a suspected blockage is emptied.**
+  claim if result.air_valve is some(branch) { not is_cut_off(@network, @pipe.branches, branch) }
+
+  // **Nobody is woken.**
+  claim if is_quiet(@settings, report.time_of_day) {
+    not result.is_fan_on
+      and result.diverter is none
+      and result.air_valve is none
+      and result.inlet is none
+  }
+
   if not report.fits(@network) {
     if @run is not none { @end_run(report, :bad_report) }
     return Instructions { hold: :bad_report }

@@ -2,6 +2,7 @@
 
 import ./network { BranchId, Inlet, InletId, Kind, Network }
 import ./report { Report }
+import ./rules { is_cut_off }
 
 pub type Waste = nothing | only(Kind) | mixed
 
@@ -54,9 +55,16 @@ pub fn Pipe.write_off_mixed_waste(edit self) {
 // Finds the first suspected blockage on the way from `branch` to the station.
 pub fn Pipe.blockage_on_route(self, network: Network, branch: BranchId) -> BranchId? {
   require @branches.size == network.branches.size, 0 <= branch < @branches.size
+  claim (result is not none) == is_cut_off(network, @branches, branch)
 
   var at = branch
-  while not @branches[at].is_suspect { at = try network.branches[at].parent }
+  while not @branches[at].is_suspect {
+    invariant is_cut_off(network, @branches, at) == is_cut_off(network, @branches, branch)
+    decreases at
+
+    at = try network.branches[at].parent
+  }
+
   at
 }
 

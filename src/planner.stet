@@ -60,7 +60,9 @@ pub fn Planner.note_started(edit self, plan: Plan) {
 // is. If all the work is held up, this gives the reason for the most urgent.
 pub fn Planner.choose(self, now: Situation) -> Choice {
   proved require @fits(now.network)
-  claim if result is :start(plan) { plan.fits(now.network) }
+  claim if result is :start(plan) {
+    plan.fits(now.network) and now.allows(plan.kind, plan.branch)
+  }
 
   if now.pipe.is_mixed() { return :held(:mixed_waste) }
   if @probe is some(Probe { kind, branch }) and flush_obstacle(now, kind, branch) is none {
@@ -107,7 +109,7 @@ fn inlet_obstacle(now: Situation, id: InletId) -> Hold? {
 fn Planner.run_around(self, now: Situation, due: InletId) -> Plan {
   require 0 <= due < now.network.inlets.size
   proved require @fits(now.network)
-  claim result.fits(now.network)
+  claim result.fits(now.network) and now.network.has_inlet(due, result.kind, result.branch)
 
   inlets = now.network.inlets
   (kind, branch) = (inlets[due].kind, inlets[due].branch)

@@ -2,6 +2,7 @@
 
 import ./network { BranchId, InletId, Kind, Network }
 import ./planner { Plan }
+import ./rules { confirms_container, confirms_inlets_closed }
 import ./situation { Fault, Hold, Situation }
 
 pub type Stage =
@@ -60,6 +61,11 @@ pub fn Run.open_inlet(self) -> InletId? {
 pub fn Run.advance(edit self, now: Situation) -> Progress {
   proved require @fits(now.network)
   claim @fits(now.network) and @kind == old @kind and @branch == old @branch
+  claim if result is :going | :flushed {
+    now.allows(@kind, @branch)
+      and (if @needs_fan() { confirms_container(now.report, @kind) })
+      and if @open_inlet() is some(id) { confirms_inlets_closed(now.report, id) }
+  }
 
   if @interlock(now) is some(hold) { return :stopped(hold) }
 

@@ -35,7 +35,14 @@ pub data Settings {
 
 pub type BadSettings = quiet_hours | levels | air_speeds | times
 
+// What the proofs rely on.
+pub spec fn Settings.is_valid(self) -> Bool {
+  @proving_time > 0s and if @quiet_hours is some(quiet) { quiet.is_valid() }
+}
+
 pub fn Settings.validate(self) fails BadSettings {
+  claim if succeeds { @is_valid() }
+
   if @quiet_hours is some(quiet) and not quiet.is_valid() { fail :quiet_hours }
   if not 0 < @top_up_percent <= @due_percent <= 100 { fail :levels }
   if @still_air_speed >= @carrying_air_speed { fail :air_speeds }

@@ -4,6 +4,7 @@
 import ./network { BranchId, InletId, Kind, Network }
 import ./pipe { Pipe }
 import ./report { Report }
+import ./rules { holds_only, is_cut_off, is_quiet }
 import ./settings { Settings }
 
 // Equipment that didn't confirm an order in time. It's left out of runs until the faults are reset.
@@ -45,9 +46,16 @@ pub data Situation {
   report: read Report,
 } where report.fits(network) and pipe.fits(network)
 
+pub spec fn Situation.allows(self, kind: Kind, branch: BranchId) -> Bool {
+  holds_only(@pipe.branches, kind)
+    and not is_cut_off(@network, @pipe.branches, branch)
+    and if @settings.is_valid() { not is_quiet(@settings, @report.time_of_day) }
+}
+
 // Says what forbids carrying `kind` from `branch` now, if anything does.
 pub fn Situation.obstacle(self, kind: Kind, branch: BranchId) -> Hold? {
   require 0 <= branch < @network.branches.size
+  claim if result is none { @allows(kind, branch) and @report.room_for(kind) > 0 }
 
   if not @may_make_noise_for(0s) { return :quiet_hours }
   if @pipe.blockage_on_route(@network, branch) is some(suspect) { return :blockage(suspect) }

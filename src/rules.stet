@@ -1,0 +1,60 @@
+// The words that the claims in tubes.stet are written in. They're taken from SPEC.md, and call none
+// of the code that they judge.
+
+import ./network { BranchId, InletId, Kind, Network }
+import ./pipe { BranchState, Waste }
+import ./report { Report }
+import ./settings { Settings }
+
+// No waste but `kind` is recorded anywhere in the pipe.
+pub spec fn holds_only(states: [BranchState], kind: Kind) -> Bool {
+  every state in states { state.waste == :nothing or state.waste == :only(kind) }
+}
+
+pub spec fn includes(waste: Waste, kind: Kind) -> Bool { waste == :only(kind) or waste == :mixed }
+
+// All that was recorded `before` is still recorded `after`.
+pub spec fn keeps_waste(before: Waste, after: Waste) -> Bool {
+  before == :nothing or after == before or after == :mixed
+}
+
+// A blockage is suspected in this branch, or in one between it and the station.
+pub spec fn is_cut_off(network: Network, states: [BranchState], branch: BranchId) -> Bool {
+  decreases branch
+
+  if not 0 <= branch < min(states.size, network.branches.size) { return false }
+  states[branch].is_suspect
+    or (network.branches[branch].parent is some(parent) and is_cut_off(network, states, parent))
+}
+
+// The diverter is confirmed at the container for `kind`, which is docked and isn't full.
+pub spec fn confirms_container(report: Report, kind: Kind) -> Bool {
+  container = match kind {
+    :food => report.containers.food
+    :paper => report.containers.paper
+    :other => report.containers.other
+  }
+
+  report.diverter == kind and container.is_docked and container.free_litres > 0
+}
+
+pub spec fn confirms_inlets_closed(report: Report, apart_from: InletId?) -> Bool {
+  every id, inlet in report.inlets { id == apart_from or inlet.valve == :closed }
+}
+
+// The air is fast enough to carry waste, and can only be coming through this branch's air valve.
+pub spec fn shows_airflow(report: Report, settings: Settings, branch: BranchId) -> Bool {
+  (report.air_speed is some(speed) and speed >= settings.carrying_air_speed)
+    and every id, valve in report.air_valves {
+      valve == if id == branch { :open } else { :closed }
+    }
+}
+
+pub spec fn is_quiet(settings: Settings, time_of_day: Duration) -> Bool {
+  quiet = settings.quiet_hours else return false
+  if quiet.from < quiet.until {
+    quiet.from <= time_of_day < quiet.until
+  } else {
+    time_of_day >= quiet.from or time_of_day < quiet.until
+  }
+}
