@@ -41,10 +41,15 @@ pub type Sequencer {
 }
   claim @settings.is_valid()
   claim @pipe.fits(@network) and @planner.fits(@network)
-  claim if @run is some(run) { run.fits(@network) }
+  claim if @run is some(run) { run.fits(@network) and run.is_consistent(@settings) }
+  // Only `step` moves a run on, and nothing changes the setup.
+  claim every pub method except [step] { @run == old @run }
+  claim every pub method { @network == old @network and @settings == old @settings }
 
 // When a run ended, and what cut it short if anything did.
 type RunEnd { uptime: Duration, hold: Hold? }
+
+spec fn Sequencer.airflow_since(self) -> Duration? { (try @run).airflow_since() }
 
 export fn default_settings() -> Settings { Settings {} }
 
@@ -90,6 +95,25 @@ export fn Sequencer.step(edit self, report: Report) -> Instructions {
 
   // **At most one inlet is open.**
   claim if result.inlet is some(id) { confirms_inlets_closed(report, id) }
+
+  // **No inlet opens before airflow is proved.** It has lasted for the proving time, counted from a
+  // report that showed it, and any report that doesn't show it starts the count again.
+  claim if result.inlet is not none {
+    @airflow_since() is some(since) and report.uptime - since >= @settings.proving_time
+  }
+
+  claim if @airflow_since() is some(since) {
+    (old @run) is some(before)
+      and before.sees_airflow(report, @settings)
+      and result.air_valve == before.branch
+      and (since == report.uptime or since == before.airflow_since())
+  }
+
+  claim if @run is some(run) {
+    run.last_report == report.uptime
+      and result.is_fan_on == run.needs_fan()
+      and result.air_valve == run.branch
+  }
 
   // **Nothing beyond a suspected blockage is emptied.**
   claim if result.air_valve is some(branch) { not is_cut_off(@network, @pipe.branches, branch) }
@@ -172,7 +196,7 @@ fn Sequencer.start_run(edit self, report: Report) -> Hold? {
 
 // Puts the run back only if it goes on.
 fn Sequencer.continue_run(edit self, take run: Run, report: Report) -> Hold? {
-  proved require report.fits(@network) and run.fits(@network)
+  proved require report.fits(@network) and run.fits(@network) and run.is_consistent(@settings)
 
   was_open = run.open_inlet() is not none
   hold: Hold? = match run.advance(@situation(report)) {

@@ -50,6 +50,10 @@ pub spec fn shows_airflow(report: Report, settings: Settings, branch: BranchId) 
     }
 }
 
+pub spec fn is_on_time(report: Report, settings: Settings, last_report: Duration) -> Bool {
+  0s <= report.uptime - last_report <= settings.max_report_gap
+}
+
 pub spec fn is_quiet(settings: Settings, time_of_day: Duration) -> Bool {
   quiet = settings.quiet_hours else return false
   if quiet.from < quiet.until {

@@ -2,8 +2,10 @@
 
 import ./network { BranchId, InletId, Kind, Network }
 import ./planner { Plan }
-import ./rules { confirms_container, confirms_inlets_closed }
+import ./rules { confirms_container, confirms_inlets_closed, is_on_time, shows_airflow }
+import ./settings { Settings }
 import ./situation { Fault, Hold, Situation }
+import ./report { Report }
 
 pub type Stage =
   // The fan is off while the diverter and the air valve move.
@@ -26,7 +28,7 @@ pub type Run {
   pub readonly branch: BranchId,
   pub readonly stage: Stage = :lining_up,
   stage_began: Duration,
-  last_report: Duration,
+  pub readonly last_report: Duration,
   air: Air,
   waiting: List<InletId>,
 }
@@ -36,6 +38,27 @@ pub spec fn Run.fits(self, network: Network) -> Bool {
   0 <= @branch < network.branches.size
     and (every id in @waiting { network.has_inlet(id, @kind, @branch) })
     and if @inlet_in_use() is some(id) { network.has_inlet(id, @kind, @branch) }
+}
+
+pub spec fn Run.airflow_since(self) -> Duration? {
+  if @air is :fast(since) { since } else { none }
+}
+
+pub spec fn Run.has_proved_airflow(self, settings: Settings) -> Bool {
+  @air is :fast(since) and @last_report - since >= settings.proving_time
+}
+
+pub spec fn Run.is_consistent(self, settings: Settings) -> Bool {
+  @stage_began <= @last_report
+    and (if @air is :fast(since) { @needs_fan() and since <= @last_report })
+    and if @open_inlet() is not none { @has_proved_airflow(settings) }
+}
+
+// The report shows airflow through this run's branch, and follows the last one without a gap.
+pub spec fn Run.sees_airflow(self, report: Report, settings: Settings) -> Bool {
+  @needs_fan()
+    and is_on_time(report, settings, @last_report)
+    and shows_airflow(report, settings, @branch)
 }
 
 pub fn Run.start(take plan: Plan, uptime: Duration) -> Run {
@@ -59,7 +82,14 @@ pub fn Run.open_inlet(self) -> InletId? {
 
 // The run is over unless this returns `going`.
 pub fn Run.advance(edit self, now: Situation) -> Progress {
-  proved require @fits(now.network)
+  proved require @fits(now.network) and now.settings.is_valid() and @is_consistent(now.settings)
+  claim @is_consistent(now.settings)
+  claim if result is :going { @last_report == now.report.uptime }
+  claim if result is :going and @airflow_since() is some(since) {
+    (old self).sees_airflow(now.report, now.settings)
+      and (since == now.report.uptime or since == (old self).airflow_since())
+  }
+
   claim @fits(now.network) and @kind == old @kind and @branch == old @branch
   claim if result is :going | :flushed {
     now.allows(@kind, @branch)
