@@ -8,7 +8,10 @@ import ./src/network { BadNetwork, Branch, BranchId, Inlet, InletId, Kind, Netwo
 import ./src/pipe { BranchState, Pipe }
 import ./src/planner { Planner }
 import ./src/report { Report }
-import ./src/rules { confirms_container, confirms_inlets_closed, holds_only, is_cut_off, is_quiet }
+import ./src/rules {
+  confirms_container, confirms_inlets_closed, holds_only, includes, keeps_waste, is_cut_off,
+  is_quiet,
+}
 import ./src/run { Run }
 import ./src/settings { BadSettings, Settings }
 import ./src/situation { Fault, Hold, Situation }
@@ -42,6 +45,20 @@ pub type Sequencer {
   claim @settings.is_valid()
   claim @pipe.fits(@network) and @planner.fits(@network)
   claim if @run is some(run) { run.fits(@network) and run.is_consistent(@settings) }
+  claim if @run is some(run) { holds_only(@pipe.branches, run.kind) }
+  claim if @run is some(run) and run.open_inlet() is not none {
+    @pipe.branches[run.branch].waste == :only(run.kind)
+  }
+  // Only `clear_branch` lifts a suspicion.
+  claim every pub method except [clear_branch] {
+    every branch, before in old @pipe.branches {
+      if before.is_suspect { @pipe.branches[branch].is_suspect }
+    }
+  }
+  // Only a flush or an operator's write-off takes waste off the record.
+  claim every pub method except [step, write_off_mixed_waste] {
+    every branch, before in old @pipe.branches { @pipe.branches[branch].waste == before.waste }
+  }
   // Only `step` moves a run on, and nothing changes the setup.
   claim every pub method except [step] { @run == old @run }
   claim every pub method { @network == old @network and @settings == old @settings }
@@ -51,11 +68,32 @@ type RunEnd { uptime: Duration, hold: Hold? }
 
 spec fn Sequencer.airflow_since(self) -> Duration? { (try @run).airflow_since() }
 
+spec fn Sequencer.flushing_since(self) -> Duration? { (try @run).flushing_since() }
+
+spec fn Sequencer.has_waste_of(self, id: InletId) -> Bool {
+  @network.inlets.get(id) is some(inlet)
+    and includes(@pipe.branches[inlet.branch].waste, inlet.kind)
+}
+
+spec fn Sequencer.is_set_up_with(
+  self,
+  branches: [Branch],
+  inlets: [Inlet],
+  settings: Settings,
+) -> Bool {
+  @network.branches == branches
+    and @network.inlets == inlets
+    and @settings == settings
+    and @run is none
+}
+
 export fn default_settings() -> Settings { Settings {} }
 
 // Sets up a station whose pipes are known to be empty.
 export fn Sequencer.new(branches: [Branch], inlets: [Inlet], settings: Settings) -> Sequencer
     fails BadSetup {
+  claim if succeeds { result.is_set_up_with(branches, inlets, settings) }
+
   network = Network.new(branches, inlets) catch problem { fail :network(problem) }
   settings.validate() catch problem { fail :settings(problem) }
   Sequencer { network, settings, pipe: Pipe.empty(network), planner: Planner.new(inlets.size) }
@@ -69,6 +107,10 @@ export fn Sequencer.resume(
   settings: Settings,
   saved: [BranchState],
 ) -> Sequencer fails BadSetup {
+  claim if succeeds {
+    result.is_set_up_with(branches, inlets, settings) and result.branch_states() == saved
+  }
+
   if saved.size != branches.size { fail :saved_states_dont_match }
   var sequencer = Sequencer.new(branches, inlets, settings)
   sequencer.pipe = Pipe.restore(sequencer.network, saved)
@@ -78,6 +120,11 @@ export fn Sequencer.resume(
 // Call this with fresh readings, at least once in every `max_report_gap`. It never fails: a report
 // that it can't use stops the equipment.
 export fn Sequencer.step(edit self, report: Report) -> Instructions {
+  // The rules below speak of all the valves in the report, so it mustn't leave any out.
+  claim if result.is_fan_on {
+    report.inlets.size == @network.inlets.size and report.air_valves.size == @network.branches.size
+  }
+
   // **Kinds stay apart.** The diverter is only sent to the one kind that the pipe may hold, and
   // only an inlet of that kind is opened, on the branch whose air valve is open.
   claim if result.diverter is some(kind) { holds_only(@pipe.branches, kind) }
@@ -86,6 +133,28 @@ export fn Sequencer.step(edit self, report: Report) -> Instructions {
       and result.diverter is some(kind)
       and result.air_valve is some(branch)
       and @network.has_inlet(id, kind, branch)
+  }
+
+  // The record of the pipe has the waste of each inlet that's told to open, or seen off its seat.
+  claim if result.inlet is some(id) { @has_waste_of(id) }
+  claim if report.fits(@network) {
+    every id, inlet in report.inlets {
+      if inlet.valve is :moving | :open { @has_waste_of(id) }
+    }
+  }
+
+  // It stays there until its own branch has had a whole flush, with no inlet open and no break.
+  claim every branch, before in old @pipe.branches {
+    keeps_waste(before.waste, @pipe.branches[branch].waste)
+      or ((old @run) is some(run)
+        and run.branch == branch
+        and run.is_flushed_by(report, @settings, @network))
+  }
+
+  claim if @flushing_since() is some(since) {
+    @airflow_since() is not none
+      and confirms_inlets_closed(report, none)
+      and (since == report.uptime or since == (old self).flushing_since())
   }
 
   // **Waste goes to its own container.**
@@ -149,6 +218,9 @@ export fn Sequencer.branch_states(self) -> [BranchState] { @pipe.branches }
 // Takes a branch and all beyond it out of use, as `step` does when it finds a blockage. A run
 // through it stops at the next step.
 export fn Sequencer.suspect_blockage(edit self, branch: BranchId) fails UnknownBranch {
+  claim succeeds == (0 <= branch < @network.branches.size)
+  claim if succeeds { @pipe.branches[branch].is_suspect }
+
   if not 0 <= branch < @network.branches.size { fail UnknownBranch { branch } }
   @pipe.set_suspect(branch, true)
 }
@@ -156,13 +228,27 @@ export fn Sequencer.suspect_blockage(edit self, branch: BranchId) fails UnknownB
 // Call this once the crew has cleared a branch. Any waste that it held is flushed before another
 // kind runs.
 export fn Sequencer.clear_branch(edit self, branch: BranchId) fails UnknownBranch {
+  claim every id, before in old @pipe.branches {
+    @pipe.branches[id].is_suspect == (before.is_suspect and id != branch)
+  }
+
   if not 0 <= branch < @network.branches.size { fail UnknownBranch { branch } }
   @pipe.set_suspect(branch, false)
 }
 
 // Lets waste that a faulty inlet has mixed be flushed to the container for other rubbish. Nothing
 // runs until an operator decides so. This does nothing unless the waste is mixed.
-export fn Sequencer.write_off_mixed_waste(edit self) { @pipe.write_off_mixed_waste() }
+export fn Sequencer.write_off_mixed_waste(edit self) {
+  claim every id, before in old @pipe.branches {
+    (@pipe.branches[id].waste == :nothing) == (before.waste == :nothing)
+  }
+
+  claim every kind: Kind {
+    if holds_only(old @pipe.branches, kind) { @pipe.branches == old @pipe.branches }
+  }
+
+  @pipe.write_off_mixed_waste()
+}
 
 // The equipment that's out of use, oldest fault first.
 export fn Sequencer.current_faults(self) -> [Fault] { @faults }
@@ -197,6 +283,10 @@ fn Sequencer.start_run(edit self, report: Report) -> Hold? {
 // Puts the run back only if it goes on.
 fn Sequencer.continue_run(edit self, take run: Run, report: Report) -> Hold? {
   proved require report.fits(@network) and run.fits(@network) and run.is_consistent(@settings)
+  proved require @run is none
+  proved require if run.open_inlet() is not none {
+    includes(@pipe.branches[run.branch].waste, run.kind)
+  }
 
   was_open = run.open_inlet() is not none
   hold: Hold? = match run.advance(@situation(report)) {

@@ -36,6 +36,7 @@ pub type Network { pub readonly branches: List<Branch>, pub readonly inlets: Lis
   claim every id, branch in @branches {
     if branch.parent is some(parent) { 0 <= parent < id }
   }
+  claim every branch in @branches { branch.flush_time > 0s }
   claim every inlet in @inlets { 0 <= inlet.branch < @branches.size }
 
 pub fn Network.new(branches: [Branch], inlets: [Inlet]) -> Network fails BadNetwork {

@@ -2,7 +2,7 @@
 
 import ./network { BranchId, Inlet, InletId, Kind, Network }
 import ./report { Report }
-import ./rules { is_cut_off }
+import ./rules { includes, is_cut_off, keeps_waste }
 
 pub type Waste = nothing | only(Kind) | mixed
 
@@ -33,6 +33,22 @@ pub fn Pipe.restore(network: Network, branches: [BranchState]) -> Pipe {
 
 pub fn Pipe.fits(self, network: Network) -> Bool {
   @branches.size == network.branches.size and @chutes.size == network.inlets.size
+}
+
+// It has all the waste that `before` had, and the same suspects.
+pub spec fn Pipe.remembers(self, before: Pipe) -> Bool {
+  @branches.size == before.branches.size and every id, state in before.branches {
+    keeps_waste(state.waste, @branches[id].waste) and @branches[id].is_suspect == state.is_suspect
+  }
+}
+
+// The waste is recorded for each of the first `count` inlets that the report shows off its seat.
+pub spec fn Pipe.has_noted(self, network: Network, report: Report, count: Int) -> Bool {
+  @fits(network) and report.fits(network) and every id, inlet in network.inlets {
+    if id < count and report.inlets[id].valve is :moving | :open {
+      includes(@branches[inlet.branch].waste, inlet.kind)
+    }
+  }
 }
 
 // Finds a branch with waste that mustn't meet `kind`. All branches share the way to the station, so
@@ -89,8 +105,13 @@ pub fn Pipe.note_order_to_open(edit self, network: Network, id: InletId) {
 // Waste falls from any inlet that has left its seat, whether or not it was told to open.
 pub fn Pipe.observe(edit self, network: Network, report: Report) {
   require @fits(network), report.fits(network)
+  claim @fits(network) and @remembers(old self)
+  claim @has_noted(network, report, network.inlets.size)
 
   for id, inlet in network.inlets {
+    invariant @fits(network) and @remembers(old self)
+    invariant @has_noted(network, report, id)
+
     edit chute = @chutes[id]
     edit state = @branches[inlet.branch]
     level = report.inlets[id].level_percent

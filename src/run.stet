@@ -61,6 +61,21 @@ pub spec fn Run.sees_airflow(self, report: Report, settings: Settings) -> Bool {
     and shows_airflow(report, settings, @branch)
 }
 
+// Since when the air has been fast with every inlet closed.
+pub spec fn Run.flushing_since(self) -> Duration? {
+  if @stage == :flushing and @air is :fast(since) { max(since, @stage_began) } else { none }
+}
+
+// The report is the last of a whole flush time's worth that show the branch being flushed.
+pub spec fn Run.is_flushed_by(self, report: Report, settings: Settings, network: Network) -> Bool {
+  @fits(network)
+    and @sees_airflow(report, settings)
+    and confirms_inlets_closed(report, none)
+    and confirms_container(report, @kind)
+    and @flushing_since() is some(since)
+    and report.uptime - since >= network.branches[@branch].flush_time
+}
+
 pub fn Run.start(take plan: Plan, uptime: Duration) -> Run {
   Plan { kind, branch, inlets } = take plan
   Run {
@@ -88,6 +103,19 @@ pub fn Run.advance(edit self, now: Situation) -> Progress {
   claim if result is :going and @airflow_since() is some(since) {
     (old self).sees_airflow(now.report, now.settings)
       and (since == now.report.uptime or since == (old self).airflow_since())
+  }
+
+  claim if result is :going and @flushing_since() is some(since) {
+    confirms_inlets_closed(now.report, none)
+      and (since == now.report.uptime or since == (old self).flushing_since())
+  }
+
+  claim if result is :flushed {
+    (old self).is_flushed_by(now.report, now.settings, now.network)
+  }
+
+  claim if (old self).open_inlet() is not none and @open_inlet() is not none {
+    @open_inlet() == (old self).open_inlet()
   }
 
   claim @fits(now.network) and @kind == old @kind and @branch == old @branch
@@ -157,6 +185,12 @@ fn Run.has_stalled(self, now: Situation) -> Bool {
 // Says why the run has to stop at once, if it does.
 fn Run.interlock(self, now: Situation) -> Hold? {
   proved require @fits(now.network)
+  claim if result is none {
+    is_on_time(now.report, now.settings, @last_report)
+      and now.allows(@kind, @branch)
+      and confirms_inlets_closed(now.report, @inlet_in_use())
+      and every id, valve in now.report.air_valves { id == @branch or valve == :closed }
+  }
 
   if not 0s <= now.report.uptime - @last_report <= now.settings.max_report_gap {
     return :late_report
