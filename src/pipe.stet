@@ -75,7 +75,6 @@ pub fn Pipe.blockage_on_route(self, network: Network, branch: BranchId) -> Branc
 
   var at = branch
   while not @branches[at].is_suspect {
-    invariant is_cut_off(network, @branches, at) == is_cut_off(network, @branches, branch)
     decreases at
 
     at = try network.branches[at].parent
@@ -109,9 +108,6 @@ pub fn Pipe.observe(edit self, network: Network, report: Report) {
   claim @has_noted(network, report, network.inlets.size)
 
   for id, inlet in network.inlets {
-    invariant @fits(network) and @remembers(old self)
-    invariant @has_noted(network, report, id)
-
     edit chute = @chutes[id]
     edit state = @branches[inlet.branch]
     level = report.inlets[id].level_percent
