@@ -76,3 +76,11 @@ test "an inlet that failed to open still has its waste after the flush" {
   pipe.see(yard_food, 0, :open)
   expect pipe.litres() == 300
 }
+
+test "more waste than a u32 can count is still more than any container takes" {
+  huge = Inlet { branch: 0, kind: :food, distance_metres: 0, capacity_litres: u32.max_value() }
+  network = Network.new(samples.branches, [huge])
+  var pipe = Pipe.empty(network)
+  for _ in 0..2 { pipe.note_order_to_open(network, 0) }
+  expect pipe.litres() == u32.max_value()
+}

@@ -1,5 +1,5 @@
-// What the station's program reads from the equipment. A field that C leaves zero is always the
-// cautious reading.
+// What the station's program reads from the equipment. A confirmation that C leaves zero counts as
+// missing.
 
 import ./network { BranchId, InletId, Kind, Network }
 import ./quiet_hours { is_time_of_day }
