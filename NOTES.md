@@ -16,3 +16,24 @@
 5. **Nothing beyond a suspected blockage is emptied** until that branch is cleared.
 6. **Nobody is woken.** The fan is off and the valves are shut in quiet hours.
 7. **No inlet is forgotten.** One that's due and can be reached gets its turn.
+
+## Other rules
+- Each branch has an air valve at its far end, and each kind has one container.
+- Air speed can't say where in a branch a blockage is. So the whole branch is suspected, and every
+  branch that feeds into it counts as beyond it.
+- A dead fan looks like a blockage, and is traced all the way to the main pipe. Each branch that was
+  suspected on the way has to be cleared by name.
+- Air that keeps faltering is a suspected blockage too, once proving or flushing has taken twice its
+  time plus `airflow_timeout`.
+- The fan stops between runs, and the diverter only moves once the air is still.
+- An inlet is shut at the first slow reading. If it hadn't yet confirmed open, its run opens no
+  more inlets. Either way it then rests, as if it had been emptied.
+- One valve anywhere that isn't confirmed closed, even for lack of a signal, holds up the whole
+  network.
+- A container needs more room than the inlet's waste and all unflushed waste together. Some of that
+  may have arrived already, so a nearly full container may be called full a little early. If faults
+  ever push the estimate past an empty container, check the pipe and `resume` with lower `litres`.
+- Near quiet hours, an inlet is only opened if there's time to flush it, and a run that would open
+  one only starts if there's time for the slowest start as well. Quiet hours are the same every day.
+- A level above 100% is taken as it's given.
+- A restart forgets faults, turns, rest times and a blockage that was still being traced.
