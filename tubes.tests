@@ -224,6 +224,18 @@ test "an inlet that won't close holds up the whole network" {
   expect station.plant.delivered == [1000, 0, 0]
 }
 
+test "an inlet that confirms open and then won't close stops the fan, and is listed" {
+  var station = Station.new([yard_food])
+  station.wait_for_waste_in_pipe()
+  station.wait(2s)
+  expect station.plant.inlet_valves[yard_food] == :open
+
+  station.plant.jammed_inlets = [yard_food]
+  station.wait(15s)
+  expect station.orders == stopped(:fault(:inlet_stuck(yard_food)))
+  expect station.sequencer.current_faults() == [:inlet_stuck(yard_food)]
+}
+
 test "an air valve that won't open costs only its own branch" {
   var station = Station.new([north_paper, yard_food])
   station.plant.jammed_air_valves = [north]
@@ -319,6 +331,40 @@ test "a stopped run isn't followed by another for a minute, while the reason is 
   expect station.orders.air_valve == yard
 }
 
+test "a stopped run is followed by the station's own delay" {
+  restart_delay = each(20s, 3m)
+  var station = Station.new([yard_food], Settings { restart_delay })
+  station.wait_for_waste_in_pipe()
+  station.plant.diverter = none
+  station.wait(restart_delay)
+  expect station.orders == stopped(:diverter_out_of_place)
+
+  station.wait(1s)
+  expect station.orders.air_valve == yard
+}
+
+test "a run starts once the air is as still as the station asks" {
+  speed = each(u16(100), 900)
+  var station = Station.new([south_food], Settings { still_air_speed: speed })
+  report = station.plant.report()
+  expect station.sequencer.step(Report { ..report, air_speed: speed + 1 })
+    == stopped(:air_not_still)
+  expect station.sequencer.step(Report { ..report, air_speed: speed }).air_valve == south
+}
+
+test "a valve that stays open after a run is reported after the station's own time" {
+  run_down_time = each(10s, 2m)
+  var station = Station.new([yard_food], Settings { run_down_time })
+  station.wait_for_waste_in_pipe()
+  station.plant.jammed_air_valves = [yard]
+  while station.orders.is_fan_on { station.wait(1s) }
+  station.wait(run_down_time - 1s)
+  expect station.orders == stopped(none)
+
+  station.wait(1s)
+  expect station.orders == stopped(:air_valve_out_of_place(yard))
+}
+
 test "an air valve that loses its signal under suction doesn't starve the other branches" {
   var station = Station.new([north_paper, south_food])
   for _ in 0..300 {
@@ -358,6 +404,19 @@ test "waste isn't flushed into a container that's too small for it" {
   station.plant.free_litres[Int(Kind.food)] = 400
   station.wait(5m)
   expect station.orders == stopped(:no_room(:food)) and station.plant.loads.size == 1
+}
+
+test "room is kept for the waste in two branches at once" {
+  var station = Station.new([yard_food, south_food])
+  station.plant.force_open(yard_food)
+  station.plant.force_open(south_food)
+  station.plant.free_litres[Int(Kind.food)] = 1000
+  station.wait(5m)
+  expect station.orders == stopped(:no_room(:food)) and station.plant.loads.size == 2
+
+  station.plant.free_litres[Int(Kind.food)] = 1001
+  station.wait(5m)
+  expect station.plant.delivered == [1000, 0, 0]
 }
 
 test "a restart at any moment of a run loses no waste and mixes none" {

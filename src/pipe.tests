@@ -84,3 +84,14 @@ test "more waste than a u32 can count is still more than any container takes" {
   for _ in 0..2 { pipe.note_order_to_open(network, 0) }
   expect pipe.litres() == u32.max_value()
 }
+
+test "the waste in all the branches is added up" {
+  var pipe = Pipe.empty(district())
+  pipe.see(yard_food, 60, :closed)
+  pipe.see(yard_food, 0, :open)
+  pipe.see(north_far_food, 40, :open)
+  expect pipe.litres() == 500
+
+  pipe.mark_flushed(yard)
+  expect pipe.litres() == 200
+}

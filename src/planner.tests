@@ -5,15 +5,17 @@ import ./samples {
   south, south_food, south_paper, yard_food,
 }
 import ./settings { Settings }
+import ./situation { Fault }
 
 fn choice(
   report: Report,
   pipe: Pipe = Pipe.empty(district()),
   planner: Planner = Planner.new(7),
+  settings: Settings = Settings {},
+  faults: List<Fault> = [],
 ) -> Choice {
   network = district()
-  settings = Settings {}
-  planner.choose(Situation { network, settings, pipe, faults: [], report })
+  planner.choose(Situation { network, settings, pipe, faults, report })
 }
 
 fn run(kind: Kind, branch: BranchId, inlets: [InletId]) -> Choice {
@@ -82,4 +84,37 @@ test "waste in the pipe is flushed before anything else" {
 
   report.containers.food.is_docked = false
   expect choice(report, pipe) == :held(:no_room(:food))
+}
+
+test "an inlet with a fault isn't taken along with a neighbour that's due" {
+  report = at_rest([north_far_food, north_near_food])
+  (stuck, sound) = each((north_far_food, north_near_food), (north_near_food, north_far_food))
+  expect choice(report, faults: [:inlet_stuck(stuck)]) == run(:food, north, [sound])
+}
+
+test "a station's own levels say what's due, and what's taken along" {
+  (due_percent, top_up_percent) = each((u8(50), u8(10)), (u8(90), u8(60)))
+  settings = Settings { due_percent, top_up_percent }
+  var report = at_rest([])
+  report.inlets[north_far_food].level_percent = due_percent - 1
+  report.inlets[north_near_food].level_percent = top_up_percent - 1
+  expect choice(report, settings: settings) == :nothing_due
+
+  report.inlets[north_far_food].level_percent = due_percent
+  expect choice(report, settings: settings) == run(:food, north, [north_far_food])
+
+  report.inlets[north_near_food].level_percent = top_up_percent
+  expect choice(report, settings: settings) == run(:food, north, [north_near_food, north_far_food])
+}
+
+test "an inlet rests for the station's own time, even from a neighbour's run" {
+  settings = Settings { rest_time: each(2m, 1h) }
+  var planner = Planner.new(7), report = at_rest([north_far_food, north_near_food])
+  planner.note_opened(north_near_food, 0s)
+  report.uptime = settings.rest_time - 1us
+  expect choice(report, planner: planner, settings: settings) == run(:food, north, [north_far_food])
+
+  report.uptime = settings.rest_time
+  expect choice(report, planner: planner, settings: settings)
+    == run(:food, north, [north_near_food, north_far_food])
 }

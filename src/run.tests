@@ -4,7 +4,12 @@ import ./samples { district, at_rest, north, north_far_food, north_near_food, so
 import ./settings { Settings }
 
 // A run of north's two food inlets, whose reports each test writes by hand.
-type Bench { run: Run, report: Report, pipe: Pipe = Pipe.empty(district()) }
+type Bench {
+  run: Run,
+  report: Report,
+  pipe: Pipe = Pipe.empty(district()),
+  settings: Settings = Settings {},
+}
 
 fn Bench.new() -> Bench {
   inlets = [north_near_food, north_far_food]
@@ -14,7 +19,7 @@ fn Bench.new() -> Bench {
 // Sends the report once a second, and stops early if the run ends.
 fn Bench.wait(edit self, seconds: Int) -> Progress {
   network = district()
-  settings = Settings {}
+  settings = @settings
   for _ in 0..seconds {
     @report.uptime += 1s
     progress =
@@ -180,4 +185,77 @@ test "no inlet is opened that couldn't be flushed before quiet hours" {
   bench.empty(north_near_food)
   bench.report.time_of_day = 22h - 58s
   expect bench.stage_after(1) == :flushing
+}
+
+test "an inlet stays open for the station's own time" {
+  var bench = opening()
+  seconds = each(3, 20)
+  bench.settings.open_time = seconds * 1s
+  bench.report.inlets[north_near_food].valve = :open
+  expect bench.stage_after(seconds) == :emptying(north_near_food)
+  expect bench.stage_after(1) == :closing(north_near_food)
+}
+
+test "an inlet has the station's own time to open" {
+  var bench = opening()
+  seconds = each(2, 5, 9)
+  bench.settings.inlet_timeout = seconds * 1s
+  bench.report.inlets[north_near_food].valve = each(:closed, :moving, :unknown)
+  expect bench.wait(seconds) == :going
+  expect bench.wait(1) == :stuck(:inlet_stuck(north_near_food))
+}
+
+test "an inlet that has confirmed open has the station's own time to close" {
+  var bench = opening()
+  seconds = each(2, 5, 9)
+  bench.settings.inlet_timeout = seconds * 1s
+  bench.report.inlets[north_near_food].valve = :open
+  expect bench.stage_after(9) == :closing(north_near_food)
+
+  bench.report.inlets[north_near_food].valve = each(:open, :moving, :unknown)
+  expect bench.wait(seconds) == :going
+  expect bench.wait(1) == :stuck(:inlet_stuck(north_near_food))
+}
+
+test "the diverter and the air valve have the station's own time to line up" {
+  var bench = Bench.new()
+  seconds = each(10, 50)
+  bench.settings.line_up_timeout = seconds * 1s
+  (diverter, fault) =
+    each((Kind.paper, Fault.diverter_stuck(:food)), (Kind.food, Fault.air_valve_stuck(north)))
+  bench.report.diverter = diverter
+  expect bench.wait(seconds) == :going
+  expect bench.wait(1) == :stuck(fault)
+}
+
+test "airflow is proved at the station's own speed, for its own time" {
+  var bench = proving()
+  (speed, seconds) = each((u16(1200), 1), (u16(2500), 10))
+  bench.settings = Settings { carrying_air_speed: speed, proving_time: seconds * 1s }
+  bench.report.air_speed = speed - 1
+  expect bench.stage_after(15) == :proving
+
+  bench.report.air_speed = speed
+  expect bench.stage_after(seconds) == :proving
+  expect bench.stage_after(1) == :opening(north_near_food)
+}
+
+test "the air may stay slow for the station's own time" {
+  var bench = proving()
+  seconds = each(10, 50)
+  bench.settings.airflow_timeout = seconds * 1s
+  bench.report.air_speed = 0
+  expect bench.wait(seconds - 1) == :going
+  expect bench.wait(1) == :stalled
+}
+
+test "reports may be as far apart as the station allows" {
+  var bench = flushing()
+  gap = each(1s, 10s)
+  bench.settings.max_report_gap = gap
+  bench.report.uptime += gap - 1s
+  expect bench.wait(1) == :going
+
+  bench.report.uptime += gap - 1s + 1us
+  expect bench.wait(1) == :stopped(:late_report)
 }
