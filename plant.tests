@@ -1,26 +1,28 @@
-// The sample district's equipment and waste, simulated a second at a time. It shares no logic with
-// the library, and fails the test as soon as anything harmful happens in it.
+// A district's equipment and waste, simulated a second at a time. It shares no logic with the
+// library, and fails the test as soon as anything harmful happens in it.
 
-import ./src/network { Kind }
+import ./src/network { Branch, Inlet, Kind }
 import ./src/report { Container, Containers, InletReport, Report, Valve }
-import ./src/samples { branches, inlets }
+import ./src/settings { Settings }
 import ./tubes { Instructions }
 
-const seconds_per_branch = 12
-const full_air_speed = 2200
-const carrying_air_speed = 1800
+pub const seconds_per_branch = 12
 
 pub data Load { kind: Kind, litres: Int, branch: Int, seconds_left: Int = seconds_per_branch }
 
 pub data Plant {
+  branches: List<Branch>,
+  inlets: List<Inlet>,
+  // The plant takes its quiet hours, its carrying speed and its proving time from these.
+  settings: Settings,
   uptime: Duration = 0s,
   time_of_day: Duration = 12h,
-  levels: List<u8> = List.filled(inlets.size, u8(0)),
-  inlet_valves: List<Valve> = List.filled(inlets.size, Valve.closed),
-  air_valves: List<Valve> = List.filled(branches.size, Valve.closed),
+  levels: List<u8>,
+  inlet_valves: List<Valve>,
+  air_valves: List<Valve>,
   diverter: Kind? = none,
   air_speed: Int = 0,
-  seconds_of_airflow: List<Int> = List.filled(branches.size, 0),
+  seconds_of_airflow: List<Int>,
   loads: List<Load> = [],
   // The branches that are blocked, each at the end that's nearest the station.
   plugged: List<Int> = [],
@@ -36,11 +38,23 @@ pub data Plant {
   emptied: List<Int> = [],
 }
 
+pub fn Plant.new(branches: [Branch], inlets: [Inlet], settings: Settings) -> Plant {
+  Plant {
+    branches,
+    inlets,
+    settings,
+    levels: List.filled(inlets.size, u8(0)),
+    inlet_valves: List.filled(inlets.size, Valve.closed),
+    air_valves: List.filled(branches.size, Valve.closed),
+    seconds_of_airflow: List.filled(branches.size, 0),
+  }
+}
+
 pub fn Plant.report(self) -> Report {
   Report {
     uptime: @uptime,
     time_of_day: @time_of_day,
-    inlets: List.filled_by(inlets.size, id => {
+    inlets: List.filled_by(@inlets.size, id => {
       InletReport { level_percent: @levels[id], valve: @inlet_valves[id] }
     }),
     air_valves: @air_valves,
@@ -90,7 +104,7 @@ pub fn Plant.obey(edit self, orders: Instructions) {
 }
 
 fn Plant.check(self, orders: Instructions) {
-  if not 7h <= @time_of_day < 22h {
+  if @is_quiet() {
     expect not orders.is_fan_on and orders.air_valve is none and orders.inlet is none
   }
 
@@ -101,10 +115,15 @@ fn Plant.check(self, orders: Instructions) {
   }
 
   if orders.inlet is some(id) {
-    expect orders.is_fan_on and @diverter == inlets[id].kind
-    expect @seconds_of_airflow[inlets[id].branch] > 3
+    expect orders.is_fan_on and @diverter == @inlets[id].kind
+    expect @seconds_of_airflow[@inlets[id].branch] * 1s > @settings.proving_time
     for other, valve in @inlet_valves { expect other == id or valve == :closed }
   }
+}
+
+fn Plant.is_quiet(self) -> Bool {
+  quiet = @settings.quiet_hours else return false
+  (@time_of_day - quiet.from + 24h) % 24h < (quiet.until - quiet.from + 24h) % 24h
 }
 
 fn Plant.move_equipment(edit self, orders: Instructions) {
@@ -117,7 +136,7 @@ fn Plant.move_equipment(edit self, orders: Instructions) {
   }
 
   if orders.diverter is some(kind) and @diverter != kind and not @is_diverter_jammed {
-    expect @air_speed < 500
+    expect @air_speed <= @settings.still_air_speed
     @diverter = if @diverter is none { kind } else { none }
   }
 }
@@ -128,31 +147,36 @@ fn moved(valve: Valve, should_open: Bool) -> Valve {
 }
 
 fn Plant.blow(edit self, is_fan_on: Bool) {
-  has_path = @has_air_in(samples.main_pipe)
-  change = if is_fan_on and has_path { 500 } else { -500 }
-  @air_speed = (@air_speed + change).clamp(0, full_air_speed)
-  for branch in 0..branches.size {
-    is_carrying = @air_speed >= carrying_air_speed and @has_air_in(branch)
-    @seconds_of_airflow[branch] = if is_carrying { @seconds_of_airflow[branch] + 1 } else { 0 }
+  airways = @airways()
+  change = if is_fan_on and not airways.is_empty() { 500 } else { -500 }
+  @air_speed = (@air_speed + change).clamp(0, Int(@settings.carrying_air_speed) + 400)
+  is_carrying = @is_carrying()
+  for branch, edit seconds in @seconds_of_airflow {
+    seconds = if is_carrying and airways.has(branch) { seconds + 1 } else { 0 }
   }
 }
 
-fn Plant.has_air_in(self, branch: Int) -> Bool {
+fn Plant.is_carrying(self) -> Bool { @air_speed >= @settings.carrying_air_speed }
+
+// The branches that air can pass through, on a clear way from an open air valve to the station.
+fn Plant.airways(self) -> List<Int> {
+  var airways = List<Int>()
   for source, valve in @air_valves {
-    is_clear = not route(source).any(part => @plugged.has(part))
-    if valve == :open and is_clear and route(source).has(branch) { return true }
+    if valve != :open { continue }
+    route = @route(source)
+    if not route.any(part => @plugged.has(part)) { airways.extend(route) }
   }
 
-  false
+  airways
 }
 
 // The branches from this one to the station.
-pub fn route(branch: Int) -> List<Int> {
-  if branches[branch].parent is some(parent) { [branch] + route(parent) } else { [branch] }
+pub fn Plant.route(self, branch: Int) -> List<Int> {
+  if @branches[branch].parent is some(parent) { [branch] + @route(parent) } else { [branch] }
 }
 
 fn Plant.drop_waste(edit self) {
-  for id, inlet in inlets {
+  for id, inlet in @inlets {
     if @inlet_valves[id] == :closed or @levels[id] == 0 { continue }
     litres = Int(inlet.capacity_litres) * @levels[id] / 100
     @loads.push(Load { kind: inlet.kind, litres, branch: inlet.branch })
@@ -162,13 +186,14 @@ fn Plant.drop_waste(edit self) {
 }
 
 fn Plant.carry_waste(edit self) {
-  if @air_speed < carrying_air_speed { return }
+  if not @is_carrying() { return }
+  airways = @airways()
   for load in replace(edit @loads, []) {
-    if not @has_air_in(load.branch) {
+    if not airways.has(load.branch) {
       @loads.push(load)
     } else if load.seconds_left > 1 {
       @loads.push(Load { ..load, seconds_left: load.seconds_left - 1 })
-    } else if branches[load.branch].parent is some(parent) {
+    } else if @branches[load.branch].parent is some(parent) {
       @loads.push(Load { ..load, branch: parent, seconds_left: seconds_per_branch })
     } else {
       @deliver(load)

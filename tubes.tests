@@ -1,54 +1,10 @@
 import ./plant { Plant }
+import ./src/quiet_hours { QuietHours }
 import ./src/samples {
   main_other, main_pipe, north, south, yard, north_far_food, north_near_food, north_paper,
   south_food, south_paper, yard_food,
 }
-
-// A sequencer that's connected to the simulated plant.
-type Station {
-  sequencer: Sequencer,
-  plant: Plant = Plant {},
-  orders: Instructions = Instructions {},
-}
-
-fn Station.new(full: [InletId], settings: Settings = Settings {}) -> Station {
-  var station = Station { sequencer: Sequencer.new(samples.branches, samples.inlets, settings) }
-  for inlet in full { station.plant.levels[inlet] = 100 }
-  station
-}
-
-fn Station.wait(edit self, time: Duration) {
-  for _ in 0..time.seconds() {
-    @orders = @sequencer.step(@plant.report())
-    @plant.obey(@orders)
-  }
-}
-
-fn Station.wait_for_waste_in_pipe(edit self) {
-  for _ in 0..120 {
-    if not @plant.loads.is_empty() { return }
-    @wait(1s)
-  }
-
-  panic("no inlet was opened")
-}
-
-fn Station.suspects(self) -> List<BranchId> {
-  [main_pipe, north, yard, south].filter(branch => @sequencer.branch_states()[branch].is_suspect)
-}
-
-fn Station.unplug(edit self, branch: BranchId) {
-  @plant.plugged.retain(plugged => plugged != branch)
-  @sequencer.clear_branch(branch)
-}
-
-fn Station.restart(edit self) {
-  saved = copy @sequencer.branch_states()
-  @sequencer = Sequencer.resume(samples.branches, samples.inlets, Settings {}, saved)
-  @plant.uptime = 0s
-}
-
-fn stopped(hold: Hold?) -> Instructions { Instructions { hold } }
+import ./station { Station, stopped }
 
 const all_inlets = [0, 1, 2, 3, 4, 5, 6]
 
@@ -135,6 +91,26 @@ test "inlets that are always full don't starve the others" {
   }
 
   expect all_inlets.all(inlet => station.plant.emptied.has(inlet))
+}
+
+test "every inlet of a large network gets its turn, though all are always full" {
+  set_time_limit(120s)
+  branches = List.filled_by(20, id => {
+    Branch { parent: if id == 0 { none } else { (id - 1) / 3 }, flush_time: 50s }
+  })
+
+  inlets = List.filled_by(300, id => {
+    Inlet { branch: id % 20, kind: Kind.all[id % 3], distance_metres: u32(id), capacity_litres: 50 }
+  })
+
+  var station = Station.of(Plant.new(branches, inlets, Settings {}))
+  while station.plant.emptied.size < inlets.size {
+    expect station.plant.uptime < 3h
+    for id in 0..inlets.size { station.plant.fill(id, 100) }
+    station.wait(5s)
+  }
+
+  expect Set.of(station.plant.emptied).size == inlets.size
 }
 
 test "a blocked branch is worked around, and emptied once it's cleared" {
@@ -281,6 +257,18 @@ test "a clock that jumps into quiet hours stops the run, which is flushed in the
 
   station.wait(10m)
   expect station.plant.delivered == [500, 500, 0]
+}
+
+test "a station keeps its own quiet hours" {
+  var station =
+    Station.new([yard_food], Settings { quiet_hours: QuietHours { from: 12h, until: 13h } })
+  station.plant.time_of_day = 12h + 58m
+  station.wait(2m)
+  expect station.orders == stopped(:quiet_hours)
+
+  station.plant.time_of_day = 3h
+  station.wait(2m)
+  expect station.plant.delivered == [500, 0, 0]
 }
 
 test "a station may have no quiet hours" {
@@ -512,7 +500,7 @@ fn Station.wait_and_watch_suspects(edit self, seconds: u8) {
     @wait(1s)
     expect suspects.all(branch => @suspects().has(branch))
     if @orders.inlet is some(inlet) {
-      expect not plant.route(samples.inlets[inlet].branch).any(branch => suspects.has(branch))
+      expect not @plant.route(samples.inlets[inlet].branch).any(branch => suspects.has(branch))
     }
   }
 }
