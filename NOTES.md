@@ -25,6 +25,9 @@
   suspected on the way has to be cleared by name.
 - Air that keeps faltering is a suspected blockage too, once proving or flushing has taken twice its
   time plus `airflow_timeout`.
+- Waste that a run left behind is flushed before its branch gets any more. A flush that's cut short
+  is tried again for as long as it takes, but takes turns with the other branches' flushes and with
+  due inlets of its kind. The other kinds wait, as they do for waste behind a blockage.
 - The fan stops between runs, and the diverter only moves once the air is still.
 - An inlet is shut at the first slow reading. If it hadn't yet confirmed open, its run opens no
   more inlets. Either way it then rests, as if it had been emptied.

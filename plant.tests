@@ -30,6 +30,9 @@ pub data Plant {
   jammed_inlets: List<Int> = [],
   jammed_air_valves: List<Int> = [],
   is_diverter_jammed: Bool = false,
+  // Passing faults that come back in every run. Each of these air valves loses its signal after so
+  // many seconds of airflow, and gets it back when the air stops.
+  weak_air_valves: Map<Int, Int> = Map(),
   // These three have an entry for each kind.
   is_docked: List<Bool> = [true, true, true],
   free_litres: List<Int> = [30_000, 30_000, 30_000],
@@ -57,7 +60,7 @@ pub fn Plant.report(self) -> Report {
     inlets: List.filled_by(@inlets.size, id => {
       InletReport { level_percent: @levels[id], valve: @inlet_valves[id] }
     }),
-    air_valves: @air_valves,
+    air_valves: List.filled_by(@branches.size, id => @air_valve_signal(id)),
     diverter: @diverter,
     air_speed: u16(@air_speed),
     containers: Containers {
@@ -66,6 +69,11 @@ pub fn Plant.report(self) -> Report {
       other: @container(:other),
     },
   }
+}
+
+fn Plant.air_valve_signal(self, id: Int) -> Valve {
+  is_failing = @weak_air_valves.get(id) is some(limit) and @seconds_of_airflow[id] > limit
+  if is_failing and @air_valves[id] == :open { :unknown } else { @air_valves[id] }
 }
 
 fn Plant.container(self, kind: Kind) -> Container {

@@ -366,6 +366,43 @@ test "an air valve that loses its signal under suction doesn't starve the other 
   expect station.plant.delivered == [500, 0, 0]
 }
 
+test "a flush that's cut short every time doesn't starve the other branches of its kind" {
+  var station = Station.new([north_near_food, south_food, south_paper])
+  station.plant.weak_air_valves[north] = 10
+  station.wait(10m)
+  expect station.plant.emptied == [north_near_food, south_food]
+
+  // It's still tried between the other runs, and nothing more is sent into its branch.
+  station.plant.fill(north_far_food, 100)
+  station.wait(10m)
+  expect station.plant.emptied == [north_near_food, south_food]
+
+  station.plant.weak_air_valves = Map()
+  station.wait(10m)
+  expect station.plant.delivered == [1500, 500, 0]
+}
+
+test "a flush that's cut short every time doesn't starve another branch's flush" {
+  var station = Station.new([north_near_food, south_food])
+  station.plant.force_open(north_near_food)
+  station.plant.force_open(south_food)
+  station.plant.weak_air_valves[north] = 2
+  station.wait(10m)
+  expect station.sequencer.branch_states()[south].waste == :nothing
+}
+
+test "inlets that are always full don't starve a flush that was cut short" {
+  var station = Station.new([north_near_food, south_paper], Settings { rest_time: 0s })
+  station.plant.weak_air_valves[north] = 10
+  for seconds in 0..900 {
+    if seconds == 300 { station.plant.weak_air_valves = Map() }
+    station.plant.fill(south_food, 100)
+    station.wait(1s)
+  }
+
+  expect station.plant.emptied.has(south_paper)
+}
+
 test "a run takes only what fits in the container" {
   var station = Station.new([north_near_food, north_far_food])
   station.plant.free_litres[Int(Kind.food)] = 1000

@@ -24,6 +24,8 @@ pub type Planner {
   turns: List<InletId>,
   opened_at: Map<InletId, Duration> = Map(),
   probe: Probe? = none,
+  // The branches before this one have had their try at a flush since the last run with inlets.
+  next_flush: BranchId = 0,
 }
 
 // A run with no inlets, to find out whether air can get through a branch.
@@ -51,13 +53,17 @@ pub fn Planner.request_probe(edit self, kind: Kind, branch: BranchId) {
 
 // A run uses up its inlets' turns even if it fails, or one faulty branch would get every turn.
 pub fn Planner.note_started(edit self, plan: Plan) {
+  proved require plan.branch < Int.max_value()
+
   @turns.retain(inlet => not plan.inlets.has(inlet))
   @turns.extend(plan.inlets)
+  @next_flush = if plan.inlets.is_empty() { plan.branch + 1 } else { 0 }
   if @probe?.branch == plan.branch { @probe = none }
 }
 
 // A probe goes first, then waste that's left in the pipe, and then the due inlet whose turn it
-// is. If all the work is held up, this gives the reason for the most urgent.
+// is. A flush that has been tried waits for that inlet, or one that's cut short every time would
+// get every run. If all the work is held up, this gives the reason for the most urgent.
 pub fn Planner.choose(self, now: Situation) -> Choice {
   proved require @fits(now.network)
   claim if result is :start(plan) {
@@ -69,18 +75,26 @@ pub fn Planner.choose(self, now: Situation) -> Choice {
     return :start(Plan { kind, branch })
   }
 
-  var first_hold: Hold? = none
+  var first_hold: Hold? = none, retry: Plan? = none
   for branch, state in now.pipe.branches {
     :only(kind) = state.waste else continue
-    hold = flush_obstacle(now, kind, branch) else return :start(Plan { kind, branch })
-    first_hold = first_hold else hold
+    if flush_obstacle(now, kind, branch) is some(hold) {
+      first_hold = first_hold else hold
+    } else if branch >= @next_flush {
+      return :start(Plan { kind, branch })
+    } else if retry is none {
+      retry = Plan { kind, branch }
+    }
   }
 
   for id in @ready_inlets(now, now.settings.due_percent) {
+    // More waste would only pile up in a branch that hasn't been flushed.
+    if now.pipe.branches[now.network.inlets[id].branch].waste != :nothing { continue }
     hold = inlet_obstacle(now, id) else return :start(@run_around(now, id))
     first_hold = first_hold else hold
   }
 
+  if retry is some(plan) { return :start(plan) }
   if first_hold is some(hold) { :held(hold) } else { :nothing_due }
 }
 
