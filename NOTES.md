@@ -28,6 +28,8 @@
 - Waste that a run left behind is flushed before its branch gets any more. A flush that's cut short
   is tried again for as long as it takes, but takes turns with the other branches' flushes and with
   due inlets of its kind. The other kinds wait, as they do for waste behind a blockage.
+- An inlet is passed over if its run ends, or runs out of room or time, before it's opened. When its
+  turn next comes it goes first, and its nearer neighbours wait.
 - The fan stops between runs, and the diverter only moves once the air is still.
 - An inlet is shut at the first slow reading. If it hadn't yet confirmed open, its run opens no
   more inlets. Either way it then rests, as if it had been emptied.

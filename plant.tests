@@ -33,6 +33,8 @@ pub data Plant {
   // Passing faults that come back in every run. Each of these air valves loses its signal after so
   // many seconds of airflow, and gets it back when the air stops.
   weak_air_valves: Map<Int, Int> = Map(),
+  // The diverter loses its signal while one of these inlets is off its seat.
+  jolting_inlets: List<Int> = [],
   // These three have an entry for each kind.
   is_docked: List<Bool> = [true, true, true],
   free_litres: List<Int> = [30_000, 30_000, 30_000],
@@ -61,7 +63,11 @@ pub fn Plant.report(self) -> Report {
       InletReport { level_percent: @levels[id], valve: @inlet_valves[id] }
     }),
     air_valves: List.filled_by(@branches.size, id => @air_valve_signal(id)),
-    diverter: @diverter,
+    diverter: if @jolting_inlets.any(id => @inlet_valves[id] != :closed) {
+      none
+    } else {
+      @diverter
+    },
     air_speed: u16(@air_speed),
     containers: Containers {
       food: @container(:food),

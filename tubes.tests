@@ -403,6 +403,29 @@ test "inlets that are always full don't starve a flush that was cut short" {
   expect station.plant.emptied.has(south_paper)
 }
 
+test "a neighbour that cuts every run short doesn't starve the inlet beyond it" {
+  var station = Station.new([north_far_food], Settings { rest_time: 1m })
+  station.plant.jolting_inlets = [north_near_food]
+  level = each(u8(30), 100)
+  for _ in 0..60 {
+    station.plant.fill(north_near_food, level)
+    station.wait(10s)
+  }
+
+  expect station.plant.emptied.has(north_far_food)
+}
+
+test "a neighbour that takes all the room doesn't starve the inlet beyond it" {
+  var station = Station.new([north_far_food])
+  for _ in 0..3 {
+    station.plant.fill(north_near_food, 100)
+    station.plant.free_litres[Int(Kind.food)] = 600
+    station.wait(20m)
+  }
+
+  expect station.plant.emptied.has(north_far_food)
+}
+
 test "a run takes only what fits in the container" {
   var station = Station.new([north_near_food, north_far_food])
   station.plant.free_litres[Int(Kind.food)] = 1000

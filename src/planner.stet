@@ -22,6 +22,8 @@ pub type Planner {
   // Every inlet, with the one that has gone longest without a run first. Taking turns, and not
   // going by level, means that a few busy inlets can't starve the rest.
   turns: List<InletId>,
+  // The inlets that were put in a run, and haven't been opened since.
+  passed_over: Set<InletId> = Set(),
   opened_at: Map<InletId, Duration> = Map(),
   probe: Probe? = none,
   // The branches before this one have had their try at a flush since the last run with inlets.
@@ -42,6 +44,7 @@ pub fn Planner.new(inlet_count: Size) -> Planner {
 
 pub fn Planner.note_opened(edit self, inlet: InletId, uptime: Duration) {
   @opened_at[inlet] = uptime
+  _ = @passed_over.swap_remove(inlet)
 }
 
 // A stall only shows that something between the air valve and the station is blocked. Probing the
@@ -51,12 +54,15 @@ pub fn Planner.request_probe(edit self, kind: Kind, branch: BranchId) {
   @probe = Probe { kind, branch }
 }
 
-// A run uses up its inlets' turns even if it fails, or one faulty branch would get every turn.
+// A run uses up its inlets' turns even if it fails, or one faulty branch would get every turn. But
+// one that was already passed over keeps its place, until it's the first in a run.
 pub fn Planner.note_started(edit self, plan: Plan) {
   proved require plan.branch < Int.max_value()
 
-  @turns.retain(inlet => not plan.inlets.has(inlet))
-  @turns.extend(plan.inlets)
+  served = plan.inlets.filter(id => id == plan.inlets.first() or not @passed_over.has(id))
+  @turns.retain(id => not served.has(id))
+  @turns.extend(served)
+  @passed_over.extend(plan.inlets)
   @next_flush = if plan.inlets.is_empty() { plan.branch + 1 } else { 0 }
   if @probe?.branch == plan.branch { @probe = none }
 }
@@ -119,7 +125,8 @@ fn inlet_obstacle(now: Situation, id: InletId) -> Hold? {
 }
 
 // Groups a due inlet with its neighbours. The one nearest the station goes first, so that no load
-// is sent into the back of another.
+// is sent into the back of another. An inlet that was passed over leaves out those that would go
+// before it, since they could cut the run short or take the container's room every time.
 fn Planner.run_around(self, now: Situation, due: InletId) -> Plan {
   require 0 <= due < now.network.inlets.size
   proved require @fits(now.network)
@@ -130,7 +137,12 @@ fn Planner.run_around(self, now: Situation, due: InletId) -> Plan {
   neighbours = @ready_inlets(now, now.settings.top_up_percent)
     .filter(id => inlets[id].kind == kind and inlets[id].branch == branch)
     .filter(id => not now.faults.has(:inlet_stuck(id)))
-  Plan { kind, branch, inlets: neighbours.sorted_by(id => inlets[id].distance_metres) }
+  var in_order = neighbours.sorted_by(id => inlets[id].distance_metres)
+  if @passed_over.has(due) and in_order.find(due) is some(position) {
+    in_order.remove_range(0, position)
+  }
+
+  Plan { kind, branch, inlets: in_order }
 }
 
 fn Planner.ready_inlets(self, now: Situation, min_percent: u8) -> List<InletId> {

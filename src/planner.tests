@@ -118,3 +118,19 @@ test "an inlet rests for the station's own time, even from a neighbour's run" {
   expect choice(report, planner: planner, settings: settings)
     == run(:food, north, [north_near_food, north_far_food])
 }
+
+test "an inlet that was passed over keeps its place, and then goes first" {
+  var planner = Planner.new(7)
+  report = at_rest([north_far_food, north_near_food])
+  both = Plan { kind: :food, branch: north, inlets: [north_near_food, north_far_food] }
+  for _ in 0..2 {
+    expect choice(report, planner: planner) == :start(both)
+    planner.note_started(both)
+    planner.note_opened(north_near_food, -1h)
+  }
+
+  expect choice(report, planner: planner) == run(:food, north, [north_far_food])
+
+  planner.note_opened(north_far_food, -1h)
+  expect choice(report, planner: planner) == :start(both)
+}
