@@ -24,10 +24,10 @@ That plays a morning in a simulated district with a blocked branch:
 
     06:55:00  held: quiet hours
     07:00:00  run: food from north
-    07:00:31  held: blockage suspected in north
-    07:01:31  run: food from main
-    07:02:04  run: food from south
-    07:02:13    open inlet 4
+    07:00:33  held: blockage suspected in north
+    07:01:33  run: food from main
+    07:02:06  run: food from south
+    07:02:15    open inlet 4
     ...
 
 ## Calling it

@@ -131,7 +131,11 @@ pub fn Run.advance(edit self, now: Situation) -> Progress {
   if @needs_fan() { @measure_air(now) }
 
   match @stage {
-    :lining_up => if @misalignment(now) is none { @enter(:proving) }
+    :lining_up => if @misalignment(now) is none {
+      // The fan only starts now, so the air wasn't slow for want of a clear pipe.
+      @air = :slow(@last_report)
+      @enter(:proving)
+    }
     :proving => if @fast_air_time() >= now.settings.proving_time { @open_next_inlet(now) }
     :opening(inlet) => if @air is :slow(_) {
       // The valve may still act on the order to open after it has reported closed, so no other

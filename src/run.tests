@@ -164,8 +164,18 @@ test "a run stops when it loses a confirmation" {
 test "a run stalls when the air never comes up to speed" {
   var bench = proving()
   bench.report.air_speed = 1799
-  expect bench.wait(29) == :going
+  expect bench.wait(30) == :going
   expect bench.wait(1) == :stalled
+}
+
+test "a slow diverter doesn't use up the fan's time, and pass for a blockage" {
+  var bench = Bench.new()
+  expect bench.stage_after(29) == :lining_up
+  bench.report.diverter = :food
+  bench.report.air_valves[north] = :open
+  expect bench.stage_after(10) == :proving
+  bench.report.air_speed = 1800
+  expect bench.stage_after(4) == :opening(north_near_food)
 }
 
 test "a run stalls when the air keeps faltering" {
@@ -245,7 +255,7 @@ test "the air may stay slow for the station's own time" {
   seconds = each(10, 50)
   bench.settings.airflow_timeout = seconds * 1s
   bench.report.air_speed = 0
-  expect bench.wait(seconds - 1) == :going
+  expect bench.wait(seconds) == :going
   expect bench.wait(1) == :stalled
 }
 
