@@ -1,6 +1,7 @@
 // Chooses the next run: one kind of waste, from one branch.
 
 import ./network { BranchId, InletId, Kind, Network }
+import ./settings { Settings }
 import ./situation { Hold, Situation }
 
 pub data Plan {
@@ -118,10 +119,14 @@ fn inlet_obstacle(now: Situation, id: InletId) -> Hold? {
   if now.obstacle(inlet.kind, inlet.branch) is some(hold) { return hold }
   if now.faults.has(:inlet_stuck(id)) { return :fault(:inlet_stuck(id)) }
   if not now.has_room_for(inlet.kind, now.litres_in(id)) { return :no_room(inlet.kind) }
-
-  start_up = now.settings.line_up_timeout + now.settings.airflow_timeout + now.settings.proving_time
-  if not now.has_time_for_inlet(inlet.branch, start_up) { return :quiet_hours }
+  if not now.has_time_for_inlet(inlet.branch, slowest_start(now.settings)) { return :quiet_hours }
   none
+}
+
+// Proving may start over after a dip, and both it and lining up may be seen to end one report late.
+fn slowest_start(settings: Settings) -> Duration {
+  proving = settings.proving_time * 2 + settings.airflow_timeout
+  settings.line_up_timeout + proving + settings.max_report_gap * 2
 }
 
 // Groups a due inlet with its neighbours. The one nearest the station goes first, so that no load
