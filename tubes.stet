@@ -137,7 +137,7 @@ export fn Sequencer.step(edit self, report: Report) -> Instructions {
 
   // The record of the pipe has the waste of each inlet that's told to open, or seen off its seat.
   claim if result.inlet is some(id) { @has_waste_of(id) }
-  claim if report.fits(@network) {
+  claim if report.inlets.size == @network.inlets.size {
     every id, inlet in report.inlets {
       if inlet.valve is :moving | :open { @has_waste_of(id) }
     }
@@ -195,12 +195,13 @@ export fn Sequencer.step(edit self, report: Report) -> Instructions {
       and result.inlet is none
   }
 
+  if report.covers_inlets(@network) { @pipe.observe(@network, report) }
   if not report.fits(@network) {
-    if @run is not none { @end_run(report, :bad_report) }
+    // This report's clock may be as wrong as the rest of it.
+    if @run is some(run) { @end_run(run.last_report, :bad_report) }
     return Instructions { hold: :bad_report }
   }
 
-  @pipe.observe(@network, report)
   hold = if @run.take() is some(run) { @continue_run(run, report) } else { @start_run(report) }
   run = @run else return Instructions { hold }
   Instructions {
@@ -318,13 +319,13 @@ fn Sequencer.continue_run(edit self, take run: Run, report: Report) -> Hold? {
     :stopped(reason) => reason
   }
 
-  @end_run(report, hold)
+  @end_run(report.uptime, hold)
   hold
 }
 
-fn Sequencer.end_run(edit self, report: Report, hold: Hold?) {
+fn Sequencer.end_run(edit self, uptime: Duration, hold: Hold?) {
   @run = none
-  @last_end = RunEnd { uptime: report.uptime, hold }
+  @last_end = RunEnd { uptime, hold }
 }
 
 fn Sequencer.has_just_ended(self, report: Report, span: Duration) -> Bool {

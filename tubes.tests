@@ -76,6 +76,30 @@ test "a report of the wrong size stops the equipment, and the waste isn't forgot
   expect station.plant.delivered == [500, 500, 0]
 }
 
+test "a malformed report's clock doesn't cut short the wait after the run that it stopped" {
+  var station = Station.new([yard_food])
+  station.plant.uptime = 1h
+  station.wait_for_waste_in_pipe()
+  _ = station.sequencer.step(Report { ..station.plant.report(), inlets: [], uptime: 0s })
+  station.wait(59s)
+  expect station.orders == stopped(:bad_report)
+
+  station.wait(1s)
+  expect station.orders.air_valve == yard
+}
+
+test "an inlet that's seen open is noted, even if the rest of the report is malformed" {
+  var station = Station.new([yard_food, south_paper])
+  station.plant.force_open(south_paper)
+  seen = station.plant.report()
+  report = each(Report { ..seen, time_of_day: 24h }, Report { ..seen, air_valves: [] })
+  expect station.sequencer.step(report) == stopped(:bad_report)
+
+  station.plant.inlet_valves[south_paper] = :closed
+  station.wait(5m)
+  expect station.plant.delivered == [500, 500, 0]
+}
+
 test "an air sensor that's stuck high can't prove airflow" {
   var station = Station.new([south_food])
   expect station.sequencer.step(Report { ..station.plant.report(), air_speed: 2200 })

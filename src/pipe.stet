@@ -44,7 +44,7 @@ pub spec fn Pipe.remembers(self, before: Pipe) -> Bool {
 
 // The waste is recorded for each of the first `count` inlets that the report shows off its seat.
 pub spec fn Pipe.has_noted(self, network: Network, report: Report, count: Int) -> Bool {
-  @fits(network) and report.fits(network) and every id, inlet in network.inlets {
+  @fits(network) and report.covers_inlets(network) and every id, inlet in network.inlets {
     if id < count and report.inlets[id].valve is :moving | :open {
       includes(@branches[inlet.branch].waste, inlet.kind)
     }
@@ -103,7 +103,7 @@ pub fn Pipe.note_order_to_open(edit self, network: Network, id: InletId) {
 
 // Waste falls from any inlet that has left its seat, whether or not it was told to open.
 pub fn Pipe.observe(edit self, network: Network, report: Report) {
-  require @fits(network), report.fits(network)
+  require @fits(network), report.covers_inlets(network)
   claim @fits(network) and @remembers(old self)
   claim @has_noted(network, report, network.inlets.size)
 

@@ -37,8 +37,10 @@ pub data Report {
   containers: Containers,
 }
 
+pub fn Report.covers_inlets(self, network: Network) -> Bool { @inlets.size == network.inlets.size }
+
 pub fn Report.fits(self, network: Network) -> Bool {
-  @inlets.size == network.inlets.size
+  @covers_inlets(network)
     and @air_valves.size == network.branches.size
     and is_time_of_day(@time_of_day)
 }
