@@ -301,7 +301,7 @@ fn Sequencer.continue_run(edit self, take run: Run, report: Report) -> Hold? {
       return none
     }
     :flushed => {
-      @pipe.mark_flushed(run.branch)
+      @pipe.mark_flushed(@network, run.branch)
       none
     }
     :stalled => {

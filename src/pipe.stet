@@ -111,7 +111,7 @@ pub fn Pipe.observe(edit self, network: Network, report: Report) {
     edit chute = @chutes[id]
     edit state = @branches[inlet.branch]
     level = report.inlets[id].level_percent
-    var counted: u8 = if state.waste == :nothing { 0 } else { chute.counted_percent }
+    var counted = chute.counted_percent
     if report.inlets[id].valve is :moving | :open {
       // The level may have dropped already, so the last report counts too.
       highest = max(level, chute.level_percent)
@@ -123,11 +123,15 @@ pub fn Pipe.observe(edit self, network: Network, report: Report) {
   }
 }
 
-pub fn Pipe.mark_flushed(edit self, branch: BranchId) {
-  require 0 <= branch < @branches.size
+// Whatever is still in the branch's inlets has to be counted anew when it falls.
+pub fn Pipe.mark_flushed(edit self, network: Network, branch: BranchId) {
+  require @fits(network), 0 <= branch < @branches.size
 
   @branches[branch].waste = :nothing
   @branches[branch].litres = 0
+  for id, edit chute in @chutes {
+    if network.inlets[id].branch == branch { chute.counted_percent = 0 }
+  }
 }
 
 fn BranchState.add(edit self, inlet: Inlet, percent: u8) {

@@ -1,7 +1,7 @@
 import ./report { InletReport, Valve }
 import ./samples {
-  district, at_rest, main_pipe, north, north_far_food, north_paper, south, south_paper, yard,
-  yard_food,
+  district, at_rest, main_pipe, north, north_far_food, north_near_food, north_paper, south,
+  south_paper, yard, yard_food,
 }
 
 test "an empty pipe can carry any kind" {
@@ -14,10 +14,10 @@ test "waste keeps the other kinds out until every branch that it entered is flus
   pipe.note_order_to_open(district(), yard_food)
   expect pipe.other_waste(:food) is none and pipe.other_waste(each(:paper, :other)) == 1
 
-  pipe.mark_flushed(1)
+  pipe.mark_flushed(district(), 1)
   expect pipe.other_waste(:paper) == 2
 
-  pipe.mark_flushed(2)
+  pipe.mark_flushed(district(), 2)
   expect pipe.other_waste(:paper) is none
 }
 
@@ -72,9 +72,22 @@ test "an inlet that failed to open still has its waste after the flush" {
   var pipe = Pipe.empty(district())
   pipe.see(yard_food, 60, :closed)
   pipe.note_order_to_open(district(), yard_food)
-  pipe.mark_flushed(yard)
+  pipe.mark_flushed(district(), yard)
   pipe.see(yard_food, 0, :open)
   expect pipe.litres() == 300
+}
+
+test "an inlet that failed to open still has its waste, if a neighbour spills right after the flush" {
+  var pipe = Pipe.empty(district()), report = at_rest([north_far_food, north_near_food])
+  pipe.observe(district(), report)
+  pipe.note_order_to_open(district(), north_near_food)
+  pipe.mark_flushed(district(), north)
+  for inlet in [north_far_food, north_near_food] {
+    report.inlets[inlet].valve = :open
+    pipe.observe(district(), report)
+  }
+
+  expect pipe.litres() == 1000
 }
 
 test "more waste than a u32 can count is still more than any container takes" {
@@ -92,6 +105,6 @@ test "the waste in all the branches is added up" {
   pipe.see(north_far_food, 40, :open)
   expect pipe.litres() == 500
 
-  pipe.mark_flushed(yard)
+  pipe.mark_flushed(district(), yard)
   expect pipe.litres() == 200
 }
