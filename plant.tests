@@ -30,6 +30,8 @@ pub data Plant {
   jammed_inlets: List<Int> = [],
   jammed_air_valves: List<Int> = [],
   is_diverter_jammed: Bool = false,
+  // Inlets whose link is down, so that neither the valve nor the level can be read.
+  silent_inlets: List<Int> = [],
   // Passing faults that come back in every run. Each of these air valves loses its signal after so
   // many seconds of airflow, and gets it back when the air stops.
   weak_air_valves: Map<Int, Int> = Map(),
@@ -59,9 +61,7 @@ pub fn Plant.report(self) -> Report {
   Report {
     uptime: @uptime,
     time_of_day: @time_of_day,
-    inlets: List.filled_by(@inlets.size, id => {
-      InletReport { level_percent: @levels[id], valve: @inlet_valves[id] }
-    }),
+    inlets: List.filled_by(@inlets.size, id => @inlet_signal(id)),
     air_valves: List.filled_by(@branches.size, id => @air_valve_signal(id)),
     diverter: if @jolting_inlets.any(id => @inlet_valves[id] != :closed) {
       none
@@ -75,6 +75,11 @@ pub fn Plant.report(self) -> Report {
       other: @container(:other),
     },
   }
+}
+
+fn Plant.inlet_signal(self, id: Int) -> InletReport {
+  if @silent_inlets.has(id) { return InletReport { level_percent: 100, valve: :unknown } }
+  InletReport { level_percent: @levels[id], valve: @inlet_valves[id] }
 }
 
 fn Plant.air_valve_signal(self, id: Int) -> Valve {

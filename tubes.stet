@@ -195,7 +195,7 @@ export fn Sequencer.step(edit self, report: Report) -> Instructions {
       and result.inlet is none
   }
 
-  if report.covers_inlets(@network) { @pipe.observe(@network, report) }
+  if report.covers_inlets(@network) { @pipe.observe(@network, @settings, report) }
   if not report.fits(@network) {
     // This report's clock may be as wrong as the rest of it.
     if @run is some(run) { @end_run(run.last_report, :bad_report) }

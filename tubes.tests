@@ -332,6 +332,17 @@ test "an inlet without a signal holds up the network, but isn't taken to have op
   expect station.sequencer.step(station.plant.report()).diverter == :food
 }
 
+test "what falls from an inlet while it has no signal is flushed before another kind runs" {
+  var station = Station.new([yard_food, south_paper])
+  station.wait(1s)
+  station.plant.silent_inlets = [south_paper]
+  station.plant.force_open(south_paper)
+  station.wait(10s)
+  station.plant.silent_inlets = []
+  station.wait(5m)
+  expect station.plant.delivered == [500, 500, 0]
+}
+
 test "a stopped run isn't followed by another for a minute, while the reason is shown" {
   var station = Station.new([yard_food])
   station.wait_for_waste_in_pipe()

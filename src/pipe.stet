@@ -1,8 +1,9 @@
 // What may be inside the pipes. No sensor sees that, so it's worked out from what the valves did.
 
 import ./network { BranchId, Inlet, InletId, Kind, Network }
-import ./report { Report }
+import ./report { InletReport, Report }
 import ./rules { includes, is_cut_off, keeps_waste }
+import ./settings { Settings }
 
 pub type Waste = nothing | only(Kind) | mixed
 
@@ -18,8 +19,13 @@ pub data BranchState {
 
 // An inlet's level in the last report, and how much of that is already counted as in the pipe. A
 // valve's signal may flicker while nothing falls, and that mustn't count the same waste each time.
-type Chute { level_percent: u8 = 100, counted_percent: u8 = 0 }
-  where counted_percent <= level_percent
+type Chute {
+  level_percent: u8 = 100,
+  counted_percent: u8 = 0,
+  // The level in the last report in which the valve had a signal.
+  trusted_percent: u8 = 0,
+  has_lost_signal: Bool = false,
+} where counted_percent <= level_percent
 
 pub type Pipe { pub readonly branches: List<BranchState>, chutes: List<Chute> }
 
@@ -102,25 +108,38 @@ pub fn Pipe.note_order_to_open(edit self, network: Network, id: InletId) {
 }
 
 // Waste falls from any inlet that has left its seat, whether or not it was told to open.
-pub fn Pipe.observe(edit self, network: Network, report: Report) {
+pub fn Pipe.observe(edit self, network: Network, settings: Settings, report: Report) {
   require @fits(network), report.covers_inlets(network)
   claim @fits(network) and @remembers(old self)
   claim @has_noted(network, report, network.inlets.size)
 
   for id, inlet in network.inlets {
     edit chute = @chutes[id]
-    edit state = @branches[inlet.branch]
-    level = report.inlets[id].level_percent
+    InletReport { level_percent: level, valve } = report.inlets[id]
+
+    // The level may have dropped already, so the last report counts too.
+    highest = max(level, chute.level_percent)
+    if valve == :unknown {
+      chute = Chute { ..chute, level_percent: highest, has_lost_signal: true }
+      continue
+    }
+
     var counted = chute.counted_percent
-    if report.inlets[id].valve is :moving | :open {
-      // The level may have dropped already, so the last report counts too.
-      highest = max(level, chute.level_percent)
-      state.add(inlet, highest - counted)
+    if valve != :closed or chute.has_emptied_unseen(level, settings) {
+      @branches[inlet.branch].add(inlet, highest - counted)
       counted = highest
     }
 
-    chute = Chute { level_percent: level, counted_percent: min(counted, level) }
+    chute = Chute {
+      level_percent: level,
+      counted_percent: min(counted, level),
+      trusted_percent: level,
+    }
   }
+}
+
+fn Chute.has_emptied_unseen(self, level_percent: u8, settings: Settings) -> Bool {
+  @has_lost_signal and Int(@trusted_percent) - level_percent > settings.level_noise_percent
 }
 
 // Whatever is still in the branch's inlets has to be counted anew when it falls.

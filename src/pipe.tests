@@ -1,4 +1,4 @@
-import ./report { InletReport, Valve }
+import ./report { Valve }
 import ./samples {
   district, at_rest, main_pipe, north, north_far_food, north_near_food, north_paper, south,
   south_paper, yard, yard_food,
@@ -46,7 +46,7 @@ test "two kinds are mixed, in one branch or in two, until they're written off" {
 fn Pipe.see(edit self, inlet: InletId, level_percent: u8, valve: Valve) {
   var report = at_rest([])
   report.inlets[inlet] = InletReport { level_percent, valve }
-  @observe(district(), report)
+  @observe(district(), Settings {}, report)
 }
 
 test "an inlet's waste is counted once, however often its valve is seen open" {
@@ -79,12 +79,12 @@ test "an inlet that failed to open still has its waste after the flush" {
 
 test "an inlet that failed to open still has its waste, if a neighbour spills right after the flush" {
   var pipe = Pipe.empty(district()), report = at_rest([north_far_food, north_near_food])
-  pipe.observe(district(), report)
+  pipe.observe(district(), Settings {}, report)
   pipe.note_order_to_open(district(), north_near_food)
   pipe.mark_flushed(district(), north)
   for inlet in [north_far_food, north_near_food] {
     report.inlets[inlet].valve = :open
-    pipe.observe(district(), report)
+    pipe.observe(district(), Settings {}, report)
   }
 
   expect pipe.litres() == 1000
@@ -107,4 +107,36 @@ test "the waste in all the branches is added up" {
 
   pipe.mark_flushed(district(), yard)
   expect pipe.litres() == 200
+}
+
+test "an inlet without a signal has spilled only if its level is then down by more than the noise" {
+  level_noise_percent = each(u8(0), 5, 20)
+  excess = each(u8(0), 1)
+  var pipe = Pipe.empty(district()), report = at_rest([])
+  pipe.see(yard_food, 60, :closed)
+  pipe.see(yard_food, each(u8(0), 60, 100), :unknown)
+  report.inlets[yard_food].level_percent = 60 - level_noise_percent - excess
+  pipe.observe(district(), Settings { level_noise_percent }, report)
+  if excess == 0 {
+    expect pipe.branches[yard] == BranchState {}
+  } else {
+    expect pipe.branches[yard].waste == :only(:food) and pipe.litres() >= 300
+  }
+}
+
+test "a level that falls isn't a spill while the valve is confirmed closed, or was never seen" {
+  var pipe = Pipe.empty(district())
+  pipe.see(yard_food, 100, :unknown)
+  pipe.see(yard_food, 60, :closed)
+  pipe.see(yard_food, 0, :closed)
+  expect pipe.branches[yard] == BranchState {}
+}
+
+test "a spill is counted at the highest level that was reported while there was no signal" {
+  var pipe = Pipe.empty(district())
+  pipe.see(yard_food, 40, :closed)
+  pipe.see(yard_food, 80, :unknown)
+  pipe.see(yard_food, 0, :unknown)
+  pipe.see(yard_food, 0, :moving)
+  expect pipe.litres() == 400
 }

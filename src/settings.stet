@@ -31,6 +31,9 @@ pub data Settings {
   airflow_timeout: Duration = 30s,
   // A longer gap between reports stops the run, since nobody saw what happened in it.
   max_report_gap: Duration = 2s,
+  // How far a level may seem to fall by itself. An inlet whose level has fallen further while its
+  // valve had no signal is taken to have opened.
+  level_noise_percent: u8 = 5,
 }
 
 pub type BadSettings = quiet_hours | levels | air_speeds | times
