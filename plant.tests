@@ -32,6 +32,8 @@ pub data Plant {
   is_diverter_jammed: Bool = false,
   // Inlets whose link is down, so that neither the valve nor the level can be read.
   silent_inlets: List<Int> = [],
+  silent_air_valves: List<Int> = [],
+  is_air_sensor_silent: Bool = false,
   // Passing faults that come back in every run. Each of these air valves loses its signal after so
   // many seconds of airflow, and gets it back when the air stops.
   weak_air_valves: Map<Int, Int> = Map(),
@@ -68,7 +70,7 @@ pub fn Plant.report(self) -> Report {
     } else {
       @diverter
     },
-    air_speed: u16(@air_speed),
+    air_speed: if @is_air_sensor_silent { none } else { u16(@air_speed) },
     containers: Containers {
       food: @container(:food),
       paper: @container(:paper),
@@ -83,6 +85,7 @@ fn Plant.inlet_signal(self, id: Int) -> InletReport {
 }
 
 fn Plant.air_valve_signal(self, id: Int) -> Valve {
+  if @silent_air_valves.has(id) { return :unknown }
   is_failing = @weak_air_valves.get(id) is some(limit) and @seconds_of_airflow[id] > limit
   if is_failing and @air_valves[id] == :open { :unknown } else { @air_valves[id] }
 }
@@ -114,6 +117,11 @@ pub fn Plant.write_off_loads(edit self) {
 
 pub fn Plant.obey(edit self, orders: Instructions) {
   @check(orders)
+  @carry_on(orders)
+}
+
+// A second passes under orders that were given earlier.
+pub fn Plant.carry_on(edit self, orders: Instructions) {
   @move_equipment(orders)
   @blow(orders.is_fan_on)
   @drop_waste()

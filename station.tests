@@ -2,12 +2,18 @@
 
 import ./plant { Plant }
 import ./src/network { BranchId, InletId }
+import ./src/report { Report }
 import ./src/samples
 import ./src/settings { Settings }
 import ./src/situation { Hold }
 import ./tubes { Instructions, Sequencer }
 
-pub data Station { sequencer: Sequencer, plant: Plant, orders: Instructions = Instructions {} }
+pub data Station {
+  sequencer: Sequencer,
+  plant: Plant,
+  orders: Instructions = Instructions {},
+  seconds_per_report: Int = 1,
+}
 
 // The sample district, where only these inlets have any waste.
 pub fn Station.new(full: [InletId], settings: Settings = Settings {}) -> Station {
@@ -21,10 +27,14 @@ pub fn Station.of(take plant: Plant) -> Station {
 }
 
 pub fn Station.wait(edit self, time: Duration) {
-  for _ in 0..time.seconds() {
-    @orders = @sequencer.step(@plant.report())
-    @plant.obey(@orders)
-  }
+  for _ in 0..time.seconds() by @seconds_per_report { @send(@plant.report()) }
+}
+
+// Acts on the answer to this report, until it's time for the next.
+pub fn Station.send(edit self, report: Report) {
+  @orders = @sequencer.step(report)
+  @plant.obey(@orders)
+  for _ in 1..@seconds_per_report { @plant.carry_on(@orders) }
 }
 
 pub fn Station.wait_for_waste_in_pipe(edit self) {

@@ -532,97 +532,3 @@ test "an inlet that opens by itself adds to the waste that its branch already ho
   station.wait(5m)
   expect station.orders == stopped(:no_room(:food)) and station.plant.loads.size == 2
 }
-
-type SampleInlet = Int where 0 <= it < 7
-type SampleBranch = Int where 0 <= it < 4
-type Percent = u8 where it <= 100
-
-type Event =
-  | fill(SampleInlet, Percent)
-  | plug(SampleBranch)
-  | unplug(SampleBranch)
-  | suspect(SampleBranch)
-  | undock(Kind)
-  | dock_empty(Kind)
-  | jam_inlet(SampleInlet)
-  | jam_air_valve(SampleBranch)
-  | jam_diverter
-  | knock_diverter(Kind)
-  | force_open(SampleInlet)
-  | repair
-  | set_clock(u16)
-  | restart
-
-// Each event comes with the seconds that pass before it. There's always a report between two, since
-// nothing can account for waste that no sensor ever saw.
-type Pause = u8 where it >= 1
-type Events = List<(Pause, Event)> where it.size <= 20
-
-fn Station.apply(edit self, event: Event) {
-  match event {
-    :fill(inlet, percent) => @plant.fill(inlet, percent)
-    :plug(branch) => @plant.plugged.push(branch)
-    :unplug(branch) => @unplug(branch)
-    :suspect(branch) => @sequencer.suspect_blockage(branch)
-    :undock(kind) => @plant.is_docked[Int(kind)] = false
-    :dock_empty(kind) => @plant.dock_empty(kind)
-    :jam_inlet(inlet) => @plant.jammed_inlets.push(inlet)
-    :jam_air_valve(branch) => @plant.jammed_air_valves.push(branch)
-    :jam_diverter => @plant.is_diverter_jammed = true
-    :knock_diverter(kind) => @plant.diverter = kind
-    :force_open(inlet) => @plant.force_open(inlet)
-    :repair => @repair()
-    :set_clock(minutes) => @plant.time_of_day = (Int(minutes) * 1m) % 24h
-    :restart => @restart()
-  }
-}
-
-fn Station.repair(edit self) {
-  @plant.jammed_inlets = []
-  @plant.jammed_air_valves = []
-  @plant.is_diverter_jammed = false
-  @sequencer.reset_faults()
-  if @sequencer.pipe.is_mixed() {
-    @sequencer.write_off_mixed_waste()
-    @plant.write_off_loads()
-  }
-}
-
-// The plant checks the other rules itself, but doesn't know what's suspected.
-fn Station.wait_and_watch_suspects(edit self, seconds: u8) {
-  for _ in 0..seconds {
-    suspects = @suspects()
-    @wait(1s)
-    expect suspects.all(branch => @suspects().has(branch))
-    if @orders.inlet is some(inlet) {
-      expect not @plant.route(samples.inlets[inlet].branch).any(branch => suspects.has(branch))
-    }
-  }
-}
-
-test "no mishaps cause harm, and all is emptied once they're put right" (
-  events: Events,
-  room: u16,
-) {
-  set_time_limit(120s)
-  var station = Station.new(all_inlets)
-  station.plant.free_litres = List.filled(3, Int(room))
-  for (seconds, event) in events {
-    station.wait_and_watch_suspects(seconds)
-    station.apply(event)
-  }
-
-  // An inlet that was jammed open goes on mixing the waste until it has closed.
-  station.repair()
-  station.wait(3s)
-  station.repair()
-  for kind in Kind.all { station.plant.dock_empty(kind) }
-  station.plant.plugged = []
-  station.plant.time_of_day = 12h
-  station.wait(1m)
-  for branch in station.suspects() { station.unplug(branch) }
-
-  station.wait(25m)
-  expect station.plant.levels.all(level => level < 70) and station.plant.loads.is_empty()
-  expect station.orders == stopped(none)
-}

@@ -1,0 +1,309 @@
+// Generated districts, settings and days. The plant fails a test on any harm.
+
+import random { Rng }
+import ./plant { Plant, seconds_per_branch }
+import ./src/network { Branch, Inlet, Kind }
+import ./src/quiet_hours { QuietHours }
+import ./src/report { Report }
+import ./src/settings { Settings }
+import ./station { Station, stopped }
+
+fn between(edit rng: Rng, low: Int, high: Int) -> Int { low + rng.below(high - low + 1) }
+
+// Some branches lead straight to the station, and each flush time is barely long enough.
+fn some_branches(edit rng: Rng) -> List<Branch> {
+  var branches = List<Branch>()
+  for id in 0..between(edit rng, 1, 8) {
+    parent = between(edit rng, -1, id - 1)
+    onward = if parent < 0 { 1s } else { branches[parent].flush_time }
+    branches.push(Branch {
+      parent: if parent < 0 { none } else { parent },
+      flush_time: onward + seconds_per_branch * 1s,
+    })
+  }
+
+  branches
+}
+
+// There are few distances, so that inlets often tie.
+fn some_inlet(edit rng: Rng, branch_count: Int) -> Inlet {
+  Inlet {
+    branch: rng.below(branch_count),
+    kind: Kind.all[rng.below(3)],
+    distance_metres: u32(rng.below(4) * 100),
+    capacity_litres: u32(between(edit rng, 1, 600)),
+  }
+}
+
+// The timeouts are long enough for the plant's equipment, whose level sensors are exact.
+fn some_settings(edit rng: Rng, seconds_per_report: Int) -> Settings {
+  due_percent = between(edit rng, 1, 100)
+  from = rng.below(24) * 1h
+  quiet_hours = QuietHours { from, until: (from + between(edit rng, 1, 12) * 1h) % 24h }
+  Settings {
+    quiet_hours: if rng.below(4) == 0 { none } else { quiet_hours },
+    due_percent: u8(due_percent),
+    top_up_percent: u8(between(edit rng, 1, due_percent)),
+    rest_time: rng.below(3) * rng.below(10) * 1m,
+    restart_delay: rng.below(3) * 30s,
+    run_down_time: between(edit rng, 8, 40) * 1s,
+    open_time: between(edit rng, 1, 20) * 1s,
+    inlet_timeout: between(edit rng, 2, 10) * 1s,
+    line_up_timeout: between(edit rng, 2, 40) * 1s,
+    carrying_air_speed: u16(between(edit rng, 1000, 3000)),
+    still_air_speed: u16(rng.below(900)),
+    proving_time: between(edit rng, 1, 10) * 1s,
+    airflow_timeout: (between(edit rng, 6, 30) + seconds_per_report * 2) * 1s,
+    max_report_gap: (seconds_per_report + rng.below(3)) * 1s,
+    level_noise_percent: 0,
+  }
+}
+
+// Every inlet is full, and the working day has just begun.
+fn some_station(edit rng: Rng) -> Station {
+  branches = some_branches(edit rng)
+  inlets = List.filled_by(between(edit rng, 1, 24), _ => some_inlet(edit rng, branches.size))
+  seconds_per_report = between(edit rng, 1, 3)
+  var station = Station.of(Plant.new(branches, inlets, some_settings(edit rng, seconds_per_report)))
+  station.seconds_per_report = seconds_per_report
+  station.fill_all()
+  station.begin_day()
+  station
+}
+
+fn Station.fill_all(edit self) {
+  for id in 0..@plant.inlets.size { @plant.fill(id, 100) }
+}
+
+fn Station.begin_day(edit self) {
+  @plant.time_of_day = @plant.settings.quiet_hours?.until else 0s
+}
+
+// A position in the list of inlets or of branches, which wraps around.
+type Pick = u8
+type Percent = u8 where it <= 100
+type Flaw = no_inlets | no_air_valves | bad_time_of_day
+
+type Event =
+  | fill(Pick, Percent)
+  | plug(Pick)
+  | unplug(Pick)
+  | suspect(Pick)
+  | undock(Kind)
+  | dock_empty(Kind)
+  | jam_inlet(Pick)
+  | jam_air_valve(Pick)
+  | jam_diverter
+  | knock_diverter(Kind)
+  | force_open(Pick)
+  | silence_inlet(Pick)
+  | force_open_in_silence(Pick)
+  | silence_air_valve(Pick)
+  | silence_air_sensor
+  | restore_signals
+  | weaken_air_valve(Pick, u8)
+  | loosen_inlet(Pick)
+  | skip_reports(u8)
+  | malformed_report(Flaw)
+  | repair
+  | set_clock(u16)
+  | approach_quiet_hours(u8)
+  | set_uptime_back(u16)
+  | restart
+
+// Each event comes with the seconds that pass before it. There's always a report between two, since
+// nothing can account for waste that no sensor ever saw.
+type Pause = u8 where it >= 1
+type Events = List<(Pause, Event)> where it.size <= 20
+
+fn Station.inlet(self, pick: Pick) -> Int { Int(pick) % @plant.inlets.size }
+
+fn Station.branch(self, pick: Pick) -> Int { Int(pick) % @plant.branches.size }
+
+fn Station.apply(edit self, event: Event) {
+  match event {
+    :fill(pick, percent) => {
+      // No report would show waste that both came and went while its inlet was silent.
+      if @plant.silent_inlets.has(@inlet(pick)) { @restore_signals() }
+      @plant.fill(@inlet(pick), percent)
+    }
+    :plug(pick) => @plant.plugged.push(@branch(pick))
+    :unplug(pick) => @unplug(@branch(pick))
+    :suspect(pick) => @sequencer.suspect_blockage(@branch(pick))
+    :undock(kind) => @plant.is_docked[Int(kind)] = false
+    :dock_empty(kind) => @plant.dock_empty(kind)
+    :jam_inlet(pick) => @plant.jammed_inlets.push(@inlet(pick))
+    :jam_air_valve(pick) => @plant.jammed_air_valves.push(@branch(pick))
+    :jam_diverter => @plant.is_diverter_jammed = true
+    :knock_diverter(kind) => @plant.diverter = kind
+    :force_open(pick) => @plant.force_open(@inlet(pick))
+    :silence_inlet(pick) => @plant.silent_inlets.push(@inlet(pick))
+    :force_open_in_silence(pick) => {
+      @plant.silent_inlets.push(@inlet(pick))
+      @plant.force_open(@inlet(pick))
+    }
+    :silence_air_valve(pick) => @plant.silent_air_valves.push(@branch(pick))
+    :silence_air_sensor => @plant.is_air_sensor_silent = true
+    :restore_signals => @restore_signals()
+    :weaken_air_valve(pick, seconds) => @plant.weak_air_valves[@branch(pick)] = seconds
+    :loosen_inlet(pick) => @plant.jolting_inlets.push(@inlet(pick))
+    :skip_reports(seconds) => for _ in 0..seconds { @plant.carry_on(@orders) }
+    :malformed_report(flaw) => {
+      @send(with_flaw(@plant.report(), flaw))
+      expect @orders == stopped(:bad_report)
+    }
+    :repair => @repair()
+    :set_clock(minutes) => @plant.time_of_day = (Int(minutes) * 1m) % 24h
+    :approach_quiet_hours(seconds) => if @plant.settings.quiet_hours is some(quiet) {
+      @plant.time_of_day = (quiet.from + 24h - Int(seconds) * 1s) % 24h
+    }
+    :set_uptime_back(seconds) => @plant.uptime -= Int(seconds) * 1s
+    :restart => {
+      // The levels aren't saved, so no report after it would show what a silent inlet had spilled.
+      if not @plant.silent_inlets.is_empty() { @restore_signals() }
+      @restart()
+    }
+  }
+}
+
+fn with_flaw(report: Report, flaw: Flaw) -> Report {
+  match flaw {
+    :no_inlets => Report { ..report, inlets: [], uptime: 0s }
+    :no_air_valves => Report { ..report, air_valves: [] }
+    :bad_time_of_day => Report { ..report, time_of_day: 24h }
+  }
+}
+
+fn Station.restore_signals(edit self) {
+  @plant.silent_inlets = []
+  @plant.silent_air_valves = []
+  @plant.is_air_sensor_silent = false
+  @watch(1s)
+}
+
+fn Station.repair(edit self) {
+  @plant.jammed_inlets = []
+  @plant.jammed_air_valves = []
+  @plant.is_diverter_jammed = false
+  @plant.weak_air_valves = Map()
+  @plant.jolting_inlets = []
+  @sequencer.reset_faults()
+
+  states = copy @sequencer.branch_states()
+  if Kind.all.all(
+    kind => states.any(state => state.waste != :nothing and state.waste != :only(kind))
+  ) {
+    @sequencer.write_off_mixed_waste()
+    @plant.write_off_loads()
+  }
+}
+
+// The plant checks the other rules itself, but doesn't know what's suspected or listed as a fault.
+fn Station.watch(edit self, time: Duration) {
+  for _ in 0..time.seconds() by @seconds_per_report {
+    suspects = @suspects()
+    @wait(1s)
+    expect suspects.all(branch => @suspects().has(branch))
+    if @orders.inlet is some(inlet) {
+      expect not @plant.route(@plant.inlets[inlet].branch).any(branch => suspects.has(branch))
+      expect not @sequencer.current_faults().has(:inlet_stuck(inlet))
+    }
+  }
+}
+
+fn Station.suffer(edit self, events: Events, room: u16) {
+  @plant.free_litres = List.filled(3, Int(room))
+  for (seconds, event) in events {
+    @watch(Int(seconds) * 1s)
+    @apply(event)
+  }
+}
+
+fn Station.put_right(edit self) {
+  @restore_signals()
+
+  // An inlet that was jammed open goes on mixing the waste until it has closed.
+  @repair()
+  @wait(4s)
+  @repair()
+  for kind in Kind.all { @plant.dock_empty(kind) }
+  @plant.plugged = []
+  @begin_day()
+  @wait(1m)
+  for branch in @suspects() { @unplug(branch) }
+}
+
+fn Station.expect_all_emptied(self) {
+  expect @plant.levels.all(level => level < @plant.settings.due_percent)
+  expect @plant.loads.is_empty() and @orders == stopped(none)
+}
+
+test "no mishaps harm the sample district, and all is emptied once they're put right" (
+  events: Events,
+  room: u16,
+) {
+  set_time_limit(120s)
+  var station = Station.new([], Settings { level_noise_percent: 0 })
+  station.fill_all()
+  station.suffer(events, room)
+  station.put_right()
+  station.wait(25m)
+  station.expect_all_emptied()
+}
+
+test "no mishaps harm any district, and all is emptied once they're put right" (
+  seed: u64,
+  events: Events,
+  room: u16,
+) {
+  set_time_limit(120s)
+  var rng = random.new(seed)
+  var station = some_station(edit rng)
+  station.suffer(events, room)
+  station.put_right()
+  station.wait(station.plant.settings.rest_time + (station.plant.inlets.size + 4) * 3m)
+  station.expect_all_emptied()
+}
+
+test "sound equipment is never held, blamed or suspected" (seed: u64) {
+  set_time_limit(120s)
+  var rng = random.new(seed)
+  var station = some_station(edit rng)
+  while station.plant.uptime < station.plant.inlets.size * 3m {
+    station.wait(1s)
+    expect station.orders.hold is none
+  }
+
+  station.expect_all_emptied()
+}
+
+// Waste that can't be flushed through a weak air valve keeps the other kinds out.
+fn Station.can_reach(self, inlet: Inlet) -> Bool {
+  states = @sequencer.branch_states()
+  @plant.weak_air_valves.all((branch, _) => {
+    waste = states[branch].waste
+    branch != inlet.branch and (waste == :nothing or waste == :only(inlet.kind))
+  })
+}
+
+test "faults that come back in every run starve no inlet, though all are always full" (seed: u64) {
+  set_time_limit(120s)
+  var rng = random.new(seed)
+  var station = some_station(edit rng)
+  inlets = copy station.plant.inlets
+  station.plant.jolting_inlets = List.filled_by(rng.below(8), _ => rng.below(inlets.size))
+  for _ in 0..rng.below(3) {
+    station.plant.weak_air_valves[rng.below(station.plant.branches.size)] = rng.below(30)
+  }
+
+  for _ in 0..inlets.size * 15 {
+    if Set.of(station.plant.emptied).size == inlets.size { break }
+    for kind in Kind.all { station.plant.dock_empty(kind) }
+    station.fill_all()
+    station.wait(1m)
+  }
+
+  for id, inlet in inlets {
+    expect station.plant.emptied.has(id) or not station.can_reach(inlet)
+  }
+}
