@@ -9,8 +9,8 @@ import ./src/pipe { BranchState, Pipe }
 import ./src/planner { Planner }
 import ./src/report { Report }
 import ./src/rules {
-  confirms_container, confirms_inlets_closed, holds_only, includes, keeps_waste, is_cut_off,
-  is_quiet,
+  confirms_container, confirms_inlets_closed, has_room, holds_only, includes, keeps_waste,
+  is_cut_off, is_quiet, recorded_litres,
 }
 import ./src/run { Run }
 import ./src/settings { BadSettings, Settings }
@@ -59,12 +59,17 @@ pub type Sequencer {
   claim every pub method except [step, write_off_mixed_waste] {
     every branch, before in old @pipe.branches { @pipe.branches[branch].waste == before.waste }
   }
+  claim every pub method except [step] {
+    every branch, before in old @pipe.branches { @pipe.branches[branch].litres == before.litres }
+  }
   // Only `step` moves a run on, and nothing changes the setup.
   claim every pub method except [step] { @run == old @run }
   claim every pub method { @network == old @network and @settings == old @settings }
 
 // When a run ended, and what cut it short if anything did.
 type RunEnd { uptime: Duration, hold: Hold? }
+
+spec fn Sequencer.open_inlet(self) -> InletId? { (try @run).open_inlet() }
 
 spec fn Sequencer.airflow_since(self) -> Duration? { (try @run).airflow_since() }
 
@@ -145,7 +150,7 @@ export fn Sequencer.step(edit self, report: Report) -> Instructions {
 
   // It stays there until its own branch has had a whole flush, with no inlet open and no break.
   claim every branch, before in old @pipe.branches {
-    keeps_waste(before.waste, @pipe.branches[branch].waste)
+    keeps_waste(before, @pipe.branches[branch])
       or ((old @run) is some(run)
         and run.branch == branch
         and run.is_flushed_by(report, @settings, @network))
@@ -160,6 +165,19 @@ export fn Sequencer.step(edit self, report: Report) -> Instructions {
   // **Waste goes to its own container.**
   claim if result.is_fan_on {
     result.diverter is some(kind) and confirms_container(report, kind)
+  }
+
+  // It has room for all the waste on record, whenever a run starts or an inlet is told to open. The
+  // record then has that inlet's litres too.
+  claim if (old @run) is none and result.diverter is some(kind) {
+    has_room(report, kind, recorded_litres(@pipe.branches))
+  }
+
+  claim if result.inlet is some(id) and id != (old self).open_inlet() {
+    inlet = @network.inlets[id]
+    added = @pipe.branches[inlet.branch].litres - (old @pipe.branches)[inlet.branch].litres
+    added * 100 >= inlet.capacity_litres * report.inlets[id].level_percent
+      and has_room(report, inlet.kind, recorded_litres(@pipe.branches))
   }
 
   // **At most one inlet is open.**
@@ -198,7 +216,7 @@ export fn Sequencer.step(edit self, report: Report) -> Instructions {
   if report.covers_inlets(@network) { @pipe.observe(@network, @settings, report) }
   if not report.fits(@network) {
     // This report's clock may be as wrong as the rest of it.
-    if @run is some(run) { @end_run(run.last_report, :bad_report) }
+    if @run.take() is some(run) { @end_run(run.last_report, :bad_report) }
     return Instructions { hold: :bad_report }
   }
 
@@ -324,7 +342,6 @@ fn Sequencer.continue_run(edit self, take run: Run, report: Report) -> Hold? {
 }
 
 fn Sequencer.end_run(edit self, uptime: Duration, hold: Hold?) {
-  @run = none
   @last_end = RunEnd { uptime, hold }
 }
 

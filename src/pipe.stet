@@ -2,7 +2,7 @@
 
 import ./network { BranchId, Inlet, InletId, Kind, Network }
 import ./report { InletReport, Report }
-import ./rules { includes, is_cut_off, keeps_waste }
+import ./rules { includes, is_cut_off, keeps_waste, recorded_litres }
 import ./settings { Settings }
 
 pub type Waste = nothing | only(Kind) | mixed
@@ -44,7 +44,7 @@ pub fn Pipe.fits(self, network: Network) -> Bool {
 // It has all the waste that `before` had, and the same suspects.
 pub spec fn Pipe.remembers(self, before: Pipe) -> Bool {
   @branches.size == before.branches.size and every id, state in before.branches {
-    keeps_waste(state.waste, @branches[id].waste) and @branches[id].is_suspect == state.is_suspect
+    keeps_waste(state, @branches[id]) and @branches[id].is_suspect == state.is_suspect
   }
 }
 
@@ -54,6 +54,13 @@ pub spec fn Pipe.has_noted(self, network: Network, report: Report, count: Int) -
     if id < count and report.inlets[id].valve is :moving | :open {
       includes(@branches[inlet.branch].waste, inlet.kind)
     }
+  }
+}
+
+// Each inlet that the report shows closed is known to be as full as the report says.
+pub spec fn Pipe.has_levels_of(self, report: Report) -> Bool {
+  @chutes.size == report.inlets.size and every id, inlet in report.inlets {
+    if inlet.valve == :closed { @chutes[id].level_percent == inlet.level_percent }
   }
 }
 
@@ -89,7 +96,11 @@ pub fn Pipe.blockage_on_route(self, network: Network, branch: BranchId) -> Branc
   at
 }
 
-pub fn Pipe.litres(self) -> i128 { @branches.sum(branch => i128(branch.litres)) }
+pub fn Pipe.litres(self) -> i128 {
+  claim result == recorded_litres(@branches)
+
+  @branches.sum(branch => i128(branch.litres))
+}
 
 pub fn Pipe.set_suspect(edit self, branch: BranchId, is_suspect: Bool) {
   require 0 <= branch < @branches.size
@@ -111,7 +122,7 @@ pub fn Pipe.note_order_to_open(edit self, network: Network, id: InletId) {
 pub fn Pipe.observe(edit self, network: Network, settings: Settings, report: Report) {
   require @fits(network), report.covers_inlets(network)
   claim @fits(network) and @remembers(old self)
-  claim @has_noted(network, report, network.inlets.size)
+  claim @has_noted(network, report, network.inlets.size) and @has_levels_of(report)
 
   for id, inlet in network.inlets {
     edit chute = @chutes[id]

@@ -74,7 +74,7 @@ pub fn Planner.note_started(edit self, plan: Plan) {
 pub fn Planner.choose(self, now: Situation) -> Choice {
   proved require @fits(now.network)
   claim if result is :start(plan) {
-    plan.fits(now.network) and now.allows(plan.kind, plan.branch)
+    plan.fits(now.network) and now.allows(plan.kind, plan.branch) and now.has_room_for(plan.kind, 0)
   }
 
   if now.pipe.is_mixed() { return :held(:mixed_waste) }

@@ -14,9 +14,12 @@ pub spec fn holds_only(states: [BranchState], kind: Kind) -> Bool {
 pub spec fn includes(waste: Waste, kind: Kind) -> Bool { waste == :only(kind) or waste == :mixed }
 
 // All that was recorded `before` is still recorded `after`.
-pub spec fn keeps_waste(before: Waste, after: Waste) -> Bool {
-  before == :nothing or after == before or after == :mixed
+pub spec fn keeps_waste(before: BranchState, after: BranchState) -> Bool {
+  (before.waste == :nothing or after.waste == before.waste or after.waste == :mixed)
+    and after.litres >= before.litres
 }
+
+pub spec fn recorded_litres(states: [BranchState]) -> Int { states.sum(state => state.litres) }
 
 // A blockage is suspected in this branch, or in one between it and the station.
 pub spec fn is_cut_off(network: Network, states: [BranchState], branch: BranchId) -> Bool {
@@ -27,15 +30,20 @@ pub spec fn is_cut_off(network: Network, states: [BranchState], branch: BranchId
     or (network.branches[branch].parent is some(parent) and is_cut_off(network, states, parent))
 }
 
-// The diverter is confirmed at the container for `kind`, which is docked and isn't full.
-pub spec fn confirms_container(report: Report, kind: Kind) -> Bool {
+// The container for `kind` is docked, and could take these litres without being full.
+pub spec fn has_room(report: Report, kind: Kind, litres: Int) -> Bool {
   container = match kind {
     :food => report.containers.food
     :paper => report.containers.paper
     :other => report.containers.other
   }
 
-  report.diverter == kind and container.is_docked and container.free_litres > 0
+  container.is_docked and litres < container.free_litres
+}
+
+// The diverter is confirmed at the container for `kind`, which is docked and isn't full.
+pub spec fn confirms_container(report: Report, kind: Kind) -> Bool {
+  report.diverter == kind and has_room(report, kind, 0)
 }
 
 pub spec fn confirms_inlets_closed(report: Report, apart_from: InletId?) -> Bool {

@@ -118,6 +118,10 @@ pub fn Run.advance(edit self, now: Situation) -> Progress {
     @open_inlet() == (old self).open_inlet()
   }
 
+  claim if (old self).open_inlet() is none and @open_inlet() is some(id) {
+    confirms_inlets_closed(now.report, none) and now.has_room_for(@kind, now.litres_in(id))
+  }
+
   claim @fits(now.network) and @kind == old @kind and @branch == old @branch
   claim if result is :going | :flushed {
     now.allows(@kind, @branch)
