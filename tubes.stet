@@ -49,6 +49,11 @@ pub type Sequencer {
   claim if @run is some(run) and run.open_inlet() is not none {
     @pipe.branches[run.branch].waste == :only(run.kind)
   }
+  claim if @run is some(run) { run.avoids(@faults) }
+  // Only `reset_faults` takes a fault off the list.
+  claim every pub method except [reset_faults] {
+    every fault in old @faults { @faults.has(fault) }
+  }
   // Only `clear_branch` lifts a suspicion.
   claim every pub method except [clear_branch] {
     every branch, before in old @pipe.branches {
@@ -70,6 +75,8 @@ pub type Sequencer {
 type RunEnd { uptime: Duration, hold: Hold? }
 
 spec fn Sequencer.open_inlet(self) -> InletId? { (try @run).open_inlet() }
+
+spec fn Sequencer.overdue(self, report: Report) -> Fault? { (try @run).overdue(report, @settings) }
 
 spec fn Sequencer.airflow_since(self) -> Duration? { (try @run).airflow_since() }
 
@@ -205,6 +212,37 @@ export fn Sequencer.step(edit self, report: Report) -> Instructions {
   // **Nothing beyond a suspected blockage is emptied.**
   claim if result.air_valve is some(branch) { not is_cut_off(@network, @pipe.branches, branch) }
 
+  // **Equipment that doesn't confirm an order in time stops the run.** It's listed as a fault,
+  // unless the same report stops the run for another reason. Nothing else is ever listed.
+  claim if (old self).overdue(report) is some(fault) {
+    @run is none and result.hold is some(hold) and (@faults.has(fault) or hold is not :fault(_))
+  }
+
+  claim every fault in @faults {
+    (old @faults).has(fault) or (old self).overdue(report) == fault
+  }
+
+  // **What's listed isn't used.**
+  claim if result.inlet is some(id) { not @faults.has(:inlet_stuck(id)) }
+  claim if result.air_valve is some(branch) { not @faults.has(:air_valve_stuck(branch)) }
+  claim if result.diverter is some(kind) { not @faults.has(:diverter_stuck(kind)) }
+
+  // **Each stage takes the station's own time,** counted from the report that began it.
+  claim if @run is some(run) {
+    result.inlet == run.open_inlet()
+      and result.diverter == run.kind
+      and if (old @run) is some(before) {
+        run.follows(before, report, @settings)
+      } else {
+        run.stage == :lining_up and run.stage_began == report.uptime
+      }
+  }
+
+  // **The diverter is only sent to a container while the air is still.**
+  claim if (old @run) is none and result.diverter is not none {
+    report.air_speed is some(speed) and speed <= @settings.still_air_speed
+  }
+
   // **Nobody is woken.**
   claim if is_quiet(@settings, report.time_of_day) {
     not result.is_fan_on
@@ -302,7 +340,7 @@ fn Sequencer.start_run(edit self, report: Report) -> Hold? {
 // Puts the run back only if it goes on.
 fn Sequencer.continue_run(edit self, take run: Run, report: Report) -> Hold? {
   proved require report.fits(@network) and run.fits(@network) and run.is_consistent(@settings)
-  proved require @run is none
+  proved require @run is none and run.avoids(@faults)
   proved require if run.open_inlet() is not none {
     includes(@pipe.branches[run.branch].waste, run.kind)
   }

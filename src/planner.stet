@@ -2,7 +2,7 @@
 
 import ./network { BranchId, InletId, Kind, Network }
 import ./settings { Settings }
-import ./situation { Hold, Situation }
+import ./situation { Fault, Hold, Situation }
 
 pub data Plan {
   kind: Kind,
@@ -15,6 +15,13 @@ pub data Plan {
 pub spec fn Plan.fits(self, network: Network) -> Bool {
   0 <= @branch < network.branches.size
     and every id in @inlets { network.has_inlet(id, @kind, @branch) }
+}
+
+// None of the equipment that the plan uses is out of use.
+pub spec fn Plan.avoids(self, faults: [Fault]) -> Bool {
+  not faults.has(:diverter_stuck(@kind))
+    and not faults.has(:air_valve_stuck(@branch))
+    and every id in @inlets { not faults.has(:inlet_stuck(id)) }
 }
 
 pub type Choice = start(Plan) | held(Hold) | nothing_due
@@ -76,6 +83,8 @@ pub fn Planner.choose(self, now: Situation) -> Choice {
   claim if result is :start(plan) {
     plan.fits(now.network) and now.allows(plan.kind, plan.branch) and now.has_room_for(plan.kind, 0)
   }
+
+  claim if result is :start(plan) { plan.avoids(now.faults) }
 
   if now.pipe.is_mixed() { return :held(:mixed_waste) }
   if @probe is some(Probe { kind, branch }) and flush_obstacle(now, kind, branch) is none {

@@ -4,7 +4,6 @@ import ./samples {
   district, at_rest, main_other, main_pipe, north, north_far_food, north_near_food, north_paper,
   south, south_food, south_paper, yard_food,
 }
-import ./situation { Fault }
 
 fn choice(
   report: Report,

@@ -27,7 +27,7 @@ pub type Run {
   pub readonly kind: Kind,
   pub readonly branch: BranchId,
   pub readonly stage: Stage = :lining_up,
-  stage_began: Duration,
+  pub readonly stage_began: Duration,
   pub readonly last_report: Duration,
   air: Air,
   waiting: List<InletId>,
@@ -76,6 +76,60 @@ pub spec fn Run.is_flushed_by(self, report: Report, settings: Settings, network:
     and report.uptime - since >= network.branches[@branch].flush_time
 }
 
+// None of the equipment that the run uses, or has yet to, is out of use.
+pub spec fn Run.avoids(self, faults: [Fault]) -> Bool {
+  not faults.has(:diverter_stuck(@kind))
+    and not faults.has(:air_valve_stuck(@branch))
+    and (every id in @waiting { not faults.has(:inlet_stuck(id)) })
+    and if @inlet_in_use() is some(id) { not faults.has(:inlet_stuck(id)) }
+}
+
+// The equipment that has had its time, and that the report still doesn't confirm. An inlet that's
+// called back because the air is slow isn't blamed for not opening.
+pub spec fn Run.overdue(self, report: Report, settings: Settings) -> Fault? {
+  waited = report.uptime - @stage_began
+  if @stage == :lining_up and waited > settings.line_up_timeout {
+    if report.diverter != @kind { return :diverter_stuck(@kind) }
+    if report.air_valves.get(@branch) != :open { return :air_valve_stuck(@branch) }
+  }
+
+  if waited <= settings.inlet_timeout { return none }
+  match @stage {
+    :opening(id)
+      if report.inlets.get(id)?.valve != :open and shows_airflow(report, settings, @branch) =>
+        :inlet_stuck(id)
+    :closing(id) if report.inlets.get(id)?.valve != :closed => :inlet_stuck(id)
+    else => none
+  }
+}
+
+// This is the run `before`, one report later. An inlet's stages end when its valve confirms, and it
+// stays open for just the `open_time`, unless the air slows.
+pub spec fn Run.follows(self, before: Run, report: Report, settings: Settings) -> Bool {
+  began = if @stage == before.stage { before.stage_began } else { report.uptime }
+  has_air = shows_airflow(report, settings, @branch)
+  has_time = report.uptime - before.stage_began < settings.open_time
+  @kind == before.kind
+    and @branch == before.branch
+    and @stage_began == began
+    and match before.stage {
+      :lining_up => @stage is :lining_up | :proving
+      :proving => @stage is :proving | :opening(_) | :flushing
+      :opening(id) => @stage
+        == if not has_air {
+          :closing(id)
+        } else if report.inlets.get(id)?.valve == :open {
+          :emptying(id)
+        } else {
+          :opening(id)
+        }
+      :emptying(id) => @stage == if has_air and has_time { :emptying(id) } else { :closing(id) }
+      :closing(id) => @stage
+        == if report.inlets.get(id)?.valve == :closed { :proving } else { :closing(id) }
+      :flushing => @stage == :flushing
+    }
+}
+
 pub fn Run.start(take plan: Plan, uptime: Duration) -> Run {
   Plan { kind, branch, inlets } = take plan
   Run {
@@ -120,6 +174,17 @@ pub fn Run.advance(edit self, now: Situation) -> Progress {
 
   claim if (old self).open_inlet() is none and @open_inlet() is some(id) {
     confirms_inlets_closed(now.report, none) and now.has_room_for(@kind, now.litres_in(id))
+  }
+
+  claim if result is :going { @follows(old self, now.report, now.settings) }
+  claim if (old self).avoids(now.faults) {
+    @avoids(now.faults) and result is not :stopped(:fault(_))
+  }
+
+  claim match result {
+    :stuck(fault) => (old self).overdue(now.report, now.settings) == fault
+    :going | :flushed | :stalled => (old self).overdue(now.report, now.settings) is none
+    :stopped(_) => true
   }
 
   claim @fits(now.network) and @kind == old @kind and @branch == old @branch

@@ -40,7 +40,10 @@ pub type BadSettings = quiet_hours | levels | air_speeds | times
 
 // What the proofs rely on.
 pub spec fn Settings.is_valid(self) -> Bool {
-  @proving_time > 0s and if @quiet_hours is some(quiet) { quiet.is_valid() }
+  @proving_time > 0s
+    and @inlet_timeout > 0s
+    and @line_up_timeout > 0s
+    and if @quiet_hours is some(quiet) { quiet.is_valid() }
 }
 
 pub fn Settings.validate(self) fails BadSettings {
