@@ -82,6 +82,18 @@ spec fn Sequencer.airflow_since(self) -> Duration? { (try @run).airflow_since() 
 
 spec fn Sequencer.flushing_since(self) -> Duration? { (try @run).flushing_since() }
 
+// Everything is shut and still, and no run was cut short within the `restart_delay`.
+spec fn Sequencer.is_free_to_start(self, report: Report) -> Bool {
+  @run is none
+    and report.fits(@network)
+    and confirms_inlets_closed(report, none)
+    and (every valve in report.air_valves { valve == :closed })
+    and (report.air_speed is some(speed) and speed <= @settings.still_air_speed)
+    and if @last_end is some(end) and end.hold is not none {
+      not 0s <= report.uptime - end.uptime < @settings.restart_delay
+    }
+}
+
 spec fn Sequencer.has_waste_of(self, id: InletId) -> Bool {
   @network.inlets.get(id) is some(inlet)
     and includes(@pipe.branches[inlet.branch].waste, inlet.kind)
@@ -251,6 +263,18 @@ export fn Sequencer.step(edit self, report: Report) -> Instructions {
       and result.inlet is none
   }
 
+  // **No inlet is forgotten.** A station at rest starts a run whenever an inlet can be emptied, and
+  // only plans to open inlets if one of them can.
+  claim if (old self).is_free_to_start(report) {
+    every id in 0..@network.inlets.size {
+      if (old @planner).can_empty(@situation(report), id) { @run is not none }
+    }
+  }
+
+  claim if (old @run) is none and @run is some(run) {
+    run.waiting.is_empty() or (old @planner).calls_for(@situation(report), run.waiting)
+  }
+
   if report.covers_inlets(@network) { @pipe.observe(@network, @settings, report) }
   if not report.fits(@network) {
     // This report's clock may be as wrong as the rest of it.
@@ -315,6 +339,11 @@ export fn Sequencer.reset_faults(edit self) { @faults.clear() }
 
 fn Sequencer.start_run(edit self, report: Report) -> Hold? {
   proved require report.fits(@network)
+  claim if (old self).is_free_to_start(report) {
+    every id in 0..@network.inlets.size {
+      if (old @planner).can_empty(@situation(report), id) { @run is not none }
+    }
+  }
 
   if @last_end?.hold is some(hold) and @has_just_ended(report, @settings.restart_delay) {
     return hold

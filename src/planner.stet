@@ -1,6 +1,9 @@
 // Chooses the next run: one kind of waste, from one branch.
 
+part turns
+
 import ./network { BranchId, InletId, Kind, Network }
+import ./rules { ends_before_quiet_hours, has_room, recorded_litres, slowest_run }
 import ./settings { Settings }
 import ./situation { Fault, Hold, Situation }
 
@@ -43,6 +46,7 @@ type Probe { kind: Kind, branch: BranchId }
 
 pub spec fn Planner.fits(self, network: Network) -> Bool {
   (every id in @turns { 0 <= id < network.inlets.size })
+    and (every id in 0..network.inlets.size { @turns.has(id) })
     and if @probe is some(probe) { 0 <= probe.branch < network.branches.size }
 }
 
@@ -66,6 +70,7 @@ pub fn Planner.request_probe(edit self, kind: Kind, branch: BranchId) {
 // one that was already passed over keeps its place, until it's the first in a run.
 pub fn Planner.note_started(edit self, plan: Plan) {
   proved require plan.branch < Int.max_value()
+  claim every id in old @turns { @turns.has(id) }
 
   served = plan.inlets.filter(id => id == plan.inlets.first() or not @passed_over.has(id))
   @turns.retain(id => not served.has(id))
@@ -79,12 +84,16 @@ pub fn Planner.note_started(edit self, plan: Plan) {
 // is. A flush that has been tried waits for that inlet, or one that's cut short every time would
 // get every run. If all the work is held up, this gives the reason for the most urgent.
 pub fn Planner.choose(self, now: Situation) -> Choice {
-  proved require @fits(now.network)
+  proved require @fits(now.network) and now.settings.is_valid()
   claim if result is :start(plan) {
     plan.fits(now.network) and now.allows(plan.kind, plan.branch) and now.has_room_for(plan.kind, 0)
   }
 
   claim if result is :start(plan) { plan.avoids(now.faults) }
+  claim if result is :start(plan) { plan.inlets.is_empty() or @calls_for(now, plan.inlets) }
+  claim every id in @turns {
+    if @can_empty(now, id) { result is :start(_) }
+  }
 
   if now.pipe.is_mixed() { return :held(:mixed_waste) }
   if @probe is some(Probe { kind, branch }) and flush_obstacle(now, kind, branch) is none {
@@ -123,6 +132,10 @@ fn flush_obstacle(now: Situation, kind: Kind, branch: BranchId) -> Hold? {
 
 fn inlet_obstacle(now: Situation, id: InletId) -> Hold? {
   require 0 <= id < now.network.inlets.size
+  proved require now.settings.is_valid()
+  claim if now.pipe.branches[now.network.inlets[id].branch].waste == :nothing {
+    (result is none) == can_reach(now, id)
+  }
 
   inlet = now.network.inlets[id]
   if now.obstacle(inlet.kind, inlet.branch) is some(hold) { return hold }
@@ -143,24 +156,33 @@ fn slowest_start(settings: Settings) -> Duration {
 // before it, since they could cut the run short or take the container's room every time.
 fn Planner.run_around(self, now: Situation, due: InletId) -> Plan {
   require 0 <= due < now.network.inlets.size
-  proved require @fits(now.network)
+  proved require @fits(now.network) and now.settings.is_valid() and @can_empty(now, due)
   claim result.fits(now.network) and now.network.has_inlet(due, result.kind, result.branch)
+  claim every id in result.inlets { not now.faults.has(:inlet_stuck(id)) }
+  claim @calls_for(now, result.inlets) and result.inlets.has(due)
 
   inlets = now.network.inlets
   (kind, branch) = (inlets[due].kind, inlets[due].branch)
   neighbours = @ready_inlets(now, now.settings.top_up_percent)
     .filter(id => inlets[id].kind == kind and inlets[id].branch == branch)
     .filter(id => not now.faults.has(:inlet_stuck(id)))
+  prove @turns.has(due)
+  prove neighbours.has(due)
+  prove every id in neighbours { @is_ready(now, id, now.settings.top_up_percent) }
   var in_order = neighbours.sorted_by(id => inlets[id].distance_metres)
+  prove in_order.has(due)
   if @passed_over.has(due) and in_order.find(due) is some(position) {
     in_order.remove_range(0, position)
   }
 
+  prove in_order.has(due)
+  prove every id in in_order { @is_ready(now, id, now.settings.top_up_percent) }
   Plan { kind, branch, inlets: in_order }
 }
 
 fn Planner.ready_inlets(self, now: Situation, min_percent: u8) -> List<InletId> {
   proved require @fits(now.network)
+  claim result == @turns.filter(id => @is_ready(now, id, min_percent))
 
   @turns.filter(
     id => now.report.inlets[id].level_percent >= min_percent and not @is_resting(now, id)

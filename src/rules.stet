@@ -1,7 +1,7 @@
 // The words that the claims in tubes.stet are written in. They're taken from SPEC.md, and call none
 // of the code that they judge.
 
-import ./network { BranchId, InletId, Kind, Network }
+import ./network { Branch, BranchId, InletId, Kind, Network }
 import ./pipe { BranchState, Waste }
 import ./report { Report }
 import ./settings { Settings }
@@ -69,4 +69,22 @@ pub spec fn is_quiet(settings: Settings, time_of_day: Duration) -> Bool {
   } else {
     time_of_day >= quiet.from or time_of_day < quiet.until
   }
+}
+
+pub spec fn ends_before_quiet_hours(
+  settings: Settings,
+  time_of_day: Duration,
+  span: Duration,
+) -> Bool {
+  quiet = settings.quiet_hours else return true
+  begin = if time_of_day < quiet.from { quiet.from } else { quiet.from + 24h }
+  not is_quiet(settings, time_of_day) and span < begin - time_of_day
+}
+
+// The longest that a run of one inlet takes, if the air holds once it's proved. Each of its seven
+// stages may be seen to end one report late.
+pub spec fn slowest_run(settings: Settings, branch: Branch) -> Duration {
+  starting = settings.line_up_timeout + settings.airflow_timeout + settings.proving_time * 2
+  emptying = settings.inlet_timeout * 2 + settings.open_time
+  starting + emptying + branch.flush_time + settings.max_report_gap * 7
 }

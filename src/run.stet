@@ -30,7 +30,7 @@ pub type Run {
   pub readonly stage_began: Duration,
   pub readonly last_report: Duration,
   air: Air,
-  waiting: List<InletId>,
+  pub readonly waiting: List<InletId>,
 }
 
 // The branch exists, and each inlet is on it and takes the run's kind.

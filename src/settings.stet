@@ -40,9 +40,13 @@ pub type BadSettings = quiet_hours | levels | air_speeds | times
 
 // What the proofs rely on.
 pub spec fn Settings.is_valid(self) -> Bool {
-  @proving_time > 0s
+  @top_up_percent <= @due_percent
+    and @proving_time > 0s
+    and @open_time > 0s
     and @inlet_timeout > 0s
     and @line_up_timeout > 0s
+    and @airflow_timeout > 0s
+    and @max_report_gap > 0s
     and if @quiet_hours is some(quiet) { quiet.is_valid() }
 }
 

@@ -1,0 +1,46 @@
+// The words that the claims about an inlet's turn are written in. They're taken from NOTES.md, and
+// call none of the code that chooses a run.
+
+part of planner
+
+// The inlet is at least this full, and has had its rest.
+pub spec fn Planner.is_ready(self, now: Situation, id: InletId, min_percent: u8) -> Bool {
+  0 <= id < now.report.inlets.size
+    and now.report.inlets[id].level_percent >= min_percent
+    and if @opened_at.get(id) is some(opened) {
+      now.report.uptime < opened or now.report.uptime - opened >= now.settings.rest_time
+    }
+}
+
+// The inlet is due, and no rule stands in the way of a run for it.
+pub spec fn Planner.can_empty(self, now: Situation, id: InletId) -> Bool {
+  @is_ready(now, id, now.settings.due_percent) and can_reach(now, id)
+}
+
+spec fn can_reach(now: Situation, id: InletId) -> Bool {
+  opaque
+
+  inlet = now.network.inlets.get(id) else return false
+  litres = (inlet.capacity_litres * now.report.inlets[id].level_percent + 99) / 100
+  now.allows(inlet.kind, inlet.branch)
+    and now.pipe.branches[inlet.branch].waste == :nothing
+    and not now.faults.has(:inlet_stuck(id))
+    and not now.faults.has(:air_valve_stuck(inlet.branch))
+    and not now.faults.has(:diverter_stuck(inlet.kind))
+    and has_room(now.report, inlet.kind, recorded_litres(now.pipe.branches) + litres)
+    and ends_before_quiet_hours(
+      now.settings,
+      now.report.time_of_day,
+      slowest_run(now.settings, now.network.branches[inlet.branch]),
+    )
+}
+
+// The run is for an inlet that can be emptied, and takes only those that are ready, nearest first.
+pub spec fn Planner.calls_for(self, now: Situation, inlets: [InletId]) -> Bool {
+  (any id in inlets { @can_empty(now, id) })
+    and (every id in inlets { @is_ready(now, id, now.settings.top_up_percent) })
+    and every at in 1..inlets.size {
+      now.network.inlets[inlets[at - 1]].distance_metres
+        <= now.network.inlets[inlets[at]].distance_metres
+    }
+}
