@@ -67,8 +67,8 @@ pub type Sequencer {
   claim every pub method except [step] {
     every branch, before in old @pipe.branches { @pipe.branches[branch].litres == before.litres }
   }
-  // Only `step` moves a run on, and nothing changes the setup.
-  claim every pub method except [step] { @run == old @run }
+  // Only `step` moves a run or the turns on, and nothing changes the setup.
+  claim every pub method except [step] { @run == old @run and identical(@planner, old @planner) }
   claim every pub method { @network == old @network and @settings == old @settings }
 
 // When a run ended, and what cut it short if anything did.
@@ -92,6 +92,16 @@ spec fn Sequencer.is_free_to_start(self, report: Report) -> Bool {
     and if @last_end is some(end) and end.hold is not none {
       not 0s <= report.uptime - end.uptime < @settings.restart_delay
     }
+}
+
+// A run has started that takes this inlet first or moves it up the queue. Or else it's a probe or a
+// flush, which has now used up its right to go ahead of the inlets.
+spec fn Sequencer.brings_turn_nearer(self, before: Planner, id: InletId) -> Bool {
+  run = @run else return false
+  first = run.waiting.first()
+    else return before.may_flush_first(run.branch) and not @planner.may_flush_first(run.branch)
+
+  first == id or @planner.moves_up(before, id)
 }
 
 spec fn Sequencer.has_waste_of(self, id: InletId) -> Bool {
@@ -267,12 +277,19 @@ export fn Sequencer.step(edit self, report: Report) -> Instructions {
   // only plans to open inlets if one of them can.
   claim if (old self).is_free_to_start(report) {
     every id in 0..@network.inlets.size {
-      if (old @planner).can_empty(@situation(report), id) { @run is not none }
+      if (old @planner).can_empty(@situation(report), id) { @brings_turn_nearer(old @planner, id) }
     }
   }
 
   claim if (old @run) is none and @run is some(run) {
     run.waiting.is_empty() or (old @planner).calls_for(@situation(report), run.waiting)
+  }
+
+  // No step sets an inlet back, unless it has just been put first in a run or told to open.
+  claim every id in 0..@network.inlets.size {
+    @planner.keeps_place(old @planner, id)
+      or result.inlet == id
+      or ((old @run) is none and @run is some(run) and run.waiting.first() == id)
   }
 
   if report.covers_inlets(@network) { @pipe.observe(@network, @settings, report) }
@@ -341,8 +358,12 @@ fn Sequencer.start_run(edit self, report: Report) -> Hold? {
   proved require report.fits(@network)
   claim if (old self).is_free_to_start(report) {
     every id in 0..@network.inlets.size {
-      if (old @planner).can_empty(@situation(report), id) { @run is not none }
+      if (old @planner).can_empty(@situation(report), id) { @brings_turn_nearer(old @planner, id) }
     }
+  }
+
+  claim every id in 0..@network.inlets.size {
+    @planner.keeps_place(old @planner, id) or (@run is some(run) and run.waiting.first() == id)
   }
 
   if @last_end?.hold is some(hold) and @has_just_ended(report, @settings.restart_delay) {

@@ -71,10 +71,30 @@ pub fn Planner.request_probe(edit self, kind: Kind, branch: BranchId) {
 pub fn Planner.note_started(edit self, plan: Plan) {
   proved require plan.branch < Int.max_value()
   claim every id in old @turns { @turns.has(id) }
+  claim every id in old @turns { plan.inlets.first() == id or @keeps_place(old self, id) }
+  claim every id in old @turns {
+    if (old self).serves_up_to(plan.inlets, id) {
+      plan.inlets.first() == id or @moves_up(old self, id)
+    }
+  }
+
+  claim if plan.inlets.is_empty() { not @may_flush_first(plan.branch) }
 
   served = plan.inlets.filter(id => id == plan.inlets.first() or not @passed_over.has(id))
   @turns.retain(id => not served.has(id))
   @turns.extend(served)
+  prove every id in old @turns {
+    if not served.has(id) {
+      position(@turns, id) <= position(old @turns, id) and every due in served {
+        if position(old @turns, due) < position(old @turns, id) {
+          position(@turns, id) < position(old @turns, id)
+        }
+      }
+    }
+  } by {
+    if not served.has(id) { others_move_up(old @turns, served, id) }
+  }
+
   @passed_over.extend(plan.inlets)
   @next_flush = if plan.inlets.is_empty() { plan.branch + 1 } else { 0 }
   if @probe?.branch == plan.branch { @probe = none }
@@ -95,6 +115,16 @@ pub fn Planner.choose(self, now: Situation) -> Choice {
     if @can_empty(now, id) { result is :start(_) }
   }
 
+  claim every id in @turns {
+    if @can_empty(now, id) and result is :start(plan) {
+      if plan.inlets.is_empty() {
+        @may_flush_first(plan.branch)
+      } else {
+        @serves_up_to(plan.inlets, id)
+      }
+    }
+  }
+
   if now.pipe.is_mixed() { return :held(:mixed_waste) }
   if @probe is some(Probe { kind, branch }) and flush_obstacle(now, kind, branch) is none {
     return :start(Plan { kind, branch })
@@ -112,7 +142,11 @@ pub fn Planner.choose(self, now: Situation) -> Choice {
     }
   }
 
-  for id in @ready_inlets(now, now.settings.due_percent) {
+  for at, id in @turns {
+    invariant every ahead in 0..at { not @can_empty(now, @turns[ahead]) }
+
+    if not @wants_emptying(now, id, now.settings.due_percent) { continue }
+
     // More waste would only pile up in a branch that hasn't been flushed.
     if now.pipe.branches[now.network.inlets[id].branch].waste != :nothing { continue }
     hold = inlet_obstacle(now, id) else return :start(@run_around(now, id))
@@ -160,10 +194,12 @@ fn Planner.run_around(self, now: Situation, due: InletId) -> Plan {
   claim result.fits(now.network) and now.network.has_inlet(due, result.kind, result.branch)
   claim every id in result.inlets { not now.faults.has(:inlet_stuck(id)) }
   claim @calls_for(now, result.inlets) and result.inlets.has(due)
+  claim if @passed_over.has(due) { result.inlets.first() == due }
 
   inlets = now.network.inlets
   (kind, branch) = (inlets[due].kind, inlets[due].branch)
-  neighbours = @ready_inlets(now, now.settings.top_up_percent)
+  neighbours = @turns
+    .filter(id => @wants_emptying(now, id, now.settings.top_up_percent))
     .filter(id => inlets[id].kind == kind and inlets[id].branch == branch)
     .filter(id => not now.faults.has(:inlet_stuck(id)))
   prove @turns.has(due)
@@ -180,13 +216,11 @@ fn Planner.run_around(self, now: Situation, due: InletId) -> Plan {
   Plan { kind, branch, inlets: in_order }
 }
 
-fn Planner.ready_inlets(self, now: Situation, min_percent: u8) -> List<InletId> {
-  proved require @fits(now.network)
-  claim result == @turns.filter(id => @is_ready(now, id, min_percent))
+fn Planner.wants_emptying(self, now: Situation, id: InletId, min_percent: u8) -> Bool {
+  require 0 <= id < now.network.inlets.size
+  claim result == @is_ready(now, id, min_percent)
 
-  @turns.filter(
-    id => now.report.inlets[id].level_percent >= min_percent and not @is_resting(now, id)
-  )
+  now.report.inlets[id].level_percent >= min_percent and not @is_resting(now, id)
 }
 
 // An opening that seems to lie in the future means that the clock was set back. Waiting for that

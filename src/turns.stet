@@ -44,3 +44,60 @@ pub spec fn Planner.calls_for(self, now: Situation, inlets: [InletId]) -> Bool {
         <= now.network.inlets[inlets[at]].distance_metres
     }
 }
+
+spec fn position(turns: [InletId], id: InletId) -> Int { turns.find(id) else turns.size }
+
+// The inlet is no further from being first in a run. It can be sent to the back once, as it's
+// passed over, and from then on it keeps its place.
+pub spec fn Planner.keeps_place(self, before: Planner, id: InletId) -> Bool {
+  if @passed_over.has(id) == before.passed_over.has(id) {
+    position(@turns, id) <= position(before.turns, id)
+  } else {
+    @passed_over.has(id)
+  }
+}
+
+// The inlet is nearer to being first in a run, which can only happen so many times.
+pub spec fn Planner.moves_up(self, before: Planner, id: InletId) -> Bool {
+  if @passed_over.has(id) == before.passed_over.has(id) {
+    position(@turns, id) < position(before.turns, id)
+  } else {
+    @passed_over.has(id)
+  }
+}
+
+// A run of these inlets uses up the turn of `id`, or of one that's ahead of it.
+pub spec fn Planner.serves_up_to(self, inlets: [InletId], id: InletId) -> Bool {
+  any due in inlets {
+    position(@turns, due) <= position(@turns, id)
+      and (inlets.first() == due or not @passed_over.has(due))
+  }
+}
+
+// A probe is waiting, or the branch hasn't had its try at a flush since the last run with inlets.
+pub spec fn Planner.may_flush_first(self, branch: BranchId) -> Bool {
+  @probe?.branch == branch or branch >= @next_flush
+}
+
+// When some inlets go to the back, each of the others moves up by those that were ahead of it.
+proof fn others_move_up(turns: [InletId], served: [InletId], id: InletId) {
+  require turns.has(id), not served.has(id)
+
+  spec after = turns.filter(each => not served.has(each)) + served
+
+  claim position(after, id) <= position(turns, id)
+  claim every due in served {
+    if position(turns, due) < position(turns, id) { position(after, id) < position(turns, id) }
+  }
+
+  at = position(turns, id)
+  ahead = turns[..at].filter(each => not served.has(each))
+  filter_join(turns[..at], turns[at..], each => not served.has(each))
+  prove turns[..at] + turns[at..] == turns
+  prove turns[at..].filter(each => not served.has(each))[0] == id
+  prove after[ahead.size] == id
+  prove position(after, id) <= ahead.size
+  prove every due in served {
+    if position(turns, due) < at { ahead.size < at }
+  }
+}
