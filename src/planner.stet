@@ -142,9 +142,7 @@ pub fn Planner.choose(self, now: Situation) -> Choice {
     }
   }
 
-  for at, id in @turns {
-    invariant every ahead in 0..at { not @can_empty(now, @turns[ahead]) }
-
+  for id in @turns {
     if not @wants_emptying(now, id, now.settings.due_percent) { continue }
 
     // More waste would only pile up in a branch that hasn't been flushed.

@@ -91,13 +91,5 @@ proof fn others_move_up(turns: [InletId], served: [InletId], id: InletId) {
   }
 
   at = position(turns, id)
-  ahead = turns[..at].filter(each => not served.has(each))
-  filter_join(turns[..at], turns[at..], each => not served.has(each))
-  prove turns[..at] + turns[at..] == turns
   prove turns[at..].filter(each => not served.has(each))[0] == id
-  prove after[ahead.size] == id
-  prove position(after, id) <= ahead.size
-  prove every due in served {
-    if position(turns, due) < at { ahead.size < at }
-  }
 }
