@@ -117,6 +117,49 @@ test "inlets that are always full don't starve the others" {
   expect all_inlets.all(inlet => station.plant.emptied.has(inlet))
 }
 
+test "a level sensor that's stuck at full costs one opening in each rest time" {
+  var station = Station.new([])
+  station.plant.uptime = 5h
+  for _ in 0..40 {
+    station.plant.fill(south_food, 100)
+    station.wait(1m)
+  }
+
+  expect station.plant.emptied == [south_food, south_food, south_food]
+}
+
+// One branch with full food inlets of these capacities, the first of them nearest the station.
+fn street(capacities: [u32]) -> Station {
+  inlets = List.filled_by(capacities.size, id => {
+    Inlet { branch: 0, kind: :food, distance_metres: u32(id), capacity_litres: capacities[id] }
+  })
+
+  var station =
+    Station.of(Plant.new([Branch { parent: none, flush_time: 20s }], inlets, Settings {}))
+  for id in 0..inlets.size { station.plant.fill(id, 100) }
+  station
+}
+
+fn Station.finish_run(edit self) {
+  while @orders.is_fan_on { @wait(1s) }
+}
+
+test "one run empties a whole street, nearest the station first" {
+  var station = street([100, 100, 100, 100, 100])
+  station.wait_for_waste_in_pipe()
+  station.finish_run()
+  expect station.plant.emptied == [0, 1, 2, 3, 4]
+}
+
+test "a run goes past an inlet that there's no room for, and doesn't turn back" {
+  var station = street([100, 900, 100])
+  station.plant.free_litres[Int(Kind.food)] = 500
+  while station.orders.inlet != 2 and station.plant.uptime < 1m { station.wait(1s) }
+  station.plant.dock_empty(:food)
+  station.finish_run()
+  expect station.plant.emptied == [0, 2]
+}
+
 test "every inlet of a large network gets its turn, though all are always full" {
   set_time_limit(120s)
   branches = List.filled_by(20, id => {
@@ -194,6 +237,14 @@ test "a blocked main pipe isn't blamed on each side branch in turn" {
   station.plant.plugged = [main_pipe]
   station.wait(10m)
   expect station.suspects() == [main_pipe, north] and station.plant.emptied.is_empty()
+}
+
+test "a blockage is traced with the stalled run's container, whatever the others are" {
+  var station = Station.new([north_paper])
+  station.plant.is_docked = [false, true, false]
+  station.plant.plugged = [main_pipe]
+  station.wait(10m)
+  expect station.suspects() == [main_pipe, north]
 }
 
 test "an inlet that won't open is left out until the faults are reset" {

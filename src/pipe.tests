@@ -90,6 +90,15 @@ test "an inlet that failed to open still has its waste, if a neighbour spills ri
   expect pipe.litres() == 1000
 }
 
+test "a flush of another branch doesn't count an inlet's waste again" {
+  var pipe = Pipe.empty(district())
+  pipe.see(yard_food, 60, :closed)
+  pipe.note_order_to_open(district(), yard_food)
+  pipe.mark_flushed(district(), south)
+  pipe.see(yard_food, 0, :open)
+  expect pipe.litres() == 300
+}
+
 test "more waste than a u32 can count is still more than any container takes" {
   huge = Inlet { branch: 0, kind: :food, distance_metres: 0, capacity_litres: u32.max_value() }
   network = Network.new(samples.branches, [huge])

@@ -132,3 +132,10 @@ test "an inlet that was passed over keeps its place, and then goes first" {
   planner.note_opened(north_far_food, -1h)
   expect choice(report, planner: planner) == :start(both)
 }
+
+test "a probe that has to wait outlasts other runs" {
+  var planner = Planner.new(7)
+  planner.request_probe(:paper, north)
+  planner.note_started(Plan { kind: :food, branch: south, inlets: [south_food] })
+  expect choice(at_rest([]), planner: planner) == run(:paper, north, [])
+}

@@ -190,6 +190,16 @@ test "a run stalls when the air keeps faltering" {
   expect bench.wait(1) == :stalled
 }
 
+test "a run stalls when the air never holds for long enough to be proved" {
+  var bench = proving()
+  for seconds in 0..36 {
+    bench.report.air_speed = if seconds % 3 == 0 { 1000 } else { 1800 }
+    expect bench.wait(1) == :going
+  }
+
+  expect bench.wait(1) == :stalled
+}
+
 test "no inlet is opened that couldn't be flushed before quiet hours" {
   var bench = opening()
   bench.empty(north_near_food)
