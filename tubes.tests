@@ -154,7 +154,8 @@ test "one run empties a whole street, nearest the station first" {
 test "a run goes past an inlet that there's no room for, and doesn't turn back" {
   var station = street([100, 900, 100])
   station.plant.free_litres[Int(Kind.food)] = 500
-  while station.orders.inlet != 2 and station.plant.uptime < 1m { station.wait(1s) }
+  station.wait_for_waste_in_pipe()
+  while station.orders.is_fan_on and station.orders.inlet != 2 { station.wait(1s) }
   station.plant.dock_empty(:food)
   station.finish_run()
   expect station.plant.emptied == [0, 2]
