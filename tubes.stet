@@ -50,7 +50,10 @@ pub type Sequencer {
     @pipe.branches[run.branch].waste == :only(run.kind)
   }
   claim if @run is some(run) { run.avoids(@faults) }
-  // Only `reset_faults` takes a fault off the list.
+  // Only `step` puts a fault on the list, and only `reset_faults` takes one off.
+  claim every pub method except [step] {
+    every fault in @faults { (old @faults).has(fault) }
+  }
   claim every pub method except [reset_faults] {
     every fault in old @faults { @faults.has(fault) }
   }
@@ -119,6 +122,7 @@ spec fn Sequencer.is_set_up_with(
     and @network.inlets == inlets
     and @settings == settings
     and @run is none
+    and @faults.is_empty()
 }
 
 export fn default_settings() -> Settings { Settings {} }
