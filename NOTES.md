@@ -43,5 +43,6 @@
   ever push the estimate past an empty container, check the pipe and `resume` with lower `litres`.
 - Near quiet hours, an inlet is only opened if there's time to flush it, and a run that would open
   one only starts if there's time for the slowest start as well. Quiet hours are the same every day.
+- A malformed report stops the run. If it has the right number of inlets, they're still believed.
 - A level above 100% is taken as it's given.
-- A restart forgets faults, turns, rest times and a blockage that was still being traced.
+- A restart forgets faults, turns, rest times, levels and a blockage that was still being traced.

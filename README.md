@@ -55,30 +55,67 @@ isn't of its type aborts the process, such as an enum with no such case or a tim
 ## What's proved
 
 For every network, and every sequence of reports and operator's calls:
-- **Kinds stay apart.** An inlet is only told to open while the record of the pipe has no other kind.
-  Its waste goes on that record, as does that of any inlet that a well-formed report shows moving or
-  open. Waste only comes off after its branch has had a whole flush time of unbroken airflow with
-  every inlet closed. The one exception is that an operator can relabel mixed waste.
+- **Kinds stay apart.** An inlet is only told to open while the record of the pipe has no other
+  kind. Its waste goes on that record, as does that of any inlet that's shown moving or open, in a
+  report with the right number of inlets. Waste only comes off after its branch has had a whole
+  flush time of unbroken airflow with every inlet closed. The one exception is that an operator can
+  relabel mixed waste.
 - **Waste goes to its own container.** The fan is only on while the report confirms the diverter at
-  the container for the pipe's one kind, docked and not full.
+  the container for the pipe's one kind, docked and not full. A run keeps to one container, and only
+  starts while the air is reported still.
+- **There's room for it.** A run only starts, and an inlet is only told to open, if the container
+  has more room than the litres on record in all the branches together. That inlet's litres are on
+  the record by then, and litres only come off with a flush.
 - **At most one inlet is open.** One is only told to open while all the others are confirmed closed.
 - **No inlet opens before airflow is proved.** Every report for the whole proving time has to show
   fast air, with its branch's air valve the only one open, and none may be late.
 - **Nothing beyond a suspected blockage is emptied.** Only clearing that very branch lifts a
   suspicion, and `resume` restores the states that it's given.
-- **In quiet hours** the fan is told to be off, and every valve to be shut.
+- **In quiet hours** every report is answered with the fan off and every valve shut. The fan may run
+  on until the first such report. A run with inlets only starts if there's time before them for the
+  slowest start, one inlet and its flush.
+- **No inlet is forgotten.** Say that an inlet is due and rested, and that no blockage, unflushed
+  waste, fault, lack of room or quiet hours stand in its way. Once everything is shut and still and
+  any `restart_delay` has passed, a run starts. It takes that inlet first, or brings it nearer to
+  being first, or else is a probe or a flush that uses up its right to go ahead. Until it's first in
+  a run or is told to open, and barring a restart, it's sent to the back of the queue at most once.
+  The proof stops there, and doesn't say that the run gets as far as opening it.
+- **A run only plans to open inlets if one of them is due,** by the station's `due_percent`. All of
+  them are at `top_up_percent` or more, and the plan has the nearest first.
+- **Equipment that doesn't confirm in time stops the run.** That's the diverter and the air valve
+  lining up, and an inlet opening or closing, each by the station's own timeout. An inlet that's
+  called back because the air slowed is only timed on closing. It's listed as a fault, unless the
+  same report stops the run for another reason, and nothing else is ever listed. What's listed isn't
+  used again until `reset_faults`.
+- **An inlet is told to close at the first report after its `open_time`,** and sooner only if the
+  air slows or the run stops.
 - **No call panics,** given values of the right types and enough memory.
 
 These are about reports and instructions. They take it that the sensors are truthful, that the flush
-times are long enough, and that the caller obeys.
+times are long enough, and that the caller obeys. None of them rests on a check at run time.
 
 ## What's only tested
 
-- That anything gets emptied at all: the grouping, the order of inlets and their turns.
-- Noticing and tracing blockages, and the timeouts for stuck equipment.
-- That the waste under way fits in the container, and that the last flush ends before quiet hours.
+- That a run goes on to open its inlets, in their order, and takes along all the neighbours that it
+  should. So it's tested, and not proved, that anything gets emptied in the end.
+- That an inlet rests after it's opened, that a stopped run is followed by the `restart_delay`, and
+  that leftover waste gets flushed.
+- Noticing and tracing blockages, and which `hold` the operator is shown.
+- How many litres are recorded for an inlet that opens by itself, and noticing one that has emptied
+  while its valve had no signal.
+- That the last flush ends before quiet hours, which it may not if the air dips.
 - Refusing a bad setup, and the calls from C.
 
-The tests run the library against a simulated plant that fails on any harm. They include generated
-days of jams, blockages and restarts, after which everything has to get emptied. With 10,000 inlets
-that are all due behind a chain of 1,000 branches, a step takes about 35 ms.
+The tests run the library against a simulated plant that fails on any harm.
+[mishaps.tests](mishaps.tests) generates districts of up to 24 inlets, their settings, and days of
+jams, blockages, lost signals, late and malformed reports and restarts, after which everything has
+to get emptied. It also leaves in faults that come back in every run, which mustn't starve an inlet
+that can be reached. One test takes turns among 300 inlets. With 10,000 inlets that are all due
+behind a chain of 1,000 branches, a step takes about 35 ms.
+
+## What it can't notice
+
+If an inlet opens by itself and no report shows it, its waste isn't on record, and another kind may
+follow it. That happens if it opens and shuts between two usable reports. While its valve has no
+signal, it happens if its level ends up no more than `level_noise_percent` lower, or if the program
+restarts before the signal is back.
