@@ -83,10 +83,10 @@ For every network, and every sequence of reports and operator's calls:
 - **A run only plans to open inlets if one of them is due,** by the station's `due_percent`. All of
   them are at `top_up_percent` or more, and the plan has the nearest first.
 - **Equipment that doesn't confirm in time stops the run.** That's the diverter and the air valve
-  lining up, and an inlet opening or closing, each by the station's own timeout. An inlet that's
-  called back because the air slowed is only timed on closing. It's listed as a fault, unless the
-  same report stops the run for another reason, and nothing else is ever listed. What's listed isn't
-  used again until `reset_faults`.
+  lining up, and an inlet opening or closing, each by the station's own timeout. It's listed as a
+  fault, unless the same report stops the run for another reason, and nothing else is ever listed.
+  What's listed isn't used again until `reset_faults`. An inlet that's called back because the air
+  slowed is only timed on closing.
 - **An inlet is told to close at the first report after its `open_time`,** and sooner only if the
   air slows or the run stops.
 - **No call panics,** given values of the right types and enough memory.
