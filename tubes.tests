@@ -395,6 +395,17 @@ test "what falls from an inlet while it has no signal is flushed before another 
   expect station.plant.delivered == [500, 500, 0]
 }
 
+test "what falls from an inlet while no reports come is flushed before another kind runs" {
+  var station = Station.new([])
+  station.plant.fill(south_paper, 60)
+  station.wait(1s)
+  station.plant.force_open(south_paper)
+  for _ in 0..60 { station.plant.carry_on(station.orders) }
+  station.plant.fill(yard_food, 100)
+  station.wait(5m)
+  expect station.plant.delivered == [500, 300, 0]
+}
+
 test "a stopped run isn't followed by another for a minute, while the reason is shown" {
   var station = Station.new([yard_food])
   station.wait_for_waste_in_pipe()
