@@ -83,6 +83,7 @@ fn Station.begin_day(edit self) {
 type Pick = u8
 type Percent = u8 where it <= 100
 type Flaw = no_inlets | no_air_valves | bad_time_of_day
+type Outage = no_reports | malformed_reports(Flaw)
 
 type Event =
   | fill(Pick, Percent)
@@ -98,6 +99,7 @@ type Event =
   | force_open(Pick)
   | silence_inlet(Pick)
   | force_open_in_silence(Pick)
+  | force_open_in_outage(Pick, Outage, u8)
   | silence_air_valve(Pick)
   | silence_air_sensor
   | restore_signals
@@ -142,6 +144,12 @@ fn Station.apply(edit self, event: Event) {
       @plant.silent_inlets.push(@inlet(pick))
       @plant.force_open(@inlet(pick))
     }
+    :force_open_in_outage(pick, outage, seconds) => {
+      // The equipment stops first, or the fan could carry off the spill before anyone knew of it.
+      @send(with_flaw(@plant.report(), :no_inlets))
+      @plant.force_open(@inlet(pick))
+      @sit_out(outage, @plant.settings.max_report_gap + Int(seconds) * 1s)
+    }
     :silence_air_valve(pick) => @plant.silent_air_valves.push(@branch(pick))
     :silence_air_sensor => @plant.is_air_sensor_silent = true
     :restore_signals => @restore_signals()
@@ -171,6 +179,15 @@ fn with_flaw(report: Report, flaw: Flaw) -> Report {
     :no_inlets => Report { ..report, inlets: [], uptime: 0s }
     :no_air_valves => Report { ..report, air_valves: [] }
     :bad_time_of_day => Report { ..report, time_of_day: 24h }
+  }
+}
+
+fn Station.sit_out(edit self, outage: Outage, time: Duration) {
+  for _ in 0..time.seconds() {
+    match outage {
+      :no_reports => @plant.carry_on(@orders)
+      :malformed_reports(flaw) => @send(with_flaw(@plant.report(), flaw))
+    }
   }
 }
 
