@@ -6,9 +6,10 @@
   loose. The other branches go on with the stuck kind alone, until the blockage is cleared and
   flushed. If no waste was under way when the blockage was found, they go on with every kind.
 - **May a full inlet be emptied in quiet hours?** We assume not, however full it is.
-- **Has an inlet opened, if its level is lower after its valve had no signal?** We assume so, if it
-  fell by more than `level_noise_percent`, since kinds could mix otherwise. If a crew emptied it by
-  hand, that costs a needless flush, or an operator's write-off if another kind was in the pipe.
+- **Has an inlet opened, if its level is lower after its valve had no signal, or after a gap in the
+  reports?** We assume so, if it fell by more than `level_noise_percent`, since kinds could mix
+  otherwise. If a crew emptied it by hand, that costs a needless flush, or an operator's write-off
+  if another kind was in the pipe.
 
 ## Rules that must always hold
 1. **Kinds stay apart.** No inlet is opened while another kind of waste may still be in the pipe.

@@ -102,7 +102,7 @@ times are long enough, and that the caller obeys. None of them rests on a check 
   that leftover waste gets flushed.
 - Noticing and tracing blockages, and which `hold` the operator is shown.
 - How many litres are recorded for an inlet that opens by itself, and noticing one that has emptied
-  while its valve had no signal.
+  while its valve had no signal or no reports came.
 - That the last flush ends before quiet hours, which it may not if the air dips.
 - Refusing a bad setup, and the calls from C.
 
@@ -116,6 +116,6 @@ behind a chain of 1,000 branches, a step takes about 35 ms.
 ## What it can't notice
 
 If an inlet opens by itself and no report shows it, its waste isn't on record, and another kind may
-follow it. That happens if it opens and shuts between two usable reports. While its valve has no
-signal, it happens if its level ends up no more than `level_noise_percent` lower, or if the program
-restarts before the signal is back.
+follow it. That happens if it opens and shuts between two reports that are on time. While its valve
+has no signal or no reports come, it happens if its level is then no more than `level_noise_percent`
+lower, or if the program restarts before the inlet is seen again.

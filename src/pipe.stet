@@ -27,7 +27,12 @@ type Chute {
   has_lost_signal: Bool = false,
 } where counted_percent <= level_percent
 
-pub type Pipe { pub readonly branches: List<BranchState>, chutes: List<Chute> }
+pub type Pipe {
+  pub readonly branches: List<BranchState>,
+  chutes: List<Chute>,
+  // The uptime of the last report that showed the inlets.
+  last_seen: Duration = 0s,
+}
 
 pub fn Pipe.empty(network: Network) -> Pipe {
   Pipe.restore(network, List.filled(network.branches.size, BranchState {}))
@@ -124,6 +129,8 @@ pub fn Pipe.observe(edit self, network: Network, settings: Settings, report: Rep
   claim @fits(network) and @remembers(old self)
   claim @has_noted(network, report, network.inlets.size) and @has_levels_of(report)
 
+  is_after_gap = not 0s <= report.uptime - @last_seen <= settings.max_report_gap
+  @last_seen = report.uptime
   for id, inlet in network.inlets {
     edit chute = @chutes[id]
     InletReport { level_percent: level, valve } = report.inlets[id]
@@ -136,7 +143,8 @@ pub fn Pipe.observe(edit self, network: Network, settings: Settings, report: Rep
     }
 
     var counted = chute.counted_percent
-    if valve != :closed or chute.has_emptied_unseen(level, settings) {
+    was_unseen = is_after_gap or chute.has_lost_signal
+    if valve != :closed or (was_unseen and has_fallen(chute.trusted_percent, level, settings)) {
       @branches[inlet.branch].add(inlet, highest - counted)
       counted = highest
     }
@@ -149,8 +157,8 @@ pub fn Pipe.observe(edit self, network: Network, settings: Settings, report: Rep
   }
 }
 
-fn Chute.has_emptied_unseen(self, level_percent: u8, settings: Settings) -> Bool {
-  @has_lost_signal and Int(@trusted_percent) - level_percent > settings.level_noise_percent
+fn has_fallen(from_percent: u8, to_percent: u8, settings: Settings) -> Bool {
+  Int(from_percent) - to_percent > settings.level_noise_percent
 }
 
 // Whatever is still in the branch's inlets has to be counted anew when it falls.

@@ -141,6 +141,15 @@ test "a level that falls isn't a spill while the valve is confirmed closed, or w
   expect pipe.branches[yard] == BranchState {}
 }
 
+test "a level that falls between two reports is a spill only if the second isn't on time" {
+  (gap, litres) = each((2s, 0), (2s + 1us, 300), (-1us, 300))
+  var pipe = Pipe.empty(district()), report = Report { ..at_rest([]), uptime: 1h }
+  report.inlets[yard_food].level_percent = 60
+  pipe.observe(district(), Settings {}, report)
+  pipe.observe(district(), Settings {}, Report { ..at_rest([]), uptime: 1h + gap })
+  expect pipe.litres() == litres
+}
+
 test "a spill is counted at the highest level that was reported while there was no signal" {
   var pipe = Pipe.empty(district())
   pipe.see(yard_food, 40, :closed)
