@@ -1,5 +1,6 @@
 import ./plant { Plant }
 import ./src/quiet_hours { QuietHours }
+import ./src/report { InletReport }
 import ./src/samples {
   main_other, main_pipe, north, south, yard, north_far_food, north_near_food, north_paper,
   south_food, south_paper, yard_food,
@@ -286,6 +287,26 @@ test "an inlet that confirms open and then won't close stops the fan, and is lis
   station.wait(15s)
   expect station.orders == stopped(:fault(:inlet_stuck(yard_food)))
   expect station.sequencer.current_faults() == [:inlet_stuck(yard_food)]
+}
+
+test "the station recovers from an inlet that was jammed open for hours, with unsteady signals" {
+  flicker = each(
+    InletReport { level_percent: 1, valve: :moving },
+    InletReport { level_percent: 100, valve: :unknown },
+  )
+  var station = Station.new([yard_food, south_paper])
+  station.wait_for_waste_in_pipe()
+  station.plant.jammed_inlets = [yard_food]
+  while station.plant.uptime < 4h {
+    var report = station.plant.report()
+    report.inlets[yard_food] = flicker
+    station.send(report)
+    station.wait(1s)
+  }
+
+  station.plant.jammed_inlets = []
+  station.wait(10m)
+  expect station.plant.delivered == [500, 500, 0]
 }
 
 test "an air valve that won't open costs only its own branch" {
