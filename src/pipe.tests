@@ -58,6 +58,33 @@ test "an inlet's waste is counted once, however often its valve is seen open" {
   expect pipe.litres() == 300
 }
 
+type Percent = u8 where it <= 100
+type Noise = u8 where it <= 5
+
+test "no more than an inlet holds is counted until it's seen shut, whatever its level shows" (
+  readings: List<(Percent, Valve)>,
+) {
+  var pipe = Pipe.empty(district())
+  pipe.see(yard_food, 60, :closed)
+  pipe.see(yard_food, 0, :open)
+  for (level, valve) in readings {
+    if valve != :closed { pipe.see(yard_food, level, valve) }
+  }
+
+  expect 300 <= pipe.litres() <= 500
+}
+
+test "a level that only wavers is counted once, whatever its valve shows" (
+  level: Percent,
+  readings: List<(Noise, Valve)>,
+) {
+  var pipe = Pipe.empty(district())
+  pipe.see(yard_food, level, :closed)
+  pipe.see(yard_food, level, :moving)
+  for (noise, valve) in readings { pipe.see(yard_food, level + noise, valve) }
+  expect Int(level) * 5 <= pipe.litres() <= (Int(level) + 5) * 5
+}
+
 test "an inlet that fills up and spills again is counted again" {
   var pipe = Pipe.empty(district())
   for _ in 0..2 {
