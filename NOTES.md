@@ -42,6 +42,8 @@
 - A container needs more room than the inlet's waste and all unflushed waste together. Some of that
   may have arrived already, so a nearly full container may be called full a little early. If faults
   ever push the estimate past an empty container, check the pipe and `resume` with lower `litres`.
+- An inlet that's off its seat is counted once, at the highest level that it shows. It's counted
+  anew after a flush, or once it's shut with its level down by more than `level_noise_percent`.
 - Near quiet hours, an inlet is only opened if there's time to flush it, and a run that would open
   one only starts if there's time for the slowest start as well. Quiet hours are the same every day.
 - A malformed report stops the run. If it has the right number of inlets, they're still believed.

@@ -17,15 +17,15 @@ pub data BranchState {
   is_suspect: Bool = false,
 }
 
-// An inlet's level in the last report, and how much of that is already counted as in the pipe. A
-// valve's signal may flicker while nothing falls, and that mustn't count the same waste each time.
+// An inlet's level in the last report, and how much of its load is already counted as in the pipe.
+// Its signals may flicker while nothing falls, and that mustn't count the same waste each time.
 type Chute {
   level_percent: u8 = 100,
   counted_percent: u8 = 0,
   // The level in the last report in which the valve had a signal.
   trusted_percent: u8 = 0,
   has_lost_signal: Bool = false,
-} where counted_percent <= level_percent
+}
 
 pub type Pipe {
   pub readonly branches: List<BranchState>,
@@ -145,15 +145,14 @@ pub fn Pipe.observe(edit self, network: Network, settings: Settings, report: Rep
     var counted = chute.counted_percent
     was_unseen = is_after_gap or chute.has_lost_signal
     if valve != :closed or (was_unseen and has_fallen(chute.trusted_percent, level, settings)) {
-      @branches[inlet.branch].add(inlet, highest - counted)
-      counted = highest
+      counted = max(counted, highest)
+      @branches[inlet.branch].add(inlet, counted - chute.counted_percent)
     }
 
-    chute = Chute {
-      level_percent: level,
-      counted_percent: min(counted, level),
-      trusted_percent: level,
-    }
+    // A new load can only gather once the last has really gone, and the inlet is shut again.
+    left = min(level, chute.trusted_percent)
+    if valve == :closed and has_fallen(counted, left, settings) { counted = left }
+    chute = Chute { level_percent: level, counted_percent: counted, trusted_percent: level }
   }
 }
 

@@ -95,6 +95,15 @@ test "an inlet that fills up and spills again is counted again" {
   expect pipe.litres() == 600
 }
 
+test "an inlet that has filled up by the time it's seen shut is counted again" {
+  var pipe = Pipe.empty(district())
+  pipe.see(yard_food, 60, :closed)
+  pipe.see(yard_food, 0, :open)
+  pipe.see(yard_food, 60, :closed)
+  pipe.see(yard_food, 0, :open)
+  expect pipe.litres() == 600
+}
+
 test "an inlet that failed to open still has its waste after the flush" {
   var pipe = Pipe.empty(district())
   pipe.see(yard_food, 60, :closed)
