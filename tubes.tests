@@ -162,6 +162,23 @@ test "a run goes past an inlet that there's no room for, and doesn't turn back" 
   expect station.plant.emptied == [0, 2]
 }
 
+test "a long run whose flush is cut short doesn't leave a half-empty container called full" {
+  var station = street(List.filled(40, u32(500)))
+  station.wait_for_waste_in_pipe()
+  var seconds_shut = 0
+  while seconds_shut < 15 {
+    station.wait(1s)
+    seconds_shut = if station.orders.inlet is none { seconds_shut + 1 } else { 0 }
+  }
+
+  station.plant.uptime += 2s
+  station.wait(1s)
+  expect station.orders == stopped(:late_report)
+
+  station.wait(20m)
+  expect station.plant.delivered == [20_000, 0, 0]
+}
+
 test "every inlet of a large network gets its turn, though all are always full" {
   set_time_limit(120s)
   branches = List.filled_by(20, id => {
