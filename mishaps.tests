@@ -294,6 +294,33 @@ test "sound equipment is never held, blamed or suspected" (seed: u64) {
   station.expect_all_emptied()
 }
 
+// Each flush is left to finish. NOTES.md asks the owner about one that's held up as well.
+test "wherever a run is cut short, the container is only called full once it nearly is" (
+  seed: u64,
+) {
+  set_time_limit(120s)
+  var rng = random.new(seed)
+  var station = some_station(edit rng)
+  inlets = copy station.plant.inlets
+  station.plant.free_litres = List.filled_by(3, _ => rng.below(3000))
+  for _ in 0..inlets.size {
+    station.wait(rng.below(120) * 1s)
+    station.apply(:malformed_report(:no_air_valves))
+    for _ in 0..300 {
+      if station.sequencer.branch_states().all(state => state.waste == :nothing) { break }
+      station.wait(1s)
+    }
+  }
+
+  station.wait(station.plant.settings.rest_time + (inlets.size + 4) * 3m)
+  if station.orders.hold is some(:no_room(kind)) {
+    room = station.plant.free_litres[Int(kind)]
+    expect inlets.any(inlet => inlet.kind == kind and inlet.capacity_litres >= room)
+  } else {
+    station.expect_all_emptied()
+  }
+}
+
 // Waste that can't be flushed through a weak air valve keeps the other kinds out.
 fn Station.can_reach(self, inlet: Inlet) -> Bool {
   states = @sequencer.branch_states()
