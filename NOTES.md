@@ -10,6 +10,11 @@
   reports?** We assume so, if it fell by more than `level_noise_percent`, since kinds could mix
   otherwise. If a crew emptied it by hand, that costs a needless flush, or an operator's write-off
   if another kind was in the pipe.
+- **May a fall in the container's room count as waste that has arrived?** We assume not, since
+  that would trust its gauge. So unflushed waste needs room even if it has arrived. If a flush is
+  held up while other branches run, a half-empty container may be called full, and every kind waits
+  until it's changed. If faults ever push the estimate past an empty container, the only way out is
+  to check the pipe and `resume` with lower `litres`.
 
 ## Rules that must always hold
 1. **Kinds stay apart.** No inlet is opened while another kind of waste may still be in the pipe.
@@ -39,9 +44,9 @@
   more inlets. Either way it then rests, as if it had been emptied.
 - One valve anywhere that isn't confirmed closed, even for lack of a signal, holds up the whole
   network.
-- A container needs more room than the inlet's waste and all unflushed waste together. Some of that
-  may have arrived already, so a nearly full container may be called full a little early. If faults
-  ever push the estimate past an empty container, check the pipe and `resume` with lower `litres`.
+- A container needs more room than the inlet's waste and all unflushed waste together. A run only
+  takes a further inlet while all of that is less than half the room that it began with, so that its
+  flush can start again if it's cut short.
 - An inlet that's off its seat is counted once, at the highest level that it shows. It's counted
   anew after a flush, or once it's shut with its level down by more than `level_noise_percent`.
 - Near quiet hours, an inlet is only opened if there's time to flush it, and a run that would open

@@ -31,6 +31,8 @@ pub type Run {
   pub readonly last_report: Duration,
   air: Air,
   pub readonly waiting: List<InletId>,
+  // The room that the container had when this run's first inlet was told to open.
+  first_room: Int? = none,
 }
 
 // The branch exists, and each inlet is on it and takes the run's kind.
@@ -299,14 +301,22 @@ fn Run.open_next_inlet(edit self, now: Situation) {
   proved require @fits(now.network)
 
   if not now.has_time_for_inlet(@branch, 0s) { @waiting.clear() }
-  position = @waiting.find_where(inlet => now.has_room_for(@kind, now.litres_in(inlet))) else {
+  position = @waiting.find_where(inlet => @has_room_for(now, now.litres_in(inlet))) else {
     @enter(:flushing)
     return
   }
 
   inlet = @waiting[position]
+  @first_room = @first_room else now.report.room_for(@kind)
   @waiting.remove_range(0, position + 1)
   @enter(:opening(inlet))
+}
+
+// Waste stays on record after it has arrived, and a flush that's cut short only starts again if
+// there's room for all of that. So a run's later inlets have to leave that much room.
+fn Run.has_room_for(self, now: Situation, litres: Int) -> Bool {
+  if @first_room is some(room) and (now.pipe.litres() + litres) * 2 >= room { return false }
+  now.has_room_for(@kind, litres)
 }
 
 fn Run.enter(edit self, stage: Stage) {

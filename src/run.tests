@@ -125,6 +125,17 @@ test "waste on its way counts against the container's room" {
   expect bench.stage_after(1) == :flushing
 }
 
+test "a later inlet has to leave room for all the run's waste a second time" {
+  (room, stage) = each((u32(2000), Stage.flushing), (u32(2001), Stage.opening(north_far_food)))
+  var bench = proving()
+  bench.report.containers.food.free_litres = room
+  expect bench.stage_after(4) == :opening(north_near_food)
+  bench.pipe.note_order_to_open(district(), north_near_food)
+  bench.empty(north_near_food)
+  bench.report.containers.food.free_litres -= each(u32(0), 500)
+  expect bench.stage_after(1) == stage
+}
+
 test "a run stops when it loses a confirmation" {
   var bench = each(proving(), opening(), flushing())
   expected: Hold = match each(0..7) {
