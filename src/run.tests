@@ -189,6 +189,18 @@ test "a slow diverter doesn't use up the fan's time, and pass for a blockage" {
   expect bench.stage_after(4) == :opening(north_near_food)
 }
 
+test "a fan that's up to speed in time doesn't pass for a blockage, though reports are far apart" {
+  var bench = proving()
+  bench.settings.max_report_gap = 10s
+  for speed in [u16(600), 1200, 1700, 1800, 1800] {
+    bench.report.air_speed = speed
+    bench.report.uptime += 8500ms
+    expect bench.wait(1) == :going
+  }
+
+  expect bench.run.stage == :opening(north_near_food)
+}
+
 test "a run stalls when the air keeps faltering" {
   var bench = flushing()
   for _ in 0..9 {
