@@ -1,3 +1,4 @@
+import random
 import ./pipe { Pipe }
 import ./report { Report, Valve }
 import ./samples { district, at_rest, north, north_far_food, north_near_food, south, south_paper }
@@ -199,6 +200,22 @@ test "a fan that's up to speed in time doesn't pass for a blockage, though repor
   }
 
   expect bench.run.stage == :opening(north_near_food)
+}
+
+test "air that's up to speed in time and then holds is never a blockage" (seed: u64) {
+  var rng = random.new(seed), bench = proving()
+  bench.settings = Settings {
+    proving_time: (1 + rng.below(10)) * 1s,
+    airflow_timeout: (1 + rng.below(40)) * 1s,
+    max_report_gap: (1 + rng.below(20)) * 1s,
+  }
+
+  up_to_speed = bench.report.uptime + rng.below(bench.settings.airflow_timeout.seconds() + 1) * 1s
+  while bench.run.stage == :proving {
+    bench.report.uptime += rng.below(bench.settings.max_report_gap.seconds()) * 1s
+    bench.report.air_speed = if bench.report.uptime + 1s > up_to_speed { 1800 } else { 1799 }
+    expect bench.wait(1) == :going
+  }
 }
 
 test "a run stalls when the air keeps faltering" {
