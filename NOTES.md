@@ -33,7 +33,8 @@
 - A dead fan looks like a blockage, and is traced all the way to the main pipe. Each branch that was
   suspected on the way has to be cleared by name.
 - Air that keeps faltering is a suspected blockage too, once proving or flushing has taken twice its
-  time plus `airflow_timeout`.
+  time plus `airflow_timeout`. If `max_report_gap` is longer than that time, it gets the difference
+  as well.
 - Waste that a run left behind is flushed before its branch gets any more. A flush that's cut short
   is tried again for as long as it takes, but takes turns with the other branches' flushes and with
   due inlets of its kind. The other kinds wait, as they do for waste behind a blockage.

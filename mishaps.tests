@@ -53,7 +53,7 @@ fn some_settings(edit rng: Rng, seconds_per_report: Int) -> Settings {
     carrying_air_speed: u16(between(edit rng, 1000, 3000)),
     still_air_speed: u16(rng.below(900)),
     proving_time: between(edit rng, 1, 10) * 1s,
-    airflow_timeout: (between(edit rng, 6, 30) + seconds_per_report * 2) * 1s,
+    airflow_timeout: between(edit rng, 6, 36) * 1s,
     max_report_gap: (seconds_per_report + rng.below(3)) * 1s,
     level_noise_percent: 0,
   }

@@ -179,7 +179,8 @@ fn inlet_obstacle(now: Situation, id: InletId) -> Hold? {
 
 // Proving may start over after a dip, and both it and lining up may be seen to end one report late.
 fn slowest_start(settings: Settings) -> Duration {
-  proving = settings.proving_time * 2 + settings.airflow_timeout
+  setback = max(settings.proving_time, settings.max_report_gap)
+  proving = settings.airflow_timeout + setback + settings.proving_time
   settings.line_up_timeout + proving + settings.max_report_gap * 2
 }
 

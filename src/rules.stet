@@ -84,7 +84,8 @@ pub spec fn ends_before_quiet_hours(
 // The longest that a run of one inlet takes, if the air holds once it's proved. Each of its seven
 // stages may be seen to end one report late.
 pub spec fn slowest_run(settings: Settings, branch: Branch) -> Duration {
-  starting = settings.line_up_timeout + settings.airflow_timeout + settings.proving_time * 2
+  proving = settings.proving_time + max(settings.proving_time, settings.max_report_gap)
+  starting = settings.line_up_timeout + settings.airflow_timeout + proving
   emptying = settings.inlet_timeout * 2 + settings.open_time
   starting + emptying + branch.flush_time + settings.max_report_gap * 7
 }

@@ -253,8 +253,9 @@ fn Run.has_stalled(self, now: Situation) -> Bool {
   timeout = now.settings.airflow_timeout
   if @air is :slow(since) and @last_report - since > timeout { return true }
 
-  // This leaves time for one dip at the worst moment, after which the stage starts over.
-  @stage_time() > needed * 2 + timeout
+  // This leaves time for one dip at the worst moment, after which the stage starts over. Or else
+  // the air may be seen to come up one report late.
+  @stage_time() > needed + max(needed, now.settings.max_report_gap) + timeout
 }
 
 // Says why the run has to stop at once, if it does.
