@@ -362,6 +362,18 @@ test "the evening's last run leaves no waste in the pipe, whenever it begins" {
   expect station.sequencer.branch_states().all(branch => branch.waste == :nothing)
 }
 
+test "a late flush is stopped at the last report before quiet hours" {
+  var station = Station.new([yard_food], Settings { max_report_gap: 10s })
+  station.seconds_per_report = 10
+  station.plant.time_of_day = 22h - 31s
+  station.plant.force_open(yard_food)
+  station.wait(30s)
+  expect station.orders.is_fan_on
+
+  station.wait(10s)
+  expect station.orders == stopped(:quiet_hours)
+}
+
 test "a clock that jumps into quiet hours stops the run, which is flushed in the morning" {
   var station = Station.new([yard_food, south_paper])
   station.wait_for_waste_in_pipe()
