@@ -9,8 +9,8 @@ import ./src/pipe { BranchState, Pipe }
 import ./src/planner { Planner }
 import ./src/report { Report }
 import ./src/rules {
-  confirms_container, confirms_inlets_closed, has_room, holds_only, includes, keeps_waste,
-  is_cut_off, is_quiet, recorded_litres,
+  confirms_container, confirms_inlets_closed, ends_before_quiet_hours, has_room, holds_only,
+  includes, keeps_waste, is_cut_off, is_quiet, recorded_litres,
 }
 import ./src/run { Run }
 import ./src/settings { BadSettings, Settings }
@@ -275,6 +275,11 @@ export fn Sequencer.step(edit self, report: Report) -> Instructions {
       and result.diverter is none
       and result.air_valve is none
       and result.inlet is none
+  }
+
+  // An order stands until the next report, so that has to be due before quiet hours too.
+  claim if result.is_fan_on or result.air_valve is not none or result.inlet is not none {
+    ends_before_quiet_hours(@settings, report.time_of_day, @settings.max_report_gap)
   }
 
   // **No inlet is forgotten.** A station at rest starts a run whenever an inlet can be emptied, and
