@@ -52,6 +52,8 @@
   anew after a flush, or once it's shut with its level down by more than `level_noise_percent`.
 - Near quiet hours, an inlet is only opened if there's time to flush it, and a run that would open
   one only starts if there's time for the slowest start as well. Quiet hours are the same every day.
+- The fan is told to stop up to one `max_report_gap` before quiet hours, and may still be running
+  down as they begin.
 - A malformed report stops the run. If it has the right number of inlets, they're still believed.
 - A level above 100% is taken as it's given.
 - A restart forgets faults, turns, rest times, levels and a blockage that was still being traced.

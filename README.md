@@ -71,8 +71,8 @@ For every network, and every sequence of reports and operator's calls:
   fast air, with its branch's air valve the only one open, and none may be late.
 - **Nothing beyond a suspected blockage is emptied.** Only clearing that very branch lifts a
   suspicion, and `resume` restores the states that it's given.
-- **In quiet hours** every report is answered with the fan off and every valve shut. The fan may run
-  on until the first such report. A run with inlets only starts if there's time before them for the
+- **In quiet hours,** and for one `max_report_gap` before them, every report is answered with the
+  fan off and every valve shut. A run with inlets only starts if there's time before them for the
   slowest start, one inlet and its flush.
 - **No inlet is forgotten.** Say that an inlet is due and rested, and that no blockage, unflushed
   waste, fault, lack of room or quiet hours stand in its way. Once everything is shut and still and

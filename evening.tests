@@ -84,5 +84,6 @@ test "the last run has just the time for the slowest start, the slowest inlet an
   evening.empty_slowly()
   expect evening.orders == Instructions {}
   expect evening.sequencer.branch_states()[yard].waste == :nothing
-  expect 22h - 2s < evening.report.time_of_day < 22h
+  next_report = evening.report.time_of_day + evening.settings.max_report_gap
+  expect 22h - 2s < next_report < 22h
 }

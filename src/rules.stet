@@ -82,10 +82,10 @@ pub spec fn ends_before_quiet_hours(
 }
 
 // The longest that a run of one inlet takes, if the air holds once it's proved. Each of its seven
-// stages may be seen to end one report late.
+// stages may be seen to end one report late, and the last report has to leave time for another.
 pub spec fn slowest_run(settings: Settings, branch: Branch) -> Duration {
   proving = settings.proving_time + max(settings.proving_time, settings.max_report_gap)
   starting = settings.line_up_timeout + settings.airflow_timeout + proving
   emptying = settings.inlet_timeout * 2 + settings.open_time
-  starting + emptying + branch.flush_time + settings.max_report_gap * 7
+  starting + emptying + branch.flush_time + settings.max_report_gap * 8
 }

@@ -4,7 +4,7 @@
 import ./network { BranchId, InletId, Kind, Network }
 import ./pipe { Pipe }
 import ./report { Report }
-import ./rules { holds_only, is_cut_off, is_quiet }
+import ./rules { ends_before_quiet_hours, holds_only, is_cut_off }
 import ./settings { Settings }
 
 // Equipment that didn't confirm an order in time. It's left out of runs until the faults are reset.
@@ -49,7 +49,9 @@ pub data Situation {
 pub spec fn Situation.allows(self, kind: Kind, branch: BranchId) -> Bool {
   holds_only(@pipe.branches, kind)
     and not is_cut_off(@network, @pipe.branches, branch)
-    and if @settings.is_valid() { not is_quiet(@settings, @report.time_of_day) }
+    and if @settings.is_valid() {
+      ends_before_quiet_hours(@settings, @report.time_of_day, @settings.max_report_gap)
+    }
 }
 
 // Says what forbids carrying `kind` from `branch` now, if anything does.
@@ -112,7 +114,8 @@ pub fn Situation.has_time_for_inlet(self, branch: BranchId, delay: Duration) -> 
   @may_make_noise_for(delay + emptying + @network.branches[branch].flush_time + reporting)
 }
 
+// The equipment can only be stopped at a report, so there has to be time for one more.
 fn Situation.may_make_noise_for(self, time: Duration) -> Bool {
   quiet = @settings.quiet_hours else return true
-  time < quiet.time_left(@report.time_of_day)
+  time + @settings.max_report_gap < quiet.time_left(@report.time_of_day)
 }
