@@ -350,8 +350,10 @@ export fn Sequencer.write_off_mixed_waste(edit self) {
     (@pipe.branches[id].waste == :nothing) == (before.waste == :nothing)
   }
 
-  claim every kind: Kind {
-    if holds_only(old @pipe.branches, kind) { @pipe.branches == old @pipe.branches }
+  claim if Kind.all.any(kind => holds_only(old @pipe.branches, kind)) {
+    @pipe.branches == old @pipe.branches
+  } else {
+    holds_only(@pipe.branches, :other)
   }
 
   @pipe.write_off_mixed_waste()
