@@ -244,6 +244,10 @@ export fn Sequencer.step(edit self, report: Report) -> Instructions {
     @run is none and result.hold is some(hold) and (@faults.has(fault) or hold is not :fault(_))
   }
 
+  claim if (old @run) is some(run) and run.overdue(report, @settings) is some(fault) {
+    if report.fits(@network) and run.is_undisturbed(@situation(report)) { @faults.has(fault) }
+  }
+
   claim every fault in @faults {
     (old @faults).has(fault) or (old self).overdue(report) == fault
   }

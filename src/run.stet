@@ -2,7 +2,7 @@
 
 import ./network { BranchId, InletId, Kind, Network }
 import ./planner { Plan }
-import ./rules { confirms_container, confirms_inlets_closed, is_on_time, shows_airflow }
+import ./rules { confirms_container, confirms_inlets_closed, has_room, is_on_time, shows_airflow }
 import ./settings { Settings }
 import ./situation { Fault, Hold, Situation }
 import ./report { Report }
@@ -84,6 +84,20 @@ pub spec fn Run.avoids(self, faults: [Fault]) -> Bool {
     and not faults.has(:air_valve_stuck(@branch))
     and (every id in @waiting { not faults.has(:inlet_stuck(id)) })
     and if @inlet_in_use() is some(id) { not faults.has(:inlet_stuck(id)) }
+}
+
+// The report is on time and has every confirmation that the run relies on, and no rule forbids it.
+pub spec fn Run.is_undisturbed(self, now: Situation) -> Bool {
+  report = now.report
+  is_on_time(report, now.settings, @last_report)
+    and now.allows(@kind, @branch)
+    and has_room(report, @kind, 0)
+    and confirms_inlets_closed(report, @inlet_in_use())
+    and (every id, valve in report.air_valves { id == @branch or valve == :closed })
+    and report.air_speed is not none
+    and if @needs_fan() {
+      report.diverter == @kind and report.air_valves.get(@branch) == :open
+    }
 }
 
 // The equipment that has had its time, and that the report still doesn't confirm. An inlet that's
@@ -186,7 +200,7 @@ pub fn Run.advance(edit self, now: Situation) -> Progress {
   claim match result {
     :stuck(fault) => (old self).overdue(now.report, now.settings) == fault
     :going | :flushed | :stalled => (old self).overdue(now.report, now.settings) is none
-    :stopped(_) => true
+    :stopped(_) => not ((old self).is_undisturbed(now) and (old self).avoids(now.faults))
   }
 
   claim @fits(now.network) and @kind == old @kind and @branch == old @branch
