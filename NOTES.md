@@ -4,12 +4,22 @@
 - **May other kinds run while waste is stuck behind a blockage?** SPEC.md wants blockages worked
   around, and also one kind in the pipe at a time. We let the second win, since stuck waste can come
   loose. The other branches go on with the stuck kind alone, until the blockage is cleared and
-  flushed. If no waste was under way when the blockage was found, they go on with every kind.
+  flushed. If no waste was under way when the blockage was found, they go on with every kind, and
+  the cleared branch isn't flushed, so the crew has to leave nothing in it.
+- **Should a flush that's cut short every time be given up?** We assume not. The fan then starts
+  about once a minute and the other kinds wait, with a hold shown but no fault listed.
+- **Should an inlet that never gets emptier raise an alarm?** We assume not, since a broken level
+  sensor looks the same. One that's clogged, or is called back each time by a dip in the air, is
+  tried after every rest, with no hold or fault.
+- **Should levels and faults be saved for a restart?** We assume not, since levels change all the
+  time. So a spill while the program is down goes unnoticed, and kinds can mix. Listed equipment is
+  tried again.
 - **May a full inlet be emptied in quiet hours?** We assume not, however full it is.
 - **Has an inlet opened, if its level is lower after its valve had no signal, or after a gap in the
   reports?** We assume so, if it fell by more than `level_noise_percent`, since kinds could mix
   otherwise. If a crew emptied it by hand, that costs a needless flush, or an operator's write-off
-  if another kind was in the pipe.
+  if another kind was in the pipe. So does a level sensor that shows 100 just before the outage and
+  works again after it, since a report can't say that a level is unknown.
 - **May a fall in the container's room count as waste that has arrived?** We assume not, since
   that would trust its gauge. So unflushed waste needs room even if it has arrived. If a flush is
   held up while other branches run, a half-empty container may be called full, and every kind waits
@@ -54,6 +64,7 @@
   one only starts if there's time for the slowest start as well. Quiet hours are the same every day.
 - The fan is told to stop up to one `max_report_gap` before quiet hours, and may still be running
   down as they begin.
+- A valve that doesn't close after its run has ended shows as a hold, and isn't listed as a fault.
 - A malformed report stops the run. If it has the right number of inlets, they're still believed.
 - A level above 100% is taken as it's given.
 - A restart forgets faults, turns, rest times, levels and a blockage that was still being traced.

@@ -59,7 +59,7 @@ For every network, and every sequence of reports and operator's calls:
   kind. Its waste goes on that record, as does that of any inlet that's shown moving or open, in a
   report with the right number of inlets. Waste only comes off after its branch has had a whole
   flush time of unbroken airflow with every inlet closed. The one exception is that an operator can
-  relabel mixed waste.
+  relabel mixed waste as other rubbish.
 - **Waste goes to its own container.** The fan is only on while the report confirms the diverter at
   the container for the pipe's one kind, docked and not full. A run keeps to one container, and only
   starts while the air is reported still.
@@ -83,10 +83,10 @@ For every network, and every sequence of reports and operator's calls:
 - **A run only plans to open inlets if one of them is due,** by the station's `due_percent`. All of
   them are at `top_up_percent` or more, and the plan has the nearest first.
 - **Equipment that doesn't confirm in time stops the run.** That's the diverter and the air valve
-  lining up, and an inlet opening or closing, each by the station's own timeout. It's listed as a
-  fault, unless the same report stops the run for another reason, and nothing else is ever listed.
-  What's listed isn't used again until `reset_faults`. An inlet that's called back because the air
-  slowed is only timed on closing.
+  lining up, and an inlet opening or closing during a run, each by the station's own timeout. It's
+  listed as a fault, unless the same report stops the run for another reason, and nothing else is
+  ever listed. What's listed isn't used again until `reset_faults` or a restart. An inlet that's
+  called back because the air slowed is only timed on closing.
 - **An inlet is told to close at the first report after its `open_time`,** and sooner only if the
   air slows or the run stops.
 - **No call panics,** given values of the right types and enough memory.
@@ -100,6 +100,8 @@ times are long enough, and that the caller obeys. None of them rests on a check 
   should. So it's tested, and not proved, that anything gets emptied in the end.
 - That an inlet rests after it's opened, that a stopped run is followed by the `restart_delay`, and
   that leftover waste gets flushed.
+- That the record doesn't run so high that a container with room is called full. NOTES.md says when
+  it still can.
 - Noticing and tracing blockages, and which `hold` the operator is shown.
 - How many litres are recorded for an inlet that opens by itself, and noticing one that has emptied
   while its valve had no signal or no reports came.
