@@ -1,11 +1,6 @@
 # Notes
 
 ## Open questions
-- **May other kinds run while waste is stuck behind a blockage?** SPEC.md wants blockages worked
-  around, and also one kind in the pipe at a time. We let the second win, since stuck waste can come
-  loose. The other branches go on with the stuck kind alone, until the blockage is cleared and
-  flushed. If no waste was under way when the blockage was found, they go on with every kind, and
-  the cleared branch isn't flushed, so the crew has to leave nothing in it.
 - **Should a flush that's cut short every time be given up?** We assume not. The fan then starts
   about once a minute and the other kinds wait, with a hold shown but no fault listed.
 - **Should an inlet that never gets emptier raise an alarm?** We assume not, since a broken level
@@ -14,17 +9,6 @@
 - **Should levels and faults be saved for a restart?** We assume not, since levels change all the
   time. So a spill while the program is down goes unnoticed, and kinds can mix. Listed equipment is
   tried again.
-- **May a full inlet be emptied in quiet hours?** We assume not, however full it is.
-- **Has an inlet opened, if its level is lower after its valve had no signal, or after a gap in the
-  reports?** We assume so, if it fell by more than `level_noise_percent`, since kinds could mix
-  otherwise. If a crew emptied it by hand, that costs a needless flush, or an operator's write-off
-  if another kind was in the pipe. So does a level sensor that shows 100 just before the outage and
-  works again after it, since a report can't say that a level is unknown.
-- **May a fall in the container's room count as waste that has arrived?** We assume not, since
-  that would trust its gauge. So unflushed waste needs room even if it has arrived. If a flush is
-  held up while other branches run, a half-empty container may be called full, and every kind waits
-  until it's changed. If faults ever push the estimate past an empty container, the only way out is
-  to check the pipe and `resume` with lower `litres`.
 
 ## Rules that must always hold
 1. **Kinds stay apart.** No inlet is opened while another kind of waste may still be in the pipe.
@@ -40,6 +24,9 @@
 - Each branch has an air valve at its far end, and each kind has one container.
 - Air speed can't say where in a branch a blockage is. So the whole branch is suspected, and every
   branch that feeds into it counts as beyond it.
+- While waste is stuck behind a blockage, the other branches go on with its kind alone, since it can
+  come loose. The other kinds wait until the blockage is cleared and flushed.
+- A cleared branch with no waste on record isn't flushed, and any kind may run through it next.
 - A dead fan looks like a blockage, and is traced all the way to the main pipe. Each branch that was
   suspected on the way has to be cleared by name.
 - Air that keeps faltering is a suspected blockage too, once proving or flushing has taken twice its
@@ -58,8 +45,14 @@
 - A container needs more room than the inlet's waste and all unflushed waste together. A run only
   takes a further inlet while all of that is less than half the room that it began with, so that its
   flush can start again if it's cut short.
+- A fall in the container's room never counts as waste that has arrived, since that would trust its
+  gauge. So unflushed waste needs room even if it has arrived.
+- An inlet has spilled if its level is down by more than `level_noise_percent` after its valve had
+  no signal, or after a gap in the reports. A report can't say that a level is unknown. If a crew
+  emptied the inlet by hand, that costs a needless flush, or a write-off if kinds seem to have mixed.
 - An inlet that's off its seat is counted once, at the highest level that it shows. It's counted
   anew after a flush, or once it's shut with its level down by more than `level_noise_percent`.
+- An inlet waits in quiet hours, however full it is.
 - Near quiet hours, an inlet is only opened if there's time to flush it, and a run that would open
   one only starts if there's time for the slowest start as well. Quiet hours are the same every day.
 - The fan is told to stop up to one `max_report_gap` before quiet hours, and may still be running

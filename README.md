@@ -48,6 +48,12 @@ equipment links. out/tubes.h documents every field and setting. Times are in mic
 Free it with `tubes_drop_Sequencer`, and use it from one thread at a time. What `branch_states` and
 `current_faults` return is only valid until the next call that changes the sequencer.
 
+A report can't say that a level is unknown. While a level sensor gives no reading, repeat its last
+good level, since a made-up one can pass for a spill when the real one comes back.
+
+The crew has to leave nothing in a branch that it clears. Unless the branch has waste on record, it
+isn't flushed before the next kind runs through it.
+
 The equipment needs a watchdog of its own, in case your program or its clock stops. The default
 settings are plausible guesses, so measure them and each branch's `flush_time` on site. A value that
 isn't of its type aborts the process, such as an enum with no such case or a time beyond 2^60.

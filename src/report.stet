@@ -8,7 +8,7 @@ import ./quiet_hours { is_time_of_day }
 pub type Valve = unknown | closed | moving | open
 
 pub data InletReport {
-  // Pass 100 if the sensor is broken, so that the inlet still gets emptied.
+  // If the sensor gives no reading, repeat its last good level. A made-up one can pass for a spill.
   level_percent: u8,
   valve: Valve,
 }
