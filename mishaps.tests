@@ -83,7 +83,7 @@ fn Station.begin_day(edit self) {
 type Pick = u8
 type Percent = u8 where it <= 100
 type Flaw = no_inlets | no_air_valves | bad_time_of_day
-type Outage = no_reports | malformed_reports(Flaw)
+type Outage = no_reports | malformed_reports(Flaw) | program_down
 
 type Event =
   | fill(Pick, Percent)
@@ -145,6 +145,8 @@ fn Station.apply(edit self, event: Event) {
       @plant.force_open(@inlet(pick))
     }
     :force_open_in_outage(pick, outage, seconds) => {
+      if outage == :program_down { @let_levels_be_saved() }
+
       // The equipment stops first, or the fan could carry off the spill before anyone knew of it.
       @send(with_flaw(@plant.report(), :no_inlets))
       @plant.force_open(@inlet(pick))
@@ -167,11 +169,19 @@ fn Station.apply(edit self, event: Event) {
     }
     :set_uptime_back(seconds) => @plant.uptime -= Int(seconds) * 1s
     :restart => {
-      // The levels aren't saved, so no report after it would show what a silent inlet had spilled.
-      if not @plant.silent_inlets.is_empty() { @restore_signals() }
-      @restart()
+      if not @plant.silent_inlets.is_empty() { @let_levels_be_saved() }
+      @restart_with_same_faults()
     }
   }
+}
+
+// No report after a restart would show waste that both came and went since the last save.
+fn Station.let_levels_be_saved(edit self) { @watch(1m) }
+
+fn Station.restart_with_same_faults(edit self) {
+  faults = copy @sequencer.current_faults()
+  @restart()
+  expect @sequencer.current_faults() == faults
 }
 
 fn with_flaw(report: Report, flaw: Flaw) -> Report {
@@ -185,10 +195,12 @@ fn with_flaw(report: Report, flaw: Flaw) -> Report {
 fn Station.sit_out(edit self, outage: Outage, time: Duration) {
   for _ in 0..time.seconds() {
     match outage {
-      :no_reports => @plant.carry_on(@orders)
+      :no_reports | :program_down => @plant.carry_on(@orders)
       :malformed_reports(flaw) => @send(with_flaw(@plant.report(), flaw))
     }
   }
+
+  if outage == :program_down { @restart_with_same_faults() }
 }
 
 fn Station.restore_signals(edit self) {
