@@ -6,12 +6,10 @@
 - **Should an inlet that never gets emptier raise an alarm?** We assume not, since a broken level
   sensor looks the same. One that's clogged, or is called back each time by a dip in the air, is
   tried after every rest, with no hold or fault.
-- **Should levels and faults be saved for a restart?** We assume not, since levels change all the
-  time. So a spill while the program is down goes unnoticed, and kinds can mix. Listed equipment is
-  tried again.
 
 ## Rules that must always hold
 1. **Kinds stay apart.** No inlet is opened while another kind of waste may still be in the pipe.
+   That holds across a restart with saved levels as it does across a gap in the reports.
 2. **Waste goes to its own container.** The fan runs only while the diverter is confirmed at the
    container for what's in the pipe, and that container is docked and has room.
 3. **At most one inlet is open.** One is opened only while all the others are confirmed closed.
@@ -60,4 +58,6 @@
 - A valve that doesn't close after its run has ended shows as a hold, and isn't listed as a fault.
 - A malformed report stops the run. If it has the right number of inlets, they're still believed.
 - A level above 100% is taken as it's given.
-- A restart forgets faults, turns, rest times, levels and a blockage that was still being traced.
+- A restart forgets turns, rest times and a blockage that was still being traced. From branch states
+  alone, it forgets faults and levels too.
+- A restart in the middle of a run may count its last inlet's load a second time, until the flush.

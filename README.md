@@ -39,14 +39,15 @@ equipment links. out/tubes.h documents every field and setting. Times are in mic
 |-|-|
 | `new` | At the first start, with the branches, the inlets and your changes to `tubes_default_settings()` |
 | `step` | With fresh readings, about once a second. Set all the equipment as it says, and show its `hold` to the operator |
-| `branch_states` | After every call that may change them. Save them if they did, before you act on any instructions |
-| `resume` | In place of `new` after a restart, with the saved states |
+| `branch_states`, `trusted_levels`, `current_faults` | To save all three together. Do that whenever a call has changed the states or the faults, before you act on any instructions, and otherwise once a minute |
+| `resume_in_full` | In place of `new` after a restart, with the last save. It refuses one that doesn't fit the network |
+| `resume` | The same, if only the branch states were saved. Faults are then forgotten |
 | `suspect_blockage`, `clear_branch` | When the crew reports a blockage, or has cleared one |
 | `current_faults`, `reset_faults` | To list the equipment that didn't respond, and to use it again |
 | `write_off_mixed_waste` | To send waste that a faulty inlet has mixed to the container for other rubbish |
 
-Free it with `tubes_drop_Sequencer`, and use it from one thread at a time. What `branch_states` and
-`current_faults` return is only valid until the next call that changes the sequencer.
+Free it with `tubes_drop_Sequencer`, and use it from one thread at a time. A list that it returns
+is only valid until the next call that changes the sequencer, and isn't yours to free.
 
 A report can't say that a level is unknown. While a level sensor gives no reading, repeat its last
 good level, since a made-up one can pass for a spill when the real one comes back.
@@ -76,7 +77,7 @@ For every network, and every sequence of reports and operator's calls:
 - **No inlet opens before airflow is proved.** Every report for the whole proving time has to show
   fast air, with its branch's air valve the only one open, and none may be late.
 - **Nothing beyond a suspected blockage is emptied.** Only clearing that very branch lifts a
-  suspicion, and `resume` restores the states that it's given.
+  suspicion, and a restart restores the states that it's given.
 - **In quiet hours,** and for one `max_report_gap` before them, every report is answered with the
   fan off and every valve shut. A run with inlets only starts if there's time before them for the
   slowest start, one inlet and its flush.
@@ -91,8 +92,8 @@ For every network, and every sequence of reports and operator's calls:
 - **Equipment that doesn't confirm in time stops the run.** That's the diverter and the air valve
   lining up, and an inlet opening or closing during a run, each by the station's own timeout. It's
   listed as a fault, unless the same report stops the run for another reason, and nothing else is
-  ever listed. What's listed isn't used again until `reset_faults` or a restart. An inlet that's
-  called back because the air slowed is only timed on closing.
+  ever listed. What's listed isn't used again until `reset_faults`, and `resume_in_full` restores the
+  list in its order. An inlet that's called back because the air slowed is only timed on closing.
 - **An inlet is told to close at the first report after its `open_time`,** and sooner only if the
   air slows or the run stops.
 - **No call panics,** given values of the right types and enough memory.
@@ -126,4 +127,10 @@ behind a chain of 1,000 branches, a step takes about 35 ms.
 If an inlet opens by itself and no report shows it, its waste isn't on record, and another kind may
 follow it. That happens if it opens and shuts between two reports that are on time. While its valve
 has no signal or no reports come, it happens if its level is then no more than `level_noise_percent`
-lower, or if the program restarts before the inlet is seen again.
+lower.
+
+A restart counts as a gap in the reports that began at the last save, up to a minute before the
+program stopped. So waste that was put in after that save, and then spilled, is missed unless the
+level ends up more than the noise below the saved one. Even then, only the saved level's litres may be
+recorded. A level that fell in that minute for another reason is taken for a spill. After `resume`,
+which has no levels, every spill while the program was down is missed.

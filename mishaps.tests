@@ -112,6 +112,7 @@ type Event =
   | approach_quiet_hours(u8)
   | set_uptime_back(u16)
   | restart
+  | restart_from_states_alone
 
 // Each event comes with the seconds that pass before it. There's always a report between two, since
 // nothing can account for waste that no sensor ever saw.
@@ -171,6 +172,11 @@ fn Station.apply(edit self, event: Event) {
     :restart => {
       if not @plant.silent_inlets.is_empty() { @let_levels_be_saved() }
       @restart_with_same_faults()
+    }
+    :restart_from_states_alone => {
+      // Without the levels, no report after it would show what a silent inlet had spilled.
+      if not @plant.silent_inlets.is_empty() { @restore_signals() }
+      @restart_from_states_alone()
     }
   }
 }

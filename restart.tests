@@ -1,6 +1,11 @@
 // What a station still knows after its program has been down.
 
-import ./fork { north_food, south_food, south_paper }
+import ./fork { north, north_food, south, south_food, south_paper }
+import ./src/pipe { BranchState }
+import ./src/settings { Settings }
+import ./src/situation { Fault }
+import ./station { Station }
+import ./tubes { Sequencer }
 
 test "what falls from an inlet while the program is down is flushed before another kind runs" {
   var station = fork.with_levels([0, 0, 60])
@@ -26,4 +31,86 @@ test "an inlet that's listed as stuck stays out of use after a restart, until th
   station.sequencer.reset_faults()
   station.wait(5m)
   expect station.plant.emptied == [north_food]
+}
+
+// The paper inlet was saved at 60%, and now has this level. Food is due.
+fn after_downtime(paper_level: u8) -> Station {
+  var station = fork.with_levels([0, 0, 60])
+  station.wait(1m)
+  station.plant.levels = [0, 80, paper_level]
+  station
+}
+
+test "a level that's down by more than the noise after a restart is a spill of the saved level" {
+  var station = after_downtime(each(u8(0), 54))
+  station.restart()
+  station.plant.uptime = each(0s, 1s, 1h)
+  station.wait(1s)
+  expect station.sequencer.branch_states()[south]
+    == BranchState { waste: :only(:paper), litres: 300 }
+
+  while station.sequencer.branch_states()[south].waste != :nothing {
+    expect station.orders.diverter == :paper and station.orders.inlet is none
+    station.wait(1s)
+  }
+
+  station.wait(2m)
+  expect station.plant.emptied == [south_food]
+}
+
+test "a level that's within the noise, or wasn't saved, is no spill" {
+  is_saved = each(true, false)
+  var station = after_downtime(if is_saved { 55 } else { 0 })
+  if is_saved { station.restart() } else { station.restart_from_states_alone() }
+  station.wait(1s)
+  expect station.sequencer.branch_states().all(state => state == BranchState {})
+  expect station.orders.diverter == :food
+}
+
+test "a saved level outlasts more restarts, until its inlet is seen" {
+  var station = after_downtime(0)
+  station.plant.silent_inlets = [south_paper]
+  for _ in 0..2 {
+    station.restart()
+    station.wait(2m)
+  }
+
+  station.plant.silent_inlets = []
+  station.wait(1s)
+  expect station.sequencer.branch_states()[south].waste == :only(:paper)
+}
+
+test "once an inlet has been seen after a restart, a fall in its level is no spill" {
+  var station = after_downtime(60)
+  station.restart()
+  station.wait(1s)
+  station.plant.fill(south_paper, 0)
+  station.wait(1s)
+  expect station.sequencer.branch_states()[south] == BranchState {}
+}
+
+test "an inlet that was emptied in a run isn't taken for a spill after a restart" {
+  var station = fork.with_levels([80, 0, 80])
+  station.wait(each(0..60) * 2s)
+  station.restart()
+  station.wait(5m)
+  expect station.plant.delivered == [400, 400, 0] and station.orders.hold is none
+}
+
+fn resume(levels: [u8], faults: [Fault], branch_count: Size = 3) -> Sequencer {
+  states = List.filled(branch_count, BranchState {})
+  Sequencer.resume_in_full(fork.branches, fork.inlets, Settings {}, states, levels, faults)
+}
+
+test "saved faults keep their order" {
+  faults = [Fault.inlet_stuck(south_paper), :diverter_stuck(:other), :air_valve_stuck(north)]
+  expect resume([0, 0, 0], faults).current_faults() == faults
+}
+
+test "saved data that doesn't fit the network is refused" {
+  id = each(-1, 3)
+  fault = each(Fault.inlet_stuck(id), :air_valve_stuck(id))
+  expect resume([0, 0, 0], [:inlet_stuck(0), fault]) fails :saved_states_dont_match
+  expect resume(List.filled(each(0, 2, 4), u8(0)), []) fails :saved_states_dont_match
+  expect resume([0, 0, 0], [], branch_count: each(2, 4)) fails :saved_states_dont_match
 }

@@ -2,10 +2,11 @@
 
 import ./plant { Plant }
 import ./src/network { BranchId, InletId }
+import ./src/pipe { BranchState }
 import ./src/report { Report }
 import ./src/samples
 import ./src/settings { Settings }
-import ./src/situation { Hold }
+import ./src/situation { Fault, Hold }
 import ./tubes { Instructions, Sequencer }
 
 pub data Station {
@@ -13,6 +14,18 @@ pub data Station {
   plant: Plant,
   orders: Instructions = Instructions {},
   seconds_per_report: Int = 1,
+  saved: Saved,
+  seconds_since_save: Int = 0,
+}
+
+pub data Saved { states: List<BranchState>, levels: List<u8>, faults: List<Fault> }
+
+fn Saved.of(sequencer: Sequencer) -> Saved {
+  Saved {
+    states: sequencer.branch_states(),
+    levels: sequencer.trusted_levels(),
+    faults: sequencer.current_faults(),
+  }
 }
 
 // The sample district, where only these inlets have any waste.
@@ -23,7 +36,8 @@ pub fn Station.new(full: [InletId], settings: Settings = Settings {}) -> Station
 }
 
 pub fn Station.of(take plant: Plant) -> Station {
-  Station { sequencer: Sequencer.new(plant.branches, plant.inlets, plant.settings), plant }
+  sequencer = Sequencer.new(plant.branches, plant.inlets, plant.settings)
+  Station { saved: Saved.of(sequencer), sequencer, plant }
 }
 
 pub fn Station.wait(edit self, time: Duration) {
@@ -32,9 +46,22 @@ pub fn Station.wait(edit self, time: Duration) {
 
 // Acts on the answer to this report, until it's time for the next.
 pub fn Station.send(edit self, report: Report) {
+  @save_if_due()
   @orders = @sequencer.step(report)
+  @seconds_since_save += @seconds_per_report
+  @save_if_due()
   @plant.obey(@orders)
   for _ in 1..@seconds_per_report { @plant.carry_on(@orders) }
+}
+
+// Saves as seldom as README.md allows.
+fn Station.save_if_due(edit self) {
+  if @seconds_since_save >= 60
+      or @saved.states != @sequencer.branch_states()
+      or @saved.faults != @sequencer.current_faults() {
+    @saved = Saved.of(@sequencer)
+    @seconds_since_save = 0
+  }
 }
 
 pub fn Station.wait_for_waste_in_pipe(edit self) {
@@ -57,8 +84,18 @@ pub fn Station.unplug(edit self, branch: BranchId) {
 }
 
 pub fn Station.restart(edit self) {
+  @save_if_due()
+  Saved { states, levels, faults } = @saved
+  @sequencer = Sequencer.resume_in_full(
+    @plant.branches, @plant.inlets, @plant.settings, states, levels, faults,
+  )
+  @plant.uptime = 0s
+}
+
+pub fn Station.restart_from_states_alone(edit self) {
   saved = copy @sequencer.branch_states()
   @sequencer = Sequencer.resume(@plant.branches, @plant.inlets, @plant.settings, saved)
+  @saved = Saved.of(@sequencer)
   @plant.uptime = 0s
 }
 

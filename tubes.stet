@@ -122,7 +122,6 @@ spec fn Sequencer.is_set_up_with(
     and @network.inlets == inlets
     and @settings == settings
     and @run is none
-    and @faults.is_empty()
 }
 
 export fn default_settings() -> Settings { Settings {} }
@@ -130,15 +129,18 @@ export fn default_settings() -> Settings { Settings {} }
 // Sets up a station whose pipes are known to be empty.
 export fn Sequencer.new(branches: [Branch], inlets: [Inlet], settings: Settings) -> Sequencer
     fails BadSetup {
-  claim if succeeds { result.is_set_up_with(branches, inlets, settings) }
+  claim if succeeds {
+    result.is_set_up_with(branches, inlets, settings) and result.faults.is_empty()
+  }
 
   network = Network.new(branches, inlets) catch problem { fail :network(problem) }
   settings.validate() catch problem { fail :settings(problem) }
   Sequencer { network, settings, pipe: Pipe.empty(network), planner: Planner.new(inlets.size) }
 }
 
-// Sets up a station again after a restart, from the last `branch_states` that were saved. Without
-// them, it would know nothing of suspected blockages or of waste that's still in the pipe.
+// Sets up a station again after a restart, if only its `branch_states` were saved. It knows of
+// suspected blockages and of waste that's still in the pipe, but not of faults, and it can't notice
+// a spill while the program was down. For those, use `resume_in_full`.
 export fn Sequencer.resume(
   branches: [Branch],
   inlets: [Inlet],
@@ -146,12 +148,39 @@ export fn Sequencer.resume(
   saved: [BranchState],
 ) -> Sequencer fails BadSetup {
   claim if succeeds {
-    result.is_set_up_with(branches, inlets, settings) and result.branch_states() == saved
+    result.is_set_up_with(branches, inlets, settings)
+      and result.branch_states() == saved
+      and result.faults.is_empty()
   }
 
   if saved.size != branches.size { fail :saved_states_dont_match }
   var sequencer = Sequencer.new(branches, inlets, settings)
   sequencer.pipe = Pipe.restore(sequencer.network, saved)
+  sequencer
+}
+
+// Sets up a station again after a restart, from the last `branch_states`, `trusted_levels` and
+// `current_faults` that were saved together. The restart counts as a gap in the reports.
+export fn Sequencer.resume_in_full(
+  branches: [Branch],
+  inlets: [Inlet],
+  settings: Settings,
+  states: [BranchState],
+  levels: [u8],
+  faults: [Fault],
+) -> Sequencer fails BadSetup {
+  claim if succeeds {
+    result.is_set_up_with(branches, inlets, settings)
+      and result.branch_states() == states
+      and result.trusted_levels() == levels
+      and result.current_faults() == faults
+  }
+
+  if states.size != branches.size or levels.size != inlets.size { fail :saved_states_dont_match }
+  var sequencer = Sequencer.new(branches, inlets, settings)
+  if not faults.all(fault => fault.fits(sequencer.network)) { fail :saved_states_dont_match }
+  sequencer.pipe = Pipe.restore_with_levels(states, levels)
+  sequencer.faults = faults
   sequencer
 }
 
@@ -322,9 +351,14 @@ export fn Sequencer.step(edit self, report: Report) -> Instructions {
   }
 }
 
-// For each branch, whether a blockage is suspected in it and what waste it may hold. Whenever
-// these change, save them for `resume` before you carry out any more instructions.
+// For each branch, whether a blockage is suspected in it and what waste it may hold. Whenever these
+// or the `current_faults` change, save both and the `trusted_levels` for `resume_in_full`, before
+// you carry out any more instructions. Otherwise save them once a minute.
 export fn Sequencer.branch_states(self) -> [BranchState] { @pipe.branches }
+
+// For each inlet, its level in the last report in which its valve had a signal, or 0 if there's
+// been none. Save these with the `branch_states`.
+export fn Sequencer.trusted_levels(self) -> [u8] { @pipe.trusted_levels }
 
 // Takes a branch and all beyond it out of use, as `step` does when it finds a blockage. A run
 // through it stops at the next step.

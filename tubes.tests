@@ -618,7 +618,7 @@ test "room is kept for the waste in two branches at once" {
 test "a restart at any moment of a run loses no waste and mixes none" {
   var station = Station.new([yard_food, north_paper])
   station.wait(each(0..80) * 1s)
-  station.restart()
+  if each(true, false) { station.restart() } else { station.restart_from_states_alone() }
   station.wait(5m)
   expect station.plant.delivered == [500, 500, 0]
 }
@@ -626,7 +626,7 @@ test "a restart at any moment of a run loses no waste and mixes none" {
 test "a suspected blockage outlasts a restart" {
   var station = Station.new([yard_food])
   station.sequencer.suspect_blockage(north)
-  station.restart()
+  if each(true, false) { station.restart() } else { station.restart_from_states_alone() }
   station.wait(2m)
   expect station.orders == stopped(:blockage(north)) and station.plant.emptied.is_empty()
 }

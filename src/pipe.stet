@@ -22,13 +22,14 @@ pub data BranchState {
 type Chute {
   level_percent: u8 = 100,
   counted_percent: u8 = 0,
-  // The level in the last report in which the valve had a signal.
-  trusted_percent: u8 = 0,
+  // Its valve has had no signal, or the program has been down, since its level was last trusted.
   has_lost_signal: Bool = false,
 }
 
 pub type Pipe {
   pub readonly branches: List<BranchState>,
+  // Each inlet's level in the last report in which its valve had a signal.
+  pub readonly trusted_levels: List<u8>,
   chutes: List<Chute>,
   // The uptime of the last report that showed the inlets.
   last_seen: Duration = 0s,
@@ -39,11 +40,21 @@ pub fn Pipe.empty(network: Network) -> Pipe {
 }
 
 pub fn Pipe.restore(network: Network, branches: [BranchState]) -> Pipe {
-  Pipe { branches, chutes: List.filled(network.inlets.size, Chute {}) }
+  count = network.inlets.size
+  Pipe { branches, trusted_levels: List.filled(count, u8(0)), chutes: List.filled(count, Chute {}) }
+}
+
+// Nobody has watched the inlets since they had these levels. The uptime may have started again, so
+// the next report needn't look late.
+pub fn Pipe.restore_with_levels(branches: [BranchState], levels: [u8]) -> Pipe {
+  chutes = levels.map(level => Chute { level_percent: level, has_lost_signal: true })
+  Pipe { branches, trusted_levels: levels, chutes }
 }
 
 pub fn Pipe.fits(self, network: Network) -> Bool {
-  @branches.size == network.branches.size and @chutes.size == network.inlets.size
+  @branches.size == network.branches.size
+    and @trusted_levels.size == network.inlets.size
+    and @chutes.size == network.inlets.size
 }
 
 // It has all the waste that `before` had, and the same suspects.
@@ -142,17 +153,18 @@ pub fn Pipe.observe(edit self, network: Network, settings: Settings, report: Rep
       continue
     }
 
+    trusted = replace(edit @trusted_levels[id], level)
     var counted = chute.counted_percent
     was_unseen = is_after_gap or chute.has_lost_signal
-    if valve != :closed or (was_unseen and has_fallen(chute.trusted_percent, level, settings)) {
+    if valve != :closed or (was_unseen and has_fallen(trusted, level, settings)) {
       counted = max(counted, highest)
       @branches[inlet.branch].add(inlet, counted - chute.counted_percent)
     }
 
     // A new load can only gather once the last has really gone, and the inlet is shut again.
-    left = min(level, chute.trusted_percent)
+    left = min(level, trusted)
     if valve == :closed and has_fallen(counted, left, settings) { counted = left }
-    chute = Chute { level_percent: level, counted_percent: counted, trusted_percent: level }
+    chute = Chute { level_percent: level, counted_percent: counted }
   }
 }
 

@@ -32,7 +32,8 @@ pub data Settings {
   // A longer gap between reports stops the run, since nobody saw what happened in it.
   max_report_gap: Duration = 2s,
   // How far a level may seem to fall by itself. An inlet whose level has fallen further while its
-  // valve had no signal, or over a longer gap than `max_report_gap`, is taken to have opened.
+  // valve had no signal, over a longer gap than `max_report_gap` or since it was saved for a
+  // restart, is taken to have opened.
   level_noise_percent: u8 = 5,
 }
 

@@ -10,6 +10,14 @@ import ./settings { Settings }
 // Equipment that didn't confirm an order in time. It's left out of runs until the faults are reset.
 pub type Fault = inlet_stuck(InletId) | air_valve_stuck(BranchId) | diverter_stuck(Kind)
 
+pub fn Fault.fits(self, network: Network) -> Bool {
+  match self {
+    :inlet_stuck(inlet) => 0 <= inlet < network.inlets.size
+    :air_valve_stuck(branch) => 0 <= branch < network.branches.size
+    :diverter_stuck(_) => true
+  }
+}
+
 // Why a run was stopped, or can't start.
 pub type Hold =
   // It's quiet hours, or they're too near to finish emptying an inlet.

@@ -56,7 +56,7 @@ int main(void) {
 
     tubes_Report report = plant_read(&plant);
     tubes_Instructions orders = tubes_Sequencer_step(sequencer, &report);
-    // A real station saves tubes_Sequencer_branch_states here, if they've changed.
+    // A real station saves its branch states, trusted levels and faults here. README.md says when.
     print_changes(&plant, &last, &orders);
     plant_obey(&plant, &orders);
     last = orders;

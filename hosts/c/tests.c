@@ -84,6 +84,32 @@ static void test_a_restart_remembers_waste_and_blockages(void) {
   tubes_drop_Sequencer(&resumed.ok);
 }
 
+static void test_a_restart_remembers_levels_and_faults(void) {
+  tubes_Sequencer sequencer = new_sequencer(district_branches, district_inlets);
+  Plant plant = plant_new(12 * HOUR);
+  plant.inlets[SOUTH_PAPER].level_percent = 60;
+  run_for(&sequencer, &plant, SECOND);
+
+  tubes_BranchState states[BRANCH_COUNT];
+  uint8_t levels[INLET_COUNT];
+  memcpy(states, tubes_Sequencer_branch_states(&sequencer).data, sizeof states);
+  memcpy(levels, tubes_Sequencer_trusted_levels(&sequencer).data, sizeof levels);
+  tubes_Fault fault = {.kind = tubes_Fault_inlet_stuck, .inlet_stuck = YARD_FOOD};
+  tubes_drop_Sequencer(&sequencer);
+
+  tubes_Settings settings = tubes_default_settings();
+  tubes_SequencerOrBadSetup resumed = tubes_Sequencer_resume_in_full(district_branches, district_inlets, &settings,
+    (tubes_BranchStateSlice){states, BRANCH_COUNT}, (tubes_Bytes){levels, INLET_COUNT}, (tubes_FaultSlice){&fault, 1});
+  EXPECT(resumed.kind == tubes_SequencerOrBadSetup_ok);
+
+  plant.inlets[SOUTH_PAPER].level_percent = 0;
+  plant.inlets[YARD_FOOD].level_percent = 100;
+  EXPECT(run_for(&resumed.ok, &plant, SECOND).diverter.value == tubes_Kind_paper);
+  EXPECT(tubes_Sequencer_branch_states(&resumed.ok).data[SOUTH].litres == 300);
+  EXPECT(is_held(run_for(&resumed.ok, &plant, 5 * MINUTE), tubes_Hold_fault));
+  tubes_drop_Sequencer(&resumed.ok);
+}
+
 static void test_an_operator_deals_with_faults_and_mixed_waste(void) {
   tubes_Sequencer sequencer = new_sequencer(district_branches, district_inlets);
   Plant plant = plant_new(12 * HOUR);
@@ -145,6 +171,7 @@ int main(void) {
   test_bad_setup_is_refused();
   test_an_empty_report_stops_the_equipment();
   test_a_restart_remembers_waste_and_blockages();
+  test_a_restart_remembers_levels_and_faults();
   test_an_operator_deals_with_faults_and_mixed_waste();
   test_a_large_network_is_planned_between_two_reports();
 }
