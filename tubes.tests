@@ -162,6 +162,18 @@ test "a run goes past an inlet that there's no room for, and doesn't turn back" 
   expect station.plant.emptied == [0, 2]
 }
 
+test "a run's further inlets go by the room that it began with, as the container fills" {
+  var station = street(List.filled(10, u32(500)))
+  while station.plant.emptied.is_empty() or station.orders.is_fan_on {
+    var report = station.plant.report()
+    report.containers.food.free_litres = u32(6200 - 500 * station.plant.emptied.size)
+    station.send(report)
+  }
+
+  expect station.plant.emptied == [0, 1, 2, 3, 4, 5]
+  expect station.orders == stopped(none) and station.plant.delivered == [3000, 0, 0]
+}
+
 test "a long run whose flush is cut short doesn't leave a half-empty container called full" {
   var station = street(List.filled(40, u32(500)))
   station.wait_for_waste_in_pipe()

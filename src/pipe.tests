@@ -194,3 +194,15 @@ test "a spill is counted at the highest level that was reported while there was 
   pipe.see(yard_food, 0, :moving)
   expect pipe.litres() == 400
 }
+
+test "a gap is an outage by the station's own max_report_gap" {
+  (max_report_gap, gap, litres) =
+    each((1s, 1500ms, 300), (10s, 9s, 0), (10s, 10s, 0), (10s, 11s, 300))
+  settings = Settings { max_report_gap }
+  var pipe = Pipe.empty(district()), report = at_rest([])
+  report.inlets[south_paper].level_percent = 60
+  pipe.observe(district(), settings, report)
+  pipe.observe(district(), settings, Report { ..at_rest([]), uptime: gap })
+  waste: Waste = if litres == 0 { :nothing } else { :only(:paper) }
+  expect pipe.branches[south].waste == waste and pipe.litres() == litres
+}
