@@ -6,7 +6,7 @@ must not panic
 
 import ./src/network { BadNetwork, Branch, BranchId, Inlet, InletId, Kind, Network }
 import ./src/pipe { BranchState, Pipe }
-import ./src/planner { Planner }
+import ./src/planner { Planner, can_flush }
 import ./src/report { Report }
 import ./src/rules {
   confirms_container, confirms_inlets_closed, ends_before_quiet_hours, has_room, holds_only,
@@ -327,6 +327,14 @@ export fn Sequencer.step(edit self, report: Report) -> Instructions {
     run.waiting.is_empty() or (old @planner).calls_for(@situation(report), run.waiting)
   }
 
+  // **No record is too large to flush.** A station at rest starts a run whenever a branch can be
+  // flushed, and `flush_room_litres` is always room enough for that.
+  claim if (old self).is_free_to_start(report) {
+    every branch in 0..@network.branches.size {
+      if can_flush(@situation(report), branch) { @run is not none }
+    }
+  }
+
   // No step sets an inlet back, unless it has just been put first in a run or told to open.
   claim every id in 0..@network.inlets.size {
     @planner.keeps_place(old @planner, id)
@@ -408,6 +416,12 @@ fn Sequencer.start_run(edit self, report: Report) -> Hold? {
   claim if (old self).is_free_to_start(report) {
     every id in 0..@network.inlets.size {
       if (old @planner).can_empty(@situation(report), id) { @brings_turn_nearer(old @planner, id) }
+    }
+  }
+
+  claim if (old self).is_free_to_start(report) {
+    every branch in 0..@network.branches.size {
+      if can_flush(@situation(report), branch) { @run is not none }
     }
   }
 

@@ -111,6 +111,10 @@ pub fn Planner.choose(self, now: Situation) -> Choice {
 
   claim if result is :start(plan) { plan.avoids(now.faults) }
   claim if result is :start(plan) { plan.inlets.is_empty() or @calls_for(now, plan.inlets) }
+  claim every branch in 0..now.network.branches.size {
+    if can_flush(now, branch) { result is :start(_) }
+  }
+
   claim every id in @turns {
     if @can_empty(now, id) { result is :start(_) }
   }

@@ -35,6 +35,9 @@ pub data Settings {
   // valve had no signal, over a longer gap than `max_report_gap` or since it was saved for a
   // restart, is taken to have opened.
   level_noise_percent: u8 = 5,
+  // More room than this is enough for a run with no inlets, however many litres are on record. The
+  // record errs on the high side, and can outgrow even an empty container.
+  flush_room_litres: u32 = 5000,
 }
 
 pub type BadSettings = quiet_hours | levels | air_speeds | times

@@ -35,6 +35,17 @@ spec fn can_reach(now: Situation, id: InletId) -> Bool {
     )
 }
 
+// The branch has waste on record, and no rule stands in the way of flushing it.
+pub spec fn can_flush(now: Situation, branch: BranchId) -> Bool {
+  state = now.pipe.branches.get(branch) else return false
+  :only(kind) = state.waste else return false
+  now.allows(kind, branch)
+    and not now.faults.has(:air_valve_stuck(branch))
+    and not now.faults.has(:diverter_stuck(kind))
+    and (has_room(now.report, kind, now.settings.flush_room_litres)
+      or has_room(now.report, kind, recorded_litres(now.pipe.branches)))
+}
+
 // The run is for an inlet that can be emptied, and takes only those that are ready, nearest first.
 pub spec fn Planner.calls_for(self, now: Situation, inlets: [InletId]) -> Bool {
   (any id in inlets { @can_empty(now, id) })
