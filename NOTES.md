@@ -17,6 +17,8 @@
 5. **Nothing beyond a suspected blockage is emptied** until that branch is cleared.
 6. **Nobody is woken.** The fan is off and the valves are shut in quiet hours.
 7. **No inlet is forgotten.** One that's due and can be reached gets its turn.
+8. **No record is too large to flush.** However many litres are on record, a container with more
+   room than `flush_room_litres` is enough for a flush.
 
 ## Other rules
 - Each branch has an air valve at its far end, and each kind has one container.
@@ -43,6 +45,8 @@
 - A container needs more room than the inlet's waste and all unflushed waste together. A run only
   takes a further inlet while all of that is less than half the room that it began with, so that its
   flush can start again if it's cut short.
+- A run with no inlets, whether a flush or a probe, needs more room than the litres on record or
+  `flush_room_litres`, whichever is less. It stops if the container fills, with the record unchanged.
 - A fall in the container's room never counts as waste that has arrived, since that would trust its
   gauge. So unflushed waste needs room even if it has arrived.
 - An inlet has spilled if its level is down by more than `level_noise_percent` after its valve had

@@ -70,9 +70,13 @@ For every network, and every sequence of reports and operator's calls:
 - **Waste goes to its own container.** The fan is only on while the report confirms the diverter at
   the container for the pipe's one kind, docked and not full. A run keeps to one container, and only
   starts while the air is reported still.
-- **There's room for it.** A run only starts, and an inlet is only told to open, if the container
-  has more room than the litres on record in all the branches together. That inlet's litres are on
-  the record by then, and litres only come off with a flush.
+- **There's room for it.** A run with inlets only starts, and an inlet is only told to open, if the
+  container has more room than the litres on record in all the branches together. That inlet's
+  litres are on the record by then, and litres only come off with a flush. A run with no inlets
+  needs more room than the record or `flush_room_litres`, whichever is less.
+- **No record is too large to flush.** Say that a branch has waste on record and that much room, and
+  that no blockage, other kind, fault or quiet hours stand in its way. Once everything is shut and
+  still and any `restart_delay` has passed, a run starts, though it may be another branch's turn.
 - **At most one inlet is open.** One is only told to open while all the others are confirmed closed.
 - **No inlet opens before airflow is proved.** Every report for the whole proving time has to show
   fast air, with its branch's air valve the only one open, and none may be late.
@@ -107,8 +111,8 @@ times are long enough, and that the caller obeys. None of them rests on a check 
   should. So it's tested, and not proved, that anything gets emptied in the end.
 - That an inlet rests after it's opened, that a stopped run is followed by the `restart_delay`, and
   that leftover waste gets flushed.
-- That the record doesn't run so high that a container with room is called full. NOTES.md says when
-  it still can.
+- That the record doesn't run so high that a container with room is called full. One with no more
+  than `flush_room_litres` still can be, and so can any while the waste can't be flushed.
 - Noticing and tracing blockages, and which `hold` the operator is shown.
 - How many litres are recorded for an inlet that opens by itself, and noticing one that has emptied
   while its valve had no signal or no reports came.

@@ -56,6 +56,7 @@ fn some_settings(edit rng: Rng, seconds_per_report: Int) -> Settings {
     airflow_timeout: between(edit rng, 6, 36) * 1s,
     max_report_gap: (seconds_per_report + rng.below(3)) * 1s,
     level_noise_percent: 0,
+    flush_room_litres: u32(rng.below(3) * rng.below(3000)),
   }
 }
 
@@ -312,9 +313,10 @@ test "sound equipment is never held, blamed or suspected" (seed: u64) {
   station.expect_all_emptied()
 }
 
-// Each flush is left to finish. NOTES.md asks the owner about one that's held up as well.
+// If a flush is held up while other branches run, `flush_room_litres` counts as nearly full too.
 test "wherever a run is cut short, the container is only called full once it nearly is" (
   seed: u64,
+  is_flush_held_up: Bool,
 ) {
   set_time_limit(120s)
   var rng = random.new(seed)
@@ -324,6 +326,7 @@ test "wherever a run is cut short, the container is only called full once it nea
   for _ in 0..inlets.size {
     station.wait(rng.below(120) * 1s)
     station.apply(:malformed_report(:no_air_valves))
+    if is_flush_held_up { continue }
     for _ in 0..300 {
       if station.sequencer.branch_states().all(state => state.waste == :nothing) { break }
       station.wait(1s)
@@ -334,6 +337,7 @@ test "wherever a run is cut short, the container is only called full once it nea
   if station.orders.hold is some(:no_room(kind)) {
     room = station.plant.free_litres[Int(kind)]
     expect inlets.any(inlet => inlet.kind == kind and inlet.capacity_litres >= room)
+      or (is_flush_held_up and room <= station.plant.settings.flush_room_litres)
   } else {
     station.expect_all_emptied()
   }

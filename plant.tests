@@ -13,7 +13,8 @@ pub data Load { kind: Kind, litres: Int, branch: Int, seconds_left: Int = second
 pub data Plant {
   branches: List<Branch>,
   inlets: List<Inlet>,
-  // The plant takes its quiet hours, its carrying speed and its proving time from these.
+  // The plant takes its quiet hours, its carrying speed, its proving time and a flush's room from
+  // these.
   settings: Settings,
   uptime: Duration = 0s,
   time_of_day: Duration = 12h,
@@ -43,6 +44,8 @@ pub data Plant {
   is_docked: List<Bool> = [true, true, true],
   free_litres: List<Int> = [30_000, 30_000, 30_000],
   delivered: List<Int> = [0, 0, 0],
+  // This run has opened no inlet, and began with more room than `flush_room_litres`.
+  may_fill_container: Bool = false,
   // Each inlet that was emptied, in order.
   emptied: List<Int> = [],
 }
@@ -117,6 +120,12 @@ pub fn Plant.write_off_loads(edit self) {
 
 pub fn Plant.obey(edit self, orders: Instructions) {
   @check(orders)
+  if orders.inlet is not none {
+    @may_fill_container = false
+  } else if orders.diverter is some(kind) and not orders.is_fan_on {
+    @may_fill_container = @free_litres[Int(kind)] > @settings.flush_room_litres
+  }
+
   @carry_on(orders)
 }
 
@@ -231,7 +240,11 @@ fn Plant.carry_waste(edit self) {
 fn Plant.deliver(edit self, load: Load) {
   container = Int(load.kind)
   expect @diverter == load.kind and @is_docked[container]
-  expect load.litres <= @free_litres[container]
-  @free_litres[container] -= load.litres
-  @delivered[container] += load.litres
+  expect load.litres <= @free_litres[container] or @may_fill_container
+
+  // What doesn't fit stays at the end of the pipe.
+  litres = min(load.litres, @free_litres[container])
+  if litres < load.litres { @loads.push(Load { ..load, litres: load.litres - litres }) }
+  @free_litres[container] -= litres
+  @delivered[container] += litres
 }

@@ -1,7 +1,7 @@
 // How much room a container needs, when there are many litres on record.
 
-import ./fork { north, south }
-import ./plant { Plant }
+import ./fork { north, south, south_food }
+import ./plant { Load, Plant }
 import ./src/network { Inlet, Kind }
 import ./src/pipe { BranchState }
 import ./src/settings { Settings }
@@ -58,4 +58,44 @@ test "a flush needs more room than the litres on record or 5,000, whichever is l
   spare = each(0, 1)
   var station = with_food_on_north(litres, needed + spare)
   station.expect_flush_of_north(spare > 0)
+}
+
+test "a flush goes by the station's own flush_room_litres" {
+  flush_room_litres = each(u32(0), 1000, 9000)
+  spare = each(0, 1)
+  var station =
+    with_food_on_north(14_000, flush_room_litres + spare, Settings { flush_room_litres })
+  station.expect_flush_of_north(spare > 0)
+}
+
+test "a flush stops at a full container, and keeps its waste on record for the next" {
+  var station = with_food_on_north(14_000, 5001)
+  station.plant.loads = [Load { kind: :food, litres: 14_000, branch: north }]
+  station.wait(5m)
+  expect station.orders == stopped(:no_room(:food)) and station.plant.delivered == [5001, 0, 0]
+  expect station.sequencer.branch_states()[north].litres == 14_000
+
+  station.plant.dock_empty(:food)
+  station.wait(5m)
+  expect station.orders == stopped(none) and station.plant.delivered == [14_000, 0, 0]
+}
+
+test "an inlet still needs room for the whole record" {
+  (free_litres, emptied) = each((14_200, 0), (14_500, 0), (14_501, 1))
+  var station = with_food_on_north(14_000, free_litres)
+  station.sequencer.suspect_blockage(north)
+  station.plant.fill(south_food, 100)
+  for _ in 0..300 {
+    station.wait(1s)
+    if emptied == 0 { expect station.orders.air_valve is none }
+  }
+
+  expect station.plant.emptied.size == emptied
+}
+
+test "a blockage is traced with as little room as a flush needs" {
+  var station = with_food_on_north(14_000, 5001)
+  station.plant.plugged = [fork.main_pipe]
+  station.wait(5m)
+  expect station.suspects() == [fork.main_pipe, north]
 }

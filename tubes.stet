@@ -230,9 +230,12 @@ export fn Sequencer.step(edit self, report: Report) -> Instructions {
   }
 
   // It has room for all the waste on record, whenever a run starts or an inlet is told to open. The
-  // record then has that inlet's litres too.
+  // record then has that inlet's litres too. A run with no inlets can do with `flush_room_litres`.
   claim if (old @run) is none and result.diverter is some(kind) {
     has_room(report, kind, recorded_litres(@pipe.branches))
+      or (@run is some(run)
+        and run.waiting.is_empty()
+        and has_room(report, kind, @settings.flush_room_litres))
   }
 
   claim if result.inlet is some(id) and id != (old self).open_inlet() {

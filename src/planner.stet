@@ -106,7 +106,10 @@ pub fn Planner.note_started(edit self, plan: Plan) {
 pub fn Planner.choose(self, now: Situation) -> Choice {
   proved require @fits(now.network) and now.settings.is_valid()
   claim if result is :start(plan) {
-    plan.fits(now.network) and now.allows(plan.kind, plan.branch) and now.has_room_for(plan.kind, 0)
+    plan.fits(now.network)
+      and now.allows(plan.kind, plan.branch)
+      and (now.has_room_for(plan.kind, 0)
+        or (plan.inlets.is_empty() and now.has_room_to_flush(plan.kind)))
   }
 
   claim if result is :start(plan) { plan.avoids(now.faults) }
@@ -163,7 +166,7 @@ fn flush_obstacle(now: Situation, kind: Kind, branch: BranchId) -> Hold? {
   require 0 <= branch < now.network.branches.size
 
   if now.obstacle(kind, branch) is some(hold) { return hold }
-  if now.has_room_for(kind, 0) { none } else { :no_room(kind) }
+  if now.has_room_to_flush(kind) { none } else { :no_room(kind) }
 }
 
 fn inlet_obstacle(now: Situation, id: InletId) -> Hold? {

@@ -110,6 +110,12 @@ pub fn Situation.has_room_for(self, kind: Kind, litres: Int) -> Bool {
   @pipe.litres() + litres < @report.room_for(kind)
 }
 
+// Whether a run with no inlets may start. It adds no waste, and stops if the container does fill
+// up.
+pub fn Situation.has_room_to_flush(self, kind: Kind) -> Bool {
+  min(@pipe.litres(), @settings.flush_room_litres) < @report.room_for(kind)
+}
+
 // Whether an inlet can be emptied and flushed before quiet hours, if it's opened after `delay`.
 // They stop the fan regardless, and waste that's cut off then lies in the pipe all night.
 pub fn Situation.has_time_for_inlet(self, branch: BranchId, delay: Duration) -> Bool {
