@@ -1,7 +1,10 @@
 // Runs that keep being stopped with the fan on.
 
-import ./fork { north, north_food, south_food, south_paper }
+import random
+import ./fork { north, north_food, south, south_food, south_paper }
 import ./src/pipe { BranchState }
+import ./src/settings { Settings }
+import ./src/situation { Fault }
 import ./station { Station, stopped }
 
 fn Station.count_fan_starts(edit self, time: Duration) -> Int {
@@ -19,7 +22,8 @@ test "a branch whose air valve loses its signal in every flush is listed, and le
   var station = fork.with_levels([80, 0, 80])
   station.plant.weak_air_valves[north] = 20
   expect station.count_fan_starts(8h) == 5
-  expect station.sequencer.current_faults().size == 1
+  expect station.sequencer.current_faults() == [:runs_cut_short(north)]
+  expect station.orders == stopped(:fault(:runs_cut_short(north)))
   expect station.sequencer.branch_states()[north]
     == BranchState { waste: :only(:food), litres: 400 }
 
@@ -32,4 +36,122 @@ test "a branch whose air valve loses its signal in every flush is listed, and le
   station.wait(10m)
   expect station.plant.emptied == [north_food, south_food, south_paper]
   expect station.plant.delivered == [800, 400, 0] and station.orders == stopped(none)
+}
+
+table Stop               | counts: Bool {
+  late_report            | true
+  bad_report             | true
+  inlet_not_closed       | true
+  air_valve_out_of_place | true
+  diverter_out_of_place  | true
+  no_air_reading         | true
+  quiet_hours            | false
+  no_room                | false
+  blockage               | false
+}
+
+// Keeps these food inlets full until a run is lining up, and returns its branch.
+fn Station.begin_run(edit self, inlets: [Int]) -> Int? {
+  @plant.dock_empty(:food)
+  for _ in 0..120 {
+    for inlet in inlets { @plant.fill(inlet, 100) }
+    @wait(1s)
+    if @orders.air_valve is some(branch) { return branch }
+  }
+
+  none
+}
+
+fn Station.start_fan(edit self) {
+  while not @orders.is_fan_on { @wait(1s) }
+}
+
+fn Station.stop_run(edit self, branch: Int, stop: Stop) {
+  if stop == :late_report { @plant.uptime += 2s }
+  var report = @plant.report()
+  match stop {
+    :late_report => {}
+    :bad_report => report.inlets = []
+    :inlet_not_closed => report.inlets[south_paper].valve = :unknown
+    :air_valve_out_of_place => report.air_valves[fork.main_pipe] = :unknown
+    :diverter_out_of_place => report.diverter = none
+    :no_air_reading => report.air_speed = none
+    :quiet_hours => report.time_of_day = 23h
+    :no_room => report.containers.food.is_docked = false
+    :blockage => @sequencer.suspect_blockage(branch)
+  }
+
+  @send(report)
+  expect @orders.hold is not none
+  @sequencer.clear_branch(branch)
+}
+
+fn Station.stop_runs_of_north(edit self, count: Int, stop: Stop) {
+  for _ in 0..count {
+    expect @begin_run([north_food]) == north
+    @start_fan()
+    @stop_run(north, stop)
+  }
+}
+
+test "a stop for quiet hours isn't counted, and doesn't set the count to zero" {
+  var station = fork.with_levels([0, 0, 0])
+  station.stop_runs_of_north(4, :air_valve_out_of_place)
+  station.stop_runs_of_north(1, :quiet_hours)
+  expect station.sequencer.current_faults().is_empty()
+
+  station.stop_runs_of_north(1, :air_valve_out_of_place)
+  expect station.sequencer.current_faults() == [:runs_cut_short(north)]
+}
+
+test "a finished flush sets the count to zero" {
+  var station = fork.with_levels([0, 0, 0], Settings { rest_time: 0s })
+  station.stop_runs_of_north(4, :air_valve_out_of_place)
+  station.wait(3m)
+  station.stop_runs_of_north(4, :air_valve_out_of_place)
+  expect station.sequencer.current_faults().is_empty()
+}
+
+test "however its runs end, a branch is listed at just the fifth stop that counts, and left alone" (
+  seed: u64,
+) {
+  set_time_limit(120s)
+  var rng = random.new(seed), station = fork.with_levels([0, 0, 0], Settings { rest_time: 0s })
+  var counts = [0, 0, 0], listed = List<Fault>()
+  for _ in 0..40 {
+    branch = station.begin_run([north_food, south_food]) else {
+      expect listed.has(:runs_cut_short(north)) and listed.has(:runs_cut_short(south))
+      break
+    }
+
+    expect not listed.has(:runs_cut_short(branch))
+    match rng.below(24) {
+      0 => {
+        station.restart()
+        counts = [0, 0, 0]
+      }
+      1 | 2 => {
+        while station.orders.air_valve == branch { station.wait(1s) }
+        counts[branch] = 0
+      }
+      // The fan is still off, so this doesn't count.
+      3 | 4 =>
+        station.stop_run(branch, if rng.below(2) == 0 { :bad_report } else { :no_air_reading })
+      else => {
+        station.start_fan()
+        station.wait(rng.below(30) * 1s)
+        stop = Stop.all[rng.below(Stop.all.size)]
+        station.stop_run(branch, stop)
+        if stop.counts { counts[branch] += 1 }
+        if counts[branch] == 5 { listed.push(:runs_cut_short(branch)) }
+      }
+    }
+
+    expect station.sequencer.current_faults() == listed
+    if rng.below(24) == 0 {
+      station.sequencer.reset_faults()
+      listed = []
+      counts = [0, 0, 0]
+    }
+  }
 }

@@ -7,13 +7,20 @@ import ./report { Report }
 import ./rules { ends_before_quiet_hours, holds_only, is_cut_off }
 import ./settings { Settings }
 
-// Equipment that didn't confirm an order in time. It's left out of runs until the faults are reset.
-pub type Fault = inlet_stuck(InletId) | air_valve_stuck(BranchId) | diverter_stuck(Kind)
+// Equipment that's left out of runs until the faults are reset. What's stuck didn't confirm an order
+// in time.
+pub type Fault =
+  | inlet_stuck(InletId)
+  | air_valve_stuck(BranchId)
+  | diverter_stuck(Kind)
+  // Five of this branch's runs were stopped with the fan on, for a bad report or a lost confirmation,
+  // with no finished flush in between. The cause may be anywhere, and was each stop's hold.
+  | runs_cut_short(BranchId)
 
 pub fn Fault.fits(self, network: Network) -> Bool {
   match self {
     :inlet_stuck(inlet) => 0 <= inlet < network.inlets.size
-    :air_valve_stuck(branch) => 0 <= branch < network.branches.size
+    :air_valve_stuck(branch) | :runs_cut_short(branch) => 0 <= branch < network.branches.size
     :diverter_stuck(_) => true
   }
 }
