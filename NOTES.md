@@ -1,8 +1,6 @@
 # Notes
 
 ## Open questions
-- **Should a flush that's cut short every time be given up?** We assume not. The fan then starts
-  about once a minute and the other kinds wait, with a hold shown but no fault listed.
 - **Should an inlet that never gets emptier raise an alarm?** We assume not, since a broken level
   sensor looks the same. One that's clogged, or is called back each time by a dip in the air, is
   tried after every rest, with no hold or fault.
@@ -19,6 +17,8 @@
 7. **No inlet is forgotten.** One that's due and can be reached gets its turn.
 8. **No record is too large to flush.** However many litres are on record, a container with more
    room than `flush_room_litres` is enough for a flush.
+9. **No run is tried for ever.** A branch whose runs keep being cut short is listed after five, and
+   then left alone until the faults are reset.
 
 ## Other rules
 - Each branch has an air valve at its far end, and each kind has one container.
@@ -33,8 +33,14 @@
   time plus `airflow_timeout`. If `max_report_gap` is longer than that time, it gets the difference
   as well.
 - Waste that a run left behind is flushed before its branch gets any more. A flush that's cut short
-  is tried again for as long as it takes, but takes turns with the other branches' flushes and with
-  due inlets of its kind. The other kinds wait, as they do for waste behind a blockage.
+  is tried again, but takes turns with the other branches' flushes and with due inlets of its kind.
+  The other kinds wait, as they do for waste behind a blockage.
+- A stop counts toward a branch's five if the fan was on and its hold is `late_report`, `bad_report`,
+  `inlet_not_closed`, `air_valve_out_of_place`, `diverter_out_of_place` or `no_air_reading`, whichever
+  valve is at fault. Only a finished flush of that branch, `reset_faults` or a restart sets the count
+  to zero. A probe that gets through is a finished flush.
+- The fifth stop shows its own hold, and lists `runs_cut_short`. No run opens that branch's air valve,
+  and its waste stays on record. The branches beyond it still run.
 - An inlet is passed over if its run ends, or runs out of room or time, before it's opened. When its
   turn next comes it goes first, and its nearer neighbours wait.
 - The fan stops between runs, and the diverter only moves once the air is still.
@@ -62,6 +68,6 @@
 - A valve that doesn't close after its run has ended shows as a hold, and isn't listed as a fault.
 - A malformed report stops the run. If it has the right number of inlets, they're still believed.
 - A level above 100% is taken as it's given.
-- A restart forgets turns, rest times and a blockage that was still being traced. From branch states
+- A restart forgets turns, rest times, counts of stops and a blockage that was still being traced. From branch states
   alone, it forgets faults and levels too.
 - A restart in the middle of a run may count its last inlet's load a second time, until the flush.

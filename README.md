@@ -43,7 +43,7 @@ equipment links. out/tubes.h documents every field and setting. Times are in mic
 | `resume_in_full` | In place of `new` after a restart, with the last save. It refuses one that doesn't fit the network |
 | `resume` | The same, if only the branch states were saved. Faults are then forgotten |
 | `suspect_blockage`, `clear_branch` | When the crew reports a blockage, or has cleared one |
-| `current_faults`, `reset_faults` | To list the equipment that didn't respond, and to use it again |
+| `current_faults`, `reset_faults` | To list the equipment that didn't respond and the branches whose runs kept being cut short, and to use them again |
 | `write_off_mixed_waste` | To send waste that a faulty inlet has mixed to the container for other rubbish |
 
 Free it with `tubes_drop_Sequencer`, and use it from one thread at a time. A list that it returns
@@ -95,9 +95,11 @@ For every network, and every sequence of reports and operator's calls:
   them are at `top_up_percent` or more, and the plan has the nearest first.
 - **Equipment that doesn't confirm in time stops the run.** That's the diverter and the air valve
   lining up, and an inlet opening or closing during a run, each by the station's own timeout. It's
-  listed as a fault, unless the same report stops the run for another reason, and nothing else is
-  ever listed. What's listed isn't used again until `reset_faults`, and `resume_in_full` restores the
-  list in its order. An inlet that's called back because the air slowed is only timed on closing.
+  listed as a fault, unless the same report stops the run for another reason. An inlet that's called
+  back because the air slowed is only timed on closing.
+- **A branch whose runs keep being cut short is listed at the fifth,** counted as NOTES.md says.
+  Nothing else is ever listed. What's listed isn't used again until `reset_faults`, and
+  `resume_in_full` restores the list in its order.
 - **An inlet is told to close at the first report after its `open_time`,** and sooner only if the
   air slows or the run stops.
 - **No call panics,** given values of the right types and enough memory.

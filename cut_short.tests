@@ -3,6 +3,7 @@
 import random
 import ./fork { north, north_food, south, south_food, south_paper }
 import ./src/pipe { BranchState }
+import ./src/samples
 import ./src/settings { Settings }
 import ./src/situation { Fault }
 import ./station { Station, stopped }
@@ -154,4 +155,16 @@ test "however its runs end, a branch is listed at just the fifth stop that count
       counts = [0, 0, 0]
     }
   }
+}
+
+test "the branches beyond a listed one still run" {
+  var station = Station.new([samples.north_near_food])
+  station.plant.weak_air_valves[samples.north] = 10
+  station.wait(10m)
+  expect station.sequencer.current_faults() == [:runs_cut_short(samples.north)]
+
+  station.plant.fill(samples.yard_food, 100)
+  station.wait(5m)
+  expect station.plant.emptied == [samples.north_near_food, samples.yard_food]
+  expect station.sequencer.branch_states()[samples.north].waste == :only(:food)
 }

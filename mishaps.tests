@@ -240,6 +240,10 @@ fn Station.watch(edit self, time: Duration) {
     suspects = @suspects()
     @wait(1s)
     expect suspects.all(branch => @suspects().has(branch))
+    if @orders.air_valve is some(branch) {
+      expect not @sequencer.current_faults().has(:runs_cut_short(branch))
+    }
+
     if @orders.inlet is some(inlet) {
       expect not @plant.route(@plant.inlets[inlet].branch).any(branch => suspects.has(branch))
       expect not @sequencer.current_faults().has(:inlet_stuck(inlet))
@@ -326,6 +330,9 @@ test "wherever a run is cut short, the container is only called full once it nea
   for _ in 0..inlets.size {
     station.wait(rng.below(120) * 1s)
     station.apply(:malformed_report(:no_air_valves))
+
+    // Five of these in a row could have a branch listed.
+    station.sequencer.reset_faults()
     if is_flush_held_up { continue }
     for _ in 0..300 {
       if station.sequencer.branch_states().all(state => state.waste == :nothing) { break }

@@ -103,13 +103,18 @@ fn resume(levels: [u8], faults: [Fault], branch_count: Size = 3) -> Sequencer {
 }
 
 test "saved faults keep their order" {
-  faults = [Fault.inlet_stuck(south_paper), :diverter_stuck(:other), :air_valve_stuck(north)]
+  faults = [
+    Fault.inlet_stuck(south_paper),
+    :diverter_stuck(:other),
+    :runs_cut_short(south),
+    :air_valve_stuck(north),
+  ]
   expect resume([0, 0, 0], faults).current_faults() == faults
 }
 
 test "saved data that doesn't fit the network is refused" {
   id = each(-1, 3)
-  fault = each(Fault.inlet_stuck(id), :air_valve_stuck(id))
+  fault = each(Fault.inlet_stuck(id), :air_valve_stuck(id), :runs_cut_short(id))
   expect resume([0, 0, 0], [:inlet_stuck(0), fault]) fails :saved_states_dont_match
   expect resume(List.filled(each(0, 2, 4), u8(0)), []) fails :saved_states_dont_match
   expect resume([0, 0, 0], [], branch_count: each(2, 4)) fails :saved_states_dont_match

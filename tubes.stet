@@ -33,12 +33,18 @@ pub type BadSetup = network(BadNetwork) | settings(BadSettings) | saved_states_d
 
 pub data UnknownBranch { branch: BranchId }
 
+// A branch is listed as a fault once this many of its runs have been cut short.
+const max_stops = 5
+
 pub type Sequencer {
   network: Network,
   settings: Settings,
   pipe: Pipe,
   planner: Planner,
   faults: List<Fault> = [],
+  // For each branch, the runs that a failed signal has stopped with the fan on, since its last
+  // flush.
+  stop_counts: List<Int>,
   run: Run? = none,
   last_end: RunEnd? = none,
 }
@@ -50,6 +56,11 @@ pub type Sequencer {
     @pipe.branches[run.branch].waste == :only(run.kind)
   }
   claim if @run is some(run) { run.avoids(@faults) }
+  claim @stop_counts.size == @network.branches.size
+  claim every branch, count in @stop_counts {
+    0 <= count < 5 or (count == 5 and @faults.has(:runs_cut_short(branch)))
+  }
+  claim every pub method except [step, reset_faults] { @stop_counts == old @stop_counts }
   // Only `step` puts a fault on the list, and only `reset_faults` takes one off.
   claim every pub method except [step] {
     every fault in @faults { (old @faults).has(fault) }
@@ -107,6 +118,20 @@ spec fn Sequencer.brings_turn_nearer(self, before: Planner, id: InletId) -> Bool
   first == id or @planner.moves_up(before, id)
 }
 
+// The branch's run had the fan on, and is now stopped for one of the reasons that count.
+spec fn Sequencer.is_cut_short(self, branch: BranchId, hold: Hold?) -> Bool {
+  @run is some(run)
+    and run.branch == branch
+    and run.needs_fan()
+    and hold is some(reason)
+    and reason is :late_report
+      | :bad_report
+      | :inlet_not_closed(_)
+      | :air_valve_out_of_place(_)
+      | :diverter_out_of_place
+      | :no_air_reading
+}
+
 spec fn Sequencer.has_waste_of(self, id: InletId) -> Bool {
   @network.inlets.get(id) is some(inlet)
     and includes(@pipe.branches[inlet.branch].waste, inlet.kind)
@@ -122,6 +147,7 @@ spec fn Sequencer.is_set_up_with(
     and @network.inlets == inlets
     and @settings == settings
     and @run is none
+    and every count in @stop_counts { count == 0 }
 }
 
 export fn default_settings() -> Settings { Settings {} }
@@ -135,7 +161,13 @@ export fn Sequencer.new(branches: [Branch], inlets: [Inlet], settings: Settings)
 
   network = Network.new(branches, inlets) catch problem { fail :network(problem) }
   settings.validate() catch problem { fail :settings(problem) }
-  Sequencer { network, settings, pipe: Pipe.empty(network), planner: Planner.new(inlets.size) }
+  Sequencer {
+    network,
+    settings,
+    pipe: Pipe.empty(network),
+    planner: Planner.new(inlets.size),
+    stop_counts: List.filled(branches.size, 0),
+  }
 }
 
 // Sets up a station again after a restart, if only its `branch_states` were saved. It knows of
@@ -271,7 +303,7 @@ export fn Sequencer.step(edit self, report: Report) -> Instructions {
   claim if result.air_valve is some(branch) { not is_cut_off(@network, @pipe.branches, branch) }
 
   // **Equipment that doesn't confirm an order in time stops the run.** It's listed as a fault,
-  // unless the same report stops the run for another reason. Nothing else is ever listed.
+  // unless the same report stops the run for another reason.
   claim if (old self).overdue(report) is some(fault) {
     @run is none and result.hold is some(hold) and (@faults.has(fault) or hold is not :fault(_))
   }
@@ -280,13 +312,37 @@ export fn Sequencer.step(edit self, report: Report) -> Instructions {
     if report.fits(@network) and run.is_undisturbed(@situation(report)) { @faults.has(fault) }
   }
 
+  // **A branch whose runs keep being cut short is listed after five.** Only a run that finishes its
+  // flush sets the count back.
+  claim every branch, count in old @stop_counts {
+    has_finished = (old @run)?.branch == branch and @run is none and result.hold is none
+    @stop_counts[branch]
+      == if (old self).is_cut_short(branch, result.hold) {
+        count + 1
+      } else if has_finished {
+        0
+      } else {
+        count
+      }
+  }
+
+  claim if (old @run) is some(run) and @run is none and result.hold is none {
+    run.is_flushed_by(report, @settings, @network)
+  }
+
+  // Nothing else is ever listed.
   claim every fault in @faults {
-    (old @faults).has(fault) or (old self).overdue(report) == fault
+    (old @faults).has(fault)
+      or (old self).overdue(report) == fault
+      or (fault is :runs_cut_short(branch) and @stop_counts.get(branch) == 5)
   }
 
   // **What's listed isn't used.**
   claim if result.inlet is some(id) { not @faults.has(:inlet_stuck(id)) }
-  claim if result.air_valve is some(branch) { not @faults.has(:air_valve_stuck(branch)) }
+  claim if result.air_valve is some(branch) {
+    not @faults.has(:air_valve_stuck(branch)) and not @faults.has(:runs_cut_short(branch))
+  }
+
   claim if result.diverter is some(kind) { not @faults.has(:diverter_stuck(kind)) }
 
   // **Each stage takes the station's own time,** counted from the report that began it.
@@ -348,7 +404,11 @@ export fn Sequencer.step(edit self, report: Report) -> Instructions {
   if report.covers_inlets(@network) { @pipe.observe(@network, @settings, report) }
   if not report.fits(@network) {
     // This report's clock may be as wrong as the rest of it.
-    if @run.take() is some(run) { @end_run(run.last_report, :bad_report) }
+    if @run.take() is some(run) {
+      @count_stop(run, :bad_report)
+      @end_run(run.last_report, :bad_report)
+    }
+
     return Instructions { hold: :bad_report }
   }
 
@@ -412,7 +472,12 @@ export fn Sequencer.write_off_mixed_waste(edit self) {
 export fn Sequencer.current_faults(self) -> [Fault] { @faults }
 
 // Call this after a repair. Whatever is still broken is found again when it's next used.
-export fn Sequencer.reset_faults(edit self) { @faults.clear() }
+export fn Sequencer.reset_faults(edit self) {
+  claim @faults.is_empty() and every count in @stop_counts { count == 0 }
+
+  @faults.clear()
+  @stop_counts = List.filled(@stop_counts.size, 0)
+}
 
 fn Sequencer.start_run(edit self, report: Report) -> Hold? {
   proved require report.fits(@network)
@@ -474,6 +539,7 @@ fn Sequencer.continue_run(edit self, take run: Run, report: Report) -> Hold? {
     }
     :flushed => {
       @pipe.mark_flushed(@network, run.branch)
+      @stop_counts[run.branch] = 0
       none
     }
     :stalled => {
@@ -488,11 +554,22 @@ fn Sequencer.continue_run(edit self, take run: Run, report: Report) -> Hold? {
       @faults.push_unique(fault)
       :fault(fault)
     }
-    :stopped(reason) => reason
+    :stopped(reason) => {
+      @count_stop(run, reason)
+      reason
+    }
   }
 
   @end_run(report.uptime, hold)
   hold
+}
+
+fn Sequencer.count_stop(edit self, run: Run, reason: Hold) {
+  proved require @run is none and run.fits(@network) and run.avoids(@faults)
+
+  if not run.needs_fan() or not reason.is_signal_failure() { return }
+  @stop_counts[run.branch] += 1
+  if @stop_counts[run.branch] == max_stops { @faults.push(:runs_cut_short(run.branch)) }
 }
 
 fn Sequencer.end_run(edit self, uptime: Duration, hold: Hold?) {

@@ -532,12 +532,13 @@ test "a flush that's cut short every time doesn't starve the other branches of i
   station.wait(10m)
   expect station.plant.emptied == [north_near_food, south_food]
 
-  // It's still tried between the other runs, and nothing more is sent into its branch.
+  // Nothing more is sent into its branch.
   station.plant.fill(north_far_food, 100)
   station.wait(10m)
   expect station.plant.emptied == [north_near_food, south_food]
 
   station.plant.weak_air_valves = Map()
+  station.sequencer.reset_faults()
   station.wait(10m)
   expect station.plant.delivered == [1500, 500, 0]
 }

@@ -24,6 +24,7 @@ pub spec fn Plan.fits(self, network: Network) -> Bool {
 pub spec fn Plan.avoids(self, faults: [Fault]) -> Bool {
   not faults.has(:diverter_stuck(@kind))
     and not faults.has(:air_valve_stuck(@branch))
+    and not faults.has(:runs_cut_short(@branch))
     and every id in @inlets { not faults.has(:inlet_stuck(id)) }
 }
 

@@ -7,14 +7,15 @@ import ./report { Report }
 import ./rules { ends_before_quiet_hours, holds_only, is_cut_off }
 import ./settings { Settings }
 
-// Equipment that's left out of runs until the faults are reset. What's stuck didn't confirm an order
-// in time.
+// Equipment that's left out of runs until the faults are reset. What's stuck didn't confirm an
+// order in time.
 pub type Fault =
   | inlet_stuck(InletId)
   | air_valve_stuck(BranchId)
   | diverter_stuck(Kind)
-  // Five of this branch's runs were stopped with the fan on, for a bad report or a lost confirmation,
-  // with no finished flush in between. The cause may be anywhere, and was each stop's hold.
+  // Five of this branch's runs were stopped with the fan on, for a bad report or a lost
+  // confirmation, with no finished flush in between. The cause may be anywhere, and was each stop's
+  // hold.
   | runs_cut_short(BranchId)
 
 pub fn Fault.fits(self, network: Network) -> Bool {
@@ -53,6 +54,16 @@ pub type Hold =
   // out of range.
   | bad_report
 
+// Whether a report or a signal failed. That may pass, so the run is tried again, but not for ever.
+pub fn Hold.is_signal_failure(self) -> Bool {
+  match self {
+    :late_report | :bad_report | :no_air_reading => true
+    :inlet_not_closed(_) | :air_valve_out_of_place(_) | :diverter_out_of_place => true
+    :quiet_hours | :blockage(_) | :other_waste(_) | :mixed_waste => false
+    :no_room(_) | :fault(_) | :air_not_still => false
+  }
+}
+
 pub data Situation {
   network: read Network,
   settings: read Settings,
@@ -78,7 +89,7 @@ pub fn Situation.obstacle(self, kind: Kind, branch: BranchId) -> Hold? {
   if @pipe.blockage_on_route(@network, branch) is some(suspect) { return :blockage(suspect) }
   if @pipe.other_waste(kind) is some(source) { return :other_waste(source) }
   if @report.room_for(kind) == 0 { return :no_room(kind) }
-  for fault in [Fault.diverter_stuck(kind), :air_valve_stuck(branch)] {
+  for fault in [Fault.diverter_stuck(kind), :air_valve_stuck(branch), :runs_cut_short(branch)] {
     if @faults.has(fault) { return :fault(fault) }
   }
 
