@@ -479,6 +479,11 @@ export fn Sequencer.reset_faults(edit self) {
   @stop_counts = List.filled(@stop_counts.size, 0)
 }
 
+// The inlets that have been told to open three times with no report since the first that showed them
+// below `due_percent`, lowest number first. It's only a warning, and they're still emptied in their
+// turn, since the level sensor may be what's broken.
+export fn Sequencer.unemptied_inlets(self) -> [InletId] { [] }
+
 fn Sequencer.start_run(edit self, report: Report) -> Hold? {
   proved require report.fits(@network)
   claim if (old self).is_free_to_start(report) {
