@@ -1,9 +1,7 @@
 # Notes
 
 ## Open questions
-- **Should an inlet that never gets emptier raise an alarm?** We assume not, since a broken level
-  sensor looks the same. One that's clogged, or is called back each time by a dip in the air, is
-  tried after every rest, with no hold or fault.
+None.
 
 ## Rules that must always hold
 1. **Kinds stay apart.** No inlet is opened while another kind of waste may still be in the pipe.
@@ -46,6 +44,9 @@
 - The fan stops between runs, and the diverter only moves once the air is still.
 - An inlet is shut at the first slow reading. If it hadn't yet confirmed open, its run opens no
   more inlets. Either way it then rests, as if it had been emptied.
+- An inlet is warned of at its third order to open, if no report since the first has shown it below
+  `due_percent`. It's still emptied in its turn. The warning ends at the next report that does, even
+  if its valve has no signal, or at a restart, but not at `reset_faults`.
 - One valve anywhere that isn't confirmed closed, even for lack of a signal, holds up the whole
   network.
 - A container needs more room than the inlet's waste and all unflushed waste together. A run only
@@ -68,6 +69,6 @@
 - A valve that doesn't close after its run has ended shows as a hold, and isn't listed as a fault.
 - A malformed report stops the run. If it has the right number of inlets, they're still believed.
 - A level above 100% is taken as it's given.
-- A restart forgets turns, rest times, counts of stops and a blockage that was still being traced. From branch states
+- A restart forgets turns, rest times, counts of stops and of openings, and a blockage that was still being traced. From branch states
   alone, it forgets faults and levels too.
 - A restart in the middle of a run may count its last inlet's load a second time, until the flush.

@@ -44,6 +44,7 @@ equipment links. out/tubes.h documents every field and setting. Times are in mic
 | `resume` | The same, if only the branch states were saved. Faults are then forgotten |
 | `suspect_blockage`, `clear_branch` | When the crew reports a blockage, or has cleared one |
 | `current_faults`, `reset_faults` | To list the equipment that didn't respond and the branches whose runs kept being cut short, and to use them again |
+| `unemptied_inlets` | To warn the operator of inlets that still look full after three openings. They're clogged, or their sensors are broken |
 | `write_off_mixed_waste` | To send waste that a faulty inlet has mixed to the container for other rubbish |
 
 Free it with `tubes_drop_Sequencer`, and use it from one thread at a time. A list that it returns
@@ -100,6 +101,9 @@ For every network, and every sequence of reports and operator's calls:
 - **A branch whose runs keep being cut short is listed at the fifth,** counted as NOTES.md says.
   Nothing else is ever listed. What's listed isn't used again until `reset_faults`, and
   `resume_in_full` restores the list in its order.
+- **An inlet that never empties is warned of.** `unemptied_inlets` has just those that have been told
+  to open three times since a report last showed them below `due_percent`, or since the program
+  started, lowest number first.
 - **An inlet is told to close at the first report after its `open_time`,** and sooner only if the
   air slows or the run stops.
 - **No call panics,** given values of the right types and enough memory.

@@ -5,6 +5,7 @@
 must not panic
 
 import ./src/network { BadNetwork, Branch, BranchId, Inlet, InletId, Kind, Network }
+import ./src/openings { Openings }
 import ./src/pipe { BranchState, Pipe }
 import ./src/planner { Planner, can_flush }
 import ./src/report { Report }
@@ -41,6 +42,7 @@ pub type Sequencer {
   settings: Settings,
   pipe: Pipe,
   planner: Planner,
+  openings: Openings,
   faults: List<Fault> = [],
   // For each branch, the runs that a failed signal has stopped with the fan on, since its last
   // flush.
@@ -57,6 +59,7 @@ pub type Sequencer {
   }
   claim if @run is some(run) { run.avoids(@faults) }
   claim @stop_counts.size == @network.branches.size
+    and @openings.counts.size == @network.inlets.size
   claim every branch, count in @stop_counts {
     0 <= count < 5 or (count == 5 and @faults.has(:runs_cut_short(branch)))
   }
@@ -83,6 +86,7 @@ pub type Sequencer {
   }
   // Only `step` moves a run or the turns on, and nothing changes the setup.
   claim every pub method except [step] { @run == old @run and identical(@planner, old @planner) }
+  claim every pub method except [step] { @openings == old @openings }
   claim every pub method { @network == old @network and @settings == old @settings }
 
 // When a run ended, and what cut it short if anything did.
@@ -147,7 +151,8 @@ spec fn Sequencer.is_set_up_with(
     and @network.inlets == inlets
     and @settings == settings
     and @run is none
-    and every count in @stop_counts { count == 0 }
+    and (every count in @stop_counts { count == 0 })
+    and every count in @openings.counts { count == 0 }
 }
 
 export fn default_settings() -> Settings { Settings {} }
@@ -166,6 +171,7 @@ export fn Sequencer.new(branches: [Branch], inlets: [Inlet], settings: Settings)
     settings,
     pipe: Pipe.empty(network),
     planner: Planner.new(inlets.size),
+    openings: Openings.new(inlets.size),
     stop_counts: List.filled(branches.size, 0),
   }
 }
@@ -401,7 +407,21 @@ export fn Sequencer.step(edit self, report: Report) -> Instructions {
       or ((old @run) is none and @run is some(run) and run.waiting.first() == id)
   }
 
-  if report.covers_inlets(@network) { @pipe.observe(@network, @settings, report) }
+  // **An inlet that never empties is warned of** at three orders to open, counted since the last
+  // report that showed it below the due level.
+  claim every id, count in old @openings.counts {
+    is_low = report.inlets.size == @network.inlets.size
+      and report.inlets[id].level_percent < @settings.due_percent
+    is_ordered = result.inlet == id and (old self).open_inlet() != id
+    @openings.counts[id]
+      == min(3, (if is_low { 0 } else { count }) + (if is_ordered { 1 } else { 0 }))
+  }
+
+  if report.covers_inlets(@network) {
+    @pipe.observe(@network, @settings, report)
+    @openings.observe(report, @settings.due_percent)
+  }
+
   if not report.fits(@network) {
     // This report's clock may be as wrong as the rest of it.
     if @run.take() is some(run) {
@@ -479,10 +499,15 @@ export fn Sequencer.reset_faults(edit self) {
   @stop_counts = List.filled(@stop_counts.size, 0)
 }
 
-// The inlets that have been told to open three times with no report since the first that showed them
-// below `due_percent`, lowest number first. It's only a warning, and they're still emptied in their
-// turn, since the level sensor may be what's broken.
-export fn Sequencer.unemptied_inlets(self) -> [InletId] { [] }
+// The inlets that have been told to open three times with no report since the first that showed
+// them below `due_percent`, lowest number first. It's only a warning, and they're still emptied in
+// their turn, since the level sensor may be what's broken.
+export fn Sequencer.unemptied_inlets(self) -> [InletId] {
+  claim every id: InletId { result.has(id) == (@openings.counts.get(id) == 3) }
+  claim result.is_sorted()
+
+  @openings.unemptied
+}
 
 fn Sequencer.start_run(edit self, report: Report) -> Hold? {
   proved require report.fits(@network)
@@ -536,6 +561,7 @@ fn Sequencer.continue_run(edit self, take run: Run, report: Report) -> Hold? {
     :going => {
       if not was_open and run.open_inlet() is some(inlet) {
         @pipe.note_order_to_open(@network, inlet)
+        @openings.note_order_to_open(inlet)
         @planner.note_opened(inlet, report.uptime)
       }
 

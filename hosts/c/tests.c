@@ -132,6 +132,18 @@ static void test_an_operator_deals_with_faults_and_mixed_waste(void) {
   tubes_drop_Sequencer(&sequencer);
 }
 
+static void test_an_inlet_that_stays_full_is_warned_of(void) {
+  tubes_Sequencer sequencer = new_sequencer(district_branches, district_inlets);
+  Plant plant = plant_new(12 * HOUR);
+  while (plant.uptime < 35 * MINUTE) {
+    plant.inlets[YARD_FOOD].level_percent = 100;
+    run_for(&sequencer, &plant, SECOND);
+  }
+  tubes_IntSlice unemptied = tubes_Sequencer_unemptied_inlets(&sequencer);
+  EXPECT(unemptied.size == 1 && unemptied.data[0] == YARD_FOOD);
+  tubes_drop_Sequencer(&sequencer);
+}
+
 // The planner's worst case, in a network far larger than a district's: every inlet is due, and each
 // is at the end of a long chain of branches that's blocked at the station.
 static void test_a_large_network_is_planned_between_two_reports(void) {
@@ -173,5 +185,6 @@ int main(void) {
   test_a_restart_remembers_waste_and_blockages();
   test_a_restart_remembers_levels_and_faults();
   test_an_operator_deals_with_faults_and_mixed_waste();
+  test_an_inlet_that_stays_full_is_warned_of();
   test_a_large_network_is_planned_between_two_reports();
 }
