@@ -32,15 +32,8 @@ static void print_changes(const Plant *plant, const tubes_Instructions *last, co
   if (next->hold.is_some && !last->hold.is_some) print_hold(plant, next->hold.value);
 }
 
-int main(void) {
-  tubes_Settings settings = tubes_default_settings();
-  tubes_SequencerOrBadSetup made = tubes_Sequencer_new(district_branches, district_inlets, &settings);
-  if (made.kind != tubes_SequencerOrBadSetup_ok) {
-    fputs("The network or the settings were refused.\n", stderr);
-    return 1;
-  }
-  tubes_Sequencer *sequencer = &made.ok;
-
+// Returns 0 if all went well.
+static int play_morning(tubes_Sequencer *sequencer) {
   Plant plant = plant_new(6 * HOUR + 55 * MINUTE);
   for (int i = 0; i < INLET_COUNT; i++) plant.inlets[i].level_percent = 80;
   plant.plugged_branch = NORTH;
@@ -65,6 +58,18 @@ int main(void) {
   for (int kind = 0; kind < KIND_COUNT; kind++) {
     printf("%s: %u litres\n", kind_names[kind], (unsigned)plant.litres_delivered[kind]);
   }
-  tubes_drop_Sequencer(sequencer);
   return plant.is_contaminated;
+}
+
+int main(void) {
+  tubes_Settings settings = tubes_default_settings();
+  tubes_SequencerOrBadSetup made = tubes_Sequencer_new(district_branches, district_inlets, &settings);
+  if (made.kind != tubes_SequencerOrBadSetup_ok) {
+    fputs("The network or the settings were refused.\n", stderr);
+    return 1;
+  }
+
+  int status = play_morning(&made.ok);
+  tubes_drop_Sequencer(&made.ok);
+  return status;
 }

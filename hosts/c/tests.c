@@ -1,17 +1,9 @@
 // Calls each export from C. The rules themselves are tested in Stet.
 #include <stdio.h>
-#include <stdlib.h>
 #include <string.h>
 #include <time.h>
+#include "expect.h"
 #include "plant.h"
-
-#define EXPECT(condition) \
-  do { \
-    if (!(condition)) { \
-      fprintf(stderr, "%s:%d: failed: %s\n", __FILE__, __LINE__, #condition); \
-      exit(1); \
-    } \
-  } while (0)
 
 enum { NORTH_PAPER = 2, YARD_FOOD = 3, SOUTH_PAPER = 5 };
 
