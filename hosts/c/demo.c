@@ -1,5 +1,6 @@
 // A station's control loop, for one simulated morning on which the north branch is blocked.
 #include <stdio.h>
+#include <string.h>
 #include "plant.h"
 
 static const char *const kind_names[KIND_COUNT] = {"food", "paper", "other"};
@@ -10,14 +11,41 @@ static void print_time(const Plant *plant) {
   printf("%02d:%02d:%02d  ", seconds / 3600, seconds / 60 % 60, seconds % 60);
 }
 
-static void print_hold(const Plant *plant, tubes_Hold hold) {
-  print_time(plant);
-  switch (hold.kind) {
-    case tubes_Hold_quiet_hours: puts("held: quiet hours"); break;
-    case tubes_Hold_blockage: printf("held: blockage suspected in %s\n", branch_names[hold.blockage]); break;
-    case tubes_Hold_no_room: printf("held: no room for %s\n", kind_names[hold.no_room]); break;
-    default: printf("held: reason %d in tubes.h\n", hold.kind);
+typedef struct { char text[80]; } Reason;
+
+#define SAY(...) snprintf(reason.text, sizeof reason.text, __VA_ARGS__)
+
+static Reason describe_fault(tubes_Fault fault) {
+  Reason reason = {""};
+  switch (fault.kind) {
+    case tubes_Fault_inlet_stuck: SAY("inlet %d is stuck", (int)fault.inlet_stuck); break;
+    case tubes_Fault_air_valve_stuck: SAY("air valve stuck in %s", branch_names[fault.air_valve_stuck]); break;
+    case tubes_Fault_diverter_stuck: SAY("diverter can't reach %s", kind_names[fault.diverter_stuck]); break;
+    case tubes_Fault_runs_cut_short: SAY("runs keep stopping in %s", branch_names[fault.runs_cut_short]); break;
+    default: SAY("fault %d in tubes.h", fault.kind);
   }
+  return reason;
+}
+
+// No two holds read the same, and the text is empty if there's none.
+static Reason describe_hold(tubes_HoldOrNone held) {
+  Reason reason = {""};
+  if (!held.is_some) return reason;
+
+  tubes_Hold hold = held.value;
+  switch (hold.kind) {
+    case tubes_Hold_quiet_hours: SAY("quiet hours"); break;
+    case tubes_Hold_blockage: SAY("blockage suspected in %s", branch_names[hold.blockage]); break;
+    case tubes_Hold_other_waste: SAY("other waste in %s", branch_names[hold.other_waste]); break;
+    case tubes_Hold_no_room: SAY("no room for %s", kind_names[hold.no_room]); break;
+    case tubes_Hold_fault: return describe_fault(hold.fault);
+    case tubes_Hold_inlet_not_closed: SAY("inlet %d isn't closed", (int)hold.inlet_not_closed); break;
+    case tubes_Hold_air_valve_out_of_place:
+      SAY("air valve out of place in %s", branch_names[hold.air_valve_out_of_place]);
+      break;
+    default: SAY("reason %d in tubes.h", hold.kind);
+  }
+  return reason;
 }
 
 static void print_changes(const Plant *plant, const tubes_Instructions *last, const tubes_Instructions *next) {
@@ -29,7 +57,11 @@ static void print_changes(const Plant *plant, const tubes_Instructions *last, co
     print_time(plant);
     printf("  open inlet %d\n", (int)next->inlet.value);
   }
-  if (next->hold.is_some && !last->hold.is_some) print_hold(plant, next->hold.value);
+  Reason reason = describe_hold(next->hold);
+  if (next->hold.is_some && strcmp(reason.text, describe_hold(last->hold).text) != 0) {
+    print_time(plant);
+    printf("held: %s\n", reason.text);
+  }
 }
 
 // Returns 0 if all went well.
