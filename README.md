@@ -68,6 +68,9 @@ For every network, and every sequence of reports and operator's calls:
   report with the right number of inlets. Waste only comes off after its branch has had a whole
   flush time of unbroken airflow with every inlet closed. The one exception is that an operator can
   relabel mixed waste as other rubbish.
+- **A spill that nobody saw goes on record too,** if the inlet's level is then down by more than
+  `level_noise_percent`. That's the same after its valve had no signal, after a gap in the reports
+  longer than `max_report_gap`, and after `resume_in_full`, where it goes by the saved level.
 - **Waste goes to its own container.** The fan is only on while the report confirms the diverter at
   the container for the pipe's one kind, docked and not full. A run keeps to one container, and only
   starts while the air is reported still.
@@ -120,10 +123,11 @@ times are long enough, and that the caller obeys. None of them rests on a check 
 - That the record doesn't run so high that a container with room is called full. One with no more
   than `flush_room_litres` still can be, and so can any while the waste can't be flushed.
 - Noticing and tracing blockages, and which `hold` the operator is shown.
-- How many litres are recorded for an inlet that opens by itself, and noticing one that has emptied
-  while its valve had no signal or no reports came.
+- How many litres are recorded for an inlet that opens by itself, and that a smaller fall in level,
+  or one that's seen with the valve closed, isn't taken for a spill.
+- That saving as seldom as the table above says is enough.
 - That the last flush ends before quiet hours, which it may not if the air dips.
-- Refusing a bad setup, and the calls from C.
+- Refusing a bad setup or a save that doesn't fit, the calls from C, and what the demo prints.
 
 The tests run the library against a simulated plant that fails on any harm.
 [mishaps.tests](mishaps.tests) generates districts of up to 24 inlets, their settings, and days of

@@ -58,6 +58,11 @@ pub type Sequencer {
     @pipe.branches[run.branch].waste == :only(run.kind)
   }
   claim if @run is some(run) { run.avoids(@faults) }
+  // A flush follows a report that showed every inlet, so it can't end at one that reveals a spill.
+  claim if @run is some(run) { @pipe.last_seen == run.last_report }
+  claim if @run is some(run) and run.stage == :flushing {
+    every id in 0..@network.inlets.size { not @pipe.has_lost_sight_of(id) }
+  }
   claim @stop_counts.size == @network.branches.size
     and @openings.counts.size == @network.inlets.size
   claim every branch, count in @stop_counts {
@@ -83,6 +88,14 @@ pub type Sequencer {
   }
   claim every pub method except [step] {
     every branch, before in old @pipe.branches { @pipe.branches[branch].litres == before.litres }
+  }
+  // Only a report changes what's known of the inlets.
+  claim every pub method except [step] {
+    @pipe.trusted_levels == old @pipe.trusted_levels
+      and @pipe.last_seen == old @pipe.last_seen
+      and every id in 0..@network.inlets.size {
+        @pipe.has_lost_sight_of(id) == (old @pipe).has_lost_sight_of(id)
+      }
   }
   // Only `step` moves a run or the turns on, and nothing changes the setup.
   claim every pub method except [step] { @run == old @run and identical(@planner, old @planner) }
@@ -212,6 +225,7 @@ export fn Sequencer.resume_in_full(
       and result.branch_states() == states
       and result.trusted_levels() == levels
       and result.current_faults() == faults
+      and every id in 0..inlets.size { result.pipe.has_lost_sight_of(id) }
   }
 
   if states.size != branches.size or levels.size != inlets.size { fail :saved_states_dont_match }
@@ -246,6 +260,19 @@ export fn Sequencer.step(edit self, report: Report) -> Instructions {
     every id, inlet in report.inlets {
       if inlet.valve is :moving | :open { @has_waste_of(id) }
     }
+  }
+
+  // So it has of one that has emptied unseen, in a gap, without a signal or across a restart.
+  claim if report.inlets.size == @network.inlets.size {
+    every id in 0..report.inlets.size {
+      if (old @pipe).finds_emptied(report, @settings, id) { @has_waste_of(id) }
+    }
+  }
+
+  claim if report.inlets.size == @network.inlets.size {
+    @pipe.is_up_to_date(report) and @pipe.keeps_silent_levels(old @pipe, report)
+  } else {
+    identical(@pipe, old @pipe)
   }
 
   // It stays there until its own branch has had a whole flush, with no inlet open and no break.
@@ -510,7 +537,7 @@ export fn Sequencer.unemptied_inlets(self) -> [InletId] {
 }
 
 fn Sequencer.start_run(edit self, report: Report) -> Hold? {
-  proved require report.fits(@network)
+  proved require report.fits(@network) and @pipe.is_up_to_date(report)
   claim if (old self).is_free_to_start(report) {
     every id in 0..@network.inlets.size {
       if (old @planner).can_empty(@situation(report), id) { @brings_turn_nearer(old @planner, id) }
@@ -551,7 +578,7 @@ fn Sequencer.start_run(edit self, report: Report) -> Hold? {
 // Puts the run back only if it goes on.
 fn Sequencer.continue_run(edit self, take run: Run, report: Report) -> Hold? {
   proved require report.fits(@network) and run.fits(@network) and run.is_consistent(@settings)
-  proved require @run is none and run.avoids(@faults)
+  proved require @run is none and run.avoids(@faults) and @pipe.is_up_to_date(report)
   proved require if run.open_inlet() is not none {
     includes(@pipe.branches[run.branch].waste, run.kind)
   }

@@ -2,7 +2,7 @@
 
 import ./network { BranchId, Inlet, InletId, Kind, Network }
 import ./report { InletReport, Report }
-import ./rules { includes, is_cut_off, keeps_waste, recorded_litres }
+import ./rules { includes, is_cut_off, is_on_time, keeps_waste, recorded_litres }
 import ./settings { Settings }
 
 pub type Waste = nothing | only(Kind) | mixed
@@ -32,7 +32,7 @@ pub type Pipe {
   pub readonly trusted_levels: List<u8>,
   chutes: List<Chute>,
   // The uptime of the last report that showed the inlets.
-  last_seen: Duration = 0s,
+  pub readonly last_seen: Duration = 0s,
 }
 
 pub fn Pipe.empty(network: Network) -> Pipe {
@@ -77,6 +77,36 @@ pub spec fn Pipe.has_noted(self, network: Network, report: Report, count: Int) -
 pub spec fn Pipe.has_levels_of(self, report: Report) -> Bool {
   @chutes.size == report.inlets.size and every id, inlet in report.inlets {
     if inlet.valve == :closed { @chutes[id].level_percent == inlet.level_percent }
+  }
+}
+
+// The inlet's level was last trusted before its valve lost its signal, or before a restart.
+pub spec fn Pipe.has_lost_sight_of(self, id: InletId) -> Bool {
+  0 <= id < @chutes.size and @chutes[id].has_lost_signal
+}
+
+// The inlet is seen again after an outage, and its level is down by more than the noise.
+pub spec fn Pipe.finds_emptied(self, report: Report, settings: Settings, id: InletId) -> Bool {
+  inlet = report.inlets.get(id) else return false
+  trusted = @trusted_levels.get(id) else return false
+  inlet.valve != :unknown
+    and (@has_lost_sight_of(id) or not is_on_time(report, settings, @last_seen))
+    and trusted - inlet.level_percent > settings.level_noise_percent
+}
+
+// It was last shown this report, and trusts its level for just the inlets whose valves have a
+// signal.
+pub spec fn Pipe.is_up_to_date(self, report: Report) -> Bool {
+  @last_seen == report.uptime and every id, inlet in report.inlets {
+    @has_lost_sight_of(id) == (inlet.valve == :unknown)
+      and if inlet.valve != :unknown { @trusted_levels.get(id) == inlet.level_percent }
+  }
+}
+
+// The inlets that the report shows without a signal keep the levels that were trusted `before`.
+pub spec fn Pipe.keeps_silent_levels(self, before: Pipe, report: Report) -> Bool {
+  every id, inlet in report.inlets {
+    if inlet.valve == :unknown { @trusted_levels.get(id) == before.trusted_levels.get(id) }
   }
 }
 
@@ -139,6 +169,12 @@ pub fn Pipe.observe(edit self, network: Network, settings: Settings, report: Rep
   require @fits(network), report.covers_inlets(network)
   claim @fits(network) and @remembers(old self)
   claim @has_noted(network, report, network.inlets.size) and @has_levels_of(report)
+  claim @is_up_to_date(report) and @keeps_silent_levels(old self, report)
+  claim every id, inlet in network.inlets {
+    if (old self).finds_emptied(report, settings, id) {
+      includes(@branches[inlet.branch].waste, inlet.kind)
+    }
+  }
 
   is_after_gap = not 0s <= report.uptime - @last_seen <= settings.max_report_gap
   @last_seen = report.uptime
