@@ -33,12 +33,12 @@ None.
 - Waste that a run left behind is flushed before its branch gets any more. A flush that's cut short
   is tried again, but takes turns with the other branches' flushes and with due inlets of its kind.
   The other kinds wait, as they do for waste behind a blockage.
-- A stop counts toward a branch's five if the fan was on and its hold is `late_report`, `bad_report`,
-  `inlet_not_closed`, `air_valve_out_of_place`, `diverter_out_of_place` or `no_air_reading`, whichever
-  valve is at fault. Only a finished flush of that branch, `reset_faults` or a restart sets the count
-  to zero. A probe that gets through is a finished flush.
-- The fifth stop shows its own hold, and lists `runs_cut_short`. No run opens that branch's air valve,
-  and its waste stays on record. The branches beyond it still run.
+- A stop counts toward a branch's five if the fan was on and its hold is `late_report`,
+  `bad_report`, `inlet_not_closed`, `air_valve_out_of_place`, `diverter_out_of_place` or
+  `no_air_reading`, whichever valve is at fault. Only a finished flush of that branch,
+  `reset_faults` or a restart sets the count to zero. A probe that gets through is a finished flush.
+- The fifth stop shows its own hold, and lists `runs_cut_short`. No run opens that branch's air
+  valve, and its waste stays on record. The branches beyond it still run.
 - An inlet is passed over if its run ends, or runs out of room or time, before it's opened. When its
   turn next comes it goes first, and its nearer neighbours wait.
 - The fan stops between runs, and the diverter only moves once the air is still.
@@ -53,12 +53,14 @@ None.
   takes a further inlet while all of that is less than half the room that it began with, so that its
   flush can start again if it's cut short.
 - A run with no inlets, whether a flush or a probe, needs more room than the litres on record or
-  `flush_room_litres`, whichever is less. It stops if the container fills, with the record unchanged.
+  `flush_room_litres`, whichever is less. It stops if the container fills, with the record
+  unchanged.
 - A fall in the container's room never counts as waste that has arrived, since that would trust its
   gauge. So unflushed waste needs room even if it has arrived.
 - An inlet has spilled if its level is down by more than `level_noise_percent` after its valve had
   no signal, or after a gap in the reports. A report can't say that a level is unknown. If a crew
-  emptied the inlet by hand, that costs a needless flush, or a write-off if kinds seem to have mixed.
+  emptied the inlet by hand, that costs a needless flush, or a write-off if kinds seem to have
+  mixed.
 - An inlet that's off its seat is counted once, at the highest level that it shows. It's counted
   anew after a flush, or once it's shut with its level down by more than `level_noise_percent`.
 - An inlet waits in quiet hours, however full it is.
@@ -69,6 +71,6 @@ None.
 - A valve that doesn't close after its run has ended shows as a hold, and isn't listed as a fault.
 - A malformed report stops the run. If it has the right number of inlets, they're still believed.
 - A level above 100% is taken as it's given.
-- A restart forgets turns, rest times, counts of stops and of openings, and a blockage that was still being traced. From branch states
-  alone, it forgets faults and levels too.
+- A restart forgets turns, rest times, counts of stops and of openings, and a blockage that was
+  still being traced. From branch states alone, it forgets faults and levels too.
 - A restart in the middle of a run may count its last inlet's load a second time, until the flush.

@@ -51,7 +51,8 @@ Free it with `tubes_drop_Sequencer`, and use it from one thread at a time. A lis
 is only valid until the next call that changes the sequencer, and isn't yours to free.
 
 A report can't say that a level is unknown. While a level sensor gives no reading, repeat its last
-good level, since a made-up one can pass for a spill when the real one comes back.
+good level, since a made-up one can pass for a spill when the real one comes back. If that level
+isn't due, the inlet won't call for a run, so have the sensor mended.
 
 The crew has to leave nothing in a branch that it clears. Unless the branch has waste on record, it
 isn't flushed before the next kind runs through it.
@@ -104,8 +105,8 @@ For every network, and every sequence of reports and operator's calls:
 - **A branch whose runs keep being cut short is listed at the fifth,** counted as NOTES.md says.
   Nothing else is ever listed. What's listed isn't used again until `reset_faults`, and
   `resume_in_full` restores the list in its order.
-- **An inlet that never empties is warned of.** `unemptied_inlets` has just those that have been told
-  to open three times since a report last showed them below `due_percent`, or since the program
+- **An inlet that never empties is warned of.** `unemptied_inlets` has just those that have been
+  told to open three times since a report last showed them below `due_percent`, or since the program
   started, lowest number first.
 - **An inlet is told to close at the first report after its `open_time`,** and sooner only if the
   air slows or the run stops.
@@ -145,6 +146,6 @@ lower.
 
 A restart counts as a gap in the reports that began at the last save, up to a minute before the
 program stopped. So waste that was put in after that save, and then spilled, is missed unless the
-level ends up more than the noise below the saved one. Even then, only the saved level's litres may be
-recorded. A level that fell in that minute for another reason is taken for a spill. After `resume`,
-which has no levels, every spill while the program was down is missed.
+level ends up more than the noise below the saved one. Even then, only the saved level's litres may
+be recorded. A level that fell in that minute for another reason is taken for a spill. After
+`resume`, which has no levels, every spill while the program was down is missed.

@@ -44,8 +44,7 @@ pub type Sequencer {
   planner: Planner,
   openings: Openings,
   faults: List<Fault> = [],
-  // For each branch, the runs that a failed signal has stopped with the fan on, since its last
-  // flush.
+  // For each branch, how many runs a failed signal has stopped with the fan on since its flush.
   stop_counts: List<Int>,
   run: Run? = none,
   last_end: RunEnd? = none,
@@ -262,7 +261,7 @@ export fn Sequencer.step(edit self, report: Report) -> Instructions {
     }
   }
 
-  // So it has of one that has emptied unseen, in a gap, without a signal or across a restart.
+  // It also has the waste of one that has emptied in a gap, without a signal or across a restart.
   claim if report.inlets.size == @network.inlets.size {
     every id in 0..report.inlets.size {
       if (old @pipe).finds_emptied(report, @settings, id) { @has_waste_of(id) }
@@ -515,7 +514,7 @@ export fn Sequencer.write_off_mixed_waste(edit self) {
   @pipe.write_off_mixed_waste()
 }
 
-// The equipment that's out of use, oldest fault first.
+// The equipment and the branches that are out of use, oldest fault first.
 export fn Sequencer.current_faults(self) -> [Fault] { @faults }
 
 // Call this after a repair. Whatever is still broken is found again when it's next used.

@@ -13,9 +13,8 @@ pub type Fault =
   | inlet_stuck(InletId)
   | air_valve_stuck(BranchId)
   | diverter_stuck(Kind)
-  // Five of this branch's runs were stopped with the fan on, for a bad report or a lost
-  // confirmation, with no finished flush in between. The cause may be anywhere, and was each stop's
-  // hold.
+  // Failed reports or signals stopped five of this branch's runs with the fan on, and no flush was
+  // finished in between. The cause may be anywhere, and each stop's hold has named it.
   | runs_cut_short(BranchId)
 
 pub fn Fault.fits(self, network: Network) -> Bool {
@@ -128,8 +127,7 @@ pub fn Situation.has_room_for(self, kind: Kind, litres: Int) -> Bool {
   @pipe.litres() + litres < @report.room_for(kind)
 }
 
-// Whether a run with no inlets may start. It adds no waste, and stops if the container does fill
-// up.
+// Whether a run with no inlets may start. It adds no waste, and stops at a full container.
 pub fn Situation.has_room_to_flush(self, kind: Kind) -> Bool {
   min(@pipe.litres(), @settings.flush_room_litres) < @report.room_for(kind)
 }
