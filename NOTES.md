@@ -1,7 +1,9 @@
 # Notes
 
 ## Open questions
-None.
+1. Is it a jump if the oldest request was next by ordinary turn anyway, or nothing else was due?
+   It's taken to be one, so the next run with inlets goes by turn, however much later that is. That
+   costs the next request one run's wait at most.
 
 ## Rules that must always hold
 1. **Kinds stay apart.** No inlet is opened while another kind of waste may still be in the pipe.
@@ -12,11 +14,15 @@ None.
 4. **No inlet opens before airflow is proved** through its own branch.
 5. **Nothing beyond a suspected blockage is emptied** until that branch is cleared.
 6. **Nobody is woken.** The fan is off and the valves are shut in quiet hours.
-7. **No inlet is forgotten.** One that's due and can be reached gets its turn.
+7. **No inlet is forgotten.** One that's due by level, age or request, and can be reached, gets its
+   turn, however many requests are made.
 8. **No record is too large to flush.** However many litres are on record, a container with more
    room than `flush_room_litres` is enough for a flush.
 9. **No run is tried for ever.** A branch whose runs keep being cut short is listed after five, and
    then left alone until the faults are reset.
+10. **A request is never lost.** It stands through every stop, fault, reset and saved restart, until
+    its inlet is emptied or it's withdrawn.
+11. **Limits and requests are optional.** With neither, an inlet's age changes no answer.
 
 ## Other rules
 - Each branch has an air valve at its far end, and each kind has one container.
@@ -63,14 +69,36 @@ None.
   mixed.
 - An inlet that's off its seat is counted once, at the highest level that it shows. It's counted
   anew after a flush, or once it's shut with its level down by more than `level_noise_percent`.
-- An inlet waits in quiet hours, however full it is.
+- An inlet is *emptied* at every report that confirms it open while it's told to be, even one that
+  stops the run. That starts its age again and ends its request. An order to open isn't enough, and
+  nor is opening by itself.
+- An inlet's age starts at the first report that shows it above 0%, and it has none while it shows
+  0%. Age goes by uptime, through quiet hours and gaps. A step back in uptime adds nothing and takes
+  nothing away.
+- An inlet is due once its age has reached its kind's limit, if there is one. From
+  `before_quiet_hours` ahead of quiet hours until they end, it's also due if its age would reach the
+  limit by their end, or exactly then. However long that setting is, only the quiet hours that are
+  under way, or else the next, count.
+- A run takes along the rested inlets of its kind and branch that are at `top_up_percent`, are due
+  for any reason, or have reached half their limit.
+- A requested inlet is due, even at 0%. While its request stands it counts as at least 100% full,
+  both for the room that it needs and for the litres put on record when it's told to open.
+- The oldest request that can be served jumps the queue of due inlets, but not a probe or a flush
+  that would go before them. The next run with inlets then goes by ordinary turn, which requested
+  inlets also take. A jump counts even if its run fails, and uses up its inlets' turns like any run.
+- Requesting or withdrawing doesn't change which inlets a run under way has planned.
+- An inlet that's due by age or request waits for all that a full one does, and shows the same holds.
+- An inlet waits in quiet hours, however full or old it is, and even if it's requested.
 - Near quiet hours, an inlet is only opened if there's time to flush it, and a run that would open
   one only starts if there's time for the slowest start as well. Quiet hours are the same every day.
 - The fan is told to stop up to one `max_report_gap` before quiet hours, and may still be running
   down as they begin.
 - A valve that doesn't close after its run has ended shows as a hold, and isn't listed as a fault.
 - A malformed report stops the run. If it has the right number of inlets, they're still believed.
+  Its clock adds nothing to the ages, which catch up at the next sound report. So an age that starts
+  at a malformed report counts from the last sound one.
 - A level above 100% is taken as it's given.
-- A restart forgets turns, rest times, counts of stops and of openings, and a blockage that was
-  still being traced. From branch states alone, it forgets faults and levels too.
+- A restart forgets turns, the last jump, rest times, counts of stops and of openings, and a blockage
+  that was still being traced. Unless it's given the ages and requests, it has no requests and the
+  ages start anew. From branch states alone, it forgets faults and levels too.
 - A restart in the middle of a run may count its last inlet's load a second time, until the flush.
