@@ -54,6 +54,24 @@ pub fn Station.send(edit self, report: Report) {
   for _ in 1..@seconds_per_report { @plant.carry_on(@orders) }
 }
 
+// Sends a report in which the first inlets show these levels, whatever they hold. Returns the inlet
+// that's newly told to open, if there is one.
+pub fn Station.show(edit self, levels: [u8]) -> InletId? {
+  var report = @plant.report()
+  for id, level in levels { report.inlets[id].level_percent = level }
+  before = @orders.inlet
+  @send(report)
+  if @orders.inlet == before { none } else { @orders.inlet }
+}
+
+pub fn Station.show_until_opened(edit self, levels: [u8]) -> InletId {
+  for _ in 0..1000 {
+    if @show(levels) is some(inlet) { return inlet }
+  }
+
+  panic("no inlet was opened")
+}
+
 // Saves as seldom as README.md allows.
 fn Station.save_if_due(edit self) {
   if @seconds_since_save >= 60

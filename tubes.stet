@@ -4,6 +4,7 @@
 // A panic would abort the station's program, perhaps with an inlet open.
 must not panic
 
+import ./src/ages { Ages }
 import ./src/network { BadNetwork, Branch, BranchId, Inlet, InletId, Kind, Network }
 import ./src/openings { Openings }
 import ./src/pipe { BranchState, Pipe }
@@ -43,6 +44,7 @@ pub type Sequencer {
   pipe: Pipe,
   planner: Planner,
   openings: Openings,
+  ages: Ages,
   faults: List<Fault> = [],
   // For each branch, how many runs a failed signal has stopped with the fan on since its flush.
   stop_counts: List<Int>,
@@ -64,6 +66,7 @@ pub type Sequencer {
   }
   claim @stop_counts.size == @network.branches.size
     and @openings.counts.size == @network.inlets.size
+    and @ages.times.size == @network.inlets.size
   claim every branch, count in @stop_counts {
     0 <= count < 5 or (count == 5 and @faults.has(:runs_cut_short(branch)))
   }
@@ -98,7 +101,7 @@ pub type Sequencer {
   }
   // Only `step` moves a run or the turns on, and nothing changes the setup.
   claim every pub method except [step] { @run == old @run and identical(@planner, old @planner) }
-  claim every pub method except [step] { @openings == old @openings }
+  claim every pub method except [step] { @openings == old @openings and @ages == old @ages }
   claim every pub method { @network == old @network and @settings == old @settings }
 
 // When a run ended, and what cut it short if anything did.
@@ -184,6 +187,7 @@ export fn Sequencer.new(branches: [Branch], inlets: [Inlet], settings: Settings)
     pipe: Pipe.empty(network),
     planner: Planner.new(inlets.size),
     openings: Openings.new(inlets.size),
+    ages: Ages.new(inlets.size),
     stop_counts: List.filled(branches.size, 0),
   }
 }
@@ -443,9 +447,12 @@ export fn Sequencer.step(edit self, report: Report) -> Instructions {
       == min(3, (if is_low { 0 } else { count }) + (if is_ordered { 1 } else { 0 }))
   }
 
+  // A malformed report's clock could add days to every age.
+  if report.fits(@network) { @ages.advance(report.uptime) }
   if report.covers_inlets(@network) {
     @pipe.observe(@network, @settings, report)
     @openings.observe(report, @settings.due_percent)
+    @ages.observe(report, @emptied_inlet(report))
   }
 
   if not report.fits(@network) {
@@ -533,6 +540,18 @@ export fn Sequencer.unemptied_inlets(self) -> [InletId] {
   claim result.is_sorted()
 
   @openings.unemptied
+}
+
+// For each inlet, how long it has shown waste since it was last confirmed open in a run, as of the
+// last report. It has no age while it shows 0%.
+export fn Sequencer.inlet_ages(self) -> [Duration?] { @ages.times }
+
+// The inlet that was told to be open, if the report confirms that it is.
+fn Sequencer.emptied_inlet(self, report: Report) -> InletId? {
+  proved require report.covers_inlets(@network)
+
+  inlet = try (try @run).open_inlet()
+  if report.inlets[inlet].valve == :open { inlet } else { none }
 }
 
 fn Sequencer.start_run(edit self, report: Report) -> Hold? {

@@ -3,25 +3,6 @@
 import random
 import ./fork { north_food }
 import ./src/settings { Settings }
-import ./station { Station }
-
-// Sends a report in which the first inlets show these levels, whatever they hold. Returns the inlet
-// that's newly told to open, if there is one.
-fn Station.show(edit self, levels: [u8]) -> Int? {
-  var report = @plant.report()
-  for id, level in levels { report.inlets[id].level_percent = level }
-  before = @orders.inlet
-  @send(report)
-  if @orders.inlet == before { none } else { @orders.inlet }
-}
-
-fn Station.show_until_opened(edit self, levels: [u8]) -> Int {
-  for _ in 0..1000 {
-    if @show(levels) is some(inlet) { return inlet }
-  }
-
-  panic("no inlet was opened")
-}
 
 test "an inlet that stays full is warned of from its third opening, until it shows less than due" {
   var station = fork.with_levels([0, 0, 0])
