@@ -1,8 +1,11 @@
 // How old an inlet's waste is, and the runs that it calls for.
 
-import ./fork { north_food, south_food }
+import ./fork { north, north_food, south_food, south_paper }
 import ./src/report { Report }
+import ./src/settings { AgeLimits, Settings }
 import ./station { Station, stopped }
+
+const daily_food = Settings { age_limits: AgeLimits { food: 24h } }
 
 fn Station.age(self, inlet: Int = north_food) -> Duration? { @sequencer.inlet_ages()[inlet] }
 
@@ -83,4 +86,79 @@ test "a malformed report's clock adds nothing to an age, though its levels are b
 
   station.wait(1s)
   expect station.age() == 61s
+}
+
+// The uptime counts from the midnight before Monday, so it tells the day as well as the time.
+const tuesday = 24h
+const wednesday = 48h
+
+fn first_shown_at(time: Duration, levels: [u8], settings: Settings = daily_food) -> Station {
+  var station = fork.with_levels(levels, settings)
+  station.plant.uptime = time
+  station.plant.time_of_day = time
+  station
+}
+
+// Returns the uptime of the report at which the next run starts.
+fn Station.wait_for_run(edit self) -> Duration {
+  for _ in 0..48h.seconds() {
+    @wait(1s)
+    if @orders.air_valve is not none { return @plant.uptime - 1s }
+  }
+
+  panic("no run started")
+}
+
+test "food is emptied at its limit, and paper that has none is left" {
+  var station = first_shown_at(10h, [10, 0, 10])
+  expect station.wait_for_run() == tuesday + 10h
+  expect station.age(north_food) == 24h and station.age(south_paper) == 24h
+
+  station.wait_for_waste_in_pipe()
+  expect station.sequencer.branch_states()[north].litres == 50
+
+  station.wait(24h)
+  expect station.plant.emptied == [north_food]
+}
+
+test "an inlet that goes on showing a little is opened once a day, and never warned of" {
+  var station = first_shown_at(10h, [10, 0, 10]), openings = List<Duration>()
+  for _ in 0..73h.seconds() {
+    if station.show([10]) is some(inlet) {
+      expect inlet == north_food
+      openings.push(station.plant.uptime)
+    }
+
+    expect station.sequencer.unemptied_inlets().is_empty()
+  }
+
+  expect openings.size == 3 and wednesday + 10h < openings[1] < wednesday + 10h + 1m
+}
+
+test "one report at 0% starts the age anew" {
+  var station = first_shown_at(10h, [10, 0, 10])
+  station.wait(5h)
+  _ = station.show([0])
+  expect station.wait_for_run() == tuesday + 15h + 1s
+}
+
+test "old waste waits as a full inlet does, and shows the same hold" {
+  var station = fork.with_levels([10, 0, 0], Settings { age_limits: AgeLimits { food: 1m } })
+  station.plant.free_litres[0] = 50
+  station.wait(1m)
+  expect station.orders == stopped(none)
+
+  station.wait(1s)
+  expect station.orders == stopped(:no_room(:food))
+
+  station.sequencer.suspect_blockage(north)
+  station.plant.dock_empty(:food)
+  station.wait(1s)
+  expect station.orders == stopped(:blockage(north))
+
+  station.sequencer.clear_branch(north)
+  station.wait_for_waste_in_pipe()
+  station.wait(2m)
+  station.plant.fill(north_food, 10)
+  expect 15m <= station.wait_for_run() - 1m < 15m + 30s
 }

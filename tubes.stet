@@ -659,5 +659,12 @@ fn Sequencer.has_just_ended(self, report: Report, span: Duration) -> Bool {
 fn Sequencer.situation(self, report: Report) -> Situation {
   proved require report.fits(@network)
 
-  Situation { network: @network, settings: @settings, pipe: @pipe, faults: @faults, report }
+  Situation {
+    network: @network,
+    settings: @settings,
+    pipe: @pipe,
+    faults: @faults,
+    ages: @ages.times,
+    report,
+  }
 }

@@ -151,7 +151,7 @@ pub fn Planner.choose(self, now: Situation) -> Choice {
   }
 
   for id in @turns {
-    if not @wants_emptying(now, id, now.settings.due_percent) { continue }
+    if not @wants_emptying(now, id) { continue }
 
     // More waste would only pile up in a branch that hasn't been flushed.
     if now.pipe.branches[now.network.inlets[id].branch].waste != :nothing { continue }
@@ -206,12 +206,12 @@ fn Planner.run_around(self, now: Situation, due: InletId) -> Plan {
   inlets = now.network.inlets
   (kind, branch) = (inlets[due].kind, inlets[due].branch)
   neighbours = @turns
-    .filter(id => @wants_emptying(now, id, now.settings.top_up_percent))
+    .filter(id => @takes_along(now, id))
     .filter(id => inlets[id].kind == kind and inlets[id].branch == branch)
     .filter(id => not now.faults.has(:inlet_stuck(id)))
   prove @turns.has(due)
   prove neighbours.has(due)
-  prove every id in neighbours { @is_ready(now, id, now.settings.top_up_percent) }
+  prove every id in neighbours { @is_ready(now, id) }
   var in_order = neighbours.sorted_by(id => inlets[id].distance_metres)
   prove in_order.has(due)
   if @passed_over.has(due) and in_order.find(due) is some(position) {
@@ -219,15 +219,22 @@ fn Planner.run_around(self, now: Situation, due: InletId) -> Plan {
   }
 
   prove in_order.has(due)
-  prove every id in in_order { @is_ready(now, id, now.settings.top_up_percent) }
+  prove every id in in_order { @is_ready(now, id) }
   Plan { kind, branch, inlets: in_order }
 }
 
-fn Planner.wants_emptying(self, now: Situation, id: InletId, min_percent: u8) -> Bool {
+fn Planner.wants_emptying(self, now: Situation, id: InletId) -> Bool {
   require 0 <= id < now.network.inlets.size
-  claim result == @is_ready(now, id, min_percent)
+  claim result == (needs_emptying(now, id) and @is_rested(now, id))
 
-  now.report.inlets[id].level_percent >= min_percent and not @is_resting(now, id)
+  now.is_due(id) and not @is_resting(now, id)
+}
+
+fn Planner.takes_along(self, now: Situation, id: InletId) -> Bool {
+  require 0 <= id < now.network.inlets.size
+  claim result == @is_ready(now, id)
+
+  now.is_worth_emptying(id) and not @is_resting(now, id)
 }
 
 // An opening that seems to lie in the future means that the clock was set back. Waiting for that

@@ -1,5 +1,6 @@
 import ./pipe { Pipe }
 import ./report { Report }
+import ./settings { AgeLimits }
 import ./samples {
   district, at_rest, main_other, main_pipe, north, north_far_food, north_near_food, north_paper,
   south, south_food, south_paper, yard_food,
@@ -11,9 +12,10 @@ fn choice(
   planner: Planner = Planner.new(7),
   settings: Settings = Settings {},
   faults: List<Fault> = [],
+  ages: List<Duration?> = List<Duration?>.filled(7, none),
 ) -> Choice {
   network = district()
-  planner.choose(Situation { network, settings, pipe, faults, report })
+  planner.choose(Situation { network, settings, pipe, faults, ages, report })
 }
 
 fn run(kind: Kind, branch: BranchId, inlets: [InletId]) -> Choice {
@@ -138,4 +140,37 @@ test "a probe that has to wait outlasts other runs" {
   planner.request_probe(:paper, north)
   planner.note_started(Plan { kind: :food, branch: south, inlets: [south_food] })
   expect choice(at_rest([]), planner: planner) == run(:paper, north, [])
+}
+
+fn aged(inlets: [(InletId, Duration)]) -> List<Duration?> {
+  var ages = List<Duration?>.filled(7, none)
+  for (id, age) in inlets { ages[id] = age }
+  ages
+}
+
+test "an inlet is due at its own kind's age limit, and by default at no age" {
+  settings = Settings { age_limits: AgeLimits { food: 24h, paper: 72h, other: 48h } }
+  (id, limit) = each((south_food, 24h), (south_paper, 72h), (main_other, 48h))
+  var report = at_rest([])
+  report.inlets[id].level_percent = 1
+  expect choice(report, settings: settings, ages: aged([(id, limit - 1us)])) == :nothing_due
+  expect choice(report, settings: settings, ages: aged([(id, limit)])) is :start(plan)
+    and plan.inlets == [id]
+  expect choice(report, ages: aged([(id, 10_000h)])) == :nothing_due
+}
+
+test "a neighbour is taken along at half its limit, once it has rested" {
+  settings = Settings { age_limits: AgeLimits { food: 24h + 1us, paper: 24h } }
+  var report = at_rest([north_far_food]), planner = Planner.new(7)
+  for id in [north_near_food, north_paper, yard_food] { report.inlets[id].level_percent = 1 }
+  expect choice(report, settings: settings, ages: aged([(north_near_food, 12h)]))
+    == run(:food, north, [north_far_food])
+
+  ages = aged([(north_near_food, 12h + 1us), (north_paper, 13h), (yard_food, 13h)])
+  expect choice(report, settings: settings, ages: ages)
+    == run(:food, north, [north_near_food, north_far_food])
+
+  planner.note_opened(north_near_food, -1m)
+  expect choice(report, planner: planner, settings: settings, ages: ages)
+    == run(:food, north, [north_far_food])
 }

@@ -21,10 +21,11 @@ fn Bench.new() -> Bench {
 fn Bench.wait(edit self, seconds: Int) -> Progress {
   network = district()
   settings = @settings
+  ages = List<Duration?>.filled(network.inlets.size, none)
   for _ in 0..seconds {
     @report.uptime += 1s
     progress =
-      @run.advance(Situation { network, settings, pipe: @pipe, faults: [], report: @report })
+      @run.advance(Situation { network, settings, pipe: @pipe, faults: [], ages, report: @report })
     if progress != :going { return progress }
   }
 

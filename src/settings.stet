@@ -1,6 +1,18 @@
 // What's tuned for each station.
 
+import ./network { Kind }
 import ./quiet_hours { QuietHours }
+
+// How long each kind of waste may lie in an inlet. None is no limit.
+pub data AgeLimits { food: Duration? = none, paper: Duration? = none, other: Duration? = none }
+
+pub fn AgeLimits.for_kind(self, kind: Kind) -> Duration? {
+  match kind {
+    :food => @food
+    :paper => @paper
+    :other => @other
+  }
+}
 
 pub data Settings {
   quiet_hours: QuietHours? = QuietHours { from: 22h, until: 7h },
@@ -38,6 +50,9 @@ pub data Settings {
   // More room than this is enough for a run with no inlets, however many litres are on record. The
   // record errs on the high side, and can outgrow even an empty container.
   flush_room_litres: u32 = 5000,
+  // An inlet whose age has reached its kind's limit calls for a run, however low its level. A run
+  // also takes the inlets of its kind and branch that have reached half of it.
+  age_limits: AgeLimits = AgeLimits {},
 }
 
 pub type BadSettings = quiet_hours | levels | air_speeds | times
@@ -61,6 +76,7 @@ pub fn Settings.validate(self) fails BadSettings {
   if not 0 < @top_up_percent <= @due_percent <= 100 { fail :levels }
   if @still_air_speed >= @carrying_air_speed { fail :air_speeds }
   if @rest_time < 0s or @restart_delay < 0s or @run_down_time < 0s { fail :times }
+  if Kind.all.any(kind => @age_limits.for_kind(kind) is some(limit) and limit <= 0s) { fail :times }
 
   timeouts = [@inlet_timeout, @line_up_timeout, @airflow_timeout, @max_report_gap]
   if @open_time <= 0s or @proving_time <= 0s or timeouts.any(time => time <= 0s) { fail :times }

@@ -30,3 +30,11 @@ test "the waits after a run can't be negative" {
   expect Settings { run_down_time: -1s }.validate() fails :times
   expect Settings { restart_delay: -1s }.validate() fails :times
 }
+
+test "an age limit has to be more than zero" {
+  limit = each(0s, -1s)
+  age_limits =
+    each(AgeLimits { food: limit }, AgeLimits { paper: limit }, AgeLimits { other: limit })
+  expect Settings { age_limits }.validate() fails :times
+  expect Settings { age_limits: AgeLimits { paper: 1us } }.validate() succeeds
+}

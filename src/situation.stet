@@ -68,8 +68,9 @@ pub data Situation {
   settings: read Settings,
   pipe: read Pipe,
   faults: [Fault],
+  ages: [Duration?],
   report: read Report,
-} where report.fits(network) and pipe.fits(network)
+} where report.fits(network) and pipe.fits(network) and ages.size == network.inlets.size
 
 pub spec fn Situation.allows(self, kind: Kind, branch: BranchId) -> Bool {
   holds_only(@pipe.branches, kind)
@@ -113,6 +114,32 @@ pub fn Situation.unrest(self) -> Hold? {
   }
 
   none
+}
+
+// Whether the inlet calls for a run, once it has had its rest.
+pub fn Situation.is_due(self, inlet: InletId) -> Bool {
+  require 0 <= inlet < @network.inlets.size
+
+  if @report.inlets[inlet].level_percent >= @settings.due_percent { return true }
+  @ages[inlet] is some(age) and @age_limit(inlet) is some(limit) and age >= limit
+}
+
+// Whether a run of its kind and branch should take the inlet too, which may save starting the fan
+// for it later.
+pub fn Situation.is_worth_emptying(self, inlet: InletId) -> Bool {
+  require 0 <= inlet < @network.inlets.size
+
+  if @report.inlets[inlet].level_percent >= @settings.top_up_percent or @is_due(inlet) {
+    return true
+  }
+
+  @ages[inlet] is some(age) and @age_limit(inlet) is some(limit) and age * 2 >= limit
+}
+
+fn Situation.age_limit(self, inlet: InletId) -> Duration? {
+  require 0 <= inlet < @network.inlets.size
+
+  @settings.age_limits.for_kind(@network.inlets[inlet].kind)
 }
 
 pub fn Situation.litres_in(self, inlet: InletId) -> Int {

@@ -3,18 +3,49 @@
 
 part of planner
 
-// The inlet is at least this full, and has had its rest.
-pub spec fn Planner.is_ready(self, now: Situation, id: InletId, min_percent: u8) -> Bool {
+// The inlet is due, for any reason.
+spec fn needs_emptying(now: Situation, id: InletId) -> Bool {
+  opaque
+
+  shown = now.report.inlets.get(id) else return false
+  shown.level_percent >= now.settings.due_percent
+    or (age_and_limit(now, id) is some((age, limit)) and age >= limit)
+}
+
+// The inlet is full enough or old enough to go along with a neighbour.
+spec fn may_go_along(now: Situation, id: InletId) -> Bool {
+  opaque
+
+  shown = now.report.inlets.get(id) else return false
+  shown.level_percent >= now.settings.top_up_percent
+    or (age_and_limit(now, id) is some((age, limit)) and age >= limit - age)
+}
+
+spec fn age_and_limit(now: Situation, id: InletId) -> (Duration, Duration)? {
+  limit = match (try now.network.inlets.get(id)).kind {
+    :food => now.settings.age_limits.food
+    :paper => now.settings.age_limits.paper
+    :other => now.settings.age_limits.other
+  }
+
+  (try now.ages[id], try limit)
+}
+
+spec fn Planner.is_rested(self, now: Situation, id: InletId) -> Bool {
+  opened = @opened_at.get(id) else return true
+  now.report.uptime < opened or now.report.uptime - opened >= now.settings.rest_time
+}
+
+// The inlet may be put in a run of its kind and branch.
+pub spec fn Planner.is_ready(self, now: Situation, id: InletId) -> Bool {
   0 <= id < now.report.inlets.size
-    and now.report.inlets[id].level_percent >= min_percent
-    and if @opened_at.get(id) is some(opened) {
-      now.report.uptime < opened or now.report.uptime - opened >= now.settings.rest_time
-    }
+    and (needs_emptying(now, id) or may_go_along(now, id))
+    and @is_rested(now, id)
 }
 
 // The inlet is due, and no rule stands in the way of a run for it.
 pub spec fn Planner.can_empty(self, now: Situation, id: InletId) -> Bool {
-  @is_ready(now, id, now.settings.due_percent) and can_reach(now, id)
+  needs_emptying(now, id) and @is_rested(now, id) and can_reach(now, id)
 }
 
 spec fn can_reach(now: Situation, id: InletId) -> Bool {
@@ -51,7 +82,7 @@ pub spec fn can_flush(now: Situation, branch: BranchId) -> Bool {
 // The run is for an inlet that can be emptied, and takes only those that are ready, nearest first.
 pub spec fn Planner.calls_for(self, now: Situation, inlets: [InletId]) -> Bool {
   (any id in inlets { @can_empty(now, id) })
-    and (every id in inlets { @is_ready(now, id, now.settings.top_up_percent) })
+    and (every id in inlets { @is_ready(now, id) })
     and every at in 1..inlets.size {
       now.network.inlets[inlets[at - 1]].distance_metres
         <= now.network.inlets[inlets[at]].distance_metres
