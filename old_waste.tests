@@ -1,6 +1,7 @@
 // How old an inlet's waste is, and the runs that it calls for.
 
 import ./fork { north, north_food, south_food, south_paper }
+import ./src/quiet_hours { QuietHours }
 import ./src/report { Report }
 import ./src/settings { AgeLimits, Settings }
 import ./station { Station, stopped }
@@ -161,4 +162,33 @@ test "old waste waits as a full inlet does, and shows the same hold" {
   station.wait(2m)
   station.plant.fill(north_food, 10)
   expect 15m <= station.wait_for_run() - 1m < 15m + 30s
+}
+
+test "waste that would reach its limit by the end of quiet hours goes an hour before them" {
+  (shown, start) = each((3h, 21h), (7h, 21h), (7h + 1s, tuesday + 7h + 1s))
+  var station = first_shown_at(shown, [10, 0, 0])
+  expect station.wait_for_run() == start
+}
+
+test "with no time before quiet hours, waste that would get too old is held from when they begin" {
+  var station = first_shown_at(3h, [10, 0, 0], Settings { ..daily_food, before_quiet_hours: 0s })
+  station.wait(19h)
+  expect station.orders == stopped(none)
+
+  station.wait(1s)
+  expect station.orders == stopped(:quiet_hours)
+  expect station.wait_for_run() == tuesday + 7h
+}
+
+test "with no quiet hours, waste is emptied at its limit" {
+  var station = first_shown_at(3h, [10, 0, 0], Settings { ..daily_food, quiet_hours: none })
+  expect station.wait_for_run() == tuesday + 3h
+}
+
+test "a station's own quiet hours, and its own time before them, say when old waste goes early" {
+  quiet_hours = QuietHours { from: 12h, until: 14h }
+  (before_quiet_hours, start) = each((30m, tuesday + 11h + 30m), (1000h, 14h))
+  settings = Settings { ..daily_food, quiet_hours, before_quiet_hours }
+  var station = first_shown_at(13h, [10, 0, 0], settings)
+  expect station.wait_for_run() == start
 }

@@ -3,7 +3,9 @@
 part turns
 
 import ./network { BranchId, InletId, Kind, Network }
-import ./rules { ends_before_quiet_hours, has_room, recorded_litres, slowest_run }
+import ./rules {
+  ends_before_quiet_hours, falls_due_overnight, has_room, recorded_litres, slowest_run,
+}
 import ./settings { Settings }
 import ./situation { Fault, Hold, Situation }
 
@@ -225,6 +227,7 @@ fn Planner.run_around(self, now: Situation, due: InletId) -> Plan {
 
 fn Planner.wants_emptying(self, now: Situation, id: InletId) -> Bool {
   require 0 <= id < now.network.inlets.size
+  proved require now.settings.is_valid()
   claim result == (needs_emptying(now, id) and @is_rested(now, id))
 
   now.is_due(id) and not @is_resting(now, id)
@@ -232,6 +235,7 @@ fn Planner.wants_emptying(self, now: Situation, id: InletId) -> Bool {
 
 fn Planner.takes_along(self, now: Situation, id: InletId) -> Bool {
   require 0 <= id < now.network.inlets.size
+  proved require now.settings.is_valid()
   claim result == @is_ready(now, id)
 
   now.is_worth_emptying(id) and not @is_resting(now, id)

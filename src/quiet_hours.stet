@@ -16,6 +16,11 @@ pub fn QuietHours.time_left(self, time_of_day: Duration) -> Duration {
   if since_start < time_between(@from, @until) { 0s } else { 24h - since_start }
 }
 
+// How long until the quiet hours that are under way have ended, or else the next ones.
+pub fn QuietHours.time_to_end(self, time_of_day: Duration) -> Duration {
+  24h - time_between(@until, time_of_day)
+}
+
 fn time_between(earlier: Duration, later: Duration) -> Duration {
   if earlier <= later { later - earlier } else { later - earlier + 24h }
 }

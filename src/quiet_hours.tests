@@ -15,3 +15,12 @@ test left_at_noon {
   12h => 0s
   13h => 23h
 }
+
+fn to_morning(time: Duration) -> Duration { QuietHours { from: 22h, until: 7h }.time_to_end(time) }
+
+test to_morning {
+  21h      => 10h
+  0s       => 7h
+  7h - 1us => 1us
+  7h       => 24h
+}

@@ -81,6 +81,14 @@ pub spec fn ends_before_quiet_hours(
   not is_quiet(settings, time_of_day) and span < begin - time_of_day
 }
 
+// Quiet hours are under way or near, and won't be over in less than this span.
+pub spec fn falls_due_overnight(settings: Settings, time_of_day: Duration, span: Duration) -> Bool {
+  quiet = settings.quiet_hours else return false
+  end = if time_of_day < quiet.until { quiet.until } else { quiet.until + 24h }
+  not ends_before_quiet_hours(settings, time_of_day, settings.before_quiet_hours)
+    and span <= end - time_of_day
+}
+
 // The longest that a run of one inlet takes, if the air holds once it's proved. Each of its seven
 // stages may be seen to end one report late, and the last report has to leave time for another.
 pub spec fn slowest_run(settings: Settings, branch: Branch) -> Duration {

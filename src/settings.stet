@@ -53,6 +53,9 @@ pub data Settings {
   // An inlet whose age has reached its kind's limit calls for a run, however low its level. A run
   // also takes the inlets of its kind and branch that have reached half of it.
   age_limits: AgeLimits = AgeLimits {},
+  // From this long before quiet hours until they end, an inlet also calls for a run if its age
+  // would reach the limit by their end. Allow time for all such runs.
+  before_quiet_hours: Duration = 1h,
 }
 
 pub type BadSettings = quiet_hours | levels | air_speeds | times
@@ -76,6 +79,7 @@ pub fn Settings.validate(self) fails BadSettings {
   if not 0 < @top_up_percent <= @due_percent <= 100 { fail :levels }
   if @still_air_speed >= @carrying_air_speed { fail :air_speeds }
   if @rest_time < 0s or @restart_delay < 0s or @run_down_time < 0s { fail :times }
+  if @before_quiet_hours < 0s { fail :times }
   if Kind.all.any(kind => @age_limits.for_kind(kind) is some(limit) and limit <= 0s) { fail :times }
 
   timeouts = [@inlet_timeout, @line_up_timeout, @airflow_timeout, @max_report_gap]

@@ -38,3 +38,8 @@ test "an age limit has to be more than zero" {
   expect Settings { age_limits }.validate() fails :times
   expect Settings { age_limits: AgeLimits { paper: 1us } }.validate() succeeds
 }
+
+test "the time before quiet hours may be zero, but not negative" {
+  expect Settings { before_quiet_hours: 0s }.validate() succeeds
+  expect Settings { before_quiet_hours: -1s }.validate() fails :times
+}

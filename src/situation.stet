@@ -121,7 +121,15 @@ pub fn Situation.is_due(self, inlet: InletId) -> Bool {
   require 0 <= inlet < @network.inlets.size
 
   if @report.inlets[inlet].level_percent >= @settings.due_percent { return true }
-  @ages[inlet] is some(age) and @age_limit(inlet) is some(limit) and age >= limit
+  @ages[inlet] is some(age) and @age_limit(inlet) is some(limit) and age + @look_ahead() >= limit
+}
+
+// No run can start in quiet hours, so near them an inlet goes by the age that it'll have at their
+// end.
+fn Situation.look_ahead(self) -> Duration {
+  quiet = @settings.quiet_hours else return 0s
+  is_near = quiet.time_left(@report.time_of_day) <= @settings.before_quiet_hours
+  if is_near { quiet.time_to_end(@report.time_of_day) } else { 0s }
 }
 
 // Whether a run of its kind and branch should take the inlet too, which may save starting the fan

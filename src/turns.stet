@@ -9,7 +9,8 @@ spec fn needs_emptying(now: Situation, id: InletId) -> Bool {
 
   shown = now.report.inlets.get(id) else return false
   shown.level_percent >= now.settings.due_percent
-    or (age_and_limit(now, id) is some((age, limit)) and age >= limit)
+    or (age_and_limit(now, id) is some((age, limit))
+      and (age >= limit or falls_due_overnight(now.settings, now.report.time_of_day, limit - age)))
 }
 
 // The inlet is full enough or old enough to go along with a neighbour.
