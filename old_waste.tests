@@ -100,16 +100,6 @@ fn first_shown_at(time: Duration, levels: [u8], settings: Settings = daily_food)
   station
 }
 
-// Returns the uptime of the report at which the next run starts.
-fn Station.wait_for_run(edit self) -> Duration {
-  for _ in 0..48h.seconds() {
-    @wait(1s)
-    if @orders.air_valve is not none { return @plant.uptime - 1s }
-  }
-
-  panic("no run started")
-}
-
 test "food is emptied at its limit, and paper that has none is left" {
   var station = first_shown_at(10h, [10, 0, 10])
   expect station.wait_for_run() == tuesday + 10h

@@ -82,6 +82,16 @@ fn Station.save_if_due(edit self) {
   }
 }
 
+// Returns the uptime of the report at which the next run starts.
+pub fn Station.wait_for_run(edit self) -> Duration {
+  for _ in 0..48h.seconds() {
+    @wait(1s)
+    if @orders.air_valve is not none { return @plant.uptime - 1s }
+  }
+
+  panic("no run started")
+}
+
 pub fn Station.wait_for_waste_in_pipe(edit self) {
   for _ in 0..120 {
     if not @plant.loads.is_empty() { return }

@@ -35,6 +35,8 @@ pub type BadSetup = network(BadNetwork) | settings(BadSettings) | saved_states_d
 
 pub data UnknownBranch { branch: BranchId }
 
+pub data UnknownInlet { inlet: InletId }
+
 // A branch is listed as a fault once this many of its runs have been cut short.
 const max_stops = 5
 
@@ -45,6 +47,8 @@ pub type Sequencer {
   planner: Planner,
   openings: Openings,
   ages: Ages,
+  // Oldest first.
+  requests: List<InletId> = [],
   faults: List<Fault> = [],
   // For each branch, how many runs a failed signal has stopped with the fan on since its flush.
   stop_counts: List<Int>,
@@ -452,7 +456,9 @@ export fn Sequencer.step(edit self, report: Report) -> Instructions {
   if report.covers_inlets(@network) {
     @pipe.observe(@network, @settings, report)
     @openings.observe(report, @settings.due_percent)
-    @ages.observe(report, @emptied_inlet(report))
+    emptied = @emptied_inlet(report)
+    @ages.observe(report, emptied)
+    if emptied is some(inlet) { @end_request(inlet) }
   }
 
   if not report.fits(@network) {
@@ -546,6 +552,25 @@ export fn Sequencer.unemptied_inlets(self) -> [InletId] {
 // last report. It has no age while it shows 0%.
 export fn Sequencer.inlet_ages(self) -> [Duration?] { @ages.times }
 
+// Has an inlet emptied, whatever its level. The request stands until the inlet is confirmed open in
+// a run, and asking again changes nothing. Its sensor may be wrong, so it counts as at least 100%
+// full.
+export fn Sequencer.request_inlet(edit self, inlet: InletId) fails UnknownInlet {
+  if not 0 <= inlet < @network.inlets.size { fail UnknownInlet { inlet } }
+  @requests.push_unique(inlet)
+}
+
+// Ends the inlet's request, if it has one. A run that has already planned the inlet still opens it.
+export fn Sequencer.withdraw_request(edit self, inlet: InletId) fails UnknownInlet {
+  if not 0 <= inlet < @network.inlets.size { fail UnknownInlet { inlet } }
+  @end_request(inlet)
+}
+
+// The inlets that are requested, oldest request first.
+export fn Sequencer.standing_requests(self) -> [InletId] { @requests }
+
+fn Sequencer.end_request(edit self, inlet: InletId) { @requests.retain(id => id != inlet) }
+
 // The inlet that was told to be open, if the report confirms that it is.
 fn Sequencer.emptied_inlet(self, report: Report) -> InletId? {
   proved require report.covers_inlets(@network)
@@ -605,7 +630,7 @@ fn Sequencer.continue_run(edit self, take run: Run, report: Report) -> Hold? {
   hold: Hold? = match run.advance(@situation(report)) {
     :going => {
       if not was_open and run.open_inlet() is some(inlet) {
-        @pipe.note_order_to_open(@network, inlet)
+        @pipe.note_order_to_open(@network, inlet, is_requested: @requests.has(inlet))
         @openings.note_order_to_open(inlet)
         @planner.note_opened(inlet, report.uptime)
       }
@@ -665,6 +690,7 @@ fn Sequencer.situation(self, report: Report) -> Situation {
     pipe: @pipe,
     faults: @faults,
     ages: @ages.times,
+    requests: @requests,
     report,
   }
 }

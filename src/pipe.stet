@@ -155,13 +155,23 @@ pub fn Pipe.set_suspect(edit self, branch: BranchId, is_suspect: Bool) {
 }
 
 // The waste counts as in the pipe from the order to open, even if that's never confirmed.
-pub fn Pipe.note_order_to_open(edit self, network: Network, id: InletId) {
+pub fn Pipe.note_order_to_open(
+  edit self,
+  network: Network,
+  id: InletId,
+  is_requested: Bool = false,
+) {
   require @fits(network), 0 <= id < network.inlets.size
 
   edit chute = @chutes[id]
   inlet = network.inlets[id]
-  @branches[inlet.branch].add(inlet, chute.level_percent)
-  chute.counted_percent = chute.level_percent
+  chute.counted_percent = assumed_level(chute.level_percent, is_requested)
+  @branches[inlet.branch].add(inlet, chute.counted_percent)
+}
+
+// How full an inlet is taken to be. One that's requested may have a sensor that's wrong.
+pub fn assumed_level(shown_percent: u8, is_requested: Bool) -> u8 {
+  if is_requested { max(shown_percent, 100) } else { shown_percent }
 }
 
 // Waste falls from any inlet that has left its seat, whether or not it was told to open.

@@ -13,9 +13,10 @@ fn choice(
   settings: Settings = Settings {},
   faults: List<Fault> = [],
   ages: List<Duration?> = List<Duration?>.filled(7, none),
+  requests: List<InletId> = [],
 ) -> Choice {
   network = district()
-  planner.choose(Situation { network, settings, pipe, faults, ages, report })
+  planner.choose(Situation { network, settings, pipe, faults, ages, requests, report })
 }
 
 fn run(kind: Kind, branch: BranchId, inlets: [InletId]) -> Choice {
@@ -173,4 +174,10 @@ test "a neighbour is taken along at half its limit, once it has rested" {
   planner.note_opened(north_near_food, -1m)
   expect choice(report, planner: planner, settings: settings, ages: ages)
     == run(:food, north, [north_far_food])
+}
+
+test "a neighbour that's requested is taken along at 0%, nearest first" {
+  (full, requested) = each((north_far_food, north_near_food), (north_near_food, north_far_food))
+  expect choice(at_rest([full]), requests: [requested])
+    == run(:food, north, [north_near_food, north_far_food])
 }

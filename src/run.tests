@@ -24,8 +24,16 @@ fn Bench.wait(edit self, seconds: Int) -> Progress {
   ages = List<Duration?>.filled(network.inlets.size, none)
   for _ in 0..seconds {
     @report.uptime += 1s
-    progress =
-      @run.advance(Situation { network, settings, pipe: @pipe, faults: [], ages, report: @report })
+    progress = @run.advance(Situation {
+      network,
+      settings,
+      pipe: @pipe,
+      faults: [],
+      ages,
+      requests: [],
+      report: @report,
+    })
+
     if progress != :going { return progress }
   }
 

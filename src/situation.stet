@@ -2,7 +2,7 @@
 // going on with it depend on.
 
 import ./network { BranchId, InletId, Kind, Network }
-import ./pipe { Pipe }
+import ./pipe { Pipe, assumed_level }
 import ./report { Report }
 import ./rules { ends_before_quiet_hours, holds_only, is_cut_off }
 import ./settings { Settings }
@@ -69,6 +69,7 @@ pub data Situation {
   pipe: read Pipe,
   faults: [Fault],
   ages: [Duration?],
+  requests: [InletId],
   report: read Report,
 } where report.fits(network) and pipe.fits(network) and ages.size == network.inlets.size
 
@@ -121,6 +122,7 @@ pub fn Situation.is_due(self, inlet: InletId) -> Bool {
   require 0 <= inlet < @network.inlets.size
 
   if @report.inlets[inlet].level_percent >= @settings.due_percent { return true }
+  if @requests.has(inlet) { return true }
   @ages[inlet] is some(age) and @age_limit(inlet) is some(limit) and age + @look_ahead() >= limit
 }
 
@@ -153,7 +155,8 @@ fn Situation.age_limit(self, inlet: InletId) -> Duration? {
 pub fn Situation.litres_in(self, inlet: InletId) -> Int {
   require 0 <= inlet < @network.inlets.size
 
-  @network.inlets[inlet].litres_at(@report.inlets[inlet].level_percent)
+  level = assumed_level(@report.inlets[inlet].level_percent, @requests.has(inlet))
+  @network.inlets[inlet].litres_at(level)
 }
 
 // Whether the container can take these litres after all that's in the pipe, and still not be full.

@@ -9,6 +9,7 @@ spec fn needs_emptying(now: Situation, id: InletId) -> Bool {
 
   shown = now.report.inlets.get(id) else return false
   shown.level_percent >= now.settings.due_percent
+    or now.requests.has(id)
     or (age_and_limit(now, id) is some((age, limit))
       and (age >= limit or falls_due_overnight(now.settings, now.report.time_of_day, limit - age)))
 }
@@ -53,7 +54,8 @@ spec fn can_reach(now: Situation, id: InletId) -> Bool {
   opaque
 
   inlet = now.network.inlets.get(id) else return false
-  litres = (inlet.capacity_litres * now.report.inlets[id].level_percent + 99) / 100
+  percent = max(now.report.inlets[id].level_percent, if now.requests.has(id) { 100 } else { 0 })
+  litres = (inlet.capacity_litres * percent + 99) / 100
   now.allows(inlet.kind, inlet.branch)
     and now.pipe.branches[inlet.branch].waste == :nothing
     and not now.faults.has(:inlet_stuck(id))

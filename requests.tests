@@ -1,0 +1,120 @@
+// Inlets that the operator asks to have emptied.
+
+import ./fork { north, north_food, south, south_food, south_paper }
+import ./src/report { Report }
+import ./src/samples { north_far_food, north_near_food }
+import ./station { Station, stopped }
+import ./tubes { UnknownInlet }
+
+fn with_request(inlet: Int, levels: [u8] = [0, 0, 0]) -> Station {
+  var station = fork.with_levels(levels)
+  station.sequencer.request_inlet(inlet)
+  station
+}
+
+fn Station.requests(self) -> [Int] { @sequencer.standing_requests() }
+
+fn Station.litres_on(self, branch: Int) -> Int { @sequencer.branch_states()[branch].litres }
+
+fn Station.wait_until_open(edit self, inlet: Int) {
+  expect @show_until_opened([]) == inlet
+  while @plant.inlet_valves[inlet] != :open { @wait(1s) }
+}
+
+test "requests are listed oldest first, and asking or withdrawing again changes nothing" {
+  var station = fork.with_levels([0, 0, 0])
+  for inlet in [2, 0, 1, 2] { station.sequencer.request_inlet(inlet) }
+  expect station.requests() == [2, 0, 1]
+
+  for _ in 0..2 { station.sequencer.withdraw_request(2) }
+  expect station.requests() == [0, 1]
+}
+
+test "an unknown inlet can't be requested or withdrawn" {
+  var station = with_request(south_food)
+  inlet = each(-1, 3)
+  expect station.sequencer.request_inlet(inlet) fails UnknownInlet { .. }
+  expect station.sequencer.withdraw_request(inlet) fails UnknownInlet { .. }
+  expect station.requests() == [south_food]
+}
+
+test "a requested inlet counts as at least full, and its request ends once it's confirmed open" {
+  (level, litres) = each((u8(0), 500), (u8(10), 500), (u8(120), 600))
+  var station = with_request(south_food, [0, level, 0])
+  station.wait_until_open(south_food)
+  expect station.litres_on(south) == litres and station.requests() == [south_food]
+
+  station.wait(1s)
+  expect station.litres_on(south) == litres and station.requests().is_empty()
+}
+
+test "an inlet that's requested again waits for the rest of its rest" {
+  var station = with_request(south_food)
+  expect station.show_until_opened([]) == south_food
+  ordered_at = station.plant.uptime - 1s
+  station.wait(2m)
+  station.sequencer.request_inlet(south_food)
+  expect station.wait_for_run() == ordered_at + 15m
+}
+
+test "a requested inlet needs room for a full load" {
+  var station = with_request(south_food)
+  station.plant.free_litres[0] = 500
+  station.wait(1m)
+  expect station.orders == stopped(:no_room(:food)) and station.requests() == [south_food]
+
+  station.plant.free_litres[0] = 501
+  expect station.show_until_opened([]) == south_food
+}
+
+test "a request waits for the morning" {
+  var station = with_request(south_paper)
+  station.plant.time_of_day = 6h
+  station.wait(1s)
+  expect station.orders == stopped(:quiet_hours) and station.wait_for_run() == 1h
+}
+
+test "a request ends at a report that confirms its inlet open, even if that stops the run" {
+  var station = with_request(south_food)
+  station.wait_until_open(south_food)
+  seen = station.plant.report()
+  station.send(each(Report { ..seen, air_valves: [] }, Report { ..seen, diverter: none }))
+  expect not station.orders.is_fan_on and station.requests().is_empty()
+}
+
+test "a request stands if its inlet is only seen open when it isn't told to be" {
+  var station = with_request(south_food)
+  station.wait_until_open(south_food)
+  station.send(Report { ..station.plant.report(), inlets: [] })
+  station.plant.force_open(south_food)
+  station.wait(5m)
+  expect station.requests() == [south_food]
+}
+
+test "a request that's withdrawn before the next report starts no run" {
+  var station = with_request(north_food, [10, 0, 0])
+  station.sequencer.withdraw_request(north_food)
+  station.wait(1s)
+  expect station.orders == stopped(none)
+}
+
+test "a request that's withdrawn once its run has started is still opened, at its own level" {
+  var station = with_request(north_food, [10, 0, 0])
+  station.wait(1s)
+  station.sequencer.withdraw_request(north_food)
+  station.wait_until_open(north_food)
+  expect station.litres_on(north) == 50
+}
+
+test "a request doesn't join a run under way, but ends in one that had planned its inlet" {
+  var station = Station.new([])
+  station.plant.levels[north_near_food] = 80
+  station.wait(1s)
+  station.sequencer.request_inlet(north_far_food)
+  station.sequencer.request_inlet(north_near_food)
+  station.wait_until_open(north_near_food)
+  expect station.litres_on(samples.north) == 500
+
+  while station.orders.is_fan_on { station.wait(1s) }
+  expect station.requests() == [north_far_food]
+}
