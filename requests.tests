@@ -1,8 +1,11 @@
 // Inlets that the operator asks to have emptied.
 
 import ./fork { north, north_food, south, south_food, south_paper }
+import ./plant { Plant }
+import ./src/network { Branch, Inlet }
 import ./src/report { Report }
 import ./src/samples { north_far_food, north_near_food }
+import ./src/settings { Settings }
 import ./station { Station, stopped }
 import ./tubes { UnknownInlet }
 
@@ -117,4 +120,48 @@ test "a request doesn't join a run under way, but ends in one that had planned i
 
   while station.orders.is_fan_on { station.wait(1s) }
   expect station.requests() == [north_far_food]
+}
+
+// Six food inlets, each with a branch of its own. The first three are due.
+fn six_streets() -> Station {
+  branches =
+    List.filled_by(7, id => Branch { parent: if id == 0 { none } else { 0 }, flush_time: 30s })
+  inlets = List.filled_by(6, id => Inlet {
+    branch: id + 1,
+    kind: :food,
+    distance_metres: 200,
+    capacity_litres: 500,
+  })
+
+  Station.of(Plant { ..Plant.new(branches, inlets, Settings {}), levels: [80, 80, 80, 0, 0, 0] })
+}
+
+// The inlets that are told to open in ten minutes, if these are requested before every report.
+fn Station.openings(edit self, requests: [Int]) -> List<Int> {
+  var opened = List<Int>()
+  for _ in 0..600 {
+    for inlet in requests { @sequencer.request_inlet(inlet) }
+    if @show([]) is some(inlet) { opened.push(inlet) }
+  }
+
+  opened
+}
+
+test "the oldest request jumps the queue, in every other run" {
+  var station = six_streets()
+  for inlet in [5, 4, 5] { station.sequencer.request_inlet(inlet) }
+  expect station.requests() == [5, 4]
+  expect station.openings([]) == [5, 0, 4, 1, 2]
+}
+
+test "requests that never stop coming don't starve the full inlets" {
+  var station = six_streets()
+  expect station.openings([3, 4, 5]) == [3, 0, 4, 1, 5, 2]
+}
+
+test "a requested inlet also takes its ordinary turn" {
+  var station = six_streets()
+  station.plant.levels = [0, 0, 80, 0, 0, 0]
+  for inlet in [5, 4, 1] { station.sequencer.request_inlet(inlet) }
+  expect station.openings([]) == [5, 1, 4, 2]
 }

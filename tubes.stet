@@ -131,14 +131,14 @@ spec fn Sequencer.is_free_to_start(self, report: Report) -> Bool {
     }
 }
 
-// A run has started that takes this inlet first or moves it up the queue. Or else it's a probe or a
-// flush, which has now used up its right to go ahead of the inlets.
+// A run has started that takes this inlet first or moves it up the queue. Or else it's a probe, a
+// flush or a request's jump, which has now used up its right to go ahead of the inlets.
 spec fn Sequencer.brings_turn_nearer(self, before: Planner, id: InletId) -> Bool {
   run = @run else return false
   first = run.waiting.first()
     else return before.may_flush_first(run.branch) and not @planner.may_flush_first(run.branch)
 
-  first == id or @planner.moves_up(before, id)
+  first == id or @planner.moves_up(before, id) or (before.may_jump and not @planner.may_jump)
 }
 
 // The branch's run had the fan on, and is now stopped for one of the reasons that count.

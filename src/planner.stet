@@ -14,6 +14,8 @@ pub data Plan {
   branch: BranchId,
   // In the order to open them. A run with none only flushes the branch.
   inlets: List<InletId> = [],
+  // It's for a request, and goes ahead of the inlet whose turn it is.
+  is_jump: Bool = false,
 }
 
 // The branch exists, and each inlet is on it and takes the plan's kind.
@@ -42,6 +44,8 @@ pub type Planner {
   probe: Probe? = none,
   // The branches before this one have had their try at a flush since the last run with inlets.
   next_flush: BranchId = 0,
+  // Every other run with inlets goes by turn, so that no number of requests can starve an inlet.
+  pub readonly may_jump: Bool = true,
 }
 
 // A run with no inlets, to find out whether air can get through a branch.
@@ -101,11 +105,13 @@ pub fn Planner.note_started(edit self, plan: Plan) {
   @passed_over.extend(plan.inlets)
   @next_flush = if plan.inlets.is_empty() { plan.branch + 1 } else { 0 }
   if @probe?.branch == plan.branch { @probe = none }
+  if not plan.inlets.is_empty() { @may_jump = not plan.is_jump }
 }
 
-// A probe goes first, then waste that's left in the pipe, and then the due inlet whose turn it
-// is. A flush that has been tried waits for that inlet, or one that's cut short every time would
-// get every run. If all the work is held up, this gives the reason for the most urgent.
+// A probe goes first, then waste that's left in the pipe, then the oldest request if it may jump,
+// and then the due inlet whose turn it is. A flush that has been tried waits for those inlets, or
+// one that's cut short every time would get every run. If all the work is held up, this gives the
+// reason for the most urgent.
 pub fn Planner.choose(self, now: Situation) -> Choice {
   proved require @fits(now.network) and now.settings.is_valid()
   claim if result is :start(plan) {
@@ -129,6 +135,8 @@ pub fn Planner.choose(self, now: Situation) -> Choice {
     if @can_empty(now, id) and result is :start(plan) {
       if plan.inlets.is_empty() {
         @may_flush_first(plan.branch)
+      } else if plan.is_jump {
+        @may_jump
       } else {
         @serves_up_to(plan.inlets, id)
       }
@@ -152,17 +160,36 @@ pub fn Planner.choose(self, now: Situation) -> Choice {
     }
   }
 
-  for id in @turns {
-    if not @wants_emptying(now, id) { continue }
+  if @may_jump and @oldest_servable_request(now) is some(id) {
+    return :start(Plan { ..@run_around(now, id), is_jump: true })
+  }
 
-    // More waste would only pile up in a branch that hasn't been flushed.
-    if now.pipe.branches[now.network.inlets[id].branch].waste != :nothing { continue }
+  for id in @turns {
+    if not @wants_emptying(now, id) or has_leftovers(now, id) { continue }
     hold = inlet_obstacle(now, id) else return :start(@run_around(now, id))
     first_hold = first_hold else hold
   }
 
   if retry is some(plan) { return :start(plan) }
   if first_hold is some(hold) { :held(hold) } else { :nothing_due }
+}
+
+fn Planner.oldest_servable_request(self, now: Situation) -> InletId? {
+  proved require now.settings.is_valid()
+
+  for id in now.requests {
+    if not @wants_emptying(now, id) or has_leftovers(now, id) { continue }
+    if inlet_obstacle(now, id) is none { return id }
+  }
+
+  none
+}
+
+// More waste would only pile up in a branch that hasn't been flushed.
+fn has_leftovers(now: Situation, id: InletId) -> Bool {
+  require 0 <= id < now.network.inlets.size
+
+  now.pipe.branches[now.network.inlets[id].branch].waste != :nothing
 }
 
 fn flush_obstacle(now: Situation, kind: Kind, branch: BranchId) -> Hold? {

@@ -178,6 +178,51 @@ test "a neighbour is taken along at half its limit, once it has rested" {
 
 test "a neighbour that's requested is taken along at 0%, nearest first" {
   (full, requested) = each((north_far_food, north_near_food), (north_near_food, north_far_food))
-  expect choice(at_rest([full]), requests: [requested])
-    == run(:food, north, [north_near_food, north_far_food])
+  expect choice(at_rest([full]), requests: [requested]) is :start(plan)
+    and plan.inlets == [north_near_food, north_far_food]
+}
+
+fn jump(kind: Kind, branch: BranchId, inlets: [InletId]) -> Choice {
+  :start(Plan { kind, branch, inlets, is_jump: true })
+}
+
+test "a request that's resting or held doesn't keep a later one from jumping" {
+  var planner = Planner.new(7)
+  planner.note_opened(south_food, 0s)
+  requests = [south_food, yard_food, main_other, south_paper]
+  expect choice(
+    at_rest([north_paper]),
+    planner: planner,
+    faults: [:inlet_stuck(yard_food)],
+    requests: requests,
+  ) == jump(:other, main_pipe, [main_other])
+}
+
+test "a request waits for a probe" {
+  var planner = Planner.new(7)
+  planner.request_probe(:paper, north)
+  expect choice(at_rest([]), planner: planner, requests: [south_food]) == run(:paper, north, [])
+}
+
+test "a request waits for a flush's first try, but not for its second" {
+  var pipe = Pipe.empty(district()), planner = Planner.new(7)
+  pipe.note_order_to_open(district(), north_far_food)
+  requests = [north_near_food, south_food]
+  expect choice(at_rest([]), pipe, planner, requests: requests) == run(:food, north, [])
+
+  planner.note_started(Plan { kind: :food, branch: north })
+  expect choice(at_rest([]), pipe, planner, requests: requests) == jump(:food, south, [south_food])
+}
+
+test "after a jump, only a run with inlets lets a request jump again" {
+  var planner = Planner.new(7)
+  report = at_rest([north_paper])
+  planner.note_started(Plan { kind: :food, branch: south, inlets: [south_food], is_jump: true })
+  planner.note_started(Plan { kind: :food, branch: south })
+  expect choice(report, planner: planner, requests: [main_other])
+    == run(:paper, north, [north_paper])
+
+  planner.note_started(Plan { kind: :food, branch: north, inlets: [north_far_food] })
+  expect choice(report, planner: planner, requests: [main_other])
+    == jump(:other, main_pipe, [main_other])
 }

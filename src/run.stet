@@ -148,7 +148,7 @@ pub spec fn Run.follows(self, before: Run, report: Report, settings: Settings) -
 }
 
 pub fn Run.start(take plan: Plan, uptime: Duration) -> Run {
-  Plan { kind, branch, inlets } = take plan
+  Plan { kind, branch, inlets, .. } = take plan
   Run {
     kind,
     branch,
