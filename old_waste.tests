@@ -1,10 +1,13 @@
 // How old an inlet's waste is, and the runs that it calls for.
 
 import ./fork { north, north_food, south_food, south_paper }
+import ./plant { Plant }
+import ./src/network { Inlet }
 import ./src/quiet_hours { QuietHours }
 import ./src/report { Report }
 import ./src/settings { AgeLimits, Settings }
 import ./station { Station, stopped }
+import ./tubes { Sequencer }
 
 const daily_food = Settings { age_limits: AgeLimits { food: 24h } }
 
@@ -181,4 +184,67 @@ test "a station's own quiet hours, and its own time before them, say when old wa
   settings = Settings { ..daily_food, quiet_hours, before_quiet_hours }
   var station = first_shown_at(13h, [10, 0, 0], settings)
   expect station.wait_for_run() == start
+}
+
+fn Station.restart_with_ages(edit self, ages: [Duration?]) {
+  @saved.levels = @plant.levels
+  @saved.ages = ages
+  @restart()
+}
+
+test "a saved age goes on from where it was, whatever the uptime is now" {
+  var station = fork.with_levels([10, 0, 0], daily_food)
+  station.restart_with_ages([20h, none, none])
+  uptime = each(0s, 1s, 500h, -500h)
+  station.plant.uptime = uptime
+  expect station.wait_for_run() == uptime + 4h
+}
+
+test "the ages start anew, and there are no requests, if a restart isn't given them" {
+  var station = fork.with_levels([10, 0, 0], daily_food)
+  station.restart_with_ages([20h, none, none])
+  station.sequencer.request_inlet(south_food)
+  if each(true, false) {
+    station.restart_from_states_alone()
+  } else {
+    station.sequencer = Sequencer.resume_in_full(
+      fork.branches,
+      fork.inlets,
+      daily_food,
+      station.saved.states,
+      station.saved.levels,
+      [],
+    )
+  }
+
+  expect station.wait_for_run() == 24h
+}
+
+// Four food inlets on north, nearest first.
+fn street(third_age: Duration) -> Station {
+  inlets =
+    List.filled_by(4, id => Inlet { ..fork.inlets[north_food], distance_metres: u32(100 + id) })
+  var station =
+    Station.of(Plant { ..Plant.new(fork.branches, inlets, daily_food), levels: [10, 10, 10, 30] })
+  station.restart_with_ages([12h, 11h + 59m, third_age, 1h])
+  station
+}
+
+test "a run for old waste takes the neighbours that are half as old, or full enough" {
+  var station = street(24h)
+  expect station.wait_for_run() == 0s
+  while station.plant.emptied.size < 3 {
+    expect station.orders.air_valve == north
+    station.wait(1s)
+  }
+
+  expect station.sequencer.branch_states()[north].litres == 250
+
+  station.wait(10m)
+  expect station.plant.emptied == [0, 2, 3]
+}
+
+test "half of a limit calls for no run by itself" {
+  var station = street(23h)
+  expect station.wait_for_run() == 1h
 }

@@ -165,3 +165,32 @@ test "a requested inlet also takes its ordinary turn" {
   for inlet in [5, 4, 1] { station.sequencer.request_inlet(inlet) }
   expect station.openings([]) == [5, 1, 4, 2]
 }
+
+test "a request outlasts a blockage, a fault, a restart and a reset, and its inlet's age goes on" {
+  var station = fork.with_levels([10, 0, 0])
+  station.sequencer.suspect_blockage(north)
+  station.sequencer.request_inlet(north_food)
+  station.wait(1m)
+  expect station.orders == stopped(:blockage(north))
+
+  station.plant.jammed_inlets = [north_food]
+  station.sequencer.clear_branch(north)
+  expect station.show_until_opened([]) == north_food
+  station.wait(5m)
+  expect station.sequencer.current_faults() == [:inlet_stuck(north_food)]
+  expect station.requests() == [north_food]
+  age = station.plant.uptime - 1s
+  expect station.sequencer.inlet_ages()[north_food] == age
+
+  station.seconds_since_save = 60
+  station.restart()
+  station.wait(61s)
+  expect station.orders == stopped(:fault(:inlet_stuck(north_food)))
+  expect station.requests() == [north_food]
+  expect station.sequencer.inlet_ages()[north_food] == age + 1m
+
+  station.plant.jammed_inlets = []
+  station.sequencer.reset_faults()
+  station.wait(2m)
+  expect station.plant.emptied == [north_food] and station.requests().is_empty()
+}

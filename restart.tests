@@ -119,3 +119,29 @@ test "saved data that doesn't fit the network is refused" {
   expect resume(List.filled(each(0, 2, 4), u8(0)), []) fails :saved_states_dont_match
   expect resume([0, 0, 0], [], branch_count: each(2, 4)) fails :saved_states_dont_match
 }
+
+fn resume_with(ages: [Duration?], requests: [Int]) -> Sequencer {
+  states = List.filled(3, BranchState {})
+  Sequencer.resume_with_ages_and_requests(
+    fork.branches,
+    fork.inlets,
+    Settings {},
+    states,
+    [0, 0, 0],
+    [],
+    ages,
+    requests,
+  )
+}
+
+test "saved ages are restored, and saved requests keep their order" {
+  sequencer = resume_with([1h, none, 0s], [2, 0])
+  expect sequencer.inlet_ages() == [1h, none, 0s] and sequencer.standing_requests() == [2, 0]
+}
+
+test "saved ages and requests that don't fit the network are refused" {
+  expect resume_with(List<Duration?>.filled(each(0, 2, 4), 1h), []) fails :saved_states_dont_match
+  expect resume_with([none, -1s, none], []) fails :saved_states_dont_match
+  expect resume_with([none, none, none], [0, each(-1, 3)]) fails :saved_states_dont_match
+  expect resume_with([none, none, none], [1, 0, 1]) fails :saved_states_dont_match
+}

@@ -18,13 +18,21 @@ pub data Station {
   seconds_since_save: Int = 0,
 }
 
-pub data Saved { states: List<BranchState>, levels: List<u8>, faults: List<Fault> }
+pub data Saved {
+  states: List<BranchState>,
+  levels: List<u8>,
+  faults: List<Fault>,
+  ages: List<Duration?>,
+  requests: List<InletId>,
+}
 
 fn Saved.of(sequencer: Sequencer) -> Saved {
   Saved {
     states: sequencer.branch_states(),
     levels: sequencer.trusted_levels(),
     faults: sequencer.current_faults(),
+    ages: sequencer.inlet_ages(),
+    requests: sequencer.standing_requests(),
   }
 }
 
@@ -76,7 +84,8 @@ pub fn Station.show_until_opened(edit self, levels: [u8]) -> InletId {
 fn Station.save_if_due(edit self) {
   if @seconds_since_save >= 60
       or @saved.states != @sequencer.branch_states()
-      or @saved.faults != @sequencer.current_faults() {
+      or @saved.faults != @sequencer.current_faults()
+      or @saved.requests != @sequencer.standing_requests() {
     @saved = Saved.of(@sequencer)
     @seconds_since_save = 0
   }
@@ -113,9 +122,9 @@ pub fn Station.unplug(edit self, branch: BranchId) {
 
 pub fn Station.restart(edit self) {
   @save_if_due()
-  Saved { states, levels, faults } = @saved
-  @sequencer = Sequencer.resume_in_full(
-    @plant.branches, @plant.inlets, @plant.settings, states, levels, faults,
+  Saved { states, levels, faults, ages, requests } = @saved
+  @sequencer = Sequencer.resume_with_ages_and_requests(
+    @plant.branches, @plant.inlets, @plant.settings, states, levels, faults, ages, requests,
   )
   @plant.uptime = 0s
 }

@@ -218,7 +218,8 @@ export fn Sequencer.resume(
 }
 
 // Sets up a station again after a restart, from the last `branch_states`, `trusted_levels` and
-// `current_faults` that were saved together. The restart counts as a gap in the reports.
+// `current_faults` that were saved together. The restart counts as a gap in the reports. There are
+// no requests, and the ages start anew.
 export fn Sequencer.resume_in_full(
   branches: [Branch],
   inlets: [Inlet],
@@ -240,6 +241,35 @@ export fn Sequencer.resume_in_full(
   if not faults.all(fault => fault.fits(sequencer.network)) { fail :saved_states_dont_match }
   sequencer.pipe = Pipe.restore_with_levels(states, levels)
   sequencer.faults = faults
+  sequencer
+}
+
+// The same as `resume_in_full`, from a save that also has the `inlet_ages` and the
+// `standing_requests`. The time that the program was down isn't added to the ages.
+export fn Sequencer.resume_with_ages_and_requests(
+  branches: [Branch],
+  inlets: [Inlet],
+  settings: Settings,
+  states: [BranchState],
+  levels: [u8],
+  faults: [Fault],
+  ages: [Duration?],
+  requests: [InletId],
+) -> Sequencer fails BadSetup {
+  var sequencer = Sequencer.resume_in_full(branches, inlets, settings, states, levels, faults)
+  if ages.size != inlets.size or ages.any(age => age is some(time) and time < 0s) {
+    fail :saved_states_dont_match
+  }
+
+  sequencer.ages = Ages.restore(ages)
+  for inlet in requests {
+    if not 0 <= inlet < inlets.size or sequencer.requests.has(inlet) {
+      fail :saved_states_dont_match
+    }
+
+    sequencer.requests.push(inlet)
+  }
+
   sequencer
 }
 
@@ -481,9 +511,10 @@ export fn Sequencer.step(edit self, report: Report) -> Instructions {
   }
 }
 
-// For each branch, whether a blockage is suspected in it and what waste it may hold. Whenever these
-// or the `current_faults` change, save both and the `trusted_levels` for `resume_in_full`, before
-// you carry out any more instructions. Otherwise save them once a minute.
+// For each branch, whether a blockage is suspected in it and what waste it may hold. Whenever
+// these, the `current_faults` or the `standing_requests` change, save all three with the
+// `trusted_levels` and the `inlet_ages`, before you carry out any more instructions. Otherwise save
+// them once a minute.
 export fn Sequencer.branch_states(self) -> [BranchState] { @pipe.branches }
 
 // For each inlet, its level in the last report in which its valve had a signal, or 0 if there's

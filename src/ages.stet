@@ -12,8 +12,10 @@ pub type Ages {
 }
 
 pub fn Ages.new(inlet_count: Size) -> Ages {
-  Ages { times: List<Duration?>.filled(inlet_count, none) }
+  Ages.restore(List<Duration?>.filled(inlet_count, none))
 }
+
+pub fn Ages.restore(times: [Duration?]) -> Ages { Ages { times } }
 
 pub fn Ages.advance(edit self, uptime: Duration) {
   last = replace(edit @counted_until, uptime) else return
