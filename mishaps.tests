@@ -5,7 +5,7 @@ import ./plant { Plant, seconds_per_branch }
 import ./src/network { Branch, Inlet, Kind }
 import ./src/quiet_hours { QuietHours }
 import ./src/report { Report }
-import ./src/settings { Settings }
+import ./src/settings { AgeLimits, Settings }
 import ./station { Station, stopped }
 
 fn between(edit rng: Rng, low: Int, high: Int) -> Int { low + rng.below(high - low + 1) }
@@ -378,5 +378,111 @@ test "faults that come back in every run starve no inlet, though all are always 
 
   for id, inlet in inlets {
     expect station.plant.emptied.has(id) or not station.can_reach(inlet)
+  }
+}
+
+fn Station.set_age_limits(edit self, age_limits: AgeLimits, before_quiet_hours: Duration) {
+  @plant.settings = Settings { ..@plant.settings, age_limits, before_quiet_hours }
+  @restart_from_states_alone()
+}
+
+type Call = request(Pick) | withdraw(Pick)
+type EventsAndCalls = List<(Pause, Call, Event)> where it.size <= 20
+
+fn Station.take_call(edit self, call: Call) {
+  match call {
+    :request(pick) => {
+      @sequencer.request_inlet(@inlet(pick))
+      @plant.awaited.push(@inlet(pick))
+    }
+    :withdraw(pick) => {
+      inlet = @inlet(pick)
+      @sequencer.withdraw_request(inlet)
+      @plant.awaited.retain(id => id != inlet)
+    }
+  }
+}
+
+test "no mishaps lose a request or leave old waste, and neither leads to harm" (
+  seed: u64,
+  events: EventsAndCalls,
+  room: u16,
+) {
+  set_time_limit(120s)
+  var rng = random.new(seed)
+  var station = some_station(edit rng)
+  inlets = copy station.plant.inlets
+  station.set_age_limits(AgeLimits { food: between(edit rng, 1, 300) * 1s }, rng.below(3) * 1h)
+  for id in 0..inlets.size { station.plant.fill(id, u8(rng.below(3) * rng.below(51))) }
+  station.plant.free_litres = List.filled(3, Int(room))
+  for (seconds, call, event) in events {
+    station.watch(Int(seconds) * 1s)
+    station.take_call(call)
+    station.apply(event)
+    if event == :restart_from_states_alone { station.plant.awaited = [] }
+    expect station.plant.awaited.all(id => station.sequencer.standing_requests().has(id))
+  }
+
+  station.put_right()
+  station.wait(station.plant.settings.rest_time + (inlets.size + 6) * 3m)
+  station.expect_all_emptied()
+  expect station.plant.awaited.is_empty() and station.sequencer.standing_requests().is_empty()
+  for id, inlet in inlets { expect inlet.kind != :food or station.plant.levels[id] == 0 }
+}
+
+test "endless requests starve no inlet, even if their runs are all cut short" (seed: u64) {
+  set_time_limit(120s)
+  var rng = random.new(seed)
+  var station = some_station(edit rng)
+  count = station.plant.inlets.size
+  station.set_age_limits(AgeLimits { food: 1s, paper: 1s, other: 1s }, 0s)
+  for id in 0..count { station.plant.fill(id, [u8(1), 100][rng.below(2)]) }
+  requests = List.filled_by(between(edit rng, 1, count), _ => rng.below(count))
+  station.plant.jolting_inlets = requests.filter(_ => rng.below(3) == 0)
+  for _ in 0..count * 900 by station.seconds_per_report {
+    if Set.of(station.plant.emptied).size == count { break }
+    for inlet in requests { station.sequencer.request_inlet(inlet) }
+    station.wait(1s)
+  }
+
+  expect Set.of(station.plant.emptied).size == count
+}
+
+// Runs until there's nothing more to do for now.
+fn Station.work_off_queue(edit self) {
+  loop {
+    was_at_rest = @plant.air_speed == 0 and @plant.air_valves.all(valve => valve == :closed)
+    @wait(1s)
+    if was_at_rest and @orders.air_valve is none { return }
+  }
+}
+
+// The limits are longer than the longest quiet hours and the time before them together.
+test "with sound equipment, a little waste only outlasts its limit by its wait in the queue" (
+  seed: u64,
+) {
+  set_time_limit(120s)
+  var rng = random.new(seed)
+  var station = some_station(edit rng)
+  inlets = copy station.plant.inlets
+  limits = List.filled_by(3, _ => between(edit rng, 15 * 60, 30 * 60) * 1m)
+  station.set_age_limits(AgeLimits { food: limits[0], paper: limits[1], other: limits[2] }, 2h)
+  station.plant.levels = List.filled(inlets.size, u8(0))
+  var dropped_at = List.filled(inlets.size, 0s)
+  while station.plant.uptime < 72h {
+    for id, inlet in inlets {
+      if station.plant.levels[id] > 0 {
+        expect station.plant.uptime - dropped_at[id]
+          <= limits[Int(inlet.kind)] + 10m + inlets.size * 3m
+      } else if rng.below(40) == 0 {
+        station.plant.fill(id, 1)
+        dropped_at[id] = station.plant.uptime
+      }
+    }
+
+    // The idle time is skipped, so the next report comes after a gap.
+    station.work_off_queue()
+    station.plant.uptime += 10m
+    station.plant.time_of_day = (station.plant.time_of_day + 10m) % 24h
   }
 }

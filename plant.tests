@@ -48,6 +48,8 @@ pub data Plant {
   may_fill_container: Bool = false,
   // Each inlet that was emptied, in order.
   emptied: List<Int> = [],
+  // Inlets that a crew is waiting at, until they see it fully open.
+  awaited: List<Int> = [],
 }
 
 pub fn Plant.new(branches: [Branch], inlets: [Inlet], settings: Settings) -> Plant {
@@ -120,6 +122,7 @@ pub fn Plant.write_off_loads(edit self) {
 
 pub fn Plant.obey(edit self, orders: Instructions) {
   @check(orders)
+  @awaited.retain(id => @inlet_valves[id] != :open)
   if orders.inlet is not none {
     @may_fill_container = false
   } else if orders.diverter is some(kind) and not orders.is_fan_on {

@@ -136,9 +136,39 @@ static void test_an_inlet_that_stays_full_is_warned_of(void) {
   tubes_drop_Sequencer(&sequencer);
 }
 
+static void test_a_restart_remembers_ages_and_requests(void) {
+  tubes_Settings settings = tubes_default_settings();
+  settings.age_limits.food = (tubes_DurationOrNone){true, 2 * HOUR};
+  tubes_SequencerOrBadSetup made = tubes_Sequencer_new(district_branches, district_inlets, &settings);
+  EXPECT(made.kind == tubes_SequencerOrBadSetup_ok);
+  Plant plant = plant_new(12 * HOUR);
+  plant.inlets[YARD_FOOD].level_percent = plant.inlets[SOUTH_PAPER].level_percent = 10;
+  run_for(&made.ok, &plant, HOUR + SECOND);
+  EXPECT(tubes_Sequencer_request_inlet(&made.ok, INLET_COUNT).kind == tubes_NothingOrUnknownInlet_failed);
+  EXPECT(tubes_Sequencer_request_inlet(&made.ok, NORTH_PAPER).kind == tubes_NothingOrUnknownInlet_ok);
+  EXPECT(tubes_Sequencer_request_inlet(&made.ok, SOUTH_PAPER).kind == tubes_NothingOrUnknownInlet_ok);
+  EXPECT(tubes_Sequencer_withdraw_request(&made.ok, NORTH_PAPER).kind == tubes_NothingOrUnknownInlet_ok);
+
+  tubes_DurationOrNoneSlice ages = tubes_Sequencer_inlet_ages(&made.ok);
+  EXPECT(ages.data[YARD_FOOD].value == HOUR && !ages.data[NORTH_PAPER].is_some);
+  tubes_SequencerOrBadSetup resumed = tubes_Sequencer_resume_with_ages_and_requests(district_branches, district_inlets,
+    &settings, tubes_Sequencer_branch_states(&made.ok), tubes_Sequencer_trusted_levels(&made.ok),
+    tubes_Sequencer_current_faults(&made.ok), ages, tubes_Sequencer_standing_requests(&made.ok));
+  EXPECT(resumed.kind == tubes_SequencerOrBadSetup_ok);
+  tubes_drop_Sequencer(&made.ok);
+
+  plant.uptime = 0;
+  EXPECT(!run_for(&resumed.ok, &plant, HOUR).air_valve.is_some);
+  EXPECT(plant.litres_delivered[tubes_Kind_paper] == 50 && plant.litres_delivered[tubes_Kind_food] == 0);
+  EXPECT(tubes_Sequencer_standing_requests(&resumed.ok).size == 0);
+  EXPECT(run_for(&resumed.ok, &plant, SECOND).air_valve.value == YARD);
+  tubes_drop_Sequencer(&resumed.ok);
+}
+
 // The planner's worst case, in a network far larger than a district's: every inlet is due, and each
-// is at the end of a long chain of branches that's blocked at the station.
-static void test_a_large_network_is_planned_between_two_reports(void) {
+// is at the end of a long chain of branches that's blocked at the station. They're either all full,
+// or all empty and requested.
+static void test_a_large_network_is_planned_between_two_reports(bool are_requested) {
   enum { BRANCHES = 1000, INLETS = 10000, STEPS = 20 };
   static tubes_Branch branches[BRANCHES];
   static tubes_Valve air_valves[BRANCHES];
@@ -150,7 +180,7 @@ static void test_a_large_network_is_planned_between_two_reports(void) {
   }
   for (int i = 0; i < INLETS; i++) {
     inlets[i] = (tubes_Inlet){.branch = BRANCHES - 1, .kind = tubes_Kind_food, .capacity_litres = 500};
-    levels[i] = (tubes_InletReport){.level_percent = 100, .valve = tubes_Valve_closed};
+    levels[i] = (tubes_InletReport){.level_percent = are_requested ? 0 : 100, .valve = tubes_Valve_closed};
   }
 
   tubes_Sequencer sequencer = new_sequencer((tubes_BranchSlice){branches, BRANCHES}, (tubes_InletSlice){inlets, INLETS});
@@ -159,6 +189,8 @@ static void test_a_large_network_is_planned_between_two_reports(void) {
   report.inlets = (tubes_InletReportList){.data = levels, .size = INLETS};
   report.air_valves = (tubes_ValveList){.data = air_valves, .size = BRANCHES};
 
+  for (int i = 0; are_requested && i < INLETS; i++) tubes_Sequencer_request_inlet(&sequencer, i);
+
   clock_t began = clock();
   tubes_Sequencer_suspect_blockage(&sequencer, 0);
   for (int i = 0; i < STEPS; i++) EXPECT(is_held(tubes_Sequencer_step(&sequencer, &report), tubes_Hold_blockage));
@@ -166,7 +198,7 @@ static void test_a_large_network_is_planned_between_two_reports(void) {
   EXPECT(tubes_Sequencer_step(&sequencer, &report).air_valve.value == BRANCHES - 1);
 
   double seconds_per_step = (double)(clock() - began) / CLOCKS_PER_SEC / (STEPS + 1);
-  printf("%d inlets: %.1f ms a step at worst\n", INLETS, seconds_per_step * 1000);
+  printf("%d %s inlets: %.1f ms a step at worst\n", INLETS, are_requested ? "requested" : "full", seconds_per_step * 1000);
   EXPECT(seconds_per_step < 1);
   tubes_drop_Sequencer(&sequencer);
 }
@@ -178,5 +210,7 @@ int main(void) {
   test_a_restart_remembers_levels_and_faults();
   test_an_operator_deals_with_faults_and_mixed_waste();
   test_an_inlet_that_stays_full_is_warned_of();
-  test_a_large_network_is_planned_between_two_reports();
+  test_a_restart_remembers_ages_and_requests();
+  test_a_large_network_is_planned_between_two_reports(false);
+  test_a_large_network_is_planned_between_two_reports(true);
 }
