@@ -82,6 +82,11 @@ pub type Sequencer {
   claim every pub method except [reset_faults] {
     every fault in old @faults { @faults.has(fault) }
   }
+  claim every id in @requests { 0 <= id < @network.inlets.size }
+  // Only `step` and the operator's own two calls change the requests.
+  claim every pub method except [step, request_inlet, withdraw_request] {
+    @requests == old @requests
+  }
   // Only `clear_branch` lifts a suspicion.
   claim every pub method except [clear_branch] {
     every branch, before in old @pipe.branches {
@@ -131,14 +136,22 @@ spec fn Sequencer.is_free_to_start(self, report: Report) -> Bool {
     }
 }
 
-// A run has started that takes this inlet first or moves it up the queue. Or else it's a probe, a
-// flush or a request's jump, which has now used up its right to go ahead of the inlets.
+// A run with inlets has started that takes this one first or moves it up the queue.
+spec fn Sequencer.takes_turn_toward(self, before: Planner, id: InletId) -> Bool {
+  @run is some(run)
+    and run.waiting.first() is some(first)
+    and (first == id or @planner.moves_up(before, id))
+}
+
+// A run has started that takes a turn toward this inlet. Or else it's a probe, a flush or a
+// request's jump, which has now used up its right to go ahead of the inlets.
 spec fn Sequencer.brings_turn_nearer(self, before: Planner, id: InletId) -> Bool {
   run = @run else return false
-  first = run.waiting.first()
-    else return before.may_flush_first(run.branch) and not @planner.may_flush_first(run.branch)
+  if run.waiting.is_empty() {
+    return before.may_flush_first(run.branch) and not @planner.may_flush_first(run.branch)
+  }
 
-  first == id or @planner.moves_up(before, id) or (before.may_jump and not @planner.may_jump)
+  @takes_turn_toward(before, id) or (before.may_jump and not @planner.may_jump)
 }
 
 // The branch's run had the fan on, and is now stopped for one of the reasons that count.
@@ -153,6 +166,20 @@ spec fn Sequencer.is_cut_short(self, branch: BranchId, hold: Hold?) -> Bool {
       | :air_valve_out_of_place(_)
       | :diverter_out_of_place
       | :no_air_reading
+}
+
+// The inlet that the last answer told to be open, and that the report confirms so.
+spec fn Sequencer.seen_emptied(self, report: Report) -> InletId? {
+  id = try @open_inlet()
+  if report.inlets.size == @network.inlets.size and report.inlets.get(id)?.valve == :open {
+    id
+  } else {
+    none
+  }
+}
+
+spec fn Sequencer.has_no_ages_or_requests(self) -> Bool {
+  @requests.is_empty() and every age in @ages.times { age is none }
 }
 
 spec fn Sequencer.has_waste_of(self, id: InletId) -> Bool {
@@ -170,6 +197,7 @@ spec fn Sequencer.is_set_up_with(
     and @network.inlets == inlets
     and @settings == settings
     and @run is none
+    and @ages.counted_until is none
     and (every count in @stop_counts { count == 0 })
     and every count in @openings.counts { count == 0 }
 }
@@ -180,7 +208,9 @@ export fn default_settings() -> Settings { Settings {} }
 export fn Sequencer.new(branches: [Branch], inlets: [Inlet], settings: Settings) -> Sequencer
     fails BadSetup {
   claim if succeeds {
-    result.is_set_up_with(branches, inlets, settings) and result.faults.is_empty()
+    result.is_set_up_with(branches, inlets, settings)
+      and result.faults.is_empty()
+      and result.has_no_ages_or_requests()
   }
 
   network = Network.new(branches, inlets) catch problem { fail :network(problem) }
@@ -209,6 +239,7 @@ export fn Sequencer.resume(
     result.is_set_up_with(branches, inlets, settings)
       and result.branch_states() == saved
       and result.faults.is_empty()
+      and result.has_no_ages_or_requests()
   }
 
   if saved.size != branches.size { fail :saved_states_dont_match }
@@ -233,6 +264,7 @@ export fn Sequencer.resume_in_full(
       and result.branch_states() == states
       and result.trusted_levels() == levels
       and result.current_faults() == faults
+      and result.has_no_ages_or_requests()
       and every id in 0..inlets.size { result.pipe.has_lost_sight_of(id) }
   }
 
@@ -256,13 +288,25 @@ export fn Sequencer.resume_with_ages_and_requests(
   ages: [Duration?],
   requests: [InletId],
 ) -> Sequencer fails BadSetup {
+  claim if succeeds {
+    result.is_set_up_with(branches, inlets, settings)
+      and result.branch_states() == states
+      and result.trusted_levels() == levels
+      and result.current_faults() == faults
+      and result.inlet_ages() == ages
+      and result.standing_requests() == requests
+      and every id in 0..inlets.size { result.pipe.has_lost_sight_of(id) }
+  }
+
   var sequencer = Sequencer.resume_in_full(branches, inlets, settings, states, levels, faults)
   if ages.size != inlets.size or ages.any(age => age is some(time) and time < 0s) {
     fail :saved_states_dont_match
   }
 
   sequencer.ages = Ages.restore(ages)
-  for inlet in requests {
+  for at, inlet in requests {
+    invariant sequencer.requests == requests[..at]
+
     if not 0 <= inlet < inlets.size or sequencer.requests.has(inlet) {
       fail :saved_states_dont_match
     }
@@ -344,6 +388,7 @@ export fn Sequencer.step(edit self, report: Report) -> Instructions {
     inlet = @network.inlets[id]
     added = @pipe.branches[inlet.branch].litres - (old @pipe.branches)[inlet.branch].litres
     added * 100 >= inlet.capacity_litres * report.inlets[id].level_percent
+      and (if @requests.has(id) { added >= inlet.capacity_litres })
       and has_room(report, inlet.kind, recorded_litres(@pipe.branches))
   }
 
@@ -456,6 +501,19 @@ export fn Sequencer.step(edit self, report: Report) -> Instructions {
     run.waiting.is_empty() or (old @planner).calls_for(@situation(report), run.waiting)
   }
 
+  // **Requests can't starve an inlet.** Only a run that goes by turn gives back the right to jump.
+  claim if @planner.may_jump and not (old @planner).may_jump {
+    report.fits(@network) and every id in 0..@network.inlets.size {
+      if (old @planner).can_empty(@situation(report), id) { @takes_turn_toward(old @planner, id) }
+    }
+  }
+
+  // **The oldest request that can be served goes next,** unless the last run with inlets was a
+  // jump.
+  claim if (old @run) is none and @run is some(run) and not run.waiting.is_empty() {
+    (old @planner).honours_requests(@situation(report), run.waiting, not @planner.may_jump)
+  }
+
   // **No record is too large to flush.** A station at rest starts a run whenever a branch can be
   // flushed, and `flush_room_litres` is always room enough for that.
   claim if (old self).is_free_to_start(report) {
@@ -481,14 +539,23 @@ export fn Sequencer.step(edit self, report: Report) -> Instructions {
       == min(3, (if is_low { 0 } else { count }) + (if is_ordered { 1 } else { 0 }))
   }
 
-  // A malformed report's clock could add days to every age.
-  if report.fits(@network) { @ages.advance(report.uptime) }
+  // **A request is never lost.** It ends just when its inlet is emptied, and the rest keep their
+  // order.
+  claim @requests == (old @requests).filter(id => id != (old self).seen_emptied(report))
+
+  // **An age goes by uptime,** and starts again when its inlet is emptied.
+  claim if report.inlets.size == @network.inlets.size {
+    @ages.follow(old @ages, @network, report, (old self).seen_emptied(report))
+  } else {
+    @ages == old @ages
+  }
+
   if report.covers_inlets(@network) {
+    emptied = @emptied_inlet(report)
     @pipe.observe(@network, @settings, report)
     @openings.observe(report, @settings.due_percent)
-    emptied = @emptied_inlet(report)
-    @ages.observe(report, emptied)
-    if emptied is some(inlet) { @end_request(inlet) }
+    @ages.observe(@network, report, emptied)
+    @requests.retain(id => id != emptied)
   }
 
   if not report.fits(@network) {
@@ -587,31 +654,37 @@ export fn Sequencer.inlet_ages(self) -> [Duration?] { @ages.times }
 // a run, and asking again changes nothing. Its sensor may be wrong, so it counts as at least 100%
 // full.
 export fn Sequencer.request_inlet(edit self, inlet: InletId) fails UnknownInlet {
+  claim succeeds == (0 <= inlet < @network.inlets.size)
+  claim @requests
+    == if fails or (old @requests).has(inlet) { old @requests } else { old @requests + [inlet] }
+
   if not 0 <= inlet < @network.inlets.size { fail UnknownInlet { inlet } }
   @requests.push_unique(inlet)
 }
 
 // Ends the inlet's request, if it has one. A run that has already planned the inlet still opens it.
 export fn Sequencer.withdraw_request(edit self, inlet: InletId) fails UnknownInlet {
+  claim succeeds == (0 <= inlet < @network.inlets.size)
+  claim @requests == (old @requests).filter(id => id != inlet)
+
   if not 0 <= inlet < @network.inlets.size { fail UnknownInlet { inlet } }
-  @end_request(inlet)
+  @requests.retain(id => id != inlet)
 }
 
 // The inlets that are requested, oldest request first.
 export fn Sequencer.standing_requests(self) -> [InletId] { @requests }
 
-fn Sequencer.end_request(edit self, inlet: InletId) { @requests.retain(id => id != inlet) }
-
 // The inlet that was told to be open, if the report confirms that it is.
 fn Sequencer.emptied_inlet(self, report: Report) -> InletId? {
   proved require report.covers_inlets(@network)
+  claim result == @seen_emptied(report)
 
   inlet = try (try @run).open_inlet()
   if report.inlets[inlet].valve == :open { inlet } else { none }
 }
 
 fn Sequencer.start_run(edit self, report: Report) -> Hold? {
-  proved require report.fits(@network) and @pipe.is_up_to_date(report)
+  proved require @run is none and report.fits(@network) and @pipe.is_up_to_date(report)
   claim if (old self).is_free_to_start(report) {
     every id in 0..@network.inlets.size {
       if (old @planner).can_empty(@situation(report), id) { @brings_turn_nearer(old @planner, id) }
@@ -626,6 +699,16 @@ fn Sequencer.start_run(edit self, report: Report) -> Hold? {
 
   claim every id in 0..@network.inlets.size {
     @planner.keeps_place(old @planner, id) or (@run is some(run) and run.waiting.first() == id)
+  }
+
+  claim if @planner.may_jump and not (old @planner).may_jump {
+    every id in 0..@network.inlets.size {
+      if (old @planner).can_empty(@situation(report), id) { @takes_turn_toward(old @planner, id) }
+    }
+  }
+
+  claim if @run is some(run) and not run.waiting.is_empty() {
+    (old @planner).honours_requests(@situation(report), run.waiting, not @planner.may_jump)
   }
 
   if @last_end?.hold is some(hold) and @has_just_ended(report, @settings.restart_delay) {
@@ -655,6 +738,15 @@ fn Sequencer.continue_run(edit self, take run: Run, report: Report) -> Hold? {
   proved require @run is none and run.avoids(@faults) and @pipe.is_up_to_date(report)
   proved require if run.open_inlet() is not none {
     includes(@pipe.branches[run.branch].waste, run.kind)
+  }
+
+  proved require @pipe.has_levels_of(report)
+  claim if (old run).open_inlet() is none and @open_inlet() is some(id) {
+    inlet = @network.inlets[id]
+    added = @pipe.branches[inlet.branch].litres - (old @pipe.branches)[inlet.branch].litres
+    added * 100 >= inlet.capacity_litres * report.inlets[id].level_percent
+      and (if @requests.has(id) { added >= inlet.capacity_litres })
+      and has_room(report, inlet.kind, recorded_litres(@pipe.branches))
   }
 
   was_open = run.open_inlet() is not none
@@ -714,6 +806,7 @@ fn Sequencer.has_just_ended(self, report: Report, span: Duration) -> Bool {
 
 fn Sequencer.situation(self, report: Report) -> Situation {
   proved require report.fits(@network)
+  claim result.ages == @inlet_ages() and result.requests == @standing_requests()
 
   Situation {
     network: @network,

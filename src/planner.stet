@@ -114,6 +114,7 @@ pub fn Planner.note_started(edit self, plan: Plan) {
 // reason for the most urgent.
 pub fn Planner.choose(self, now: Situation) -> Choice {
   proved require @fits(now.network) and now.settings.is_valid()
+  proved require every id in now.requests { 0 <= id < now.network.inlets.size }
   claim if result is :start(plan) {
     plan.fits(now.network)
       and now.allows(plan.kind, plan.branch)
@@ -123,6 +124,10 @@ pub fn Planner.choose(self, now: Situation) -> Choice {
 
   claim if result is :start(plan) { plan.avoids(now.faults) }
   claim if result is :start(plan) { plan.inlets.is_empty() or @calls_for(now, plan.inlets) }
+  claim if result is :start(plan) {
+    plan.inlets.is_empty() or @honours_requests(now, plan.inlets, plan.is_jump)
+  }
+
   claim every branch in 0..now.network.branches.size {
     if can_flush(now, branch) { result is :start(_) }
   }
@@ -176,6 +181,9 @@ pub fn Planner.choose(self, now: Situation) -> Choice {
 
 fn Planner.oldest_servable_request(self, now: Situation) -> InletId? {
   proved require now.settings.is_valid()
+  proved require every id in now.requests { 0 <= id < now.network.inlets.size }
+  claim if result is some(id) { 0 <= id < now.network.inlets.size and @can_empty(now, id) }
+  claim result == now.requests.find_where(id => @can_empty(now, id)).map(at => now.requests[at])
 
   for id in now.requests {
     if not @wants_emptying(now, id) or has_leftovers(now, id) { continue }
@@ -229,7 +237,7 @@ fn Planner.run_around(self, now: Situation, due: InletId) -> Plan {
   proved require @fits(now.network) and now.settings.is_valid() and @can_empty(now, due)
   claim result.fits(now.network) and now.network.has_inlet(due, result.kind, result.branch)
   claim every id in result.inlets { not now.faults.has(:inlet_stuck(id)) }
-  claim @calls_for(now, result.inlets) and result.inlets.has(due)
+  claim @calls_for(now, result.inlets) and result.inlets.has(due) and not result.is_jump
   claim if @passed_over.has(due) { result.inlets.first() == due }
 
   inlets = now.network.inlets
@@ -238,7 +246,7 @@ fn Planner.run_around(self, now: Situation, due: InletId) -> Plan {
     .filter(id => @takes_along(now, id))
     .filter(id => inlets[id].kind == kind and inlets[id].branch == branch)
     .filter(id => not now.faults.has(:inlet_stuck(id)))
-  prove @turns.has(due)
+  prove @turns.has(due) and @takes_along(now, due)
   prove neighbours.has(due)
   prove every id in neighbours { @is_ready(now, id) }
   var in_order = neighbours.sorted_by(id => inlets[id].distance_metres)
@@ -262,8 +270,7 @@ fn Planner.wants_emptying(self, now: Situation, id: InletId) -> Bool {
 
 fn Planner.takes_along(self, now: Situation, id: InletId) -> Bool {
   require 0 <= id < now.network.inlets.size
-  proved require now.settings.is_valid()
-  claim result == @is_ready(now, id)
+  claim if now.settings.is_valid() { result == @is_ready(now, id) }
 
   now.is_worth_emptying(id) and not @is_resting(now, id)
 }

@@ -6,6 +6,14 @@ import ./quiet_hours { QuietHours }
 // How long each kind of waste may lie in an inlet. None is no limit.
 pub data AgeLimits { food: Duration? = none, paper: Duration? = none, other: Duration? = none }
 
+pub fn AgeLimits.is_valid(self) -> Bool {
+  is_valid_limit(@food) and is_valid_limit(@paper) and is_valid_limit(@other)
+}
+
+fn is_valid_limit(limit: Duration?) -> Bool {
+  if limit is some(time) { time > 0s } else { true }
+}
+
 pub fn AgeLimits.for_kind(self, kind: Kind) -> Duration? {
   match kind {
     :food => @food
@@ -69,6 +77,8 @@ pub spec fn Settings.is_valid(self) -> Bool {
     and @line_up_timeout > 0s
     and @airflow_timeout > 0s
     and @max_report_gap > 0s
+    and @before_quiet_hours >= 0s
+    and @age_limits.is_valid()
     and if @quiet_hours is some(quiet) { quiet.is_valid() }
 }
 
@@ -79,8 +89,7 @@ pub fn Settings.validate(self) fails BadSettings {
   if not 0 < @top_up_percent <= @due_percent <= 100 { fail :levels }
   if @still_air_speed >= @carrying_air_speed { fail :air_speeds }
   if @rest_time < 0s or @restart_delay < 0s or @run_down_time < 0s { fail :times }
-  if @before_quiet_hours < 0s { fail :times }
-  if Kind.all.any(kind => @age_limits.for_kind(kind) is some(limit) and limit <= 0s) { fail :times }
+  if @before_quiet_hours < 0s or not @age_limits.is_valid() { fail :times }
 
   timeouts = [@inlet_timeout, @line_up_timeout, @airflow_timeout, @max_report_gap]
   if @open_time <= 0s or @proving_time <= 0s or timeouts.any(time => time <= 0s) { fail :times }

@@ -92,6 +92,22 @@ pub spec fn Planner.calls_for(self, now: Situation, inlets: [InletId]) -> Bool {
     }
 }
 
+// A run of these inlets is a jump just if one is allowed and a request can be served. It then takes
+// the oldest such request.
+pub spec fn Planner.honours_requests(
+  self,
+  now: Situation,
+  inlets: [InletId],
+  is_jump: Bool,
+) -> Bool {
+  oldest = now.requests.find_where(id => @can_empty(now, id))
+  if @may_jump and oldest is some(at) {
+    is_jump and inlets.has(now.requests[at])
+  } else {
+    not is_jump
+  }
+}
+
 spec fn position(turns: [InletId], id: InletId) -> Int { turns.find(id) else turns.size }
 
 // The inlet is no further from being first in a run. It can be sent to the back once, as it's
