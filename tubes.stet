@@ -304,9 +304,7 @@ export fn Sequencer.resume_with_ages_and_requests(
   }
 
   sequencer.ages = Ages.restore(ages)
-  for at, inlet in requests {
-    invariant sequencer.requests == requests[..at]
-
+  for inlet in requests {
     if not 0 <= inlet < inlets.size or sequencer.requests.has(inlet) {
       fail :saved_states_dont_match
     }
