@@ -87,7 +87,8 @@
   that would go before them. The next run with inlets then goes by ordinary turn, which requested
   inlets also take. A jump counts even if its run fails, and uses up its inlets' turns like any run.
 - Requesting or withdrawing doesn't change which inlets a run under way has planned.
-- An inlet that's due by age or request waits for all that a full one does, and shows the same holds.
+- An inlet that's due by age or request waits for all that a full one does, and shows the same
+  holds.
 - An inlet waits in quiet hours, however full or old it is, and even if it's requested.
 - Near quiet hours, an inlet is only opened if there's time to flush it, and a run that would open
   one only starts if there's time for the slowest start as well. Quiet hours are the same every day.
@@ -98,7 +99,8 @@
   Its clock adds nothing to the ages, which catch up at the next sound report. So an age that starts
   at a malformed report counts from the last sound one.
 - A level above 100% is taken as it's given.
-- A restart forgets turns, the last jump, rest times, counts of stops and of openings, and a blockage
-  that was still being traced. Unless it's given the ages and requests, it has no requests and the
-  ages start anew. From branch states alone, it forgets faults and levels too.
+- A restart forgets turns, the last jump, rest times, counts of stops and of openings, and a
+  blockage that was still being traced. Unless it's given the ages and requests, it has no requests
+  and the ages start anew. From branch states alone, it forgets faults and levels too.
 - A restart in the middle of a run may count its last inlet's load a second time, until the flush.
+  If that inlet hadn't yet confirmed open, its request stands and its age goes on.

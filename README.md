@@ -10,9 +10,11 @@ Work is done in *runs*, each for one kind of waste on one branch:
 3. Empty the inlets one at a time, nearest the station first.
 4. Flush the branch, and stop the fan.
 
-Full inlets take turns at starting a run, outside quiet hours. If the air stalls, the branch is
-suspected of a blockage, the branches toward the station are probed, and the rest of the network
-carries on. [NOTES.md](NOTES.md) has the rules, and the choices made where the spec is silent.
+An inlet is *due* when it's full, when its waste is old, or when the operator has requested it. Due
+inlets take turns at starting a run, outside quiet hours, and a request may jump the queue in every
+other run. If the air stalls, the branch is suspected of a blockage, the branches toward the station
+are probed, and the rest of the network carries on. [NOTES.md](NOTES.md) has the rules, and the
+choices made where the spec is silent.
 
 ## Try it
 
@@ -39,9 +41,12 @@ equipment links. out/tubes.h documents every field and setting. Times are in mic
 |-|-|
 | `new` | At the first start, with the branches, the inlets and your changes to `tubes_default_settings()` |
 | `step` | With fresh readings, about once a second. Set all the equipment as it says, and show its `hold` to the operator |
-| `branch_states`, `trusted_levels`, `current_faults` | To save all three together. Do that whenever a call has changed the states or the faults, before you act on any instructions, and otherwise once a minute |
-| `resume_in_full` | In place of `new` after a restart, with the last save. It refuses one that doesn't fit the network |
-| `resume` | The same, if only the branch states were saved. Faults are then forgotten |
+| `branch_states`, `trusted_levels`, `current_faults`, `inlet_ages`, `standing_requests` | To save all five together. Do that whenever a call has changed the states, the faults or the requests, before you act on any instructions, and otherwise once a minute |
+| `resume_with_ages_and_requests` | In place of `new` after a restart, with the last save. It refuses one that doesn't fit the network |
+| `resume_in_full` | The same, if the ages and requests weren't saved. There are then no requests, and the ages start anew |
+| `resume` | The same, if only the branch states were saved. Faults are then forgotten too |
+| `request_inlet`, `withdraw_request`, `standing_requests` | To have an inlet emptied whatever its level, to take that back, and to list the requests, oldest first |
+| `inlet_ages` | To show how long the waste has lain in each inlet |
 | `suspect_blockage`, `clear_branch` | When the crew reports a blockage, or has cleared one |
 | `current_faults`, `reset_faults` | To list the equipment that didn't respond and the branches whose runs kept being cut short, and to use them again |
 | `unemptied_inlets` | To warn the operator of inlets that still look full after three openings. They're clogged, or their sensors are broken |
@@ -52,7 +57,13 @@ is only valid until the next call that changes the sequencer, and isn't yours to
 
 A report can't say that a level is unknown. While a level sensor gives no reading, repeat its last
 good level, since a made-up one can pass for a spill when the real one comes back. If that level
-isn't due, the inlet won't call for a run, so have the sensor mended.
+isn't due, the inlet only calls for a run by its age, and at 0% it has none. So request it until the
+sensor is mended.
+
+No kind has an age limit until you set one in `age_limits`. **The time that the program is down
+isn't counted in the ages,** and nor is the time between the last save and the stop, so waste can be
+that much older than it reads. A limit says when an inlet becomes due, and it then waits for its
+turn. So make `before_quiet_hours` long enough for all the evening's runs.
 
 The crew has to leave nothing in a branch that it clears. Unless the branch has waste on record, it
 isn't flushed before the next kind runs through it.
@@ -71,14 +82,15 @@ For every network, and every sequence of reports and operator's calls:
   relabel mixed waste as other rubbish.
 - **A spill that nobody saw goes on record too,** if the inlet's level is then down by more than
   `level_noise_percent`. That's the same after its valve had no signal, after a gap in the reports
-  longer than `max_report_gap`, and after `resume_in_full`, where it goes by the saved level.
+  longer than `max_report_gap`, and after a restart with saved levels, where it goes by those.
 - **Waste goes to its own container.** The fan is only on while the report confirms the diverter at
   the container for the pipe's one kind, docked and not full. A run keeps to one container, and only
   starts while the air is reported still.
 - **There's room for it.** A run with inlets only starts, and an inlet is only told to open, if the
   container has more room than the litres on record in all the branches together. That inlet's
-  litres are on the record by then, and litres only come off with a flush. A run with no inlets
-  needs more room than the record or `flush_room_litres`, whichever is less.
+  litres are on the record by then, at least a full load if it's requested, and litres only come off
+  with a flush. A run with no inlets needs more room than the record or `flush_room_litres`,
+  whichever is less.
 - **No record is too large to flush.** Say that a branch has waste on record and that much room, and
   that no blockage, other kind, fault or quiet hours stand in its way. Once everything is shut and
   still and any `restart_delay` has passed, a run starts, though it may be another branch's turn.
@@ -90,14 +102,25 @@ For every network, and every sequence of reports and operator's calls:
 - **In quiet hours,** and for one `max_report_gap` before them, every report is answered with the
   fan off and every valve shut. A run with inlets only starts if there's time before them for the
   slowest start, one inlet and its flush.
-- **No inlet is forgotten.** Say that an inlet is due and rested, and that no blockage, unflushed
-  waste, fault, lack of room or quiet hours stand in its way. Once everything is shut and still and
-  any `restart_delay` has passed, a run starts. It takes that inlet first, or brings it nearer to
-  being first, or else is a probe or a flush that uses up its right to go ahead. Until it's first in
-  a run or is told to open, and barring a restart, it's sent to the back of the queue at most once.
-  The proof stops there, and doesn't say that the run gets as far as opening it.
-- **A run only plans to open inlets if one of them is due,** by the station's `due_percent`. All of
-  them are at `top_up_percent` or more, and the plan has the nearest first.
+- **No inlet is forgotten.** Say that an inlet is rested and due, by level, age or request, and that
+  no blockage, unflushed waste, fault, lack of room or quiet hours stand in its way. Once everything
+  is shut and still and any `restart_delay` has passed, a run starts. It takes that inlet first, or
+  brings it nearer to being first, or else is a probe, a flush or a request's jump that uses up its
+  right to go ahead. While the inlet can be emptied, only a run of the first two sorts gives back
+  the right to jump. Until it's first in a run or is told to open, and barring a restart, it's sent
+  to the back of the queue at most once. The proof stops there, and doesn't say that the run gets as
+  far as opening it.
+- **A run only plans to open inlets if one of them is due.** Each of them is due, at
+  `top_up_percent` or at half its age limit, and the plan has the nearest first. Being due by age
+  includes the look ahead to the end of quiet hours.
+- **Ages go by uptime,** from the first report above 0% or the last that confirmed the inlet open
+  while it was told to be, counted as NOTES.md says.
+- **A request is never lost.** It only ends when it's withdrawn, or at a report that confirms its
+  inlet open while it's told to be, and then it always does. The list keeps its order, and
+  `resume_with_ages_and_requests` restores the requests and the ages that it's given. Requesting and
+  withdrawing refuse just the unknown inlets, and leave a run under way as it is.
+- **While a request may jump,** the next run with inlets has the oldest one that can be served in
+  its plan, and uses up that right.
 - **Equipment that doesn't confirm in time stops the run.** That's the diverter and the air valve
   lining up, and an inlet opening or closing during a run, each by the station's own timeout. It's
   listed as a fault, unless the same report stops the run for another reason. An inlet that's called
@@ -118,7 +141,11 @@ times are long enough, and that the caller obeys. None of them rests on a check 
 ## What's only tested
 
 - That a run goes on to open its inlets, in their order, and takes along all the neighbours that it
-  should. So it's tested, and not proved, that anything gets emptied in the end.
+  should. So it's tested, and not proved, that anything gets emptied in the end, and that with sound
+  equipment waste only outlasts its limit by its wait in the queue.
+- That a request may jump after a start and after every run that went by turn, and that it waits for
+  a probe and for a flush's first try.
+- That an inlet that isn't requested goes on record at no more than its level.
 - That an inlet rests after it's opened, that a stopped run is followed by the `restart_delay`, and
   that leftover waste gets flushed.
 - That the record doesn't run so high that a container with room is called full. One with no more
@@ -128,14 +155,16 @@ times are long enough, and that the caller obeys. None of them rests on a check 
   or one that's seen with the valve closed, isn't taken for a spill.
 - That saving as seldom as the table above says is enough.
 - That the last flush ends before quiet hours, which it may not if the air dips.
-- Refusing a bad setup or a save that doesn't fit, the calls from C, and what the demo prints.
+- Refusing a bad setup or a save that doesn't fit and accepting the rest, the calls from C, and what
+  the demo prints.
 
 The tests run the library against a simulated plant that fails on any harm.
 [mishaps.tests](mishaps.tests) generates districts of up to 24 inlets, their settings, and days of
 jams, blockages, lost signals, late and malformed reports and restarts, after which everything has
 to get emptied. It also leaves in faults that come back in every run, which mustn't starve an inlet
-that can be reached. One test takes turns among 300 inlets. With 10,000 inlets that are all due
-behind a chain of 1,000 branches, a step takes about 35 ms.
+that can be reached. Nor may endless requests, and no mishap may lose one. One test takes turns
+among 300 inlets. With 10,000 inlets that are all due behind a chain of 1,000 branches, a step takes
+about 30 ms, or 70 ms if they're all requested.
 
 ## What it can't notice
 
