@@ -1,21 +1,25 @@
 # Notes
 
 ## Open questions
-1. Is it a jump if the oldest request was next by ordinary turn anyway, or nothing else was due?
-   It's taken to be one, so the next run with inlets goes by turn, however much later that is. That
-   costs the next request one run's wait at most.
+1. Should the network carry on while an inlet that's out of service shows its valve moving or open?
+   It doesn't, since that would break rules 1 and 3. So a bolted valve whose switch is stuck at
+   either still holds up the network, until it's reported closed or without a signal.
+2. Is it a spill if the level falls in an inlet that's out of service and has no signal? It's taken
+   to be one, for rule 1, since the valve may have opened before it was bolted or while it was worked
+   on. If the crew emptied it by hand, that costs a flush, or a write-off if another kind was running.
 
 ## Rules that must always hold
 1. **Kinds stay apart.** No inlet is opened while another kind of waste may still be in the pipe.
    That holds across a restart with saved levels as it does across a gap in the reports.
 2. **Waste goes to its own container.** The fan runs only while the diverter is confirmed at the
    container for what's in the pipe, and that container is docked and has room.
-3. **At most one inlet is open.** One is opened only while all the others are confirmed closed.
+3. **At most one inlet is open.** One is opened only while all the others are confirmed closed,
+   or are out of service with no signal.
 4. **No inlet opens before airflow is proved** through its own branch.
 5. **Nothing beyond a suspected blockage is emptied** until that branch is cleared.
 6. **Nobody is woken.** The fan is off and the valves are shut in quiet hours.
-7. **No inlet is forgotten.** One that's due by level, age or request, and can be reached, gets its
-   turn, however many requests are made.
+7. **No inlet is forgotten.** One that's in service, is due by level, age or request, and can be
+   reached, gets its turn, however many requests are made.
 8. **No record is too large to flush.** However many litres are on record, a container with more
    room than `flush_room_litres` is enough for a flush.
 9. **No run is tried for ever.** A branch whose runs keep being cut short is listed after five, and
@@ -23,6 +27,9 @@
 10. **A request is never lost.** It stands through every stop, fault, reset and saved restart, until
     its inlet is emptied or it's withdrawn.
 11. **Limits and requests are optional.** With neither, an inlet's age changes no answer.
+12. **An inlet that's out of service is never told to be open.**
+13. **It stays out** through every stop, reset and saved restart, until it's put back.
+14. **Taking inlets out is optional.** With every inlet in service, no answer is changed by it.
 
 ## Other rules
 - Each branch has an air valve at its far end, and each kind has one container.
@@ -54,7 +61,17 @@
   `due_percent`. It's still emptied in its turn. The warning ends at the next report that does, even
   if its valve has no signal, or at a restart, but not at `reset_faults`.
 - One valve anywhere that isn't confirmed closed, even for lack of a signal, holds up the whole
-  network.
+  network. The exception is an inlet that's out of service and has no signal. It's taken to be bolted
+  shut, whatever it last showed.
+- An inlet that's out of service is never due or taken along, and shows no hold for waiting. Its age,
+  its fault and its warning go on as usual, and its request waits without holding up later ones.
+- A run passes over a planned inlet that's out when the run comes to it, and goes on with the rest of
+  its plan, even if that's only the flush. One that's put back before then is opened as planned.
+- An inlet that's taken out while it's told to be open is told to close at the next report, and then
+  rests. If it hasn't confirmed open by that report, its run opens no more inlets. Like any inlet that
+  a run is closing, it has to confirm closed in time, or it's listed as stuck.
+- Taking an inlet out doesn't shorten the `restart_delay` of a run that it stopped, and that stop's
+  hold is shown until then.
 - A container needs more room than the inlet's waste and all unflushed waste together. A run only
   takes a further inlet while all of that is less than half the room that it began with, so that its
   flush can start again if it's cut short.
@@ -67,6 +84,9 @@
   no signal, or after a gap in the reports. A report can't say that a level is unknown. If a crew
   emptied the inlet by hand, that costs a needless flush, or a write-off if kinds seem to have
   mixed.
+- An inlet that's out of service with no signal has spilled as soon as it shows such a fall, and the
+  new level is then the trusted one. A spill that comes to light while its own branch is being
+  flushed stops that run as `inlet_not_closed`, so that the waste gets a whole flush.
 - An inlet that's off its seat is counted once, at the highest level that it shows. It's counted
   anew after a flush, or once it's shut with its level down by more than `level_noise_percent`.
 - An inlet is *emptied* at every report that confirms it open while it's told to be, even one that
@@ -85,7 +105,8 @@
   both for the room that it needs and for the litres put on record when it's told to open.
 - The oldest request that can be served jumps the queue of due inlets, but not a probe or a flush
   that would go before them. The next run with inlets then goes by ordinary turn, which requested
-  inlets also take. A jump counts even if its run fails, and uses up its inlets' turns like any run.
+  inlets also take. A jump counts even if it passed nobody or its run fails, and uses up its inlets'
+  turns like any run.
 - Requesting or withdrawing doesn't change which inlets a run under way has planned.
 - An inlet that's due by age or request waits for all that a full one does, and shows the same
   holds.
@@ -101,6 +122,7 @@
 - A level above 100% is taken as it's given.
 - A restart forgets turns, the last jump, rest times, counts of stops and of openings, and a
   blockage that was still being traced. Unless it's given the ages and requests, it has no requests
-  and the ages start anew. From branch states alone, it forgets faults and levels too.
+  and the ages start anew. From branch states alone, it forgets faults and levels too. Unless it's
+  given the inlets that are out of service, which may be in any order, every inlet is in service.
 - A restart in the middle of a run may count its last inlet's load a second time, until the flush.
   If that inlet hadn't yet confirmed open, its request stands and its age goes on.
