@@ -49,6 +49,7 @@ pub type Sequencer {
   ages: Ages,
   // Oldest first.
   requests: List<InletId> = [],
+  out_of_service: List<InletId> = [],
   faults: List<Fault> = [],
   // For each branch, how many runs a failed signal has stopped with the fan on since its flush.
   stop_counts: List<Int>,
@@ -86,6 +87,13 @@ pub type Sequencer {
   // Only `step` and the operator's own two calls change the requests.
   claim every pub method except [step, request_inlet, withdraw_request] {
     @requests == old @requests
+  }
+  claim every id in @out_of_service { 0 <= id < @network.inlets.size }
+  claim @out_of_service.is_sorted()
+  claim every id in @out_of_service { @out_of_service.count(each => each == id) == 1 }
+  // No report, stop or reset takes an inlet out of service or puts it back.
+  claim every pub method except [take_out_of_service, put_back_in_service] {
+    @out_of_service == old @out_of_service
   }
   // Only `clear_branch` lifts a suspicion.
   claim every pub method except [clear_branch] {
@@ -671,6 +679,35 @@ export fn Sequencer.withdraw_request(edit self, inlet: InletId) fails UnknownInl
 
 // The inlets that are requested, oldest request first.
 export fn Sequencer.standing_requests(self) -> [InletId] { @requests }
+
+// Keeps an inlet shut from the next step until it's put back. While its valve has no signal it's
+// taken to be bolted shut, and the rest of the network carries on. One that's shown moving or open
+// still holds everything up.
+export fn Sequencer.take_out_of_service(edit self, inlet: InletId) fails UnknownInlet {
+  claim succeeds == (0 <= inlet < @network.inlets.size)
+  claim every id: InletId {
+    @out_of_service.has(id) == ((old @out_of_service).has(id) or (succeeds and id == inlet))
+  }
+
+  claim @faults == old @faults
+
+  if not 0 <= inlet < @network.inlets.size { fail UnknownInlet { inlet } }
+  @out_of_service.push_unique(inlet)
+  @out_of_service.sort()
+}
+
+// Makes it an ordinary inlet again from the next step. If it's listed as stuck, it stays so.
+export fn Sequencer.put_back_in_service(edit self, inlet: InletId) fails UnknownInlet {
+  claim succeeds == (0 <= inlet < @network.inlets.size)
+  claim @out_of_service == (old @out_of_service).filter(id => id != inlet)
+  claim @faults == old @faults
+
+  if not 0 <= inlet < @network.inlets.size { fail UnknownInlet { inlet } }
+  @out_of_service.retain(id => id != inlet)
+}
+
+// The inlets that are out of service, lowest number first.
+export fn Sequencer.inlets_out_of_service(self) -> [InletId] { @out_of_service }
 
 // The inlet that was told to be open, if the report confirms that it is.
 fn Sequencer.emptied_inlet(self, report: Report) -> InletId? {
