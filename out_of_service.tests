@@ -1,16 +1,26 @@
 // Inlets that a crew has taken out of service.
 
-import ./fork { north_food }
-import ./station { Station }
+import ./fork { north, north_food, south_food, south_paper }
+import ./plant { Plant }
+import ./src/network { Inlet }
+import ./src/settings { AgeLimits, Settings }
+import ./station { Station, stopped }
 import ./tubes { UnknownInlet }
 
-fn with_inlet_out(inlet: Int, levels: [u8]) -> Station {
-  var station = fork.with_levels(levels)
+fn with_inlet_out(inlet: Int, levels: [u8], settings: Settings = Settings {}) -> Station {
+  var station = fork.with_levels(levels, settings)
   station.sequencer.take_out_of_service(inlet)
   station
 }
 
 fn Station.inlets_out(self) -> [Int] { @sequencer.inlets_out_of_service() }
+
+fn Station.expect_idle_for(edit self, time: Duration) {
+  for _ in 0..time.seconds() {
+    @wait(1s)
+    expect @orders == stopped(none)
+  }
+}
 
 test "inlets that are out are listed lowest first, once each, until they're put back" {
   var station = fork.with_levels([0, 0, 0])
@@ -40,8 +50,82 @@ test "a stuck inlet is still listed after it's taken out and put back" {
   station.plant.jammed_inlets = [north_food]
   station.wait(20m)
   station.sequencer.take_out_of_service(north_food)
+  station.expect_idle_for(1m)
   expect station.sequencer.current_faults() == [:inlet_stuck(north_food)]
 
   station.sequencer.put_back_in_service(north_food)
   expect station.sequencer.current_faults() == [:inlet_stuck(north_food)]
+}
+
+test "a full inlet that's out calls for no run, until it's put back" {
+  var station = with_inlet_out(north_food, [80, 0, 0])
+  station.expect_idle_for(1h)
+
+  station.sequencer.put_back_in_service(north_food)
+  expect station.wait_for_run() == 1h
+  expect station.show_until_opened([]) == north_food and station.litres_on(north) == 400
+}
+
+test "an inlet that's out shows no hold for quiet hours, a blockage or a lack of room" {
+  var station = with_inlet_out(north_food, [80, 0, 0])
+  station.sequencer.request_inlet(north_food)
+  station.plant.free_litres[0] = 0
+  station.expect_idle_for(1s)
+  station.sequencer.suspect_blockage(north)
+  station.expect_idle_for(1s)
+  station.plant.time_of_day = 23h
+  station.expect_idle_for(1s)
+}
+
+test "the age of an inlet that's out goes on, and its request waits" {
+  var station =
+    with_inlet_out(north_food, [10, 0, 0], Settings { age_limits: AgeLimits { food: 24h } })
+  for inlet in [north_food, south_food] { station.sequencer.request_inlet(inlet) }
+  station.wait_until_open(south_food)
+  station.wait(2m)
+  expect station.requests() == [north_food]
+
+  station.expect_idle_for(30h + 1s - station.plant.uptime)
+  expect station.sequencer.inlet_ages()[north_food] == 30h
+
+  station.sequencer.put_back_in_service(north_food)
+  station.wait_until_open(north_food)
+  station.wait(1s)
+  expect station.litres_on(north) == 500 and station.requests().is_empty()
+}
+
+test "a later request jumps the queue, past one for an inlet that's out" {
+  var station = with_inlet_out(north_food, [0, 80, 0])
+  for inlet in [north_food, south_paper] { station.sequencer.request_inlet(inlet) }
+  expect station.show_until_opened([]) == south_paper
+}
+
+const nearest = 0
+const middle = 1
+const farthest = 2
+
+// Three food inlets on north.
+fn street(levels: [u8] = [80, 80, 80]) -> Station {
+  inlets = [u32(100), 200, 300].map(distance_metres => Inlet {
+    ..fork.inlets[north_food],
+    distance_metres,
+  })
+
+  Station.of(Plant { ..Plant.new(fork.branches, inlets, Settings {}), levels })
+}
+
+test "no run takes along an inlet that's out" {
+  var station = street()
+  station.sequencer.take_out_of_service(middle)
+  expect station.show_until_opened([]) == nearest
+  expect station.show_until_opened([]) == farthest and station.litres_on(north) == 800
+
+  station.wait(1h)
+  expect station.plant.emptied == [nearest, farthest]
+}
+
+test "a full inlet that's out starts no run for its neighbours" {
+  var station = street([40, 80, 40])
+  station.sequencer.take_out_of_service(middle)
+  station.expect_idle_for(1h)
 }

@@ -15,15 +15,6 @@ fn with_request(inlet: Int, levels: [u8] = [0, 0, 0]) -> Station {
   station
 }
 
-fn Station.requests(self) -> [Int] { @sequencer.standing_requests() }
-
-fn Station.litres_on(self, branch: Int) -> Int { @sequencer.branch_states()[branch].litres }
-
-fn Station.wait_until_open(edit self, inlet: Int) {
-  expect @show_until_opened([]) == inlet
-  while @plant.inlet_valves[inlet] != :open { @wait(1s) }
-}
-
 test "requests are listed oldest first, and asking or withdrawing again changes nothing" {
   var station = fork.with_levels([0, 0, 0])
   for inlet in [2, 0, 1, 2] { station.sequencer.request_inlet(inlet) }

@@ -80,6 +80,17 @@ pub fn Station.show_until_opened(edit self, levels: [u8]) -> InletId {
   panic("no inlet was opened")
 }
 
+pub fn Station.wait_until_open(edit self, inlet: InletId) {
+  expect @show_until_opened([]) == inlet
+  while @plant.inlet_valves[inlet] != :open { @wait(1s) }
+}
+
+pub fn Station.requests(self) -> [InletId] { @sequencer.standing_requests() }
+
+pub fn Station.litres_on(self, branch: BranchId) -> Int {
+  @sequencer.branch_states()[branch].litres
+}
+
 // Saves as seldom as README.md allows.
 fn Station.save_if_due(edit self) {
   if @seconds_since_save >= 60

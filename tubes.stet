@@ -842,6 +842,7 @@ fn Sequencer.has_just_ended(self, report: Report, span: Duration) -> Bool {
 fn Sequencer.situation(self, report: Report) -> Situation {
   proved require report.fits(@network)
   claim result.ages == @inlet_ages() and result.requests == @standing_requests()
+  claim result.out_of_service == @inlets_out_of_service()
 
   Situation {
     network: @network,
@@ -850,6 +851,7 @@ fn Sequencer.situation(self, report: Report) -> Situation {
     faults: @faults,
     ages: @ages.times,
     requests: @requests,
+    out_of_service: @out_of_service,
     report,
   }
 }

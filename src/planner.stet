@@ -263,16 +263,16 @@ fn Planner.run_around(self, now: Situation, due: InletId) -> Plan {
 fn Planner.wants_emptying(self, now: Situation, id: InletId) -> Bool {
   require 0 <= id < now.network.inlets.size
   proved require now.settings.is_valid()
-  claim result == (needs_emptying(now, id) and @is_rested(now, id))
+  claim result == (needs_emptying(now, id) and @is_available(now, id))
 
-  now.is_due(id) and not @is_resting(now, id)
+  now.is_due(id) and now.is_in_service(id) and not @is_resting(now, id)
 }
 
 fn Planner.takes_along(self, now: Situation, id: InletId) -> Bool {
   require 0 <= id < now.network.inlets.size
   claim if now.settings.is_valid() { result == @is_ready(now, id) }
 
-  now.is_worth_emptying(id) and not @is_resting(now, id)
+  now.is_worth_emptying(id) and now.is_in_service(id) and not @is_resting(now, id)
 }
 
 // An opening that seems to lie in the future means that the clock was set back. Waiting for that

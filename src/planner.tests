@@ -16,7 +16,16 @@ fn choice(
   requests: List<InletId> = [],
 ) -> Choice {
   network = district()
-  planner.choose(Situation { network, settings, pipe, faults, ages, requests, report })
+  planner.choose(Situation {
+    network,
+    settings,
+    pipe,
+    faults,
+    ages,
+    requests,
+    out_of_service: [],
+    report,
+  })
 }
 
 fn run(kind: Kind, branch: BranchId, inlets: [InletId]) -> Choice {

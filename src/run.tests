@@ -31,6 +31,7 @@ fn Bench.wait(edit self, seconds: Int) -> Progress {
       faults: [],
       ages,
       requests: [],
+      out_of_service: [],
       report: @report,
     })
 

@@ -70,6 +70,7 @@ pub data Situation {
   faults: [Fault],
   ages: [Duration?],
   requests: [InletId],
+  out_of_service: [InletId],
   report: read Report,
 } where report.fits(network) and pipe.fits(network) and ages.size == network.inlets.size
 
@@ -117,7 +118,9 @@ pub fn Situation.unrest(self) -> Hold? {
   none
 }
 
-// Whether the inlet calls for a run, once it has had its rest.
+pub fn Situation.is_in_service(self, inlet: InletId) -> Bool { not @out_of_service.has(inlet) }
+
+// Whether the inlet calls for a run, if it's in service and has had its rest.
 pub fn Situation.is_due(self, inlet: InletId) -> Bool {
   require 0 <= inlet < @network.inlets.size
 

@@ -33,7 +33,9 @@ spec fn age_and_limit(now: Situation, id: InletId) -> (Duration, Duration)? {
   (try now.ages[id], try limit)
 }
 
-spec fn Planner.is_rested(self, now: Situation, id: InletId) -> Bool {
+// The inlet is in service, and has had its rest.
+spec fn Planner.is_available(self, now: Situation, id: InletId) -> Bool {
+  if now.out_of_service.has(id) { return false }
   opened = @opened_at.get(id) else return true
   now.report.uptime < opened or now.report.uptime - opened >= now.settings.rest_time
 }
@@ -42,12 +44,12 @@ spec fn Planner.is_rested(self, now: Situation, id: InletId) -> Bool {
 pub spec fn Planner.is_ready(self, now: Situation, id: InletId) -> Bool {
   0 <= id < now.report.inlets.size
     and (needs_emptying(now, id) or may_go_along(now, id))
-    and @is_rested(now, id)
+    and @is_available(now, id)
 }
 
 // The inlet is due, and no rule stands in the way of a run for it.
 pub spec fn Planner.can_empty(self, now: Situation, id: InletId) -> Bool {
-  needs_emptying(now, id) and @is_rested(now, id) and can_reach(now, id)
+  needs_emptying(now, id) and @is_available(now, id) and can_reach(now, id)
 }
 
 spec fn can_reach(now: Situation, id: InletId) -> Bool {
