@@ -129,3 +129,57 @@ test "a full inlet that's out starts no run for its neighbours" {
   station.sequencer.take_out_of_service(middle)
   station.expect_idle_for(1h)
 }
+
+test "a run leaves out an inlet that's taken out after it was planned" {
+  var station = street()
+  expect station.show_until_opened([]) == nearest
+  station.sequencer.take_out_of_service(middle)
+  expect station.show_until_opened([]) == farthest and station.litres_on(north) == 800
+
+  station.wait(1h)
+  expect station.plant.emptied == [nearest, farthest]
+}
+
+test "an inlet that's put back before its run comes to it is opened as planned" {
+  var station = street()
+  expect station.show_until_opened([]) == nearest
+  station.sequencer.take_out_of_service(middle)
+  station.wait(each(0s, 5s))
+  station.sequencer.put_back_in_service(middle)
+  expect station.show_until_opened([]) == middle and station.litres_on(north) == 800
+}
+
+test "an open inlet that's taken out is shut at once, and its run goes on" {
+  var station = street()
+  station.wait_until_open(nearest)
+  station.wait(each(0s, 3s))
+  station.sequencer.take_out_of_service(nearest)
+  station.wait(1s)
+  expect station.orders.inlet is none and station.orders.is_fan_on
+  expect station.show_until_opened([]) == middle and station.litres_on(north) == 800
+}
+
+test "an inlet that's taken out before it confirms open isn't blamed, and its run opens no more" {
+  var station = street()
+  station.plant.jammed_inlets = [nearest]
+  station.sequencer.request_inlet(nearest)
+  expect station.show_until_opened([]) == nearest
+  station.wait(each(0s, 5s))
+  station.sequencer.take_out_of_service(nearest)
+  expect station.show_until_opened([]) == middle and station.litres_on(north) == 400
+  expect station.sequencer.current_faults().is_empty() and station.requests() == [nearest]
+}
+
+test "wherever in a run an inlet is taken out, it's never told to be open and the rest are emptied" {
+  var station = street()
+  inlet = each(nearest, middle, farthest)
+  station.wait(each(0..50) * 1s)
+  station.sequencer.take_out_of_service(inlet)
+  for _ in 0..300 {
+    station.wait(1s)
+    expect station.orders.inlet != inlet and station.orders.hold is none
+  }
+
+  for id, level in station.plant.levels { expect id == inlet or level == 0 }
+  expect station.plant.loads.is_empty()
+}

@@ -126,7 +126,9 @@ type RunEnd { uptime: Duration, hold: Hold? }
 
 spec fn Sequencer.open_inlet(self) -> InletId? { (try @run).open_inlet() }
 
-spec fn Sequencer.overdue(self, report: Report) -> Fault? { (try @run).overdue(report, @settings) }
+spec fn Sequencer.overdue(self, report: Report) -> Fault? {
+  (try @run).overdue(report, @settings, @out_of_service)
+}
 
 spec fn Sequencer.airflow_since(self) -> Duration? { (try @run).airflow_since() }
 
@@ -429,7 +431,8 @@ export fn Sequencer.step(edit self, report: Report) -> Instructions {
     @run is none and result.hold is some(hold) and (@faults.has(fault) or hold is not :fault(_))
   }
 
-  claim if (old @run) is some(run) and run.overdue(report, @settings) is some(fault) {
+  claim if (old @run) is some(run)
+      and run.overdue(report, @settings, @out_of_service) is some(fault) {
     if report.fits(@network) and run.is_undisturbed(@situation(report)) { @faults.has(fault) }
   }
 
@@ -466,12 +469,15 @@ export fn Sequencer.step(edit self, report: Report) -> Instructions {
 
   claim if result.diverter is some(kind) { not @faults.has(:diverter_stuck(kind)) }
 
+  // **An inlet that's out of service is never told to be open.**
+  claim if result.inlet is some(id) { not @inlets_out_of_service().has(id) }
+
   // **Each stage takes the station's own time,** counted from the report that began it.
   claim if @run is some(run) {
     result.inlet == run.open_inlet()
       and result.diverter == run.kind
       and if (old @run) is some(before) {
-        run.follows(before, report, @settings)
+        run.follows(before, report, @settings, @out_of_service)
       } else {
         run.stage == :lining_up and run.stage_began == report.uptime
       }

@@ -102,8 +102,13 @@ pub spec fn Run.is_undisturbed(self, now: Situation) -> Bool {
 }
 
 // The equipment that has had its time, and that the report still doesn't confirm. An inlet that's
-// called back because the air is slow isn't blamed for not opening.
-pub spec fn Run.overdue(self, report: Report, settings: Settings) -> Fault? {
+// called back, because the air is slow or it's out of service, isn't blamed for not opening.
+pub spec fn Run.overdue(
+  self,
+  report: Report,
+  settings: Settings,
+  out_of_service: [InletId],
+) -> Fault? {
   waited = report.uptime - @stage_began
   if @stage == :lining_up and waited > settings.line_up_timeout {
     if report.diverter != @kind { return :diverter_stuck(@kind) }
@@ -113,16 +118,23 @@ pub spec fn Run.overdue(self, report: Report, settings: Settings) -> Fault? {
   if waited <= settings.inlet_timeout { return none }
   match @stage {
     :opening(id)
-      if report.inlets.get(id)?.valve != :open and shows_airflow(report, settings, @branch) =>
-        :inlet_stuck(id)
+      if report.inlets.get(id)?.valve != :open
+        and shows_airflow(report, settings, @branch)
+        and not out_of_service.has(id) => :inlet_stuck(id)
     :closing(id) if report.inlets.get(id)?.valve != :closed => :inlet_stuck(id)
     else => none
   }
 }
 
 // This is the run `before`, one report later. An inlet's stages end when its valve confirms, and it
-// stays open for just the `open_time`, unless the air slows.
-pub spec fn Run.follows(self, before: Run, report: Report, settings: Settings) -> Bool {
+// stays open for just the `open_time`, unless the air slows or it's taken out of service.
+pub spec fn Run.follows(
+  self,
+  before: Run,
+  report: Report,
+  settings: Settings,
+  out_of_service: [InletId],
+) -> Bool {
   began = if @stage == before.stage { before.stage_began } else { report.uptime }
   has_air = shows_airflow(report, settings, @branch)
   has_time = report.uptime - before.stage_began < settings.open_time
@@ -133,14 +145,19 @@ pub spec fn Run.follows(self, before: Run, report: Report, settings: Settings) -
       :lining_up => @stage is :lining_up | :proving
       :proving => @stage is :proving | :opening(_) | :flushing
       :opening(id) => @stage
-        == if not has_air {
+        == if not has_air or out_of_service.has(id) {
           :closing(id)
         } else if report.inlets.get(id)?.valve == :open {
           :emptying(id)
         } else {
           :opening(id)
         }
-      :emptying(id) => @stage == if has_air and has_time { :emptying(id) } else { :closing(id) }
+      :emptying(id) => @stage
+        == if has_air and has_time and not out_of_service.has(id) {
+          :emptying(id)
+        } else {
+          :closing(id)
+        }
       :closing(id) => @stage
         == if report.inlets.get(id)?.valve == :closed { :proving } else { :closing(id) }
       :flushing => @stage == :flushing
@@ -193,14 +210,19 @@ pub fn Run.advance(edit self, now: Situation) -> Progress {
     confirms_inlets_closed(now.report, none) and now.has_room_for(@kind, now.litres_in(id))
   }
 
-  claim if result is :going { @follows(old self, now.report, now.settings) }
+  claim if result is :going {
+    @follows(old self, now.report, now.settings, now.out_of_service)
+  }
+
+  claim if result is :going and @open_inlet() is some(id) { not now.out_of_service.has(id) }
   claim if (old self).avoids(now.faults) {
     @avoids(now.faults) and result is not :stopped(:fault(_))
   }
 
   claim match result {
-    :stuck(fault) => (old self).overdue(now.report, now.settings) == fault
-    :going | :flushed | :stalled => (old self).overdue(now.report, now.settings) is none
+    :stuck(fault) => (old self).overdue(now.report, now.settings, now.out_of_service) == fault
+    :going | :flushed | :stalled =>
+      (old self).overdue(now.report, now.settings, now.out_of_service) is none
     :stopped(_) => not ((old self).is_undisturbed(now) and (old self).avoids(now.faults))
   }
 
@@ -223,15 +245,15 @@ pub fn Run.advance(edit self, now: Situation) -> Progress {
       @enter(:proving)
     }
     :proving => if @fast_air_time() >= now.settings.proving_time { @open_next_inlet(now) }
-    :opening(inlet) => if @air is :slow(_) {
+    :opening(inlet) => if @air is :fast(_) and now.report.inlets[inlet].valve == :open {
+      @enter(if now.is_in_service(inlet) { :emptying(inlet) } else { :closing(inlet) })
+    } else if @must_close(now, inlet) {
       // The valve may still act on the order to open after it has reported closed, so no other
       // inlet can safely follow it.
       @waiting.clear()
       @enter(:closing(inlet))
-    } else if now.report.inlets[inlet].valve == :open {
-      @enter(:emptying(inlet))
     }
-    :emptying(inlet) => if @air is :slow(_) or @stage_time() >= now.settings.open_time {
+    :emptying(inlet) => if @must_close(now, inlet) or @stage_time() >= now.settings.open_time {
       @enter(:closing(inlet))
     }
     :closing(inlet) => if now.report.inlets[inlet].valve == :closed { @enter(:proving) }
@@ -240,6 +262,10 @@ pub fn Run.advance(edit self, now: Situation) -> Progress {
 
   if @overdue_equipment(now) is some(fault) { return :stuck(fault) }
   if @has_stalled(now) { :stalled } else { :going }
+}
+
+fn Run.must_close(self, now: Situation, inlet: InletId) -> Bool {
+  @air is :slow(_) or not now.is_in_service(inlet)
 }
 
 fn Run.overdue_equipment(self, now: Situation) -> Fault? {
@@ -312,12 +338,14 @@ fn Run.measure_air(edit self, now: Situation) {
   }
 }
 
-// An inlet that there's no time or no room for is left for a later run.
+// An inlet that's out of service, or that there's no time or no room for, is left for a later run.
 fn Run.open_next_inlet(edit self, now: Situation) {
   proved require @fits(now.network)
 
   if not now.has_time_for_inlet(@branch, 0s) { @waiting.clear() }
-  position = @waiting.find_where(inlet => @has_room_for(now, now.litres_in(inlet))) else {
+  position = @waiting.find_where(
+    inlet => now.is_in_service(inlet) and @has_room_for(now, now.litres_in(inlet))
+  ) else {
     @enter(:flushing)
     return
   }
