@@ -183,3 +183,29 @@ test "wherever in a run an inlet is taken out, it's never told to be open and th
   for id, level in station.plant.levels { expect id == inlet or level == 0 }
   expect station.plant.loads.is_empty()
 }
+
+// North's inlet was seen closed, and its valve now has no signal.
+fn with_lost_signal(levels: [u8]) -> Station {
+  var station = fork.with_levels(levels)
+  station.wait(1s)
+  station.plant.silent_inlet_valves = [north_food]
+  station
+}
+
+test "what a silent inlet has spilled goes on record once it's taken out, and only once" {
+  (level, litres) = each((u8(0), 200), (u8(34), 200), (u8(35), 0), (u8(60), 0))
+  var station = with_lost_signal([40, 0, 0])
+  station.plant.fill(north_food, level)
+  station.wait(1m)
+  expect station.litres_on(north) == 0
+
+  station.sequencer.take_out_of_service(north_food)
+  for _ in 0..3 {
+    station.wait(1s)
+    expect station.litres_on(north) == litres
+  }
+
+  station.plant.silent_inlet_valves = []
+  station.wait(1s)
+  expect station.litres_on(north) == litres
+}

@@ -33,6 +33,8 @@ pub data Plant {
   is_diverter_jammed: Bool = false,
   // Inlets whose link is down, so that neither the valve nor the level can be read.
   silent_inlets: List<Int> = [],
+  // Inlets whose level can still be read, though the valve can't.
+  silent_inlet_valves: List<Int> = [],
   silent_air_valves: List<Int> = [],
   is_air_sensor_silent: Bool = false,
   // Passing faults that come back in every run. Each of these air valves loses its signal after so
@@ -86,7 +88,8 @@ pub fn Plant.report(self) -> Report {
 
 fn Plant.inlet_signal(self, id: Int) -> InletReport {
   if @silent_inlets.has(id) { return InletReport { level_percent: 100, valve: :unknown } }
-  InletReport { level_percent: @levels[id], valve: @inlet_valves[id] }
+  valve: Valve = if @silent_inlet_valves.has(id) { :unknown } else { @inlet_valves[id] }
+  InletReport { level_percent: @levels[id], valve }
 }
 
 fn Plant.air_valve_signal(self, id: Int) -> Valve {

@@ -354,12 +354,13 @@ export fn Sequencer.step(edit self, report: Report) -> Instructions {
   // It also has the waste of one that has emptied in a gap, without a signal or across a restart.
   claim if report.inlets.size == @network.inlets.size {
     every id in 0..report.inlets.size {
-      if (old @pipe).finds_emptied(report, @settings, id) { @has_waste_of(id) }
+      if (old @pipe).finds_emptied(report, @settings, @out_of_service, id) { @has_waste_of(id) }
     }
   }
 
   claim if report.inlets.size == @network.inlets.size {
-    @pipe.is_up_to_date(report) and @pipe.keeps_silent_levels(old @pipe, report)
+    @pipe.is_up_to_date(report)
+      and @pipe.keeps_silent_levels(old @pipe, report, @settings, @out_of_service)
   } else {
     identical(@pipe, old @pipe)
   }
@@ -564,7 +565,7 @@ export fn Sequencer.step(edit self, report: Report) -> Instructions {
 
   if report.covers_inlets(@network) {
     emptied = @emptied_inlet(report)
-    @pipe.observe(@network, @settings, report)
+    @pipe.observe(@network, @settings, report, @out_of_service)
     @openings.observe(report, @settings.due_percent)
     @ages.observe(@network, report, emptied)
     @requests.retain(id => id != emptied)
@@ -596,8 +597,8 @@ export fn Sequencer.step(edit self, report: Report) -> Instructions {
 // them once a minute.
 export fn Sequencer.branch_states(self) -> [BranchState] { @pipe.branches }
 
-// For each inlet, its level in the last report in which its valve had a signal, or 0 if there's
-// been none. Save these with the `branch_states`.
+// For each inlet, its level in the last report in which its valve had a signal or that showed it to
+// have spilled, or 0 if there's been none. Save these with the `branch_states`.
 export fn Sequencer.trusted_levels(self) -> [u8] { @pipe.trusted_levels }
 
 // Takes a branch and all beyond it out of use, as `step` does when it finds a blockage. A run

@@ -28,7 +28,7 @@ type Chute {
 
 pub type Pipe {
   pub readonly branches: List<BranchState>,
-  // Each inlet's level in the last report in which its valve had a signal.
+  // Each inlet's level in the last report in which its valve had a signal, or that showed a spill.
   pub readonly trusted_levels: List<u8>,
   chutes: List<Chute>,
   // The uptime of the last report that showed the inlets.
@@ -85,13 +85,23 @@ pub spec fn Pipe.has_lost_sight_of(self, id: InletId) -> Bool {
   0 <= id < @chutes.size and @chutes[id].has_lost_signal
 }
 
-// The inlet is seen again after an outage, and its level is down by more than the noise.
-pub spec fn Pipe.finds_emptied(self, report: Report, settings: Settings, id: InletId) -> Bool {
+// The inlet is seen again after an outage, or is out of service with no signal, and its level is
+// down by more than the noise.
+pub spec fn Pipe.finds_emptied(
+  self,
+  report: Report,
+  settings: Settings,
+  out_of_service: [InletId],
+  id: InletId,
+) -> Bool {
   inlet = report.inlets.get(id) else return false
   trusted = @trusted_levels.get(id) else return false
-  inlet.valve != :unknown
-    and (@has_lost_sight_of(id) or not is_on_time(report, settings, @last_seen))
-    and trusted - inlet.level_percent > settings.level_noise_percent
+  trusted - inlet.level_percent > settings.level_noise_percent
+    and if inlet.valve == :unknown {
+      out_of_service.has(id)
+    } else {
+      @has_lost_sight_of(id) or not is_on_time(report, settings, @last_seen)
+    }
 }
 
 // It was last shown this report, and trusts its level for just the inlets whose valves have a
@@ -103,10 +113,21 @@ pub spec fn Pipe.is_up_to_date(self, report: Report) -> Bool {
   }
 }
 
-// The inlets that the report shows without a signal keep the levels that were trusted `before`.
-pub spec fn Pipe.keeps_silent_levels(self, before: Pipe, report: Report) -> Bool {
+// The inlets that the report shows without a signal keep the levels that were trusted `before`,
+// unless they're found emptied.
+pub spec fn Pipe.keeps_silent_levels(
+  self,
+  before: Pipe,
+  report: Report,
+  settings: Settings,
+  out_of_service: [InletId],
+) -> Bool {
   every id, inlet in report.inlets {
-    if inlet.valve == :unknown { @trusted_levels.get(id) == before.trusted_levels.get(id) }
+    if inlet.valve == :unknown and not before.finds_emptied(report, settings, out_of_service, id) {
+      @trusted_levels.get(id) == before.trusted_levels.get(id)
+    } else {
+      @trusted_levels.get(id) == inlet.level_percent
+    }
   }
 }
 
@@ -175,13 +196,19 @@ pub fn assumed_level(shown_percent: u8, is_requested: Bool) -> u8 {
 }
 
 // Waste falls from any inlet that has left its seat, whether or not it was told to open.
-pub fn Pipe.observe(edit self, network: Network, settings: Settings, report: Report) {
+pub fn Pipe.observe(
+  edit self,
+  network: Network,
+  settings: Settings,
+  report: Report,
+  out_of_service: [InletId],
+) {
   require @fits(network), report.covers_inlets(network)
   claim @fits(network) and @remembers(old self)
   claim @has_noted(network, report, network.inlets.size) and @has_levels_of(report)
-  claim @is_up_to_date(report) and @keeps_silent_levels(old self, report)
+  claim @is_up_to_date(report) and @keeps_silent_levels(old self, report, settings, out_of_service)
   claim every id, inlet in network.inlets {
-    if (old self).finds_emptied(report, settings, id) {
+    if (old self).finds_emptied(report, settings, out_of_service, id) {
       includes(@branches[inlet.branch].waste, inlet.kind)
     }
   }
@@ -192,25 +219,31 @@ pub fn Pipe.observe(edit self, network: Network, settings: Settings, report: Rep
     edit chute = @chutes[id]
     InletReport { level_percent: level, valve } = report.inlets[id]
 
+    // Nothing runs until a silent inlet is seen again, unless it's out of service. Then a fall in
+    // its level can't wait for the signal.
+    is_silent = valve == :unknown
+    has_spilled = has_fallen(@trusted_levels[id], level, settings)
+      and if is_silent { out_of_service.has(id) } else { is_after_gap or chute.has_lost_signal }
+
     // The level may have dropped already, so the last report counts too.
     highest = max(level, chute.level_percent)
-    if valve == :unknown {
+    if is_silent and not has_spilled {
       chute = Chute { ..chute, level_percent: highest, has_lost_signal: true }
       continue
     }
 
     trusted = replace(edit @trusted_levels[id], level)
     var counted = chute.counted_percent
-    was_unseen = is_after_gap or chute.has_lost_signal
-    if valve != :closed or (was_unseen and has_fallen(trusted, level, settings)) {
+    is_off_seat = valve is :moving | :open
+    if is_off_seat or has_spilled {
       counted = max(counted, highest)
       @branches[inlet.branch].add(inlet, counted - chute.counted_percent)
     }
 
     // A new load can only gather once the last has really gone, and the inlet is shut again.
     left = min(level, trusted)
-    if valve == :closed and has_fallen(counted, left, settings) { counted = left }
-    chute = Chute { level_percent: level, counted_percent: counted }
+    if not is_off_seat and has_fallen(counted, left, settings) { counted = left }
+    chute = Chute { level_percent: level, counted_percent: counted, has_lost_signal: is_silent }
   }
 }
 

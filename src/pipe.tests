@@ -46,7 +46,7 @@ test "two kinds are mixed, in one branch or in two, until they're written off" {
 fn Pipe.see(edit self, inlet: InletId, level_percent: u8, valve: Valve) {
   var report = at_rest([])
   report.inlets[inlet] = InletReport { level_percent, valve }
-  @observe(district(), Settings {}, report)
+  @observe(district(), Settings {}, report, [])
 }
 
 test "an inlet's waste is counted once, however often its valve is seen open" {
@@ -115,12 +115,12 @@ test "an inlet that failed to open still has its waste after the flush" {
 
 test "an inlet that failed to open still has its waste, if a neighbour spills right after the flush" {
   var pipe = Pipe.empty(district()), report = at_rest([north_far_food, north_near_food])
-  pipe.observe(district(), Settings {}, report)
+  pipe.observe(district(), Settings {}, report, [])
   pipe.note_order_to_open(district(), north_near_food)
   pipe.mark_flushed(district(), north)
   for inlet in [north_far_food, north_near_food] {
     report.inlets[inlet].valve = :open
-    pipe.observe(district(), Settings {}, report)
+    pipe.observe(district(), Settings {}, report, [])
   }
 
   expect pipe.litres() == 1000
@@ -161,7 +161,7 @@ test "an inlet without a signal has spilled only if its level is then down by mo
   pipe.see(yard_food, 60, :closed)
   pipe.see(yard_food, each(u8(0), 60, 100), :unknown)
   report.inlets[yard_food].level_percent = 60 - level_noise_percent - excess
-  pipe.observe(district(), Settings { level_noise_percent }, report)
+  pipe.observe(district(), Settings { level_noise_percent }, report, [])
   if excess == 0 {
     expect pipe.branches[yard] == BranchState {}
   } else {
@@ -181,8 +181,8 @@ test "a level that falls between two reports is a spill only if the second isn't
   (gap, litres) = each((2s, 0), (2s + 1us, 300), (-1us, 300))
   var pipe = Pipe.empty(district()), report = Report { ..at_rest([]), uptime: 1h }
   report.inlets[yard_food].level_percent = 60
-  pipe.observe(district(), Settings {}, report)
-  pipe.observe(district(), Settings {}, Report { ..at_rest([]), uptime: 1h + gap })
+  pipe.observe(district(), Settings {}, report, [])
+  pipe.observe(district(), Settings {}, Report { ..at_rest([]), uptime: 1h + gap }, [])
   expect pipe.litres() == litres
 }
 
@@ -201,8 +201,8 @@ test "a gap is an outage by the station's own max_report_gap" {
   settings = Settings { max_report_gap }
   var pipe = Pipe.empty(district()), report = at_rest([])
   report.inlets[south_paper].level_percent = 60
-  pipe.observe(district(), settings, report)
-  pipe.observe(district(), settings, Report { ..at_rest([]), uptime: gap })
+  pipe.observe(district(), settings, report, [])
+  pipe.observe(district(), settings, Report { ..at_rest([]), uptime: gap }, [])
   waste: Waste = if litres == 0 { :nothing } else { :only(:paper) }
   expect pipe.branches[south].waste == waste and pipe.litres() == litres
 }
