@@ -1,8 +1,9 @@
 // Inlets that a crew has taken out of service.
 
-import ./fork { north, north_food, south_food, south_paper }
+import ./fork { north, north_food, south, south_food, south_paper }
 import ./plant { Plant }
 import ./src/network { Inlet }
+import ./src/report { Valve }
 import ./src/settings { AgeLimits, Settings }
 import ./station { Station, stopped }
 import ./tubes { UnknownInlet }
@@ -208,4 +209,136 @@ test "what a silent inlet has spilled goes on record once it's taken out, and on
   station.plant.silent_inlet_valves = []
   station.wait(1s)
   expect station.litres_on(north) == litres
+}
+
+test "the network carries on past a silent inlet for as long as it's out" {
+  var station = with_lost_signal([40, 0, 0])
+  station.wait(1s)
+  station.plant.fill(south_paper, 80)
+  station.wait(1m)
+  expect station.orders == stopped(:inlet_not_closed(north_food))
+
+  station.sequencer.take_out_of_service(north_food)
+  station.wait(1s)
+  expect station.orders.diverter == :paper
+  expect station.show_until_opened([]) == south_paper and station.litres_on(south) == 400
+
+  station.wait(5m)
+  expect station.plant.delivered == [0, 400, 0] and station.orders == stopped(none)
+
+  station.sequencer.put_back_in_service(north_food)
+  for _ in 0..120 {
+    station.wait(1s)
+    expect station.orders == stopped(:inlet_not_closed(north_food))
+  }
+
+  station.plant.silent_inlet_valves = []
+  station.expect_idle_for(1m)
+}
+
+test "an inlet that's out may lose its signal and get it back at any point in a run" {
+  var station = street(), undisturbed = street()
+  station.sequencer.take_out_of_service(middle)
+  undisturbed.sequencer.take_out_of_service(middle)
+  for second in each(0, 1)..120 {
+    station.plant.silent_inlets = if second % 2 == 0 { [middle] } else { [] }
+    station.wait(1s)
+    undisturbed.wait(1s)
+    expect station.orders == undisturbed.orders
+  }
+
+  expect station.plant.delivered == [800, 0, 0]
+}
+
+test "taking out one silent inlet doesn't excuse another" {
+  var station = with_inlet_out(north_food, [0, 0, 80])
+  station.plant.silent_inlets = [north_food, south_food]
+  station.wait(1m)
+  expect station.orders == stopped(:inlet_not_closed(south_food))
+}
+
+test "an inlet that's out but is shown off its seat stops everything, and its waste is recorded" {
+  var station = with_inlet_out(north_food, [40, 80, 0])
+  station.wait_until_open(south_food)
+  station.plant.jammed_inlets = [north_food]
+  station.plant.inlet_valves[north_food] = each(Valve.moving, :open)
+  for _ in 0..300 {
+    station.wait(1s)
+    expect station.orders == stopped(:inlet_not_closed(north_food))
+  }
+
+  expect station.litres_on(north) == 200
+}
+
+test "an open inlet that's taken out has to confirm closed before its run opens another" {
+  var station = street()
+  station.wait_until_open(nearest)
+  station.wait(1s)
+  station.sequencer.take_out_of_service(nearest)
+  station.plant.silent_inlet_valves = [nearest]
+  for _ in 0..7 { expect station.show([]) is none }
+  expect station.orders == stopped(:fault(:inlet_stuck(nearest)))
+
+  station.wait(5m)
+  expect station.plant.delivered == [1200, 0, 0] and station.orders == stopped(none)
+}
+
+test "taking out the inlet that stopped a run doesn't shorten the delay" {
+  var station = with_lost_signal([40, 0, 80])
+  station.wait(1s)
+  station.sequencer.take_out_of_service(north_food)
+  station.wait(1s)
+  expect station.orders == stopped(:inlet_not_closed(north_food)) and station.wait_for_run() == 61s
+}
+
+test "what fell from a silent inlet before it was bolted is flushed before another kind runs" {
+  var station = with_lost_signal([40, 0, 0])
+  station.plant.force_open(north_food)
+  station.plant.fill(south_paper, 80)
+  station.wait(1m)
+  station.sequencer.take_out_of_service(north_food)
+  station.wait(5m)
+  expect station.plant.delivered == [200, 400, 0]
+
+  station.plant.silent_inlet_valves = []
+  station.expect_idle_for(1m)
+}
+
+// How a silent inlet's spill comes to light.
+type Clue = level_falls | signal_returns | signal_returns_once_put_back
+
+test "a spill gets a whole flush, however late in its branch's run it comes to light" {
+  var station = street([80, 40, 0])
+  clue = each(Clue.all)
+  station.sequencer.take_out_of_service(middle)
+  station.wait(1s)
+  station.plant.silent_inlet_valves = [middle]
+  station.wait(each(1..70) * 1s)
+
+  station.plant.force_open(middle)
+  station.plant.inlet_valves[middle] = :closed
+  if clue != :level_falls { station.plant.silent_inlet_valves = [] }
+  if clue == :signal_returns_once_put_back { station.sequencer.put_back_in_service(middle) }
+  for _ in 0..30 {
+    station.wait(1s)
+    expect station.litres_on(north) >= 200
+  }
+
+  station.wait(3m)
+  expect station.plant.delivered == [600, 0, 0] and station.litres_on(north) == 0
+}
+
+test "a level that falls in every flush gets its branch listed, and doesn't keep the fan going" {
+  var station = with_lost_signal([60, 0, 0])
+  station.sequencer.take_out_of_service(north_food)
+  station.plant.levels[north_food] -= 6
+  for _ in 0..5 {
+    _ = station.wait_for_run()
+    station.wait(20s)
+    station.plant.levels[north_food] -= 6
+    station.wait(1s)
+    expect station.orders == stopped(:inlet_not_closed(north_food))
+  }
+
+  expect station.sequencer.current_faults() == [:runs_cut_short(north)]
 }

@@ -11,8 +11,8 @@ import ./src/pipe { BranchState, Pipe }
 import ./src/planner { Planner, can_flush }
 import ./src/report { Report }
 import ./src/rules {
-  confirms_container, confirms_inlets_closed, ends_before_quiet_hours, has_room, holds_only,
-  includes, keeps_waste, is_cut_off, is_quiet, recorded_litres,
+  are_inlets_shut, confirms_container, ends_before_quiet_hours, has_room, holds_only, includes,
+  keeps_waste, is_cut_off, is_quiet, recorded_litres,
 }
 import ./src/run { Run }
 import ./src/settings { BadSettings, Settings }
@@ -64,11 +64,7 @@ pub type Sequencer {
     @pipe.branches[run.branch].waste == :only(run.kind)
   }
   claim if @run is some(run) { run.avoids(@faults) }
-  // A flush follows a report that showed every inlet, so it can't end at one that reveals a spill.
   claim if @run is some(run) { @pipe.last_seen == run.last_report }
-  claim if @run is some(run) and run.stage == :flushing {
-    every id in 0..@network.inlets.size { not @pipe.has_lost_sight_of(id) }
-  }
   claim @stop_counts.size == @network.branches.size
     and @openings.counts.size == @network.inlets.size
     and @ages.times.size == @network.inlets.size
@@ -138,7 +134,7 @@ spec fn Sequencer.flushing_since(self) -> Duration? { (try @run).flushing_since(
 spec fn Sequencer.is_free_to_start(self, report: Report) -> Bool {
   @run is none
     and report.fits(@network)
-    and confirms_inlets_closed(report, none)
+    and are_inlets_shut(report, @out_of_service, none)
     and (every valve in report.air_valves { valve == :closed })
     and (report.air_speed is some(speed) and speed <= @settings.still_air_speed)
     and if @last_end is some(end) and end.hold is not none {
@@ -370,12 +366,12 @@ export fn Sequencer.step(edit self, report: Report) -> Instructions {
     keeps_waste(before, @pipe.branches[branch])
       or ((old @run) is some(run)
         and run.branch == branch
-        and run.is_flushed_by(report, @settings, @network))
+        and run.is_flushed_by(report, @settings, @network, @out_of_service))
   }
 
   claim if @flushing_since() is some(since) {
     @airflow_since() is not none
-      and confirms_inlets_closed(report, none)
+      and are_inlets_shut(report, @out_of_service, none)
       and (since == report.uptime or since == (old self).flushing_since())
   }
 
@@ -402,7 +398,7 @@ export fn Sequencer.step(edit self, report: Report) -> Instructions {
   }
 
   // **At most one inlet is open.**
-  claim if result.inlet is some(id) { confirms_inlets_closed(report, id) }
+  claim if result.inlet is some(id) { are_inlets_shut(report, @out_of_service, id) }
 
   // **No inlet opens before airflow is proved.** It has lasted for the proving time, counted from a
   // report that showed it, and any report that doesn't show it starts the count again.
@@ -452,7 +448,7 @@ export fn Sequencer.step(edit self, report: Report) -> Instructions {
   }
 
   claim if (old @run) is some(run) and @run is none and result.hold is none {
-    run.is_flushed_by(report, @settings, @network)
+    run.is_flushed_by(report, @settings, @network, @out_of_service)
   }
 
   // Nothing else is ever listed.

@@ -24,6 +24,8 @@ type Chute {
   counted_percent: u8 = 0,
   // Its valve has had no signal, or the program has been down, since its level was last trusted.
   has_lost_signal: Bool = false,
+  // The last report showed that it had emptied while its valve wasn't seen.
+  has_spilled: Bool = false,
 }
 
 pub type Pipe {
@@ -104,6 +106,15 @@ pub spec fn Pipe.finds_emptied(
     }
 }
 
+// The last report was one that found this inlet emptied.
+pub spec fn Pipe.has_just_found_emptied(self, id: InletId) -> Bool {
+  0 <= id < @chutes.size and @chutes[id].has_spilled
+}
+
+pub spec fn Pipe.has_new_spill_in(self, network: Network, branch: BranchId) -> Bool {
+  any id, inlet in network.inlets { inlet.branch == branch and @has_just_found_emptied(id) }
+}
+
 // It was last shown this report, and trusts its level for just the inlets whose valves have a
 // signal.
 pub spec fn Pipe.is_up_to_date(self, report: Report) -> Bool {
@@ -163,6 +174,18 @@ pub fn Pipe.blockage_on_route(self, network: Network, branch: BranchId) -> Branc
   at
 }
 
+// Finds an inlet on `branch` whose unseen spill came to light in the last report.
+pub fn Pipe.new_spill(self, network: Network, branch: BranchId) -> InletId? {
+  require @fits(network)
+  claim (result is not none) == @has_new_spill_in(network, branch)
+
+  for id, chute in @chutes {
+    if chute.has_spilled and network.inlets[id].branch == branch { return id }
+  }
+
+  none
+}
+
 pub fn Pipe.litres(self) -> i128 {
   claim result == recorded_litres(@branches)
 
@@ -213,6 +236,10 @@ pub fn Pipe.observe(
     }
   }
 
+  claim every id in 0..network.inlets.size {
+    @has_just_found_emptied(id) == (old self).finds_emptied(report, settings, out_of_service, id)
+  }
+
   is_after_gap = not 0s <= report.uptime - @last_seen <= settings.max_report_gap
   @last_seen = report.uptime
   for id, inlet in network.inlets {
@@ -228,7 +255,7 @@ pub fn Pipe.observe(
     // The level may have dropped already, so the last report counts too.
     highest = max(level, chute.level_percent)
     if is_silent and not has_spilled {
-      chute = Chute { ..chute, level_percent: highest, has_lost_signal: true }
+      chute = Chute { ..chute, level_percent: highest, has_lost_signal: true, has_spilled }
       continue
     }
 
@@ -243,7 +270,12 @@ pub fn Pipe.observe(
     // A new load can only gather once the last has really gone, and the inlet is shut again.
     left = min(level, trusted)
     if not is_off_seat and has_fallen(counted, left, settings) { counted = left }
-    chute = Chute { level_percent: level, counted_percent: counted, has_lost_signal: is_silent }
+    chute = Chute {
+      level_percent: level,
+      counted_percent: counted,
+      has_lost_signal: is_silent,
+      has_spilled,
+    }
   }
 }
 

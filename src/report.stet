@@ -56,9 +56,11 @@ pub fn Report.room_for(self, kind: Kind) -> Int {
   if container.is_docked { container.free_litres } else { 0 }
 }
 
-// Finds an inlet that isn't confirmed closed, apart from the one that's `allowed` to be open.
-pub fn Report.unclosed_inlet(self, allowed: InletId?) -> InletId? {
+// Finds an inlet that isn't confirmed closed, apart from the one that's `allowed` to be open. One
+// that's out of service is taken to be bolted shut, unless its valve says otherwise.
+pub fn Report.unclosed_inlet(self, allowed: InletId?, out_of_service: [InletId]) -> InletId? {
   for id, inlet in @inlets {
+    if inlet.valve == :unknown and out_of_service.has(id) { continue }
     if inlet.valve != :closed and id != allowed { return id }
   }
 

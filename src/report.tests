@@ -16,13 +16,13 @@ test "a container that isn't docked has no room" {
 
 test "only a confirmation counts as closed" {
   var report = at_rest([])
-  expect report.unclosed_inlet(none) is none and report.unclosed_air_valve(none) is none
+  expect report.unclosed_inlet(none, []) is none and report.unclosed_air_valve(none) is none
 
   position = each(Valve.unknown, :moving, :open)
   report.inlets[north_paper].valve = position
   report.air_valves[north] = position
-  expect report.unclosed_inlet(none) == north_paper and report.unclosed_air_valve(none) == north
-  expect report.unclosed_inlet(north_paper) is none and report.unclosed_air_valve(north) is none
+  expect report.unclosed_inlet(none, []) == north_paper and report.unclosed_air_valve(none) == north
+  expect report.unclosed_inlet(north_paper, []) is none and report.unclosed_air_valve(north) is none
 }
 
 test "a report's time of day is within one day" {

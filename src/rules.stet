@@ -46,8 +46,17 @@ pub spec fn confirms_container(report: Report, kind: Kind) -> Bool {
   report.diverter == kind and has_room(report, kind, 0)
 }
 
-pub spec fn confirms_inlets_closed(report: Report, apart_from: InletId?) -> Bool {
-  every id, inlet in report.inlets { id == apart_from or inlet.valve == :closed }
+// Each inlet is confirmed closed, or is out of service and has no signal to say otherwise.
+pub spec fn are_inlets_shut(
+  report: Report,
+  out_of_service: [InletId],
+  apart_from: InletId?,
+) -> Bool {
+  every id, inlet in report.inlets {
+    id == apart_from
+      or inlet.valve == :closed
+      or (inlet.valve == :unknown and out_of_service.has(id))
+  }
 }
 
 // The air is fast enough to carry waste, and can only be coming through this branch's air valve.

@@ -2,7 +2,7 @@
 
 import ./network { BranchId, InletId, Kind, Network }
 import ./planner { Plan }
-import ./rules { confirms_container, confirms_inlets_closed, has_room, is_on_time, shows_airflow }
+import ./rules { are_inlets_shut, confirms_container, has_room, is_on_time, shows_airflow }
 import ./settings { Settings }
 import ./situation { Fault, Hold, Situation }
 import ./report { Report }
@@ -69,10 +69,16 @@ pub spec fn Run.flushing_since(self) -> Duration? {
 }
 
 // The report is the last of a whole flush time's worth that show the branch being flushed.
-pub spec fn Run.is_flushed_by(self, report: Report, settings: Settings, network: Network) -> Bool {
+pub spec fn Run.is_flushed_by(
+  self,
+  report: Report,
+  settings: Settings,
+  network: Network,
+  out_of_service: [InletId],
+) -> Bool {
   @fits(network)
     and @sees_airflow(report, settings)
-    and confirms_inlets_closed(report, none)
+    and are_inlets_shut(report, out_of_service, none)
     and confirms_container(report, @kind)
     and @flushing_since() is some(since)
     and report.uptime - since >= network.branches[@branch].flush_time
@@ -93,7 +99,8 @@ pub spec fn Run.is_undisturbed(self, now: Situation) -> Bool {
   is_on_time(report, now.settings, @last_report)
     and now.allows(@kind, @branch)
     and has_room(report, @kind, 0)
-    and confirms_inlets_closed(report, @inlet_in_use())
+    and are_inlets_shut(report, now.out_of_service, @inlet_in_use())
+    and (if @stage == :flushing { not now.pipe.has_new_spill_in(now.network, @branch) })
     and (every id, valve in report.air_valves { id == @branch or valve == :closed })
     and report.air_speed is not none
     and if @needs_fan() {
@@ -194,12 +201,12 @@ pub fn Run.advance(edit self, now: Situation) -> Progress {
   }
 
   claim if result is :going and @flushing_since() is some(since) {
-    confirms_inlets_closed(now.report, none)
+    are_inlets_shut(now.report, now.out_of_service, none)
       and (since == now.report.uptime or since == (old self).flushing_since())
   }
 
   claim if result is :flushed {
-    (old self).is_flushed_by(now.report, now.settings, now.network)
+    (old self).is_flushed_by(now.report, now.settings, now.network, now.out_of_service)
   }
 
   claim if (old self).open_inlet() is not none and @open_inlet() is not none {
@@ -207,7 +214,8 @@ pub fn Run.advance(edit self, now: Situation) -> Progress {
   }
 
   claim if (old self).open_inlet() is none and @open_inlet() is some(id) {
-    confirms_inlets_closed(now.report, none) and now.has_room_for(@kind, now.litres_in(id))
+    are_inlets_shut(now.report, now.out_of_service, none)
+      and now.has_room_for(@kind, now.litres_in(id))
   }
 
   claim if result is :going {
@@ -230,7 +238,7 @@ pub fn Run.advance(edit self, now: Situation) -> Progress {
   claim if result is :going | :flushed {
     now.allows(@kind, @branch)
       and (if @needs_fan() { confirms_container(now.report, @kind) })
-      and if @open_inlet() is some(id) { confirms_inlets_closed(now.report, id) }
+      and if @open_inlet() is some(id) { are_inlets_shut(now.report, now.out_of_service, id) }
   }
 
   if @interlock(now) is some(hold) { return :stopped(hold) }
@@ -305,7 +313,7 @@ fn Run.interlock(self, now: Situation) -> Hold? {
   claim if result is none {
     is_on_time(now.report, now.settings, @last_report)
       and now.allows(@kind, @branch)
-      and confirms_inlets_closed(now.report, @inlet_in_use())
+      and are_inlets_shut(now.report, now.out_of_service, @inlet_in_use())
       and every id, valve in now.report.air_valves { id == @branch or valve == :closed }
   }
 
@@ -315,6 +323,12 @@ fn Run.interlock(self, now: Situation) -> Hold? {
 
   if now.equipment_problem(@inlet_in_use(), @branch) is some(hold) { return hold }
   if now.obstacle(@kind, @branch) is some(hold) { return hold }
+
+  // An inlet that was passed for shut may turn out to have spilled, too late for this flush.
+  if @stage == :flushing and now.pipe.new_spill(now.network, @branch) is some(inlet) {
+    return :inlet_not_closed(inlet)
+  }
+
   if @needs_fan() { @misalignment(now) } else { none }
 }
 

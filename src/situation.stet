@@ -100,7 +100,7 @@ pub fn Situation.obstacle(self, kind: Kind, branch: BranchId) -> Hold? {
 
 // Says which valve or sensor can't be trusted, when only this inlet and this air valve may be open.
 pub fn Situation.equipment_problem(self, inlet: InletId?, air_valve: BranchId?) -> Hold? {
-  if @report.unclosed_inlet(inlet) is some(id) { return :inlet_not_closed(id) }
+  if @report.unclosed_inlet(inlet, @out_of_service) is some(id) { return :inlet_not_closed(id) }
 
   // With a second air valve open, the station would measure air that never passed the inlet.
   if @report.unclosed_air_valve(air_valve) is some(id) { return :air_valve_out_of_place(id) }
