@@ -342,3 +342,16 @@ test "a level that falls in every flush gets its branch listed, and doesn't keep
 
   expect station.sequencer.current_faults() == [:runs_cut_short(north)]
 }
+
+test "a silent inlet stays out after a restart, and the network carries on" {
+  var station = with_inlet_out(north_food, [80, 0, 0])
+  station.wait(each(0s, 1s))
+  station.plant.silent_inlet_valves = [north_food]
+  station.wait(1s)
+  station.restart()
+  expect station.inlets_out() == [north_food]
+
+  station.plant.fill(south_paper, 80)
+  station.wait(1h)
+  expect station.plant.emptied == [south_paper] and station.plant.delivered == [0, 400, 0]
+}

@@ -145,3 +145,27 @@ test "saved ages and requests that don't fit the network are refused" {
   expect resume_with([none, none, none], [0, each(-1, 3)]) fails :saved_states_dont_match
   expect resume_with([none, none, none], [1, 0, 1]) fails :saved_states_dont_match
 }
+
+fn resume_with_inlets_out(inlets: [Int]) -> Sequencer {
+  states = List.filled(3, BranchState {})
+  Sequencer.resume_with_inlets_out_of_service(
+    fork.branches,
+    fork.inlets,
+    Settings {},
+    states,
+    [0, 0, 0],
+    [],
+    [none, none, none],
+    [],
+    inlets,
+  )
+}
+
+test "saved inlets that are out may be in any order, and an older save has none" {
+  expect resume_with_inlets_out([2, 0]).inlets_out_of_service() == [0, 2]
+  expect resume_with([1h, none, 0s], [2, 0]).inlets_out_of_service().is_empty()
+}
+
+test "a save that has an unknown inlet out, or one twice, is refused" {
+  expect resume_with_inlets_out([0, 1, each(-1, 0, 1, 3)]) fails :saved_states_dont_match
+}

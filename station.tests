@@ -24,6 +24,7 @@ pub data Saved {
   faults: List<Fault>,
   ages: List<Duration?>,
   requests: List<InletId>,
+  out_of_service: List<InletId>,
 }
 
 fn Saved.of(sequencer: Sequencer) -> Saved {
@@ -33,6 +34,7 @@ fn Saved.of(sequencer: Sequencer) -> Saved {
     faults: sequencer.current_faults(),
     ages: sequencer.inlet_ages(),
     requests: sequencer.standing_requests(),
+    out_of_service: sequencer.inlets_out_of_service(),
   }
 }
 
@@ -96,7 +98,8 @@ fn Station.save_if_due(edit self) {
   if @seconds_since_save >= 60
       or @saved.states != @sequencer.branch_states()
       or @saved.faults != @sequencer.current_faults()
-      or @saved.requests != @sequencer.standing_requests() {
+      or @saved.requests != @sequencer.standing_requests()
+      or @saved.out_of_service != @sequencer.inlets_out_of_service() {
     @saved = Saved.of(@sequencer)
     @seconds_since_save = 0
   }
@@ -133,9 +136,10 @@ pub fn Station.unplug(edit self, branch: BranchId) {
 
 pub fn Station.restart(edit self) {
   @save_if_due()
-  Saved { states, levels, faults, ages, requests } = @saved
-  @sequencer = Sequencer.resume_with_ages_and_requests(
+  Saved { states, levels, faults, ages, requests, out_of_service } = @saved
+  @sequencer = Sequencer.resume_with_inlets_out_of_service(
     @plant.branches, @plant.inlets, @plant.settings, states, levels, faults, ages, requests,
+    out_of_service,
   )
   @plant.uptime = 0s
 }

@@ -217,6 +217,7 @@ export fn Sequencer.new(branches: [Branch], inlets: [Inlet], settings: Settings)
     result.is_set_up_with(branches, inlets, settings)
       and result.faults.is_empty()
       and result.has_no_ages_or_requests()
+      and result.inlets_out_of_service().is_empty()
   }
 
   network = Network.new(branches, inlets) catch problem { fail :network(problem) }
@@ -246,6 +247,7 @@ export fn Sequencer.resume(
       and result.branch_states() == saved
       and result.faults.is_empty()
       and result.has_no_ages_or_requests()
+      and result.inlets_out_of_service().is_empty()
   }
 
   if saved.size != branches.size { fail :saved_states_dont_match }
@@ -271,6 +273,7 @@ export fn Sequencer.resume_in_full(
       and result.trusted_levels() == levels
       and result.current_faults() == faults
       and result.has_no_ages_or_requests()
+      and result.inlets_out_of_service().is_empty()
       and every id in 0..inlets.size { result.pipe.has_lost_sight_of(id) }
   }
 
@@ -283,7 +286,8 @@ export fn Sequencer.resume_in_full(
 }
 
 // The same as `resume_in_full`, from a save that also has the `inlet_ages` and the
-// `standing_requests`. The time that the program was down isn't added to the ages.
+// `standing_requests`. The time that the program was down isn't added to the ages. Every inlet is
+// in service.
 export fn Sequencer.resume_with_ages_and_requests(
   branches: [Branch],
   inlets: [Inlet],
@@ -301,6 +305,7 @@ export fn Sequencer.resume_with_ages_and_requests(
       and result.current_faults() == faults
       and result.inlet_ages() == ages
       and result.standing_requests() == requests
+      and result.inlets_out_of_service().is_empty()
       and every id in 0..inlets.size { result.pipe.has_lost_sight_of(id) }
   }
 
@@ -316,6 +321,43 @@ export fn Sequencer.resume_with_ages_and_requests(
     }
 
     sequencer.requests.push(inlet)
+  }
+
+  sequencer
+}
+
+// The same as `resume_with_ages_and_requests`, from a save that also has the
+// `inlets_out_of_service`.
+export fn Sequencer.resume_with_inlets_out_of_service(
+  branches: [Branch],
+  inlets: [Inlet],
+  settings: Settings,
+  states: [BranchState],
+  levels: [u8],
+  faults: [Fault],
+  ages: [Duration?],
+  requests: [InletId],
+  out_of_service: [InletId],
+) -> Sequencer fails BadSetup {
+  claim if succeeds {
+    result.is_set_up_with(branches, inlets, settings)
+      and result.branch_states() == states
+      and result.trusted_levels() == levels
+      and result.current_faults() == faults
+      and result.inlet_ages() == ages
+      and result.standing_requests() == requests
+      and (every id: InletId {
+        result.inlets_out_of_service().has(id) == out_of_service.has(id)
+      })
+      and every id in 0..inlets.size { result.pipe.has_lost_sight_of(id) }
+  }
+
+  var sequencer = Sequencer.resume_with_ages_and_requests(
+    branches, inlets, settings, states, levels, faults, ages, requests,
+  )
+  for inlet in out_of_service {
+    if sequencer.out_of_service.has(inlet) { fail :saved_states_dont_match }
+    sequencer.take_out_of_service(inlet) catch _ { fail :saved_states_dont_match }
   }
 
   sequencer
@@ -588,9 +630,9 @@ export fn Sequencer.step(edit self, report: Report) -> Instructions {
 }
 
 // For each branch, whether a blockage is suspected in it and what waste it may hold. Whenever
-// these, the `current_faults` or the `standing_requests` change, save all three with the
-// `trusted_levels` and the `inlet_ages`, before you carry out any more instructions. Otherwise save
-// them once a minute.
+// these, the `current_faults`, the `standing_requests` or the `inlets_out_of_service` change, save
+// all four with the `trusted_levels` and the `inlet_ages`, before you carry out any more
+// instructions. Otherwise save them once a minute.
 export fn Sequencer.branch_states(self) -> [BranchState] { @pipe.branches }
 
 // For each inlet, its level in the last report in which its valve had a signal or that showed it to
