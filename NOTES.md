@@ -85,8 +85,8 @@
   emptied the inlet by hand, that costs a needless flush, or a write-off if kinds seem to have
   mixed.
 - An inlet that's out of service with no signal has spilled as soon as it shows such a fall, and the
-  new level is then the trusted one. A spill that comes to light while its own branch is being
-  flushed stops that run as `inlet_not_closed`, so that the waste gets a whole flush.
+  new level is then the trusted one. A spill that comes to light during a run stops it, unless it's
+  from the inlet in use. The hold is `inlet_not_closed`, or `other_waste` if it's of another kind.
 - An inlet that's off its seat is counted once, at the highest level that it shows. It's counted
   anew after a flush, or once it's shut with its level down by more than `level_noise_percent`.
 - An inlet is *emptied* at every report that confirms it open while it's told to be, even one that

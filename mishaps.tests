@@ -124,11 +124,13 @@ fn Station.inlet(self, pick: Pick) -> Int { Int(pick) % @plant.inlets.size }
 
 fn Station.branch(self, pick: Pick) -> Int { Int(pick) % @plant.branches.size }
 
+fn Station.unseen_inlets(self) -> List<Int> { @plant.silent_inlets + @plant.silent_inlet_valves }
+
 fn Station.apply(edit self, event: Event) {
   match event {
     :fill(pick, percent) => {
       // No report would show waste that both came and went while its inlet was silent.
-      if @plant.silent_inlets.has(@inlet(pick)) { @restore_signals() }
+      if @unseen_inlets().has(@inlet(pick)) { @restore_signals() }
       @plant.fill(@inlet(pick), percent)
     }
     :plug(pick) => @plant.plugged.push(@branch(pick))
@@ -171,12 +173,12 @@ fn Station.apply(edit self, event: Event) {
     }
     :set_uptime_back(seconds) => @plant.uptime -= Int(seconds) * 1s
     :restart => {
-      if not @plant.silent_inlets.is_empty() { @let_levels_be_saved() }
+      if not @unseen_inlets().is_empty() { @let_levels_be_saved() }
       @restart_with_same_faults()
     }
     :restart_from_states_alone => {
       // Without the levels, no report after it would show what a silent inlet had spilled.
-      if not @plant.silent_inlets.is_empty() { @restore_signals() }
+      if not @unseen_inlets().is_empty() { @restore_signals() }
       @restart_from_states_alone()
     }
   }
@@ -212,6 +214,7 @@ fn Station.sit_out(edit self, outage: Outage, time: Duration) {
 
 fn Station.restore_signals(edit self) {
   @plant.silent_inlets = []
+  @plant.silent_inlet_valves = []
   @plant.silent_air_valves = []
   @plant.is_air_sensor_silent = false
   @watch(1s)
@@ -234,7 +237,7 @@ fn Station.repair(edit self) {
   }
 }
 
-// The plant checks the other rules itself, but doesn't know what's suspected or listed as a fault.
+// The plant checks the other rules itself, but doesn't know what's suspected or listed.
 fn Station.watch(edit self, time: Duration) {
   for _ in 0..time.seconds() by @seconds_per_report {
     suspects = @suspects()
@@ -247,6 +250,7 @@ fn Station.watch(edit self, time: Duration) {
     if @orders.inlet is some(inlet) {
       expect not @plant.route(@plant.inlets[inlet].branch).any(branch => suspects.has(branch))
       expect not @sequencer.current_faults().has(:inlet_stuck(inlet))
+      expect not @sequencer.inlets_out_of_service().has(inlet)
     }
   }
 }
@@ -446,6 +450,74 @@ test "endless requests starve no inlet, even if their runs are all cut short" (s
   }
 
   expect Set.of(station.plant.emptied).size == count
+}
+
+type Job = take_out(Pick) | disconnect(Pick) | drop_load(Pick) | put_back(Pick)
+type EventsAndJobs = List<(Pause, Job, Call, Event)> where it.size <= 20
+
+// `out` is the crew's own list.
+fn Station.do_job(edit self, job: Job, edit out: List<Int>) {
+  match job {
+    :take_out(pick) | :disconnect(pick) => {
+      inlet = @inlet(pick)
+      @sequencer.take_out_of_service(inlet)
+      out.push_unique(inlet)
+      if job is :disconnect(_) { @plant.silent_inlet_valves.push(inlet) }
+    }
+    :drop_load(pick) => if not out.is_empty() { @plant.force_open(out[Int(pick) % out.size]) }
+    :put_back(pick) => if not out.is_empty() {
+      @sequencer.put_back_in_service(out.remove(Int(pick) % out.size))
+    }
+  }
+}
+
+// No report could show that an inlet with no signal had been left open, or had spilled while its
+// level couldn't be read. So the crew shuts those that are out, and sees that their levels are
+// shown.
+fn Station.bolt_unseen(edit self, out: [Int]) {
+  for inlet in @unseen_inlets().filter(id => out.has(id)) {
+    @plant.inlet_valves[inlet] = :closed
+    @plant.silent_inlets.retain(id => id != inlet)
+    @plant.silent_inlet_valves.push_unique(inlet)
+  }
+}
+
+test "no mishaps open or put back an inlet that's out, and the rest are emptied without it" (
+  seed: u64,
+  events: EventsAndJobs,
+  room: u16,
+) {
+  set_time_limit(120s)
+  var rng = random.new(seed)
+  var station = some_station(edit rng), out = List<Int>()
+  station.plant.free_litres = List.filled(3, Int(room))
+  for (seconds, job, call, event) in events {
+    station.watch(Int(seconds) * 1s)
+    station.do_job(job, edit out)
+    station.bolt_unseen(out)
+    station.watch(Int(seconds) * 1s)
+    station.take_call(call)
+    station.apply(event)
+    if event == :restart_from_states_alone { out = [] }
+    station.bolt_unseen(out)
+    expect station.sequencer.inlets_out_of_service() == out.sorted()
+  }
+
+  // The last event needs its report too, or a valve could open and be shut again unseen.
+  station.watch(1s)
+  settings = copy station.plant.settings
+  time_for_all = settings.rest_time + (station.plant.inlets.size + 6) * 3m
+  station.put_right()
+  station.plant.silent_inlet_valves = out
+  station.watch(time_for_all)
+  for id, level in station.plant.levels { expect out.has(id) or level < settings.due_percent }
+  expect station.requests().all(id => out.has(id)) and station.orders == stopped(none)
+
+  station.restore_signals()
+  for inlet in out { station.sequencer.put_back_in_service(inlet) }
+  station.wait(out.size * 3m)
+  station.expect_all_emptied()
+  expect station.requests().is_empty()
 }
 
 // Runs until there's nothing more to do for now.

@@ -355,3 +355,16 @@ test "a silent inlet stays out after a restart, and the network carries on" {
   station.wait(1h)
   expect station.plant.emptied == [south_paper] and station.plant.delivered == [0, 400, 0]
 }
+
+test "a run doesn't carry a silent inlet's spill to a container that has no room for it" {
+  var station = street([80, 100, 0])
+  station.plant.inlets[middle].branch = each(north, fork.main_pipe)
+  station.plant.free_litres[0] = 450
+  station.restart()
+  station.sequencer.take_out_of_service(middle)
+  station.wait(each(1s, 5s, 15s))
+  station.plant.silent_inlet_valves = [middle]
+  station.plant.force_open(middle)
+  station.wait(5m)
+  expect station.orders == stopped(:no_room(:food)) and station.plant.delivered == [0, 0, 0]
+}

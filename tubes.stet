@@ -403,6 +403,15 @@ export fn Sequencer.step(edit self, report: Report) -> Instructions {
     identical(@pipe, old @pipe)
   }
 
+  // Such a spill ends a run under way, unless it's from the inlet that the run is using.
+  claim if (old @run) is some(run) and @run is not none {
+    every id in 0..@network.inlets.size {
+      if (old @pipe).finds_emptied(report, @settings, @out_of_service, id) {
+        run.stage == :opening(id) or run.stage == :emptying(id) or run.stage == :closing(id)
+      }
+    }
+  }
+
   // It stays there until its own branch has had a whole flush, with no inlet open and no break.
   claim every branch, before in old @pipe.branches {
     keeps_waste(before, @pipe.branches[branch])

@@ -111,8 +111,8 @@ pub spec fn Pipe.has_just_found_emptied(self, id: InletId) -> Bool {
   0 <= id < @chutes.size and @chutes[id].has_spilled
 }
 
-pub spec fn Pipe.has_new_spill_in(self, network: Network, branch: BranchId) -> Bool {
-  any id, inlet in network.inlets { inlet.branch == branch and @has_just_found_emptied(id) }
+pub spec fn Pipe.has_new_spill(self, apart_from: InletId?) -> Bool {
+  any id in 0..@chutes.size { id != apart_from and @has_just_found_emptied(id) }
 }
 
 // It was last shown this report, and trusts its level for just the inlets whose valves have a
@@ -174,13 +174,13 @@ pub fn Pipe.blockage_on_route(self, network: Network, branch: BranchId) -> Branc
   at
 }
 
-// Finds an inlet on `branch` whose unseen spill came to light in the last report.
-pub fn Pipe.new_spill(self, network: Network, branch: BranchId) -> InletId? {
-  require @fits(network)
-  claim (result is not none) == @has_new_spill_in(network, branch)
+// Finds an inlet whose unseen spill came to light in the last report, apart from the one that's
+// `allowed` to be open.
+pub fn Pipe.new_spill(self, allowed: InletId?) -> InletId? {
+  claim (result is not none) == @has_new_spill(allowed)
 
   for id, chute in @chutes {
-    if chute.has_spilled and network.inlets[id].branch == branch { return id }
+    if chute.has_spilled and id != allowed { return id }
   }
 
   none

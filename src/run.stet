@@ -100,7 +100,7 @@ pub spec fn Run.is_undisturbed(self, now: Situation) -> Bool {
     and now.allows(@kind, @branch)
     and has_room(report, @kind, 0)
     and are_inlets_shut(report, now.out_of_service, @inlet_in_use())
-    and (if @stage == :flushing { not now.pipe.has_new_spill_in(now.network, @branch) })
+    and not now.pipe.has_new_spill(@inlet_in_use())
     and (every id, valve in report.air_valves { id == @branch or valve == :closed })
     and report.air_speed is not none
     and if @needs_fan() {
@@ -324,11 +324,9 @@ fn Run.interlock(self, now: Situation) -> Hold? {
   if now.equipment_problem(@inlet_in_use(), @branch) is some(hold) { return hold }
   if now.obstacle(@kind, @branch) is some(hold) { return hold }
 
-  // An inlet that was passed for shut may turn out to have spilled, too late for this flush.
-  if @stage == :flushing and now.pipe.new_spill(now.network, @branch) is some(inlet) {
-    return :inlet_not_closed(inlet)
-  }
-
+  // An inlet that passed for shut may turn out to have spilled. That waste needs room and a whole
+  // flush, like that of one that's seen open.
+  if now.pipe.new_spill(@inlet_in_use()) is some(inlet) { return :inlet_not_closed(inlet) }
   if @needs_fan() { @misalignment(now) } else { none }
 }
 

@@ -26,6 +26,17 @@ static tubes_Instructions run_for(tubes_Sequencer *sequencer, Plant *plant, tube
   return orders;
 }
 
+// Frees the sequencer, and returns one that's resumed from all that it had to save.
+static tubes_Sequencer restart(tubes_Sequencer *old, tubes_BranchSlice branches, tubes_InletSlice inlets) {
+  tubes_Settings settings = tubes_default_settings();
+  tubes_SequencerOrBadSetup resumed = tubes_Sequencer_resume_with_inlets_out_of_service(branches, inlets, &settings,
+    tubes_Sequencer_branch_states(old), tubes_Sequencer_trusted_levels(old), tubes_Sequencer_current_faults(old),
+    tubes_Sequencer_inlet_ages(old), tubes_Sequencer_standing_requests(old), tubes_Sequencer_inlets_out_of_service(old));
+  EXPECT(resumed.kind == tubes_SequencerOrBadSetup_ok);
+  tubes_drop_Sequencer(old);
+  return resumed.ok;
+}
+
 static bool is_held(tubes_Instructions orders, int reason) {
   return !orders.is_fan_on && !orders.inlet.is_some && !orders.air_valve.is_some
     && orders.hold.is_some && orders.hold.value.kind == reason;
@@ -165,9 +176,34 @@ static void test_a_restart_remembers_ages_and_requests(void) {
   tubes_drop_Sequencer(&resumed.ok);
 }
 
+static void test_a_silent_inlet_stays_out_of_service_after_a_restart(void) {
+  tubes_Sequencer sequencer = new_sequencer(district_branches, district_inlets);
+  Plant plant = plant_new(12 * HOUR);
+  plant.inlets[YARD_FOOD].level_percent = plant.inlets[SOUTH_PAPER].level_percent = 80;
+  EXPECT(tubes_Sequencer_take_out_of_service(&sequencer, INLET_COUNT).kind == tubes_NothingOrUnknownInlet_failed);
+  EXPECT(tubes_Sequencer_take_out_of_service(&sequencer, YARD_FOOD).kind == tubes_NothingOrUnknownInlet_ok);
+
+  tubes_Sequencer resumed = restart(&sequencer, district_branches, district_inlets);
+  tubes_IntSlice out = tubes_Sequencer_inlets_out_of_service(&resumed);
+  EXPECT(out.size == 1 && out.data[0] == YARD_FOOD);
+  while (plant.uptime < 5 * MINUTE) {
+    plant.inlets[YARD_FOOD].valve = tubes_Valve_unknown;
+    tubes_Report report = plant_read(&plant);
+    tubes_Instructions orders = tubes_Sequencer_step(&resumed, &report);
+    plant.inlets[YARD_FOOD].valve = tubes_Valve_closed;
+    plant_obey(&plant, &orders);
+  }
+  EXPECT(plant.litres_delivered[tubes_Kind_paper] == 400 && plant.litres_delivered[tubes_Kind_food] == 0);
+
+  EXPECT(tubes_Sequencer_put_back_in_service(&resumed, YARD_FOOD).kind == tubes_NothingOrUnknownInlet_ok);
+  run_for(&resumed, &plant, 5 * MINUTE);
+  EXPECT(plant.litres_delivered[tubes_Kind_food] == 400);
+  tubes_drop_Sequencer(&resumed);
+}
+
 // The planner's worst case, in a network far larger than a district's: every inlet is due, and each
 // is at the end of a long chain of branches that's blocked at the station. They're either all full,
-// or all empty and requested.
+// or all empty and requested. Then they all lose their signals and are taken out of service.
 static void test_a_large_network_is_planned_between_two_reports(bool are_requested) {
   enum { BRANCHES = 1000, INLETS = 10000, STEPS = 20 };
   static tubes_Branch branches[BRANCHES];
@@ -200,6 +236,20 @@ static void test_a_large_network_is_planned_between_two_reports(bool are_request
   double seconds_per_step = (double)(clock() - began) / CLOCKS_PER_SEC / (STEPS + 1);
   printf("%d %s inlets: %.1f ms a step at worst\n", INLETS, are_requested ? "requested" : "full", seconds_per_step * 1000);
   EXPECT(seconds_per_step < 1);
+
+  began = clock();
+  for (int i = INLETS - 1; i >= 0; i--) {
+    levels[i].valve = tubes_Valve_unknown;
+    tubes_Sequencer_take_out_of_service(&sequencer, i);
+  }
+  sequencer = restart(&sequencer, (tubes_BranchSlice){branches, BRANCHES}, (tubes_InletSlice){inlets, INLETS});
+  printf("  taken out and resumed in %.0f ms\n", (double)(clock() - began) / CLOCKS_PER_SEC * 1000);
+
+  began = clock();
+  for (int i = 0; i < STEPS; i++) EXPECT(!tubes_Sequencer_step(&sequencer, &report).hold.is_some);
+  seconds_per_step = (double)(clock() - began) / CLOCKS_PER_SEC / STEPS;
+  printf("  out of service: %.1f ms a step\n", seconds_per_step * 1000);
+  EXPECT(seconds_per_step < 1);
   tubes_drop_Sequencer(&sequencer);
 }
 
@@ -211,6 +261,7 @@ int main(void) {
   test_an_operator_deals_with_faults_and_mixed_waste();
   test_an_inlet_that_stays_full_is_warned_of();
   test_a_restart_remembers_ages_and_requests();
+  test_a_silent_inlet_stays_out_of_service_after_a_restart();
   test_a_large_network_is_planned_between_two_reports(false);
   test_a_large_network_is_planned_between_two_reports(true);
 }
