@@ -838,6 +838,11 @@ fn Sequencer.continue_run(edit self, take run: Run, report: Report) -> Hold? {
       and has_room(report, inlet.kind, recorded_litres(@pipe.branches))
   }
 
+  // No flush ends at a report that reveals a spill.
+  claim every id in 0..@network.inlets.size {
+    if (old @pipe).has_just_found_emptied(id) and (old self).has_waste_of(id) { @has_waste_of(id) }
+  }
+
   was_open = run.open_inlet() is not none
   hold: Hold? = match run.advance(@situation(report)) {
     :going => {
