@@ -5,8 +5,9 @@
    It doesn't, since that would break rules 1 and 3. So a bolted valve whose switch is stuck at
    either still holds up the network, until it's reported closed or without a signal.
 2. Is it a spill if the level falls in an inlet that's out of service and has no signal? It's taken
-   to be one, for rule 1, since the valve may have opened before it was bolted or while it was worked
-   on. If the crew emptied it by hand, that costs a flush, or a write-off if another kind was running.
+   to be one, for rule 1, since the valve may have opened before it was bolted or while it was
+   worked on. If the crew emptied it by hand, that costs a flush, or a write-off if another kind was
+   running.
 
 ## Rules that must always hold
 1. **Kinds stay apart.** No inlet is opened while another kind of waste may still be in the pipe.
@@ -61,15 +62,16 @@
   `due_percent`. It's still emptied in its turn. The warning ends at the next report that does, even
   if its valve has no signal, or at a restart, but not at `reset_faults`.
 - One valve anywhere that isn't confirmed closed, even for lack of a signal, holds up the whole
-  network. The exception is an inlet that's out of service and has no signal. It's taken to be bolted
-  shut, whatever it last showed.
-- An inlet that's out of service is never due or taken along, and shows no hold for waiting. Its age,
-  its fault and its warning go on as usual, and its request waits without holding up later ones.
-- A run passes over a planned inlet that's out when the run comes to it, and goes on with the rest of
-  its plan, even if that's only the flush. One that's put back before then is opened as planned.
+  network. The exception is an inlet that's out of service and has no signal. It's taken to be
+  bolted shut, whatever it last showed.
+- An inlet that's out of service is never due or taken along, and shows no hold for waiting. Its
+  age, its fault and its warning go on as usual, and its request waits without holding up later
+  ones.
+- A run passes over a planned inlet that's out when the run comes to it, and goes on with the rest
+  of its plan, even if that's only the flush. One that's put back before then is opened as planned.
 - An inlet that's taken out while it's told to be open is told to close at the next report, and then
-  rests. If it hasn't confirmed open by that report, its run opens no more inlets. Like any inlet that
-  a run is closing, it has to confirm closed in time, or it's listed as stuck.
+  rests. If it hasn't confirmed open by that report, its run opens no more inlets. Like any inlet
+  that a run is closing, it has to confirm closed in time, or it's listed as stuck.
 - Taking an inlet out doesn't shorten the `restart_delay` of a run that it stopped, and that stop's
   hold is shown until then.
 - A container needs more room than the inlet's waste and all unflushed waste together. A run only

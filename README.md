@@ -13,8 +13,8 @@ Work is done in *runs*, each for one kind of waste on one branch:
 An inlet is *due* when it's full, when its waste is old, or when the operator has requested it. Due
 inlets take turns at starting a run, outside quiet hours, and a request may jump the queue in every
 other run. If the air stalls, the branch is suspected of a blockage, the branches toward the station
-are probed, and the rest of the network carries on. [NOTES.md](NOTES.md) has the rules, and the
-choices made where the spec is silent.
+are probed, and the rest of the network carries on. So it does past an inlet that a crew has taken
+*out of service*. [NOTES.md](NOTES.md) has the rules, and the choices made where the spec is silent.
 
 ## Try it
 
@@ -41,11 +41,13 @@ equipment links. out/tubes.h documents every field and setting. Times are in mic
 |-|-|
 | `new` | At the first start, with the branches, the inlets and your changes to `tubes_default_settings()` |
 | `step` | With fresh readings, about once a second. Set all the equipment as it says, and show its `hold` to the operator |
-| `branch_states`, `trusted_levels`, `current_faults`, `inlet_ages`, `standing_requests` | To save all five together. Do that whenever a call has changed the states, the faults or the requests, before you act on any instructions, and otherwise once a minute |
-| `resume_with_ages_and_requests` | In place of `new` after a restart, with the last save. It refuses one that doesn't fit the network |
-| `resume_in_full` | The same, if the ages and requests weren't saved. There are then no requests, and the ages start anew |
+| `branch_states`, `trusted_levels`, `current_faults`, `inlet_ages`, `standing_requests`, `inlets_out_of_service` | To save all six together. Do that whenever a call has changed the states, the faults, the requests or the inlets that are out, before you act on any instructions, and otherwise once a minute |
+| `resume_with_inlets_out_of_service` | In place of `new` after a restart, with the last save. It refuses one that doesn't fit the network |
+| `resume_with_ages_and_requests` | The same, if the inlets that are out weren't saved. Every inlet is then in service |
+| `resume_in_full` | The same, if the ages and requests weren't saved either. There are then no requests, and the ages start anew |
 | `resume` | The same, if only the branch states were saved. Faults are then forgotten too |
 | `request_inlet`, `withdraw_request`, `standing_requests` | To have an inlet emptied whatever its level, to take that back, and to list the requests, oldest first |
+| `take_out_of_service`, `put_back_in_service`, `inlets_out_of_service` | When the crew has bolted an inlet shut or needs it kept shut, when they've finished, and to list those that are out, lowest number first |
 | `inlet_ages` | To show how long the waste has lain in each inlet |
 | `suspect_blockage`, `clear_branch` | When the crew reports a blockage, or has cleared one |
 | `current_faults`, `reset_faults` | To list the equipment that didn't respond and the branches whose runs kept being cut short, and to use them again |
@@ -65,6 +67,11 @@ isn't counted in the ages,** and nor is the time between the last save and the s
 that much older than it reads. A limit says when an inlet becomes due, and it then waits for its
 turn. So make `before_quiet_hours` long enough for all the evening's runs.
 
+**An inlet that's out of service and has no signal is taken to be shut.** So if its valve has lost
+its signal, bolt it before you take it out, and go on reporting its level. One that's shown moving
+or open still holds up the whole network. Taking an inlet out only takes effect at the next `step`,
+so have the crew wait for that and see it closed. It isn't a lock on the valve.
+
 The crew has to leave nothing in a branch that it clears. Unless the branch has waste on record, it
 isn't flushed before the next kind runs through it.
 
@@ -74,15 +81,18 @@ isn't of its type aborts the process, such as an enum with no such case or a tim
 
 ## What's proved
 
-For every network, and every sequence of reports and operator's calls:
+An inlet is *shut* if it's confirmed closed, or is out of service and has no signal. For every
+network, and every sequence of reports and operator's calls:
 - **Kinds stay apart.** An inlet is only told to open while the record of the pipe has no other
   kind. Its waste goes on that record, as does that of any inlet that's shown moving or open, in a
   report with the right number of inlets. Waste only comes off after its branch has had a whole
-  flush time of unbroken airflow with every inlet closed. The one exception is that an operator can
+  flush time of unbroken airflow with every inlet shut. The one exception is that an operator can
   relabel mixed waste as other rubbish.
 - **A spill that nobody saw goes on record too,** if the inlet's level is then down by more than
   `level_noise_percent`. That's the same after its valve had no signal, after a gap in the reports
-  longer than `max_report_gap`, and after a restart with saved levels, where it goes by those.
+  longer than `max_report_gap`, and after a restart with saved levels, where it goes by those. If
+  the inlet is out of service, that doesn't wait for its signal to return. Such a spill ends a run
+  under way, unless it's from the inlet that the run is using.
 - **Waste goes to its own container.** The fan is only on while the report confirms the diverter at
   the container for the pipe's one kind, docked and not full. A run keeps to one container, and only
   starts while the air is reported still.
@@ -94,7 +104,12 @@ For every network, and every sequence of reports and operator's calls:
 - **No record is too large to flush.** Say that a branch has waste on record and that much room, and
   that no blockage, other kind, fault or quiet hours stand in its way. Once everything is shut and
   still and any `restart_delay` has passed, a run starts, though it may be another branch's turn.
-- **At most one inlet is open.** One is only told to open while all the others are confirmed closed.
+- **At most one inlet is open.** One is only told to open while all the others are shut.
+- **An inlet that's out of service is never told to be open,** and no run that starts plans it. It
+  stays out until it's put back, and `resume_with_inlets_out_of_service` restores just those that
+  it's given. The other ways to start have none out. Taking out and putting back refuse just the
+  unknown inlets, and change no fault, request or age. The list has each inlet once, lowest number
+  first.
 - **No inlet opens before airflow is proved.** Every report for the whole proving time has to show
   fast air, with its branch's air valve the only one open, and none may be late.
 - **Nothing beyond a suspected blockage is emptied.** Only clearing that very branch lifts a
@@ -102,14 +117,14 @@ For every network, and every sequence of reports and operator's calls:
 - **In quiet hours,** and for one `max_report_gap` before them, every report is answered with the
   fan off and every valve shut. A run with inlets only starts if there's time before them for the
   slowest start, one inlet and its flush.
-- **No inlet is forgotten.** Say that an inlet is rested and due, by level, age or request, and that
-  no blockage, unflushed waste, fault, lack of room or quiet hours stand in its way. Once everything
-  is shut and still and any `restart_delay` has passed, a run starts. It takes that inlet first, or
-  brings it nearer to being first, or else is a probe, a flush or a request's jump that uses up its
-  right to go ahead. While the inlet can be emptied, only a run of the first two sorts gives back
-  the right to jump. Until it's first in a run or is told to open, and barring a restart, it's sent
-  to the back of the queue at most once. The proof stops there, and doesn't say that the run gets as
-  far as opening it.
+- **No inlet is forgotten.** Say that an inlet is in service, rested and due, by level, age or
+  request, and that no blockage, unflushed waste, fault, lack of room or quiet hours stand in its
+  way. Once everything is shut and still and any `restart_delay` has passed, a run starts. It takes
+  that inlet first, or brings it nearer to being first, or else is a probe, a flush or a request's
+  jump that uses up its right to go ahead. While the inlet can be emptied, only a run of the first
+  two sorts gives back the right to jump. Until it's first in a run or is told to open, and barring
+  a restart, it's sent to the back of the queue at most once. The proof stops there, and doesn't say
+  that the run gets as far as opening it.
 - **A run only plans to open inlets if one of them is due.** Each of them is due, at
   `top_up_percent` or at half its age limit, and the plan has the nearest first. Being due by age
   includes the look ahead to the end of quiet hours.
@@ -124,7 +139,7 @@ For every network, and every sequence of reports and operator's calls:
 - **Equipment that doesn't confirm in time stops the run.** That's the diverter and the air valve
   lining up, and an inlet opening or closing during a run, each by the station's own timeout. It's
   listed as a fault, unless the same report stops the run for another reason. An inlet that's called
-  back because the air slowed is only timed on closing.
+  back, because the air slowed or it was taken out, is only timed on closing.
 - **A branch whose runs keep being cut short is listed at the fifth,** counted as NOTES.md says.
   Nothing else is ever listed. What's listed isn't used again until `reset_faults`, and
   `resume_in_full` restores the list in its order.
@@ -132,11 +147,12 @@ For every network, and every sequence of reports and operator's calls:
   told to open three times since a report last showed them below `due_percent`, or since the program
   started, lowest number first.
 - **An inlet is told to close at the first report after its `open_time`,** and sooner only if the
-  air slows or the run stops.
+  air slows, it's taken out or the run stops.
 - **No call panics,** given values of the right types and enough memory.
 
-These are about reports and instructions. They take it that the sensors are truthful, that the flush
-times are long enough, and that the caller obeys. None of them rests on a check at run time.
+These are about reports and instructions. They take it that the sensors are truthful, that a silent
+inlet that's out really is shut, that the flush times are long enough, and that the caller obeys.
+None of them rests on a check at run time.
 
 ## What's only tested
 
@@ -145,6 +161,8 @@ times are long enough, and that the caller obeys. None of them rests on a check 
   equipment waste only outlasts its limit by its wait in the queue.
 - That a request may jump after a start and after every run that went by turn, and that it waits for
   a probe and for a flush's first try.
+- That a run goes on past an inlet that's out of service, and that with every inlet in service the
+  answers are those from before inlets could be taken out.
 - That an inlet that isn't requested goes on record at no more than its level.
 - That an inlet rests after it's opened, that a stopped run is followed by the `restart_delay`, and
   that leftover waste gets flushed.
@@ -162,9 +180,9 @@ The tests run the library against a simulated plant that fails on any harm.
 [mishaps.tests](mishaps.tests) generates districts of up to 24 inlets, their settings, and days of
 jams, blockages, lost signals, late and malformed reports and restarts, after which everything has
 to get emptied. It also leaves in faults that come back in every run, which mustn't starve an inlet
-that can be reached. Nor may endless requests, and no mishap may lose one. One test takes turns
-among 300 inlets. With 10,000 inlets that are all due behind a chain of 1,000 branches, a step takes
-about 30 ms, or 70 ms if they're all requested.
+that can be reached. Nor may endless requests, and no mishap may lose one or put an inlet back in
+service. One test takes turns among 300 inlets. With 10,000 inlets that are all due behind a chain
+of 1,000 branches, a step takes about 30 ms, or 70 ms if they're all requested.
 
 ## What it can't notice
 
@@ -172,6 +190,10 @@ If an inlet opens by itself and no report shows it, its waste isn't on record, a
 follow it. That happens if it opens and shuts between two reports that are on time. While its valve
 has no signal or no reports come, it happens if its level is then no more than `level_noise_percent`
 lower.
+
+The network doesn't wait for a silent inlet that's out of service. If that one has spilled and its
+level can't be read either, another kind may run before the fall is seen. So if the crew finds that
+its load has gone, report its real level before you take it out.
 
 A restart counts as a gap in the reports that began at the last save, up to a minute before the
 program stopped. So waste that was put in after that save, and then spilled, is missed unless the

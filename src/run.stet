@@ -63,7 +63,7 @@ pub spec fn Run.sees_airflow(self, report: Report, settings: Settings) -> Bool {
     and shows_airflow(report, settings, @branch)
 }
 
-// Since when the air has been fast with every inlet closed.
+// Since when the air has been fast with every inlet shut.
 pub spec fn Run.flushing_since(self) -> Duration? {
   if @stage == :flushing and @air is :fast(since) { max(since, @stage_began) } else { none }
 }

@@ -81,7 +81,8 @@ static int play_morning(tubes_Sequencer *sequencer) {
 
     tubes_Report report = plant_read(&plant);
     tubes_Instructions orders = tubes_Sequencer_step(sequencer, &report);
-    // A real station saves its branch states, levels, faults, ages and requests here. README.md says when.
+    // A real station saves its branch states, levels, faults, ages, requests and inlets out of service here.
+    // README.md says when.
     print_changes(&plant, &last, &orders);
     plant_obey(&plant, &orders);
     last = orders;
