@@ -81,29 +81,33 @@ isn't of its type aborts the process, such as an enum with no such case or a tim
 
 ## What's proved
 
-An inlet is *shut* if it's confirmed closed, or is out of service and has no signal. For every
-network, and every sequence of reports and operator's calls:
+An inlet is *shut* if it's confirmed closed, or is out of service and has no signal. The station is
+*at rest* when no run is under way, every valve is shut, the air is still and any `restart_delay`
+has passed. The *record* is the waste that the library knows may be in the pipe. The rules about
+kinds and room go by it, so they don't cover a spill that it [can't notice](#what-it-cant-notice).
+
+For every network, and every sequence of reports and operator's calls:
 - **Kinds stay apart.** An inlet is only told to open while the record of the pipe has no other
   kind. Its waste goes on that record, as does that of any inlet that's shown moving or open, in a
   report with the right number of inlets. Waste only comes off after its branch has had a whole
   flush time of unbroken airflow with every inlet shut. The one exception is that an operator can
   relabel mixed waste as other rubbish.
-- **A spill that nobody saw goes on record too,** if the inlet's level is then down by more than
-  `level_noise_percent`. That's the same after its valve had no signal, after a gap in the reports
-  longer than `max_report_gap`, and after a restart with saved levels, where it goes by those. If
-  the inlet is out of service, that doesn't wait for its signal to return. Such a spill ends a run
-  under way, unless it's from the inlet that the run is using.
+- **A spill that nobody saw goes on record too,** if the level ends up more than
+  `level_noise_percent` below what it was *before* the outage. An outage is a valve with no signal,
+  a gap in the reports longer than `max_report_gap`, or a restart, which goes by the saved levels.
+  If the inlet is out of service, that doesn't wait for its signal to return. Such a spill ends a
+  run under way, unless it's from the inlet that the run is using. An inlet that fills up during the
+  outage and then spills may be missed.
 - **Waste goes to its own container.** The fan is only on while the report confirms the diverter at
   the container for the pipe's one kind, docked and not full. A run keeps to one container, and only
   starts while the air is reported still.
-- **There's room for it.** A run with inlets only starts, and an inlet is only told to open, if the
-  container has more room than the litres on record in all the branches together. That inlet's
-  litres are on the record by then, at least a full load if it's requested, and litres only come off
-  with a flush. A run with no inlets needs more room than the record or `flush_room_litres`,
-  whichever is less.
-- **No record is too large to flush.** Say that a branch has waste on record and that much room, and
-  that no blockage, other kind, fault or quiet hours stand in its way. Once everything is shut and
-  still and any `restart_delay` has passed, a run starts, though it may be another branch's turn.
+- **There's room for it.** A run with inlets only starts if the container has more room than all the
+  litres on record. An inlet is only told to open if that's still so with its own litres added,
+  which are at least a full load if it's requested. Litres only come off the record with a flush. A
+  run with no inlets needs more room than the record or `flush_room_litres`, whichever is less.
+- **No record is too large to flush.** Say that a branch has waste on record, that its container has
+  more room than `flush_room_litres`, and that no blockage, other kind, fault or quiet hours stand
+  in its way. Then a station at rest starts a run, though it may be another branch's turn.
 - **At most one inlet is open.** One is only told to open while all the others are shut.
 - **An inlet that's out of service is never told to be open,** and no run that starts plans it. It
   stays out until it's put back, and `resume_with_inlets_out_of_service` restores just those that
@@ -117,14 +121,13 @@ network, and every sequence of reports and operator's calls:
 - **In quiet hours,** and for one `max_report_gap` before them, every report is answered with the
   fan off and every valve shut. A run with inlets only starts if there's time before them for the
   slowest start, one inlet and its flush.
-- **No inlet is forgotten.** Say that an inlet is in service, rested and due, by level, age or
-  request, and that no blockage, unflushed waste, fault, lack of room or quiet hours stand in its
-  way. Once everything is shut and still and any `restart_delay` has passed, a run starts. It takes
-  that inlet first, or brings it nearer to being first, or else is a probe, a flush or a request's
-  jump that uses up its right to go ahead. While the inlet can be emptied, only a run of the first
-  two sorts gives back the right to jump. Until it's first in a run or is told to open, and barring
-  a restart, it's sent to the back of the queue at most once. The proof stops there, and doesn't say
-  that the run gets as far as opening it.
+- **No inlet is forgotten,** as far as its place in the queue goes. Say that it's in service, rested
+  and due, and that no blockage, unflushed waste, fault, lack of room or quiet hours stand in its
+  way. Then a station at rest starts a run, which takes that inlet first or moves it up the queue.
+  Only a probe, a flush or a request's jump may go ahead instead. While nothing stands in its way,
+  it moves up or is taken first between any two jumps. It's sent to the back at most once before
+  it's first in a run or is told to open. A restart forgets the queue. That the inlet is emptied in
+  the end is only tested.
 - **A run only plans to open inlets if one of them is due.** Each of them is due, at
   `top_up_percent` or at half its age limit, and the plan has the nearest first. Being due by age
   includes the look ahead to the end of quiet hours.
@@ -140,12 +143,14 @@ network, and every sequence of reports and operator's calls:
   lining up, and an inlet opening or closing during a run, each by the station's own timeout. It's
   listed as a fault, unless the same report stops the run for another reason. An inlet that's called
   back, because the air slowed or it was taken out, is only timed on closing.
-- **A branch whose runs keep being cut short is listed at the fifth,** counted as NOTES.md says.
-  Nothing else is ever listed. What's listed isn't used again until `reset_faults`, and
-  `resume_in_full` restores the list in its order.
-- **An inlet that never empties is warned of.** `unemptied_inlets` has just those that have been
-  told to open three times since a report last showed them below `due_percent`, or since the program
-  started, lowest number first.
+- **A branch is listed at its fifth run that's cut short** by a failed report or signal with the fan
+  on, counted as NOTES.md says. Other stops don't count, such as those for an undocked container, so
+  they can repeat without end.
+- **What's listed as a fault isn't used again** until `reset_faults`, and `resume_in_full` restores
+  the list in its order. Only the two rules above ever add to it.
+- **An inlet that stays full is warned of.** `unemptied_inlets` has just those that have been told
+  to open three times since a report last showed them below `due_percent`, or since the program
+  started, lowest number first. So it never has one that's clogged below that level.
 - **An inlet is told to close at the first report after its `open_time`,** and sooner only if the
   air slows, it's taken out or the run stops.
 - **No call panics,** given values of the right types and enough memory.
@@ -156,16 +161,18 @@ None of them rests on a check at run time.
 
 ## What's only tested
 
-- That a run goes on to open its inlets, in their order, and takes along all the neighbours that it
-  should. So it's tested, and not proved, that anything gets emptied in the end, and that with sound
-  equipment waste only outlasts its limit by its wait in the queue.
+- That a run goes on to open the inlets in its plan and no others, in their order, and takes along
+  all the neighbours that it should. So it's tested, and not proved, that anything gets emptied in
+  the end, and that with sound equipment waste only outlasts its limit by its wait in the queue.
+- That the fan is told to stop and the air valve to close whenever a run ends or is stopped.
 - That a request may jump after a start and after every run that went by turn, and that it waits for
   a probe and for a flush's first try.
 - That a run goes on past an inlet that's out of service, and that with every inlet in service the
   answers are those from before inlets could be taken out.
 - That an inlet that isn't requested goes on record at no more than its level.
-- That an inlet rests after it's opened, that a stopped run is followed by the `restart_delay`, and
-  that leftover waste gets flushed.
+- That an inlet rests after it's told to open, that a stopped run is followed by the
+  `restart_delay`, and that neither wait begins at any other time.
+- That leftover waste gets flushed.
 - That the record doesn't run so high that a container with room is called full. One with no more
   than `flush_room_litres` still can be, and so can any while the waste can't be flushed.
 - Noticing and tracing blockages, and which `hold` the operator is shown.
@@ -188,8 +195,12 @@ of 1,000 branches, a step takes about 30 ms, or 70 ms if they're all requested.
 
 If an inlet opens by itself and no report shows it, its waste isn't on record, and another kind may
 follow it. That happens if it opens and shuts between two reports that are on time. While its valve
-has no signal or no reports come, it happens if its level is then no more than `level_noise_percent`
-lower.
+has no signal or no reports come, it happens if its level ends up no more than `level_noise_percent`
+below what it was before.
+
+**A silent inlet that fills up and then spills can be missed, even though the reports show the
+fall.** Its level is only compared with the last one from when its valve had a signal or it was seen
+to spill, or with 0% if there's none. That's bug 1 in [REVIEWS.md](REVIEWS.md).
 
 The network doesn't wait for a silent inlet that's out of service. If that one has spilled and its
 level can't be read either, another kind may run before the fall is seen. So if the crew finds that
