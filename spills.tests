@@ -1,0 +1,117 @@
+// Inlets whose levels rise and fall while their valves have no signal.
+
+import ./fork { north, north_food, south_paper }
+import ./src/pipe { BranchState }
+import ./station { Station, stopped }
+
+// North's inlet was seen closed at this level, and its valve now has no signal.
+fn silent_from(level: u8, is_out: Bool) -> Station {
+  var station = fork.with_levels([level, 0, 0])
+  station.wait(1s)
+  station.plant.silent_inlet_valves = [north_food]
+  if is_out { station.sequencer.take_out_of_service(north_food) }
+  station
+}
+
+// North's inlet has each of these levels for one report.
+fn Station.go_through(edit self, levels: [u8]) {
+  for level in levels {
+    @plant.fill(north_food, level)
+    @wait(1s)
+  }
+}
+
+fn Station.has_food_on_north(self, litres: u32) -> Bool {
+  @sequencer.branch_states()[north] == BranchState { waste: :only(:food), litres }
+}
+
+fn Station.expect_flush_before_paper(edit self) {
+  @plant.fill(south_paper, 80)
+  for _ in 0..30 {
+    @wait(1s)
+    expect @orders.air_valve == north and @orders.diverter == :food
+  }
+
+  expect @show_until_opened([]) == south_paper and @litres_on(north) == 0
+}
+
+test "a silent inlet that fills up and then spills is flushed before another kind runs" {
+  (first, highest, next, last, litres) = each(
+    (u8(0), u8(80), u8(80), u8(0), u32(400)),
+    (u8(0), u8(80), u8(77), u8(74), u32(400)),
+    (u8(40), u8(100), u8(100), u8(40), u32(500)),
+  )
+  var station = silent_from(first, is_out: true)
+  station.go_through([highest, next])
+  expect station.litres_on(north) == 0
+
+  station.go_through([last])
+  expect station.has_food_on_north(litres)
+  station.expect_flush_before_paper()
+}
+
+test "a silent inlet's trusted level rises, and doesn't follow a fall that's within the noise" {
+  var station = silent_from(0, is_out: each(true, false))
+  station.go_through([80, 75])
+  expect station.sequencer.branch_states()[north] == BranchState {}
+  expect station.sequencer.trusted_levels()[north_food] == 80
+}
+
+test "a silent inlet that spills and then fills up is flushed before another kind runs" {
+  var station = silent_from(40, is_out: false)
+  station.go_through([0])
+  expect station.has_food_on_north(200)
+
+  station.go_through([35])
+  if each(true, false) {
+    station.sequencer.take_out_of_service(north_food)
+  } else {
+    station.plant.silent_inlet_valves = []
+  }
+
+  station.wait(1s)
+  expect station.has_food_on_north(200)
+  station.expect_flush_before_paper()
+}
+
+test "what gathered in a silent inlet has spilled if it's gone when the signal returns" {
+  var station = silent_from(0, is_out: each(true, false))
+  station.go_through([80])
+  station.plant.silent_inlet_valves = []
+  station.go_through([0])
+  expect station.has_food_on_north(400)
+}
+
+test "what gathered in a silent inlet has spilled if it's gone after a restart" {
+  var station = silent_from(0, is_out: each(true, false))
+  station.go_through([80])
+  station.wait(1m)
+  expect station.saved.levels[north_food] == 80
+
+  station.restart()
+  station.go_through([0])
+  expect station.has_food_on_north(400)
+}
+
+test "an inlet can spill though its valve has never had a signal" {
+  var station = fork.with_levels([0, 0, 0])
+  station.plant.silent_inlet_valves = [north_food]
+  station.go_through([80, 0])
+  expect station.litres_on(north) >= 400
+}
+
+test "each load that a silent inlet spills is counted" {
+  var station = silent_from(0, is_out: each(true, false))
+  station.plant.time_of_day = 23h
+  station.go_through([80, 0, 60, 0])
+  expect station.has_food_on_north(700)
+}
+
+test "a spill of what gathered in a silent inlet stops a run of another kind" {
+  var station = silent_from(0, is_out: true)
+  station.go_through([80])
+  station.plant.fill(south_paper, 80)
+  station.wait_until_open(south_paper)
+  station.go_through([0])
+  expect station.orders == stopped(:other_waste(north))
+}
