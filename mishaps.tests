@@ -129,8 +129,8 @@ fn Station.unseen_inlets(self) -> List<Int> { @plant.silent_inlets + @plant.sile
 fn Station.apply(edit self, event: Event) {
   match event {
     :fill(pick, percent) => {
-      // No report would show waste that both came and went while its inlet was silent.
-      if @unseen_inlets().has(@inlet(pick)) { @restore_signals() }
+      // No report would show waste that both came and went while its level couldn't be read.
+      if @plant.silent_inlets.has(@inlet(pick)) { @restore_signals() }
       @plant.fill(@inlet(pick), percent)
     }
     :plug(pick) => @plant.plugged.push(@branch(pick))

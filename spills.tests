@@ -115,3 +115,45 @@ test "a spill of what gathered in a silent inlet stops a run of another kind" {
   station.go_through([0])
   expect station.orders == stopped(:other_waste(north))
 }
+
+type Percent = u8 where it <= 100
+type Change = show(Percent) | show_closed(Percent) | take_out | put_back | restart
+type Changes = List<Change> where it.size <= 30
+
+// It's night, so nothing is flushed.
+test "whatever a silent inlet shows, the record has all that fell and no more than was put in" (
+  changes: Changes,
+) {
+  var station = silent_from(0, is_out: false)
+  station.plant.time_of_day = 23h
+
+  // The levels since the valve was last seen closed, or since the last fall.
+  var shown: List<Int> = [0], was_unseen = false, put_in = 0, fallen = 0
+  for change in changes {
+    match change {
+      :take_out => station.sequencer.take_out_of_service(north_food)
+      :put_back => station.sequencer.put_back_in_service(north_food)
+      :restart => {
+        station.seconds_since_save = 60
+        station.restart()
+        was_unseen = true
+      }
+      :show(level) | :show_closed(level) => {
+        is_silent = change is :show(_)
+        put_in += max(Int(level) - station.plant.levels[north_food], 0)
+        station.plant.silent_inlet_valves = if is_silent { [north_food] } else { [] }
+        station.go_through([level])
+
+        fall = (shown.max() else panic("no level was shown")) - level
+        has_fallen = (is_silent or was_unseen) and fall > 5
+        if has_fallen { fallen += fall }
+        if has_fallen or not is_silent { shown.clear() }
+        shown.push(level)
+        was_unseen = is_silent
+      }
+    }
+
+    expect (station.sequencer.branch_states()[north].waste == :nothing) == (fallen == 0)
+    expect fallen * 5 <= station.litres_on(north) <= put_in * 5
+  }
+}

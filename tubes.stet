@@ -403,6 +403,19 @@ export fn Sequencer.step(edit self, report: Report) -> Instructions {
     identical(@pipe, old @pipe)
   }
 
+  // However a silent inlet's level comes and goes, no fall is lost. Each level that it shows is
+  // remembered until there's waste on record, and no report is far below that without any.
+  claim if report.inlets.size == @network.inlets.size {
+    every id, inlet in report.inlets {
+      before = (old self).trusted_levels()[id]
+      @trusted_levels()[id] >= inlet.level_percent
+        and if inlet.valve == :unknown and not @has_waste_of(id) {
+          @trusted_levels()[id] >= before
+            and before - inlet.level_percent <= @settings.level_noise_percent
+        }
+    }
+  }
+
   // Such a spill ends a run under way, unless it's from the inlet that the run is using.
   claim if (old @run) is some(run) and @run is not none {
     every id in 0..@network.inlets.size {
