@@ -11,7 +11,9 @@
 
 ## Rules that must always hold
 1. **Kinds stay apart.** No inlet is opened while another kind of waste may still be in the pipe.
-   That holds across a restart with saved levels as it does across a gap in the reports.
+   That holds across a restart with saved levels as it does across a gap in the reports. If reports
+   show a silent inlet's level fall by more than the noise, no other kind is let in until that waste
+   is flushed or written off.
 2. **Waste goes to its own container.** The fan runs only while the diverter is confirmed at the
    container for what's in the pipe, and that container is docked and has room.
 3. **At most one inlet is open.** One is opened only while all the others are confirmed closed,
@@ -82,15 +84,18 @@
   unchanged.
 - A fall in the container's room never counts as waste that has arrived, since that would trust its
   gauge. So unflushed waste needs room even if it has arrived.
-- An inlet has spilled if its level is down by more than `level_noise_percent` after its valve had
-  no signal, or after a gap in the reports. A report can't say that a level is unknown. If a crew
+- An inlet's *trusted level* is the last one reported, except that while its valve has no signal it
+  only rises, whether the inlet is in service or out.
+- An inlet has spilled as soon as a report is more than `level_noise_percent` below its trusted
+  level, if its valve has no signal or has just got it back, or after a gap in the reports or a
+  restart. The new level is then trusted. A report can't say that a level is unknown. If a crew
   emptied the inlet by hand, that costs a needless flush, or a write-off if kinds seem to have
   mixed.
-- An inlet that's out of service with no signal has spilled as soon as it shows such a fall, and the
-  new level is then the trusted one. A spill that comes to light during a run stops it, unless it's
-  from the inlet in use. The hold is `inlet_not_closed`, or `other_waste` if it's of another kind.
-- An inlet that's off its seat is counted once, at the highest level that it shows. It's counted
-  anew after a flush, or once it's shut with its level down by more than `level_noise_percent`.
+- A spill that comes to light during a run stops it, unless it's from the inlet in use. The hold is
+  `inlet_not_closed`, or `other_waste` if it's of another kind and the inlet is shut.
+- An inlet that's off its seat or has spilled is counted once, at the highest level that it shows.
+  It's counted anew after a flush, or once its level is down by more than `level_noise_percent` and
+  it's either confirmed closed or spills with no signal.
 - An inlet is *emptied* at every report that confirms it open while it's told to be, even one that
   stops the run. That starts its age again and ends its request. An order to open isn't enough, and
   nor is opening by itself.
@@ -127,4 +132,5 @@
   and the ages start anew. From branch states alone, it forgets faults and levels too. Unless it's
   given the inlets that are out of service, which may be in any order, every inlet is in service.
 - A restart in the middle of a run may count its last inlet's load a second time, until the flush.
-  If that inlet hadn't yet confirmed open, its request stands and its age goes on.
+  If that inlet hadn't yet confirmed open, its request stands and its age goes on. What a spill left
+  in an inlet is counted a second time too, if it spills after a restart.

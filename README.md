@@ -62,6 +62,9 @@ good level, since a made-up one can pass for a spill when the real one comes bac
 isn't due, the inlet only calls for a run by its age, and at 0% it has none. So request it until the
 sensor is mended.
 
+**`level_noise_percent` must cover a sensor's whole swing,** from its highest reading to its lowest.
+One that wavers by 3% either way needs 6, or a silent inlet will seem to spill again and again.
+
 No kind has an age limit until you set one in `age_limits`. **The time that the program is down
 isn't counted in the ages,** and nor is the time between the last save and the stop, so waste can be
 that much older than it reads. A limit says when an inlet becomes due, and it then waits for its
@@ -92,12 +95,12 @@ For every network, and every sequence of reports and operator's calls:
   report with the right number of inlets. Waste only comes off after its branch has had a whole
   flush time of unbroken airflow with every inlet shut. The one exception is that an operator can
   relabel mixed waste as other rubbish.
-- **A spill that nobody saw goes on record too,** if the level ends up more than
-  `level_noise_percent` below what it was *before* the outage. An outage is a valve with no signal,
-  a gap in the reports longer than `max_report_gap`, or a restart, which goes by the saved levels.
-  If the inlet is out of service, that doesn't wait for its signal to return. Such a spill ends a
-  run under way, unless it's from the inlet that the run is using. An inlet that fills up during the
-  outage and then spills may be missed.
+- **A spill that nobody saw goes on record too,** at the first report that's more than
+  `level_noise_percent` below the inlet's trusted level, during an outage or at its end. An outage
+  is a valve with no signal, in service or out, a gap in the reports longer than `max_report_gap`,
+  or a restart, which goes by the saved levels. While the valve has no signal, the trusted level
+  rises with the reported one, and only falls at a spill. Such a spill ends a run under way, unless
+  it's from the inlet that the run is using.
 - **Waste goes to its own container.** The fan is only on while the report confirms the diverter at
   the container for the pipe's one kind, docked and not full. A run keeps to one container, and only
   starts while the air is reported still.
@@ -167,8 +170,7 @@ None of them rests on a check at run time.
 - That the fan is told to stop and the air valve to close whenever a run ends or is stopped.
 - That a request may jump after a start and after every run that went by turn, and that it waits for
   a probe and for a flush's first try.
-- That a run goes on past an inlet that's out of service, and that with every inlet in service the
-  answers are those from before inlets could be taken out.
+- That a run goes on past an inlet that's out of service.
 - That an inlet that isn't requested goes on record at no more than its level.
 - That an inlet rests after it's told to open, that a stopped run is followed by the
   `restart_delay`, and that neither wait begins at any other time.
@@ -195,12 +197,8 @@ of 1,000 branches, a step takes about 30 ms, or 70 ms if they're all requested.
 
 If an inlet opens by itself and no report shows it, its waste isn't on record, and another kind may
 follow it. That happens if it opens and shuts between two reports that are on time. While its valve
-has no signal or no reports come, it happens if its level ends up no more than `level_noise_percent`
-below what it was before.
-
-**A silent inlet that fills up and then spills can be missed, even though the reports show the
-fall.** Its level is only compared with the last one from when its valve had a signal or it was seen
-to spill, or with 0% if there's none. That's bug 1 in [REVIEWS.md](REVIEWS.md).
+has no signal or no reports come, it happens if no report shows its level more than
+`level_noise_percent` below the trusted one, as when it has filled up again by the end of a gap.
 
 The network doesn't wait for a silent inlet that's out of service. If that one has spilled and its
 level can't be read either, another kind may run before the fall is seen. So if the crew finds that

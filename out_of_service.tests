@@ -193,12 +193,12 @@ fn with_lost_signal(levels: [u8]) -> Station {
   station
 }
 
-test "what a silent inlet has spilled goes on record once it's taken out, and only once" {
+test "what a silent inlet has spilled goes on record once, though it's then taken out" {
   (level, litres) = each((u8(0), 200), (u8(34), 200), (u8(35), 0), (u8(60), 0))
   var station = with_lost_signal([40, 0, 0])
   station.plant.fill(north_food, level)
   station.wait(1m)
-  expect station.litres_on(north) == 0
+  expect station.litres_on(north) == litres
 
   station.sequencer.take_out_of_service(north_food)
   for _ in 0..3 {

@@ -33,6 +33,8 @@ pub data Plant {
   is_diverter_jammed: Bool = false,
   // Inlets whose link is down, so that neither the valve nor the level can be read.
   silent_inlets: List<Int> = [],
+  // What's reported of those, as README.md asks.
+  last_good_levels: List<u8>,
   // Inlets whose level can still be read, though the valve can't.
   silent_inlet_valves: List<Int> = [],
   silent_air_valves: List<Int> = [],
@@ -60,6 +62,7 @@ pub fn Plant.new(branches: [Branch], inlets: [Inlet], settings: Settings) -> Pla
     inlets,
     settings,
     levels: List.filled(inlets.size, u8(0)),
+    last_good_levels: List.filled(inlets.size, u8(0)),
     inlet_valves: List.filled(inlets.size, Valve.closed),
     air_valves: List.filled(branches.size, Valve.closed),
     seconds_of_airflow: List.filled(branches.size, 0),
@@ -87,7 +90,10 @@ pub fn Plant.report(self) -> Report {
 }
 
 fn Plant.inlet_signal(self, id: Int) -> InletReport {
-  if @silent_inlets.has(id) { return InletReport { level_percent: 100, valve: :unknown } }
+  if @silent_inlets.has(id) {
+    return InletReport { level_percent: @last_good_levels[id], valve: :unknown }
+  }
+
   valve: Valve = if @silent_inlet_valves.has(id) { :unknown } else { @inlet_valves[id] }
   InletReport { level_percent: @levels[id], valve }
 }
@@ -125,6 +131,10 @@ pub fn Plant.write_off_loads(edit self) {
 
 pub fn Plant.obey(edit self, orders: Instructions) {
   @check(orders)
+  for id, level in @levels {
+    if not @silent_inlets.has(id) { @last_good_levels[id] = level }
+  }
+
   @awaited.retain(id => @inlet_valves[id] != :open)
   if orders.inlet is not none {
     @may_fill_container = false

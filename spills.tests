@@ -137,6 +137,9 @@ test "whatever a silent inlet shows, the record has all that fell and no more th
         station.seconds_since_save = 60
         station.restart()
         was_unseen = true
+
+        // A restart forgets how much of the inlet's load is already counted.
+        put_in += station.saved.levels[north_food]
       }
       :show(level) | :show_closed(level) => {
         is_silent = change is :show(_)

@@ -392,13 +392,12 @@ export fn Sequencer.step(edit self, report: Report) -> Instructions {
   // It also has the waste of one that has emptied in a gap, without a signal or across a restart.
   claim if report.inlets.size == @network.inlets.size {
     every id in 0..report.inlets.size {
-      if (old @pipe).finds_emptied(report, @settings, @out_of_service, id) { @has_waste_of(id) }
+      if (old @pipe).finds_emptied(report, @settings, id) { @has_waste_of(id) }
     }
   }
 
   claim if report.inlets.size == @network.inlets.size {
-    @pipe.is_up_to_date(report)
-      and @pipe.keeps_silent_levels(old @pipe, report, @settings, @out_of_service)
+    @pipe.is_up_to_date(report) and @pipe.follows_silent_levels(old @pipe, report, @settings)
   } else {
     identical(@pipe, old @pipe)
   }
@@ -419,7 +418,7 @@ export fn Sequencer.step(edit self, report: Report) -> Instructions {
   // Such a spill ends a run under way, unless it's from the inlet that the run is using.
   claim if (old @run) is some(run) and @run is not none {
     every id in 0..@network.inlets.size {
-      if (old @pipe).finds_emptied(report, @settings, @out_of_service, id) {
+      if (old @pipe).finds_emptied(report, @settings, id) {
         run.stage == :opening(id) or run.stage == :emptying(id) or run.stage == :closing(id)
       }
     }
@@ -625,7 +624,7 @@ export fn Sequencer.step(edit self, report: Report) -> Instructions {
 
   if report.covers_inlets(@network) {
     emptied = @emptied_inlet(report)
-    @pipe.observe(@network, @settings, report, @out_of_service)
+    @pipe.observe(@network, @settings, report)
     @openings.observe(report, @settings.due_percent)
     @ages.observe(@network, report, emptied)
     @requests.retain(id => id != emptied)
@@ -657,8 +656,9 @@ export fn Sequencer.step(edit self, report: Report) -> Instructions {
 // instructions. Otherwise save them once a minute.
 export fn Sequencer.branch_states(self) -> [BranchState] { @pipe.branches }
 
-// For each inlet, its level in the last report in which its valve had a signal or that showed it to
-// have spilled, or 0 if there's been none. Save these with the `branch_states`.
+// For each inlet, the level that a fall is measured from. It's the last one reported, or 0 at
+// first, except that while the valve has no signal it only goes down at a spill. Save these with
+// the `branch_states`.
 export fn Sequencer.trusted_levels(self) -> [u8] { @pipe.trusted_levels }
 
 // Takes a branch and all beyond it out of use, as `step` does when it finds a blockage. A run

@@ -22,7 +22,9 @@ pub data BranchState {
 type Chute {
   level_percent: u8 = 100,
   counted_percent: u8 = 0,
-  // Its valve has had no signal, or the program has been down, since its level was last trusted.
+  // Its level in the last report in which its valve had a signal, or that showed a spill.
+  left_percent: u8 = 0,
+  // Its valve had no signal in the last report, or the program has been down since.
   has_lost_signal: Bool = false,
   // The last report showed that it had emptied while its valve wasn't seen.
   has_spilled: Bool = false,
@@ -30,7 +32,8 @@ type Chute {
 
 pub type Pipe {
   pub readonly branches: List<BranchState>,
-  // Each inlet's level in the last report in which its valve had a signal, or that showed a spill.
+  // Each inlet's highest level from the last report in which its valve had a signal, or that showed
+  // a spill, until now.
   pub readonly trusted_levels: List<u8>,
   chutes: List<Chute>,
   // The uptime of the last report that showed the inlets.
@@ -82,28 +85,20 @@ pub spec fn Pipe.has_levels_of(self, report: Report) -> Bool {
   }
 }
 
-// The inlet's level was last trusted before its valve lost its signal, or before a restart.
+// The inlet's valve had no signal in the last report, or there's been a restart since.
 pub spec fn Pipe.has_lost_sight_of(self, id: InletId) -> Bool {
   0 <= id < @chutes.size and @chutes[id].has_lost_signal
 }
 
-// The inlet is seen again after an outage, or is out of service with no signal, and its level is
-// down by more than the noise.
-pub spec fn Pipe.finds_emptied(
-  self,
-  report: Report,
-  settings: Settings,
-  out_of_service: [InletId],
-  id: InletId,
-) -> Bool {
+// The inlet has no signal or is seen again after an outage, and its level is down by more than the
+// noise.
+pub spec fn Pipe.finds_emptied(self, report: Report, settings: Settings, id: InletId) -> Bool {
   inlet = report.inlets.get(id) else return false
   trusted = @trusted_levels.get(id) else return false
   trusted - inlet.level_percent > settings.level_noise_percent
-    and if inlet.valve == :unknown {
-      out_of_service.has(id)
-    } else {
-      @has_lost_sight_of(id) or not is_on_time(report, settings, @last_seen)
-    }
+    and (inlet.valve == :unknown
+      or @has_lost_sight_of(id)
+      or not is_on_time(report, settings, @last_seen))
 }
 
 // The last report was one that found this inlet emptied.
@@ -115,8 +110,7 @@ pub spec fn Pipe.has_new_spill(self, apart_from: InletId?) -> Bool {
   any id in 0..@chutes.size { id != apart_from and @has_just_found_emptied(id) }
 }
 
-// It was last shown this report, and trusts its level for just the inlets whose valves have a
-// signal.
+// It was last shown this report, and trusts its level for the inlets whose valves have a signal.
 pub spec fn Pipe.is_up_to_date(self, report: Report) -> Bool {
   @last_seen == report.uptime and every id, inlet in report.inlets {
     @has_lost_sight_of(id) == (inlet.valve == :unknown)
@@ -124,18 +118,18 @@ pub spec fn Pipe.is_up_to_date(self, report: Report) -> Bool {
   }
 }
 
-// The inlets that the report shows without a signal keep the levels that were trusted `before`,
-// unless they're found emptied.
-pub spec fn Pipe.keeps_silent_levels(
+// The trusted level of an inlet without a signal rises with the report's, and only falls if it's
+// found emptied.
+pub spec fn Pipe.follows_silent_levels(
   self,
   before: Pipe,
   report: Report,
   settings: Settings,
-  out_of_service: [InletId],
 ) -> Bool {
   every id, inlet in report.inlets {
-    if inlet.valve == :unknown and not before.finds_emptied(report, settings, out_of_service, id) {
-      @trusted_levels.get(id) == before.trusted_levels.get(id)
+    if inlet.valve == :unknown and not before.finds_emptied(report, settings, id) {
+      before.trusted_levels.get(id) is some(trusted)
+        and @trusted_levels.get(id) == max(trusted, inlet.level_percent)
     } else {
       @trusted_levels.get(id) == inlet.level_percent
     }
@@ -219,25 +213,19 @@ pub fn assumed_level(shown_percent: u8, is_requested: Bool) -> u8 {
 }
 
 // Waste falls from any inlet that has left its seat, whether or not it was told to open.
-pub fn Pipe.observe(
-  edit self,
-  network: Network,
-  settings: Settings,
-  report: Report,
-  out_of_service: [InletId],
-) {
+pub fn Pipe.observe(edit self, network: Network, settings: Settings, report: Report) {
   require @fits(network), report.covers_inlets(network)
   claim @fits(network) and @remembers(old self)
   claim @has_noted(network, report, network.inlets.size) and @has_levels_of(report)
-  claim @is_up_to_date(report) and @keeps_silent_levels(old self, report, settings, out_of_service)
+  claim @is_up_to_date(report) and @follows_silent_levels(old self, report, settings)
   claim every id, inlet in network.inlets {
-    if (old self).finds_emptied(report, settings, out_of_service, id) {
+    if (old self).finds_emptied(report, settings, id) {
       includes(@branches[inlet.branch].waste, inlet.kind)
     }
   }
 
   claim every id in 0..network.inlets.size {
-    @has_just_found_emptied(id) == (old self).finds_emptied(report, settings, out_of_service, id)
+    @has_just_found_emptied(id) == (old self).finds_emptied(report, settings, id)
   }
 
   is_after_gap = not 0s <= report.uptime - @last_seen <= settings.max_report_gap
@@ -246,33 +234,35 @@ pub fn Pipe.observe(
     edit chute = @chutes[id]
     InletReport { level_percent: level, valve } = report.inlets[id]
 
-    // Nothing runs until a silent inlet is seen again, unless it's out of service. Then a fall in
-    // its level can't wait for the signal.
     is_silent = valve == :unknown
     has_spilled = has_fallen(@trusted_levels[id], level, settings)
-      and if is_silent { out_of_service.has(id) } else { is_after_gap or chute.has_lost_signal }
+      and (is_silent or is_after_gap or chute.has_lost_signal)
 
     // The level may have dropped already, so the last report counts too.
     highest = max(level, chute.level_percent)
     if is_silent and not has_spilled {
+      @trusted_levels[id] = max(@trusted_levels[id], level)
       chute = Chute { ..chute, level_percent: highest, has_lost_signal: true, has_spilled }
       continue
     }
 
-    trusted = replace(edit @trusted_levels[id], level)
+    // A new load can only gather once the last has really gone, and the inlet is shut again. It may
+    // have gathered while there was no signal, and be what has just spilled.
     var counted = chute.counted_percent
     is_off_seat = valve is :moving | :open
+    left = if has_spilled { chute.left_percent } else { min(level, chute.left_percent) }
+    if not is_off_seat and has_fallen(counted, left, settings) { counted = left }
     if is_off_seat or has_spilled {
-      counted = max(counted, highest)
-      @branches[inlet.branch].add(inlet, counted - chute.counted_percent)
+      load = max(counted, highest)
+      @branches[inlet.branch].add(inlet, load - counted)
+      counted = if is_off_seat { load } else { level }
     }
 
-    // A new load can only gather once the last has really gone, and the inlet is shut again.
-    left = min(level, trusted)
-    if not is_off_seat and has_fallen(counted, left, settings) { counted = left }
+    @trusted_levels[id] = level
     chute = Chute {
       level_percent: level,
       counted_percent: counted,
+      left_percent: level,
       has_lost_signal: is_silent,
       has_spilled,
     }

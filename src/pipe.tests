@@ -46,7 +46,7 @@ test "two kinds are mixed, in one branch or in two, until they're written off" {
 fn Pipe.see(edit self, inlet: InletId, level_percent: u8, valve: Valve) {
   var report = at_rest([])
   report.inlets[inlet] = InletReport { level_percent, valve }
-  @observe(district(), Settings {}, report, [])
+  @observe(district(), Settings {}, report)
 }
 
 test "an inlet's waste is counted once, however often its valve is seen open" {
@@ -61,14 +61,15 @@ test "an inlet's waste is counted once, however often its valve is seen open" {
 type Percent = u8 where it <= 100
 type Noise = u8 where it <= 5
 
-test "no more than an inlet holds is counted until it's seen shut, whatever its level shows" (
+test "no more than an inlet holds is counted until it's seen shut, or spills with no signal" (
   readings: List<(Percent, Valve)>,
 ) {
   var pipe = Pipe.empty(district())
   pipe.see(yard_food, 60, :closed)
   pipe.see(yard_food, 0, :open)
   for (level, valve) in readings {
-    if valve != :closed { pipe.see(yard_food, level, valve) }
+    is_spill = valve == :unknown and level + 5 < pipe.trusted_levels[yard_food]
+    if valve != :closed and not is_spill { pipe.see(yard_food, level, valve) }
   }
 
   expect 300 <= pipe.litres() <= 500
@@ -99,8 +100,18 @@ test "an inlet that has filled up by the time it's seen shut is counted again" {
   var pipe = Pipe.empty(district())
   pipe.see(yard_food, 60, :closed)
   pipe.see(yard_food, 0, :open)
+  if each(true, false) { pipe.see(yard_food, 60, :unknown) }
   pipe.see(yard_food, 60, :closed)
   pipe.see(yard_food, 0, :open)
+  expect pipe.litres() == 600
+}
+
+test "an open inlet that loses its signal, fills up and spills is counted again" {
+  var pipe = Pipe.empty(district())
+  pipe.see(yard_food, 60, :closed)
+  pipe.see(yard_food, 0, :open)
+  pipe.see(yard_food, 60, :unknown)
+  pipe.see(yard_food, 0, each(Valve.unknown, :closed))
   expect pipe.litres() == 600
 }
 
@@ -115,12 +126,12 @@ test "an inlet that failed to open still has its waste after the flush" {
 
 test "an inlet that failed to open still has its waste, if a neighbour spills right after the flush" {
   var pipe = Pipe.empty(district()), report = at_rest([north_far_food, north_near_food])
-  pipe.observe(district(), Settings {}, report, [])
+  pipe.observe(district(), Settings {}, report)
   pipe.note_order_to_open(district(), north_near_food)
   pipe.mark_flushed(district(), north)
   for inlet in [north_far_food, north_near_food] {
     report.inlets[inlet].valve = :open
-    pipe.observe(district(), Settings {}, report, [])
+    pipe.observe(district(), Settings {}, report)
   }
 
   expect pipe.litres() == 1000
@@ -158,20 +169,22 @@ test "an inlet without a signal has spilled only if its level is then down by mo
   level_noise_percent = each(u8(0), 5, 20)
   excess = each(u8(0), 1)
   var pipe = Pipe.empty(district()), report = at_rest([])
-  pipe.see(yard_food, 60, :closed)
-  pipe.see(yard_food, each(u8(0), 60, 100), :unknown)
-  report.inlets[yard_food].level_percent = 60 - level_noise_percent - excess
-  pipe.observe(district(), Settings { level_noise_percent }, report, [])
+  pipe.see(yard_food, each(u8(0), 60), :closed)
+  highest = each(u8(60), 100)
+  pipe.see(yard_food, highest, :unknown)
+  report.inlets[yard_food].level_percent = highest - level_noise_percent - excess
+  report.inlets[yard_food].valve = each(Valve.closed, :unknown)
+  pipe.observe(district(), Settings { level_noise_percent }, report)
   if excess == 0 {
     expect pipe.branches[yard] == BranchState {}
   } else {
-    expect pipe.branches[yard].waste == :only(:food) and pipe.litres() >= 300
+    expect pipe.branches[yard].waste == :only(:food) and pipe.litres() == Int(highest) * 5
   }
 }
 
-test "a level that falls isn't a spill while the valve is confirmed closed, or was never seen" {
+test "a level that falls isn't a spill while the valve is confirmed closed" {
   var pipe = Pipe.empty(district())
-  pipe.see(yard_food, 100, :unknown)
+  pipe.see(yard_food, 60, :unknown)
   pipe.see(yard_food, 60, :closed)
   pipe.see(yard_food, 0, :closed)
   expect pipe.branches[yard] == BranchState {}
@@ -181,8 +194,8 @@ test "a level that falls between two reports is a spill only if the second isn't
   (gap, litres) = each((2s, 0), (2s + 1us, 300), (-1us, 300))
   var pipe = Pipe.empty(district()), report = Report { ..at_rest([]), uptime: 1h }
   report.inlets[yard_food].level_percent = 60
-  pipe.observe(district(), Settings {}, report, [])
-  pipe.observe(district(), Settings {}, Report { ..at_rest([]), uptime: 1h + gap }, [])
+  pipe.observe(district(), Settings {}, report)
+  pipe.observe(district(), Settings {}, Report { ..at_rest([]), uptime: 1h + gap })
   expect pipe.litres() == litres
 }
 
@@ -201,8 +214,8 @@ test "a gap is an outage by the station's own max_report_gap" {
   settings = Settings { max_report_gap }
   var pipe = Pipe.empty(district()), report = at_rest([])
   report.inlets[south_paper].level_percent = 60
-  pipe.observe(district(), settings, report, [])
-  pipe.observe(district(), settings, Report { ..at_rest([]), uptime: gap }, [])
+  pipe.observe(district(), settings, report)
+  pipe.observe(district(), settings, Report { ..at_rest([]), uptime: gap })
   waste: Waste = if litres == 0 { :nothing } else { :only(:paper) }
   expect pipe.branches[south].waste == waste and pipe.litres() == litres
 }

@@ -51,9 +51,10 @@ pub data Settings {
   airflow_timeout: Duration = 30s,
   // A longer gap between reports stops the run, since nobody saw what happened in it.
   max_report_gap: Duration = 2s,
-  // How far a level may seem to fall by itself. An inlet whose level has fallen further while its
-  // valve had no signal, over a longer gap than `max_report_gap` or since it was saved for a
-  // restart, is taken to have opened.
+  // How far a level may seem to fall by itself. It has to cover a sensor's whole swing, from its
+  // highest reading to its lowest. An inlet whose level has fallen further while its valve had no
+  // signal, over a longer gap than `max_report_gap` or since it was saved for a restart, is taken
+  // to have opened.
   level_noise_percent: u8 = 5,
   // More room than this is enough for a run with no inlets, however many litres are on record. The
   // record errs on the high side, and can outgrow even an empty container.
