@@ -8,21 +8,11 @@ import ./src/settings { Settings }
 import ./src/situation { Fault }
 import ./station { Station, stopped }
 
-fn Station.count_fan_starts(edit self, time: Duration) -> Int {
-  var starts = 0
-  for _ in 0..time.seconds() {
-    was_on = @orders.is_fan_on
-    @wait(1s)
-    if @orders.is_fan_on and not was_on { starts += 1 }
-  }
-
-  starts
-}
-
 test "a branch whose air valve loses its signal in every flush is listed, and left until a reset" {
   var station = fork.with_levels([80, 0, 80])
   station.plant.weak_air_valves[north] = 20
-  expect station.count_fan_starts(8h) == 5
+  station.wait(8h)
+  expect station.plant.fan_starts == 5
   expect station.sequencer.current_faults() == [:runs_cut_short(north)]
   expect station.orders == stopped(:fault(:runs_cut_short(north)))
   expect station.sequencer.branch_states()[north]

@@ -22,6 +22,8 @@ pub data Plant {
   inlet_valves: List<Valve>,
   air_valves: List<Valve>,
   diverter: Kind? = none,
+  seconds_of_fan: Int = 0,
+  fan_starts: Int = 0,
   air_speed: Int = 0,
   seconds_of_airflow: List<Int>,
   loads: List<Load> = [],
@@ -44,6 +46,8 @@ pub data Plant {
   weak_air_valves: Map<Int, Int> = Map(),
   // The diverter loses its signal while one of these inlets is off its seat.
   jolting_inlets: List<Int> = [],
+  // Each of these containers shows undocked once the fan has been on for over so many seconds.
+  weak_docks: Map<Kind, Int> = Map(),
   // These three have an entry for each kind.
   is_docked: List<Bool> = [true, true, true],
   free_litres: List<Int> = [30_000, 30_000, 30_000],
@@ -105,7 +109,11 @@ fn Plant.air_valve_signal(self, id: Int) -> Valve {
 }
 
 fn Plant.container(self, kind: Kind) -> Container {
-  Container { is_docked: @is_docked[Int(kind)], free_litres: u32(@free_litres[Int(kind)]) }
+  is_failing = @weak_docks.get(kind) is some(limit) and @seconds_of_fan > limit
+  Container {
+    is_docked: @is_docked[Int(kind)] and not is_failing,
+    free_litres: u32(@free_litres[Int(kind)]),
+  }
 }
 
 // The street hatch is locked while the inlet's valve is off its seat.
@@ -199,6 +207,8 @@ fn moved(valve: Valve, should_open: Bool) -> Valve {
 }
 
 fn Plant.blow(edit self, is_fan_on: Bool) {
+  @seconds_of_fan = if is_fan_on { @seconds_of_fan + 1 } else { 0 }
+  if @seconds_of_fan == 1 { @fan_starts += 1 }
   airways = @airways()
   change = if is_fan_on and not airways.is_empty() { 500 } else { -500 }
   @air_speed = (@air_speed + change).clamp(0, Int(@settings.carrying_air_speed) + 400)

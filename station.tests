@@ -115,6 +115,12 @@ pub fn Station.wait_for_run(edit self) -> Duration {
   panic("no run started")
 }
 
+// Returns the hold that the run under way ends with.
+pub fn Station.wait_for_end(edit self) -> Hold? {
+  while @orders.air_valve is not none { @wait(1s) }
+  @orders.hold
+}
+
 pub fn Station.wait_for_waste_in_pipe(edit self) {
   for _ in 0..120 {
     if not @plant.loads.is_empty() { return }
