@@ -385,6 +385,35 @@ test "faults that come back in every run starve no inlet, though all are always 
   }
 }
 
+test "whatever containers show under suction, no kind has over five runs in a row in vain" (
+  seed: u64,
+) {
+  set_time_limit(120s)
+  var rng = random.new(seed)
+  var station = some_station(edit rng), in_vain = [0, 0, 0]
+  inlets = copy station.plant.inlets
+  for kind in Kind.all {
+    if rng.below(2) == 0 {
+      station.plant.weak_docks[kind] = rng.below(3) * rng.below(40)
+    }
+  }
+
+  while station.plant.uptime < (inlets.size + 15) * 3m {
+    station.wait(1s)
+    kind = station.orders.diverter else continue
+    expect in_vain[Int(kind)] < 5
+    is_useful = station.wait_for_end() is none
+    in_vain[Int(kind)] = if is_useful { 0 } else { in_vain[Int(kind)] + 1 }
+    expect station.sequencer.current_faults().size == in_vain.count(runs => runs == 5)
+  }
+
+  is_waste_stuck = station.sequencer.branch_states()
+    .any(state => state.waste is :only(kind) and in_vain[Int(kind)] == 5)
+  for id, inlet in inlets {
+    expect station.plant.emptied.has(id) or in_vain[Int(inlet.kind)] == 5 or is_waste_stuck
+  }
+}
+
 fn Station.set_age_limits(edit self, age_limits: AgeLimits, before_quiet_hours: Duration) {
   @plant.settings = Settings { ..@plant.settings, age_limits, before_quiet_hours }
   @restart_from_states_alone()
