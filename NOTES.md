@@ -25,8 +25,8 @@
    reached, gets its turn, however many requests are made.
 8. **No record is too large to flush.** However many litres are on record, a container with more
    room than `flush_room_litres` is enough for a flush.
-9. **No run is tried for ever.** A branch whose runs keep being cut short is listed after five, and
-   then left alone until the faults are reset.
+9. **No run is tried for ever.** A branch whose runs keep being cut short, or a container that keeps
+   stopping runs, is listed after five, and then left alone until the faults are reset.
 10. **A request is never lost.** It stands through every stop, fault, reset and saved restart, until
     its inlet is emptied or it's withdrawn.
 11. **Limits and requests are optional.** With neither, an inlet's age changes no answer.
@@ -55,6 +55,11 @@
   `reset_faults` or a restart sets the count to zero. A probe that gets through is a finished flush.
 - The fifth stop shows its own hold, and lists `runs_cut_short`. No run opens that branch's air
   valve, and its waste stays on record. The branches beyond it still run.
+- A stop counts toward a container's five if the fan was on and its hold is `no_room`, on whichever
+  branch. Only a finished flush of that kind, `reset_faults` or a restart sets the count to zero.
+- That fifth stop shows `no_room` too, and lists `container_stops_runs`. No run of its kind starts,
+  and the other kinds carry on unless its waste is on record. Among holds it comes after the
+  branch's fault, and before an inlet's.
 - An inlet is passed over if its run ends, or runs out of room or time, before it's opened. When its
   turn next comes it goes first, and its nearer neighbours wait.
 - The fan stops between runs, and the diverter only moves once the air is still.

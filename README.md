@@ -50,7 +50,7 @@ equipment links. out/tubes.h documents every field and setting. Times are in mic
 | `take_out_of_service`, `put_back_in_service`, `inlets_out_of_service` | When the crew has bolted an inlet shut or needs it kept shut, when they've finished, and to list those that are out, lowest number first |
 | `inlet_ages` | To show how long the waste has lain in each inlet |
 | `suspect_blockage`, `clear_branch` | When the crew reports a blockage, or has cleared one |
-| `current_faults`, `reset_faults` | To list the equipment that didn't respond and the branches whose runs kept being cut short, and to use them again |
+| `current_faults`, `reset_faults` | To list the equipment that didn't respond, the branches whose runs kept being cut short and the containers that kept stopping runs, and to use them again |
 | `unemptied_inlets` | To warn the operator of inlets that still look full after three openings. They're clogged, or their sensors are broken |
 | `write_off_mixed_waste` | To send waste that a faulty inlet has mixed to the container for other rubbish |
 
@@ -147,10 +147,11 @@ For every network, and every sequence of reports and operator's calls:
   listed as a fault, unless the same report stops the run for another reason. An inlet that's called
   back, because the air slowed or it was taken out, is only timed on closing.
 - **A branch is listed at its fifth run that's cut short** by a failed report or signal with the fan
-  on, counted as NOTES.md says. Other stops don't count, such as those for an undocked container, so
-  they can repeat without end.
+  on, counted as NOTES.md says.
+- **A container is listed at the fifth run that's stopped for no room in it** with the fan on, since
+  the last finished flush of its kind, reset or restart. No run of that kind then starts.
 - **What's listed as a fault isn't used again** until `reset_faults`, and `resume_in_full` restores
-  the list in its order. Only the two rules above ever add to it.
+  the list in its order. Only the three rules above ever add to it.
 - **An inlet that stays full is warned of.** `unemptied_inlets` has just those that have been told
   to open three times since a report last showed them below `due_percent`, or since the program
   started, lowest number first. So it never has one that's clogged below that level.

@@ -1,7 +1,17 @@
 // Containers that seem sound at rest, and show no room under suction.
 
-import ./fork { north, south, south_paper }
-import ./src/network { Kind }
+import ./fork { north, north_food, south, south_food, south_paper }
+import ./src/settings { Settings }
+import ./src/situation { Fault }
+import ./station { Station, stopped }
+import ./tubes { Sequencer }
+
+fn Station.expect_stops_for_no_room(edit self, count: Int) {
+  for _ in 0..count {
+    _ = @wait_for_run()
+    expect @wait_for_end() == :no_room(:food)
+  }
+}
 
 test "a container that shows undocked under suction is listed at its fifth run, on any branch" {
   var station = fork.with_levels([80, 80, 80])
@@ -15,5 +25,75 @@ test "a container that shows undocked under suction is listed at its fifth run, 
 
   station.wait(1h)
   expect station.plant.fan_starts == 6 and station.plant.delivered == [0, 400, 0]
-  expect station.sequencer.current_faults().size == 1
+  expect station.sequencer.current_faults() == [:container_stops_runs(:food)]
+}
+
+type Respite = food_run | paper_run | reset | restart
+
+test "a container's count is set to zero by a flush of its own kind, a reset or a restart" {
+  var station = fork.with_levels([80, 80, 0])
+  station.plant.weak_docks[:food] = 0
+  station.expect_stops_for_no_room(4)
+  respite = each(Respite.all)
+  match respite {
+    :food_run | :paper_run => {
+      station.plant.weak_docks = Map()
+      if respite == :paper_run { station.sequencer.request_inlet(south_paper) }
+      _ = station.wait_for_run()
+      expect station.wait_for_end() is none
+    }
+    :reset => station.sequencer.reset_faults()
+    :restart => station.restart()
+  }
+
+  station.plant.weak_docks[:food] = 0
+  if respite != :paper_run { station.expect_stops_for_no_room(4) }
+  expect station.sequencer.current_faults().is_empty()
+
+  station.expect_stops_for_no_room(1)
+  expect station.sequencer.current_faults() == [:container_stops_runs(:food)]
+}
+
+test "a container isn't listed for runs that it stops before the fan starts" {
+  var station = fork.with_levels([80, 0, 0])
+  for _ in 0..6 {
+    _ = station.wait_for_run()
+    station.plant.is_docked[0] = false
+    expect station.wait_for_end() == :no_room(:food)
+    station.plant.dock_empty(:food)
+  }
+
+  expect station.sequencer.current_faults().is_empty()
+}
+
+test "waste on record for a listed container keeps the other kinds out, until a reset" {
+  var station = fork.with_levels([80, 0, 80])
+  station.plant.weak_docks[:food] = 20
+  station.wait(1h)
+  expect station.orders == stopped(:fault(:container_stops_runs(:food)))
+  expect station.plant.fan_starts == 5 and station.plant.emptied == [north_food]
+
+  station.plant.weak_docks = Map()
+  station.sequencer.reset_faults()
+  station.wait(5m)
+  expect station.plant.delivered == [400, 400, 0]
+}
+
+test "a container's fault is shown after its branch's, and before an inlet's" {
+  container = Fault.container_stops_runs(:food)
+  (other, shown) = each(
+    (Fault.runs_cut_short(south), Fault.runs_cut_short(south)),
+    (Fault.inlet_stuck(south_food), container),
+  )
+  var station = fork.with_levels([0, 80, 0])
+  station.sequencer = Sequencer.resume_in_full(
+    fork.branches,
+    fork.inlets,
+    Settings {},
+    station.saved.states,
+    [0, 0, 0],
+    [container, other],
+  )
+  station.wait(1s)
+  expect station.orders == stopped(:fault(shown))
 }

@@ -108,22 +108,25 @@ test "however its runs end, a branch is listed at just the fifth stop that count
 ) {
   set_time_limit(120s)
   var rng = random.new(seed), station = fork.with_levels([0, 0, 0], Settings { rest_time: 0s })
-  var counts = [0, 0, 0], listed = List<Fault>()
+  var counts = [0, 0, 0], no_room_count = 0, listed = List<Fault>()
   for _ in 0..40 {
     branch = station.begin_run([north_food, south_food]) else {
-      expect listed.has(:runs_cut_short(north)) and listed.has(:runs_cut_short(south))
+      expect listed.has(:container_stops_runs(:food))
+        or (listed.has(:runs_cut_short(north)) and listed.has(:runs_cut_short(south)))
       break
     }
 
-    expect not listed.has(:runs_cut_short(branch))
+    expect not listed.has(:runs_cut_short(branch)) and not listed.has(:container_stops_runs(:food))
     match rng.below(24) {
       0 => {
         station.restart()
         counts = [0, 0, 0]
+        no_room_count = 0
       }
       1 | 2 => {
         while station.orders.air_valve == branch { station.wait(1s) }
         counts[branch] = 0
+        no_room_count = 0
       }
       // The fan is still off, so this doesn't count.
       3 | 4 =>
@@ -135,6 +138,8 @@ test "however its runs end, a branch is listed at just the fifth stop that count
         station.stop_run(branch, stop)
         if stop.counts { counts[branch] += 1 }
         if counts[branch] == 5 { listed.push(:runs_cut_short(branch)) }
+        if stop == :no_room { no_room_count += 1 }
+        if no_room_count == 5 { listed.push(:container_stops_runs(:food)) }
       }
     }
 
@@ -143,6 +148,7 @@ test "however its runs end, a branch is listed at just the fifth stop that count
       station.sequencer.reset_faults()
       listed = []
       counts = [0, 0, 0]
+      no_room_count = 0
     }
   }
 }

@@ -106,6 +106,7 @@ test "saved faults keep their order" {
   faults = [
     Fault.inlet_stuck(south_paper),
     :diverter_stuck(:other),
+    :container_stops_runs(:paper),
     :runs_cut_short(south),
     :air_valve_stuck(north),
   ]

@@ -37,7 +37,7 @@ pub data UnknownBranch { branch: BranchId }
 
 pub data UnknownInlet { inlet: InletId }
 
-// A branch is listed as a fault once this many of its runs have been cut short.
+// A branch or a container is listed as a fault once this many of its runs have been cut short.
 const max_stops = 5
 
 pub type Sequencer {
@@ -53,6 +53,8 @@ pub type Sequencer {
   faults: List<Fault> = [],
   // For each branch, how many runs a failed signal has stopped with the fan on since its flush.
   stop_counts: List<Int>,
+  // For each kind, how many runs a lack of room has stopped with the fan on since its flush.
+  no_room_counts: [Int; 3] = [0; 3],
   run: Run? = none,
   last_end: RunEnd? = none,
 }
@@ -71,7 +73,13 @@ pub type Sequencer {
   claim every branch, count in @stop_counts {
     0 <= count < 5 or (count == 5 and @faults.has(:runs_cut_short(branch)))
   }
-  claim every pub method except [step, reset_faults] { @stop_counts == old @stop_counts }
+  claim every kind: Kind {
+    count = @no_room_counts[Int(kind)]
+    0 <= count < 5 or (count == 5 and @faults.has(:container_stops_runs(kind)))
+  }
+  claim every pub method except [step, reset_faults] {
+    @stop_counts == old @stop_counts and @no_room_counts == old @no_room_counts
+  }
   // Only `step` puts a fault on the list, and only `reset_faults` takes one off.
   claim every pub method except [step] {
     every fault in @faults { (old @faults).has(fault) }
@@ -174,6 +182,11 @@ spec fn Sequencer.is_cut_short(self, branch: BranchId, hold: Hold?) -> Bool {
       | :no_air_reading
 }
 
+// The kind's run had the fan on, and is now stopped for no room.
+spec fn Sequencer.is_stopped_by_container(self, kind: Kind, hold: Hold?) -> Bool {
+  @run is some(run) and run.kind == kind and run.needs_fan() and hold is some(:no_room(_))
+}
+
 // The inlet that the last answer told to be open, and that the report confirms so.
 spec fn Sequencer.seen_emptied(self, report: Report) -> InletId? {
   id = try @open_inlet()
@@ -205,6 +218,7 @@ spec fn Sequencer.is_set_up_with(
     and @run is none
     and @ages.counted_until is none
     and (every count in @stop_counts { count == 0 })
+    and (every count in @no_room_counts { count == 0 })
     and every count in @openings.counts { count == 0 }
 }
 
@@ -510,6 +524,21 @@ export fn Sequencer.step(edit self, report: Report) -> Instructions {
       }
   }
 
+  // **So is a container that keeps stopping runs.** Only a finished flush of its kind sets that
+  // count back.
+  claim every kind: Kind {
+    count = (old @no_room_counts)[Int(kind)]
+    has_finished = (old @run)?.kind == kind and @run is none and result.hold is none
+    @no_room_counts[Int(kind)]
+      == if (old self).is_stopped_by_container(kind, result.hold) {
+        count + 1
+      } else if has_finished {
+        0
+      } else {
+        count
+      }
+  }
+
   claim if (old @run) is some(run) and @run is none and result.hold is none {
     run.is_flushed_by(report, @settings, @network, @out_of_service)
   }
@@ -519,6 +548,7 @@ export fn Sequencer.step(edit self, report: Report) -> Instructions {
     (old @faults).has(fault)
       or (old self).overdue(report) == fault
       or (fault is :runs_cut_short(branch) and @stop_counts.get(branch) == 5)
+      or (fault is :container_stops_runs(kind) and @no_room_counts[Int(kind)] == 5)
   }
 
   // **What's listed isn't used.**
@@ -527,7 +557,9 @@ export fn Sequencer.step(edit self, report: Report) -> Instructions {
     not @faults.has(:air_valve_stuck(branch)) and not @faults.has(:runs_cut_short(branch))
   }
 
-  claim if result.diverter is some(kind) { not @faults.has(:diverter_stuck(kind)) }
+  claim if result.diverter is some(kind) {
+    not @faults.has(:diverter_stuck(kind)) and not @faults.has(:container_stops_runs(kind))
+  }
 
   // **An inlet that's out of service is never told to be open.**
   claim if result.inlet is some(id) { not @inlets_out_of_service().has(id) }
@@ -704,9 +736,11 @@ export fn Sequencer.current_faults(self) -> [Fault] { @faults }
 // Call this after a repair. Whatever is still broken is found again when it's next used.
 export fn Sequencer.reset_faults(edit self) {
   claim @faults.is_empty() and every count in @stop_counts { count == 0 }
+  claim every count in @no_room_counts { count == 0 }
 
   @faults.clear()
   @stop_counts = List.filled(@stop_counts.size, 0)
+  @no_room_counts = [0; 3]
 }
 
 // The inlets that have been told to open three times with no report since the first that showed
@@ -871,6 +905,7 @@ fn Sequencer.continue_run(edit self, take run: Run, report: Report) -> Hold? {
     :flushed => {
       @pipe.mark_flushed(@network, run.branch)
       @stop_counts[run.branch] = 0
+      @no_room_counts[Int(run.kind)] = 0
       none
     }
     :stalled => {
@@ -898,9 +933,14 @@ fn Sequencer.continue_run(edit self, take run: Run, report: Report) -> Hold? {
 fn Sequencer.count_stop(edit self, run: Run, reason: Hold) {
   proved require @run is none and run.fits(@network) and run.avoids(@faults)
 
-  if not run.needs_fan() or not reason.is_signal_failure() { return }
-  @stop_counts[run.branch] += 1
-  if @stop_counts[run.branch] == max_stops { @faults.push(:runs_cut_short(run.branch)) }
+  if not run.needs_fan() { return }
+  if reason.is_signal_failure() {
+    @stop_counts[run.branch] += 1
+    if @stop_counts[run.branch] == max_stops { @faults.push(:runs_cut_short(run.branch)) }
+  } else if reason is :no_room(_) {
+    @no_room_counts[Int(run.kind)] += 1
+    if @no_room_counts[Int(run.kind)] == max_stops { @faults.push(:container_stops_runs(run.kind)) }
+  }
 }
 
 fn Sequencer.end_run(edit self, uptime: Duration, hold: Hold?) {

@@ -29,6 +29,7 @@ pub spec fn Plan.avoids(self, faults: [Fault]) -> Bool {
   not faults.has(:diverter_stuck(@kind))
     and not faults.has(:air_valve_stuck(@branch))
     and not faults.has(:runs_cut_short(@branch))
+    and not faults.has(:container_stops_runs(@kind))
     and every id in @inlets { not faults.has(:inlet_stuck(id)) }
 }
 

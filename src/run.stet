@@ -89,6 +89,7 @@ pub spec fn Run.avoids(self, faults: [Fault]) -> Bool {
   not faults.has(:diverter_stuck(@kind))
     and not faults.has(:air_valve_stuck(@branch))
     and not faults.has(:runs_cut_short(@branch))
+    and not faults.has(:container_stops_runs(@kind))
     and (every id in @waiting { not faults.has(:inlet_stuck(id)) })
     and if @inlet_in_use() is some(id) { not faults.has(:inlet_stuck(id)) }
 }

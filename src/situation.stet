@@ -8,7 +8,7 @@ import ./rules { ends_before_quiet_hours, holds_only, is_cut_off }
 import ./settings { Settings }
 
 // Equipment that's left out of runs until the faults are reset. What's stuck didn't confirm an
-// order in time.
+// order in time. Faults are saved, so a new case goes last.
 pub type Fault =
   | inlet_stuck(InletId)
   | air_valve_stuck(BranchId)
@@ -16,12 +16,15 @@ pub type Fault =
   // Failed reports or signals stopped five of this branch's runs with the fan on, and no flush was
   // finished in between. The cause may be anywhere, and each stop's hold has named it.
   | runs_cut_short(BranchId)
+  // This kind's container stopped five runs for no room with the fan on, and no flush of the kind
+  // was finished in between. Its dock switch or its gauge may fail under suction.
+  | container_stops_runs(Kind)
 
 pub fn Fault.fits(self, network: Network) -> Bool {
   match self {
     :inlet_stuck(inlet) => 0 <= inlet < network.inlets.size
     :air_valve_stuck(branch) | :runs_cut_short(branch) => 0 <= branch < network.branches.size
-    :diverter_stuck(_) => true
+    :diverter_stuck(_) | :container_stops_runs(_) => true
   }
 }
 
@@ -91,7 +94,13 @@ pub fn Situation.obstacle(self, kind: Kind, branch: BranchId) -> Hold? {
   if @pipe.blockage_on_route(@network, branch) is some(suspect) { return :blockage(suspect) }
   if @pipe.other_waste(kind) is some(source) { return :other_waste(source) }
   if @report.room_for(kind) == 0 { return :no_room(kind) }
-  for fault in [Fault.diverter_stuck(kind), :air_valve_stuck(branch), :runs_cut_short(branch)] {
+  in_the_way = [
+    Fault.diverter_stuck(kind),
+    :air_valve_stuck(branch),
+    :runs_cut_short(branch),
+    :container_stops_runs(kind),
+  ]
+  for fault in in_the_way {
     if @faults.has(fault) { return :fault(fault) }
   }
 

@@ -64,6 +64,7 @@ spec fn can_reach(now: Situation, id: InletId) -> Bool {
     and not now.faults.has(:air_valve_stuck(inlet.branch))
     and not now.faults.has(:runs_cut_short(inlet.branch))
     and not now.faults.has(:diverter_stuck(inlet.kind))
+    and not now.faults.has(:container_stops_runs(inlet.kind))
     and has_room(now.report, inlet.kind, recorded_litres(now.pipe.branches) + litres)
     and ends_before_quiet_hours(
       now.settings,
@@ -80,6 +81,7 @@ pub spec fn can_flush(now: Situation, branch: BranchId) -> Bool {
     and not now.faults.has(:air_valve_stuck(branch))
     and not now.faults.has(:runs_cut_short(branch))
     and not now.faults.has(:diverter_stuck(kind))
+    and not now.faults.has(:container_stops_runs(kind))
     and (has_room(now.report, kind, now.settings.flush_room_litres)
       or has_room(now.report, kind, recorded_litres(now.pipe.branches)))
 }

@@ -22,6 +22,9 @@ static Reason describe_fault(tubes_Fault fault) {
     case tubes_Fault_air_valve_stuck: SAY("air valve stuck in %s", branch_names[fault.air_valve_stuck]); break;
     case tubes_Fault_diverter_stuck: SAY("diverter can't reach %s", kind_names[fault.diverter_stuck]); break;
     case tubes_Fault_runs_cut_short: SAY("runs keep stopping in %s", branch_names[fault.runs_cut_short]); break;
+    case tubes_Fault_container_stops_runs:
+      SAY("the %s container keeps stopping runs", kind_names[fault.container_stops_runs]);
+      break;
     default: SAY("fault %d in tubes.h", fault.kind);
   }
   return reason;

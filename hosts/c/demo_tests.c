@@ -47,6 +47,7 @@ static const tubes_Hold holds[] = {
   FAULT(air_valve_stuck, MAIN_PIPE), FAULT(air_valve_stuck, NORTH),
   FAULT(diverter_stuck, tubes_Kind_food), FAULT(diverter_stuck, tubes_Kind_paper),
   FAULT(runs_cut_short, MAIN_PIPE), FAULT(runs_cut_short, NORTH),
+  FAULT(container_stops_runs, tubes_Kind_food), FAULT(container_stops_runs, tubes_Kind_paper),
 };
 
 static const char *printed_for(tubes_HoldOrNone last, tubes_HoldOrNone next) {

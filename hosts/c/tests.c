@@ -7,6 +7,10 @@
 
 enum { NORTH_PAPER = 2, YARD_FOOD = 3, SOUTH_PAPER = 5 };
 
+_Static_assert(sizeof(tubes_Fault) == 16 && tubes_Fault_inlet_stuck == 0 && tubes_Fault_air_valve_stuck == 1
+  && tubes_Fault_diverter_stuck == 2 && tubes_Fault_runs_cut_short == 3 && tubes_Fault_container_stops_runs == 4,
+  "faults that stations have saved must keep their meaning");
+
 static tubes_Sequencer new_sequencer(tubes_BranchSlice branches, tubes_InletSlice inlets) {
   tubes_Settings settings = tubes_default_settings();
   tubes_SequencerOrBadSetup made = tubes_Sequencer_new(branches, inlets, &settings);
