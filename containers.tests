@@ -97,3 +97,32 @@ test "a container's fault is shown after its branch's, and before an inlet's" {
   station.wait(1s)
   expect station.orders == stopped(:fault(shown))
 }
+
+test "a run that finds no room for its inlet stops at once, and the fifth lists the container" {
+  var station = fork.with_levels([100, 0, 0])
+  station.plant.free_litres[0] = 550
+  station.plant.sagging_gauges[:food] = 100
+  for _ in 0..5 {
+    _ = station.wait_for_run()
+    while station.plant.seconds_of_airflow[north] <= 3 { station.wait(1s) }
+    expect station.orders.is_fan_on
+
+    station.wait(1s)
+    expect station.orders == stopped(:no_room(:food))
+  }
+
+  station.wait(1m)
+  expect station.orders == stopped(:fault(:container_stops_runs(:food)))
+
+  station.restart()
+  expect station.sequencer.current_faults() == [:container_stops_runs(:food)]
+
+  station.plant.dock_empty(:food)
+  station.plant.fill(south_paper, 80)
+  station.wait(1h)
+  expect station.plant.emptied == [south_paper] and station.plant.fan_starts == 6
+
+  station.sequencer.reset_faults()
+  station.wait(5m)
+  expect station.plant.delivered == [500, 400, 0]
+}

@@ -48,6 +48,8 @@ pub data Plant {
   jolting_inlets: List<Int> = [],
   // Each of these containers shows undocked once the fan has been on for over so many seconds.
   weak_docks: Map<Kind, Int> = Map(),
+  // Each of these shows so many litres less room than it has, while the fan is on.
+  sagging_gauges: Map<Kind, Int> = Map(),
   // These three have an entry for each kind.
   is_docked: List<Bool> = [true, true, true],
   free_litres: List<Int> = [30_000, 30_000, 30_000],
@@ -110,9 +112,10 @@ fn Plant.air_valve_signal(self, id: Int) -> Valve {
 
 fn Plant.container(self, kind: Kind) -> Container {
   is_failing = @weak_docks.get(kind) is some(limit) and @seconds_of_fan > limit
+  sag = if @seconds_of_fan > 0 { @sagging_gauges.get(kind) else 0 } else { 0 }
   Container {
     is_docked: @is_docked[Int(kind)] and not is_failing,
-    free_litres: u32(@free_litres[Int(kind)]),
+    free_litres: u32(max(@free_litres[Int(kind)] - sag, 0)),
   }
 }
 
