@@ -394,6 +394,10 @@ test "whatever containers show under suction, no kind has over five runs in a ro
   inlets = copy station.plant.inlets
   for kind in Kind.all {
     if rng.below(2) == 0 {
+      station.plant.sagging_gauges[kind] = 30_000 - rng.below(1500)
+    }
+
+    if rng.below(2) == 0 {
       station.plant.weak_docks[kind] = rng.below(3) * rng.below(40)
     }
   }
@@ -402,7 +406,10 @@ test "whatever containers show under suction, no kind has over five runs in a ro
     station.wait(1s)
     kind = station.orders.diverter else continue
     expect in_vain[Int(kind)] < 5
-    is_useful = station.wait_for_end() is none
+    is_flush = station.sequencer.branch_states().any(state => state.waste != :nothing)
+    emptied = station.plant.emptied.size
+    is_useful =
+      station.wait_for_end() is none and (is_flush or station.plant.emptied.size > emptied)
     in_vain[Int(kind)] = if is_useful { 0 } else { in_vain[Int(kind)] + 1 }
     expect station.sequencer.current_faults().size == in_vain.count(runs => runs == 5)
   }
