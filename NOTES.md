@@ -84,6 +84,9 @@
 - A container needs more room than the inlet's waste and all unflushed waste together. A run only
   takes a further inlet while all of that is less than half the room that it began with, so that its
   flush can start again if it's cut short.
+- A run that can open none of its inlets, and passes over any for lack of room, stops at that report
+  with `no_room`, unflushed. An inlet that's out of service, or that there's no time for before
+  quiet hours, isn't passed over for room.
 - A run with no inlets, whether a flush or a probe, needs more room than the litres on record or
   `flush_room_litres`, whichever is less. It stops if the container fills, with the record
   unchanged.

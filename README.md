@@ -108,6 +108,8 @@ For every network, and every sequence of reports and operator's calls:
   litres on record. An inlet is only told to open if that's still so with its own litres added,
   which are at least a full load if it's requested. Litres only come off the record with a flush. A
   run with no inlets needs more room than the record or `flush_room_litres`, whichever is less.
+- **A run doesn't go on in vain.** Say that it has opened no inlet, and has time for one. If some of
+  its inlets are in service but there's room for none of them, it ends once its airflow is proved.
 - **No record is too large to flush.** Say that a branch has waste on record, that its container has
   more room than `flush_room_litres`, and that no blockage, other kind, fault or quiet hours stand
   in its way. Then a station at rest starts a run, though it may be another branch's turn.

@@ -109,6 +109,18 @@ pub spec fn Run.is_undisturbed(self, now: Situation) -> Bool {
     }
 }
 
+// The run has opened no inlet, and only a lack of room keeps it from those that are in service.
+spec fn Run.has_room_for_none(self, now: Situation) -> Bool {
+  @fits(now.network)
+    and @stage == :proving
+    and @first_room is none
+    and now.has_time_for_inlet(@branch, 0s)
+    and (any id in @waiting { not now.out_of_service.has(id) })
+    and every id in @waiting {
+      now.out_of_service.has(id) or not now.has_room_for(@kind, now.litres_in(id))
+    }
+}
+
 // The equipment that has had its time, and that the report still doesn't confirm. An inlet that's
 // called back, because the air is slow or it's out of service, isn't blamed for not opening.
 pub spec fn Run.overdue(
@@ -232,7 +244,13 @@ pub fn Run.advance(edit self, now: Situation) -> Progress {
     :stuck(fault) => (old self).overdue(now.report, now.settings, now.out_of_service) == fault
     :going | :flushed | :stalled =>
       (old self).overdue(now.report, now.settings, now.out_of_service) is none
-    :stopped(_) => not ((old self).is_undisturbed(now) and (old self).avoids(now.faults))
+    :stopped(hold) => if (old self).is_undisturbed(now) and (old self).avoids(now.faults) {
+      (old self).has_room_for_none(now) and hold == :no_room(@kind)
+    }
+  }
+
+  claim if (old self).has_room_for_none(now) and result is :going {
+    @stage == :proving and not @has_proved_airflow(now.settings)
   }
 
   claim @fits(now.network) and @kind == old @kind and @branch == old @branch
@@ -253,7 +271,9 @@ pub fn Run.advance(edit self, now: Situation) -> Progress {
       @air = :slow(@last_report)
       @enter(:proving)
     }
-    :proving => if @fast_air_time() >= now.settings.proving_time { @open_next_inlet(now) }
+    :proving => if @fast_air_time() >= now.settings.proving_time {
+      if @open_next_inlet(now) is some(hold) { return :stopped(hold) }
+    }
     :opening(inlet) => if @air is :fast(_) and now.report.inlets[inlet].valve == :open {
       @enter(if now.is_in_service(inlet) { :emptying(inlet) } else { :closing(inlet) })
     } else if @must_close(now, inlet) {
@@ -352,21 +372,27 @@ fn Run.measure_air(edit self, now: Situation) {
 }
 
 // An inlet that's out of service, or that there's no time or no room for, is left for a later run.
-fn Run.open_next_inlet(edit self, now: Situation) {
+// If the run would open none for lack of room, this returns the hold to stop it with.
+fn Run.open_next_inlet(edit self, now: Situation) -> Hold? {
   proved require @fits(now.network)
 
   if not now.has_time_for_inlet(@branch, 0s) { @waiting.clear() }
   position = @waiting.find_where(
     inlet => now.is_in_service(inlet) and @has_room_for(now, now.litres_in(inlet))
   ) else {
+    if @first_room is none and @waiting.any(inlet => now.is_in_service(inlet)) {
+      return :no_room(@kind)
+    }
+
     @enter(:flushing)
-    return
+    return none
   }
 
   inlet = @waiting[position]
   @first_room = @first_room else now.report.room_for(@kind)
   @waiting.remove_range(0, position + 1)
   @enter(:opening(inlet))
+  none
 }
 
 // Waste stays on record after it has arrived, and a flush that's cut short only starts again if

@@ -10,6 +10,7 @@ type Bench {
   report: Report,
   pipe: Pipe = Pipe.empty(district()),
   settings: Settings = Settings {},
+  out_of_service: List<InletId> = [],
 }
 
 fn Bench.new() -> Bench {
@@ -31,7 +32,7 @@ fn Bench.wait(edit self, seconds: Int) -> Progress {
       faults: [],
       ages,
       requests: [],
-      out_of_service: [],
+      out_of_service: @out_of_service,
       report: @report,
     })
 
@@ -134,6 +135,33 @@ test "waste on its way counts against the container's room" {
   bench.pipe.note_order_to_open(district(), north_near_food)
   bench.empty(north_near_food)
   expect bench.stage_after(1) == :flushing
+}
+
+test "a run that can open nothing stops if it passes over an inlet for lack of room" {
+  var bench = proving()
+  bench.report.containers.food.free_litres = 500
+  bench.out_of_service = each(List<InletId>(), [north_near_food], [north_far_food])
+  expect bench.stage_after(3) == :proving
+  expect bench.wait(1) == :stopped(:no_room(:food))
+}
+
+test "a run whose inlets are all out, or that has no time for them, is flushed whatever the room" {
+  var bench = proving()
+  bench.report.containers.food.free_litres = 500
+  if each(true, false) {
+    bench.out_of_service = [north_far_food, north_near_food]
+  } else {
+    bench.report.time_of_day = 22h - 58s
+  }
+
+  expect bench.stage_after(4) == :flushing
+}
+
+test "a run with no room for its first inlet goes on to one that fits" {
+  var bench = proving()
+  bench.report.containers.food.free_litres = 500
+  bench.report.inlets[north_far_food].level_percent = 99
+  expect bench.stage_after(4) == :opening(north_far_food)
 }
 
 test "a later inlet has to leave room for all the run's waste a second time" {
