@@ -1,0 +1,86 @@
+// Probes that are stopped before they've shown whether their branch is blocked.
+
+import ./fork { main_pipe, north, north_food, south_food }
+import ./station { Station, stopped }
+
+// A second passes in a district whose main pipe is partly blocked.
+fn Station.falter(edit self) {
+  var report = @plant.report()
+  if @plant.seconds_of_fan % 15 == 14 { report.air_speed = 1000 }
+  @send(report)
+}
+
+fn Station.miss_two_reports(edit self) {
+  for _ in 0..2 { @plant.carry_on(@orders) }
+  @wait(1s)
+  expect @orders == stopped(:late_report)
+}
+
+test "a probe that's stopped is tried again, before more waste is sent behind the blockage" {
+  var station = fork.with_levels([80, 80, 0])
+  is_evening = each(false, true)
+  if is_evening { station.plant.time_of_day = 21h + 56m + 40s }
+  while station.orders.air_valve != main_pipe { station.falter() }
+  expect station.plant.emptied == [north_food] and station.suspects() == [north]
+
+  if is_evening {
+    while station.orders.air_valve == main_pipe { station.falter() }
+    expect station.orders == stopped(:quiet_hours)
+    while station.plant.time_of_day != 7h { station.falter() }
+  } else {
+    for _ in 0..7 { station.falter() }
+    station.miss_two_reports()
+    station.wait(59s)
+  }
+
+  expect station.orders.air_valve is none and station.suspects() == [north]
+  station.falter()
+  expect station.orders.air_valve == main_pipe
+
+  for _ in 0..600 { station.falter() }
+  expect station.plant.emptied == [north_food] and station.suspects() == [main_pipe, north]
+}
+
+// Only north is blocked, and its run has just stalled.
+fn after_stall(levels: [u8]) -> Station {
+  var station = fork.with_levels(levels)
+  station.plant.plugged = [north]
+  _ = station.wait_for_run()
+  expect station.wait_for_end() == :blockage(north)
+  station
+}
+
+fn Station.expect_probe(edit self, with_fan: Bool = false) {
+  _ = @wait_for_run()
+  while with_fan and not @orders.is_fan_on { @wait(1s) }
+  expect @orders.air_valve == main_pipe
+}
+
+test "a probe that gets through at its second try isn't tried a third time" {
+  var station = after_stall([80, 80, 0])
+  station.expect_probe(with_fan: true)
+  station.miss_two_reports()
+  station.expect_probe()
+  expect station.wait_for_end() is none
+
+  station.wait(1h)
+  expect station.plant.emptied == [south_food] and station.plant.fan_starts == 4
+}
+
+test "a probe that's always stopped gets its branch listed, and is tried again after a reset" {
+  var station = after_stall([80, 80, 0])
+  with_fan = each(true, false)
+  for _ in 0..5 {
+    expect station.sequencer.current_faults().is_empty()
+    station.expect_probe(with_fan)
+    station.miss_two_reports()
+  }
+
+  expect station.sequencer.current_faults() == [:runs_cut_short(main_pipe)]
+
+  station.wait(5m)
+  expect station.plant.emptied == [south_food]
+
+  station.sequencer.reset_faults()
+  station.expect_probe()
+}
