@@ -29,7 +29,7 @@ test "a branch whose air valve loses its signal in every flush is listed, and le
   expect station.plant.delivered == [800, 400, 0] and station.orders == stopped(none)
 }
 
-table Stop               | counts: Bool {
+pub table Stop           | counts: Bool {
   late_report            | true
   bad_report             | true
   inlet_not_closed       | true
@@ -57,9 +57,9 @@ fn Station.start_fan(edit self) {
   while not @orders.is_fan_on { @wait(1s) }
 }
 
-fn Station.stop_run(edit self, branch: Int, stop: Stop) {
-  if stop == :late_report { @plant.uptime += 2s }
-  var report = @plant.report()
+pub fn stop_run(edit station: Station, branch: Int, stop: Stop) {
+  if stop == :late_report { station.plant.uptime += 2s }
+  var report = station.plant.report()
   match stop {
     :late_report => {}
     :bad_report => report.inlets = []
@@ -69,19 +69,19 @@ fn Station.stop_run(edit self, branch: Int, stop: Stop) {
     :no_air_reading => report.air_speed = none
     :quiet_hours => report.time_of_day = 23h
     :no_room => report.containers.food.is_docked = false
-    :blockage => @sequencer.suspect_blockage(branch)
+    :blockage => station.sequencer.suspect_blockage(branch)
   }
 
-  @send(report)
-  expect @orders.hold is not none
-  @sequencer.clear_branch(branch)
+  station.send(report)
+  expect station.orders.hold is not none
+  station.sequencer.clear_branch(branch)
 }
 
 fn Station.stop_runs_of_north(edit self, count: Int, stop: Stop) {
   for _ in 0..count {
     expect @begin_run([north_food]) == north
     @start_fan()
-    @stop_run(north, stop)
+    stop_run(edit self, north, stop)
   }
 }
 
@@ -129,13 +129,16 @@ test "however its runs end, a branch is listed at just the fifth stop that count
         no_room_count = 0
       }
       // The fan is still off, so this doesn't count.
-      3 | 4 =>
-        station.stop_run(branch, if rng.below(2) == 0 { :bad_report } else { :no_air_reading })
+      3 | 4 => stop_run(
+        edit station,
+        branch,
+        if rng.below(2) == 0 { :bad_report } else { :no_air_reading },
+      )
       else => {
         station.start_fan()
         station.wait(rng.below(30) * 1s)
         stop = Stop.all[rng.below(Stop.all.size)]
-        station.stop_run(branch, stop)
+        stop_run(edit station, branch, stop)
         if stop.counts { counts[branch] += 1 }
         if counts[branch] == 5 { listed.push(:runs_cut_short(branch)) }
         if stop == :no_room { no_room_count += 1 }

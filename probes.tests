@@ -1,6 +1,8 @@
 // Probes that are stopped before they've shown whether their branch is blocked.
 
-import ./fork { main_pipe, north, north_food, south_food }
+import ./cut_short { Stop, stop_run }
+import ./fork { main_pipe, north, north_food, south_food, south_paper }
+import ./src/situation { Fault }
 import ./station { Station, stopped }
 
 // A second passes in a district whose main pipe is partly blocked.
@@ -83,4 +85,35 @@ test "a probe that's always stopped gets its branch listed, and is tried again a
 
   station.sequencer.reset_faults()
   station.expect_probe()
+}
+
+// How each try is stopped, and whether its fan has started.
+type Tries = List<(Stop, Bool)> where it.size <= 30
+
+test "however a probe is stopped, it goes first, and the inlets still get their turn" (
+  tries: Tries,
+) {
+  set_time_limit(120s)
+  var station = after_stall([80, 80, 0]), stops = List<Stop>(), listed = List<Fault>()
+  station.sequencer.request_inlet(south_paper)
+  for (stop, with_fan) in tries {
+    if not listed.is_empty() { break }
+
+    // The diverter needn't be in place until the fan starts.
+    station.expect_probe(with_fan or stop == :diverter_out_of_place)
+    stop_run(edit station, main_pipe, stop)
+    stops.push(stop)
+    if stops.count(each => each.counts) == 5 { listed.push(:runs_cut_short(main_pipe)) }
+    if stops.count(each => each == :no_room) == 5 { listed.push(:container_stops_runs(:food)) }
+    expect station.sequencer.current_faults() == listed
+  }
+
+  if listed.is_empty() { station.expect_probe() }
+  station.wait(5m)
+  expect station.plant.emptied
+    == if listed.has(:container_stops_runs(:food)) {
+      [south_paper]
+    } else {
+      [south_paper, south_food]
+    }
 }

@@ -8,7 +8,7 @@ import ./src/ages { Ages }
 import ./src/network { BadNetwork, Branch, BranchId, Inlet, InletId, Kind, Network }
 import ./src/openings { Openings }
 import ./src/pipe { BranchState, Pipe }
-import ./src/planner { Planner, can_flush }
+import ./src/planner { Planner, Probe, can_flush }
 import ./src/report { Report }
 import ./src/rules {
   are_inlets_shut, confirms_container, ends_before_quiet_hours, has_room, holds_only, includes,
@@ -498,6 +498,23 @@ export fn Sequencer.step(edit self, report: Report) -> Instructions {
 
   // **Nothing beyond a suspected blockage is emptied.**
   claim if result.air_valve is some(branch) { not is_cut_off(@network, @pipe.branches, branch) }
+
+  // **A probe stays wanted** until a run on its branch finishes or stalls, or a newer one replaces
+  // it. A stall calls for a probe of the next branch toward the station.
+  claim if (old @run) is some(run) {
+    has_stalled =
+      @pipe.branches[run.branch].is_suspect and not (old @pipe.branches)[run.branch].is_suspect
+    has_finished = @run is none and result.hold is none
+    if has_stalled and @network.branches[run.branch].parent is some(parent) {
+      @planner.probe == Probe { kind: run.kind, branch: parent }
+    } else if (has_stalled or has_finished) and (old @planner.probe)?.branch == run.branch {
+      @planner.probe is none
+    } else {
+      @planner.probe == old @planner.probe
+    }
+  } else {
+    @planner.probe == old @planner.probe
+  }
 
   // **Equipment that doesn't confirm an order in time stops the run.** It's listed as a fault,
   // unless the same report stops the run for another reason.

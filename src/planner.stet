@@ -42,7 +42,7 @@ pub type Planner {
   // The inlets that were put in a run, and haven't been opened since.
   passed_over: Set<InletId> = Set(),
   opened_at: Map<InletId, Duration> = Map(),
-  probe: Probe? = none,
+  pub readonly probe: Probe? = none,
   // The branches before this one have had their try at a flush since the last run with inlets.
   next_flush: BranchId = 0,
   // Every other run with inlets goes by turn, so that no number of requests can starve an inlet.
@@ -50,7 +50,7 @@ pub type Planner {
 }
 
 // A run with no inlets, to find out whether air can get through a branch.
-type Probe { kind: Kind, branch: BranchId }
+pub data Probe { kind: Kind, branch: BranchId }
 
 pub spec fn Planner.fits(self, network: Network) -> Bool {
   (every id in @turns { 0 <= id < network.inlets.size })
