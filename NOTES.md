@@ -33,6 +33,8 @@
 12. **An inlet that's out of service is never told to be open.**
 13. **It stays out** through every stop, reset and saved restart, until it's put back.
 14. **Taking inlets out is optional.** With every inlet in service, no answer is changed by it.
+15. **No other run starts while a wanted probe could,** yet its retries keep no inlet waiting for
+    ever.
 
 ## Other rules
 - Each branch has an air valve at its far end, and each kind has one container.
@@ -41,6 +43,9 @@
 - While waste is stuck behind a blockage, the other branches go on with its kind alone, since it can
   come loose. The other kinds wait until the blockage is cleared and flushed.
 - A cleared branch with no waste on record isn't flushed, and any kind may run through it next.
+- A stall calls for a *probe* of the next branch toward the station, with the stalled run's kind. It
+  stays wanted, and goes first whenever it can start, until a run of any kind on its branch finishes
+  or stalls. A newer probe replaces it. While it can't start, other runs go on.
 - A dead fan looks like a blockage, and is traced all the way to the main pipe. Each branch that was
   suspected on the way has to be cleared by name.
 - Air that keeps faltering is a suspected blockage too, once proving or flushing has taken twice its
@@ -60,6 +65,7 @@
 - That fifth stop shows `no_room` too, and lists `container_stops_runs`. No run of its kind starts,
   and the other kinds carry on unless its waste is on record. Among holds it comes after the
   branch's fault, and before an inlet's.
+- A probe's stops count toward either five with the fan off too.
 - An inlet is passed over if its run ends, or runs out of room or time, before it's opened. When its
   turn next comes it goes first, and its nearer neighbours wait.
 - The fan stops between runs, and the diverter only moves once the air is still.

@@ -123,6 +123,12 @@ For every network, and every sequence of reports and operator's calls:
   fast air, with its branch's air valve the only one open, and none may be late.
 - **Nothing beyond a suspected blockage is emptied.** Only clearing that very branch lifts a
   suspicion, and a restart restores the states that it's given.
+- **A probe is never dropped.** A run that gets its branch suspected calls for a probe of the next
+  one toward the station. That's wanted until a run on its branch finishes or stalls, a newer probe
+  replaces it, or the program restarts. While no blockage, other kind, fault, lack of room or quiet
+  hours stand in its way, a station at rest starts it, and no other run starts. Each try that's
+  stopped lists a fault or counts toward one, unless quiet hours, a blockage or another kind's waste
+  stopped it.
 - **In quiet hours,** and for one `max_report_gap` before them, every report is answered with the
   fan off and every valve shut. A run with inlets only starts if there's time before them for the
   slowest start, one inlet and its flush.
@@ -148,10 +154,11 @@ For every network, and every sequence of reports and operator's calls:
   lining up, and an inlet opening or closing during a run, each by the station's own timeout. It's
   listed as a fault, unless the same report stops the run for another reason. An inlet that's called
   back, because the air slowed or it was taken out, is only timed on closing.
-- **A branch is listed at its fifth run that's cut short** by a failed report or signal with the fan
-  on, counted as NOTES.md says.
-- **A container is listed at the fifth run that's stopped for no room in it** with the fan on, since
-  the last finished flush of its kind, reset or restart. No run of that kind then starts.
+- **A branch is listed at its fifth run that's cut short** by a failed report or signal, with the
+  fan on or in a probe, counted as NOTES.md says.
+- **A container is listed at the fifth run that's stopped for no room in it,** with the fan on or in a
+  probe, since the last finished flush of its kind, reset or restart. No run of that kind then
+  starts.
 - **What's listed as a fault isn't used again** until `reset_faults`, and `resume_in_full` restores
   the list in its order. Only the three rules above ever add to it.
 - **An inlet that stays full is warned of.** `unemptied_inlets` has just those that have been told
@@ -172,7 +179,8 @@ None of them rests on a check at run time.
   the end, and that with sound equipment waste only outlasts its limit by its wait in the queue.
 - That the fan is told to stop and the air valve to close whenever a run ends or is stopped.
 - That a request may jump after a start and after every run that went by turn, and that it waits for
-  a probe and for a flush's first try.
+  a flush's first try.
+- That the inlets get their turn in the end, when a probe keeps being stopped.
 - That a run goes on past an inlet that's out of service.
 - That an inlet that isn't requested goes on record at no more than its level.
 - That an inlet rests after it's told to open, that a stopped run is followed by the
@@ -180,7 +188,7 @@ None of them rests on a check at run time.
 - That leftover waste gets flushed.
 - That the record doesn't run so high that a container with room is called full. One with no more
   than `flush_room_litres` still can be, and so can any while the waste can't be flushed.
-- Noticing and tracing blockages, and which `hold` the operator is shown.
+- Noticing blockages, and which `hold` the operator is shown.
 - How many litres are recorded for an inlet that opens by itself, and that a smaller fall in level,
   or one that's seen with the valve closed, isn't taken for a spill.
 - That saving as seldom as the table above says is enough.

@@ -2,6 +2,7 @@
 
 import ./cut_short { Stop, stop_run }
 import ./fork { main_pipe, north, north_food, south_food, south_paper }
+import ./src/samples
 import ./src/situation { Fault }
 import ./station { Station, stopped }
 
@@ -87,6 +88,62 @@ test "a probe that's always stopped gets its branch listed, and is tried again a
   station.expect_probe()
 }
 
+test "a container that stops every probe before its fan starts is listed, and other kinds go on" {
+  var station = after_stall([80, 80, 80])
+  for _ in 0..5 {
+    station.expect_probe()
+    stop_run(edit station, main_pipe, :no_room)
+  }
+
+  expect station.sequencer.current_faults() == [:container_stops_runs(:food)]
+
+  station.wait(5m)
+  expect station.plant.emptied == [south_paper]
+}
+
+test "a probe whose air valve is stuck lets the inlets go, and is tried again after a reset" {
+  var station = after_stall([80, 80, 0])
+  station.plant.jammed_air_valves = [main_pipe]
+  station.wait(5m)
+  expect station.plant.emptied == [south_food]
+
+  station.sequencer.reset_faults()
+  station.expect_probe()
+}
+
+test "a restart forgets a probe" {
+  var station = after_stall([80, 80, 0])
+  station.expect_probe()
+  station.miss_two_reports()
+  station.restart()
+  station.wait(5m)
+  expect station.plant.emptied == [south_food] and station.plant.fan_starts == 2
+}
+
+test "a probe that has to wait ends with another kind's run on its branch, or with a newer probe" {
+  var station = Station.new([samples.yard_food])
+  station.plant.plugged = [samples.yard, samples.south]
+  _ = station.wait_for_run()
+  expect station.wait_for_end() == :blockage(samples.yard)
+
+  station.plant.is_docked[0] = false
+  (inlet, fan_starts) = each((samples.north_paper, 2), (samples.south_paper, 3))
+  station.plant.fill(inlet, 80)
+  station.wait(5m)
+  station.plant.dock_empty(:food)
+  station.wait(5m)
+  expect station.plant.fan_starts == fan_starts
+}
+
+test "a probe that stalls isn't tried again once its branch is cleared" {
+  var station = after_stall([80, 0, 0])
+  station.plant.plugged = [main_pipe]
+  station.wait(5m)
+  station.unplug(main_pipe)
+  station.wait(5m)
+  expect station.plant.fan_starts == 2
+}
+
 // How each try is stopped, and whether its fan has started.
 type Tries = List<(Stop, Bool)> where it.size <= 30
 
@@ -94,13 +151,13 @@ test "however a probe is stopped, it goes first, and the inlets still get their 
   tries: Tries,
 ) {
   set_time_limit(120s)
-  var station = after_stall([80, 80, 0]), stops = List<Stop>(), listed = List<Fault>()
+  var station = after_stall([80, 80, 80]), stops = List<Stop>(), listed = List<Fault>()
   station.sequencer.request_inlet(south_paper)
   for (stop, with_fan) in tries {
     if not listed.is_empty() { break }
 
-    // The diverter needn't be in place until the fan starts.
-    station.expect_probe(with_fan or stop == :diverter_out_of_place)
+    // The diverter and main's own air valve needn't be in place until the fan starts.
+    station.expect_probe(with_fan or stop is :diverter_out_of_place | :air_valve_out_of_place)
     stop_run(edit station, main_pipe, stop)
     stops.push(stop)
     if stops.count(each => each.counts) == 5 { listed.push(:runs_cut_short(main_pipe)) }

@@ -51,9 +51,10 @@ pub type Sequencer {
   requests: List<InletId> = [],
   out_of_service: List<InletId> = [],
   faults: List<Fault> = [],
-  // For each branch, how many runs a failed signal has stopped with the fan on since its flush.
+  // For each branch, how many runs a failed signal has stopped since its flush. Only probes and
+  // runs with the fan on count.
   stop_counts: List<Int>,
-  // For each kind, how many runs a lack of room has stopped with the fan on since its flush.
+  // For each kind, how many such runs a lack of room has stopped since its flush.
   no_room_counts: [Int; 3] = [0; 3],
   run: Run? = none,
   last_end: RunEnd? = none,
@@ -157,22 +158,27 @@ spec fn Sequencer.takes_turn_toward(self, before: Planner, id: InletId) -> Bool 
     and (first == id or @planner.moves_up(before, id))
 }
 
-// A run has started that takes a turn toward this inlet. Or else it's a probe, a flush or a
-// request's jump, which has now used up its right to go ahead of the inlets.
+// A run has started that takes a turn toward this inlet. Or else it's the wanted probe, or a flush
+// or a request's jump that has now used up its right to go ahead of the inlets.
 spec fn Sequencer.brings_turn_nearer(self, before: Planner, id: InletId) -> Bool {
   run = @run else return false
   if run.waiting.is_empty() {
-    return before.may_flush_first(run.branch) and not @planner.may_flush_first(run.branch)
+    return @is_probing()
+      or (before.may_flush_first(run.branch) and not @planner.may_flush_first(run.branch))
   }
 
   @takes_turn_toward(before, id) or (before.may_jump and not @planner.may_jump)
 }
 
-// The branch's run had the fan on, and is now stopped for one of the reasons that count.
+spec fn Sequencer.is_probing(self) -> Bool {
+  @run is some(run) and @planner.probe == Probe { kind: run.kind, branch: run.branch }
+}
+
+// The branch's run had the fan on or was a probe, and is now stopped for a reason that counts.
 spec fn Sequencer.is_cut_short(self, branch: BranchId, hold: Hold?) -> Bool {
   @run is some(run)
     and run.branch == branch
-    and run.needs_fan()
+    and (run.needs_fan() or @is_probing())
     and hold is some(reason)
     and reason is :late_report
       | :bad_report
@@ -182,9 +188,12 @@ spec fn Sequencer.is_cut_short(self, branch: BranchId, hold: Hold?) -> Bool {
       | :no_air_reading
 }
 
-// The kind's run had the fan on, and is now stopped for no room.
+// The kind's run had the fan on or was a probe, and is now stopped for no room.
 spec fn Sequencer.is_stopped_by_container(self, kind: Kind, hold: Hold?) -> Bool {
-  @run is some(run) and run.kind == kind and run.needs_fan() and hold is some(:no_room(_))
+  @run is some(run)
+    and run.kind == kind
+    and (run.needs_fan() or @is_probing())
+    and hold is some(:no_room(_))
 }
 
 // The inlet that the last answer told to be open, and that the report confirms so.
@@ -514,6 +523,25 @@ export fn Sequencer.step(edit self, report: Report) -> Instructions {
     }
   } else {
     @planner.probe == old @planner.probe
+  }
+
+  // **No other run starts while it could,** and a station at rest starts it.
+  claim if (old @run) is none and @run is some(run) {
+    @is_probing() == (old @planner).can_probe(@situation(report))
+      and if @is_probing() { run.waiting.is_empty() }
+  }
+
+  claim if (old self).is_free_to_start(report) and (old @planner).can_probe(@situation(report)) {
+    @is_probing()
+  }
+
+  // Each try that leaves it wanted counts toward a five, or is stopped by what would also keep it
+  // from starting.
+  claim if (old self).is_probing() and (old @run) is some(run) and result.hold is some(hold) {
+    @stop_counts[run.branch] > (old @stop_counts)[run.branch]
+      or @no_room_counts[Int(run.kind)] > (old @no_room_counts)[Int(run.kind)]
+      or (hold is :fault(fault) and @faults.has(fault))
+      or hold is :quiet_hours | :blockage(_) | :other_waste(_)
   }
 
   // **Equipment that doesn't confirm an order in time stops the run.** It's listed as a fault,
@@ -921,12 +949,14 @@ fn Sequencer.continue_run(edit self, take run: Run, report: Report) -> Hold? {
     }
     :flushed => {
       @pipe.mark_flushed(@network, run.branch)
+      @planner.settle_probe(run.branch)
       @stop_counts[run.branch] = 0
       @no_room_counts[Int(run.kind)] = 0
       none
     }
     :stalled => {
       @pipe.set_suspect(run.branch, true)
+      @planner.settle_probe(run.branch)
       if @network.branches[run.branch].parent is some(parent) {
         @planner.request_probe(run.kind, parent)
       }
@@ -950,7 +980,9 @@ fn Sequencer.continue_run(edit self, take run: Run, report: Report) -> Hold? {
 fn Sequencer.count_stop(edit self, run: Run, reason: Hold) {
   proved require @run is none and run.fits(@network) and run.avoids(@faults)
 
-  if not run.needs_fan() { return }
+  // A probe goes first every time, so one that never gets as far as the fan could starve the
+  // inlets.
+  if not run.needs_fan() and not @planner.wants_probe(run.kind, run.branch) { return }
   if reason.is_signal_failure() {
     @stop_counts[run.branch] += 1
     if @stop_counts[run.branch] == max_stops { @faults.push(:runs_cut_short(run.branch)) }

@@ -42,6 +42,7 @@ pub type Planner {
   // The inlets that were put in a run, and haven't been opened since.
   passed_over: Set<InletId> = Set(),
   opened_at: Map<InletId, Duration> = Map(),
+  // It's wanted until a run on its branch finishes or stalls.
   pub readonly probe: Probe? = none,
   // The branches before this one have had their try at a flush since the last run with inlets.
   next_flush: BranchId = 0,
@@ -72,6 +73,16 @@ pub fn Planner.note_opened(edit self, inlet: InletId, uptime: Duration) {
 // side branches too.
 pub fn Planner.request_probe(edit self, kind: Kind, branch: BranchId) {
   @probe = Probe { kind, branch }
+}
+
+// A probe goes first whenever it can, so any run of its kind and branch is that probe.
+pub fn Planner.wants_probe(self, kind: Kind, branch: BranchId) -> Bool {
+  @probe == Probe { kind, branch }
+}
+
+// A run on the branch has finished or stalled, which is all that a probe of it could show.
+pub fn Planner.settle_probe(edit self, branch: BranchId) {
+  if @probe?.branch == branch { @probe = none }
 }
 
 // A run uses up its inlets' turns even if it fails, or one faulty branch would get every turn. But
@@ -105,7 +116,6 @@ pub fn Planner.note_started(edit self, plan: Plan) {
 
   @passed_over.extend(plan.inlets)
   @next_flush = if plan.inlets.is_empty() { plan.branch + 1 } else { 0 }
-  if @probe?.branch == plan.branch { @probe = none }
   if not plan.inlets.is_empty() { @may_jump = not plan.is_jump }
 }
 
@@ -129,6 +139,8 @@ pub fn Planner.choose(self, now: Situation) -> Choice {
     plan.inlets.is_empty() or @honours_requests(now, plan.inlets, plan.is_jump)
   }
 
+  claim @can_probe(now) == (result is :start(plan) and @wants_probe(plan.kind, plan.branch))
+  claim if @can_probe(now) and result is :start(plan) { plan.inlets.is_empty() }
   claim every branch in 0..now.network.branches.size {
     if can_flush(now, branch) { result is :start(_) }
   }
@@ -140,7 +152,7 @@ pub fn Planner.choose(self, now: Situation) -> Choice {
   claim every id in @turns {
     if @can_empty(now, id) and result is :start(plan) {
       if plan.inlets.is_empty() {
-        @may_flush_first(plan.branch)
+        @wants_probe(plan.kind, plan.branch) or @may_flush_first(plan.branch)
       } else if plan.is_jump {
         @may_jump
       } else {

@@ -13,11 +13,12 @@ pub type Fault =
   | inlet_stuck(InletId)
   | air_valve_stuck(BranchId)
   | diverter_stuck(Kind)
-  // Failed reports or signals stopped five of this branch's runs with the fan on, and no flush was
-  // finished in between. The cause may be anywhere, and each stop's hold has named it.
+  // Failed reports or signals stopped five of this branch's runs, with the fan on or in a probe,
+  // and no flush was finished in between. The cause may be anywhere, and each stop's hold has named
+  // it.
   | runs_cut_short(BranchId)
-  // This kind's container stopped five runs for no room with the fan on, and no flush of the kind
-  // was finished in between. Its dock switch or its gauge may fail under suction.
+  // This kind's container stopped five runs for no room, with the fan on or in a probe, and no
+  // flush of the kind was finished in between. Its dock switch or its gauge may fail under suction.
   | container_stops_runs(Kind)
 
 pub fn Fault.fits(self, network: Network) -> Bool {

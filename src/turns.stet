@@ -77,6 +77,15 @@ spec fn can_reach(now: Situation, id: InletId) -> Bool {
 pub spec fn can_flush(now: Situation, branch: BranchId) -> Bool {
   state = now.pipe.branches.get(branch) else return false
   :only(kind) = state.waste else return false
+  can_run_without_inlets(now, kind, branch)
+}
+
+// A probe is wanted, and no rule stands in its way.
+pub spec fn Planner.can_probe(self, now: Situation) -> Bool {
+  @probe is some(probe) and can_run_without_inlets(now, probe.kind, probe.branch)
+}
+
+spec fn can_run_without_inlets(now: Situation, kind: Kind, branch: BranchId) -> Bool {
   now.allows(kind, branch)
     and not now.faults.has(:air_valve_stuck(branch))
     and not now.faults.has(:runs_cut_short(branch))
@@ -141,10 +150,8 @@ pub spec fn Planner.serves_up_to(self, inlets: [InletId], id: InletId) -> Bool {
   }
 }
 
-// A probe is waiting, or the branch hasn't had its try at a flush since the last run with inlets.
-pub spec fn Planner.may_flush_first(self, branch: BranchId) -> Bool {
-  @probe?.branch == branch or branch >= @next_flush
-}
+// The branch hasn't had its try at a flush since the last run with inlets.
+pub spec fn Planner.may_flush_first(self, branch: BranchId) -> Bool { branch >= @next_flush }
 
 // When some inlets go to the back, each of the others moves up by those that were ahead of it.
 proof fn others_move_up(turns: [InletId], served: [InletId], id: InletId) {
