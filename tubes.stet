@@ -174,6 +174,21 @@ spec fn Sequencer.is_probing(self) -> Bool {
   @run is some(run) and @planner.probe == Probe { kind: run.kind, branch: run.branch }
 }
 
+// The run has had one more report since `before`. Only finishing or stalling changes the probe.
+spec fn Sequencer.wants_probe_after(self, before: Sequencer, run: Run, hold: Hold?) -> Bool {
+  branch = @network.branches.get(run.branch) else return false
+  earlier = before.pipe.branches.get(run.branch) else return false
+  has_stalled = @pipe.branches[run.branch].is_suspect and not earlier.is_suspect
+  has_finished = @run is none and hold is none
+  if has_stalled and branch.parent is some(parent) {
+    @planner.probe is some(probe) and probe.kind == run.kind and probe.branch == parent
+  } else if (has_stalled or has_finished) and before.planner.probe?.branch == run.branch {
+    @planner.probe is none
+  } else {
+    @planner.probe == before.planner.probe
+  }
+}
+
 // The branch's run had the fan on or was a probe, and is now stopped for a reason that counts.
 spec fn Sequencer.is_cut_short(self, branch: BranchId, hold: Hold?) -> Bool {
   @run is some(run)
@@ -511,16 +526,7 @@ export fn Sequencer.step(edit self, report: Report) -> Instructions {
   // **A probe stays wanted** until a run on its branch finishes or stalls, or a newer one replaces
   // it. A stall calls for a probe of the next branch toward the station.
   claim if (old @run) is some(run) {
-    has_stalled =
-      @pipe.branches[run.branch].is_suspect and not (old @pipe.branches)[run.branch].is_suspect
-    has_finished = @run is none and result.hold is none
-    if has_stalled and @network.branches[run.branch].parent is some(parent) {
-      @planner.probe == Probe { kind: run.kind, branch: parent }
-    } else if (has_stalled or has_finished) and (old @planner.probe)?.branch == run.branch {
-      @planner.probe is none
-    } else {
-      @planner.probe == old @planner.probe
-    }
+    @wants_probe_after(old self, run, result.hold)
   } else {
     @planner.probe == old @planner.probe
   }
@@ -697,6 +703,13 @@ export fn Sequencer.step(edit self, report: Report) -> Instructions {
     @ages.follow(old @ages, @network, report, (old self).seen_emptied(report))
   } else {
     @ages == old @ages
+  }
+
+  // The claims rest on what these do, and they're too long for the prover to open unasked.
+  proof {
+    unfold Sequencer.continue_run
+    unfold Sequencer.count_stop
+    unfold Sequencer.start_run
   }
 
   if report.covers_inlets(@network) {
@@ -892,6 +905,15 @@ fn Sequencer.start_run(edit self, report: Report) -> Hold? {
     (old @planner).honours_requests(@situation(report), run.waiting, not @planner.may_jump)
   }
 
+  claim if @run is some(run) {
+    @is_probing() == (old @planner).can_probe(@situation(report))
+      and if @is_probing() { run.waiting.is_empty() }
+  }
+
+  claim if (old self).is_free_to_start(report) and (old @planner).can_probe(@situation(report)) {
+    @is_probing()
+  }
+
   if @last_end?.hold is some(hold) and @has_just_ended(report, @settings.restart_delay) {
     return hold
   }
@@ -928,6 +950,18 @@ fn Sequencer.continue_run(edit self, take run: Run, report: Report) -> Hold? {
     added * 100 >= inlet.capacity_litres * report.inlets[id].level_percent
       and (if @requests.has(id) { added >= inlet.capacity_litres })
       and has_room(report, inlet.kind, recorded_litres(@pipe.branches))
+  }
+
+  claim @wants_probe_after(old self, old run, result)
+  claim every branch, before in old @pipe.branches {
+    keeps_waste(before, @pipe.branches[branch])
+      or ((old run).branch == branch
+        and (old run).is_flushed_by(report, @settings, @network, @out_of_service))
+  }
+
+  claim if @open_inlet() is some(id) {
+    are_inlets_shut(report, @out_of_service, id)
+      and ((old run).open_inlet() is none or (old run).open_inlet() == id)
   }
 
   // No flush ends at a report that reveals a spill.

@@ -249,6 +249,7 @@ pub fn Run.advance(edit self, now: Situation) -> Progress {
     }
   }
 
+  claim result is not :stopped(:mixed_waste | :air_not_still)
   claim if (old self).has_room_for_none(now) and result is :going {
     @stage == :proving and not @has_proved_airflow(now.settings)
   }
