@@ -1,13 +1,9 @@
 # Notes
 
 ## Open questions
-1. Should the network carry on while an inlet that's out of service shows its valve moving or open?
-   It doesn't, since that would break rules 1 and 3. So a bolted valve whose switch is stuck at
-   either still holds up the network, until it's reported closed or without a signal.
-2. Is it a spill if the level falls in an inlet that's out of service and has no signal? It's taken
-   to be one, for rule 1, since the valve may have opened before it was bolted or while it was
-   worked on. If the crew emptied it by hand, that costs a flush, or a write-off if another kind was
-   running.
+1. Should a probe give way if it can never end between two quiet hours? It doesn't, since such stops
+   don't count and a probe goes first. So rule 15 needs a working day that's longer than a probe,
+   which with the default settings takes up to twice its branch's `flush_time` and two minutes.
 
 ## Rules that must always hold
 1. **Kinds stay apart.** No inlet is opened while another kind of waste may still be in the pipe.
@@ -77,6 +73,10 @@
 - One valve anywhere that isn't confirmed closed, even for lack of a signal, holds up the whole
   network. The exception is an inlet that's out of service and has no signal. It's taken to be
   bolted shut, whatever it last showed.
+- An inlet that's out of service and shows its valve moving or open holds up the network, even if
+  it's bolted, until it's reported closed or without a signal.
+- A fall in the level of a silent inlet that's out of service is a spill like any other, since the
+  valve may have opened before it was bolted or while it was worked on.
 - An inlet that's out of service is never due or taken along, and shows no hold for waiting. Its
   age, its fault and its warning go on as usual, and its request waits without holding up later
   ones.

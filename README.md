@@ -70,10 +70,12 @@ isn't counted in the ages,** and nor is the time between the last save and the s
 that much older than it reads. A limit says when an inlet becomes due, and it then waits for its
 turn. So make `before_quiet_hours` long enough for all the evening's runs.
 
-**An inlet that's out of service and has no signal is taken to be shut.** So if its valve has lost
-its signal, bolt it before you take it out, and go on reporting its level. One that's shown moving
-or open still holds up the whole network. Taking an inlet out only takes effect at the next `step`,
-so have the crew wait for that and see it closed. It isn't a lock on the valve.
+**An inlet that's out of service and has no signal is taken to be shut,** even if it was last seen
+open. So if its valve has lost its signal, bolt it before you take it out, and go on reporting its
+level. One that's shown moving or open still holds up the whole network. Taking an inlet out only
+takes effect at the next `step`, so have the crew wait for that and see it closed. It isn't a lock
+on the valve or the fan: **the fan can start on a branch while a crew has a silent valve open.** And
+the three older ways to resume put it back in service, so that it may be opened within seconds.
 
 The crew has to leave nothing in a branch that it clears. Unless the branch has waste on record, it
 isn't flushed before the next kind runs through it.
@@ -207,9 +209,11 @@ of 1,000 branches, a step takes about 30 ms, or 70 ms if they're all requested.
 ## What it can't notice
 
 If an inlet opens by itself and no report shows it, its waste isn't on record, and another kind may
-follow it. That happens if it opens and shuts between two reports that are on time. While its valve
-has no signal or no reports come, it happens if no report shows its level more than
-`level_noise_percent` below the trusted one, as when it has filled up again by the end of a gap.
+follow it. That happens if it opens and shuts between two reports that are on time, however far
+its level falls. While its valve has no signal or no reports come, it happens if no report shows its
+level more than `level_noise_percent` below the trusted one, as when it has filled up again by the
+end of a gap. It also happens if the valve's signal returns before its level can be read, even by
+one report.
 
 The network doesn't wait for a silent inlet that's out of service. If that one has spilled and its
 level can't be read either, another kind may run before the fall is seen. So if the crew finds that
@@ -220,3 +224,26 @@ program stopped. So waste that was put in after that save, and then spilled, is 
 level ends up more than the noise below the saved one. Even then, only the saved level's litres may
 be recorded. A level that fell in that minute for another reason is taken for a spill. After
 `resume`, which has no levels, every spill while the program was down is missed.
+
+## Other limits
+
+- A run that's stopped before its fan starts counts toward no fault, unless it's a probe. So if
+  every report is late, runs are begun without end. Each shows its hold.
+- Emptying a silent inlet by hand counts as a spill. During another kind's run, that holds up
+  everything for a write-off.
+- Waste on record keeps the other kinds out everywhere, even while it can't be flushed because of a
+  suspected blockage, or a listed branch or container.
+- A flush that's stopped needs room again for waste that has already arrived. So one late report can
+  hold up every kind until a nearly full container is changed.
+- An inlet that shows moving for one report puts its kind on record, even at 0%. During another
+  kind's run, that too needs a write-off.
+- A probe waits for its own kind's container, and other kinds don't wait for a probe that can't
+  start. They may run into the blockage, and get a sound branch suspected.
+- Nearer neighbours that aren't due can take the time or the room that a run's own inlet needed,
+  even a requested one. It then waits for a later run, which may be after quiet hours.
+- One bad reading changes an age for good. A stray 0% starts it again, and a stray uptime can add
+  weeks to it.
+- An inlet that's clogged below `due_percent` is never warned of, and its age starts again at each
+  opening.
+- A probe that takes longer than the time between two quiet hours is tried every morning, and keeps
+  all other runs out.

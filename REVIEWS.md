@@ -1,5 +1,8 @@
 # Reviews
 
+Bugs 1 to 3 have since been fixed, as have point 11 and the container in point 4. The owner has
+chosen to keep the other points as they are, and README.md gives them.
+
 ## 2027-01-07, after inlets could be taken out of service
 
 One bug was found. The program is unchanged.
