@@ -185,6 +185,8 @@ pub spec fn Run.follows(
 }
 
 pub fn Run.start(take plan: Plan, uptime: Duration) -> Run {
+  claim result.first_room is none
+
   Plan { kind, branch, inlets, .. } = take plan
   Run {
     kind,
@@ -250,6 +252,7 @@ pub fn Run.advance(edit self, now: Situation) -> Progress {
   }
 
   claim result is not :stopped(:mixed_waste | :air_not_still)
+  claim @first_room == old @first_room or @open_inlet() is not none
   claim if (old self).has_room_for_none(now) and result is :going {
     @stage == :proving and not @has_proved_airflow(now.settings)
   }
