@@ -58,7 +58,7 @@ Free it with `tubes_drop_Sequencer`, and use it from one thread at a time. A lis
 is only valid until the next call that changes the sequencer, and isn't yours to free.
 
 A report can't say that a level is unknown. While a level sensor gives no reading, repeat its last
-good level, since a made-up one can pass for a spill when the real one comes back. If that level
+good level, since a made-up one can pass for a spill, whether it's too low or too high. If that level
 isn't due, the inlet only calls for a run by its age, and at 0% it has none. So request it until the
 sensor is mended.
 
