@@ -199,7 +199,7 @@ None of them rests on a check at run time.
   the demo prints.
 
 The tests run the library against a simulated plant that fails on any harm.
-[mishaps.tests](mishaps.tests) generates districts of up to 24 inlets, their settings, and days of
+[mishaps.tests](tests/mishaps.tests) generates districts of up to 24 inlets, their settings, and days of
 jams, blockages, lost signals, late and malformed reports and restarts, after which everything has
 to get emptied. It also leaves in faults that come back in every run, which mustn't starve an inlet
 that can be reached. Nor may endless requests, and no mishap may lose one or put an inlet back in

@@ -1,11 +1,11 @@
-import ./plant { Plant }
 import ./src/quiet_hours { QuietHours }
 import ./src/report { InletReport }
 import ./src/samples {
   main_other, main_pipe, north, south, yard, north_far_food, north_near_food, north_paper,
   south_food, south_paper, yard_food,
 }
-import ./station { Station, stopped }
+import ./tests/helpers/plant { Plant }
+import ./tests/helpers/station { Station, stopped }
 
 const all_inlets = [0, 1, 2, 3, 4, 5, 6]
 

@@ -1,10 +1,10 @@
 // Probes that are stopped before they've shown whether their branch is blocked.
 
+import /src/samples
+import /src/situation { Fault }
 import ./cut_short { Stop, stop_run }
-import ./fork { main_pipe, north, north_food, south_food, south_paper }
-import ./src/samples
-import ./src/situation { Fault }
-import ./station { Station, stopped }
+import ./helpers/fork { main_pipe, north, north_food, south_food, south_paper }
+import ./helpers/station { Station, stopped }
 
 // A second passes in a district whose main pipe is partly blocked.
 fn Station.falter(edit self) {

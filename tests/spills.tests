@@ -1,8 +1,8 @@
 // Inlets whose levels rise and fall while their valves have no signal.
 
-import ./fork { north, north_food, south_paper }
-import ./src/pipe { BranchState }
-import ./station { Station, stopped }
+import /src/pipe { BranchState }
+import ./helpers/fork { north, north_food, south_paper }
+import ./helpers/station { Station, stopped }
 
 // North's inlet was seen closed at this level, and its valve now has no signal.
 fn silent_from(level: u8, is_out: Bool) -> Station {

@@ -1,11 +1,11 @@
 // What a station still knows after its program has been down.
 
-import ./fork { north, north_food, south, south_food, south_paper }
-import ./src/pipe { BranchState }
-import ./src/settings { Settings }
-import ./src/situation { Fault }
-import ./station { Station }
-import ./tubes { Sequencer }
+import /src/pipe { BranchState }
+import /src/settings { Settings }
+import /src/situation { Fault }
+import /tubes { Sequencer }
+import ./helpers/fork { north, north_food, south, south_food, south_paper }
+import ./helpers/station { Station }
 
 test "what falls from an inlet while the program is down is flushed before another kind runs" {
   var station = fork.with_levels([0, 0, 60])

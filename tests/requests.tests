@@ -1,13 +1,13 @@
 // Inlets that the operator asks to have emptied.
 
-import ./fork { north, north_food, south, south_food, south_paper }
-import ./plant { Plant }
-import ./src/network { Branch, Inlet }
-import ./src/report { Report }
-import ./src/samples { north_far_food, north_near_food }
-import ./src/settings { Settings }
-import ./station { Station, stopped }
-import ./tubes { UnknownInlet }
+import /src/network { Branch, Inlet }
+import /src/report { Report }
+import /src/samples { north_far_food, north_near_food }
+import /src/settings { Settings }
+import /tubes { UnknownInlet }
+import ./helpers/fork { north, north_food, south, south_food, south_paper }
+import ./helpers/plant { Plant }
+import ./helpers/station { Station, stopped }
 
 fn with_request(inlet: Int, levels: [u8] = [0, 0, 0]) -> Station {
   var station = fork.with_levels(levels)

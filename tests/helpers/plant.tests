@@ -1,10 +1,10 @@
 // A district's equipment and waste, simulated a second at a time. It shares no logic with the
 // library, and fails the test as soon as anything harmful happens in it.
 
-import ./src/network { Branch, Inlet, Kind }
-import ./src/report { Container, Containers, InletReport, Report, Valve }
-import ./src/settings { Settings }
-import ./tubes { Instructions }
+import /src/network { Branch, Inlet, Kind }
+import /src/report { Container, Containers, InletReport, Report, Valve }
+import /src/settings { Settings }
+import /tubes { Instructions }
 
 pub const seconds_per_branch = 12
 

@@ -1,9 +1,9 @@
 // The last run before quiet hours, with equipment that's as slow as the settings allow.
 
-import ./src/report { Report }
-import ./src/samples { at_rest, yard, yard_food }
-import ./src/settings { Settings }
-import ./tubes { Instructions, Sequencer }
+import /src/report { Report }
+import /src/samples { at_rest, yard, yard_food }
+import /src/settings { Settings }
+import /tubes { Instructions, Sequencer }
 
 type Evening {
   settings: Settings,

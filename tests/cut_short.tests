@@ -1,12 +1,12 @@
 // Runs that keep being stopped with the fan on.
 
 import random
-import ./fork { north, north_food, south, south_food, south_paper }
-import ./src/pipe { BranchState }
-import ./src/samples
-import ./src/settings { Settings }
-import ./src/situation { Fault }
-import ./station { Station, stopped }
+import /src/pipe { BranchState }
+import /src/samples
+import /src/settings { Settings }
+import /src/situation { Fault }
+import ./helpers/fork { north, north_food, south, south_food, south_paper }
+import ./helpers/station { Station, stopped }
 
 test "a branch whose air valve loses its signal in every flush is listed, and left until a reset" {
   var station = fork.with_levels([80, 0, 80])

@@ -1,13 +1,13 @@
 // A sequencer that's connected to the simulated plant.
 
+import /src/network { BranchId, InletId }
+import /src/pipe { BranchState }
+import /src/report { Report }
+import /src/samples
+import /src/settings { Settings }
+import /src/situation { Fault, Hold }
+import /tubes { Instructions, Sequencer }
 import ./plant { Plant }
-import ./src/network { BranchId, InletId }
-import ./src/pipe { BranchState }
-import ./src/report { Report }
-import ./src/samples
-import ./src/settings { Settings }
-import ./src/situation { Fault, Hold }
-import ./tubes { Instructions, Sequencer }
 
 pub data Station {
   sequencer: Sequencer,

@@ -3,9 +3,9 @@
 //   station ── main ──┬── north
 //                     └── south
 
+import /src/network { Branch, Inlet }
+import /src/settings { Settings }
 import ./plant { Plant }
-import ./src/network { Branch, Inlet }
-import ./src/settings { Settings }
 import ./station { Station }
 
 pub const main_pipe = 0

@@ -1,12 +1,12 @@
 // Inlets that a crew has taken out of service.
 
-import ./fork { north, north_food, south, south_food, south_paper }
-import ./plant { Plant }
-import ./src/network { Inlet }
-import ./src/report { Valve }
-import ./src/settings { AgeLimits, Settings }
-import ./station { Station, stopped }
-import ./tubes { UnknownInlet }
+import /src/network { Inlet }
+import /src/report { Valve }
+import /src/settings { AgeLimits, Settings }
+import /tubes { UnknownInlet }
+import ./helpers/fork { north, north_food, south, south_food, south_paper }
+import ./helpers/plant { Plant }
+import ./helpers/station { Station, stopped }
 
 fn with_inlet_out(inlet: Int, levels: [u8], settings: Settings = Settings {}) -> Station {
   var station = fork.with_levels(levels, settings)

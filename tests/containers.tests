@@ -1,10 +1,10 @@
 // Containers that seem sound at rest, and show no room under suction.
 
-import ./fork { north, north_food, south, south_food, south_paper }
-import ./src/settings { Settings }
-import ./src/situation { Fault }
-import ./station { Station, stopped }
-import ./tubes { Sequencer }
+import /src/settings { Settings }
+import /src/situation { Fault }
+import /tubes { Sequencer }
+import ./helpers/fork { north, north_food, south, south_food, south_paper }
+import ./helpers/station { Station, stopped }
 
 fn Station.expect_stops_for_no_room(edit self, count: Int) {
   for _ in 0..count {

@@ -1,8 +1,8 @@
 // Inlets that stay full, however often they're opened.
 
 import random
-import ./fork { north_food }
-import ./src/settings { Settings }
+import /src/settings { Settings }
+import ./helpers/fork { north_food }
 
 test "an inlet that stays full is warned of from its third opening, until it shows less than due" {
   var station = fork.with_levels([0, 0, 0])

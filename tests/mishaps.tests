@@ -1,12 +1,12 @@
 // Generated districts, settings and days. The plant fails a test on any harm.
 
 import random { Rng }
-import ./plant { Plant, seconds_per_branch }
-import ./src/network { Branch, Inlet, Kind }
-import ./src/quiet_hours { QuietHours }
-import ./src/report { Report }
-import ./src/settings { AgeLimits, Settings }
-import ./station { Station, stopped }
+import /src/network { Branch, Inlet, Kind }
+import /src/quiet_hours { QuietHours }
+import /src/report { Report }
+import /src/settings { AgeLimits, Settings }
+import ./helpers/plant { Plant, seconds_per_branch }
+import ./helpers/station { Station, stopped }
 
 fn between(edit rng: Rng, low: Int, high: Int) -> Int { low + rng.below(high - low + 1) }
 

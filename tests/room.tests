@@ -1,12 +1,12 @@
 // How much room a container needs, when there are many litres on record.
 
-import ./fork { north, south, south_food }
-import ./plant { Load, Plant }
-import ./src/network { Inlet, Kind }
-import ./src/pipe { BranchState }
-import ./src/settings { Settings }
-import ./station { Station, stopped }
-import ./tubes { Sequencer }
+import /src/network { Inlet, Kind }
+import /src/pipe { BranchState }
+import /src/settings { Settings }
+import /tubes { Sequencer }
+import ./helpers/fork { north, south, south_food }
+import ./helpers/plant { Load, Plant }
+import ./helpers/station { Station, stopped }
 
 test "the station recovers after a truck has emptied every inlet during an outage" {
   inlets = List.filled_by(120, id => {
