@@ -4,6 +4,7 @@ import ./src/samples {
   main_other, main_pipe, north, south, yard, north_far_food, north_near_food, north_paper,
   south_food, south_paper, yard_food,
 }
+import ./tests/helpers/fork { street }
 import ./tests/helpers/plant { Plant }
 import ./tests/helpers/station { Station, stopped }
 
@@ -129,41 +130,26 @@ test "a level sensor that's stuck at full costs one opening in each rest time" {
   expect station.plant.emptied == [south_food, south_food, south_food]
 }
 
-// One branch with full food inlets of these capacities, the first of them nearest the station.
-fn street(capacities: [u32]) -> Station {
-  inlets = List.filled_by(capacities.size, id => {
-    Inlet { branch: 0, kind: :food, distance_metres: u32(id), capacity_litres: capacities[id] }
-  })
-
-  var station =
-    Station.of(Plant.new([Branch { parent: none, flush_time: 20s }], inlets, Settings {}))
-  for id in 0..inlets.size { station.plant.fill(id, 100) }
-  station
-}
-
-fn Station.finish_run(edit self) {
-  while @orders.is_fan_on { @wait(1s) }
-}
-
 test "one run empties a whole street, nearest the station first" {
-  var station = street([100, 100, 100, 100, 100])
+  var station =
+    street(List.filled(5, u8(100)), branch: fork.main_pipe, capacities: List.filled(5, u32(100)))
   station.wait_for_waste_in_pipe()
-  station.finish_run()
+  _ = station.wait_for_end()
   expect station.plant.emptied == [0, 1, 2, 3, 4]
 }
 
 test "a run goes past an inlet that there's no room for, and doesn't turn back" {
-  var station = street([100, 900, 100])
+  var station = street([100, 100, 100], branch: fork.main_pipe, capacities: [100, 900, 100])
   station.plant.free_litres[Int(Kind.food)] = 500
   station.wait_for_waste_in_pipe()
   while station.orders.is_fan_on and station.orders.inlet != 2 { station.wait(1s) }
   station.plant.dock_empty(:food)
-  station.finish_run()
+  _ = station.wait_for_end()
   expect station.plant.emptied == [0, 2]
 }
 
 test "a run's further inlets go by the room that it began with, as the container fills" {
-  var station = street(List.filled(10, u32(500)))
+  var station = street(List.filled(10, u8(100)), branch: fork.main_pipe)
   while station.plant.emptied.is_empty() or station.orders.is_fan_on {
     var report = station.plant.report()
     report.containers.food.free_litres = u32(6200 - 500 * station.plant.emptied.size)
@@ -175,7 +161,7 @@ test "a run's further inlets go by the room that it began with, as the container
 }
 
 test "a long run whose flush is cut short doesn't leave a half-empty container called full" {
-  var station = street(List.filled(40, u32(500)))
+  var station = street(List.filled(40, u8(100)), branch: fork.main_pipe)
   station.wait_for_waste_in_pipe()
   var seconds_shut = 0
   while seconds_shut < 15 {
@@ -449,10 +435,10 @@ test "an inlet without a signal holds up the network, but isn't taken to have op
 test "what falls from an inlet while it has no signal is flushed before another kind runs" {
   var station = Station.new([yard_food, south_paper])
   station.wait(1s)
-  station.plant.silent_inlets = [south_paper]
+  station.plant.inlets_without_any_signal = [south_paper]
   station.plant.force_open(south_paper)
   station.wait(10s)
-  station.plant.silent_inlets = []
+  station.plant.inlets_without_any_signal = []
   station.wait(5m)
   expect station.plant.delivered == [500, 500, 0]
 }

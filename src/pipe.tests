@@ -1,6 +1,6 @@
 import ./report { Valve }
 import ./samples {
-  district, at_rest, main_pipe, north, north_far_food, north_near_food, north_paper, south,
+  Percent, district, at_rest, main_pipe, north, north_far_food, north_near_food, north_paper, south,
   south_paper, yard, yard_food,
 }
 
@@ -58,7 +58,6 @@ test "an inlet's waste is counted once, however often its valve is seen open" {
   expect pipe.litres() == 300
 }
 
-type Percent = u8 where it <= 100
 type Noise = u8 where it <= 5
 
 test "no more than an inlet holds is counted until it's seen shut, or spills with no signal" (

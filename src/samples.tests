@@ -6,6 +6,9 @@
 import ./network { Branch, Inlet, Kind, Network }
 import ./report { Container, Containers, InletReport, Report, Valve }
 
+// A level for a test to draw.
+pub type Percent = u8 where it <= 100
+
 pub const main_pipe = 0
 pub const north = 1
 pub const yard = 2

@@ -7,6 +7,7 @@ import /src/settings { Settings }
 import /src/situation { Fault }
 import ./helpers/fork { north, north_food, south, south_food, south_paper }
 import ./helpers/station { Station, stopped }
+import ./helpers/stops { Stop, stop_run }
 
 test "a branch whose air valve loses its signal in every flush is listed, and left until a reset" {
   var station = fork.with_levels([80, 0, 80])
@@ -29,18 +30,6 @@ test "a branch whose air valve loses its signal in every flush is listed, and le
   expect station.plant.delivered == [800, 400, 0] and station.orders == stopped(none)
 }
 
-pub table Stop           | counts: Bool {
-  late_report            | true
-  bad_report             | true
-  inlet_not_closed       | true
-  air_valve_out_of_place | true
-  diverter_out_of_place  | true
-  no_air_reading         | true
-  quiet_hours            | false
-  no_room                | false
-  blockage               | false
-}
-
 // Keeps these food inlets full until a run is lining up, and returns its branch.
 fn Station.begin_run(edit self, inlets: [Int]) -> Int? {
   @plant.dock_empty(:food)
@@ -55,26 +44,6 @@ fn Station.begin_run(edit self, inlets: [Int]) -> Int? {
 
 fn Station.start_fan(edit self) {
   while not @orders.is_fan_on { @wait(1s) }
-}
-
-pub fn stop_run(edit station: Station, branch: Int, stop: Stop) {
-  if stop == :late_report { station.plant.uptime += 2s }
-  var report = station.plant.report()
-  match stop {
-    :late_report => {}
-    :bad_report => report.inlets = []
-    :inlet_not_closed => report.inlets[south_paper].valve = :unknown
-    :air_valve_out_of_place => report.air_valves[fork.main_pipe] = :unknown
-    :diverter_out_of_place => report.diverter = none
-    :no_air_reading => report.air_speed = none
-    :quiet_hours => report.time_of_day = 23h
-    :no_room => report.containers.food.is_docked = false
-    :blockage => station.sequencer.suspect_blockage(branch)
-  }
-
-  station.send(report)
-  expect station.orders.hold is not none
-  station.sequencer.clear_branch(branch)
 }
 
 fn Station.stop_runs_of_north(edit self, count: Int, stop: Stop) {

@@ -4,6 +4,7 @@ import random { Rng }
 import /src/network { Branch, Inlet, Kind }
 import /src/quiet_hours { QuietHours }
 import /src/report { Report }
+import /src/samples { Percent }
 import /src/settings { AgeLimits, Settings }
 import ./helpers/plant { Plant, seconds_per_branch }
 import ./helpers/station { Station, stopped }
@@ -82,7 +83,6 @@ fn Station.begin_day(edit self) {
 
 // A position in the list of inlets or of branches, which wraps around.
 type Pick = u8
-type Percent = u8 where it <= 100
 type Flaw = no_inlets | no_air_valves | bad_time_of_day
 type Outage = no_reports | malformed_reports(Flaw) | program_down
 
@@ -124,13 +124,15 @@ fn Station.inlet(self, pick: Pick) -> Int { Int(pick) % @plant.inlets.size }
 
 fn Station.branch(self, pick: Pick) -> Int { Int(pick) % @plant.branches.size }
 
-fn Station.unseen_inlets(self) -> List<Int> { @plant.silent_inlets + @plant.silent_inlet_valves }
+fn Station.unseen_inlets(self) -> List<Int> {
+  @plant.inlets_without_any_signal + @plant.inlets_without_valve_signal
+}
 
 fn Station.apply(edit self, event: Event) {
   match event {
     :fill(pick, percent) => {
       // No report would show waste that both came and went while its level couldn't be read.
-      if @plant.silent_inlets.has(@inlet(pick)) { @restore_signals() }
+      if @plant.inlets_without_any_signal.has(@inlet(pick)) { @restore_signals() }
       @plant.fill(@inlet(pick), percent)
     }
     :plug(pick) => @plant.plugged.push(@branch(pick))
@@ -143,9 +145,9 @@ fn Station.apply(edit self, event: Event) {
     :jam_diverter => @plant.is_diverter_jammed = true
     :knock_diverter(kind) => @plant.diverter = kind
     :force_open(pick) => @plant.force_open(@inlet(pick))
-    :silence_inlet(pick) => @plant.silent_inlets.push(@inlet(pick))
+    :silence_inlet(pick) => @plant.inlets_without_any_signal.push(@inlet(pick))
     :force_open_in_silence(pick) => {
-      @plant.silent_inlets.push(@inlet(pick))
+      @plant.inlets_without_any_signal.push(@inlet(pick))
       @plant.force_open(@inlet(pick))
     }
     :force_open_in_outage(pick, outage, seconds) => {
@@ -213,8 +215,8 @@ fn Station.sit_out(edit self, outage: Outage, time: Duration) {
 }
 
 fn Station.restore_signals(edit self) {
-  @plant.silent_inlets = []
-  @plant.silent_inlet_valves = []
+  @plant.inlets_without_any_signal = []
+  @plant.inlets_without_valve_signal = []
   @plant.silent_air_valves = []
   @plant.is_air_sensor_silent = false
   @watch(1s)
@@ -498,7 +500,7 @@ fn Station.do_job(edit self, job: Job, edit out: List<Int>) {
       inlet = @inlet(pick)
       @sequencer.take_out_of_service(inlet)
       out.push_unique(inlet)
-      if job is :disconnect(_) { @plant.silent_inlet_valves.push(inlet) }
+      if job is :disconnect(_) { @plant.inlets_without_valve_signal.push(inlet) }
     }
     :drop_load(pick) => if not out.is_empty() { @plant.force_open(out[Int(pick) % out.size]) }
     :put_back(pick) => if not out.is_empty() {
@@ -513,8 +515,8 @@ fn Station.do_job(edit self, job: Job, edit out: List<Int>) {
 fn Station.bolt_unseen(edit self, out: [Int]) {
   for inlet in @unseen_inlets().filter(id => out.has(id)) {
     @plant.inlet_valves[inlet] = :closed
-    @plant.silent_inlets.retain(id => id != inlet)
-    @plant.silent_inlet_valves.push_unique(inlet)
+    @plant.inlets_without_any_signal.retain(id => id != inlet)
+    @plant.inlets_without_valve_signal.push_unique(inlet)
   }
 }
 
@@ -544,7 +546,7 @@ test "no mishaps open or put back an inlet that's out, and the rest are emptied 
   settings = copy station.plant.settings
   time_for_all = settings.rest_time + (station.plant.inlets.size + 6) * 3m
   station.put_right()
-  station.plant.silent_inlet_valves = out
+  station.plant.inlets_without_valve_signal = out
   station.watch(time_for_all)
   for id, level in station.plant.levels { expect out.has(id) or level < settings.due_percent }
   expect station.requests().all(id => out.has(id)) and station.orders == stopped(none)

@@ -220,18 +220,16 @@ test "the ages start anew, and there are no requests, if a restart isn't given t
   expect station.wait_for_run() == 24h
 }
 
-// Four food inlets on north, nearest first.
-fn street(third_age: Duration) -> Station {
-  inlets =
-    List.filled_by(4, id => Inlet { ..fork.inlets[north_food], distance_metres: u32(100 + id) })
-  var station =
-    Station.of(Plant { ..Plant.new(fork.branches, inlets, daily_food), levels: [10, 10, 10, 30] })
+// The first inlet is at half its limit, the second is just short of that, and the last is full
+// enough to be taken along.
+fn with_third_inlet_aged(third_age: Duration) -> Station {
+  var station = fork.street([10, 10, 10, 30], daily_food)
   station.restart_with_ages([12h, 11h + 59m, third_age, 1h])
   station
 }
 
 test "a run for old waste takes the neighbours that are half as old, or full enough" {
-  var station = street(24h)
+  var station = with_third_inlet_aged(24h)
   expect station.wait_for_run() == 0s
   while station.plant.emptied.size < 3 {
     expect station.orders.air_valve == north
@@ -245,6 +243,6 @@ test "a run for old waste takes the neighbours that are half as old, or full eno
 }
 
 test "half of a limit calls for no run by itself" {
-  var station = street(23h)
+  var station = with_third_inlet_aged(23h)
   expect station.wait_for_run() == 1h
 }

@@ -4,7 +4,9 @@ import /src/network { Inlet }
 import /src/report { Valve }
 import /src/settings { AgeLimits, Settings }
 import /tubes { UnknownInlet }
-import ./helpers/fork { north, north_food, south, south_food, south_paper }
+import ./helpers/fork {
+  north, north_food, south, south_food, south_paper, street, with_lost_signal,
+}
 import ./helpers/plant { Plant }
 import ./helpers/station { Station, stopped }
 
@@ -101,22 +103,13 @@ test "a later request jumps the queue, past one for an inlet that's out" {
   expect station.show_until_opened([]) == south_paper
 }
 
+// The inlets of a street of three.
 const nearest = 0
 const middle = 1
 const farthest = 2
 
-// Three food inlets on north.
-fn street(levels: [u8] = [80, 80, 80]) -> Station {
-  inlets = [u32(100), 200, 300].map(distance_metres => Inlet {
-    ..fork.inlets[north_food],
-    distance_metres,
-  })
-
-  Station.of(Plant { ..Plant.new(fork.branches, inlets, Settings {}), levels })
-}
-
 test "no run takes along an inlet that's out" {
-  var station = street()
+  var station = street([80, 80, 80])
   station.sequencer.take_out_of_service(middle)
   expect station.show_until_opened([]) == nearest
   expect station.show_until_opened([]) == farthest and station.litres_on(north) == 800
@@ -132,7 +125,7 @@ test "a full inlet that's out starts no run for its neighbours" {
 }
 
 test "a run leaves out an inlet that's taken out after it was planned" {
-  var station = street()
+  var station = street([80, 80, 80])
   expect station.show_until_opened([]) == nearest
   station.sequencer.take_out_of_service(middle)
   expect station.show_until_opened([]) == farthest and station.litres_on(north) == 800
@@ -142,7 +135,7 @@ test "a run leaves out an inlet that's taken out after it was planned" {
 }
 
 test "an inlet that's put back before its run comes to it is opened as planned" {
-  var station = street()
+  var station = street([80, 80, 80])
   expect station.show_until_opened([]) == nearest
   station.sequencer.take_out_of_service(middle)
   station.wait(each(0s, 5s))
@@ -151,7 +144,7 @@ test "an inlet that's put back before its run comes to it is opened as planned" 
 }
 
 test "an open inlet that's taken out is shut at once, and its run goes on" {
-  var station = street()
+  var station = street([80, 80, 80])
   station.wait_until_open(nearest)
   station.wait(each(0s, 3s))
   station.sequencer.take_out_of_service(nearest)
@@ -161,7 +154,7 @@ test "an open inlet that's taken out is shut at once, and its run goes on" {
 }
 
 test "an inlet that's taken out before it confirms open isn't blamed, and its run opens no more" {
-  var station = street()
+  var station = street([80, 80, 80])
   station.plant.jammed_inlets = [nearest]
   station.sequencer.request_inlet(nearest)
   expect station.show_until_opened([]) == nearest
@@ -172,7 +165,7 @@ test "an inlet that's taken out before it confirms open isn't blamed, and its ru
 }
 
 test "wherever in a run an inlet is taken out, it's never told to be open and the rest are emptied" {
-  var station = street()
+  var station = street([80, 80, 80])
   inlet = each(nearest, middle, farthest)
   station.wait(each(0..50) * 1s)
   station.sequencer.take_out_of_service(inlet)
@@ -183,14 +176,6 @@ test "wherever in a run an inlet is taken out, it's never told to be open and th
 
   for id, level in station.plant.levels { expect id == inlet or level == 0 }
   expect station.plant.loads.is_empty()
-}
-
-// North's inlet was seen closed, and its valve now has no signal.
-fn with_lost_signal(levels: [u8]) -> Station {
-  var station = fork.with_levels(levels)
-  station.wait(1s)
-  station.plant.silent_inlet_valves = [north_food]
-  station
 }
 
 test "what a silent inlet has spilled goes on record once, though it's then taken out" {
@@ -206,7 +191,7 @@ test "what a silent inlet has spilled goes on record once, though it's then take
     expect station.litres_on(north) == litres
   }
 
-  station.plant.silent_inlet_valves = []
+  station.plant.inlets_without_valve_signal = []
   station.wait(1s)
   expect station.litres_on(north) == litres
 }
@@ -232,16 +217,16 @@ test "the network carries on past a silent inlet for as long as it's out" {
     expect station.orders == stopped(:inlet_not_closed(north_food))
   }
 
-  station.plant.silent_inlet_valves = []
+  station.plant.inlets_without_valve_signal = []
   station.expect_idle_for(1m)
 }
 
 test "an inlet that's out may lose its signal and get it back at any point in a run" {
-  var station = street(), undisturbed = street()
+  var station = street([80, 80, 80]), undisturbed = street([80, 80, 80])
   station.sequencer.take_out_of_service(middle)
   undisturbed.sequencer.take_out_of_service(middle)
   for second in each(0, 1)..120 {
-    station.plant.silent_inlets = if second % 2 == 0 { [middle] } else { [] }
+    station.plant.inlets_without_any_signal = if second % 2 == 0 { [middle] } else { [] }
     station.wait(1s)
     undisturbed.wait(1s)
     expect station.orders == undisturbed.orders
@@ -252,7 +237,7 @@ test "an inlet that's out may lose its signal and get it back at any point in a 
 
 test "taking out one silent inlet doesn't excuse another" {
   var station = with_inlet_out(north_food, [0, 0, 80])
-  station.plant.silent_inlets = [north_food, south_food]
+  station.plant.inlets_without_any_signal = [north_food, south_food]
   station.wait(1m)
   expect station.orders == stopped(:inlet_not_closed(south_food))
 }
@@ -271,11 +256,11 @@ test "an inlet that's out but is shown off its seat stops everything, and its wa
 }
 
 test "an open inlet that's taken out has to confirm closed before its run opens another" {
-  var station = street()
+  var station = street([80, 80, 80])
   station.wait_until_open(nearest)
   station.wait(1s)
   station.sequencer.take_out_of_service(nearest)
-  station.plant.silent_inlet_valves = [nearest]
+  station.plant.inlets_without_valve_signal = [nearest]
   for _ in 0..7 { expect station.show([]) is none }
   expect station.orders == stopped(:fault(:inlet_stuck(nearest)))
 
@@ -300,7 +285,7 @@ test "what fell from a silent inlet before it was bolted is flushed before anoth
   station.wait(5m)
   expect station.plant.delivered == [200, 400, 0]
 
-  station.plant.silent_inlet_valves = []
+  station.plant.inlets_without_valve_signal = []
   station.expect_idle_for(1m)
 }
 
@@ -312,12 +297,12 @@ test "a spill gets a whole flush, however late in its branch's run it comes to l
   clue = each(Clue.all)
   station.sequencer.take_out_of_service(middle)
   station.wait(1s)
-  station.plant.silent_inlet_valves = [middle]
+  station.plant.inlets_without_valve_signal = [middle]
   station.wait(each(1..70) * 1s)
 
   station.plant.force_open(middle)
   station.plant.inlet_valves[middle] = :closed
-  if clue != :level_falls { station.plant.silent_inlet_valves = [] }
+  if clue != :level_falls { station.plant.inlets_without_valve_signal = [] }
   if clue == :signal_returns_once_put_back { station.sequencer.put_back_in_service(middle) }
   for _ in 0..30 {
     station.wait(1s)
@@ -346,7 +331,7 @@ test "a level that falls in every flush gets its branch listed, and doesn't keep
 test "a silent inlet stays out after a restart, and the network carries on" {
   var station = with_inlet_out(north_food, [80, 0, 0])
   station.wait(each(0s, 1s))
-  station.plant.silent_inlet_valves = [north_food]
+  station.plant.inlets_without_valve_signal = [north_food]
   station.wait(1s)
   station.restart()
   expect station.inlets_out() == [north_food]
@@ -363,7 +348,7 @@ test "a run doesn't carry a silent inlet's spill to a container that has no room
   station.restart()
   station.sequencer.take_out_of_service(middle)
   station.wait(each(1s, 5s, 15s))
-  station.plant.silent_inlet_valves = [middle]
+  station.plant.inlets_without_valve_signal = [middle]
   station.plant.force_open(middle)
   station.wait(5m)
   expect station.orders == stopped(:no_room(:food)) and station.plant.delivered == [0, 0, 0]

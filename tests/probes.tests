@@ -2,9 +2,9 @@
 
 import /src/samples
 import /src/situation { Fault }
-import ./cut_short { Stop, stop_run }
 import ./helpers/fork { main_pipe, north, north_food, south_food, south_paper }
 import ./helpers/station { Station, stopped }
+import ./helpers/stops { Stop, stop_run }
 
 // A second passes in a district whose main pipe is partly blocked.
 fn Station.falter(edit self) {

@@ -69,13 +69,13 @@ test "a level that's within the noise, or wasn't saved, is no spill" {
 
 test "a saved level outlasts more restarts, until its inlet is seen" {
   var station = after_downtime(0)
-  station.plant.silent_inlets = [south_paper]
+  station.plant.inlets_without_any_signal = [south_paper]
   for _ in 0..2 {
     station.restart()
     station.wait(2m)
   }
 
-  station.plant.silent_inlets = []
+  station.plant.inlets_without_any_signal = []
   station.wait(1s)
   expect station.sequencer.branch_states()[south].waste == :only(:paper)
 }

@@ -1,17 +1,9 @@
 // Inlets whose levels rise and fall while their valves have no signal.
 
 import /src/pipe { BranchState }
-import ./helpers/fork { north, north_food, south_paper }
+import /src/samples { Percent }
+import ./helpers/fork { north, north_food, south_paper, with_lost_signal }
 import ./helpers/station { Station, stopped }
-
-// North's inlet was seen closed at this level, and its valve now has no signal.
-fn silent_from(level: u8, is_out: Bool) -> Station {
-  var station = fork.with_levels([level, 0, 0])
-  station.wait(1s)
-  station.plant.silent_inlet_valves = [north_food]
-  if is_out { station.sequencer.take_out_of_service(north_food) }
-  station
-}
 
 // North's inlet has each of these levels for one report.
 fn Station.go_through(edit self, levels: [u8]) {
@@ -41,7 +33,7 @@ test "a silent inlet that fills up and then spills is flushed before another kin
     (u8(0), u8(80), u8(77), u8(74), u32(400)),
     (u8(40), u8(100), u8(100), u8(40), u32(500)),
   )
-  var station = silent_from(first, is_out: true)
+  var station = with_lost_signal([first, 0, 0], is_out: true)
   station.go_through([highest, next])
   expect station.litres_on(north) == 0
 
@@ -51,14 +43,14 @@ test "a silent inlet that fills up and then spills is flushed before another kin
 }
 
 test "a silent inlet's trusted level rises, and doesn't follow a fall that's within the noise" {
-  var station = silent_from(0, is_out: each(true, false))
+  var station = with_lost_signal([0, 0, 0], is_out: each(true, false))
   station.go_through([80, 75])
   expect station.sequencer.branch_states()[north] == BranchState {}
   expect station.sequencer.trusted_levels()[north_food] == 80
 }
 
 test "a silent inlet that spills and then fills up is flushed before another kind runs" {
-  var station = silent_from(40, is_out: false)
+  var station = with_lost_signal([40, 0, 0])
   station.go_through([0])
   expect station.has_food_on_north(200)
 
@@ -66,7 +58,7 @@ test "a silent inlet that spills and then fills up is flushed before another kin
   if each(true, false) {
     station.sequencer.take_out_of_service(north_food)
   } else {
-    station.plant.silent_inlet_valves = []
+    station.plant.inlets_without_valve_signal = []
   }
 
   station.wait(1s)
@@ -75,15 +67,15 @@ test "a silent inlet that spills and then fills up is flushed before another kin
 }
 
 test "what gathered in a silent inlet has spilled if it's gone when the signal returns" {
-  var station = silent_from(0, is_out: each(true, false))
+  var station = with_lost_signal([0, 0, 0], is_out: each(true, false))
   station.go_through([80])
-  station.plant.silent_inlet_valves = []
+  station.plant.inlets_without_valve_signal = []
   station.go_through([0])
   expect station.has_food_on_north(400)
 }
 
 test "what gathered in a silent inlet has spilled if it's gone after a restart" {
-  var station = silent_from(0, is_out: each(true, false))
+  var station = with_lost_signal([0, 0, 0], is_out: each(true, false))
   station.go_through([80])
   station.wait(1m)
   expect station.saved.levels[north_food] == 80
@@ -95,20 +87,20 @@ test "what gathered in a silent inlet has spilled if it's gone after a restart" 
 
 test "an inlet can spill though its valve has never had a signal" {
   var station = fork.with_levels([0, 0, 0])
-  station.plant.silent_inlet_valves = [north_food]
+  station.plant.inlets_without_valve_signal = [north_food]
   station.go_through([80, 0])
   expect station.litres_on(north) >= 400
 }
 
 test "each load that a silent inlet spills is counted" {
-  var station = silent_from(0, is_out: each(true, false))
+  var station = with_lost_signal([0, 0, 0], is_out: each(true, false))
   station.plant.time_of_day = 23h
   station.go_through([80, 0, 60, 0])
   expect station.has_food_on_north(700)
 }
 
 test "a spill of what gathered in a silent inlet stops a run of another kind" {
-  var station = silent_from(0, is_out: true)
+  var station = with_lost_signal([0, 0, 0], is_out: true)
   station.go_through([80])
   station.plant.fill(south_paper, 80)
   station.wait_until_open(south_paper)
@@ -116,7 +108,6 @@ test "a spill of what gathered in a silent inlet stops a run of another kind" {
   expect station.orders == stopped(:other_waste(north))
 }
 
-type Percent = u8 where it <= 100
 type Change = show(Percent) | show_closed(Percent) | take_out | put_back | restart
 type Changes = List<Change> where it.size <= 30
 
@@ -124,7 +115,7 @@ type Changes = List<Change> where it.size <= 30
 test "whatever a silent inlet shows, the record has all that fell and no more than was put in" (
   changes: Changes,
 ) {
-  var station = silent_from(0, is_out: false)
+  var station = with_lost_signal([0, 0, 0])
   station.plant.time_of_day = 23h
 
   // The levels since the valve was last seen closed, or since the last fall.
@@ -144,7 +135,7 @@ test "whatever a silent inlet shows, the record has all that fell and no more th
       :show(level) | :show_closed(level) => {
         is_silent = change is :show(_)
         put_in += max(Int(level) - station.plant.levels[north_food], 0)
-        station.plant.silent_inlet_valves = if is_silent { [north_food] } else { [] }
+        station.plant.inlets_without_valve_signal = if is_silent { [north_food] } else { [] }
         station.go_through([level])
 
         fall = (shown.max() else panic("no level was shown")) - level

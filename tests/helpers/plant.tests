@@ -34,11 +34,11 @@ pub data Plant {
   jammed_air_valves: List<Int> = [],
   is_diverter_jammed: Bool = false,
   // Inlets whose link is down, so that neither the valve nor the level can be read.
-  silent_inlets: List<Int> = [],
+  inlets_without_any_signal: List<Int> = [],
   // What's reported of those, as README.md asks.
   last_good_levels: List<u8>,
   // Inlets whose level can still be read, though the valve can't.
-  silent_inlet_valves: List<Int> = [],
+  inlets_without_valve_signal: List<Int> = [],
   silent_air_valves: List<Int> = [],
   is_air_sensor_silent: Bool = false,
   // Passing faults that come back in every run. Each of these air valves loses its signal after so
@@ -96,11 +96,11 @@ pub fn Plant.report(self) -> Report {
 }
 
 fn Plant.inlet_signal(self, id: Int) -> InletReport {
-  if @silent_inlets.has(id) {
+  if @inlets_without_any_signal.has(id) {
     return InletReport { level_percent: @last_good_levels[id], valve: :unknown }
   }
 
-  valve: Valve = if @silent_inlet_valves.has(id) { :unknown } else { @inlet_valves[id] }
+  valve: Valve = if @inlets_without_valve_signal.has(id) { :unknown } else { @inlet_valves[id] }
   InletReport { level_percent: @levels[id], valve }
 }
 
@@ -143,7 +143,7 @@ pub fn Plant.write_off_loads(edit self) {
 pub fn Plant.obey(edit self, orders: Instructions) {
   @check(orders)
   for id, level in @levels {
-    if not @silent_inlets.has(id) { @last_good_levels[id] = level }
+    if not @inlets_without_any_signal.has(id) { @last_good_levels[id] = level }
   }
 
   @awaited.retain(id => @inlet_valves[id] != :open)
