@@ -86,14 +86,8 @@ test "a container's fault is shown after its branch's, and before an inlet's" {
     (Fault.inlet_stuck(south_food), container),
   )
   var station = fork.with_levels([0, 80, 0])
-  station.sequencer = Sequencer.resume_in_full(
-    fork.branches,
-    fork.inlets,
-    Settings {},
-    station.saved.states,
-    [0, 0, 0],
-    [container, other],
-  )
+  station.saved.faults = [container, other]
+  station.sequencer = station.saved.resume(:in_full, station.plant)
   station.wait(1s)
   expect station.orders == stopped(:fault(shown))
 }

@@ -207,14 +207,7 @@ test "the ages start anew, and there are no requests, if a restart isn't given t
   if each(true, false) {
     station.restart_from_states_alone()
   } else {
-    station.sequencer = Sequencer.resume_in_full(
-      fork.branches,
-      fork.inlets,
-      daily_food,
-      station.saved.states,
-      station.saved.levels,
-      [],
-    )
+    station.sequencer = station.saved.resume(:in_full, station.plant)
   }
 
   expect station.wait_for_run() == 24h

@@ -173,7 +173,7 @@ test "a request outlasts a blockage, a fault, a restart and a reset, and its inl
   age = station.plant.uptime - 1s
   expect station.sequencer.inlet_ages()[north_food] == age
 
-  station.seconds_since_save = 60
+  station.save()
   station.restart()
   station.wait(61s)
   expect station.orders == stopped(:fault(:inlet_stuck(north_food)))

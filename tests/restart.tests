@@ -5,6 +5,8 @@ import /src/settings { Settings }
 import /src/situation { Fault }
 import /tubes { Sequencer }
 import ./helpers/fork { north, north_food, south, south_food, south_paper }
+import ./helpers/plant { Plant }
+import ./helpers/saved { Saved, Way }
 import ./helpers/station { Station }
 
 test "what falls from an inlet while the program is down is flushed before another kind runs" {
@@ -97,9 +99,18 @@ test "an inlet that was emptied in a run isn't taken for a spill after a restart
   expect station.plant.delivered == [400, 400, 0] and station.orders.hold is none
 }
 
-fn resume(levels: [u8], faults: [Fault], branch_count: Size = 3) -> Sequencer {
-  states = List.filled(branch_count, BranchState {})
-  Sequencer.resume_in_full(fork.branches, fork.inlets, Settings {}, states, levels, faults)
+// The save of a station that has only just been set up.
+const blank = Saved {
+  states: List.filled(3, BranchState {}),
+  levels: [0, 0, 0],
+  faults: [],
+  ages: [none, none, none],
+  requests: [],
+  out_of_service: [],
+}
+
+fn resume(way: Way, saved: Saved, settings: Settings = Settings {}) -> Sequencer {
+  saved.resume(way, Plant.new(fork.branches, fork.inlets, settings))
 }
 
 test "saved faults keep their order" {
@@ -110,63 +121,45 @@ test "saved faults keep their order" {
     :runs_cut_short(south),
     :air_valve_stuck(north),
   ]
-  expect resume([0, 0, 0], faults).current_faults() == faults
+  expect resume(:in_full, Saved { ..blank, faults }).current_faults() == faults
 }
 
 test "saved data that doesn't fit the network is refused" {
   id = each(-1, 3)
   fault = each(Fault.inlet_stuck(id), :air_valve_stuck(id), :runs_cut_short(id))
-  expect resume([0, 0, 0], [:inlet_stuck(0), fault]) fails :saved_states_dont_match
-  expect resume(List.filled(each(0, 2, 4), u8(0)), []) fails :saved_states_dont_match
-  expect resume([0, 0, 0], [], branch_count: each(2, 4)) fails :saved_states_dont_match
-}
-
-fn resume_with(ages: [Duration?], requests: [Int]) -> Sequencer {
-  states = List.filled(3, BranchState {})
-  Sequencer.resume_with_ages_and_requests(
-    fork.branches,
-    fork.inlets,
-    Settings {},
-    states,
-    [0, 0, 0],
-    [],
-    ages,
-    requests,
+  saved = each(
+    Saved { ..blank, faults: [:inlet_stuck(0), fault] },
+    Saved { ..blank, levels: List.filled(each(0, 2, 4), u8(0)) },
+    Saved { ..blank, states: List.filled(each(2, 4), BranchState {}) },
   )
+  expect resume(:in_full, saved) fails :saved_states_dont_match
 }
 
 test "saved ages are restored, and saved requests keep their order" {
-  sequencer = resume_with([1h, none, 0s], [2, 0])
+  saved = Saved { ..blank, ages: [1h, none, 0s], requests: [2, 0] }
+  sequencer = resume(:with_ages_and_requests, saved)
   expect sequencer.inlet_ages() == [1h, none, 0s] and sequencer.standing_requests() == [2, 0]
 }
 
 test "saved ages and requests that don't fit the network are refused" {
-  expect resume_with(List<Duration?>.filled(each(0, 2, 4), 1h), []) fails :saved_states_dont_match
-  expect resume_with([none, -1s, none], []) fails :saved_states_dont_match
-  expect resume_with([none, none, none], [0, each(-1, 3)]) fails :saved_states_dont_match
-  expect resume_with([none, none, none], [1, 0, 1]) fails :saved_states_dont_match
-}
-
-fn resume_with_inlets_out(inlets: [Int]) -> Sequencer {
-  states = List.filled(3, BranchState {})
-  Sequencer.resume_with_inlets_out_of_service(
-    fork.branches,
-    fork.inlets,
-    Settings {},
-    states,
-    [0, 0, 0],
-    [],
-    [none, none, none],
-    [],
-    inlets,
+  saved = each(
+    Saved { ..blank, ages: List<Duration?>.filled(each(0, 2, 4), 1h) },
+    Saved { ..blank, ages: [none, -1s, none] },
+    Saved { ..blank, requests: [0, each(-1, 3)] },
+    Saved { ..blank, requests: [1, 0, 1] },
   )
+  expect resume(:with_ages_and_requests, saved) fails :saved_states_dont_match
 }
 
 test "saved inlets that are out may be in any order, and an older save has none" {
-  expect resume_with_inlets_out([2, 0]).inlets_out_of_service() == [0, 2]
-  expect resume_with([1h, none, 0s], [2, 0]).inlets_out_of_service().is_empty()
+  saved = Saved { ..blank, out_of_service: [2, 0] }
+  expect resume(:with_inlets_out_of_service, saved).inlets_out_of_service() == [0, 2]
+
+  older = Saved { ..blank, ages: [1h, none, 0s], requests: [2, 0] }
+  expect resume(:with_ages_and_requests, older).inlets_out_of_service().is_empty()
 }
 
 test "a save that has an unknown inlet out, or one twice, is refused" {
-  expect resume_with_inlets_out([0, 1, each(-1, 0, 1, 3)]) fails :saved_states_dont_match
+  saved = Saved { ..blank, out_of_service: [0, 1, each(-1, 0, 1, 3)] }
+  expect resume(:with_inlets_out_of_service, saved) fails :saved_states_dont_match
 }

@@ -38,8 +38,8 @@ test "the station recovers after a truck has emptied every inlet during an outag
 // It has resumed with this much food on record for north, and this much room for food.
 fn with_food_on_north(litres: u32, free_litres: Int, settings: Settings = Settings {}) -> Station {
   var station = fork.with_levels([0, 0, 0], settings)
-  states = [BranchState {}, BranchState { waste: :only(:food), litres }, BranchState {}]
-  station.sequencer = Sequencer.resume(fork.branches, fork.inlets, settings, states)
+  station.saved.states[north] = BranchState { waste: :only(:food), litres }
+  station.sequencer = station.saved.resume(:from_states, station.plant)
   station.plant.free_litres[Int(Kind.food)] = free_litres
   station
 }

@@ -125,7 +125,7 @@ test "whatever a silent inlet shows, the record has all that fell and no more th
       :take_out => station.sequencer.take_out_of_service(north_food)
       :put_back => station.sequencer.put_back_in_service(north_food)
       :restart => {
-        station.seconds_since_save = 60
+        station.save()
         station.restart()
         was_unseen = true
 

@@ -8,6 +8,7 @@ import /src/settings { Settings }
 import /src/situation { Fault, Hold }
 import /tubes { Instructions, Sequencer }
 import ./plant { Plant }
+import ./saved { Saved }
 
 pub data Station {
   sequencer: Sequencer,
@@ -16,26 +17,6 @@ pub data Station {
   seconds_per_report: Int = 1,
   saved: Saved,
   seconds_since_save: Int = 0,
-}
-
-pub data Saved {
-  states: List<BranchState>,
-  levels: List<u8>,
-  faults: List<Fault>,
-  ages: List<Duration?>,
-  requests: List<InletId>,
-  out_of_service: List<InletId>,
-}
-
-fn Saved.of(sequencer: Sequencer) -> Saved {
-  Saved {
-    states: sequencer.branch_states(),
-    levels: sequencer.trusted_levels(),
-    faults: sequencer.current_faults(),
-    ages: sequencer.inlet_ages(),
-    requests: sequencer.standing_requests(),
-    out_of_service: sequencer.inlets_out_of_service(),
-  }
 }
 
 // The sample district, where only these inlets have any waste.
@@ -100,9 +81,13 @@ fn Station.save_if_due(edit self) {
       or @saved.faults != @sequencer.current_faults()
       or @saved.requests != @sequencer.standing_requests()
       or @saved.out_of_service != @sequencer.inlets_out_of_service() {
-    @saved = Saved.of(@sequencer)
-    @seconds_since_save = 0
+    @save()
   }
+}
+
+pub fn Station.save(edit self) {
+  @saved = Saved.of(@sequencer)
+  @seconds_since_save = 0
 }
 
 // Returns the uptime of the report at which the next run starts.
@@ -142,17 +127,12 @@ pub fn Station.unplug(edit self, branch: BranchId) {
 
 pub fn Station.restart(edit self) {
   @save_if_due()
-  Saved { states, levels, faults, ages, requests, out_of_service } = @saved
-  @sequencer = Sequencer.resume_with_inlets_out_of_service(
-    @plant.branches, @plant.inlets, @plant.settings, states, levels, faults, ages, requests,
-    out_of_service,
-  )
+  @sequencer = @saved.resume(:with_inlets_out_of_service, @plant)
   @plant.uptime = 0s
 }
 
 pub fn Station.restart_from_states_alone(edit self) {
-  saved = copy @sequencer.branch_states()
-  @sequencer = Sequencer.resume(@plant.branches, @plant.inlets, @plant.settings, saved)
+  @sequencer = Saved.of(@sequencer).resume(:from_states, @plant)
   @saved = Saved.of(@sequencer)
   @plant.uptime = 0s
 }
