@@ -56,18 +56,6 @@ test "an air valve that stays open after a run is reported, and holds up the nex
   expect station.plant.delivered == [500, 0, 0]
 }
 
-test "waste waits in the pipe for its container, and keeps the other kinds out" {
-  var station = Station.new([yard_food, south_paper])
-  station.wait_for_waste_in_pipe()
-  station.plant.is_docked[Int(Kind.food)] = false
-  station.wait(5m)
-  expect station.orders == stopped(:no_room(:food)) and station.plant.emptied == [yard_food]
-
-  station.plant.is_docked[Int(Kind.food)] = true
-  station.wait(5m)
-  expect station.plant.delivered == [500, 500, 0]
-}
-
 test "a report of the wrong size stops the equipment, and the waste isn't forgotten" {
   var station = Station.new([yard_food, south_paper])
   station.wait_for_waste_in_pipe()
@@ -136,45 +124,6 @@ test "one run empties a whole street, nearest the station first" {
   station.wait_for_waste_in_pipe()
   _ = station.wait_for_end()
   expect station.plant.emptied == [0, 1, 2, 3, 4]
-}
-
-test "a run goes past an inlet that there's no room for, and doesn't turn back" {
-  var station = street([100, 100, 100], branch: fork.main_pipe, capacities: [100, 900, 100])
-  station.plant.free_litres[Int(Kind.food)] = 500
-  station.wait_for_waste_in_pipe()
-  while station.orders.is_fan_on and station.orders.inlet != 2 { station.wait(1s) }
-  station.plant.dock_empty(:food)
-  _ = station.wait_for_end()
-  expect station.plant.emptied == [0, 2]
-}
-
-test "a run's further inlets go by the room that it began with, as the container fills" {
-  var station = street(List.filled(10, u8(100)), branch: fork.main_pipe)
-  while station.plant.emptied.is_empty() or station.orders.is_fan_on {
-    var report = station.plant.report()
-    report.containers.food.free_litres = u32(6200 - 500 * station.plant.emptied.size)
-    station.send(report)
-  }
-
-  expect station.plant.emptied == [0, 1, 2, 3, 4, 5]
-  expect station.orders == stopped(none) and station.plant.delivered == [3000, 0, 0]
-}
-
-test "a long run whose flush is cut short doesn't leave a half-empty container called full" {
-  var station = street(List.filled(40, u8(100)), branch: fork.main_pipe)
-  station.wait_for_waste_in_pipe()
-  var seconds_shut = 0
-  while seconds_shut < 15 {
-    station.wait(1s)
-    seconds_shut = if station.orders.inlet is none { seconds_shut + 1 } else { 0 }
-  }
-
-  station.plant.uptime += 2s
-  station.wait(1s)
-  expect station.orders == stopped(:late_report)
-
-  station.wait(20m)
-  expect station.plant.delivered == [20_000, 0, 0]
 }
 
 test "every inlet of a large network gets its turn, though all are always full" {
@@ -401,59 +350,6 @@ test "a station may have no quiet hours" {
     == yard
 }
 
-test "what falls from an inlet that opens by itself is flushed before another kind runs" {
-  var station = Station.new([yard_food, south_paper])
-  station.plant.force_open(south_paper)
-  station.wait(5m)
-  expect station.plant.delivered == [500, 500, 0]
-}
-
-test "mixed waste stays where it is until an operator writes it off" {
-  var station = Station.new([yard_food, south_paper])
-  station.wait_for_waste_in_pipe()
-  station.plant.force_open(south_paper)
-  station.wait(1s)
-  expect station.orders == stopped(:inlet_not_closed(south_paper))
-
-  station.wait(10m)
-  expect station.orders == stopped(:mixed_waste) and station.plant.delivered == [0, 0, 0]
-
-  station.sequencer.write_off_mixed_waste()
-  station.plant.write_off_loads()
-  station.wait(5m)
-  expect station.plant.delivered == [0, 0, 1000] and station.orders == stopped(none)
-}
-
-test "an inlet without a signal holds up the network, but isn't taken to have opened" {
-  var station = Station.new([yard_food])
-  var report = station.plant.report()
-  report.inlets[south_paper].valve = :unknown
-  expect station.sequencer.step(report) == stopped(:inlet_not_closed(south_paper))
-  expect station.sequencer.step(station.plant.report()).diverter == :food
-}
-
-test "what falls from an inlet while it has no signal is flushed before another kind runs" {
-  var station = Station.new([yard_food, south_paper])
-  station.wait(1s)
-  station.plant.inlets_without_any_signal = [south_paper]
-  station.plant.force_open(south_paper)
-  station.wait(10s)
-  station.plant.inlets_without_any_signal = []
-  station.wait(5m)
-  expect station.plant.delivered == [500, 500, 0]
-}
-
-test "what falls from an inlet while no reports come is flushed before another kind runs" {
-  var station = Station.new([])
-  station.plant.fill(south_paper, 60)
-  station.wait(1s)
-  station.plant.force_open(south_paper)
-  for _ in 0..60 { station.plant.carry_on(station.orders) }
-  station.plant.fill(yard_food, 100)
-  station.wait(5m)
-  expect station.plant.delivered == [500, 300, 0]
-}
-
 test "a stopped run isn't followed by another for a minute, while the reason is shown" {
   var station = Station.new([yard_food])
   station.wait_for_waste_in_pipe()
@@ -571,76 +467,4 @@ test "a neighbour that takes all the room doesn't starve the inlet beyond it" {
   }
 
   expect station.plant.emptied.has(north_far_food)
-}
-
-test "a run takes only what fits in the container" {
-  var station = Station.new([north_near_food, north_far_food])
-  station.plant.free_litres[Int(Kind.food)] = 1000
-  station.wait(5m)
-  expect station.plant.emptied == [north_near_food] and station.orders == stopped(:no_room(:food))
-}
-
-test "room is kept for waste that's stuck behind a blockage" {
-  var station = Station.new([yard_food, south_food])
-  station.plant.free_litres[Int(Kind.food)] = 900
-  station.wait_for_waste_in_pipe()
-  station.plant.plugged = [yard]
-  station.wait(10m)
-  expect station.plant.emptied == [yard_food]
-
-  station.unplug(yard)
-  station.wait(5m)
-  expect station.plant.delivered == [500, 0, 0]
-}
-
-test "waste isn't flushed into a container that's too small for it" {
-  var station = Station.new([yard_food])
-  station.plant.force_open(yard_food)
-  station.plant.free_litres[Int(Kind.food)] = 400
-  station.wait(5m)
-  expect station.orders == stopped(:no_room(:food)) and station.plant.loads.size == 1
-}
-
-test "room is kept for the waste in two branches at once" {
-  var station = Station.new([yard_food, south_food])
-  station.plant.force_open(yard_food)
-  station.plant.force_open(south_food)
-  station.plant.free_litres[Int(Kind.food)] = 1000
-  station.wait(5m)
-  expect station.orders == stopped(:no_room(:food)) and station.plant.loads.size == 2
-
-  station.plant.free_litres[Int(Kind.food)] = 1001
-  station.wait(5m)
-  expect station.plant.delivered == [1000, 0, 0]
-}
-
-test "a restart at any moment of a run loses no waste and mixes none" {
-  var station = Station.new([yard_food, north_paper])
-  station.wait(each(0..80) * 1s)
-  if each(true, false) { station.restart() } else { station.restart_from_states_alone() }
-  station.wait(5m)
-  expect station.plant.delivered == [500, 500, 0]
-}
-
-test "a suspected blockage outlasts a restart" {
-  var station = Station.new([yard_food])
-  station.sequencer.suspect_blockage(north)
-  if each(true, false) { station.restart() } else { station.restart_from_states_alone() }
-  station.wait(2m)
-  expect station.orders == stopped(:blockage(north)) and station.plant.emptied.is_empty()
-}
-
-test "states that were saved for another network are refused" {
-  expect Sequencer.resume(samples.branches, samples.inlets, Settings {}, [
-    BranchState {},
-  ]) fails :saved_states_dont_match
-}
-
-test "an inlet that opens by itself adds to the waste that its branch already holds" {
-  var station = Station.new([north_near_food, north_far_food])
-  station.plant.free_litres[Int(Kind.food)] = 501
-  station.wait_for_waste_in_pipe()
-  station.plant.force_open(north_far_food)
-  station.wait(5m)
-  expect station.orders == stopped(:no_room(:food)) and station.plant.loads.size == 2
 }

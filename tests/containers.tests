@@ -1,8 +1,6 @@
 // Containers that seem sound at rest, and show no room under suction.
 
-import /src/settings { Settings }
 import /src/situation { Fault }
-import /tubes { Sequencer }
 import ./helpers/fork { north, north_food, south, south_food, south_paper }
 import ./helpers/station { Station, stopped }
 

@@ -1,12 +1,9 @@
 // How old an inlet's waste is, and the runs that it calls for.
 
-import /src/network { Inlet }
 import /src/quiet_hours { QuietHours }
 import /src/report { Report }
 import /src/settings { AgeLimits, Settings }
-import /tubes { Sequencer }
 import ./helpers/fork { north, north_food, south_food, south_paper }
-import ./helpers/plant { Plant }
 import ./helpers/station { Station, stopped }
 
 const daily_food = Settings { age_limits: AgeLimits { food: 24h } }

@@ -1,13 +1,11 @@
 // Inlets that a crew has taken out of service.
 
-import /src/network { Inlet }
 import /src/report { Valve }
 import /src/settings { AgeLimits, Settings }
 import /tubes { UnknownInlet }
 import ./helpers/fork {
   north, north_food, south, south_food, south_paper, street, with_lost_signal,
 }
-import ./helpers/plant { Plant }
 import ./helpers/station { Station, stopped }
 
 fn with_inlet_out(inlet: Int, levels: [u8], settings: Settings = Settings {}) -> Station {

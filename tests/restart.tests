@@ -1,13 +1,14 @@
 // What a station still knows after its program has been down.
 
 import /src/pipe { BranchState }
+import /src/samples
 import /src/settings { Settings }
 import /src/situation { Fault }
 import /tubes { Sequencer }
 import ./helpers/fork { north, north_food, south, south_food, south_paper }
 import ./helpers/plant { Plant }
 import ./helpers/saved { Saved, Way }
-import ./helpers/station { Station }
+import ./helpers/station { Station, stopped }
 
 test "what falls from an inlet while the program is down is flushed before another kind runs" {
   var station = fork.with_levels([0, 0, 60])
@@ -99,6 +100,22 @@ test "an inlet that was emptied in a run isn't taken for a spill after a restart
   expect station.plant.delivered == [400, 400, 0] and station.orders.hold is none
 }
 
+test "a restart at any moment of a run loses no waste and mixes none" {
+  var station = Station.new([samples.yard_food, samples.north_paper])
+  station.wait(each(0..80) * 1s)
+  if each(true, false) { station.restart() } else { station.restart_from_states_alone() }
+  station.wait(5m)
+  expect station.plant.delivered == [500, 500, 0]
+}
+
+test "a suspected blockage outlasts a restart" {
+  var station = Station.new([samples.yard_food])
+  station.sequencer.suspect_blockage(samples.north)
+  if each(true, false) { station.restart() } else { station.restart_from_states_alone() }
+  station.wait(2m)
+  expect station.orders == stopped(:blockage(samples.north)) and station.plant.emptied.is_empty()
+}
+
 // The save of a station that has only just been set up.
 const blank = Saved {
   states: List.filled(3, BranchState {}),
@@ -122,6 +139,12 @@ test "saved faults keep their order" {
     :air_valve_stuck(north),
   ]
   expect resume(:in_full, Saved { ..blank, faults }).current_faults() == faults
+}
+
+test "states that were saved for another network are refused" {
+  expect Sequencer.resume(samples.branches, samples.inlets, Settings {}, [
+    BranchState {},
+  ]) fails :saved_states_dont_match
 }
 
 test "saved data that doesn't fit the network is refused" {

@@ -1,12 +1,114 @@
-// How much room a container needs, when there are many litres on record.
+// How much room a container needs, for a run with inlets and for a flush.
 
 import /src/network { Inlet, Kind }
 import /src/pipe { BranchState }
+import /src/samples
 import /src/settings { Settings }
-import /tubes { Sequencer }
-import ./helpers/fork { north, south, south_food }
+import ./helpers/fork { north, south, south_food, street }
 import ./helpers/plant { Load, Plant }
 import ./helpers/station { Station, stopped }
+
+test "waste waits in the pipe for its container, and keeps the other kinds out" {
+  var station = Station.new([samples.yard_food, samples.south_paper])
+  station.wait_for_waste_in_pipe()
+  station.plant.is_docked[Int(Kind.food)] = false
+  station.wait(5m)
+  expect station.orders == stopped(:no_room(:food)) and station.plant.emptied == [samples.yard_food]
+
+  station.plant.is_docked[Int(Kind.food)] = true
+  station.wait(5m)
+  expect station.plant.delivered == [500, 500, 0]
+}
+
+test "a run takes only what fits in the container" {
+  var station = Station.new([samples.north_near_food, samples.north_far_food])
+  station.plant.free_litres[Int(Kind.food)] = 1000
+  station.wait(5m)
+  expect station.plant.emptied == [samples.north_near_food]
+    and station.orders == stopped(:no_room(:food))
+}
+
+test "a run goes past an inlet that there's no room for, and doesn't turn back" {
+  var station = street([100, 100, 100], branch: fork.main_pipe, capacities: [100, 900, 100])
+  station.plant.free_litres[Int(Kind.food)] = 500
+  station.wait_for_waste_in_pipe()
+  while station.orders.is_fan_on and station.orders.inlet != 2 { station.wait(1s) }
+  station.plant.dock_empty(:food)
+  _ = station.wait_for_end()
+  expect station.plant.emptied == [0, 2]
+}
+
+test "a run's further inlets go by the room that it began with, as the container fills" {
+  var station = street(List.filled(10, u8(100)), branch: fork.main_pipe)
+  while station.plant.emptied.is_empty() or station.orders.is_fan_on {
+    var report = station.plant.report()
+    report.containers.food.free_litres = u32(6200 - 500 * station.plant.emptied.size)
+    station.send(report)
+  }
+
+  expect station.plant.emptied == [0, 1, 2, 3, 4, 5]
+  expect station.orders == stopped(none) and station.plant.delivered == [3000, 0, 0]
+}
+
+test "a long run whose flush is cut short doesn't leave a half-empty container called full" {
+  var station = street(List.filled(40, u8(100)), branch: fork.main_pipe)
+  station.wait_for_waste_in_pipe()
+  var seconds_shut = 0
+  while seconds_shut < 15 {
+    station.wait(1s)
+    seconds_shut = if station.orders.inlet is none { seconds_shut + 1 } else { 0 }
+  }
+
+  station.plant.uptime += 2s
+  station.wait(1s)
+  expect station.orders == stopped(:late_report)
+
+  station.wait(20m)
+  expect station.plant.delivered == [20_000, 0, 0]
+}
+
+test "room is kept for waste that's stuck behind a blockage" {
+  var station = Station.new([samples.yard_food, samples.south_food])
+  station.plant.free_litres[Int(Kind.food)] = 900
+  station.wait_for_waste_in_pipe()
+  station.plant.plugged = [samples.yard]
+  station.wait(10m)
+  expect station.plant.emptied == [samples.yard_food]
+
+  station.unplug(samples.yard)
+  station.wait(5m)
+  expect station.plant.delivered == [500, 0, 0]
+}
+
+test "room is kept for the waste in two branches at once" {
+  var station = Station.new([samples.yard_food, samples.south_food])
+  station.plant.force_open(samples.yard_food)
+  station.plant.force_open(samples.south_food)
+  station.plant.free_litres[Int(Kind.food)] = 1000
+  station.wait(5m)
+  expect station.orders == stopped(:no_room(:food)) and station.plant.loads.size == 2
+
+  station.plant.free_litres[Int(Kind.food)] = 1001
+  station.wait(5m)
+  expect station.plant.delivered == [1000, 0, 0]
+}
+
+test "waste isn't flushed into a container that's too small for it" {
+  var station = Station.new([samples.yard_food])
+  station.plant.force_open(samples.yard_food)
+  station.plant.free_litres[Int(Kind.food)] = 400
+  station.wait(5m)
+  expect station.orders == stopped(:no_room(:food)) and station.plant.loads.size == 1
+}
+
+test "an inlet that opens by itself adds to the waste that its branch already holds" {
+  var station = Station.new([samples.north_near_food, samples.north_far_food])
+  station.plant.free_litres[Int(Kind.food)] = 501
+  station.wait_for_waste_in_pipe()
+  station.plant.force_open(samples.north_far_food)
+  station.wait(5m)
+  expect station.orders == stopped(:no_room(:food)) and station.plant.loads.size == 2
+}
 
 test "the station recovers after a truck has emptied every inlet during an outage" {
   inlets = List.filled_by(120, id => {

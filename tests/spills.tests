@@ -1,9 +1,62 @@
-// Inlets whose levels rise and fall while their valves have no signal.
+// Waste that falls from an inlet that wasn't told to open, whether or not its valve is seen.
 
 import /src/pipe { BranchState }
 import /src/samples { Percent }
 import ./helpers/fork { north, north_food, south_paper, with_lost_signal }
 import ./helpers/station { Station, stopped }
+
+test "what falls from an inlet that opens by itself is flushed before another kind runs" {
+  var station = Station.new([samples.yard_food, samples.south_paper])
+  station.plant.force_open(samples.south_paper)
+  station.wait(5m)
+  expect station.plant.delivered == [500, 500, 0]
+}
+
+test "mixed waste stays where it is until an operator writes it off" {
+  var station = Station.new([samples.yard_food, samples.south_paper])
+  station.wait_for_waste_in_pipe()
+  station.plant.force_open(samples.south_paper)
+  station.wait(1s)
+  expect station.orders == stopped(:inlet_not_closed(samples.south_paper))
+
+  station.wait(10m)
+  expect station.orders == stopped(:mixed_waste) and station.plant.delivered == [0, 0, 0]
+
+  station.sequencer.write_off_mixed_waste()
+  station.plant.write_off_loads()
+  station.wait(5m)
+  expect station.plant.delivered == [0, 0, 1000] and station.orders == stopped(none)
+}
+
+test "an inlet without a signal holds up the network, but isn't taken to have opened" {
+  var station = Station.new([samples.yard_food])
+  var report = station.plant.report()
+  report.inlets[samples.south_paper].valve = :unknown
+  expect station.sequencer.step(report) == stopped(:inlet_not_closed(samples.south_paper))
+  expect station.sequencer.step(station.plant.report()).diverter == :food
+}
+
+test "what falls from an inlet while it has no signal is flushed before another kind runs" {
+  var station = Station.new([samples.yard_food, samples.south_paper])
+  station.wait(1s)
+  station.plant.inlets_without_any_signal = [samples.south_paper]
+  station.plant.force_open(samples.south_paper)
+  station.wait(10s)
+  station.plant.inlets_without_any_signal = []
+  station.wait(5m)
+  expect station.plant.delivered == [500, 500, 0]
+}
+
+test "what falls from an inlet while no reports come is flushed before another kind runs" {
+  var station = Station.new([])
+  station.plant.fill(samples.south_paper, 60)
+  station.wait(1s)
+  station.plant.force_open(samples.south_paper)
+  for _ in 0..60 { station.plant.carry_on(station.orders) }
+  station.plant.fill(samples.yard_food, 100)
+  station.wait(5m)
+  expect station.plant.delivered == [500, 300, 0]
+}
 
 // North's inlet has each of these levels for one report.
 fn Station.go_through(edit self, levels: [u8]) {

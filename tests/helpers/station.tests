@@ -1,7 +1,6 @@
 // A sequencer that's connected to the simulated plant.
 
 import /src/network { BranchId, InletId }
-import /src/pipe { BranchState }
 import /src/report { Report }
 import /src/samples
 import /src/settings { Settings }
