@@ -28,6 +28,7 @@ pub const yard_food = 3
 pub const south_food = 4
 pub const south_paper = 5
 pub const main_other = 6
+pub const all_inlets = [0, 1, 2, 3, 4, 5, 6]
 
 pub const inlets: List<Inlet> = [
   inlet(north, :food, 300),

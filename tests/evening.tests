@@ -1,10 +1,75 @@
-// The last run before quiet hours, with equipment that's as slow as the settings allow.
+// Quiet hours, and the last runs before them.
 
+import /src/quiet_hours { QuietHours }
 import /src/report { Report }
-import /src/samples { at_rest, yard, yard_food }
+import /src/samples {
+  all_inlets, at_rest, north_far_food, north_near_food, south_paper, yard, yard_food,
+}
 import /src/settings { Settings }
 import /tubes { Instructions, Sequencer }
+import ./helpers/station { Station, stopped }
 
+test "full inlets wait for the morning" {
+  var station = Station.new(all_inlets)
+  station.plant.time_of_day = 6h + 50m
+  station.wait(10m)
+  expect station.orders == stopped(:quiet_hours) and station.plant.emptied.is_empty()
+
+  station.wait(10m)
+  expect station.plant.delivered == [2000, 1000, 500]
+}
+
+test "the evening's last run leaves no waste in the pipe, whenever it begins" {
+  var station = Station.new([yard_food, north_near_food, north_far_food])
+  station.plant.time_of_day = 22h - each(0..36) * 7s
+  station.wait(5m)
+  expect station.orders.hold is none | some(:quiet_hours)
+  expect station.plant.loads.is_empty()
+  expect station.sequencer.branch_states().all(branch => branch.waste == :nothing)
+}
+
+test "a late flush is stopped at the last report before quiet hours" {
+  var station = Station.new([yard_food], Settings { max_report_gap: 10s })
+  station.seconds_per_report = 10
+  station.plant.time_of_day = 22h - 31s
+  station.plant.force_open(yard_food)
+  station.wait(30s)
+  expect station.orders.is_fan_on
+
+  station.wait(10s)
+  expect station.orders == stopped(:quiet_hours)
+}
+
+test "a clock that jumps into quiet hours stops the run, which is flushed in the morning" {
+  var station = Station.new([yard_food, south_paper])
+  station.wait_for_waste_in_pipe()
+  station.plant.time_of_day = 6h + 55m
+  station.wait(1s)
+  expect station.orders == stopped(:quiet_hours)
+
+  station.wait(10m)
+  expect station.plant.delivered == [500, 500, 0]
+}
+
+test "a station keeps its own quiet hours" {
+  var station =
+    Station.new([yard_food], Settings { quiet_hours: QuietHours { from: 12h, until: 13h } })
+  station.plant.time_of_day = 12h + 58m
+  station.wait(2m)
+  expect station.orders == stopped(:quiet_hours)
+
+  station.plant.time_of_day = 3h
+  station.wait(2m)
+  expect station.plant.delivered == [500, 0, 0]
+}
+
+test "a station may have no quiet hours" {
+  var station = Station.new([yard_food], Settings { quiet_hours: none })
+  expect station.sequencer.step(Report { ..station.plant.report(), time_of_day: 3h }).air_valve
+    == yard
+}
+
+// The last run before quiet hours, with equipment that's as slow as the settings allow.
 type Evening {
   settings: Settings,
   sequencer: Sequencer,
