@@ -79,6 +79,23 @@ test "an inlet that's seen open is noted, even if the rest of the report is malf
   expect station.plant.delivered == [500, 500, 0]
 }
 
+test "of several missing signals, the hold is an inlet's, then an air valve's, then the air's" {
+  var station = fork.with_levels([0, 0, 0])
+  station.plant.inlets_without_valve_signal = [fork.south_paper]
+  station.plant.silent_air_valves = [fork.north]
+  station.plant.is_air_sensor_silent = true
+  station.wait(1s)
+  expect station.orders == stopped(:inlet_not_closed(fork.south_paper))
+
+  station.plant.inlets_without_valve_signal = []
+  station.wait(1s)
+  expect station.orders == stopped(:air_valve_out_of_place(fork.north))
+
+  station.plant.silent_air_valves = []
+  station.wait(1s)
+  expect station.orders == stopped(:no_air_reading)
+}
+
 test "an air sensor that's stuck high can't prove airflow" {
   var station = Station.new([south_food])
   expect station.sequencer.step(Report { ..station.plant.report(), air_speed: 2200 })

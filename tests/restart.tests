@@ -141,6 +141,22 @@ test "saved faults keep their order" {
   expect resume(:in_full, Saved { ..blank, faults }).current_faults() == faults
 }
 
+test "of the saved faults that bar a run, the hold is the diverter's first and the inlet's last" {
+  faults = [
+    Fault.inlet_stuck(north_food),
+    :container_stops_runs(:food),
+    :runs_cut_short(north),
+    :air_valve_stuck(north),
+    :diverter_stuck(:food),
+  ]
+  count = each(1..=5)
+  var station = fork.with_levels([80, 0, 0])
+  station.saved.faults = faults[..count]
+  station.sequencer = station.saved.resume(:with_inlets_out_of_service, station.plant)
+  station.wait(1s)
+  expect station.orders == stopped(:fault(faults[count - 1]))
+}
+
 test "states that were saved for another network are refused" {
   expect Sequencer.resume(samples.branches, samples.inlets, Settings {}, [
     BranchState {},
@@ -185,4 +201,24 @@ test "saved inlets that are out may be in any order, and an older save has none"
 test "a save that has an unknown inlet out, or one twice, is refused" {
   saved = Saved { ..blank, out_of_service: [0, 1, each(-1, 0, 1, 3)] }
   expect resume(:with_inlets_out_of_service, saved) fails :saved_states_dont_match
+}
+
+const bad_settings = Settings { due_percent: 0 }
+
+test "too few states or levels are refused before bad settings are" {
+  two_states = Saved { ..blank, states: List.filled(2, BranchState {}) }
+  expect resume(each(Way.all), two_states, bad_settings) fails :saved_states_dont_match
+
+  way = each(Way.in_full, :with_ages_and_requests, :with_inlets_out_of_service)
+  expect resume(way, Saved { ..blank, levels: [0, 0] }, bad_settings) fails :saved_states_dont_match
+}
+
+test "bad settings are refused before any other flaw in a save" {
+  saved = each(
+    Saved { ..blank, faults: [:inlet_stuck(3)] },
+    Saved { ..blank, ages: [none, none] },
+    Saved { ..blank, requests: [3] },
+    Saved { ..blank, out_of_service: [3] },
+  )
+  expect resume(each(Way.all), saved, bad_settings) fails :settings(:levels)
 }

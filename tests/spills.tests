@@ -1,8 +1,9 @@
 // Waste that falls from an inlet that wasn't told to open, whether or not its valve is seen.
 
+import /src/network { Kind }
 import /src/pipe { BranchState }
 import /src/samples { Percent }
-import ./helpers/fork { north, north_food, south_paper, with_lost_signal }
+import ./helpers/fork { north, north_food, south, south_paper, with_lost_signal }
 import ./helpers/station { Station, stopped }
 
 test "what falls from an inlet that opens by itself is flushed before another kind runs" {
@@ -152,6 +153,32 @@ test "each load that a silent inlet spills is counted" {
   expect station.has_food_on_north(700)
 }
 
+test "what gathers in a silent inlet after a spill is counted when its valve is seen open" {
+  var station = with_lost_signal([0, 0, 0], is_out: true)
+  station.plant.time_of_day = 23h
+  station.go_through([80, 0, 60])
+  station.plant.inlets_without_valve_signal = []
+  station.plant.force_open(north_food)
+  station.wait(1s)
+  expect station.has_food_on_north(700)
+}
+
+test "a load that spills in two parts is counted once, unless there's a restart between them" {
+  var station = with_lost_signal([0, 0, 0], is_out: true)
+  station.plant.time_of_day = 23h
+  station.go_through([80, 40])
+  expect station.has_food_on_north(400)
+
+  restarts = each(false, true)
+  if restarts {
+    station.save()
+    station.restart()
+  }
+
+  station.go_through([0])
+  expect station.has_food_on_north(if restarts { 600 } else { 400 })
+}
+
 test "a spill of what gathered in a silent inlet stops a run of another kind" {
   var station = with_lost_signal([0, 0, 0], is_out: true)
   station.go_through([80])
@@ -159,6 +186,20 @@ test "a spill of what gathered in a silent inlet stops a run of another kind" {
   station.wait_until_open(south_paper)
   station.go_through([0])
   expect station.orders == stopped(:other_waste(north))
+}
+
+test "a spill's hold comes after a blockage's, and before that of an undocked container" {
+  var station = with_lost_signal([0, 0, 0], is_out: true)
+  station.go_through([80])
+  station.plant.fill(south_paper, 80)
+  expect station.show_until_opened([]) == south_paper
+
+  is_suspected = each(false, true)
+  if is_suspected { station.sequencer.suspect_blockage(south) }
+  station.plant.is_docked[Int(Kind.paper)] = false
+  station.go_through([0])
+  expect station.orders
+    == stopped(if is_suspected { :blockage(south) } else { :other_waste(north) })
 }
 
 type Change = show(Percent) | show_closed(Percent) | take_out | put_back | restart

@@ -5,6 +5,7 @@ import /src/samples {
   all_inlets, north, north_far_food, north_near_food, north_paper, south, south_food, south_paper,
 }
 import /src/settings { Settings }
+import ./helpers/fork
 import ./helpers/plant { Plant }
 import ./helpers/station { Station, stopped }
 
@@ -122,4 +123,25 @@ test "a neighbour that takes all the room doesn't starve the inlet beyond it" {
   }
 
   expect station.plant.emptied.has(north_far_food)
+}
+
+// The inlets that the next run empties, in order.
+fn Station.next_run(edit self) -> List<Int> {
+  @plant.emptied = []
+  _ = @wait_for_run()
+  expect @wait_for_end() is none
+  @plant.emptied
+}
+
+test "of two inlets that are equally far, the one that has waited longer is opened first" {
+  twins = List.filled(2, fork.inlets[fork.north_food])
+  var station = fork.with_inlets(twins, [80, 80])
+  expect station.next_run() == [0, 1]
+
+  station = fork.with_inlets(twins, [80, 0])
+  expect station.next_run() == [0]
+
+  station.wait(1h)
+  station.plant.levels = [80, 80]
+  expect station.next_run() == [1, 0]
 }
