@@ -427,10 +427,10 @@ export fn Sequencer.step(edit self, report: Report) -> Instructions {
     }
   }
 
-  // It also has the waste of one that has emptied in a gap, without a signal or across a restart.
+  // It also has the waste of one that has spilled in a gap, without a signal or across a restart.
   claim if report.inlets.size == @network.inlets.size {
     every id in 0..report.inlets.size {
-      if (old @pipe).finds_emptied(report, @settings, id) { @has_waste_of(id) }
+      if (old @pipe).finds_spill(report, @settings, id) { @has_waste_of(id) }
     }
   }
 
@@ -456,7 +456,7 @@ export fn Sequencer.step(edit self, report: Report) -> Instructions {
   // Such a spill ends a run under way, unless it's from the inlet that the run is using.
   claim if (old @run) is some(run) and @run is not none {
     every id in 0..@network.inlets.size {
-      if (old @pipe).finds_emptied(report, @settings, id) {
+      if (old @pipe).finds_spill(report, @settings, id) {
         run.stage == :opening(id) or run.stage == :emptying(id) or run.stage == :closing(id)
       }
     }
@@ -966,7 +966,7 @@ fn Sequencer.continue_run(edit self, take run: Run, report: Report) -> Hold? {
 
   // No flush ends at a report that reveals a spill.
   claim every id in 0..@network.inlets.size {
-    if (old @pipe).has_just_found_emptied(id) and (old self).has_waste_of(id) { @has_waste_of(id) }
+    if (old @pipe).has_just_spilled(id) and (old self).has_waste_of(id) { @has_waste_of(id) }
   }
 
   was_open = run.open_inlet() is not none

@@ -1,7 +1,8 @@
 // What may be inside the pipes. No sensor sees that, so it's worked out from what the valves did.
 
+import ./chute { Chute }
 import ./network { BranchId, Inlet, InletId, Kind, Network }
-import ./report { InletReport, Report }
+import ./report { Report }
 import ./rules { includes, is_cut_off, is_on_time, keeps_waste, recorded_litres }
 import ./settings { Settings }
 
@@ -17,23 +18,10 @@ pub data BranchState {
   is_suspect: Bool = false,
 }
 
-// An inlet's level in the last report, and how much of its load is already counted as in the pipe.
-// Its signals may flicker while nothing falls, and that mustn't count the same waste each time.
-type Chute {
-  level_percent: u8 = 100,
-  counted_percent: u8 = 0,
-  // Its level in the last report in which its valve had a signal, or that showed a spill.
-  left_percent: u8 = 0,
-  // Its valve had no signal in the last report, or the program has been down since.
-  has_lost_signal: Bool = false,
-  // The last report showed that it had emptied while its valve wasn't seen.
-  has_spilled: Bool = false,
-}
-
 pub type Pipe {
   pub readonly branches: List<BranchState>,
-  // Each inlet's highest level from the last report in which its valve had a signal, or that showed
-  // a spill, until now.
+  // For each inlet, the level that a spill is measured from. It's the last one reported, except
+  // that while the valve has no signal it only goes down at a spill.
   pub readonly trusted_levels: List<u8>,
   chutes: List<Chute>,
   // The uptime of the last report that showed the inlets.
@@ -46,13 +34,17 @@ pub fn Pipe.empty(network: Network) -> Pipe {
 
 pub fn Pipe.restore(network: Network, branches: [BranchState]) -> Pipe {
   count = network.inlets.size
-  Pipe { branches, trusted_levels: List.filled(count, u8(0)), chutes: List.filled(count, Chute {}) }
+  Pipe {
+    branches,
+    trusted_levels: List.filled(count, u8(0)),
+    chutes: List.filled(count, Chute.new()),
+  }
 }
 
 // Nobody has watched the inlets since they had these levels. The uptime may have started again, so
 // the next report needn't look late.
 pub fn Pipe.restore_with_levels(branches: [BranchState], levels: [u8]) -> Pipe {
-  chutes = levels.map(level => Chute { level_percent: level, has_lost_signal: true })
+  chutes = List.filled(levels.size, Chute.after_restart())
   Pipe { branches, trusted_levels: levels, chutes }
 }
 
@@ -80,19 +72,21 @@ pub spec fn Pipe.has_noted(self, network: Network, report: Report, count: Int) -
 
 // Each inlet that the report shows closed is known to be as full as the report says.
 pub spec fn Pipe.has_levels_of(self, report: Report) -> Bool {
-  @chutes.size == report.inlets.size and every id, inlet in report.inlets {
-    if inlet.valve == :closed { @chutes[id].level_percent == inlet.level_percent }
+  @chutes.size == @trusted_levels.size == report.inlets.size and every id, inlet in report.inlets {
+    if inlet.valve == :closed {
+      @chutes[id].fullest_percent(@trusted_levels[id]) == inlet.level_percent
+    }
   }
 }
 
 // The inlet's valve had no signal in the last report, or there's been a restart since.
 pub spec fn Pipe.has_lost_sight_of(self, id: InletId) -> Bool {
-  0 <= id < @chutes.size and @chutes[id].has_lost_signal
+  0 <= id < @chutes.size and @chutes[id].is_out_of_sight
 }
 
 // The inlet has no signal or is seen again after an outage, and its level is down by more than the
 // noise.
-pub spec fn Pipe.finds_emptied(self, report: Report, settings: Settings, id: InletId) -> Bool {
+pub spec fn Pipe.finds_spill(self, report: Report, settings: Settings, id: InletId) -> Bool {
   inlet = report.inlets.get(id) else return false
   trusted = @trusted_levels.get(id) else return false
   trusted - inlet.level_percent > settings.level_noise_percent
@@ -101,13 +95,13 @@ pub spec fn Pipe.finds_emptied(self, report: Report, settings: Settings, id: Inl
       or not is_on_time(report, settings, @last_seen))
 }
 
-// The last report was one that found this inlet emptied.
-pub spec fn Pipe.has_just_found_emptied(self, id: InletId) -> Bool {
-  0 <= id < @chutes.size and @chutes[id].has_spilled
+// The last report showed that this inlet had spilled.
+pub spec fn Pipe.has_just_spilled(self, id: InletId) -> Bool {
+  0 <= id < @chutes.size and @chutes[id].has_just_spilled
 }
 
 pub spec fn Pipe.has_new_spill(self, apart_from: InletId?) -> Bool {
-  any id in 0..@chutes.size { id != apart_from and @has_just_found_emptied(id) }
+  any id in 0..@chutes.size { id != apart_from and @has_just_spilled(id) }
 }
 
 // It was last shown this report, and trusts its level for the inlets whose valves have a signal.
@@ -118,8 +112,8 @@ pub spec fn Pipe.is_up_to_date(self, report: Report) -> Bool {
   }
 }
 
-// The trusted level of an inlet without a signal rises with the report's, and only falls if it's
-// found emptied.
+// The trusted level of an inlet without a signal rises with the report's, and only falls at a
+// spill.
 pub spec fn Pipe.follows_silent_levels(
   self,
   before: Pipe,
@@ -127,7 +121,7 @@ pub spec fn Pipe.follows_silent_levels(
   settings: Settings,
 ) -> Bool {
   every id, inlet in report.inlets {
-    if inlet.valve == :unknown and not before.finds_emptied(report, settings, id) {
+    if inlet.valve == :unknown and not before.finds_spill(report, settings, id) {
       before.trusted_levels.get(id) is some(trusted)
         and @trusted_levels.get(id) == max(trusted, inlet.level_percent)
     } else {
@@ -174,7 +168,7 @@ pub fn Pipe.new_spill(self, allowed: InletId?) -> InletId? {
   claim (result is not none) == @has_new_spill(allowed)
 
   for id, chute in @chutes {
-    if chute.has_spilled and id != allowed { return id }
+    if chute.has_just_spilled and id != allowed { return id }
   }
 
   none
@@ -203,8 +197,9 @@ pub fn Pipe.note_order_to_open(
 
   edit chute = @chutes[id]
   inlet = network.inlets[id]
-  chute.counted_percent = assumed_level(chute.level_percent, is_requested)
-  @branches[inlet.branch].add(inlet, chute.counted_percent)
+  percent = assumed_level(chute.fullest_percent(@trusted_levels[id]), is_requested)
+  chute.set_counted(percent)
+  @branches[inlet.branch].add(inlet, percent)
 }
 
 // How full an inlet is taken to be. One that's requested may have a sensor that's wrong.
@@ -212,65 +207,30 @@ pub fn assumed_level(shown_percent: u8, is_requested: Bool) -> u8 {
   if is_requested { max(shown_percent, 100) } else { shown_percent }
 }
 
-// Waste falls from any inlet that has left its seat, whether or not it was told to open.
+// Records the waste of each inlet that has spilled, or has left its seat whether or not it was told
+// to open.
 pub fn Pipe.observe(edit self, network: Network, settings: Settings, report: Report) {
   require @fits(network), report.covers_inlets(network)
   claim @fits(network) and @remembers(old self)
   claim @has_noted(network, report, network.inlets.size) and @has_levels_of(report)
   claim @is_up_to_date(report) and @follows_silent_levels(old self, report, settings)
   claim every id, inlet in network.inlets {
-    if (old self).finds_emptied(report, settings, id) {
+    if (old self).finds_spill(report, settings, id) {
       includes(@branches[inlet.branch].waste, inlet.kind)
     }
   }
 
   claim every id in 0..network.inlets.size {
-    @has_just_found_emptied(id) == (old self).finds_emptied(report, settings, id)
+    @has_just_spilled(id) == (old self).finds_spill(report, settings, id)
   }
 
   is_after_gap = not 0s <= report.uptime - @last_seen <= settings.max_report_gap
   @last_seen = report.uptime
   for id, inlet in network.inlets {
-    edit chute = @chutes[id]
-    InletReport { level_percent: level, valve } = report.inlets[id]
-
-    is_silent = valve == :unknown
-    has_spilled = has_fallen(@trusted_levels[id], level, settings)
-      and (is_silent or is_after_gap or chute.has_lost_signal)
-
-    // The level may have dropped already, so the last report counts too.
-    highest = max(level, chute.level_percent)
-    if is_silent and not has_spilled {
-      @trusted_levels[id] = max(@trusted_levels[id], level)
-      chute = Chute { ..chute, level_percent: highest, has_lost_signal: true, has_spilled }
-      continue
-    }
-
-    // A new load can only gather once the last has really gone, and the inlet is shut again. It may
-    // have gathered while there was no signal, and be what has just spilled.
-    var counted = chute.counted_percent
-    is_off_seat = valve is :moving | :open
-    left = if has_spilled { chute.left_percent } else { min(level, chute.left_percent) }
-    if not is_off_seat and has_fallen(counted, left, settings) { counted = left }
-    if is_off_seat or has_spilled {
-      load = max(counted, highest)
-      @branches[inlet.branch].add(inlet, load - counted)
-      counted = if is_off_seat { load } else { level }
-    }
-
-    @trusted_levels[id] = level
-    chute = Chute {
-      level_percent: level,
-      counted_percent: counted,
-      left_percent: level,
-      has_lost_signal: is_silent,
-      has_spilled,
-    }
+    shown = report.inlets[id]
+    fallen = @chutes[id].observe(edit @trusted_levels[id], shown, is_after_gap, settings)
+    if fallen is some(percent) { @branches[inlet.branch].add(inlet, percent) }
   }
-}
-
-fn has_fallen(from_percent: u8, to_percent: u8, settings: Settings) -> Bool {
-  Int(from_percent) - to_percent > settings.level_noise_percent
 }
 
 // Whatever is still in the branch's inlets has to be counted anew when it falls.
@@ -280,7 +240,7 @@ pub fn Pipe.mark_flushed(edit self, network: Network, branch: BranchId) {
   @branches[branch].waste = :nothing
   @branches[branch].litres = 0
   for id, edit chute in @chutes {
-    if network.inlets[id].branch == branch { chute.counted_percent = 0 }
+    if network.inlets[id].branch == branch { chute.set_counted(0) }
   }
 }
 

@@ -1,4 +1,4 @@
-import ./report { Valve }
+import ./report { InletReport, Valve }
 import ./samples {
   Percent, district, at_rest, main_pipe, north, north_far_food, north_near_food, north_paper, south,
   south_paper, yard, yard_food,
@@ -56,6 +56,13 @@ test "an inlet's waste is counted once, however often its valve is seen open" {
   for valve in [Valve.closed, :moving, :closed, :open] { pipe.see(yard_food, 60, valve) }
   pipe.see(yard_food, 0, :open)
   expect pipe.litres() == 300
+}
+
+test "an inlet that's open before its level is known is counted as full" {
+  var pipe = Pipe.empty(district())
+  if each(true, false) { pipe.see(yard_food, 20, :unknown) }
+  pipe.see(yard_food, 20, :open)
+  expect pipe.litres() == 500
 }
 
 type Noise = u8 where it <= 5
