@@ -17,6 +17,7 @@ import ./src/rules {
 import ./src/run { Run }
 import ./src/settings { BadSettings, Settings }
 import ./src/situation { Fault, Hold, Situation }
+import ./src/stops { Stops }
 
 // The whole state that the equipment should be in, so sending it twice does no harm.
 pub data Instructions {
@@ -37,9 +38,6 @@ pub data UnknownBranch { branch: BranchId }
 
 pub data UnknownInlet { inlet: InletId }
 
-// A branch or a container is listed as a fault once this many of its runs have been cut short.
-const max_stops = 5
-
 pub type Sequencer {
   network: Network,
   settings: Settings,
@@ -47,15 +45,11 @@ pub type Sequencer {
   planner: Planner,
   openings: Openings,
   ages: Ages,
+  stops: Stops,
   // Oldest first.
   requests: List<InletId> = [],
   out_of_service: List<InletId> = [],
   faults: List<Fault> = [],
-  // For each branch, how many runs a failed signal has stopped since its flush. Only probes and
-  // runs with the fan on count.
-  stop_counts: List<Int>,
-  // For each kind, how many such runs a lack of room has stopped since its flush.
-  no_room_counts: [Int; 3] = [0; 3],
   run: Run? = none,
   last_end: RunEnd? = none,
 }
@@ -68,19 +62,11 @@ pub type Sequencer {
   }
   claim if @run is some(run) { run.avoids(@faults) }
   claim if @run is some(run) { @pipe.last_seen == run.last_report }
-  claim @stop_counts.size == @network.branches.size
+  claim @stops.against_branch.size == @network.branches.size
     and @openings.counts.size == @network.inlets.size
     and @ages.times.size == @network.inlets.size
-  claim every branch, count in @stop_counts {
-    0 <= count < 5 or (count == 5 and @faults.has(:runs_cut_short(branch)))
-  }
-  claim every kind: Kind {
-    count = @no_room_counts[Int(kind)]
-    0 <= count < 5 or (count == 5 and @faults.has(:container_stops_runs(kind)))
-  }
-  claim every pub method except [step, reset_faults] {
-    @stop_counts == old @stop_counts and @no_room_counts == old @no_room_counts
-  }
+  claim @stops.agree_with(@faults)
+  claim every pub method except [step, reset_faults] { @stops == old @stops }
   // Only `step` puts a fault on the list, and only `reset_faults` takes one off.
   claim every pub method except [step] {
     every fault in @faults { (old @faults).has(fault) }
@@ -189,28 +175,6 @@ spec fn Sequencer.wants_probe_after(self, before: Sequencer, run: Run, hold: Hol
   }
 }
 
-// The branch's run had the fan on or was a probe, and is now stopped for a reason that counts.
-spec fn Sequencer.is_cut_short(self, branch: BranchId, hold: Hold?) -> Bool {
-  @run is some(run)
-    and run.branch == branch
-    and (run.needs_fan() or @is_probing())
-    and hold is some(reason)
-    and reason is :late_report
-      | :bad_report
-      | :inlet_not_closed(_)
-      | :air_valve_out_of_place(_)
-      | :diverter_out_of_place
-      | :no_air_reading
-}
-
-// The kind's run had the fan on or was a probe, and is now stopped for no room.
-spec fn Sequencer.is_stopped_by_container(self, kind: Kind, hold: Hold?) -> Bool {
-  @run is some(run)
-    and run.kind == kind
-    and (run.needs_fan() or @is_probing())
-    and hold is some(:no_room(_))
-}
-
 // The inlet that the last answer told to be open, and that the report confirms so.
 spec fn Sequencer.seen_emptied(self, report: Report) -> InletId? {
   id = try @open_inlet()
@@ -241,8 +205,7 @@ spec fn Sequencer.is_set_up_with(
     and @settings == settings
     and @run is none
     and @ages.counted_until is none
-    and (every count in @stop_counts { count == 0 })
-    and (every count in @no_room_counts { count == 0 })
+    and @stops.are_zero()
     and every count in @openings.counts { count == 0 }
 }
 
@@ -267,7 +230,7 @@ export fn Sequencer.new(branches: [Branch], inlets: [Inlet], settings: Settings)
     planner: Planner.new(inlets.size),
     openings: Openings.new(inlets.size),
     ages: Ages.new(inlets.size),
-    stop_counts: List.filled(branches.size, 0),
+    stops: Stops.new(branches.size),
   }
 }
 
@@ -544,8 +507,8 @@ export fn Sequencer.step(edit self, report: Report) -> Instructions {
   // Each try that leaves it wanted counts toward a five, or is stopped by what would also keep it
   // from starting.
   claim if (old self).is_probing() and (old @run) is some(run) and result.hold is some(hold) {
-    @stop_counts[run.branch] > (old @stop_counts)[run.branch]
-      or @no_room_counts[Int(run.kind)] > (old @no_room_counts)[Int(run.kind)]
+    @stops.against_branch[run.branch] > (old @stops.against_branch)[run.branch]
+      or @stops.against_container[Int(run.kind)] > (old @stops.against_container)[Int(run.kind)]
       or (hold is :fault(fault) and @faults.has(fault))
       or hold is :quiet_hours | :blockage(_) | :other_waste(_)
   }
@@ -561,35 +524,15 @@ export fn Sequencer.step(edit self, report: Report) -> Instructions {
     if report.fits(@network) and run.is_undisturbed(@situation(report)) { @faults.has(fault) }
   }
 
-  // **A branch whose runs keep being cut short is listed after five.** Only a run that finishes its
-  // flush sets the count back.
-  claim every branch, count in old @stop_counts {
-    has_finished = (old @run)?.branch == branch and @run is none and result.hold is none
-    @stop_counts[branch]
-      == if (old self).is_cut_short(branch, result.hold) {
-        count + 1
-      } else if has_finished {
-        0
-      } else {
-        count
-      }
+  // **A branch or a container whose runs keep being stopped is listed after five.** Only a run that
+  // finishes its flush sets their counts back.
+  claim if (old @run) is some(run) and @run is none {
+    @stops.follow(old @stops, run, (old self).is_probing(), result.hold)
+  } else {
+    @stops == old @stops
   }
 
-  // **So is a container that keeps stopping runs.** Only a finished flush of its kind sets that
-  // count back.
-  claim every kind: Kind {
-    count = (old @no_room_counts)[Int(kind)]
-    has_finished = (old @run)?.kind == kind and @run is none and result.hold is none
-    @no_room_counts[Int(kind)]
-      == if (old self).is_stopped_by_container(kind, result.hold) {
-        count + 1
-      } else if has_finished {
-        0
-      } else {
-        count
-      }
-  }
-
+  claim if result.hold is not none { @run is none }
   claim if (old @run) is some(run) and @run is none and result.hold is none {
     run.is_flushed_by(report, @settings, @network, @out_of_service)
   }
@@ -598,8 +541,8 @@ export fn Sequencer.step(edit self, report: Report) -> Instructions {
   claim every fault in @faults {
     (old @faults).has(fault)
       or (old self).overdue(report) == fault
-      or (fault is :runs_cut_short(branch) and @stop_counts.get(branch) == 5)
-      or (fault is :container_stops_runs(kind) and @no_room_counts[Int(kind)] == 5)
+      or (fault is :runs_cut_short(branch) and @stops.against_branch.get(branch) == 5)
+      or (fault is :container_stops_runs(kind) and @stops.against_container[Int(kind)] == 5)
   }
 
   // **What's listed isn't used.**
@@ -793,12 +736,10 @@ export fn Sequencer.current_faults(self) -> [Fault] { @faults }
 
 // Call this after a repair. Whatever is still broken is found again when it's next used.
 export fn Sequencer.reset_faults(edit self) {
-  claim @faults.is_empty() and every count in @stop_counts { count == 0 }
-  claim every count in @no_room_counts { count == 0 }
+  claim @faults.is_empty() and @stops.are_zero()
 
   @faults.clear()
-  @stop_counts = List.filled(@stop_counts.size, 0)
-  @no_room_counts = [0; 3]
+  @stops = Stops.new(@network.branches.size)
 }
 
 // The inlets that have been told to open three times with no report since the first that showed
@@ -984,8 +925,7 @@ fn Sequencer.continue_run(edit self, take run: Run, report: Report) -> Hold? {
     :flushed => {
       @pipe.mark_flushed(@network, run.branch)
       @planner.settle_probe(run.branch)
-      @stop_counts[run.branch] = 0
-      @no_room_counts[Int(run.kind)] = 0
+      @stops.note_flushed(run)
       none
     }
     :stalled => {
@@ -1014,16 +954,8 @@ fn Sequencer.continue_run(edit self, take run: Run, report: Report) -> Hold? {
 fn Sequencer.count_stop(edit self, run: Run, reason: Hold) {
   proved require @run is none and run.fits(@network) and run.avoids(@faults)
 
-  // A probe goes first every time, so one that never gets as far as the fan could starve the
-  // inlets.
-  if not run.needs_fan() and not @planner.wants_probe(run.kind, run.branch) { return }
-  if reason.is_signal_failure() {
-    @stop_counts[run.branch] += 1
-    if @stop_counts[run.branch] == max_stops { @faults.push(:runs_cut_short(run.branch)) }
-  } else if reason is :no_room(_) {
-    @no_room_counts[Int(run.kind)] += 1
-    if @no_room_counts[Int(run.kind)] == max_stops { @faults.push(:container_stops_runs(run.kind)) }
-  }
+  is_probe = @planner.wants_probe(run.kind, run.branch)
+  if @stops.note_stopped(run, is_probe, reason) is some(fault) { @faults.push(fault) }
 }
 
 fn Sequencer.end_run(edit self, uptime: Duration, hold: Hold?) {

@@ -57,16 +57,6 @@ pub type Hold =
   // out of range.
   | bad_report
 
-// Whether a report or a signal failed. That may pass, so the run is tried again, but not for ever.
-pub fn Hold.is_signal_failure(self) -> Bool {
-  match self {
-    :late_report | :bad_report | :no_air_reading => true
-    :inlet_not_closed(_) | :air_valve_out_of_place(_) | :diverter_out_of_place => true
-    :quiet_hours | :blockage(_) | :other_waste(_) | :mixed_waste => false
-    :no_room(_) | :fault(_) | :air_not_still => false
-  }
-}
-
 pub data Situation {
   network: read Network,
   settings: read Settings,
