@@ -1,4 +1,4 @@
-// The words that the claims in tubes.stet are written in. They're taken from SPEC.md, and call none
+// The words that the claims in step.stet are written in. They're taken from SPEC.md, and call none
 // of the code that they judge.
 
 import ./network { Branch, BranchId, InletId, Kind, Network }
