@@ -1,4 +1,5 @@
-// Answers one report. The claims on `step` are the rules that the station can rely on.
+// Answers one report. The claims on `step` are grouped under the rule that they serve, in the order
+// that NOTES.md gives the rules that must always hold.
 
 part of tubes
 
@@ -28,7 +29,22 @@ export fn Sequencer.step(edit self, report: Report) -> Instructions {
     }
   }
 
-  // It also has the waste of one that has spilled in a gap, without a signal or across a restart.
+  // Waste stays on record until its own branch has had a whole flush, with no inlet open and no
+  // break.
+  claim every branch, before in old @pipe.branches {
+    keeps_waste(before, @pipe.branches[branch])
+      or ((old @run) is some(run)
+        and run.branch == branch
+        and run.is_flushed_by(report, @settings, @network, @out_of_service))
+  }
+
+  claim if @flushing_since() is some(since) {
+    @airflow_since() is not none
+      and are_inlets_shut(report, @out_of_service, none)
+      and (since == report.uptime or since == (old self).flushing_since())
+  }
+
+  // **A spill goes on record too,** whether it was in a gap, without a signal or across a restart.
   claim if report.inlets.size == @network.inlets.size {
     every id in 0..report.inlets.size {
       if (old @pipe).finds_spill(report, @settings, id) { @has_waste_of(id) }
@@ -54,7 +70,7 @@ export fn Sequencer.step(edit self, report: Report) -> Instructions {
     }
   }
 
-  // Such a spill ends a run under way, unless it's from the inlet that the run is using.
+  // A spill ends a run under way, unless it's from the inlet that the run is using.
   claim if (old @run) is some(run) and @run is not none {
     every id in 0..@network.inlets.size {
       if (old @pipe).finds_spill(report, @settings, id) {
@@ -63,27 +79,19 @@ export fn Sequencer.step(edit self, report: Report) -> Instructions {
     }
   }
 
-  // It stays there until its own branch has had a whole flush, with no inlet open and no break.
-  claim every branch, before in old @pipe.branches {
-    keeps_waste(before, @pipe.branches[branch])
-      or ((old @run) is some(run)
-        and run.branch == branch
-        and run.is_flushed_by(report, @settings, @network, @out_of_service))
-  }
-
-  claim if @flushing_since() is some(since) {
-    @airflow_since() is not none
-      and are_inlets_shut(report, @out_of_service, none)
-      and (since == report.uptime or since == (old self).flushing_since())
-  }
-
   // **Waste goes to its own container.**
   claim if result.is_fan_on {
     result.diverter is some(kind) and confirms_container(report, kind)
   }
 
-  // It has room for all the waste on record, whenever a run starts or an inlet is told to open. The
-  // record then has that inlet's litres too. A run with no inlets can do with `flush_room_litres`.
+  // The diverter is only sent to a container while the air is still.
+  claim if (old @run) is none and result.diverter is not none {
+    report.air_speed is some(speed) and speed <= @settings.still_air_speed
+  }
+
+  // The container has room for all the waste on record, whenever a run starts or an inlet is told
+  // to open. The record then has that inlet's litres too. A run with no inlets can do with
+  // `flush_room_litres`.
   claim if (old @run) is none and result.diverter is some(kind) {
     has_room(report, kind, recorded_litres(@pipe.branches))
       or (@run is some(run)
@@ -115,24 +123,11 @@ export fn Sequencer.step(edit self, report: Report) -> Instructions {
       and (since == report.uptime or since == before.airflow_since())
   }
 
-  claim if @run is some(run) {
-    run.last_report == report.uptime
-      and result.is_fan_on == run.needs_fan()
-      and result.air_valve == run.branch
-  }
-
   // **Nothing beyond a suspected blockage is emptied.**
   claim if result.air_valve is some(branch) { not is_cut_off(@network, @pipe.branches, branch) }
 
-  // **A probe stays wanted** until a run on its branch finishes or stalls, or a newer one replaces
-  // it. A stall calls for a probe of the next branch toward the station.
-  claim if (old @run) is some(run) {
-    @wants_probe_after(old self, run, result.hold)
-  } else {
-    @planner.probe == old @planner.probe
-  }
-
-  // **No other run starts while it could,** and a station at rest starts it.
+  // **A wanted probe goes first.** No other run starts while it could, and a station at rest starts
+  // it.
   claim if (old @run) is none and @run is some(run) {
     @is_probing() == (old @planner).can_probe(@situation(report))
       and if @is_probing() { run.waiting.is_empty() }
@@ -142,6 +137,14 @@ export fn Sequencer.step(edit self, report: Report) -> Instructions {
     @is_probing()
   }
 
+  // It stays wanted until a run on its branch finishes or stalls, or a newer one replaces it. A
+  // stall calls for a probe of the next branch toward the station.
+  claim if (old @run) is some(run) {
+    @wants_probe_after(old self, run, result.hold)
+  } else {
+    @planner.probe == old @planner.probe
+  }
+
   // Each try that leaves it wanted counts toward a five, or is stopped by what would also keep it
   // from starting.
   claim if (old self).is_probing() and (old @run) is some(run) and result.hold is some(hold) {
@@ -149,67 +152,6 @@ export fn Sequencer.step(edit self, report: Report) -> Instructions {
       or @stops.against_container[Int(run.kind)] > (old @stops.against_container)[Int(run.kind)]
       or (hold is :fault(fault) and @faults.has(fault))
       or hold is :quiet_hours | :blockage(_) | :other_waste(_)
-  }
-
-  // **Equipment that doesn't confirm an order in time stops the run.** It's listed as a fault,
-  // unless the same report stops the run for another reason.
-  claim if (old self).overdue(report) is some(fault) {
-    @run is none and result.hold is some(hold) and (@faults.has(fault) or hold is not :fault(_))
-  }
-
-  claim if (old @run) is some(run)
-      and run.overdue(report, @settings, @out_of_service) is some(fault) {
-    if report.fits(@network) and run.is_undisturbed(@situation(report)) { @faults.has(fault) }
-  }
-
-  // **A branch or a container whose runs keep being stopped is listed after five.** Only a run that
-  // finishes its flush sets their counts back.
-  claim if (old @run) is some(run) and @run is none {
-    @stops.follow(old @stops, run, (old self).is_probing(), result.hold)
-  } else {
-    @stops == old @stops
-  }
-
-  claim if result.hold is not none { @run is none }
-  claim if (old @run) is some(run) and @run is none and result.hold is none {
-    run.is_flushed_by(report, @settings, @network, @out_of_service)
-  }
-
-  // Nothing else is ever listed.
-  claim every fault in @faults {
-    (old @faults).has(fault)
-      or (old self).overdue(report) == fault
-      or (fault is :runs_cut_short(branch) and @stops.against_branch.get(branch) == 5)
-      or (fault is :container_stops_runs(kind) and @stops.against_container[Int(kind)] == 5)
-  }
-
-  // **What's listed isn't used.**
-  claim if result.inlet is some(id) { not @faults.has(:inlet_stuck(id)) }
-  claim if result.air_valve is some(branch) {
-    not @faults.has(:air_valve_stuck(branch)) and not @faults.has(:runs_cut_short(branch))
-  }
-
-  claim if result.diverter is some(kind) {
-    not @faults.has(:diverter_stuck(kind)) and not @faults.has(:container_stops_runs(kind))
-  }
-
-  // **An inlet that's out of service is never told to be open.**
-  claim if result.inlet is some(id) { not @inlets_out_of_service().has(id) }
-
-  // **Each stage takes the station's own time,** counted from the report that began it.
-  claim if @run is some(run) {
-    result.inlet == run.open_inlet()
-      and result.diverter == run.kind
-      and if (old @run) is some(before) {
-        run.follows(before, report, @settings, @out_of_service)
-      } else {
-        run.stage == :lining_up and run.stage_began == report.uptime
-      }
-  }
-
-  // **The diverter is only sent to a container while the air is still.**
-  claim if (old @run) is none and result.diverter is not none {
-    report.air_speed is some(speed) and speed <= @settings.still_air_speed
   }
 
   // **Nobody is woken.**
@@ -237,15 +179,26 @@ export fn Sequencer.step(edit self, report: Report) -> Instructions {
     run.waiting.is_empty() or (old @planner).calls_for(@situation(report), run.waiting)
   }
 
-  // **Requests can't starve an inlet.** Only a run that goes by turn gives back the right to jump.
+  // No step sets an inlet back, unless it has just been put first in a run or told to open.
+  claim every id in 0..@network.inlets.size {
+    @planner.keeps_place(old @planner, id)
+      or result.inlet == id
+      or ((old @run) is none and @run is some(run) and run.waiting.first() == id)
+  }
+
+  // Requests can't starve an inlet, since only a run that goes by turn gives back the right to
+  // jump.
   claim if @planner.may_jump and not (old @planner).may_jump {
     report.fits(@network) and every id in 0..@network.inlets.size {
       if (old @planner).can_empty(@situation(report), id) { @takes_turn_toward(old @planner, id) }
     }
   }
 
-  // **The oldest request that can be served goes next,** unless the last run with inlets was a
-  // jump.
+  // **A request is never lost.** It ends just when its inlet is emptied, and the rest keep their
+  // order.
+  claim @requests == (old @requests).filter(id => id != (old self).seen_emptied(report))
+
+  // The oldest request that can be served goes next, unless the last run with inlets was a jump.
   claim if (old @run) is none and @run is some(run) and not run.waiting.is_empty() {
     (old @planner).honours_requests(@situation(report), run.waiting, not @planner.may_jump)
   }
@@ -258,11 +211,74 @@ export fn Sequencer.step(edit self, report: Report) -> Instructions {
     }
   }
 
-  // No step sets an inlet back, unless it has just been put first in a run or told to open.
-  claim every id in 0..@network.inlets.size {
-    @planner.keeps_place(old @planner, id)
-      or result.inlet == id
-      or ((old @run) is none and @run is some(run) and run.waiting.first() == id)
+  // **No run is tried for ever.** A stop counts against the run's branch or its container, which is
+  // listed at its fifth. Only a run that finishes its flush sets their counts back.
+  claim if (old @run) is some(run) and @run is none {
+    @stops.follow(old @stops, run, (old self).is_probing(), result.hold)
+  } else {
+    @stops == old @stops
+  }
+
+  claim if result.hold is not none { @run is none }
+  claim if (old @run) is some(run) and @run is none and result.hold is none {
+    run.is_flushed_by(report, @settings, @network, @out_of_service)
+  }
+
+  // **Equipment that doesn't confirm an order in time stops the run.** It's listed as a fault,
+  // unless the same report stops the run for another reason.
+  claim if (old self).overdue(report) is some(fault) {
+    @run is none and result.hold is some(hold) and (@faults.has(fault) or hold is not :fault(_))
+  }
+
+  claim if (old @run) is some(run)
+      and run.overdue(report, @settings, @out_of_service) is some(fault) {
+    if report.fits(@network) and run.is_undisturbed(@situation(report)) { @faults.has(fault) }
+  }
+
+  // Nothing else is ever listed.
+  claim every fault in @faults {
+    (old @faults).has(fault)
+      or (old self).overdue(report) == fault
+      or (fault is :runs_cut_short(branch) and @stops.against_branch.get(branch) == 5)
+      or (fault is :container_stops_runs(kind) and @stops.against_container[Int(kind)] == 5)
+  }
+
+  // What's listed isn't used.
+  claim if result.inlet is some(id) { not @faults.has(:inlet_stuck(id)) }
+  claim if result.air_valve is some(branch) {
+    not @faults.has(:air_valve_stuck(branch)) and not @faults.has(:runs_cut_short(branch))
+  }
+
+  claim if result.diverter is some(kind) {
+    not @faults.has(:diverter_stuck(kind)) and not @faults.has(:container_stops_runs(kind))
+  }
+
+  // **An inlet that's out of service is never told to be open.**
+  claim if result.inlet is some(id) { not @inlets_out_of_service().has(id) }
+
+  // **The instructions follow the run,** and each of its stages takes the station's own time,
+  // counted from the report that began it.
+  claim if @run is some(run) {
+    run.last_report == report.uptime
+      and result.is_fan_on == run.needs_fan()
+      and result.air_valve == run.branch
+  }
+
+  claim if @run is some(run) {
+    result.inlet == run.open_inlet()
+      and result.diverter == run.kind
+      and if (old @run) is some(before) {
+        run.follows(before, report, @settings, @out_of_service)
+      } else {
+        run.stage == :lining_up and run.stage_began == report.uptime
+      }
+  }
+
+  // **An age goes by uptime,** and starts again when its inlet is emptied.
+  claim if report.inlets.size == @network.inlets.size {
+    @ages.follow(old @ages, @network, report, (old self).seen_emptied(report))
+  } else {
+    @ages == old @ages
   }
 
   // **An inlet that never empties is warned of** at three orders to open, counted since the last
@@ -273,17 +289,6 @@ export fn Sequencer.step(edit self, report: Report) -> Instructions {
     is_ordered = result.inlet == id and (old self).open_inlet() != id
     @openings.counts[id]
       == min(3, (if is_low { 0 } else { count }) + (if is_ordered { 1 } else { 0 }))
-  }
-
-  // **A request is never lost.** It ends just when its inlet is emptied, and the rest keep their
-  // order.
-  claim @requests == (old @requests).filter(id => id != (old self).seen_emptied(report))
-
-  // **An age goes by uptime,** and starts again when its inlet is emptied.
-  claim if report.inlets.size == @network.inlets.size {
-    @ages.follow(old @ages, @network, report, (old self).seen_emptied(report))
-  } else {
-    @ages == old @ages
   }
 
   // The claims rest on what these do, and they're too long for the prover to open unasked.
