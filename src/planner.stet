@@ -4,7 +4,7 @@ part turns
 
 import ./network { BranchId, InletId, Kind, Network }
 import ./rules {
-  ends_before_quiet_hours, falls_due_overnight, has_room, recorded_litres, slowest_run,
+  bars_run, ends_before_quiet_hours, falls_due_overnight, has_room, recorded_litres, slowest_run,
 }
 import ./settings { Settings }
 import ./situation { Fault, Hold, Situation }
@@ -26,11 +26,7 @@ pub spec fn Plan.fits(self, network: Network) -> Bool {
 
 // None of the equipment that the plan uses is out of use.
 pub spec fn Plan.avoids(self, faults: [Fault]) -> Bool {
-  not faults.has(:diverter_stuck(@kind))
-    and not faults.has(:air_valve_stuck(@branch))
-    and not faults.has(:runs_cut_short(@branch))
-    and not faults.has(:container_stops_runs(@kind))
-    and every id in @inlets { not faults.has(:inlet_stuck(id)) }
+  not bars_run(faults, @kind, @branch) and every id in @inlets { not faults.has(:inlet_stuck(id)) }
 }
 
 pub type Choice = start(Plan) | held(Hold) | nothing_due

@@ -5,6 +5,7 @@ import ./network { Branch, BranchId, InletId, Kind, Network }
 import ./pipe { BranchState, Waste }
 import ./report { Report }
 import ./settings { Settings }
+import ./situation { Fault }
 
 // No waste but `kind` is recorded anywhere in the pipe.
 pub spec fn holds_only(states: [BranchState], kind: Kind) -> Bool {
@@ -28,6 +29,14 @@ pub spec fn is_cut_off(network: Network, states: [BranchState], branch: BranchId
   if not 0 <= branch < min(states.size, network.branches.size) { return false }
   states[branch].is_suspect
     or (network.branches[branch].parent is some(parent) and is_cut_off(network, states, parent))
+}
+
+// One of these faults bars every run of this kind on this branch.
+pub spec fn bars_run(faults: [Fault], kind: Kind, branch: BranchId) -> Bool {
+  faults.has(:diverter_stuck(kind))
+    or faults.has(:air_valve_stuck(branch))
+    or faults.has(:runs_cut_short(branch))
+    or faults.has(:container_stops_runs(kind))
 }
 
 // The container for `kind` is docked, and could take these litres without being full.

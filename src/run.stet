@@ -2,7 +2,9 @@
 
 import ./network { BranchId, InletId, Kind, Network }
 import ./planner { Plan }
-import ./rules { are_inlets_shut, confirms_container, has_room, is_on_time, shows_airflow }
+import ./rules {
+  are_inlets_shut, bars_run, confirms_container, has_room, is_on_time, shows_airflow,
+}
 import ./settings { Settings }
 import ./situation { Fault, Hold, Situation }
 import ./report { Report }
@@ -86,10 +88,7 @@ pub spec fn Run.is_flushed_by(
 
 // None of the equipment that the run uses, or has yet to, is out of use.
 pub spec fn Run.avoids(self, faults: [Fault]) -> Bool {
-  not faults.has(:diverter_stuck(@kind))
-    and not faults.has(:air_valve_stuck(@branch))
-    and not faults.has(:runs_cut_short(@branch))
-    and not faults.has(:container_stops_runs(@kind))
+  not bars_run(faults, @kind, @branch)
     and (every id in @waiting { not faults.has(:inlet_stuck(id)) })
     and if @inlet_in_use() is some(id) { not faults.has(:inlet_stuck(id)) }
 }

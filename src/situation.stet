@@ -85,6 +85,8 @@ pub fn Situation.obstacle(self, kind: Kind, branch: BranchId) -> Hold? {
   if @pipe.blockage_on_route(@network, branch) is some(suspect) { return :blockage(suspect) }
   if @pipe.other_waste(kind) is some(source) { return :other_waste(source) }
   if @report.room_for(kind) == 0 { return :no_room(kind) }
+
+  // The claims check this list against `bars_run`. Its order decides which fault is the hold.
   in_the_way = [
     Fault.diverter_stuck(kind),
     :air_valve_stuck(branch),

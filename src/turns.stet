@@ -61,10 +61,7 @@ spec fn can_reach(now: Situation, id: InletId) -> Bool {
   now.allows(inlet.kind, inlet.branch)
     and now.pipe.branches[inlet.branch].waste == :nothing
     and not now.faults.has(:inlet_stuck(id))
-    and not now.faults.has(:air_valve_stuck(inlet.branch))
-    and not now.faults.has(:runs_cut_short(inlet.branch))
-    and not now.faults.has(:diverter_stuck(inlet.kind))
-    and not now.faults.has(:container_stops_runs(inlet.kind))
+    and not bars_run(now.faults, inlet.kind, inlet.branch)
     and has_room(now.report, inlet.kind, recorded_litres(now.pipe.branches) + litres)
     and ends_before_quiet_hours(
       now.settings,
@@ -87,10 +84,7 @@ pub spec fn Planner.can_probe(self, now: Situation) -> Bool {
 
 spec fn can_run_without_inlets(now: Situation, kind: Kind, branch: BranchId) -> Bool {
   now.allows(kind, branch)
-    and not now.faults.has(:air_valve_stuck(branch))
-    and not now.faults.has(:runs_cut_short(branch))
-    and not now.faults.has(:diverter_stuck(kind))
-    and not now.faults.has(:container_stops_runs(kind))
+    and not bars_run(now.faults, kind, branch)
     and (has_room(now.report, kind, now.settings.flush_room_litres)
       or has_room(now.report, kind, recorded_litres(now.pipe.branches)))
 }
