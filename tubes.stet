@@ -120,10 +120,7 @@ pub type Sequencer {
 // When a run ended, and what cut it short if anything did.
 type RunEnd { uptime: Duration, hold: Hold? }
 
-spec fn Sequencer.has_no_ages_or_requests(self) -> Bool {
-  @requests.is_empty() and every age in @ages.times { age is none }
-}
-
+// It has this setup, and has yet to count anything.
 spec fn Sequencer.is_set_up_with(
   self,
   branches: [Branch],
@@ -139,16 +136,50 @@ spec fn Sequencer.is_set_up_with(
     and every count in @openings.counts { count == 0 }
 }
 
+// The lists that a station is set up from. An older save lacks the later ones.
+spec data Save {
+  states: [BranchState],
+  levels: [u8]? = none,
+  faults: [Fault] = [],
+  ages: [Duration?]? = none,
+  requests: [InletId] = [],
+  out_of_service: [InletId] = [],
+}
+
+// It has just what's in the save.
+spec fn Sequencer.starts_from(self, save: Save) -> Bool {
+  has_levels = if save.levels is some(levels) {
+    @trusted_levels() == levels
+      and every id in 0..@network.inlets.size { @pipe.has_lost_sight_of(id) }
+  } else {
+    every level in @trusted_levels() { level == 0 }
+  }
+
+  has_ages = if save.ages is some(ages) {
+    @inlet_ages() == ages
+  } else {
+    every age in @inlet_ages() { age is none }
+  }
+
+  @branch_states() == save.states
+    and has_levels
+    and @current_faults() == save.faults
+    and has_ages
+    and @standing_requests() == save.requests
+    and every id: InletId {
+      @inlets_out_of_service().has(id) == save.out_of_service.has(id)
+    }
+}
+
 export fn default_settings() -> Settings { Settings {} }
 
-// Sets up a station whose pipes are known to be empty.
+// Sets up a station whose pipes are known to be empty. After a restart, call
+// `resume_with_inlets_out_of_service` instead.
 export fn Sequencer.new(branches: [Branch], inlets: [Inlet], settings: Settings) -> Sequencer
     fails BadSetup {
   claim if succeeds {
     result.is_set_up_with(branches, inlets, settings)
-      and result.faults.is_empty()
-      and result.has_no_ages_or_requests()
-      and result.inlets_out_of_service().is_empty()
+      and result.starts_from(Save { states: List.filled(branches.size, BranchState {}) })
   }
 
   network = Network.new(branches, inlets) catch problem { fail :network(problem) }
@@ -164,61 +195,42 @@ export fn Sequencer.new(branches: [Branch], inlets: [Inlet], settings: Settings)
   }
 }
 
-// Sets up a station again after a restart, if only its `branch_states` were saved. It knows of
-// suspected blockages and of waste that's still in the pipe, but not of faults, and it can't notice
-// a spill while the program was down. For those, use `resume_in_full`.
-export fn Sequencer.resume(
-  branches: [Branch],
-  inlets: [Inlet],
-  settings: Settings,
-  saved: [BranchState],
-) -> Sequencer fails BadSetup {
-  claim if succeeds {
-    result.is_set_up_with(branches, inlets, settings)
-      and result.branch_states() == saved
-      and result.faults.is_empty()
-      and result.has_no_ages_or_requests()
-      and result.inlets_out_of_service().is_empty()
-  }
-
-  if saved.size != branches.size { fail :saved_states_dont_match }
-  var sequencer = Sequencer.new(branches, inlets, settings)
-  sequencer.pipe = Pipe.restore(sequencer.network, saved)
-  sequencer
-}
-
-// Sets up a station again after a restart, from the last `branch_states`, `trusted_levels` and
-// `current_faults` that were saved together. The restart counts as a gap in the reports. There are
-// no requests, and the ages start anew.
-export fn Sequencer.resume_in_full(
+// **Call this one after a restart.** It's the only way to resume that takes a whole save: the
+// `branch_states`, `trusted_levels`, `current_faults`, `inlet_ages`, `standing_requests` and
+// `inlets_out_of_service` that were last saved together. It refuses a save that doesn't fit the
+// network. The restart counts as a gap in the reports, and the time that the program was down isn't
+// added to the ages.
+export fn Sequencer.resume_with_inlets_out_of_service(
   branches: [Branch],
   inlets: [Inlet],
   settings: Settings,
   states: [BranchState],
   levels: [u8],
   faults: [Fault],
+  ages: [Duration?],
+  requests: [InletId],
+  out_of_service: [InletId],
 ) -> Sequencer fails BadSetup {
   claim if succeeds {
     result.is_set_up_with(branches, inlets, settings)
-      and result.branch_states() == states
-      and result.trusted_levels() == levels
-      and result.current_faults() == faults
-      and result.has_no_ages_or_requests()
-      and result.inlets_out_of_service().is_empty()
-      and every id in 0..inlets.size { result.pipe.has_lost_sight_of(id) }
+      and result.starts_from(Save { states, levels, faults, ages, requests, out_of_service })
   }
 
-  if states.size != branches.size or levels.size != inlets.size { fail :saved_states_dont_match }
-  var sequencer = Sequencer.new(branches, inlets, settings)
-  if not faults.all(fault => fault.fits(sequencer.network)) { fail :saved_states_dont_match }
-  sequencer.pipe = Pipe.restore_with_levels(states, levels)
-  sequencer.faults = faults
+  var sequencer = Sequencer.resume_with_ages_and_requests(
+    branches, inlets, settings, states, levels, faults, ages, requests,
+  )
+  for inlet in out_of_service {
+    if sequencer.out_of_service.has(inlet) { fail :saved_states_dont_match }
+    sequencer.take_out_of_service(inlet) catch _ { fail :saved_states_dont_match }
+  }
+
   sequencer
 }
 
-// The same as `resume_in_full`, from a save that also has the `inlet_ages` and the
-// `standing_requests`. The time that the program was down isn't added to the ages. Every inlet is
-// in service.
+// Only for an older save that has just these five lists. Otherwise call
+// `resume_with_inlets_out_of_service`.
+//
+// It forgets which inlets were out of service, so they may be opened within seconds.
 export fn Sequencer.resume_with_ages_and_requests(
   branches: [Branch],
   inlets: [Inlet],
@@ -231,13 +243,7 @@ export fn Sequencer.resume_with_ages_and_requests(
 ) -> Sequencer fails BadSetup {
   claim if succeeds {
     result.is_set_up_with(branches, inlets, settings)
-      and result.branch_states() == states
-      and result.trusted_levels() == levels
-      and result.current_faults() == faults
-      and result.inlet_ages() == ages
-      and result.standing_requests() == requests
-      and result.inlets_out_of_service().is_empty()
-      and every id in 0..inlets.size { result.pipe.has_lost_sight_of(id) }
+      and result.starts_from(Save { states, levels, faults, ages, requests })
   }
 
   var sequencer = Sequencer.resume_in_full(branches, inlets, settings, states, levels, faults)
@@ -257,40 +263,51 @@ export fn Sequencer.resume_with_ages_and_requests(
   sequencer
 }
 
-// The same as `resume_with_ages_and_requests`, from a save that also has the
-// `inlets_out_of_service`.
-export fn Sequencer.resume_with_inlets_out_of_service(
+// Only for an older save that has just these three lists. Otherwise call
+// `resume_with_inlets_out_of_service`.
+//
+// Despite its name, it forgets the requests and the ages. It also forgets which inlets were out of
+// service, so they may be opened within seconds.
+export fn Sequencer.resume_in_full(
   branches: [Branch],
   inlets: [Inlet],
   settings: Settings,
   states: [BranchState],
   levels: [u8],
   faults: [Fault],
-  ages: [Duration?],
-  requests: [InletId],
-  out_of_service: [InletId],
 ) -> Sequencer fails BadSetup {
   claim if succeeds {
     result.is_set_up_with(branches, inlets, settings)
-      and result.branch_states() == states
-      and result.trusted_levels() == levels
-      and result.current_faults() == faults
-      and result.inlet_ages() == ages
-      and result.standing_requests() == requests
-      and (every id: InletId {
-        result.inlets_out_of_service().has(id) == out_of_service.has(id)
-      })
-      and every id in 0..inlets.size { result.pipe.has_lost_sight_of(id) }
+      and result.starts_from(Save { states, levels, faults })
   }
 
-  var sequencer = Sequencer.resume_with_ages_and_requests(
-    branches, inlets, settings, states, levels, faults, ages, requests,
-  )
-  for inlet in out_of_service {
-    if sequencer.out_of_service.has(inlet) { fail :saved_states_dont_match }
-    sequencer.take_out_of_service(inlet) catch _ { fail :saved_states_dont_match }
+  if states.size != branches.size or levels.size != inlets.size { fail :saved_states_dont_match }
+  var sequencer = Sequencer.new(branches, inlets, settings)
+  if not faults.all(fault => fault.fits(sequencer.network)) { fail :saved_states_dont_match }
+  sequencer.pipe = Pipe.restore_with_levels(states, levels)
+  sequencer.faults = faults
+  sequencer
+}
+
+// Only for an older save that has just the `branch_states`. Otherwise call
+// `resume_with_inlets_out_of_service`.
+//
+// It forgets the faults, the requests and the ages. It forgets the levels, so it misses any spill
+// while the program was down. It also forgets which inlets were out of service, so they may be
+// opened within seconds.
+export fn Sequencer.resume(
+  branches: [Branch],
+  inlets: [Inlet],
+  settings: Settings,
+  saved: [BranchState],
+) -> Sequencer fails BadSetup {
+  claim if succeeds {
+    result.is_set_up_with(branches, inlets, settings) and result.starts_from(Save { states: saved })
   }
 
+  if saved.size != branches.size { fail :saved_states_dont_match }
+  var sequencer = Sequencer.new(branches, inlets, settings)
+  sequencer.pipe = Pipe.restore(sequencer.network, saved)
   sequencer
 }
 
