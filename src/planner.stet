@@ -179,7 +179,7 @@ pub fn Planner.choose(self, now: Situation) -> Choice {
   }
 
   for id in @turns {
-    if not @wants_emptying(now, id) or has_leftovers(now, id) { continue }
+    if not @is_due_and_available(now, id) or has_leftovers(now, id) { continue }
     hold = inlet_obstacle(now, id) else return :start(@run_around(now, id))
     first_hold = first_hold else hold
   }
@@ -195,7 +195,7 @@ fn Planner.oldest_servable_request(self, now: Situation) -> InletId? {
   claim result == now.requests.find_where(id => @can_empty(now, id)).map(at => now.requests[at])
 
   for id in now.requests {
-    if not @wants_emptying(now, id) or has_leftovers(now, id) { continue }
+    if not @is_due_and_available(now, id) or has_leftovers(now, id) { continue }
     if inlet_obstacle(now, id) is none { return id }
   }
 
@@ -252,12 +252,12 @@ fn Planner.run_around(self, now: Situation, due: InletId) -> Plan {
   inlets = now.network.inlets
   (kind, branch) = (inlets[due].kind, inlets[due].branch)
   neighbours = @turns
-    .filter(id => @takes_along(now, id))
+    .filter(id => @may_join_run(now, id))
     .filter(id => inlets[id].kind == kind and inlets[id].branch == branch)
     .filter(id => not now.faults.has(:inlet_stuck(id)))
-  prove @turns.has(due) and @takes_along(now, due)
+  prove @turns.has(due) and @may_join_run(now, due)
   prove neighbours.has(due)
-  prove every id in neighbours { @is_ready(now, id) }
+  prove every id in neighbours { @may_join_run_by_rule(now, id) }
   var in_order = neighbours.sorted_by(id => inlets[id].distance_metres)
   prove in_order.has(due)
   if @passed_over.has(due) and in_order.find(due) is some(position) {
@@ -265,23 +265,29 @@ fn Planner.run_around(self, now: Situation, due: InletId) -> Plan {
   }
 
   prove in_order.has(due)
-  prove every id in in_order { @is_ready(now, id) }
+  prove every id in in_order { @may_join_run_by_rule(now, id) }
   Plan { kind, branch, inlets: in_order }
 }
 
-fn Planner.wants_emptying(self, now: Situation, id: InletId) -> Bool {
+fn Planner.is_due_and_available(self, now: Situation, id: InletId) -> Bool {
   require 0 <= id < now.network.inlets.size
   proved require now.settings.is_valid()
-  claim result == (needs_emptying(now, id) and @is_available(now, id))
+  claim result == (is_due_by_rule(now, id) and @is_available_by_rule(now, id))
 
-  now.is_due(id) and now.is_in_service(id) and not @is_resting(now, id)
+  now.is_due(id) and @is_available(now, id)
 }
 
-fn Planner.takes_along(self, now: Situation, id: InletId) -> Bool {
+// Whether a run of its kind and branch should take the inlet too, which may save starting the fan
+// for it later.
+fn Planner.may_join_run(self, now: Situation, id: InletId) -> Bool {
   require 0 <= id < now.network.inlets.size
-  claim if now.settings.is_valid() { result == @is_ready(now, id) }
+  claim if now.settings.is_valid() { result == @may_join_run_by_rule(now, id) }
 
-  now.is_worth_emptying(id) and now.is_in_service(id) and not @is_resting(now, id)
+  (now.is_nearly_due(id) or now.is_due(id)) and @is_available(now, id)
+}
+
+fn Planner.is_available(self, now: Situation, id: InletId) -> Bool {
+  now.is_in_service(id) and not @is_resting(now, id)
 }
 
 // An opening that seems to lie in the future means that the clock was set back. Waiting for that

@@ -275,7 +275,7 @@ pub fn Run.advance(edit self, now: Situation) -> Progress {
       @enter(:proving)
     }
     :proving => if @fast_air_time() >= now.settings.proving_time {
-      if @open_next_inlet(now) is some(hold) { return :stopped(hold) }
+      if @open_flush_or_stop(now) is some(hold) { return :stopped(hold) }
     }
     :opening(inlet) => if @air is :fast(_) and now.report.inlets[inlet].valve == :open {
       @enter(if now.is_in_service(inlet) { :emptying(inlet) } else { :closing(inlet) })
@@ -374,14 +374,15 @@ fn Run.measure_air(edit self, now: Situation) {
   }
 }
 
-// An inlet that's out of service, or that there's no time or no room for, is left for a later run.
-// If the run would open none for lack of room, this returns the hold to stop it with.
-fn Run.open_next_inlet(edit self, now: Situation) -> Hold? {
+// Opens the next inlet, or begins the flush if none is left. One that's out of service, or that
+// there's no time or no room for, is left for a later run. If the run would open none for lack of
+// room, this returns the hold to stop it with.
+fn Run.open_flush_or_stop(edit self, now: Situation) -> Hold? {
   proved require @fits(now.network)
 
   if not now.has_time_for_inlet(@branch, 0s) { @waiting.clear() }
   position = @waiting.find_where(
-    inlet => now.is_in_service(inlet) and @has_room_for(now, now.litres_in(inlet))
+    inlet => now.is_in_service(inlet) and @may_add_load(now, now.litres_in(inlet))
   ) else {
     if @first_room is none and @waiting.any(inlet => now.is_in_service(inlet)) {
       return :no_room(@kind)
@@ -398,9 +399,10 @@ fn Run.open_next_inlet(edit self, now: Situation) -> Hold? {
   none
 }
 
+// Every load needs room in the container, and those after the run's first have to leave some over.
 // Waste stays on record after it has arrived, and a flush that's cut short only starts again if
-// there's room for all of that. So a run's later inlets have to leave that much room.
-fn Run.has_room_for(self, now: Situation, litres: Int) -> Bool {
+// there's room for all of that.
+fn Run.may_add_load(self, now: Situation, litres: Int) -> Bool {
   if @first_room is some(room) and (now.pipe.litres() + litres) * 2 >= room { return false }
   now.has_room_for(@kind, litres)
 }

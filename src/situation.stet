@@ -139,15 +139,11 @@ fn Situation.look_ahead(self) -> Duration {
   if is_near { quiet.time_to_end(@report.time_of_day) } else { 0s }
 }
 
-// Whether a run of its kind and branch should take the inlet too, which may save starting the fan
-// for it later.
-pub fn Situation.is_worth_emptying(self, inlet: InletId) -> Bool {
+// Whether the inlet is full enough or old enough to go along with a neighbour that's due.
+pub fn Situation.is_nearly_due(self, inlet: InletId) -> Bool {
   require 0 <= inlet < @network.inlets.size
 
-  if @report.inlets[inlet].level_percent >= @settings.top_up_percent or @is_due(inlet) {
-    return true
-  }
-
+  if @report.inlets[inlet].level_percent >= @settings.top_up_percent { return true }
   @ages[inlet] is some(age) and @age_limit(inlet) is some(limit) and age * 2 >= limit
 }
 

@@ -1,10 +1,11 @@
 // The words that the claims about an inlet's turn are written in. They're taken from NOTES.md, and
-// call none of the code that chooses a run.
+// call none of the code that chooses a run. One whose name ends in `_by_rule` checks the function
+// with the rest of that name, as `is_due_by_rule` checks `Situation.is_due`.
 
 part of planner
 
 // The inlet is due, for any reason.
-spec fn needs_emptying(now: Situation, id: InletId) -> Bool {
+spec fn is_due_by_rule(now: Situation, id: InletId) -> Bool {
   opaque
 
   shown = now.report.inlets.get(id) else return false
@@ -15,7 +16,7 @@ spec fn needs_emptying(now: Situation, id: InletId) -> Bool {
 }
 
 // The inlet is full enough or old enough to go along with a neighbour.
-spec fn may_go_along(now: Situation, id: InletId) -> Bool {
+spec fn is_nearly_due_by_rule(now: Situation, id: InletId) -> Bool {
   opaque
 
   shown = now.report.inlets.get(id) else return false
@@ -34,22 +35,22 @@ spec fn age_and_limit(now: Situation, id: InletId) -> (Duration, Duration)? {
 }
 
 // The inlet is in service, and has had its rest.
-spec fn Planner.is_available(self, now: Situation, id: InletId) -> Bool {
+spec fn Planner.is_available_by_rule(self, now: Situation, id: InletId) -> Bool {
   if now.out_of_service.has(id) { return false }
   opened = @opened_at.get(id) else return true
   now.report.uptime < opened or now.report.uptime - opened >= now.settings.rest_time
 }
 
 // The inlet may be put in a run of its kind and branch.
-pub spec fn Planner.is_ready(self, now: Situation, id: InletId) -> Bool {
+pub spec fn Planner.may_join_run_by_rule(self, now: Situation, id: InletId) -> Bool {
   0 <= id < now.report.inlets.size
-    and (needs_emptying(now, id) or may_go_along(now, id))
-    and @is_available(now, id)
+    and (is_due_by_rule(now, id) or is_nearly_due_by_rule(now, id))
+    and @is_available_by_rule(now, id)
 }
 
 // The inlet is due, and no rule stands in the way of a run for it.
 pub spec fn Planner.can_empty(self, now: Situation, id: InletId) -> Bool {
-  needs_emptying(now, id) and @is_available(now, id) and can_reach(now, id)
+  is_due_by_rule(now, id) and @is_available_by_rule(now, id) and can_reach(now, id)
 }
 
 spec fn can_reach(now: Situation, id: InletId) -> Bool {
@@ -92,7 +93,7 @@ spec fn can_run_without_inlets(now: Situation, kind: Kind, branch: BranchId) -> 
 // The run is for an inlet that can be emptied, and takes only those that are ready, nearest first.
 pub spec fn Planner.calls_for(self, now: Situation, inlets: [InletId]) -> Bool {
   (any id in inlets { @can_empty(now, id) })
-    and (every id in inlets { @is_ready(now, id) })
+    and (every id in inlets { @may_join_run_by_rule(now, id) })
     and every at in 1..inlets.size {
       now.network.inlets[inlets[at - 1]].distance_metres
         <= now.network.inlets[inlets[at]].distance_metres
