@@ -337,6 +337,7 @@ fn Sequencer.emptied_inlet(self, report: Report) -> InletId? {
 
 fn Sequencer.start_run(edit self, report: Report) -> Hold? {
   proved require @run is none and report.fits(@network) and @pipe.is_up_to_date(report)
+  claim if @run is some(run) { not is_cut_off(@network, @pipe.branches, run.branch) }
   claim if (old self).is_free_to_start(report) {
     every id in 0..@network.inlets.size {
       if (old @planner).can_empty(@situation(report), id) { @brings_turn_nearer(old @planner, id) }
@@ -410,6 +411,14 @@ fn Sequencer.continue_run(edit self, take run: Run, report: Report) -> Hold? {
       and has_room(report, inlet.kind, recorded_litres(@pipe.branches))
   }
 
+  claim if @run is some(next) { not is_cut_off(@network, @pipe.branches, next.branch) }
+  claim if @run is none {
+    is_probe = (old @planner.probe) == Probe { kind: (old run).kind, branch: (old run).branch }
+    @stops.follow(old @stops, old run, is_probe, result)
+  } else {
+    @stops == old @stops
+  }
+
   claim @wants_probe_after(old self, old run, result)
   claim every branch, before in old @pipe.branches {
     keeps_waste(before, @pipe.branches[branch])
@@ -420,6 +429,13 @@ fn Sequencer.continue_run(edit self, take run: Run, report: Report) -> Hold? {
   claim if @open_inlet() is some(id) {
     are_inlets_shut(report, @out_of_service, id)
       and ((old run).open_inlet() is none or (old run).open_inlet() == id)
+  }
+
+  // The run only goes on past a spill from the inlet that it's using.
+  claim every id in 0..@network.inlets.size {
+    if @run is not none and (old @pipe).has_just_spilled(id) {
+      (old run).stage is :opening(used) | :emptying(used) | :closing(used) and used == id
+    }
   }
 
   // No flush ends at a report that reveals a spill.
